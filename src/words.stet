@@ -1,0 +1,115 @@
+// Splits text into words. Spaces and line breaks leave no trace but each word's line number, which
+// is only used for reports, so nothing that's decided from the words can depend on the wrapping.
+import unicode
+
+// A run of letters and digits.
+pub data Word {
+  text: Text,  // as it was written
+  key: Text,   // what's compared, which ignores case
+  line: Int,
+  lead: Text = "",           // the punctuation between the last space and the word
+  trail: Text = "",          // the punctuation from the word to the next word or space
+  is_joined: Bool = false,   // whether it's attached to the word before, as in "non-free"
+  is_address: Bool = false,  // whether it's part of a web or e-mail address
+}
+
+type CharKind =
+  | space
+  | punctuation
+  | letter  // or a digit
+  | accent  // belongs to the letter before it
+  | alone   // a word by itself
+  | invisible
+
+fn kind_of(c: Char) -> CharKind {
+  if c is 'a'..='z' | 'A'..='Z' | '0'..='9' { return :letter }
+  if c.is_space() { return :space }
+  if Int(c) < 128 { return :punctuation }
+  if c == '©' { return :alone }
+  if unicode.is_default_ignorable(c) { return :invisible }
+  if unicode.category(c) is :nonspacing_mark | :spacing_mark { return :accent }
+  if not unicode.is_letter(c) and not unicode.is_digit(c) { return :punctuation }
+  if is_written_without_spaces(c) { :alone } else { :letter }
+}
+
+// A line may be broken between any two of these letters. The two marks lengthen a Japanese vowel.
+fn is_written_without_spaces(c: Char) -> Bool {
+  c is 'ー' | 'ｰ'
+    or unicode.script(c) is :han | :hiragana | :katakana | :thai | :lao | :khmer | :myanmar
+}
+
+fn key_of(text: Str) -> Text {
+  if text.bytes.is_ascii() { return text.lower_ascii() }
+  if text == "©" { "c" } else { unicode.nfc(unicode.fold_full(text)) }
+}
+
+pub fn split(text: Str, first_line: Int = 1) -> List<Word> {
+  var words = List<Word>(), line = first_line, lead = ""
+  var previous = CharKind.space
+  var is_attached = false  // whether there's been a word since the last space
+  for c in text.chars {
+    kind = kind_of(c)
+    match kind {
+      :invisible => continue
+      :space => {
+        if c == '\n' { line += 1 }
+        is_attached = false
+        lead.clear()
+      }
+      :punctuation => if is_attached {
+        words[words.size - 1].trail.push_char(c)
+      } else {
+        lead.push_char(c)
+      }
+      :accent => {
+        if previous is :letter | :alone { words[words.size - 1].text.push_char(c) }
+        continue
+      }
+      :letter | :alone => {
+        if kind is :alone or previous is not :letter {
+          // Some editors wrap after a hyphen, which mustn't pull its two halves apart.
+          is_joined = is_attached or words.last() is some(last) and last.trail == "-"
+          words.push(Word { text: "", key: "", line, lead: replace(edit lead, ""), is_joined })
+          is_attached = true
+        }
+
+        words[words.size - 1].text.push_char(c)
+      }
+    }
+
+    previous = kind
+  }
+
+  for edit word in words { word.key = key_of(word.text) }
+  mark_addresses(edit words)
+  words
+}
+
+fn mark_addresses(edit words: [Word]) {
+  var start = 0
+  for end in 1..=words.size {
+    if end < words.size and words[end].is_joined { continue }
+    if words[start].key == "www" or words[start..end - 1].any(has_address_sign) {
+      for edit word in words[start..end] { word.is_address = true }
+    }
+
+    start = end
+  }
+}
+
+fn has_address_sign(word: Word) -> Bool { word.trail == "@" or word.trail == "://" }
+
+pub fn keys(words: [Word]) -> List<Text> { words.map(word => word.key) }
+
+const loose_ends = ascii_set(".,;:-/*#|")
+
+// Returns the words on one line, for a person to read.
+pub fn phrase(words: [Word]) -> Text {
+  var text = ""
+  for word in words {
+    if not text.is_empty() and not word.is_joined { text.push(' ') }
+    text.add("{word.lead}{word.text}{word.trail}")
+  }
+
+  text.trim_chars(loose_ends)
+}

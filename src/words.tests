@@ -1,0 +1,32 @@
+fn spaced_keys(text: Str) -> Text { keys(split(text)).join(" ") }
+
+test spaced_keys {
+  ""                            => ""
+  " * --- * "                   => ""
+  "Provided \"AS IS\", v2.0"    => "provided as is v2 0"
+  "“as\u{a0}is”"                => "as is"
+  "Copyright ©2020 (C)"         => "copyright c 2020 c"
+  "Mu\u{308}ller MÜLLER Straße" => "müller müller strasse"
+  "war\u{ad}ranty"              => "warranty"
+  "版权\n所有 Acme"             => "版 权 所 有 acme"
+}
+
+test "each word knows its line" {
+  expect split("a b\n\nc", 7).map(word => word.line) == [7, 7, 9]
+}
+
+test "a break after a hyphen leaves an address whole" {
+  words = split("Jo <jo@big-\n * shop.example> at www.example.org today")
+  expect keys(words.filter(word => not word.is_address)) == ["jo", "at", "today"]
+}
+
+test "a phrase keeps its inner punctuation, and drops the decoration" {
+  expect phrase(split("* (c) Acme,\n * Inc. and/or non-\n * free.  *"))
+    == "(c) Acme, Inc. and/or non-free"
+}
+
+test "the kind of space between two texts changes only line numbers" (left: Text, right: Text) {
+  on_one_line = split("{left} {right}").map(word => Word { ..word, line: 0 })
+  wrapped = split("{left}\t\r\n * {right}").map(word => Word { ..word, line: 0 })
+  expect wrapped == on_one_line
+}
