@@ -1,0 +1,119 @@
+// Finds the comments at the top of a file, and strips their marks.
+import ./languages { Style }
+import ./words { Word }
+
+// The words ahead of a file's first code, and where each comment ends among them. A comment ends at
+// an empty line outside the marks, or where the marks change. No comment is without words.
+pub data Header { words: List<Word> = [], comment_ends: List<Size> = [] }
+
+// Reads a text that has no comment marks, such as a license file.
+pub fn of_plain_text(text: Str) -> Header {
+  var header = Header {}
+  header.add_comment(text, 1)
+  header
+}
+
+fn Header.add_comment(edit self, text: Str, line: Int) {
+  var found = words.split(text, line)
+  if found.first() is some(first) and is_keep_tag(first) { found.remove(0) }
+  if found.is_empty() { return }
+  @words.append(found)
+  @comment_ends.push(@words.size)
+}
+
+// These tags belong to the comment's marks: they tell a minifier to keep it.
+fn is_keep_tag(word: Word) -> Bool {
+  word.lead.ends_with("@") and word.key is "license" | "preserve"
+}
+
+// One line comment, or one pair of block marks.
+data Piece { style: Style, is_documentation: Bool, body: Str, rest: Str }
+
+fn Piece.is_marked_like(self, other: Piece) -> Bool {
+  @style == other.style and @is_documentation == other.is_documentation
+}
+
+pub fn of_source(source: Str, styles: [Style]) -> Header {
+  var header = Header {}, rest = source, line = 1
+  var comment = "", comment_line = 1
+  var previous: Piece? = none  // the comment's last piece
+  loop {
+    start = rest.trim_start()
+    line_breaks = rest[..rest.size - start.size].count("\n")
+    line += line_breaks
+    if previous is none and skip_preamble(start) is some(after) {
+      line += start[..start.size - after.size].count("\n")
+      rest = after
+      continue
+    }
+
+    piece = next_piece(start, styles) else break
+    if previous is some(last) and piece.is_marked_like(last) and line_breaks < 2 {
+      comment.add(if line_breaks == 0 { " " } else { "\n" })
+    } else {
+      header.add_comment(comment, comment_line)
+      comment.clear()
+      comment_line = line
+    }
+
+    is_first = header.words.is_empty() and comment.is_blank()
+    if not (is_first and is_directive(piece.body)) { comment.add(piece.body) }
+    line += piece.body.count("\n")
+    rest = piece.rest
+    previous = piece
+  }
+
+  header.add_comment(comment, comment_line)
+  header
+}
+
+fn next_piece(text: Str, styles: [Style]) -> Piece? {
+  style = try Style.all.first_where(style => styles.has(style) and is_opened_by(text, style.open))
+  inside = text[style.open.size..]
+  end = inside.find_bytes(if style.close.is_empty() { "\n" } else { style.close })
+  body = inside[..end else inside.size]
+  is_documentation = match style {
+    :slashes => body.starts_with("!") or body.starts_with("/") and not body.starts_with("//")
+    :slash_star => body.starts_with("!") or body.starts_with("*") and not body.starts_with("**")
+    else => false
+  }
+
+  Piece { style, is_documentation, body, rest: inside[body.size..].trim_prefix(style.close) }
+}
+
+// A mark that's a word, such as REM, may be in either case, and can't be the start of a longer
+// word.
+fn is_opened_by(text: Str, mark: Str) -> Bool {
+  if not text.first_bytes(mark.size).equals_no_case_ascii(mark) { return false }
+  not (mark[mark.size - 1].is_letter() and text.get(mark.size) is some(next) and next.is_letter())
+}
+
+// What has to come first in a file, even ahead of its notice, and how each ends.
+const preambles: List<(Text, Text)> = [
+  ("#!", "\n"),
+  ("<?xml", ">"),
+  ("<!doctype", ">"),
+  ("<?php", ""),
+  ("@echo off", ""),
+  ("@charset", ";"),
+]
+
+// Returns what follows the preamble, if the text begins with one.
+fn skip_preamble(text: Str) -> Str? {
+  if text.starts_with("#![") or text.starts_with("#!\n") { return none }
+  (open, close) = try preambles.first_where(preamble => is_opened_by(text, preamble.0))
+  rest = text[open.size..]
+  if close.is_empty() { rest } else { rest.cut_text(close).1 else "" }
+}
+
+const directives: List<Text> = [
+  "-*-", "coding:", "coding=", "encoding:", "vim:", "go:build", "+build", "syntax=",
+  "frozen_string_literal:",
+]
+
+// Returns whether a comment is a one-line setting for an editor or a compiler.
+fn is_directive(body: Str) -> Bool {
+  text = body.trim()
+  if text.has('\n') or text.starts_with("-*-") and not text.ends_with("-*-") { return false }
+  directives.any(directive => text.starts_with(directive))
+}
