@@ -1,0 +1,170 @@
+// Decides which words may fill a reference's blanks. A blank that took anything would hide a clause
+// that was added next to it, so each takes only what looks like years or a name.
+import unicode
+import ./words { Word }
+
+pub type Blank =
+  | year    // years, such as "2019-21, 2024"
+  | name    // any name, such as a product's
+  | holder  // a copyright holder's name, which further copyright lines may follow
+
+// Returns whether `words[start..end]` may fill the blank.
+pub spec fn fits(blank: Blank, words: [Word], start: Int, end: Int) -> Bool {
+  0 <= start < end <= words.size
+    and can_begin(blank, words, start)
+    and every at in start + 1..end { can_continue(blank, words, at) }
+}
+
+pub fn can_begin(blank: Blank, words: [Word], at: Size) -> Bool {
+  require at < words.size
+
+  if blank is :year { is_full_year(words[at]) } else { can_be_in_name(words, at) }
+}
+
+pub fn can_continue(blank: Blank, words: [Word], at: Size) -> Bool {
+  require 0 < at < words.size
+
+  match blank {
+    :year => is_year(words, at)
+    :name => continues_name(words, at)
+    :holder => continues_name(words, at)
+      or is_year(words, at)
+      or is_copyright_sign(words, at)
+      or can_be_in_name(words, at) and is_after_years_or_sign(words, at)
+  }
+}
+
+fn is_full_year(word: Word) -> Bool {
+  word.key.size == 4 and word.key.parse_digits(10) is some(year) and 1900 <= year < 2200
+}
+
+// Includes the ends of ranges and lists, as in "2019-21", "1998, 99" and "2019-present".
+pub fn is_year(words: [Word], at: Size) -> Bool {
+  word = words[at]
+  if word.is_address { return false }
+  if is_full_year(word) { return true }
+  before = words.get(at - 1) else return false
+  if word.key == "present" { return is_full_year(before) }
+  is_two_digits(word)
+    and (is_full_year(before) or is_two_digits(before))
+    and not before.trail.is_empty()
+}
+
+fn is_two_digits(word: Word) -> Bool {
+  word.key.size == 2 and word.key.parse_digits(10) is not none
+}
+
+// Returns whether this is "©", "(c)" or a "Copyright" that introduces a holder, as opposed to those
+// in "the above copyright notice" and "(c) You must retain".
+pub fn is_copyright_sign(words: [Word], at: Size) -> Bool {
+  word = words[at]
+  if word.text == "©" { return true }
+  if is_circled_c(word) and words.get(at - 1) is some(before) and before.key == "copyright" {
+    return true
+  }
+
+  next = words.get(at + 1) else return false
+  if is_circled_c(word) { return is_full_year(next) }
+  if word.key != "copyright" { return false }
+  is_circled_c(next)
+    or is_full_year(next)
+    or has_capital(word)
+      and not is_lower_case(next)
+      and not ends_sentence(word)
+      and can_be_in_name(words, at + 1)
+      and not is_copyright_term(next)
+}
+
+fn is_circled_c(word: Word) -> Bool {
+  word.text == "©" or word.key == "c" and word.trail.starts_with(")")
+}
+
+pub fn is_after_years_or_sign(words: [Word], at: Size) -> Bool {
+  at > 0 and (is_year(words, at - 1) or is_copyright_sign(words, at - 1))
+}
+
+fn can_be_in_name(words: [Word], at: Size) -> Bool {
+  word = words[at]
+  if word.is_address { return true }
+
+  // Many licenses put "the copyright holder" where a name could be.
+  if word.key == "copyright" { return words.get(at + 1) is some(next) and is_role(next) }
+  not is_year(words, at)
+    and not is_circled_c(word)
+    and not is_legal_term(word)
+    and not is_clause_word(word)
+}
+
+// Returns whether a name that has reached the word before may go on with this one.
+pub fn continues_name(words: [Word], at: Size) -> Bool {
+  require 0 < at < words.size
+
+  before = words[at - 1]
+  word = words[at]
+  if not can_be_in_name(words, at) { return false }
+  if word.is_address or is_company_form(word) { return true }
+  if before.trail.contains("。") { return false }
+  if word.is_joined { return true }
+  if word.key == "the" { return is_connector(before) or before.trail.has(',') }
+  if ends_sentence(before) { return is_lower_case(word) and is_connector(word) }
+
+  // This allows "the curl authors" and "Jane Doe and others", but not "Jane Doe except".
+  not is_lower_case(word)
+    or is_connector(word)
+    or is_role(word)
+    or is_connector(before)
+    or not has_capital(before) and not before.is_address
+}
+
+fn ends_sentence(word: Word) -> Bool {
+  is_abbreviation = word.text.char_count() == 1 and has_capital(word)
+    or word.key is "dr" | "prof" | "mr" | "mrs" | "ms" | "st" | "univ" | "dept"
+  word.trail.has('.') and not word.trail.has(',') and not is_abbreviation
+}
+
+fn has_capital(word: Word) -> Bool { word.text.chars.any(c => unicode.is_upper(c)) }
+
+// A word of digits, or of a script that has no case, isn't in lower case.
+fn is_lower_case(word: Word) -> Bool {
+  not has_capital(word) and word.text.chars.any(c => unicode.is_lower(c))
+}
+
+// A word that is rare outside a license.
+pub fn is_legal_term(word: Word) -> Bool {
+  word.key is "copyright" | "copyrighted" | "license" | "licence" | "licensed" | "licenced"
+    | "licensee" | "licensor" | "licensing" | "sublicense" | "spdx" | "warranty" | "warranties"
+    | "liable" | "liability" | "redistribute" | "redistributed" | "redistribution"
+    | "redistributions" | "commercial" | "commercially" | "noncommercial" | "proprietary"
+    | "confidential" | "royalty" | "royalties" | "patent" | "patents" | "hereby" | "prohibited"
+    | "forbidden"
+}
+
+// A word that is common in clauses, and rare in names.
+fn is_clause_word(word: Word) -> Bool {
+  word.key is "all" | "rights" | "reserved" | "permission" | "permitted" | "this" | "you"
+    | "everyone" | "no" | "not" | "never" | "only" | "except" | "unless" | "without" | "is" | "are"
+    | "be" | "shall" | "must" | "use" | "used"
+}
+
+fn is_connector(word: Word) -> Bool {
+  word.key is "and" | "or" | "the" | "of" | "for" | "at" | "by" | "its" | "other" | "individual"
+    | "et" | "al" | "de" | "del" | "della" | "di" | "da" | "do" | "dos" | "du" | "des" | "la" | "le"
+    | "van" | "von" | "der" | "den" | "ter" | "und" | "für" | "zur" | "y" | "bin"
+}
+
+fn is_role(word: Word) -> Bool {
+  word.key is "holder" | "holders" | "owner" | "owners" | "author" | "authors" | "contributors"
+    | "developers" | "maintainers" | "affiliates" | "others" | "project" | "team" | "community"
+}
+
+fn is_company_form(word: Word) -> Bool {
+  word.key is "inc" | "ltd" | "limited" | "llc" | "co" | "corp" | "gmbh" | "kg" | "plc" | "pty"
+    | "jr"
+}
+
+// A word that makes a legal term of "Copyright", or stands for a holder in a license's own sample.
+fn is_copyright_term(word: Word) -> Bool {
+  is_role(word)
+    or word.key is "notice" | "notices" | "statement" | "law" | "laws" | "act" | "treaty" | "and"
+      | "or" | "year"
+}
