@@ -1,0 +1,45 @@
+// The reference texts that headers are compared with.
+import ./blanks { Blank }
+import ./words { Word }
+
+// A word of a reference. If it stands for a blank, it's the blank's name.
+pub data Part { word: Word, blank: Blank? = none }
+
+pub data Reference { name: Text, parts: List<Part> }
+
+pub type BadReference = unknown_blank(line: Int, name: Text) | no_words
+
+BadReference is Shown {
+  fn text(self) -> Text {
+    match self {
+      :unknown_blank(line, name) =>
+        "line {line}: \{{name}…} isn't a blank: write \{year}, \{holder} or \{name}"
+      :no_words => "it has no words outside its blanks"
+    }
+  }
+}
+
+// Reads a text in which {year}, {holder} and {name} are blanks.
+pub fn parse(name: Str, text: Str) -> Reference {
+  found = words.split(text)
+  var parts = List<Part>()
+  for at, word in found {
+    is_attached_to_brace = word.is_joined and at > 0 and found[at - 1].trail.ends_with("\{")
+    if not word.lead.ends_with("\{") and not is_attached_to_brace {
+      parts.push(Part { word })
+    } else if Blank.from_name(word.key) is some(blank) and word.trail.starts_with("}") {
+      parts.push(Part { word, blank })
+    } else {
+      fail BadReference.unknown_blank(word.line, word.text)
+    }
+  }
+
+  if parts.all(part => part.blank is not none) { fail BadReference.no_words }
+  Reference { name, parts }
+}
+
+// The number of words outside the blanks.
+pub fn Reference.word_count(self) -> Size { @parts.count(part => part.blank is none) }
+
+// A header with more added and missing words than this is too far from the reference.
+pub fn Reference.max_differences(self) -> Size { max(@word_count() / 2, 1) }
