@@ -24,10 +24,8 @@ pub fn Alignment.differences(self) -> Size { @steps.count(step => step.is_differ
 pub data Bounds { starts: List<Size>, ends: List<Size> }
 
 pub fn align(parts: [Part], words: [Word], bounds: Bounds) -> Alignment {
-  require not bounds.starts.is_empty(), not bounds.ends.is_empty()
-  require every start in bounds.starts {
-    every end in bounds.ends { start <= end <= words.size }
-  }
+  require bounds.starts.has(0), every start in bounds.starts { start <= words.size }
+  require bounds.ends.has(words.size), every end in bounds.ends { end <= words.size }
 
   follow(find_routes(parts, words, bounds), parts)
 }

@@ -1,0 +1,53 @@
+import ./samples
+
+// Returns the closest license to a script's header, and the number of differences.
+fn identify(source: Str, known: [Reference] = samples.all(), expected: [Text] = []) -> Text {
+  found = closest(headers.of_source(source, [:hash]), known, expected) else return "none"
+  "{known[found.reference].name} {found.alignment.differences()}"
+}
+
+fn header(license: Str) -> Text { samples.commented("#", samples.notice(license)) }
+
+test "each license is told from the others" {
+  license = each("MIT", "Apache-2.0", "BSD-2-Clause", "BSD-3-Clause")
+  expect identify(header(license)) == "{license} 0"
+  expect identify(header(license).replace("OF ANY", "OF").replace("FOR ANY DIRECT", "FOR DIRECT"))
+    == "{license} 1"
+}
+
+test "a header that's far from every reference has no match" {
+  expect identify(each("", "# Parses the options.", "# Copyright 2020 Acme. Do as you like."))
+    == "none"
+}
+
+test "half of a reference's words may differ, and no more" {
+  known = [references.parse("R", "a b c d e f")]
+  expect identify("# a b c", known) == "R 3"
+  expect identify("# a b c x", known) == "none"
+}
+
+test "an expected license wins a tie, but not otherwise" {
+  known = [references.parse("A", "a b c d"), references.parse("B", "a b c e")]
+  expect identify("# a b c", known) == "A 1"
+  expect identify("# a b c", known, ["B"]) == "B 1"
+  expect identify("# a b c d", known, ["B"]) == "A 0"
+}
+
+test "a description counts only if it's in the notice's own comment" {
+  mit = header("MIT")
+  expect identify("# Tool.\n\n{mit}\n# Parses options.") == "MIT 0"
+  expect identify("# Tool.\n{mit}#\n# Parses options.") == "MIT 3"
+}
+
+test "a clause can't hide in a comment of its own" {
+  mit = header("MIT")
+  expect identify("{mit}\n# No commercial use.") == "MIT 3"
+  expect identify("{mit}\n# Tool.\n\n# © 2001 Bo") == "MIT 4"
+
+  // This reads as a first copyright line that lacks the word "Copyright".
+  expect identify("# © 2001 Bo\n\n{mit}") == "MIT 1"
+}
+
+test "a notice may span several comments" {
+  expect identify(header("MIT").replace("# \n", "\n")) == "MIT 0"
+}
