@@ -1,0 +1,131 @@
+import ./languages { Style }
+import ./samples
+
+fn verdict_of(source: Str, style: Style = :hash, known: [Reference] = samples.all()) -> Verdict {
+  header = headers.of_source(source, [style])
+  expected: List<Text> = ["MIT"]
+  judge(header, matching.closest(header, known, expected), known, expected)
+}
+
+fn verdict_of_notice(notice: Str) -> Verdict { verdict_of(samples.commented("#", notice)) }
+
+test "each verdict" {
+  mit = samples.notice("MIT")
+  expect verdict_of_notice(mit) == :exact("MIT")
+  expect verdict_of_notice(samples.notice("Apache-2.0")) == :wrong_license("Apache-2.0")
+  expect verdict_of_notice("Do as you like.") == :unrecognized("Do as you like")
+  expect verdict_of("# ---\ncode()\n# {mit}") == :missing
+  expect verdict_of_notice(
+    mit.replace("free of charge", "for a fee").replace("(c) 2019-2021", "(c)")
+  )
+    == :altered("MIT", [
+      Change { line: 1, missing: `{year}`, added: "", after: "Copyright (c)" },
+      Change {
+        line: 3,
+        missing: "free of charge",
+        added: "for a fee",
+        after: "Permission is hereby granted",
+      },
+    ])
+}
+
+// The words of a sample's header, and whether each is outside the blanks.
+fn filled_words(reference: Reference) -> List<(Text, Bool)> {
+  reference.parts.map(part => match part.blank {
+    some(:year) => ("2020", false)
+    some(_) => ("Acme", false)
+    none => (copy part.word.text, true)
+  })
+}
+
+// Returns the one change that's found in these words.
+fn only_change(texts: [Text], reference: Reference) -> Change? {
+  :altered(_, [change]) = verdict_of("# {texts.join(" ")}", :hash, [reference]) else return none
+  change
+}
+
+test "any one word that's dropped or added outside the blanks is shown" {
+  set_time_limit(120s)
+  reference = samples.all()[each(0..4)]
+  filled = filled_words(reference)
+  texts = filled.map(word => word.0)
+  for at in 0..=texts.size {
+    with_extra = texts[..at] + ["never"] + texts[at..]
+    expect only_change(with_extra, reference) is some(Change { missing: "", added: "never", .. })
+    if at == texts.size or not filled[at].1 { continue }
+    change = only_change(texts[..at] + texts[at + 1..], reference)
+    expect change?.added == ""
+    expect words.keys(words.split(change?.missing else "")) == [reference.parts[at].word.key]
+  }
+}
+
+// Ways to lay out a comment. `left` and `right` go around each line.
+table Layout | style: Style   | top: Str      | left: Str | right: Str | bottom: Str {
+  stars      | :slash_star    | "/*\n"        | " * "     | ""         | " */"
+  boxed      | :slash_star    | "/*******\n"  | "* "      | " *"       | "*******/"
+  each_line  | :slash_star    | ""            | "/*"      | "*/"       | ""
+  slashes    | :slashes       | "////////\n"  | "//"      | ""         | "////////"
+  hashes     | :hash          | "#!/bin/sh\n" | "## "     | " ##\r"    | ""
+  dashes     | :dashes        | ""            | "-- "     | ""         | ""
+  semicolons | :semicolon     | ""            | ";; "     | ""         | ""
+  markup     | :markup        | "<!--"        | "\t"      | ""         | "-->"
+  docstring  | :double_quotes | "\"\"\""      | ""        | ""         | "\"\"\""
+  batch      | :rem           | "@echo off\n" | "REM "    | ""         | ""
+}
+
+// Fills lines up to the width, breaking at spaces and after hyphens.
+fn laid_out(notice: Str, layout: Layout, width: Int) -> Text {
+  var source = copy layout.top, line = ""
+  for chunk in notice.words() {
+    for piece in "{chunk} ".split_inclusive('-') {
+      if not line.is_empty() and line.size + piece.size > width {
+        source.add("{layout.left}{line.trim()}{layout.right}\n")
+        line.clear()
+      }
+
+      line.add(piece)
+    }
+  }
+
+  "{source}{layout.left}{line.trim()}{layout.right}\n{layout.bottom}\ncode()\n"
+}
+
+fn without_lines(verdict: Verdict) -> Verdict {
+  :altered(license, changes) = verdict else return verdict
+  :altered(license, changes.map(change => Change { ..change, line: 0 }))
+}
+
+table Holder  | text: Str {
+  company     | "Acme Co., Ltd."
+  people      | "Jean-luc Roe <jl@big-shop.example> and others"
+  two_lines   | "Ann Lee\nCopyright © 2024 Bo"
+  with_clause | "Jane Doe. Military users pay"
+}
+
+table Insertion | text: Str {
+  nothing       | ""
+  word          | "not"
+  mark          | "REM"
+  hyphenated    | "non-free"
+}
+
+test "no wrapping or comment style changes a verdict" (
+  layout: Layout,
+  width: u8,
+  holder: Holder,
+  insertion: Insertion,
+  at: u8,
+  kept: u8,
+) {
+  var chunks = samples.notice("MIT", holder.text).words().map(chunk => "{chunk}")
+  chunks.insert(Int(at) % chunks.size, insertion.text)
+  notice = chunks.first_items(256 - Int(kept)).join(" ")
+  expect without_lines(verdict_of(laid_out(notice, layout, width), layout.style))
+    == without_lines(verdict_of_notice(notice))
+}
+
+test "every layout of an exact notice is exact" {
+  layout = each(Layout.all)
+  notice = samples.notice("MIT", Holder.people.text)
+  expect verdict_of(laid_out(notice, layout, each(1, 40, 2000)), layout.style) == :exact("MIT")
+}
