@@ -85,3 +85,6 @@ pub fn Policy.rule_for(self, path: Str) -> Rule? {
 pub fn Policy.ignores(self, path: Str, is_folder: Bool) -> Bool {
   @ignored.ignores(path, is_folder)
 }
+
+// No license is accepted where no rule applies.
+pub fn Policy.licenses_for(self, path: Str) -> List<Text> { @rule_for(path)?.licenses else [] }

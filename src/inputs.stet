@@ -1,0 +1,42 @@
+// Reads the files that the release manager supplies.
+import io
+import ./decoding
+import ./policy { Policy }
+import ./references { Reference }
+
+// `files` identifies the inputs themselves, which aren't checked if they're inside the tree.
+pub data Inputs { references: List<Reference>, policy: Policy, files: List<io.Stat> }
+
+// A mistake in what was supplied, which keeps the check from starting.
+pub data BadInput { message: Text }
+
+pub fn read(licenses: Path, policy_file: Path) -> Inputs {
+  var known = List<Reference>(), files = List<io.Stat>()
+  for name in io.list_names(licenses) {
+    if name.starts_with(".") { continue }
+    path: Path = "{licenses}/{name}"
+    text = read_text(path, edit files)
+    reference = references.parse(name.trim_suffix(".txt"), text) catch e {
+      fail BadInput { message: "{path}: {e}" }
+    }
+
+    known.push(reference)
+  }
+
+  if known.is_empty() {
+    fail BadInput { message: "{licenses}: there are no reference texts here" }
+  }
+
+  policy_text = read_text(policy_file, edit files)
+  parsed = policy.parse(policy_text, known.map(reference => reference.name)) catch e {
+    fail BadInput { message: "{policy_file}: {e}" }
+  }
+
+  Inputs { references: known, policy: parsed, files }
+}
+
+fn read_text(path: Path, edit files: List<io.Stat>) -> Text {
+  file = io.open(path)
+  files.push(file.stat())
+  decoding.decode(file.read_all())
+}

@@ -1,0 +1,29 @@
+#!/bin/sh
+# Runs the built program on links, a pipe and odd names, which the simulated disk can't fully show.
+set -e
+
+mkdir licenses tree elsewhere
+echo 'Anyone may copy this file.' > licenses/Free.txt
+echo 'folder . = Free' > tree/policy
+echo '// Anyone may copy this file.' > tree/good.c
+cp tree/good.c "tree/$(printf 'caf\351.c')"
+echo 'int unchecked;' > elsewhere/a.c
+ln -s good.c tree/inside.c
+ln -s nowhere.c tree/dangling.c
+ln -s ../elsewhere tree/outside
+mkfifo tree/pipe.c
+
+code=0
+"$PROGRAM" tree --licenses licenses --policy tree/policy --all > out || code=$?
+diff - out <<'END'
+caf�.c: exact: Free
+dangling.c: skipped: a link that leads to nothing outside the tree
+good.c: exact: Free
+inside.c: skipped: a link that leads to nothing outside the tree
+outside: unreadable: a link that may lead out of the tree, and isn't followed
+pipe.c: skipped: not a regular file
+policy: skipped: one of the check's own inputs
+
+Files: 2 exact, 1 unreadable, 4 skipped.
+END
+test "$code" = 2
