@@ -79,7 +79,7 @@ fn is_circled_c(word: Word) -> Bool {
   word.text == "©" or word.key == "c" and word.trail.starts_with(")")
 }
 
-pub fn is_after_years_or_sign(words: [Word], at: Size) -> Bool {
+fn is_after_years_or_sign(words: [Word], at: Size) -> Bool {
   at > 0 and (is_year(words, at - 1) or is_copyright_sign(words, at - 1))
 }
 
@@ -125,7 +125,7 @@ fn ends_sentence(word: Word) -> Bool {
 fn has_capital(word: Word) -> Bool { word.text.chars.any(c => unicode.is_upper(c)) }
 
 // A word of digits, or of a script that has no case, isn't in lower case.
-fn is_lower_case(word: Word) -> Bool {
+pub fn is_lower_case(word: Word) -> Bool {
   not has_capital(word) and word.text.chars.any(c => unicode.is_lower(c))
 }
 
@@ -163,7 +163,7 @@ fn is_company_form(word: Word) -> Bool {
 }
 
 // A word that makes a legal term of "Copyright", or stands for a holder in a license's own sample.
-fn is_copyright_term(word: Word) -> Bool {
+pub fn is_copyright_term(word: Word) -> Bool {
   is_role(word)
     or word.key is "notice" | "notices" | "statement" | "law" | "laws" | "act" | "treaty" | "and"
       | "or" | "year"

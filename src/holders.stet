@@ -1,0 +1,53 @@
+// Finds the copyright holders that a header names.
+import ./alignment { Step }
+import ./blanks
+import ./references { Part }
+import ./words { Word }
+
+// The words of a holder's name.
+pub type Name = List<Word> where it.size > 0
+
+// Returns the names in the {holder} blanks that `steps` fill, and those in any other copyright
+// line. With no steps, as for a header that's unrecognized, it still finds the latter.
+pub fn find(words: [Word], steps: [Step], parts: [Part]) -> List<Name> {
+  fills = steps.filter(step => step.move is :filled and parts[step.part].blank is some(:holder))
+  var names = List<Name>(), at = 0
+  var has_sign = false, has_year = false  // in the run of signs and years just before `at`
+  while at < words.size {
+    if blanks.is_copyright_sign(words, at) {
+      has_sign = true
+    } else if blanks.is_year(words, at) {
+      has_year = true
+    } else if words[at].key != "by" {
+      fill = fills.first_where(fill => fill.start <= at < fill.end)
+      if fill is not none or has_sign and begins_name(words, at, has_year) {
+        start = at
+        limit = fill?.end else words.size
+        while at + 1 < limit and blanks.continues_name(words, at + 1) { at += 1 }
+        names.push(copy words[start..at + 1])
+      }
+
+      has_sign = false
+      has_year = false
+    }
+
+    at += 1
+  }
+
+  names
+}
+
+// Without a year, this may be a license's own sample, such as "Copyright (C) <year> <name>".
+fn begins_name(words: [Word], at: Size, has_year: Bool) -> Bool {
+  if not has_year {
+    return blanks.can_begin(:name, words, at)
+      and not blanks.is_lower_case(words[at])
+      and not blanks.is_copyright_term(words[at])
+  }
+
+  // The second case is a name like "No Starch Press", which no blank would take.
+  blanks.can_begin(:name, words, at)
+    or at + 1 < words.size
+      and blanks.continues_name(words, at + 1)
+      and not blanks.is_lower_case(words[at + 1])
+}

@@ -1,0 +1,30 @@
+import ./alignment { Bounds }
+
+fn shown(names: [Name]) -> Text { names.map(name => words.phrase(name)).join(" | ") }
+
+fn with_no_reference(header: Str) -> Text { shown(find(words.split(header), [], [])) }
+
+test with_no_reference {
+  "Copyright 2020 Acme, Inc. All rights reserved."       => "Acme, Inc"
+  "© 2019-21 by Ann Lee (c) 2022 bo\nThis file is free." => "Ann Lee | bo"
+  "Copyright The Go Authors. Use it."                    => "The Go Authors"
+  "Copyright (C) Acme Ltd 2020"                          => "Acme Ltd"
+  "Copyright 2020 No Starch Press"                       => "No Starch Press"
+  "Copyright 2020. All Rights Reserved."                 => ""
+  "The above copyright notice. IN NO EVENT SHALL THE COPYRIGHT HOLDERS BE LIABLE" => ""
+  "Copyright (C) <year> <name of author>. (c) You must. Written in 2020 by Ann" => ""
+}
+
+fn with_reference(reference: Str, header: Str) -> Text {
+  parts = references.parse("R", reference).parts
+  found = words.split(header)
+  steps = alignment.align(parts, found, Bounds { starts: [0], ends: [found.size] }).steps
+  shown(find(found, steps, parts))
+}
+
+test with_reference {
+  `Copyright {year} {holder} Anyone may`, "Copyright 2020 Ann Lee Anyone may" => "Ann Lee"
+  `© {year} {holder} Free`, "© 2019 Ann, 2020 Bo. Copyright 2021 Cy Free"     => "Ann | Bo | Cy"
+  `{name} is by {holder}`, "Tool is by ann"                                   => "ann"
+  `Copyright {year} The Go Authors.`, "Copyright 2020 The Go Authors."        => "The Go Authors"
+}
