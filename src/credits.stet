@@ -1,0 +1,36 @@
+// Looks up names in the product's notices file.
+import ./words { Word }
+
+// A name as it's compared, with a space on each side of each word, so that only whole words match.
+pub type Key = Text
+
+// Leaves out the addresses, which notices often do too, unless the name has nothing else.
+pub fn key_of(name: [Word]) -> Key {
+  plain = name.filter(word => not word.is_address)
+  spaced(if plain.is_empty() { name } else { plain })
+}
+
+// A hyphenated word stays whole, so that "left-pad" doesn't credit "pad". A version may follow one,
+// as in "zlib-1.3".
+fn spaced(words: [Word]) -> Text {
+  var text = ""
+  for at, word in words {
+    is_second_half = at > 0 and words[at - 1].trail == "-" and not word.key[0].is_digit()
+    text.add(if is_second_half { "-" } else { " " })
+    text.add(word.key)
+  }
+
+  text + " "
+}
+
+pub type Credits { with_addresses: Text, without_addresses: Text }
+
+pub fn Credits.new(notices: Str) -> Credits {
+  found = words.split(notices)
+  Credits { with_addresses: spaced(found), without_addresses: key_of(found) }
+}
+
+// Returns whether the notices have the name's words, together and in order.
+pub fn Credits.mention(self, name: Str) -> Bool {
+  not name.is_blank() and (@without_addresses.contains(name) or @with_addresses.contains(name))
+}
