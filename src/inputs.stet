@@ -1,16 +1,22 @@
 // Reads the files that the release manager supplies.
 import io
+import ./credits { Credits }
 import ./decoding
 import ./policy { Policy }
 import ./references { Reference }
 
 // `files` identifies the inputs themselves, which aren't checked if they're inside the tree.
-pub data Inputs { references: List<Reference>, policy: Policy, files: List<io.Stat> }
+pub data Inputs {
+  references: List<Reference>,
+  policy: Policy,
+  notices: Credits,
+  files: List<io.Stat>,
+}
 
 // A mistake in what was supplied, which keeps the check from starting.
 pub data BadInput { message: Text }
 
-pub fn read(licenses: Path, policy_file: Path) -> Inputs {
+pub fn read(licenses: Path, policy_file: Path, notices_file: Path) -> Inputs {
   var known = List<Reference>(), files = List<io.Stat>()
   for name in io.list_names(licenses) {
     if name.starts_with(".") { continue }
@@ -32,7 +38,8 @@ pub fn read(licenses: Path, policy_file: Path) -> Inputs {
     fail BadInput { message: "{policy_file}: {e}" }
   }
 
-  Inputs { references: known, policy: parsed, files }
+  notices = Credits(read_text(notices_file, edit files))
+  Inputs { references: known, policy: parsed, notices, files }
 }
 
 fn read_text(path: Path, edit files: List<io.Stat>) -> Text {

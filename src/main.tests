@@ -3,19 +3,21 @@ import server/scenarios { CommandResult, main_host, run_command, write_file }
 
 const free = "Copyright 2020 Acme. Anyone may copy this file, free of charge."
 const kept = "Property of Acme, and not to be shared with anyone."
+const none_left_out = "Left out of the notices: 0 holders, 0 libraries.\n"
 
 fn with_tree(scene: fn()) {
   files: List<(Str, [u8])> = [
     ("licenses/Free.txt", `Copyright {year} {holder}. Anyone may copy this file, free of charge.`),
     ("licenses/Kept", `Property of {name}, and not to be shared with anyone.`),
     ("policy", "folder . = Free\nowner Acme\nignore build/\n"),
+    ("notices", "This product includes zlib, by Ann Lee."),
     ("tree/main.c", "/* {free} */\nint main;\n"),
   ]
   scenarios.run(main, autostart: false, files: files, scene)
 }
 
 fn run_check(more: Str = "") -> CommandResult {
-  run_command("tree --licenses licenses --policy policy {more}".trim())
+  run_command("tree --licenses licenses --policy policy --notices notices {more}".trim())
 }
 
 fn refusal(message: Str) -> CommandResult {
@@ -29,7 +31,7 @@ test "a tree that's in order passes" with scenarios {
     write_file("tree/README.md", "Hello")
     write_file("tree/logo.png", "PNG\0")
     write_file("tree/build/out.c", "")
-    expect run_check() == CommandResult { stdout: "Files: 3 exact, 3 skipped.\n" }
+    expect run_check() == CommandResult { stdout: "Files: 3 exact, 3 skipped.\n{none_left_out}" }
     expect run_check("--all").stdout == """
       LICENSE: exact: Free
       README.md: skipped: a document or data
@@ -39,6 +41,7 @@ test "a tree that's in order passes" with scenarios {
       run: exact: Free
 
       Files: 3 exact, 3 skipped.
+      Left out of the notices: 0 holders, 0 libraries.
 
       """
   })
@@ -65,6 +68,7 @@ test "each kind of problem is reported" with scenarios {
           line 1: added "Sole" at the start
 
         Files: 1 exact, 2 altered, 1 with the wrong license, 1 unrecognized, 1 missing.
+        Left out of the notices: 0 holders, 0 libraries.
 
         """,
     }
@@ -77,7 +81,7 @@ test "a file that no rule covers doesn't pass" with scenarios {
     write_file("tree/own/a.c", "// {kept}")
     expect run_check() == CommandResult {
       exit_code: 1,
-      stdout: "main.c: wrong license: Free (the policy has no rule for this folder)\n\nFiles: 1 exact, 1 with the wrong license.\n",
+      stdout: "main.c: wrong license: Free (the policy has no rule for this folder)\n\nFiles: 1 exact, 1 with the wrong license.\n{none_left_out}",
     }
   })
 }
@@ -88,7 +92,7 @@ test "a folder that can't be read fails the check, and the rest are still checke
     main_host().edit_disk(disk => disk.denied = ["tree/secret/a.c"])
     expect run_check() == CommandResult {
       exit_code: 2,
-      stdout: "secret: unreadable: tree/secret: access is denied\n\nFiles: 1 exact, 1 unreadable.\n",
+      stdout: "secret: unreadable: tree/secret: access is denied\n\nFiles: 1 exact, 1 unreadable.\n{none_left_out}",
     }
   })
 }
@@ -110,5 +114,67 @@ test "a mistake in what's supplied stops the check" with scenarios {
     expect run_check() == refusal("tree: there are no source files to check")
     write_file("licenses/Bad", "---")
     expect run_check() == refusal("licenses/Bad: it has no words outside its blanks")
+  })
+}
+
+fn free_by(holder: Str) -> Text { "// {free.replace("Acme", holder)}" }
+
+test "holders and libraries that the notices leave out are reported" with scenarios {
+  with_tree(() => {
+    write_file(
+      "policy",
+      """
+        folder . = Free
+        library zlib-1.3 = Free as zlib
+        library pad = Free
+        owner Acme
+        """,
+    )
+    write_file("tree/zlib-1.3/a.c", free_by("Ann Lee"))
+    write_file("tree/pad/a.c", free_by("Ann Lee.\n// Copyright 2021 Bo Roe"))
+    write_file("tree/pad/b.c", free_by("BO ROE <bo@b.example>"))
+    write_file("tree/pasted.c", free_by("Acme Rivals"))
+    expect run_check() == CommandResult {
+      exit_code: 1,
+      stdout: """
+        pad/: not in the notices: library "pad"
+        pad/a.c:2: not in the notices: holder "Bo Roe" (and in 1 other file)
+        pasted.c:1: not in the notices: holder "Acme Rivals"
+
+        Files: 5 exact.
+        Left out of the notices: 2 holders, 1 library.
+
+        """,
+    }
+
+    write_file("notices", "zlib and pad, by Ann Lee, Bo\nRoe and Acme Rivals")
+    expect run_check() == CommandResult { stdout: "Files: 5 exact.\n{none_left_out}" }
+  })
+}
+
+test "the holder of an unrecognized header needs a credit too" with scenarios {
+  with_tree(() => {
+    write_file("tree/a.c", "// (c) 2020 Cy Doe. Do whatever you like with it, and buy me a beer.")
+    expect run_check().stdout.contains("a.c:1: not in the notices: holder \"Cy Doe\"\n")
+  })
+}
+
+test "a library has to carry a notice, even if it has no source" with scenarios {
+  with_tree(() => {
+    write_file("policy", "folder . = Free\nlibrary zlib = Free\nowner Acme")
+    write_file("tree/zlib/libz.a", "\0")
+    expect run_check() == CommandResult {
+      exit_code: 1,
+      stdout: """
+        zlib/: missing: the library has no license file or source file
+
+        Files: 1 exact, 1 skipped.
+        Left out of the notices: 0 holders, 0 libraries. Libraries with no notice of their own: 1.
+
+        """,
+    }
+
+    write_file("tree/zlib/COPYING", free)
+    expect run_check().exit_code == 0
   })
 }

@@ -3,6 +3,7 @@ import cores
 import io
 import ./decoding
 import ./headers { Header }
+import ./holders
 import ./inputs { BadInput, Inputs }
 import ./languages
 import ./matching
@@ -21,7 +22,7 @@ pub table Skip | reason: Str {
 pub type Outcome = checked(Verdict) | skipped(Skip) | unreadable(reason: Text)
 
 // `path` is relative to the top of the tree.
-pub data Finding { path: Text, outcome: Outcome }
+pub data Finding { path: Text, outcome: Outcome, holders: List<holders.Name> = [] }
 
 // Returns a finding for each file, and for each folder that wasn't entered, sorted by path.
 pub fn survey(top: Path, inputs: Inputs) -> List<Finding> {
@@ -50,40 +51,55 @@ pub fn survey(top: Path, inputs: Inputs) -> List<Finding> {
   listed = entries.filter(
     entry => entry.stat.kind is not :folder or inputs.policy.ignores(entry.name, true)
   )
-  findings.append(cores.map(listed, entry => Finding {
-    path: entry.name,
-    outcome: examine(entry, inputs) catch e { :unreadable(e.unquoted()) },
-  }))
-
+  findings.append(cores.map(listed, entry => examine(entry, inputs)))
   findings.sort_by(finding => finding.path[..])
   findings
 }
 
-fn examine(entry: io.WalkEntry, inputs: Inputs) -> Outcome {
-  if inputs.policy.ignores(entry.name, entry.stat.kind is :folder) { return :skipped(:ignored) }
-  if inputs.files.any(file => file.is_same_file(entry.stat)) { return :skipped(:input) }
-  if entry.stat.kind is :link {
-    // What's inside the tree is checked where it is.
-    _ = io.stat(entry.path) catch io.Error { reason: :denied, .. } {
-      return :unreadable("a link that may lead out of the tree, and isn't followed")
+fn examine(entry: io.WalkEntry, inputs: Inputs) -> Finding {
+  path = entry.name
+  header = read_header(entry, inputs) catch e {
+    outcome: Outcome = match e {
+      Skip(skip) => :skipped(skip)
+      LinkLeadsOut(_) => :unreadable("a link that may lead out of the tree, and isn't followed")
+      io.Error(error) => :unreadable(error.unquoted())
     }
 
-    return :skipped(:link)
+    return Finding { path, outcome }
   }
 
-  if entry.stat.kind is not :file { return :skipped(:special) }
-  header = match languages.kind_of(entry.name.cut_last('/').1 else entry.name) {
-    :document => return :skipped(:document)
+  expected = inputs.policy.licenses_for(path)
+  closest = matching.closest(header, inputs.references, expected)
+  names = match closest {
+    some(found) =>
+      holders.find(header.words, found.alignment.steps, inputs.references[found.reference].parts)
+    none => holders.find(header.words, [], [])
+  }
+
+  verdict = verdicts.judge(header, closest, inputs.references, expected)
+  Finding { path, outcome: :checked(verdict), holders: names }
+}
+
+data LinkLeadsOut {}
+
+// Fails with a Skip if the entry needs no notice.
+fn read_header(entry: io.WalkEntry, inputs: Inputs) -> Header {
+  if inputs.policy.ignores(entry.name, entry.stat.kind is :folder) { fail Skip.ignored }
+  if inputs.files.any(file => file.is_same_file(entry.stat)) { fail Skip.input }
+  if entry.stat.kind is :link {
+    _ = io.stat(entry.path) catch io.Error { reason: :denied, .. } { fail LinkLeadsOut {} }
+    fail Skip.link  // What's inside the tree is checked where it is.
+  }
+
+  if entry.stat.kind is not :file { fail Skip.special }
+  match languages.kind_of(entry.name.cut_last('/').1 else entry.name) {
+    :document => fail Skip.document
     :license_text => headers.of_plain_text(decoding.decode(io.read(entry.path)))
     :source(styles) => headers.of_source(decoding.decode(io.read(entry.path)), styles)
     :unknown => {
       bytes = io.read(entry.path)
-      if decoding.is_binary(bytes) { return :skipped(:binary) }
+      if decoding.is_binary(bytes) { fail Skip.binary }
       headers.of_source(decoding.decode(bytes), languages.common_styles)
     }
   }
-
-  expected = inputs.policy.licenses_for(entry.name)
-  closest = matching.closest(header, inputs.references, expected)
-  :checked(verdicts.judge(header, closest, inputs.references, expected))
 }

@@ -4,6 +4,7 @@ set -e
 
 mkdir licenses tree elsewhere
 echo 'Anyone may copy this file.' > licenses/Free.txt
+: > notices
 echo 'folder . = Free' > tree/policy
 echo '// Anyone may copy this file.' > tree/good.c
 cp tree/good.c "tree/$(printf 'caf\351.c')"
@@ -14,7 +15,7 @@ ln -s ../elsewhere tree/outside
 mkfifo tree/pipe.c
 
 code=0
-"$PROGRAM" tree --licenses licenses --policy tree/policy --all > out || code=$?
+"$PROGRAM" tree --licenses licenses --policy tree/policy --notices notices --all > out || code=$?
 diff - out <<'END'
 caf�.c: exact: Free
 dangling.c: skipped: a link that leads to nothing outside the tree
@@ -25,5 +26,6 @@ pipe.c: skipped: not a regular file
 policy: skipped: one of the check's own inputs
 
 Files: 2 exact, 1 unreadable, 4 skipped.
+Left out of the notices: 0 holders, 0 libraries.
 END
 test "$code" = 2

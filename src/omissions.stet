@@ -1,0 +1,55 @@
+// Finds what the product's notices file leaves out.
+import ./credits { Credits }
+import ./policy { Policy, Rule }
+import ./survey { Finding }
+import ./words
+
+// A place where a header names a holder.
+pub data Mention { path: Text, line: Int, name: Text, key: credits.Key }
+
+pub data Omissions {
+  holders: List<Mention>,                // every mention of a holder who lacks a credit
+  libraries: List<Rule>,                 // those that the notices file doesn't name
+  libraries_with_no_notice: List<Rule>,  // those with no file to check, such as a bare binary
+}
+
+pub fn Omissions.is_empty(self) -> Bool {
+  @holders.is_empty() and @libraries.is_empty() and @libraries_with_no_notice.is_empty()
+}
+
+pub fn find(findings: [Finding], policy: Policy, notices: Credits) -> Omissions {
+  mentions = findings.flat_map(finding => finding.holders.map(name => Mention {
+    path: finding.path,
+    line: name[0].line,
+    name: words.phrase(name),
+    key: credits.key_of(name),
+  }))
+
+  libraries = policy.rules.filter(rule => rule.library is not none)
+  Omissions {
+    holders: uncredited(mentions, policy.owners.map(key_of_text), notices),
+    libraries: libraries.filter(
+      rule => rule.library is some(name) and not notices.mention(key_of_text(name))
+    ),
+    libraries_with_no_notice: libraries.filter(
+      rule => not has_checked_file(rule, findings, policy)
+    ),
+  }
+}
+
+fn key_of_text(name: Str) -> credits.Key { credits.key_of(words.split(name)) }
+
+fn uncredited(mentions: [Mention], owners: [credits.Key], notices: Credits) -> List<Mention> {
+  // One holder may have thousands of files, so each is looked up once.
+  keys = Set.of(mentions.map(mention => mention.key))
+  absent = keys.filter(key => not owners.has(key) and not notices.mention(key))
+  mentions.filter(mention => absent.has(mention.key))
+}
+
+fn has_checked_file(library: Rule, findings: [Finding], policy: Policy) -> Bool {
+  findings.any(
+    finding => finding.outcome is :checked(_)
+      and finding.path.starts_with(library.folder)
+      and policy.rule_for(finding.path) == library
+  )
+}
