@@ -107,13 +107,19 @@ pub fn continues_name(words: [Word], at: Size) -> Bool {
   if word.is_joined { return true }
   if word.key == "the" { return is_connector(before) or before.trail.has(',') }
   if ends_sentence(before) { return is_lower_case(word) and is_connector(word) }
+  if is_role(word) and word.trail.has(':') { return false }  // as in "Author: Jane Doe"
+  if not is_plain_word(word) { return true }
 
-  // This allows "the curl authors" and "Jane Doe and others", but not "Jane Doe except".
-  not is_lower_case(word)
-    or is_connector(word)
-    or is_role(word)
-    or is_connector(before)
-    or not has_capital(before) and not before.is_address
+  // This allows "the curl authors" and "jane doe", but not "Jane Doe grudgingly", nor a clause.
+  if is_connector(before) { return true }
+  is_third_in_a_row =
+    is_plain_word(before) and words.get(at - 2) is some(first) and is_plain_word(first)
+  not has_capital(before) and not before.is_address and not is_third_in_a_row
+}
+
+// A word in lower case that has no usual place in a name.
+fn is_plain_word(word: Word) -> Bool {
+  is_lower_case(word) and not is_connector(word) and not is_role(word) and not is_circled_c(word)
 }
 
 fn ends_sentence(word: Word) -> Bool {
@@ -143,7 +149,8 @@ pub fn is_legal_term(word: Word) -> Bool {
 fn is_clause_word(word: Word) -> Bool {
   word.key is "all" | "rights" | "reserved" | "permission" | "permitted" | "this" | "you"
     | "everyone" | "no" | "not" | "never" | "only" | "except" | "unless" | "without" | "is" | "are"
-    | "be" | "shall" | "must" | "use" | "used"
+    | "be" | "shall" | "must" | "use" | "used" | "portions" | "revisions" | "written"
+    | "contributed" | "please"
 }
 
 fn is_connector(word: Word) -> Bool {

@@ -32,15 +32,18 @@ test "names fill their blanks, up to the next clause" {
 }
 
 test longest {
-  :year, "Acme 2020"                           => ""
-  :year, "12345"                               => ""
-  :holder, "2020 Acme"                         => ""
-  :holder, "All rights reserved"               => ""
-  :holder, "Jane Doe grudgingly"               => "Jane Doe"
-  :holder, "Jane Doe <j@d.example> grudgingly" => "Jane Doe <j@d.example>"
-  :holder, "Acme Inc. grudgingly"              => "Acme Inc"
-  :holder, "JANE DOE NOT FOR RESALE"           => "JANE DOE"
-  :holder, "Jane Doe Copyright"                => "Jane Doe"
+  :year, "Acme 2020"                                => ""
+  :year, "12345"                                    => ""
+  :holder, "2020 Acme"                              => ""
+  :holder, "All rights reserved"                    => ""
+  :holder, "Jane Doe grudgingly"                    => "Jane Doe"
+  :holder, "Jane Doe <j@d.example> grudgingly"      => "Jane Doe <j@d.example>"
+  :holder, "Acme Inc. grudgingly"                   => "Acme Inc"
+  :holder, "JANE DOE NOT FOR RESALE"                => "JANE DOE"
+  :holder, "Jane Doe Copyright"                     => "Jane Doe"
   :holder, "Ann. Copyright (c) 2021 bo. © Cy. Fees apply" => "Ann. Copyright (c) 2021 bo. © Cy"
-  :name, "Ann. Copyright (c) 2021 Bo"          => "Ann"
+  :holder, "Jane Doe and military users pay double" => "Jane Doe and military users"
+  :holder, "Bruce Ellis Portions Copyright 2005"    => "Bruce Ellis"
+  :holder, "KU Leuven Author: Nikos"                => "KU Leuven"
+  :name, "Ann. Copyright (c) 2021 Bo"               => "Ann"
 }
