@@ -10,7 +10,7 @@ pub type Name = List<Word> where it.size > 0
 // Returns the names in the {holder} blanks that `steps` fill, and those in any other copyright
 // line. With no steps, as for a header that's unrecognized, it still finds the latter.
 pub fn find(words: [Word], steps: [Step], parts: [Part]) -> List<Name> {
-  fills = steps.filter(step => step.move is :filled and parts[step.part].blank is some(:holder))
+  fills = holder_fills(steps, parts)
   var names = List<Name>(), at = 0
   var has_sign = false, has_year = false  // in the run of signs and years just before `at`
   while at < words.size {
@@ -20,7 +20,7 @@ pub fn find(words: [Word], steps: [Step], parts: [Part]) -> List<Name> {
       has_year = true
     } else if words[at].key != "by" {
       fill = fills.first_where(fill => fill.start <= at < fill.end)
-      if fill is not none or has_sign and begins_name(words, at, has_year) {
+      if fill?.is_sure == true or has_sign and begins_name(words, at, has_year) {
         start = at
         limit = fill?.end else words.size
         while at + 1 < limit and blanks.continues_name(words, at + 1) { at += 1 }
@@ -35,6 +35,22 @@ pub fn find(words: [Word], steps: [Step], parts: [Part]) -> List<Name> {
   }
 
   names
+}
+
+// The words in a holder's blank. One that comes right after a difference isn't sure to be a name.
+// It may be a description that's ahead of the real copyright line, if that made for fewer
+// differences.
+data Fill { start: Size, end: Size, is_sure: Bool }
+
+fn holder_fills(steps: [Step], parts: [Part]) -> List<Fill> {
+  var fills = List<Fill>()
+  for at, step in steps {
+    if step.move is not :filled or parts[step.part].blank is not some(:holder) { continue }
+    is_sure = at == 0 or not steps[at - 1].is_difference()
+    fills.push(Fill { start: step.start, end: step.end, is_sure })
+  }
+
+  fills
 }
 
 // Without a year, this may be a license's own sample, such as "Copyright (C) <year> <name>".

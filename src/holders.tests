@@ -27,4 +27,5 @@ test with_reference {
   `© {year} {holder} Free`, "© 2019 Ann, 2020 Bo. Copyright 2021 Cy Free"     => "Ann | Bo | Cy"
   `{name} is by {holder}`, "Tool is by ann"                                   => "ann"
   `Copyright {year} The Go Authors.`, "Copyright 2020 The Go Authors."        => "The Go Authors"
+  `Copyright {year} {holder} Free`, "Declarations for Big Math Copyright 2020 Ann Free" => "Ann"
 }

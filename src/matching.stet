@@ -13,8 +13,22 @@ pub data Match { reference: Size, alignment: Alignment }
 pub fn closest(header: Header, references: [Reference], expected: [Text]) -> Match? {
   if header.words.is_empty() { return none }
   bounds = bounds_of(header)
-  var best: Match? = none
+  outline = Outline(header.words, bounds)
+
+  // Aligning is slow, so the likeliest references go first, and rule out most of the others.
+  var candidates = List<(Int, Size)>()
   for index, reference in references {
+    if outline.has_enough_words_for(reference) {
+      candidates.push((outline.min_differences(reference), index))
+    }
+  }
+
+  candidates.sort()
+  var best: Match? = none
+  for (min_differences, index) in candidates {
+    reference = references[index]
+    if best is some(other) and min_differences > other.alignment.differences() { break }
+    if min_differences > reference.max_differences() { continue }
     found = alignment.align(reference.parts, header.words, bounds)
     if found.differences() > reference.max_differences() { continue }
     candidate = Match { reference: index, alignment: found }
@@ -27,6 +41,44 @@ pub fn closest(header: Header, references: [Reference], expected: [Text]) -> Mat
   }
 
   best
+}
+
+// What can be known of a header without the order of its words.
+data Outline {
+  size: Size,
+  counts: Map<Text, Int>,  // how often each word appears
+  required: Int,           // how many words any notice has to take in
+  longest_fill: Size,      // the most words that one blank could take
+}
+
+fn Outline.new(words: [Word], bounds: Bounds) -> Outline {
+  var counts = Map<Text, Int>(), longest_fill = 0, run = 0
+  for at, word in words {
+    counts.increment(word.key)
+
+    // A holder's blank takes whatever the other kinds do.
+    run = if at > 0 and blanks.can_continue(:holder, words, at) { run + 1 } else { 1 }
+    longest_fill = max(longest_fill, run)
+  }
+
+  required = bounds.ends[0] - bounds.starts[bounds.starts.size - 1]
+  Outline { size: words.size, counts, required, longest_fill }
+}
+
+fn Outline.has_enough_words_for(self, reference: Reference) -> Bool {
+  reference.word_count - @size <= reference.max_differences()
+}
+
+// No alignment with the reference has fewer differences than this.
+fn Outline.min_differences(self, reference: Reference) -> Int {
+  var shared = 0
+  for key, count in @counts {
+    if reference.counts.get(key) is some(in_reference) { shared += min(count, in_reference) }
+  }
+
+  blank_count = reference.parts.size - reference.word_count
+  added = @required - shared - blank_count * @longest_fill
+  reference.word_count - shared + max(added, 0)
 }
 
 fn rank(found: Match, references: [Reference], expected: [Text]) -> (Size, Bool, Size) {

@@ -51,3 +51,41 @@ test "a clause can't hide in a comment of its own" {
 test "a notice may span several comments" {
   expect identify(header("MIT").replace("# \n", "\n")) == "MIT 0"
 }
+
+table Token   | in_reference: Str | in_header: Str {
+  clause      | "use"             | "use"
+  plain       | "copy"            | "copy"
+  legal       | "license"         | "license"
+  year        | `{year}`          | "2020"
+  holder      | `{holder}`        | "Jane Doe"
+  new_comment | "not"             | "\n\n#"
+}
+
+type Tokens = List<Token> where it.size <= 8
+
+test "ruling references out early doesn't change the answer" (
+  texts: [Tokens; 3],
+  extra: Tokens,
+  at: u8,
+) {
+  known = texts.map(
+    text => references.parse("{text}", "{text.map(token => token.in_reference).join(" ")} use")
+  )
+
+  // The header is a near copy of the first reference.
+  split = Int(at) % (texts[0].size + 1)
+  tokens = texts[0][..split] + extra + texts[0][split..]
+  found = headers.of_source("# {tokens.map(token => token.in_header).join(" ")} use", [:hash])
+  var best: (Int, Size)? = none
+  for index, reference in known {
+    differences = alignment.align(reference.parts, found.words, bounds_of(found)).differences()
+    is_near =
+      differences == 1 or 2 * differences <= reference.parts.count(part => part.blank is none)
+    if is_near and (best is none or best is some((fewest, _)) and differences < fewest) {
+      best = (differences, index)
+    }
+  }
+
+  expect closest(found, known, []).map(each => (each.alignment.differences(), each.reference))
+    == best
+}

@@ -5,7 +5,12 @@ import ./words { Word }
 // A word of a reference. If it stands for a blank, it's the blank's name.
 pub data Part { word: Word, blank: Blank? = none }
 
-pub data Reference { name: Text, parts: List<Part> }
+pub type Reference {
+  pub readonly name: Text,
+  pub readonly parts: List<Part>,
+  pub readonly word_count: Size,        // outside the blanks
+  pub readonly counts: Map<Text, Int>,  // how often each of those words appears
+}
 
 pub type BadReference = unknown_blank(line: Int, name: Text) | no_words
 
@@ -34,12 +39,14 @@ pub fn parse(name: Str, text: Str) -> Reference {
     }
   }
 
-  if parts.all(part => part.blank is not none) { fail BadReference.no_words }
-  Reference { name, parts }
+  var counts = Map<Text, Int>()
+  for part in parts {
+    if part.blank is none { counts.increment(part.word.key) }
+  }
+
+  if counts.is_empty() { fail BadReference.no_words }
+  Reference { name, word_count: parts.count(part => part.blank is none), parts, counts }
 }
 
-// The number of words outside the blanks.
-pub fn Reference.word_count(self) -> Size { @parts.count(part => part.blank is none) }
-
 // A header with more added and missing words than this is too far from the reference.
-pub fn Reference.max_differences(self) -> Size { max(@word_count() / 2, 1) }
+pub fn Reference.max_differences(self) -> Size { max(@word_count / 2, 1) }

@@ -1,7 +1,7 @@
 test "braces make a blank, wherever they stand" {
   reference = parse("R", `(c){Year} "{holder}", the year of {name}. {}`)
   expect reference.parts.map(part => part.blank) == [none, :year, :holder, none, none, none, :name]
-  expect reference.word_count() == 4
+  expect reference.word_count == 4
 }
 
 test "a misspelled blank is refused" {
