@@ -33,7 +33,19 @@ fn Piece.is_marked_like(self, other: Piece) -> Bool {
   @style == other.style and @is_documentation == other.is_documentation
 }
 
-pub fn of_source(source: Str, styles: [Style]) -> Header {
+pub fn of_source(source: Str, styles: [Style]) -> Header { scan(source, styles).0 }
+
+// Reads just the start of a file, and returns none if the header might go on past it.
+pub fn of_source_start(start: Str, styles: [Style]) -> Header? {
+  (header, code) = scan(start, styles)
+  if code.size > longest_mark { header } else { none }
+}
+
+// No opening mark or preamble needs more bytes than this to be told from code.
+const longest_mark = 16
+
+// Returns the header and what follows it.
+fn scan(source: Str, styles: [Style]) -> (Header, Str) {
   var header = Header {}, rest = source, line = 1
   var comment = "", comment_line = 1
   var previous: Piece? = none  // the comment's last piece
@@ -64,7 +76,7 @@ pub fn of_source(source: Str, styles: [Style]) -> Header {
   }
 
   header.add_comment(comment, comment_line)
-  header
+  (header, rest.trim_start())
 }
 
 fn next_piece(text: Str, styles: [Style]) -> Piece? {

@@ -38,3 +38,13 @@ test "words keep the lines that they have in the file" {
     of_source("#!/bin/php\n<?php\n\n/* a\n b */ /* c */\n\n// d\n// e", [:slash_star, :slashes])
   expect header.words.map(word => word.line) == [4, 5, 5, 7, 8]
 }
+
+test "the start of a file gives its whole header, or none" {
+  source = "<?xml version='1.0' ?>\n<!-- a long enough comment -->\n\nREM b\n<!-- c -->\n<code>and some more of it"
+  styles: List<Style> = [:markup, :rem]
+  whole = of_source(source, styles)
+  expect of_source_start(source, styles) == whole
+  for size in 0..source.size {
+    if of_source_start(source[..size], styles) is some(header) { expect header == whole }
+  }
+}

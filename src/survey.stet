@@ -95,11 +95,31 @@ fn read_header(entry: io.WalkEntry, inputs: Inputs) -> Header {
   match languages.kind_of(entry.name.cut_last('/').1 else entry.name) {
     :document => fail Skip.document
     :license_text => headers.of_plain_text(decoding.decode(io.read(entry.path)))
-    :source(styles) => headers.of_source(decoding.decode(io.read(entry.path)), styles)
+    :source(styles) => read_comments(io.open(entry.path), styles)
     :unknown => {
-      bytes = io.read(entry.path)
-      if decoding.is_binary(bytes) { fail Skip.binary }
-      headers.of_source(decoding.decode(bytes), languages.common_styles)
+      file = io.open(entry.path)
+      if decoding.is_binary(read_start(file, first_read_bytes)) { fail Skip.binary }
+      read_comments(file, languages.common_styles)
     }
   }
+}
+
+const first_read_bytes = 8192
+
+// Reads little more than the header, since a file such as a database dump may be huge.
+fn read_comments(file: io.File, styles: [languages.Style]) -> Header {
+  var wanted = first_read_bytes
+  loop {
+    bytes = read_start(file, wanted)
+    text = decoding.decode(bytes)
+    if bytes.size < wanted { return headers.of_source(text, styles) }
+    if headers.of_source_start(text, styles) is some(header) { return header }
+    wanted *= 4
+  }
+}
+
+fn read_start(file: io.File, max_bytes: Size) -> List<u8> {
+  var bytes = List<u8>()
+  file.read_with(max_bytes: max_bytes, chunk => bytes.extend(chunk))
+  bytes
 }
