@@ -23,11 +23,30 @@ pub fn Alignment.differences(self) -> Size { @steps.count(step => step.is_differ
 // those that are chosen cost nothing.
 pub data Bounds { starts: List<Size>, ends: List<Size> }
 
+// Returns whether `words[start..end]` is the reference's word, or fills its blank.
+spec fn stands_for(part: Part, words: [Word], start: Int, end: Int) -> Bool {
+  match part.blank {
+    none => 0 <= start < words.size and end == start + 1 and words[start].key == part.word.key
+    some(blank) => blanks.fits(blank, words, start, end)
+  }
+}
+
+// Returns whether `words[start..end]` is the reference word for word, with each blank filled.
+pub spec fn is_copy(parts: [Part], words: [Word], start: Int, end: Int) -> Bool {
+  last = parts.last() else return start == end
+  any middle in start..end {
+    is_copy(parts[..parts.size - 1], words, start, middle) and stands_for(last, words, middle, end)
+  }
+}
+
 pub fn align(parts: [Part], words: [Word], bounds: Bounds) -> Alignment {
   require bounds.starts.has(0), every start in bounds.starts { start <= words.size }
   require bounds.ends.has(words.size), every end in bounds.ends { end <= words.size }
 
-  follow(find_routes(parts, words, bounds), parts)
+  claim bounds.starts.has(result.start) and bounds.ends.has(result.end)
+  claim if result.differences() == 0 { is_copy(parts, words, result.start, result.end) }
+
+  follow(find_routes(parts, words, bounds), parts, words)
 }
 
 // The moves that begin a cheapest way on from one place, as bits. A place with none is an end.
@@ -41,82 +60,124 @@ const can_add: Choices = 4
 // `fill_ends` says where its words end.
 data Row { choices: List<Choices>, fill_ends: List<Size> = [] }
 
-data Routes { rows: List<Row>, start: Size }
+// Returns whether the row only offers true matches.
+spec fn is_sound(row: Row, part: Part, words: [Word]) -> Bool {
+  every at, choices in row.choices {
+    if (choices & can_match) != 0 {
+      stands_for(
+        part,
+        words,
+        at,
+        if part.blank is none { at + 1 } else { row.fill_ends.get(at) else 0 },
+      )
+    }
+  }
+}
 
-// More than any alignment costs.
-const impossible = 1 << 58
+// There's a row for each part, and `last` is for what follows them all.
+data Routes { rows: List<Row>, last: List<Choices>, start: Size }
 
 // Works out the cheapest way to finish from each place, beginning with the reference's end.
 fn find_routes(parts: [Part], words: [Word], bounds: Bounds) -> Routes {
-  // A missing word costs a little extra, which only breaks ties. Otherwise an empty blank could
-  // take the word after it, and that word would be reported as missing.
+  claim bounds.starts.has(result.start)
+  claim result.rows.size == parts.size
+  claim every index, row in result.rows { is_sound(row, parts[index], words) }
+  claim every at, choices in result.last {
+    if choices == 0 { bounds.ends.has(at) }
+  }
+
+  var last = List.filled(words.size + 1, can_add)
+  for end in bounds.ends { last[end] = 0 }
+
   difference_cost = parts.size + 1
-  var costs = List.filled(words.size + 1, impossible)
-  for end in bounds.ends { costs[end] = 0 }
-  var last_choices = List.filled(words.size + 1, Choices(0))
+  var costs = List.filled(words.size + 1, 0)
   for at in reverse 0..words.size {
-    if costs[at] == 0 { continue }
-    costs[at] = costs[at + 1] + difference_cost
-    last_choices[at] = can_add
+    if last[at] == can_add { costs[at] = costs[at + 1] + difference_cost }
   }
 
-  var rows: List<Row> = [Row { choices: last_choices }]
-  var match_costs = List.filled(words.size, impossible)
-  for part in reverse parts {
-    var fill_ends = List<Size>()
-    if part.blank is some(blank) {
-      fill_ends = price_fills(blank, words, costs, edit match_costs)
-    } else {
-      for at, word in words {
-        match_costs[at] = if word.key == part.word.key { costs[at + 1] } else { impossible }
-      }
-    }
-
-    miss_cost = difference_cost + Int(part.blank is none)
-    choices = choose_moves(match_costs, miss_cost, difference_cost, edit costs)
-    rows.push(Row { choices, fill_ends })
+  var rows = List.filled(parts.size, Row { choices: [] })
+  for index in reverse 0..parts.size {
+    rows[index] = find_row(parts[index], words, difference_cost, edit costs)
   }
-
-  rows.reverse()
 
   // The latest start wins a tie, so that a blank doesn't take in the comment before the notice.
   start = bounds.starts.min_by(start => (costs[start], -start)) else panic("there is a start")
-  Routes { rows, start }
+  Routes { rows, last, start }
 }
 
-// For each word, finds the cost of finishing if the blank's words begin there, and returns where
-// they end. The earliest end wins a tie, so that a blank doesn't take in the next comment.
-fn price_fills(blank: Blank, words: [Word], costs_after: [Int], edit costs: [Int]) -> List<Size> {
-  var ends = List.filled(words.size, Size(0)), best_end = words.size
+// Turns the costs of finishing from the next part into those from this one.
+fn find_row(part: Part, words: [Word], difference_cost: Int, edit costs: [Int]) -> Row {
+  claim is_sound(result, part, words)
+
+  if part.blank is some(blank) {
+    fill_ends = find_fill_ends(blank, words, costs)
+    fill_costs: List<Int?> = List.filled_by(
+      words.size,
+      at => if blanks.can_begin(blank, words, at) { costs[fill_ends[at]] } else { none },
+    )
+    return Row {
+      choices: choose_moves(fill_costs, difference_cost, difference_cost, edit costs),
+      fill_ends,
+    }
+  }
+
+  // A missing word costs a little extra, which only breaks ties. Otherwise an empty blank could
+  // take the word after it, and that word would be reported as missing.
+  match_costs: List<Int?> = List.filled_by(words.size, at => if words[at].key == part.word.key {
+    costs[at + 1]
+  } else {
+    none
+  })
+
+  Row { choices: choose_moves(match_costs, difference_cost + 1, difference_cost, edit costs) }
+}
+
+// For each word, returns where the blank's words should end if they begin there. The earliest end
+// wins a tie, so that a blank doesn't take in the next comment.
+fn find_fill_ends(blank: Blank, words: [Word], costs_after: [Int]) -> List<Size> {
+  claim result.size == words.size
+  claim every start, end in result { blanks.goes_on(blank, words, start, end) }
+
+  var ends = List.filled(words.size, Size(0))
   for at in reverse 0..words.size {
+    invariant ends.size == words.size
+    invariant every start in at..words.size { blanks.goes_on(blank, words, start, ends[start]) }
+
     can_go_on = at + 1 < words.size and blanks.can_continue(blank, words, at + 1)
-    if not can_go_on or costs_after[at + 1] <= costs_after[best_end] { best_end = at + 1 }
-    costs[at] = if blanks.can_begin(blank, words, at) { costs_after[best_end] } else { impossible }
-    ends[at] = best_end
+    ends[at] = if can_go_on and costs_after[ends[at + 1]] < costs_after[at + 1] {
+      ends[at + 1]
+    } else {
+      at + 1
+    }
   }
 
   ends
 }
 
-// Turns the costs of finishing from the next part into those from this one.
+// `match_costs` has the cost of finishing after a match at each word, if there can be one.
 fn choose_moves(
-  match_costs: [Int],
+  match_costs: [Int?],
   miss_cost: Int,
   add_cost: Int,
   edit costs: [Int],
 ) -> List<Choices> {
   require costs.size == match_costs.size + 1
 
+  claim every at, choices in result {
+    if (choices & can_match) != 0 { at < match_costs.size and match_costs[at] is not none }
+  }
+
   var choices = List.filled(costs.size, can_miss)
   costs[match_costs.size] += miss_cost
   for at in reverse 0..match_costs.size {
     if_missing = costs[at] + miss_cost
     if_added = costs[at + 1] + add_cost
-    best = min(match_costs[at], min(if_missing, if_added))
+    if_different = min(if_missing, if_added)
+    best = min(match_costs[at] else if_different, if_different)
     costs[at] = best
     choices[at] = (if match_costs[at] == best { can_match } else { 0 })
-      | (if if_missing == best { can_miss } else { 0 })
-      | (if if_added == best { can_add } else { 0 })
+      + (if if_missing == best { can_miss } else { 0 })
+      + (if if_added == best { can_add } else { 0 })
   }
 
   choices
@@ -128,12 +189,23 @@ fn choose(choices: Choices, previous: Move) -> Choices {
   if previous is :missing and (choices & can_miss) != 0 { return can_miss }
   if previous is :added and (choices & can_add) != 0 { return can_add }
   if (choices & can_match) != 0 { return can_match }
-  if (choices & can_miss) != 0 { can_miss } else { choices }
+  if (choices & can_miss) != 0 { can_miss } else { can_add }
 }
 
-fn follow(routes: Routes, parts: [Part]) -> Alignment {
+fn follow(routes: Routes, parts: [Part], words: [Word]) -> Alignment {
+  proved require routes.rows.size == parts.size
+  proved require every index, row in routes.rows { is_sound(row, parts[index], words) }
+
+  claim result.start == routes.start and routes.last.get(result.end) == 0
+  claim if result.differences() == 0 { is_copy(parts, words, result.start, result.end) }
+
   var steps = List<Step>(), part = 0, at = routes.start, previous = Move.same
-  while routes.rows[part].choices[at] != 0 {
+  while part < parts.size {
+    invariant 0 <= part <= parts.size and routes.start <= at
+    invariant if steps.count(step => step.is_difference()) == 0 {
+      is_copy(parts[..part], words, routes.start, at)
+    }
+
     row = routes.rows[part]
     choice = choose(row.choices[at], previous)
     step = if choice == can_add {
@@ -150,6 +222,15 @@ fn follow(routes: Routes, parts: [Part]) -> Alignment {
     if step.move is not :added { part += 1 }
     at = step.end
     previous = step.move
+  }
+
+  while routes.last[at] != 0 {
+    invariant if steps.count(step => step.is_difference()) == 0 {
+      is_copy(parts, words, routes.start, at)
+    }
+
+    steps.push(Step { move: :added, part, start: at, end: at + 1 })
+    at += 1
   }
 
   Alignment { steps, start: routes.start, end: at }

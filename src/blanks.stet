@@ -10,9 +10,12 @@ pub type Blank =
 
 // Returns whether `words[start..end]` may fill the blank.
 pub spec fn fits(blank: Blank, words: [Word], start: Int, end: Int) -> Bool {
-  0 <= start < end <= words.size
-    and can_begin(blank, words, start)
-    and every at in start + 1..end { can_continue(blank, words, at) }
+  goes_on(blank, words, start, end) and can_begin(blank, words, start)
+}
+
+// Returns whether the blank, once it has taken the word at `start`, may take the rest up to `end`.
+pub spec fn goes_on(blank: Blank, words: [Word], start: Int, end: Int) -> Bool {
+  0 <= start < end <= words.size and every at in start + 1..end { can_continue(blank, words, at) }
 }
 
 pub fn can_begin(blank: Blank, words: [Word], at: Size) -> Bool {
