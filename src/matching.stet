@@ -8,9 +8,29 @@ import ./words { Word }
 // `reference` is a position in the list that was searched.
 pub data Match { reference: Size, alignment: Alignment }
 
+// Returns whether the header holds a copy of the reference that's a run of whole comments, with no
+// legal word in the comments around it.
+pub spec fn carries(header: Header, reference: Reference, start: Int, end: Int) -> Bool {
+  alignment.is_copy(reference.parts, header.words, start, end)
+    and can_start_at(header, start)
+    and can_end_at(header, end)
+}
+
+spec fn can_start_at(header: Header, start: Int) -> Bool {
+  (start == 0 or any end in header.comment_ends { end == start })
+    and every at in 0..min(start, header.words.size) { not is_legal(header.words, at) }
+}
+
+spec fn can_end_at(header: Header, end: Int) -> Bool {
+  (any other in header.comment_ends { other == end })
+    and every at in max(end, 0)..header.words.size { not is_legal(header.words, at) }
+}
+
 // Returns none if the header is too far from every reference. Among equally close ones, a license
 // that's `expected` wins, and then the first.
 pub fn closest(header: Header, references: [Reference], expected: [Text]) -> Match? {
+  claim if result is some(found) { is_true_match(found, header, references) }
+
   if header.words.is_empty() { return none }
   bounds = bounds_of(header)
   outline = Outline(header.words, bounds)
@@ -26,6 +46,8 @@ pub fn closest(header: Header, references: [Reference], expected: [Text]) -> Mat
   candidates.sort()
   var best: Match? = none
   for (min_differences, index) in candidates {
+    invariant if best is some(found) { is_true_match(found, header, references) }
+
     reference = references[index]
     if best is some(other) and min_differences > other.alignment.differences() { break }
     if min_differences > reference.max_differences() { continue }
@@ -41,6 +63,15 @@ pub fn closest(header: Header, references: [Reference], expected: [Text]) -> Mat
   }
 
   best
+}
+
+pub spec fn is_true_match(found: Match, header: Header, references: [Reference]) -> Bool {
+  reference = references.get(found.reference) else return false
+  differences = found.alignment.differences()
+  differences <= max(reference.word_count / 2, 1)
+    and if differences == 0 {
+      carries(header, reference, found.alignment.start, found.alignment.end)
+    }
 }
 
 // What can be known of a header without the order of its words.
@@ -89,8 +120,24 @@ fn rank(found: Match, references: [Reference], expected: [Text]) -> (Size, Bool,
 // A notice is a run of whole comments. It has to take in every comment that has a legal word, so
 // that a clause can't hide in a comment of its own. The others may just describe the file.
 fn bounds_of(header: Header) -> Bounds {
+  require header.comment_ends.last() == header.words.size
+  require every end in header.comment_ends { end <= header.words.size }
+
+  claim every start in result.starts { can_start_at(header, start) }
+  claim every end in result.ends { can_end_at(header, end) }
+
   var starts: List<Size> = [0], ends = List<Size>(), start: Size = 0, has_seen_legal_word = false
-  for end in header.comment_ends {
+  for index, end in header.comment_ends {
+    invariant start == if index == 0 { 0 } else { header.comment_ends[index - 1] }
+    invariant if not has_seen_legal_word {
+      every at in 0..start { not is_legal(header.words, at) }
+    }
+
+    invariant every other in starts { can_start_at(header, other) }
+    invariant every other in ends {
+      header.comment_ends.has(other) and every at in other..start { not is_legal(header.words, at) }
+    }
+
     if start > 0 and not has_seen_legal_word { starts.push(start) }
     if any at in start..end { is_legal(header.words, at) } {
       has_seen_legal_word = true
@@ -105,5 +152,7 @@ fn bounds_of(header: Header) -> Bounds {
 }
 
 fn is_legal(words: [Word], at: Size) -> Bool {
+  require at < words.size
+
   blanks.is_legal_term(words[at]) or blanks.is_copyright_sign(words, at)
 }

@@ -6,7 +6,6 @@ import ./headers { Header }
 import ./holders
 import ./inputs { BadInput, Inputs }
 import ./languages
-import ./matching
 import ./verdicts { Verdict }
 
 // Why something needs no notice.
@@ -68,16 +67,8 @@ fn examine(entry: io.WalkEntry, inputs: Inputs) -> Finding {
     return Finding { path, outcome }
   }
 
-  expected = inputs.policy.licenses_for(path)
-  closest = matching.closest(header, inputs.references, expected)
-  names = match closest {
-    some(found) =>
-      holders.find(header.words, found.alignment.steps, inputs.references[found.reference].parts)
-    none => holders.find(header.words, [], [])
-  }
-
-  verdict = verdicts.judge(header, closest, inputs.references, expected)
-  Finding { path, outcome: :checked(verdict), holders: names }
+  judgment = verdicts.judge(header, inputs.references, inputs.policy.licenses_for(path))
+  Finding { path, outcome: :checked(judgment.verdict), holders: judgment.holders }
 }
 
 data LinkLeadsOut {}

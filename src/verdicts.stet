@@ -1,7 +1,8 @@
 // Judges one file's header against the references and its folder's rule.
 import ./alignment { Step }
 import ./headers { Header }
-import ./matching { Match }
+import ./holders
+import ./matching
 import ./references { Part, Reference }
 import ./words { Word }
 
@@ -18,20 +19,42 @@ pub data Change { line: Int, missing: Text, added: Text, after: Text }
 const opening_words = 8
 const context_words = 4
 
-pub fn judge(
-  header: Header,
-  closest: Match?,
-  references: [Reference],
-  expected: [Text],
-) -> Verdict {
-  if header.words.is_empty() { return :missing }
-  found = closest else return :unrecognized(words.phrase(header.words.first_items(opening_words)))
-  reference = references[found.reference]
-  if found.alignment.differences() > 0 {
-    return :altered(reference.name, changes(found.alignment.steps, reference.parts, header.words))
+pub data Judgment { verdict: Verdict, holders: List<holders.Name> }
+
+pub fn judge(header: Header, references: [Reference], expected: [Text]) -> Judgment {
+  claim (result.verdict is :missing) == header.words.is_empty()
+  claim if result.verdict is :exact(license) {
+    expected.has(license) and has_notice(header, references, license)
   }
 
-  if expected.has(reference.name) { :exact(reference.name) } else { :wrong_license(reference.name) }
+  claim if result.verdict is :wrong_license(license) {
+    not expected.has(license) and has_notice(header, references, license)
+  }
+
+  if header.words.is_empty() { return Judgment { verdict: :missing, holders: [] } }
+  found = matching.closest(header, references, expected) else {
+    opening = words.phrase(header.words.first_items(opening_words))
+    return Judgment { verdict: :unrecognized(opening), holders: holders.find(header.words, [], []) }
+  }
+
+  reference = references[found.reference]
+  steps = found.alignment.steps
+  verdict: Verdict = if found.alignment.differences() > 0 {
+    :altered(reference.name, changes(steps, reference.parts, header.words))
+  } else if expected.has(reference.name) {
+    :exact(reference.name)
+  } else {
+    :wrong_license(reference.name)
+  }
+
+  Judgment { verdict, holders: holders.find(header.words, steps, reference.parts) }
+}
+
+spec fn has_notice(header: Header, references: [Reference], license: Str) -> Bool {
+  any reference in references {
+    reference.name == license
+      and any start: Int, end: Int { matching.carries(header, reference, start, end) }
+  }
 }
 
 fn changes(steps: [Step], parts: [Part], found: [Word]) -> List<Change> {

@@ -4,7 +4,7 @@ import ./samples
 fn verdict_of(source: Str, style: Style = :hash, known: [Reference] = samples.all()) -> Verdict {
   header = headers.of_source(source, [style])
   expected: List<Text> = ["MIT"]
-  judge(header, matching.closest(header, known, expected), known, expected)
+  judge(header, known, expected).verdict
 }
 
 fn verdict_of_notice(notice: Str) -> Verdict { verdict_of(samples.commented("#", notice)) }
