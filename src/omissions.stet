@@ -18,16 +18,26 @@ pub fn Omissions.is_empty(self) -> Bool {
 }
 
 pub fn find(findings: [Finding], policy: Policy, notices: Credits) -> Omissions {
-  mentions = findings.flat_map(finding => finding.holders.map(name => Mention {
-    path: finding.path,
-    line: name[0].line,
-    name: words.phrase(name),
-    key: credits.key_of(name),
-  }))
+  claim every finding in findings {
+    every name in finding.holders {
+      key = credits.key_of(name)
+      notices.mention(key)
+        or policy.owners.map(key_of_text).has(key)
+        or result.holders.any(mention => mention.key == key and mention.path == finding.path)
+    }
+  }
+
+  claim every rule in policy.rules {
+    if rule.library is some(name) {
+      notices.mention(key_of_text(name)) or result.libraries.has(rule)
+    }
+  }
+
+  claim every mention in result.holders { not notices.mention(mention.key) }
 
   libraries = policy.rules.filter(rule => rule.library is not none)
   Omissions {
-    holders: uncredited(mentions, policy.owners.map(key_of_text), notices),
+    holders: uncredited(mentions_in(findings), policy.owners.map(key_of_text), notices),
     libraries: libraries.filter(
       rule => rule.library is some(name) and not notices.mention(key_of_text(name))
     ),
@@ -39,7 +49,34 @@ pub fn find(findings: [Finding], policy: Policy, notices: Credits) -> Omissions 
 
 fn key_of_text(name: Str) -> credits.Key { credits.key_of(words.split(name)) }
 
+fn mentions_in(findings: [Finding]) -> List<Mention> {
+  claim every finding in findings {
+    every name in finding.holders {
+      result.any(mention => mention.key == credits.key_of(name) and mention.path == finding.path)
+    }
+  }
+
+  var mentions = List<Mention>()
+  for finding in findings {
+    for name in finding.holders {
+      key = credits.key_of(name)
+      mentions.push(Mention {
+        path: finding.path,
+        line: name[0].line,
+        name: words.phrase(name),
+        key,
+      })
+    }
+  }
+
+  mentions
+}
+
 fn uncredited(mentions: [Mention], owners: [credits.Key], notices: Credits) -> List<Mention> {
+  claim every mention in mentions {
+    owners.has(mention.key) or notices.mention(mention.key) or result.has(mention)
+  }
+
   // One holder may have thousands of files, so each is looked up once.
   keys = Set.of(mentions.map(mention => mention.key))
   absent = keys.filter(key => not owners.has(key) and not notices.mention(key))

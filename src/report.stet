@@ -10,6 +10,13 @@ pub data Report { findings: List<Finding>, omissions: Omissions }
 fn is_problem(outcome: Outcome) -> Bool { outcome is not :checked(:exact(_)) | :skipped(_) }
 
 pub fn Report.exit_code(self) -> u8 {
+  claim (result == 0)
+    == (@omissions.holders.is_empty()
+      and @omissions.libraries.is_empty()
+      and @omissions.libraries_with_no_notice.is_empty()
+      and every finding in @findings { finding.outcome is :checked(:exact(_)) | :skipped(_) })
+  claim (result == 2) == any finding in @findings { finding.outcome is :unreadable(_) }
+
   if @findings.any(finding => finding.outcome is :unreadable(_)) { return 2 }
   if @findings.any(finding => is_problem(finding.outcome)) or not @omissions.is_empty() {
     1
