@@ -48,7 +48,11 @@ pub fn split(text: Str, first_line: Int = 1) -> List<Word> {
   var previous = CharKind.space
   var is_attached = false  // whether there's been a word since the last space
   for c in text.chars {
-    kind = kind_of(c)
+    // "GPL-2.0+" is another license than "GPL-2.0", so this plus sign isn't just punctuation.
+    is_version_plus = c == '+'
+      and previous is :letter
+      and words[words.size - 1].text.bytes.all(byte => byte.is_digit())
+    kind = if is_version_plus { CharKind.letter } else { kind_of(c) }
     match kind {
       :invisible => continue
       :space => {

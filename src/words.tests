@@ -7,6 +7,7 @@ test spaced_keys {
   "“as\u{a0}is”"                => "as is"
   "Copyright ©2020 (C)"         => "copyright c 2020 c"
   "Mu\u{308}ller MÜLLER Straße" => "müller müller strasse"
+  "+ GPL-2.0+ a+"               => "gpl 2 0+ a"
   "war\u{ad}ranty"              => "warranty"
   "版权\n所有 Acme"             => "版 权 所 有 acme"
 }
