@@ -1,9 +1,9 @@
 # Notes
 
 ## Open questions
-- **Where does a header end?** Many files have a description next to their notice, and the spec doesn't say whether its words count as added. For now they do if they're in the same comment. A separate comment is left aside, unless it has a legal word such as "license" or "commercial".
-- **Where does a name end?** Line breaks can't say, since rewrapping moves them. For now a name ends with its sentence, or at a word that doesn't look like part of a name. So a capitalized word right after a name that has no full stop is read as more of the name.
-- **How far is too far?** For now, more added and missing words than half of the reference's own.
+- **Where does a header end?** Many files have a description next to their notice, and the spec doesn't say whether its words count as added. For now they do if they're in the same comment. A separate comment is left aside, unless it has a legal word such as "license" or "commercial". So rule 1 takes it that restyling doesn't merge a description into the notice's comment, or split one off.
+- **Where does a name end?** Line breaks can't say, since rewrapping moves them. For now a name ends with its sentence, or at a word that doesn't look like part of a name. So a capitalized word right after a name that has no full stop is read as more of the name, as are one or two plain words after "and". In a holder's blank, the longer name then needs its own credit, so it's still reported.
+- **How far is too far?** For now, more added and missing words than half of the reference's own. A replaced word counts as two, and a single difference is never too far.
 
 ## Rules that must always hold
 1. Rewrapping a notice, or changing its comment style, never changes its verdict.
@@ -12,3 +12,33 @@
 4. A file passes only if it has the exact notice of a license that I expect in its folder.
 5. I'm told of every copyright holder and every borrowed library that the notices file leaves out.
 6. The check never passes if it couldn't read something, and it never changes my files.
+
+## Other rules
+**Words**
+- A word is a run of letters and digits, so "non-free" and "2.0" are two each. In scripts without spaces, such as Chinese, each letter is one.
+- "©" and "(c)" are the same word, and leaving it out is a difference. The plus in "2.0+" counts too.
+- Files may be in UTF-8, Latin-1, or UTF-16 with a byte-order mark.
+
+**Headers**
+- A header is the comments ahead of the first code. A `#!` line, `<?xml`, `<?php` and the like may come first, as may a setting such as `-*- coding -*-`. A leading `@license` tag is a comment mark.
+- A comment ends at an empty line outside its marks, or where the marks change, as from `/*` to `/**`. A notice may span several comments.
+- A file's extension decides its comment marks (src/languages.stet). If that's unknown, the common ones are all tried.
+- In a file named LICENSE, COPYING or the like, the whole text is the header.
+- A header that only describes its file is unrecognized. An empty source file is missing its notice.
+
+**Blanks**
+- A blank that's left empty is a missing word.
+- `{year}` takes years from 1900 to 2199, with ranges and lists such as "1998, 99" and "2019-present".
+- `{holder}` also takes further copyright lines that follow directly, and each of their holders needs a credit.
+- A name can't have a word such as "not", "use" or "license" (src/blanks.stet). To accept one that does, write it out in a reference.
+- If references are equally close, an expected one wins, and then the first by file name.
+
+**Credits**
+- Holders are taken from every checked file, in a library or not, whatever its verdict.
+- A name is credited if the notices file has its words together and in order, even inside a longer name. Addresses are ignored, and "left-pad" doesn't credit "pad". An owner has to match the whole name.
+- A library needs at least one license file or source file. Its license file doesn't excuse its source files from having headers.
+
+**The tree**
+- Documents and data (such as .md, .txt and .json), binary files of unknown kinds, version control folders and the check's own inputs are skipped.
+- Links aren't followed. One that may lead out of the tree counts as unreadable, until it's ignored.
+- A file that no rule covers can't pass. A rule for a folder that isn't there stops the check, and so does a tree with nothing to check.

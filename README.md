@@ -1,3 +1,74 @@
 # noticecheck
 
-Checks the license notices in a source tree against reference texts. SPEC.md describes it.
+Checks that every source file and borrowed library in a tree carries its proper license notice. It strips the comment marks from each header, aligns it word by word with your reference texts, and reports missing notices, changed wording, and the copyright holders and libraries that your notices file leaves out. It compares words, and gives no legal opinion.
+
+## Try it
+
+Build it with `stet build -o tmp/noticecheck`, and then check the sample product:
+
+```
+tmp/noticecheck example/product --licenses example/licenses --policy example/policy.txt --notices example/NOTICES.txt
+```
+```text
+src/query.sql: altered: closest to Apache-2.0
+  line 3: missing "not" after "(the "License"); you may"
+src/util.js: missing: no notice (expected Apache-2.0)
+vendor/pad/pad.js: altered: closest to MIT
+  line 3: "for a fee" in place of "free of charge" after "Permission is hereby granted"
+vendor/pad/: not in the notices: library "pad"
+vendor/pad/pad.js:1: not in the notices: holder "Bo Roe <bo@roe.example>"
+
+Files: 3 exact, 2 altered, 1 missing.
+Left out of the notices: 1 holder, 1 library.
+```
+
+It exits with 0 if all is in order, 1 if it found a problem, and 2 if it couldn't read something or an input has a mistake. `--all` also lists the files that pass or are skipped.
+
+| Verdict | The header |
+|-|-|
+| exact | is an expected license, word for word. Case, punctuation and wrapping don't count |
+| wrong license | is a reference word for word, but not one that's expected in its folder |
+| altered | is near a reference. Each added, missing or replaced word is shown |
+| unrecognized | is too far from every reference |
+| missing | isn't there: no comment with words comes before the code |
+
+## What you supply
+
+**A folder of reference texts.** Each file is one license, named after the file without its `.txt`. A text may have three kinds of blanks: `{year}` for years, `{holder}` for a copyright holder, and `{name}` for any other name. If a license has several accepted wordings, such as a short header and a full text, give each a file.
+
+**A policy,** with one entry on each line. Paths are from the top of the tree, and the deepest folder's rule applies.
+
+```
+# The licenses that are accepted in a folder and below it.
+folder  . = Apache-2.0
+
+# The same for borrowed code. The notices file has to mention the folder's name, or the one after "as".
+library vendor/ring = BSD-2-Clause, BSD-3-Clause
+library vendor/pad = MIT as Pad Tools
+
+# A holder who needs no credit. Every other holder has to be in the notices file.
+owner   Acme, Inc.
+
+# What not to check, as in .gitignore.
+ignore  *.min.js
+```
+
+**The notices file** that ships with the product, as text in any layout.
+
+NOTES.md has the finer rules, such as where a header or a name ends.
+
+## What's proved, and what's tested
+
+Proved, for every run that finishes:
+- A header is called exact only if its words are those of an expected reference, in order, with none added or missing outside the blanks. Only whole comments that have no legal word are left aside. Splitting a file into comments and words, and what counts as years, a name or a legal word, are only tested.
+- Of the policy's rules, a file gets that of the deepest folder that it's in. Reading the policy is only tested.
+- Every holder that was found, other than an owner, and every library in the policy, is either matched in the notices file or counted as left out. Finding the holders, matching a name and printing the list are only tested.
+- The report's exit code is 0 just when every file that was found is exact or skipped and nothing is left out, and 2 just when something was unreadable. Walking the tree and choosing what to skip are only tested.
+
+Only tested:
+- Rewrapping and comment style don't change a verdict, on generated notices in ten layouts.
+- Each added or missing word is shown, at every position of four real licenses.
+- The closest reference is chosen, and a far header is unrecognized, against a search of every alignment.
+- A tree of 10,000 files with 200 references, which takes under two seconds on four cores.
+
+Enforced as it runs: the program reads only what its command line names, and can't write a file or use the network.

@@ -1,0 +1,1 @@
+This product includes ring, Copyright (c) 2019 Ann Lee.
