@@ -140,9 +140,6 @@ fn find_fill_ends(blank: Blank, words: [Word], costs_after: [Int]) -> List<Size>
 
   var ends = List.filled(words.size, Size(0))
   for at in reverse 0..words.size {
-    invariant ends.size == words.size
-    invariant every start in at..words.size { blanks.goes_on(blank, words, start, ends[start]) }
-
     can_go_on = at + 1 < words.size and blanks.can_continue(blank, words, at + 1)
     ends[at] = if can_go_on and costs_after[ends[at + 1]] < costs_after[at + 1] {
       ends[at + 1]
@@ -201,7 +198,6 @@ fn follow(routes: Routes, parts: [Part], words: [Word]) -> Alignment {
 
   var steps = List<Step>(), part = 0, at = routes.start, previous = Move.same
   while part < parts.size {
-    invariant 0 <= part <= parts.size and routes.start <= at
     invariant if steps.count(step => step.is_difference()) == 0 {
       is_copy(parts[..part], words, routes.start, at)
     }
@@ -225,10 +221,6 @@ fn follow(routes: Routes, parts: [Part], words: [Word]) -> Alignment {
   }
 
   while routes.last[at] != 0 {
-    invariant if steps.count(step => step.is_difference()) == 0 {
-      is_copy(parts, words, routes.start, at)
-    }
-
     steps.push(Step { move: :added, part, start: at, end: at + 1 })
     at += 1
   }

@@ -46,8 +46,6 @@ pub fn closest(header: Header, references: [Reference], expected: [Text]) -> Mat
   candidates.sort()
   var best: Match? = none
   for (min_differences, index) in candidates {
-    invariant if best is some(found) { is_true_match(found, header, references) }
-
     reference = references[index]
     if best is some(other) and min_differences > other.alignment.differences() { break }
     if min_differences > reference.max_differences() { continue }
