@@ -60,8 +60,8 @@ NOTES.md has the finer rules, such as where a header or a name ends.
 ## What's proved, and what's tested
 
 Proved, for every run that finishes:
-- A header is called exact only if its words are those of an expected reference, in order, with none added or missing outside the blanks. Only whole comments that have no legal word are left aside. Splitting a file into comments and words, and what counts as years, a name or a legal word, are only tested.
-- Of the policy's rules, a file gets that of the deepest folder that it's in. Reading the policy is only tested.
+- A header is called exact only if its words are those of an expected reference, in order, with none added or missing outside the blanks. Only whole comments that have no legal word are left aside. Splitting files and references into comments, words and blanks, and what counts as years, a name or a legal word, are only tested.
+- Of the policy's rules, a file gets that of the deepest folder that it's in. Reading the policy, and handing that rule to the comparison, are only tested.
 - Every holder that was found, other than an owner, and every library in the policy, is either matched in the notices file or counted as left out. Finding the holders, matching a name and printing the list are only tested.
 - The report's exit code is 0 just when every file that was found is exact or skipped and nothing is left out, and 2 just when something was unreadable. Walking the tree and choosing what to skip are only tested.
 
