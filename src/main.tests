@@ -1,5 +1,6 @@
 // These tests run the real main on a simulated machine.
 import server/scenarios { CommandResult, main_host, run_command, write_file }
+import ./samples { commented }
 
 const free = "Copyright 2020 Acme. Anyone may copy this file, free of charge."
 const kept = "Property of Acme, and not to be shared with anyone."
@@ -176,5 +177,52 @@ test "a library has to carry a notice, even if it has no source" with scenarios 
 
     write_file("tree/zlib/COPYING", free)
     expect run_check().exit_code == 0
+  })
+}
+
+const tiny_terms =
+  "You may use and share this file, provided that\nthis notice is kept in all copies.\n"
+
+const tiny = "Copyright 2020 Ann Lee\n{tiny_terms}"
+
+// A tree with no files yet, in which a license of three lines is expected.
+fn with_tiny_license(scene: fn()) {
+  reference = "Copyright \{year} \{holder}\n{tiny_terms}"
+  files: List<(Str, [u8])> = [
+    ("licenses/Tiny.txt", reference),
+    ("policy", "folder . = Tiny\n"),
+    ("notices", "jq and pad, by Ann Lee\n"),
+  ]
+  scenarios.run(main, autostart: false, files: files, scene)
+}
+
+test "a setting is passed over, whatever marks its line has" with scenarios {
+  with_tiny_license(() => {
+    write_file("tree/a.py", "# -*- coding: utf-8 -*- #\n{commented("#", tiny)}x = 1\n")
+    write_file("tree/b.py", "#!/bin/python\n## -*- coding: utf-8 -*-\n{commented("##", tiny)}x = 1")
+    write_file("tree/c.el", ";;; -*- lexical-binding: t -*-\n{commented(";;;", tiny)}(x)\n")
+    write_file("tree/d.c", "/* -*- Mode: C -*-\n{commented(" *", tiny)} */\nint x;\n")
+    write_file("tree/e.rb", "## encoding: utf-8\n{commented("##", tiny)}x = 1\n")
+    expect run_check() == CommandResult { stdout: "Files: 5 exact.\n{none_left_out}" }
+  })
+}
+
+test "the words after a setting belong to the header" with scenarios {
+  with_tiny_license(() => {
+    write_file("tree/a.py", "# -*- coding: utf-8 -*- not for resale\n{commented("#", tiny)}x = 1\n")
+    altered = tiny.replace("and share", "and never share")
+    write_file("tree/b.py", "# -*- coding: utf-8 -*- #\n{commented("#", altered)}x = 1\n")
+    expect run_check() == CommandResult {
+      exit_code: 1,
+      stdout: """
+        a.py: altered: closest to Tiny
+          line 1: added "not for resale" at the start
+        b.py: altered: closest to Tiny
+          line 3: added "never" after "You may use and"
+
+        Files: 2 altered.
+        {none_left_out}
+        """,
+    }
   })
 }
