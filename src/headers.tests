@@ -48,3 +48,65 @@ test "the start of a file gives its whole header, or none" {
     if of_source_start(source[..size], styles) is some(header) { expect header == whole }
   }
 }
+
+table Setting | text: Str {
+  emacs       | "-*- Mode: C; tab-width: 4 -*-"
+  tight_emacs | "-*-nxml-*-"
+  coding      | "coding: utf-8"
+  coding_is   | "coding=utf-8"
+  encoding    | "encoding: utf-8"
+  vim         | "vim: set ts=4:"
+  go          | "go:build linux"
+  old_go      | "+build linux"
+  docker      | "syntax=docker/dockerfile:1"
+  ruby        | "frozen_string_literal: true"
+}
+
+// What a line may have on either side of its text, beside the marks that make it a comment.
+table Marks | text: Str {
+  bare      | ""
+  space     | " "
+  hashes    | "## "
+  semis     | ";; "
+  stars     | " ** "
+  dashes    | " -- "
+  bang      | "! "
+  drawn_box | " ║ "
+}
+
+data MarkedSetting { before: Marks, setting: Setting?, after: Marks }
+type MarkedSettings = List<MarkedSetting> where it.size <= 3
+
+// Makes one block of the lines, or gives each its own marks.
+fn in_style(style: Style, lines: [Text], is_one_block: Bool) -> Text {
+  if is_one_block and not style.close.is_empty() {
+    return "{style.open}{lines.join("\n")}{style.close}"
+  }
+
+  gap = if style.open[style.open.size - 1].is_letter() { " " } else { "" }
+  lines.map(line => "{style.open}{gap}{line}{style.close}").join("\n")
+}
+
+test "a header has every word but those of its opening settings, whatever their marks" (
+  style: Style,
+  is_one_block: Bool,
+  opening: MarkedSettings,
+  has_words_after: Bool,
+) {
+  var lines = List<Text>(), expected = List<(Text, Int)>()
+  for at, line in opening {
+    var text = copy (line.setting?.text else "")
+    if has_words_after and at == opening.size - 1 and text.starts_with("-*-") {
+      text.add(" resale")
+      expected.push(("resale", at + 1))
+    }
+
+    lines.push(" {line.before.text}{text}{line.after.text}")
+  }
+
+  // After the first word, nothing is a setting.
+  lines.append([" one", " coding: two"])
+  expected.append([("one", lines.size - 1), ("coding", lines.size), ("two", lines.size)])
+  header = of_source(in_style(style, lines, is_one_block), [style])
+  expect header.words.map(word => (word.key, word.line)) == expected
+}
