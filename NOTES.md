@@ -12,6 +12,7 @@
 4. A file passes only if it has the exact notice of a license that I expect in its folder.
 5. I'm told of every copyright holder and every borrowed library that the notices file leaves out.
 6. The check never passes if it couldn't read something, and it never changes my files.
+7. The marks around a setting never change a verdict.
 
 ## Other rules
 **Words**
@@ -20,7 +21,9 @@
 - Files may be in UTF-8, Latin-1, or UTF-16 with a byte-order mark.
 
 **Headers**
-- A header is the comments ahead of the first code. A `#!` line, `<?xml`, `<?php` and the like may come first, as may a setting such as `-*- coding -*-`. A leading `@license` tag is a comment mark.
+- A header is the comments ahead of the first code. A `#!` line, `<?xml`, `<?php` and the like may come first. A leading `@license` tag is a comment mark.
+- Ahead of a header's first word, a setting such as `-*- Mode: C -*-` or `encoding: utf-8` (src/headers.stet) is passed over, whatever marks its line has. Any punctuation counts as marks there, as does a further `REM` or `dnl` in a comment of that kind.
+- A `-*-` setting ends at the next `-*-` on its line, and the words after that belong to the header. With no second `-*-`, it isn't a setting. Any other setting takes the rest of its line.
 - A comment ends at an empty line outside its marks, or where the marks change, as from `/*` to `/**`. A notice may span several comments.
 - A file's extension decides its comment marks (src/languages.stet). If that's unknown, the common ones are all tried.
 - In a file named LICENSE, COPYING or the like, the whole text is the header.

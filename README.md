@@ -67,6 +67,7 @@ Proved, for every run that finishes:
 
 Only tested:
 - Rewrapping and comment style don't change a verdict, on generated notices in ten layouts.
+- A setting ahead of the header, such as `-*- coding: utf-8 -*-`, is passed over whatever marks are around it, on generated lines in every comment style.
 - Each added or missing word is shown, at every position of four real licenses.
 - The closest reference is chosen, and a far header is unrecognized, against a search of every alignment.
 - A tree of 10,000 files with 200 references, which takes under two seconds on four cores.

@@ -14,11 +14,16 @@ pub fn of_plain_text(text: Str) -> Header {
 }
 
 fn Header.add_comment(edit self, text: Str, line: Int) {
-  var found = words.split(text, line)
-  if found.first() is some(first) and is_keep_tag(first) { found.remove(0) }
+  found = comment_words(text, line)
   if found.is_empty() { return }
   @words.append(found)
   @comment_ends.push(@words.size)
+}
+
+fn comment_words(text: Str, line: Int = 1) -> List<Word> {
+  var found = words.split(text, line)
+  if found.first() is some(first) and is_keep_tag(first) { found.remove(0) }
+  found
 }
 
 // These tags belong to the comment's marks: they tell a minifier to keep it.
@@ -49,6 +54,7 @@ fn scan(source: Str, styles: [Style]) -> (Header, Str) {
   var header = Header {}, rest = source, line = 1
   var comment = "", comment_line = 1
   var previous: Piece? = none  // the comment's last piece
+  var has_word = false
   loop {
     start = rest.trim_start()
     line_breaks = rest[..rest.size - start.size].count("\n")
@@ -68,8 +74,12 @@ fn scan(source: Str, styles: [Style]) -> (Header, Str) {
       comment_line = line
     }
 
-    is_first = header.words.is_empty() and comment.is_blank()
-    if not (is_first and is_directive(piece.body)) { comment.add(piece.body) }
+    for text in piece.body.split_inclusive('\n') {
+      kept = if has_word { text } else { skip_setting(text, piece.style) }
+      has_word = has_word or not comment_words(kept).is_empty()
+      comment.add(kept)
+    }
+
     line += piece.body.count("\n")
     rest = piece.rest
     previous = piece
@@ -90,7 +100,12 @@ fn next_piece(text: Str, styles: [Style]) -> Piece? {
     else => false
   }
 
-  Piece { style, is_documentation, body, rest: inside[body.size..].trim_prefix(style.close) }
+  // A setting may share a dash with the marks, as in <!--*-nxml-*-->.
+  var from = style.open.size, to = from + body.size
+  if style.open.ends_with("-") and body.starts_with("*-") { from -= 1 }
+  if body.ends_with("-*") and text.get(to) == '-' { to += 1 }
+  rest = inside[body.size..].trim_prefix(style.close)
+  Piece { style, is_documentation, body: text[from..to], rest }
 }
 
 // A mark that's a word, such as REM, may be in either case, and can't be the start of a longer
@@ -118,14 +133,28 @@ fn skip_preamble(text: Str) -> Str? {
   if close.is_empty() { rest } else { rest.cut_text(close).1 else "" }
 }
 
-const directives: List<Text> = [
-  "-*-", "coding:", "coding=", "encoding:", "vim:", "go:build", "+build", "syntax=",
+// How each setting for an editor or a compiler begins, other than one between two "-*-".
+const settings: List<Text> = [
+  "coding:", "coding=", "encoding:", "vim:", "go:build", "+build", "syntax=",
   "frozen_string_literal:",
 ]
 
-// Returns whether a comment is a one-line setting for an editor or a compiler.
-fn is_directive(body: Str) -> Bool {
-  text = body.trim()
-  if text.has('\n') or text.starts_with("-*-") and not text.ends_with("-*-") { return false }
-  directives.any(directive => text.starts_with(directive))
+// Returns what follows the setting, if a comment's line has one with only marks ahead of it, and
+// otherwise the whole line. A line break at its end is always kept.
+fn skip_setting(line: Str, style: Style) -> Str {
+  line_break = line[line.find_or_end('\n')..]
+  if line.cut_text("-*-") is (before, some(inside)) and is_just_marks(before, style) {
+    after = inside.cut_text("-*-").1 else return line
+    return if is_just_marks(after, style) { line_break } else { after }
+  }
+
+  has_setting = settings.any(
+    setting => line.find_bytes(setting) is some(at) and is_just_marks(line[..at], style)
+  )
+  if has_setting { line_break } else { line }
+}
+
+// Around a setting, even a mark that's a word, such as REM, may be doubled or close the line.
+fn is_just_marks(text: Str, style: Style) -> Bool {
+  comment_words(text).all(word => word.key == style.open.trim_prefix("@"))
 }

@@ -25,6 +25,13 @@ test comments {
   "a.go", "//go:build linux\n\n// One\npackage two" => "one"
   "a.py", "#!/bin/python\n# -*- coding: utf-8 -*-\n# One\n\"\"\"Two\"\"\"" => "one | two"
   "a.py", "# One\n# coding: two"                    => "one coding two"
+  "a.py", "# -*- coding: one\n# two -*-"            => "coding one two"
+  "a.py", "# -*- C -*- one -*- two -*-"             => "one two"
+  "a.py", "# One -*- two -*-"                       => "one two"
+  "a.c", "/* vim: ts=4 */ /* One */"                => "one"
+  "a.js", "/** @license\n * -*- js -*-\n * One */"  => "one"
+  "a.xml", "<!--*-nxml-*-->\n<!-- One -->"          => "one"
+  "a.m4", "dnl dnl -*- Autoconf -*- dnl\ndnl One"   => "one"
   "a.sh", "# One\n#!two three\n# four"              => "one two three four"
   "a.php", "<?php // One"                           => "one"
   "a.html", "<?xml version='1.0'?>\n<!DOCTYPE html>\n<!-- One -->" => "one"
