@@ -226,3 +226,46 @@ test "the words after a setting belong to the header" with scenarios {
     }
   })
 }
+
+test "a title above the copyright line is shown" with scenarios {
+  with_tiny_license(() => {
+    write_file("tree/a.c", commented("//", "Internal Evaluation Build\n{tiny}"))
+    write_file(
+      "tree/b.c",
+      commented("//", "Internal Evaluation Build\nCopyright 2019 Bo Roe\n{tiny}"),
+    )
+    expect run_check() == CommandResult {
+      exit_code: 1,
+      stdout: """
+        a.c: altered: closest to Tiny
+          line 1: added "Internal Evaluation Build" at the start
+        b.c: altered: closest to Tiny
+          line 1: added "Internal Evaluation Build" at the start
+        b.c:2: not in the notices: holder "Bo Roe"
+
+        Files: 2 altered.
+        Left out of the notices: 1 holder, 0 libraries.
+
+        """,
+    }
+  })
+}
+
+test "a long enough title makes a header unrecognized" with scenarios {
+  with_tiny_license(() => {
+    title = "Acme Widget Toolkit Internal Evaluation Build Third Edition"
+    write_file("tree/a.c", commented("//", "{title}\n{tiny}"))
+    write_file("tree/b.c", commented("//", "{title} Draft\n{tiny}"))
+    expect run_check() == CommandResult {
+      exit_code: 1,
+      stdout: """
+        a.c: altered: closest to Tiny
+          line 1: added "{title}" at the start
+        b.c: unrecognized: begins "{title}" (expected Tiny)
+
+        Files: 1 altered, 1 unrecognized.
+        {none_left_out}
+        """,
+    }
+  })
+}
