@@ -129,3 +129,51 @@ test "every layout of an exact notice is exact" {
   notice = samples.notice("MIT", Holder.people.text)
   expect verdict_of(laid_out(notice, layout, each(1, 40, 2000)), layout.style) == :exact("MIT")
 }
+
+// Ways for a reference to begin, each with a header's copy.
+table Opening | in_reference: Str                         | in_header: Str {
+  usual       | `Copyright {year} {holder}`               | "Copyright 2020 Ann Lee"
+  two_lines   | `Copyright {year} {holder}`               | "Copyright 2019 Bo\nCopyright 2020 Ann"
+  both_signs  | `Copyright (c) {year} {holder}`           | "Copyright © 2019-21 Acme, Inc."
+  circled     | `© {year} by {holder}`                    | "(c) 2020 by Ann Lee"
+  no_year     | `Copyright {holder}`                      | "Copyright Ann Lee"
+  lower_case  | `Copyright {holder}`                      | "Copyright the curl authors\n© 2020 Bo"
+  year_last   | `Copyright {holder} {year}`               | "Copyright Ann Lee 2020"
+  any_name    | `Copyright {year} {name}`                 | "Copyright 2020 Acme"
+  later_name  | `Copyright {year} {holder}. This {name}`  | "Copyright 2020 Ann. This Tool"
+  far_holder  | `Copyright {year}, all owned by {holder}` | "Copyright 2020, all owned by Ann"
+}
+
+// Most of these could fill a blank, or stand for a word of the reference.
+table TitlePart | text: Str {
+  name          | "Internal Evaluation Build"
+  years         | "2017 2018 2019"
+  address       | "<ann@big-shop.example>"
+  connector     | "by"
+  plain         | "quick parser"
+  clause        | "You may not"
+  term          | "Copyright notice"
+}
+
+type TitleParts = List<TitlePart> where 1 <= it.size <= 8
+
+test "words ahead of a whole copyright line are shown as added, and nothing else is" (
+  opening: Opening,
+  parts: TitleParts,
+) {
+  terms = """
+    You may use and share this file, provided that this notice is kept in all copies, and that you
+    tell those who get it from you where to find the original and what you have changed.
+    """
+  reference = references.parse("MIT", "{opening.in_reference}\n{terms}")
+  notice = samples.commented("#", "{opening.in_header}\n{terms}")
+  expect verdict_of(notice, :hash, [reference]) == :exact("MIT")
+
+  title = parts.map(part => part.text).join(" ")
+  verdict = verdict_of("# {title}\n{notice}", :hash, [reference])
+  if 2 * words.split(title).size > reference.word_count {
+    expect verdict is :unrecognized(_)
+  } else {
+    expect verdict == :altered("MIT", [Change { line: 1, missing: "", added: title, after: "" }])
+  }
+}
