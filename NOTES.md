@@ -13,6 +13,7 @@
 5. I'm told of every copyright holder and every borrowed library that the notices file leaves out.
 6. The check never passes if it couldn't read something, and it never changes my files.
 7. The marks around a setting never change a verdict.
+8. Words added ahead of the copyright line in the notice's comment are shown, and a copyright line that's whole is never called missing on their account.
 
 ## Other rules
 **Words**
@@ -33,6 +34,8 @@
 - A blank that's left empty is a missing word.
 - `{year}` takes years from 1900 to 2199, with ranges and lists such as "1998, 99" and "2019-present".
 - `{holder}` also takes further copyright lines that follow directly, and each of their holders needs a credit.
+- A title is the words ahead of a header's first copyright sign. It never fills a `{holder}` that follows a sign in the reference, and it counts as differences like any other words. It stands for another blank or word after that sign only if that makes for fewer differences even when its words in blanks are counted, as when the copyright line was moved to the end.
+- A copyright sign is "©", a "(c)" before a year, or a "Copyright" before "(c)", a year or a capitalized name. So a title such as "Copyright Header" is read as a first copyright line. If the reference has no year or "(c)" there, as in `Copyright {holder}`, the name may be in lower case.
 - A name can't have a word such as "not", "use" or "license" (src/blanks.stet). To accept one that does, write it out in a reference.
 - If references are equally close, an expected one wins, and then the first by file name.
 

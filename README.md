@@ -61,6 +61,7 @@ NOTES.md has the finer rules, such as where a header or a name ends.
 
 Proved, for every run that finishes:
 - A header is called exact only if its words are those of an expected reference, in order, with none added or missing outside the blanks. Only whole comments that have no legal word are left aside. Splitting files and references into comments, words and blanks, and what counts as years, a name or a legal word, are only tested.
+- When a header is aligned with a reference, the words ahead of its first copyright sign never fill the blank of a holder who follows the reference's sign. What counts as a sign is only tested.
 - Of the policy's rules, a file gets that of the deepest folder that it's in. Reading the policy, and handing that rule to the comparison, are only tested.
 - Every holder that was found, other than an owner, and every library in the policy, is either matched in the notices file or counted as left out. Finding the holders, matching a name and printing the list are only tested.
 - The report's exit code is 0 just when every file that was found is exact or skipped and nothing is left out, and 2 just when something was unreadable. Walking the tree and choosing what to skip are only tested.
@@ -69,6 +70,7 @@ Only tested:
 - Rewrapping and comment style don't change a verdict, on generated notices in ten layouts.
 - A setting ahead of the header, such as `-*- coding: utf-8 -*-`, is passed over whatever marks are around it, on generated lines in every comment style.
 - Each added or missing word is shown, at every position of four real licenses.
+- A title above a perfect notice is shown whole as added, or makes it unrecognized, on generated titles above twelve kinds of copyright line.
 - The closest reference is chosen, and a far header is unrecognized, against a search of every alignment.
 - A tree of 10,000 files with 200 references, which takes under two seconds on four cores.
 

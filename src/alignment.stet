@@ -1,6 +1,7 @@
 // Aligns a header with a reference, word by word, with as few differences as possible.
 import ./blanks { Blank }
-import ./references { Part }
+import ./references { Part, Reference }
+import ./titles
 import ./words { Word }
 
 pub type Move =
@@ -39,14 +40,60 @@ pub spec fn is_copy(parts: [Part], words: [Word], start: Int, end: Int) -> Bool 
   }
 }
 
-pub fn align(parts: [Part], words: [Word], bounds: Bounds) -> Alignment {
+pub fn align(reference: Reference, words: [Word], bounds: Bounds) -> Alignment {
   require bounds.starts.has(0), every start in bounds.starts { start <= words.size }
   require bounds.ends.has(words.size), every end in bounds.ends { end <= words.size }
 
   claim bounds.starts.has(result.start) and bounds.ends.has(result.end)
-  claim if result.differences() == 0 { is_copy(parts, words, result.start, result.end) }
+  claim if result.differences() == 0 { is_copy(reference.parts, words, result.start, result.end) }
 
-  follow(find_routes(parts, words, bounds), parts, words)
+  // A title never fills the blank of a holder who follows a copyright sign.
+  claim if reference.first_sign is some(sign) {
+    every step in result.steps {
+      if step.move is :filled
+          and step.part >= sign.part
+          and reference.parts[step.part].blank is some(:holder) {
+        not titles.is_in_title(words, step.start, sign)
+      }
+    }
+  }
+
+  parts = reference.parts
+  var earliest = List.filled(parts.size, Size(0))
+  sign = reference.first_sign else return align_from(earliest, parts, words, bounds)
+  title_size = titles.size(words, sign)
+  for index in sign.part..parts.size {
+    if parts[index].blank is some(:holder) { earliest[index] = title_size }
+  }
+
+  found = align_from(earliest, parts, words, bounds)
+
+  // The title may still stand for other parts from the sign on. That's right if the copyright line
+  // was moved down, but not if there are only fewer differences because the sign or a blank hides
+  // some of its words.
+  in_title = found.steps.filter(
+    step => not step.is_difference() and step.part >= sign.part and step.start < title_size
+  )
+  if in_title.is_empty() { return found }
+  hidden = in_title
+    .filter(step => step.move is :filled or step.part == sign.part)
+    .sum(step => step.end - step.start)
+  for index in sign.part..parts.size { earliest[index] = title_size }
+  apart = align_from(earliest, parts, words, bounds)
+  if apart.differences() <= found.differences() + hidden { apart } else { found }
+}
+
+// `earliest` has, for each part, the first of the header's words that it may take.
+fn align_from(earliest: [Size], parts: [Part], words: [Word], bounds: Bounds) -> Alignment {
+  require earliest.size == parts.size
+
+  claim bounds.starts.has(result.start) and bounds.ends.has(result.end)
+  claim if result.differences() == 0 { is_copy(parts, words, result.start, result.end) }
+  claim every step in result.steps {
+    if step.move is :filled { step.part < parts.size and step.start >= earliest[step.part] }
+  }
+
+  follow(find_routes(earliest, parts, words, bounds), parts, words)
 }
 
 // The moves that begin a cheapest way on from one place, as bits. A place with none is an end.
@@ -74,14 +121,24 @@ spec fn is_sound(row: Row, part: Part, words: [Word]) -> Bool {
   }
 }
 
+spec fn offers_match(row: Row, at: Int) -> Bool {
+  row.choices.get(at) is some(choices) and (choices & can_match) != 0
+}
+
 // There's a row for each part, and `last` is for what follows them all.
 data Routes { rows: List<Row>, last: List<Choices>, start: Size }
 
 // Works out the cheapest way to finish from each place, beginning with the reference's end.
-fn find_routes(parts: [Part], words: [Word], bounds: Bounds) -> Routes {
+fn find_routes(earliest: [Size], parts: [Part], words: [Word], bounds: Bounds) -> Routes {
+  require earliest.size == parts.size
+
   claim bounds.starts.has(result.start)
   claim result.rows.size == parts.size
   claim every index, row in result.rows { is_sound(row, parts[index], words) }
+  claim every index, row in result.rows {
+    every at in 0..earliest[index] { not offers_match(row, at) }
+  }
+
   claim every at, choices in result.last {
     if choices == 0 { bounds.ends.has(at) }
   }
@@ -97,7 +154,7 @@ fn find_routes(parts: [Part], words: [Word], bounds: Bounds) -> Routes {
 
   var rows = List.filled(parts.size, Row { choices: [] })
   for index in reverse 0..parts.size {
-    rows[index] = find_row(parts[index], words, difference_cost, edit costs)
+    rows[index] = find_row(parts[index], words, earliest[index], difference_cost, edit costs)
   }
 
   // The latest start wins a tie, so that a blank doesn't take in the comment before the notice.
@@ -106,14 +163,25 @@ fn find_routes(parts: [Part], words: [Word], bounds: Bounds) -> Routes {
 }
 
 // Turns the costs of finishing from the next part into those from this one.
-fn find_row(part: Part, words: [Word], difference_cost: Int, edit costs: [Int]) -> Row {
+fn find_row(
+  part: Part,
+  words: [Word],
+  earliest: Size,
+  difference_cost: Int,
+  edit costs: [Int],
+) -> Row {
   claim is_sound(result, part, words)
+  claim every at in 0..earliest { not offers_match(result, at) }
 
   if part.blank is some(blank) {
     fill_ends = find_fill_ends(blank, words, costs)
     fill_costs: List<Int?> = List.filled_by(
       words.size,
-      at => if blanks.can_begin(blank, words, at) { costs[fill_ends[at]] } else { none },
+      at => if at >= earliest and blanks.can_begin(blank, words, at) {
+        costs[fill_ends[at]]
+      } else {
+        none
+      },
     )
     return Row {
       choices: choose_moves(fill_costs, difference_cost, difference_cost, edit costs),
@@ -123,11 +191,10 @@ fn find_row(part: Part, words: [Word], difference_cost: Int, edit costs: [Int]) 
 
   // A missing word costs a little extra, which only breaks ties. Otherwise an empty blank could
   // take the word after it, and that word would be reported as missing.
-  match_costs: List<Int?> = List.filled_by(words.size, at => if words[at].key == part.word.key {
-    costs[at + 1]
-  } else {
-    none
-  })
+  match_costs: List<Int?> = List.filled_by(
+    words.size,
+    at => if at >= earliest and words[at].key == part.word.key { costs[at + 1] } else { none },
+  )
 
   Row { choices: choose_moves(match_costs, difference_cost + 1, difference_cost, edit costs) }
 }
@@ -195,6 +262,11 @@ fn follow(routes: Routes, parts: [Part], words: [Word]) -> Alignment {
 
   claim result.start == routes.start and routes.last.get(result.end) == 0
   claim if result.differences() == 0 { is_copy(parts, words, result.start, result.end) }
+  claim every step in result.steps {
+    if step.move is :filled {
+      step.part < parts.size and offers_match(routes.rows[step.part], step.start)
+    }
+  }
 
   var steps = List<Step>(), part = 0, at = routes.start, previous = Move.same
   while part < parts.size {

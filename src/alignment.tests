@@ -1,10 +1,10 @@
-fn parts_of(reference: Str) -> List<Part> { references.parse("R", reference).parts }
+fn parsed(reference: Str) -> Reference { references.parse("R", reference) }
 
 // Shows the alignment of a whole header, with each fill in brackets.
 fn marked(reference: Str, header: Str) -> Text {
-  parts = parts_of(reference)
+  parts = parsed(reference).parts
   found = words.split(header)
-  steps = align(parts, found, Bounds { starts: [0], ends: [found.size] }).steps
+  steps = align(parsed(reference), found, Bounds { starts: [0], ends: [found.size] }).steps
   shown = steps.map(step => match step.move {
     :same => found[step.start].text
     :filled => "[{words.phrase(found[step.start..step.end])}]"
@@ -27,9 +27,29 @@ test marked {
   `of {name} and its`, "of Ann and Bo and its"      => "of [Ann and Bo] and its"
 }
 
+test "a title stays out of the copyright line" {
+  line = `© {year} {holder} ok`
+  expect marked(line, "Big New Tool © 2020 Ann ok") == "+Big +New +Tool © [2020] [Ann] ok"
+  expect marked(line, "2016 2017 2018 2019 © 2020 Ann ok")
+    == "+2016 +2017 +2018 +2019 © [2020] [Ann] ok"
+  expect marked(`Copyright {year} {holder} ok`, "Copyright information Copyright 2020 Ann ok")
+    == "+Copyright +information Copyright [2020] [Ann] ok"
+  expect marked(`Copyright {holder} ok`, "Copyright notice Copyright Authors ok")
+    == "+Copyright +notice Copyright [Authors] ok"
+}
+
+test "the words ahead of a sign aren't always a title" {
+  expect marked(`© {year} {holder} ok`, "Big New Tool ok") == "-© -year [Big New Tool] ok"
+  expect marked(`{name} © {year} {holder}`, "Big Tool © 2020 Ann") == "[Big Tool] © [2020] [Ann]"
+  expect marked(`{holder} © {year}`, "Ann Lee © 2020") == "[Ann Lee] © [2020]"
+  expect marked(`By {holder}`, "By Ann © 2020 Bo") == "By [Ann © 2020 Bo]"
+  expect marked(`© {year} you may use {name} as is`, "you may use Big Tool as is © 2020")
+    == "-© -year you may use [Big Tool] as is +© +2020"
+}
+
 test "a blank leaves the comments beside the notice alone" {
   found = words.split("Parser Acme by Jane Parser")
-  alignment = align(parts_of(`{name} by {holder}`), found, Bounds { starts: [0, 1], ends: [4, 5] })
+  alignment = align(parsed(`{name} by {holder}`), found, Bounds { starts: [0, 1], ends: [4, 5] })
   expect (alignment.start, alignment.end, alignment.differences()) == (1, 4, 0)
 }
 
@@ -41,16 +61,22 @@ table Token | in_reference: Str | in_header: Str {
   year      | `{year}`          | "2020"
   name      | `{name}`          | "Acme."
   holder    | `{holder}`        | "Jane"
+  sign      | "©"               | "©"
 }
 
 type Tokens = List<Token> where it.size <= 5
 
-// Tries every way to align the parts with `found[at..end]`.
-fn fewest_differences(parts: [Part], found: [Word], at: Size, end: Size) -> Int {
+// Tries every way to align the parts with `found[at..end]`. A part that `is_barred` can't
+// take a word that's ahead of the header's first sign.
+fn fewest_differences(parts: [Part], is_barred: [Bool], found: [Word], at: Size, end: Size) -> Int {
   part = parts.first() else return end - at
-  var fewest = 1 + fewest_differences(parts[1..], found, at, end)
+  var fewest = 1 + fewest_differences(parts[1..], is_barred[1..], found, at, end)
   if at == end { return fewest }
-  fewest = min(fewest, 1 + fewest_differences(parts, found, at + 1, end))
+  fewest = min(fewest, 1 + fewest_differences(parts, is_barred, found, at + 1, end))
+  if is_barred[0] and found.find_where(word => word.text == "©") is some(sign) and at < sign {
+    return fewest
+  }
+
   for next in at + 1..=end {
     is_match = if part.blank is some(blank) {
       blanks.can_begin(blank, found, at)
@@ -60,24 +86,40 @@ fn fewest_differences(parts: [Part], found: [Word], at: Size, end: Size) -> Int 
     }
 
     if is_match {
-      fewest = min(fewest, fewest_differences(parts[1..], found, next, end))
+      fewest = min(fewest, fewest_differences(parts[1..], is_barred[1..], found, next, end))
     }
   }
 
   fewest
 }
 
-test "no alignment has fewer differences" (
-  reference: Tokens,
+// Bars those of the parts from the reference's first sign on that `bars` picks.
+fn fewest_within(bounds: Bounds, parts: [Part], found: [Word], bars: fn(Part) -> Bool) -> Int? {
+  is_barred = List.filled_by(
+    parts.size,
+    at => bars(parts[at]) and parts[..at + 1].any(part => part.word.text == "©"),
+  )
+  costs = bounds.starts.flat_map(
+    start => bounds.ends.map(end => fewest_differences(parts, is_barred, found, start, end))
+  )
+  costs.min()
+}
+
+test "no alignment has fewer differences, unless it hides a title in a blank" (
+  tokens: Tokens,
   before: Tokens,
   header: Tokens,
   after: Tokens,
 ) {
-  parts = parts_of("{reference.map(token => token.in_reference).join(" ")} use")
+  reference = parsed("{tokens.map(token => token.in_reference).join(" ")} use")
+  parts = reference.parts
   found = words.split((before + header + after).map(token => token.in_header).join(" "))
   bounds = Bounds { starts: [0, before.size], ends: [before.size + header.size, found.size] }
-  costs = bounds.starts.flat_map(
-    start => bounds.ends.map(end => fewest_differences(parts, found, start, end))
-  )
-  expect align(parts, found, bounds).differences() == costs.min()
+  differences = align(reference, found, bounds).differences()
+  fewest = fewest_within(bounds, parts, found, part => part.blank is some(:holder))
+  if differences != fewest {
+    // Only a year's or a name's blank after the sign can have hidden some of the title.
+    expect tokens.find(:sign) is some(sign) and tokens[sign..].any(token => token is :year | :name)
+    expect differences == fewest_within(bounds, parts, found, _ => true)
+  }
 }

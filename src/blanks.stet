@@ -78,6 +78,18 @@ pub fn is_copyright_sign(words: [Word], at: Size) -> Bool {
       and not is_copyright_term(next)
 }
 
+// Returns whether a name of any kind follows a sign's word, as in "Copyright the curl authors".
+// That could be prose too, so it only makes a sign where one with no year is expected.
+pub fn is_bare_sign(words: [Word], at: Size) -> Bool {
+  next = words.get(at + 1) else return false
+  is_sign_word(words[at])
+    and can_be_in_name(words, at + 1)
+    and (is_role(next) or not is_copyright_term(next))
+}
+
+// Returns whether this is "Copyright", "©" or "(c)", whatever follows it.
+pub fn is_sign_word(word: Word) -> Bool { word.key == "copyright" or is_circled_c(word) }
+
 fn is_circled_c(word: Word) -> Bool {
   word.text == "©" or word.key == "c" and word.trail.starts_with(")")
 }

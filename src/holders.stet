@@ -38,8 +38,7 @@ pub fn find(words: [Word], steps: [Step], parts: [Part]) -> List<Name> {
 }
 
 // The words in a holder's blank. One that comes right after a difference isn't sure to be a name.
-// It may be a description that's ahead of the real copyright line, if that made for fewer
-// differences.
+// It may be a description, in a header that has no copyright line.
 data Fill { start: Size, end: Size, is_sure: Bool }
 
 fn holder_fills(steps: [Step], parts: [Part]) -> List<Fill> {

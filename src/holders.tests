@@ -16,10 +16,10 @@ test with_no_reference {
 }
 
 fn with_reference(reference: Str, header: Str) -> Text {
-  parts = references.parse("R", reference).parts
+  parsed = references.parse("R", reference)
   found = words.split(header)
-  steps = alignment.align(parts, found, Bounds { starts: [0], ends: [found.size] }).steps
-  shown(find(found, steps, parts))
+  steps = alignment.align(parsed, found, Bounds { starts: [0], ends: [found.size] }).steps
+  shown(find(found, steps, parsed.parts))
 }
 
 test with_reference {

@@ -49,7 +49,7 @@ pub fn closest(header: Header, references: [Reference], expected: [Text]) -> Mat
     reference = references[index]
     if best is some(other) and min_differences > other.alignment.differences() { break }
     if min_differences > reference.max_differences() { continue }
-    found = alignment.align(reference.parts, header.words, bounds)
+    found = alignment.align(reference, header.words, bounds)
     if found.differences() > reference.max_differences() { continue }
     candidate = Match { reference: index, alignment: found }
     if best is some(other)

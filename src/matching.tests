@@ -78,7 +78,7 @@ test "ruling references out early doesn't change the answer" (
   found = headers.of_source("# {tokens.map(token => token.in_header).join(" ")} use", [:hash])
   var best: (Int, Size)? = none
   for index, reference in known {
-    differences = alignment.align(reference.parts, found.words, bounds_of(found)).differences()
+    differences = alignment.align(reference, found.words, bounds_of(found)).differences()
     is_near =
       differences == 1 or 2 * differences <= reference.parts.count(part => part.blank is none)
     if is_near and (best is none or best is some((fewest, _)) and differences < fewest) {

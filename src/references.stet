@@ -5,11 +5,16 @@ import ./words { Word }
 // A word of a reference. If it stands for a blank, it's the blank's name.
 pub data Part { word: Word, blank: Blank? = none }
 
+// A copyright sign among a reference's parts. It's bare if only a name's blank makes it one, as in
+// "Copyright {holder}".
+pub data Sign { part: Size, is_bare: Bool }
+
 pub type Reference {
   pub readonly name: Text,
   pub readonly parts: List<Part>,
   pub readonly word_count: Size,        // outside the blanks
   pub readonly counts: Map<Text, Int>,  // how often each of those words appears
+  pub readonly first_sign: Sign?,
 }
 
 pub type BadReference = unknown_blank(line: Int, name: Text) | no_words
@@ -45,7 +50,21 @@ pub fn parse(name: Str, text: Str) -> Reference {
   }
 
   if counts.is_empty() { fail BadReference.no_words }
-  Reference { name, word_count: parts.count(part => part.blank is none), parts, counts }
+  word_count = parts.count(part => part.blank is none)
+  first_sign = find_first_sign(parts, found)
+  Reference { name, parts, word_count, counts, first_sign }
+}
+
+// `found` has the word of each part.
+fn find_first_sign(parts: [Part], found: [Word]) -> Sign? {
+  for at, word in found {
+    if blanks.is_copyright_sign(found, at) { return Sign { part: at, is_bare: false } }
+    if not blanks.is_sign_word(word) { continue }
+    next = parts[at + 1..].first_where(part => part.word.key != "by")
+    if next?.blank is some(blank) { return Sign { part: at, is_bare: blank is not :year } }
+  }
+
+  none
 }
 
 // A header with more added and missing words than this is too far from the reference.

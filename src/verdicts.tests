@@ -131,17 +131,19 @@ test "every layout of an exact notice is exact" {
 }
 
 // Ways for a reference to begin, each with a header's copy.
-table Opening | in_reference: Str                         | in_header: Str {
-  usual       | `Copyright {year} {holder}`               | "Copyright 2020 Ann Lee"
-  two_lines   | `Copyright {year} {holder}`               | "Copyright 2019 Bo\nCopyright 2020 Ann"
-  both_signs  | `Copyright (c) {year} {holder}`           | "Copyright © 2019-21 Acme, Inc."
-  circled     | `© {year} by {holder}`                    | "(c) 2020 by Ann Lee"
-  no_year     | `Copyright {holder}`                      | "Copyright Ann Lee"
-  lower_case  | `Copyright {holder}`                      | "Copyright the curl authors\n© 2020 Bo"
-  year_last   | `Copyright {holder} {year}`               | "Copyright Ann Lee 2020"
-  any_name    | `Copyright {year} {name}`                 | "Copyright 2020 Acme"
-  later_name  | `Copyright {year} {holder}. This {name}`  | "Copyright 2020 Ann. This Tool"
-  far_holder  | `Copyright {year}, all owned by {holder}` | "Copyright 2020, all owned by Ann"
+table Opening  | in_reference: Str                         | in_header: Str {
+  usual        | `Copyright {year} {holder}`               | "Copyright 2020 Ann Lee"
+  two_lines    | `Copyright {year} {holder}`               | "Copyright 2019 Bo\nCopyright 2020 Ann"
+  both_signs   | `Copyright (c) {year} {holder}`           | "Copyright © 2019-21 Acme, Inc."
+  circled      | `© {year} by {holder}`                    | "(c) 2020 by Ann Lee"
+  no_year      | `Copyright {holder}`                      | "Copyright Ann Lee"
+  lower_case   | `Copyright {holder}`                      | "Copyright the curl authors\n© 2020 Bo"
+  no_sure_sign | `Copyright {holder}`                      | "Copyright the curl authors"
+  role         | `Copyright {holder}`                      | "Copyright Authors of Cilium\n© 2020 Bo"
+  year_last    | `Copyright {holder} {year}`               | "Copyright Ann Lee 2020"
+  any_name     | `Copyright {year} {name}`                 | "Copyright 2020 Acme"
+  later_name   | `Copyright {year} {holder}. This {name}`  | "Copyright 2020 Ann. This Tool"
+  far_holder   | `Copyright {year}, all owned by {holder}` | "Copyright 2020, all owned by Ann"
 }
 
 // Most of these could fill a blank, or stand for a word of the reference.
