@@ -269,3 +269,47 @@ test "a long enough title makes a header unrecognized" with scenarios {
     }
   })
 }
+
+test "a library's MIT-LICENSE.txt is read, and its holder needs a credit" with scenarios {
+  with_tiny_license(() => {
+    write_file("policy", "library vendor/jq = Tiny\n")
+    write_file("tree/vendor/jq/jq.js", "{commented("//", tiny)}x = 1\n")
+    altered = tiny.replace("Ann Lee", "Bo Roe").replace("and share", "and never share")
+    write_file("tree/vendor/jq/MIT-LICENSE.txt", altered)
+    expect run_check("--all") == CommandResult {
+      exit_code: 1,
+      stdout: """
+        vendor/jq/MIT-LICENSE.txt: altered: closest to Tiny
+          line 2: added "never" after "You may use and"
+        vendor/jq/jq.js: exact: Tiny
+        vendor/jq/MIT-LICENSE.txt:1: not in the notices: holder "Bo Roe"
+
+        Files: 1 exact, 1 altered.
+        Left out of the notices: 1 holder, 0 libraries.
+
+        """,
+    }
+  })
+}
+
+test "a name that ends with LICENSE or COPYING makes a license file only in capitals"
+    with scenarios {
+  with_tiny_license(() => {
+    write_file("policy", "folder . = Tiny\nlibrary vendor/pad = Tiny\n")
+    write_file("tree/MIT-LICENSE", tiny)
+    write_file("tree/about-license.md", "Some prose.\n")
+    write_file("tree/check-license", "#!/bin/sh\n{commented("#", tiny)}exit 0\n")
+    write_file("tree/vendor/pad/pad.COPYING.md", tiny)
+    expect run_check("--all") == CommandResult {
+      stdout: """
+        MIT-LICENSE: exact: Tiny
+        about-license.md: skipped: a document or data
+        check-license: exact: Tiny
+        vendor/pad/pad.COPYING.md: exact: Tiny
+
+        Files: 3 exact, 1 skipped.
+        {none_left_out}
+        """,
+    }
+  })
+}
