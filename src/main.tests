@@ -313,3 +313,49 @@ test "a name that ends with LICENSE or COPYING makes a license file only in capi
     }
   })
 }
+
+table NameStart | text: Str {
+  nothing       | ""
+  hyphen        | "MIT-"
+  attached      | "lib"
+  version       | "apache_2.0."
+  script        | "main.js."
+  readme        | "README."
+}
+
+table LicenseWord | text: Str {
+  license         | "LICENSE"
+  licence         | "LICENCE"
+  copying         | "COPYING"
+}
+
+table NameEnd | text: Str {
+  nothing     | ""
+  txt         | ".txt"
+  md          | ".md"
+}
+
+table Wording | text: Str {
+  exact       | "You may use and share this file, provided that this notice is kept in all copies."
+  altered     | "You may use and share this file, provided that this notice is kept in most copies."
+  unknown     | "Do as you like."
+}
+
+test "every holder in a license file is reported, whatever its name and wording" (
+  start: NameStart,
+  word: LicenseWord,
+  end: NameEnd,
+  wording: Wording,
+) with scenarios {
+  with_tiny_license(() => {
+    name = "{start.text}{word.text}{end.text}"
+    write_file("tree/a.c", commented("//", tiny))
+    write_file("tree/{name}", "Copyright 2019 Bo Roe\nCopyright 2020 Cy Doe.\n\n{wording.text}")
+    result = run_check()
+    expect result.exit_code == 1
+    expect result.stdout.lines().filter(line => line.contains("not in the notices")) == [
+      "{name}:1: not in the notices: holder \"Bo Roe\"",
+      "{name}:2: not in the notices: holder \"Cy Doe\"",
+    ]
+  })
+}
