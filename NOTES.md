@@ -14,6 +14,7 @@
 6. The check never passes if it couldn't read something, and it never changes my files.
 7. The marks around a setting never change a verdict.
 8. Words added ahead of the copyright line in the notice's comment are shown, and a copyright line that's whole is never called missing on their account.
+9. I'm told of every holder in a license file whom my notices file leaves out.
 
 ## Other rules
 **Words**
@@ -27,7 +28,7 @@
 - A `-*-` setting ends at the next `-*-` on its line, and the words after that belong to the header. With no second `-*-`, it isn't a setting. Any other setting takes the rest of its line.
 - A comment ends at an empty line outside its marks, or where the marks change, as from `/*` to `/**`. A notice may span several comments.
 - A file's extension decides its comment marks (src/languages.stet). If that's unknown, the common ones are all tried.
-- In a file named LICENSE, COPYING or the like, the whole text is the header.
+- In a license file, the whole text is the header. Its name begins with LICENSE, COPYING or the like, in any case. Or it ends with `LICENSE`, `LICENCE` or `COPYING` in capitals, which `.txt` or `.md` in any case may follow. So `check-license` is a script, and `about-license.md` a document.
 - A header that only describes its file is unrecognized. An empty source file is missing its notice.
 
 **Blanks**
@@ -45,6 +46,6 @@
 - A library needs at least one license file or source file. Its license file doesn't excuse its source files from having headers.
 
 **The tree**
-- Documents and data (such as .md, .txt and .json), binary files of unknown kinds, version control folders and the check's own inputs are skipped.
+- Documents and data (such as .md, .txt and .json) other than license files, binary files of unknown kinds, version control folders and the check's own inputs are skipped.
 - Links aren't followed. One that may lead out of the tree counts as unreadable, until it's ignored.
 - A file that no rule covers can't pass. A rule for a folder that isn't there stops the check, and so does a tree with nothing to check.

@@ -67,7 +67,7 @@ pub fn kind_of(file_name: Str) -> Kind {
     return :document
   }
 
-  if is_license_name(name) { return :license_text }
+  if begins_like_license(name) or ends_like_license(file_name, extension) { return :license_text }
   if extension is "md" | "markdown" | "rst" | "txt" | "adoc" { return :document }
   if name is "readme" | "notice" | "authors" | "contributors" | "changelog" | "news" | "version"
       | "patents" | ".gitignore" | ".gitattributes" | ".gitmodules" | ".gitkeep" {
@@ -77,9 +77,15 @@ pub fn kind_of(file_name: Str) -> Kind {
   :unknown
 }
 
-fn is_license_name(name: Str) -> Bool {
+fn begins_like_license(name: Str) -> Bool {
   separators = ascii_set(".-_")
   name.cut_in(separators).0 is "license" | "licence" | "unlicense" | "copying" | "copyright"
+}
+
+// Only capitals count here, since a name such as check-license is more likely a script's.
+fn ends_like_license(file_name: Str, extension: Str) -> Bool {
+  stem = if extension is "txt" | "md" { file_name.cut_last('.').0 } else { file_name }
+  stem.ends_with("LICENSE") or stem.ends_with("LICENCE") or stem.ends_with("COPYING")
 }
 
 // Returns no styles if the language isn't known.
