@@ -10,6 +10,8 @@ test with_no_reference {
   "Copyright The Go Authors. Use it."                    => "The Go Authors"
   "Copyright (C) Acme Ltd 2020"                          => "Acme Ltd"
   "Copyright 2020 No Starch Press"                       => "No Starch Press"
+  "Copyright 2019 Ann Lee\n  2020-21 Bo Roe, 2022 cy"    => "Ann Lee | Bo Roe | cy"
+  "Copyright (c) npm, Inc. and Contributors"             => "npm, Inc. and Contributors"
   "Copyright 2020. All Rights Reserved."                 => ""
   "The above copyright notice. IN NO EVENT SHALL THE COPYRIGHT HOLDERS BE LIABLE" => ""
   "Copyright (C) <year> <name of author>. (c) You must. Written in 2020 by Ann" => ""
