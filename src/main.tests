@@ -341,21 +341,39 @@ table Wording | text: Str {
   unknown     | "Do as you like."
 }
 
+// What comes before each of two holders, who have a line each.
+table Credit | first: Str           | second: Str {
+  dated      | "Copyright 2019"     | "Copyright 2020"
+  undated    | "Copyright (c)"      | "©"
+  listed     | "Copyright (c) 2019" | "    2020-21"
+  mixed      | "(c) 2019 by"        | "Portions Copyright (C)"
+}
+
+table Holder | text: Str {
+  person     | "Bo Roe"
+  company    | "Acme Co., Ltd"
+  lower_case | "npm, Inc"
+  group      | "the curl authors"
+}
+
 test "every holder in a license file is reported, whatever its name and wording" (
   start: NameStart,
   word: LicenseWord,
   end: NameEnd,
+  credit: Credit,
+  holder: Holder,
   wording: Wording,
 ) with scenarios {
   with_tiny_license(() => {
     name = "{start.text}{word.text}{end.text}"
     write_file("tree/a.c", commented("//", tiny))
-    write_file("tree/{name}", "Copyright 2019 Bo Roe\nCopyright 2020 Cy Doe.\n\n{wording.text}")
+    lines = "{credit.first} Cy Doe\n{credit.second} {holder.text}."
+    write_file("tree/{name}", "{lines}\n\n{wording.text}")
     result = run_check()
     expect result.exit_code == 1
     expect result.stdout.lines().filter(line => line.contains("not in the notices")) == [
-      "{name}:1: not in the notices: holder \"Bo Roe\"",
-      "{name}:2: not in the notices: holder \"Cy Doe\"",
+      "{name}:1: not in the notices: holder \"Cy Doe\"",
+      "{name}:2: not in the notices: holder \"{holder.text}\"",
     ]
   })
 }
