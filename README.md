@@ -72,7 +72,7 @@ Only tested:
 - Each added or missing word is shown, at every position of four real licenses.
 - A title above a perfect notice is shown whole as added, or makes it unrecognized, on generated titles above twelve kinds of copyright line.
 - The closest reference is chosen, and a far header is unrecognized, against a search of every alignment.
-- The holders in a license file, such as LICENSE or MIT-LICENSE.txt, are reported whatever its verdict, on generated names.
+- The holders in a license file, such as LICENSE or MIT-LICENSE.txt, are reported whatever its verdict, on generated file names and copyright lines. Outside a holder's blank, only a name after a copyright sign is found, so "Written by Ann Lee" isn't.
 - A tree of 10,000 files with 200 references, which takes under two seconds on four cores.
 
 Enforced as it runs: the program reads only what its command line names, and can't write a file or use the network.

@@ -13,20 +13,34 @@ pub fn find(words: [Word], steps: [Step], parts: [Part]) -> List<Name> {
   fills = holder_fills(steps, parts)
   var names = List<Name>(), at = 0
   var has_sign = false, has_year = false  // in the run of signs and years just before `at`
+  var is_in_list = false  // whether that run follows a dated name, as in "© 2019 Ann, 2020 Bo"
   while at < words.size {
     if blanks.is_copyright_sign(words, at) {
       has_sign = true
     } else if blanks.is_year(words, at) {
       has_year = true
+      if words[at].trail.has('.') { is_in_list = false }
     } else if words[at].key != "by" {
       fill = fills.first_where(fill => fill.start <= at < fill.end)
-      if fill?.is_sure == true or has_sign and begins_name(words, at, has_year) {
+      is_sure = fill?.is_sure == true or has_sign and begins_name(words, at, has_year)
+
+      // These signs of a name are weaker, so they don't count in the reference's own wording.
+      is_likely = if has_year {
+        is_in_list and begins_name(words, at, has_year)
+      } else {
+        has_sign and begins_undated_name(words, at)
+      }
+
+      is_name =
+        is_sure or is_likely and not steps.any(step => step.move is :same and step.start == at)
+      if is_name {
         start = at
         limit = fill?.end else words.size
         while at + 1 < limit and blanks.continues_name(words, at + 1) { at += 1 }
         names.push(copy words[start..at + 1])
       }
 
+      is_in_list = is_name and has_year
       has_sign = false
       has_year = false
     }
@@ -50,6 +64,15 @@ fn holder_fills(steps: [Step], parts: [Part]) -> List<Fill> {
   }
 
   fills
+}
+
+// Takes a name in lower case too, as in "© npm, Inc.", but not a sample's "<name>" or "yyyy".
+fn begins_undated_name(words: [Word], at: Size) -> Bool {
+  word = words[at]
+  blanks.can_begin(:name, words, at)
+    and not blanks.is_copyright_term(word)
+    and word.lead.is_empty()
+    and not word.key.ends_with("yy")
 }
 
 // Without a year, this may be a license's own sample, such as "Copyright (C) <year> <name>".

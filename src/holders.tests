@@ -12,6 +12,9 @@ test with_no_reference {
   "Copyright 2020 No Starch Press"                       => "No Starch Press"
   "Copyright 2019 Ann Lee\n  2020-21 Bo Roe, 2022 cy"    => "Ann Lee | Bo Roe | cy"
   "Copyright (c) npm, Inc. and Contributors"             => "npm, Inc. and Contributors"
+  "Copyright 2019 Ann Lee 2020. Parses options"          => "Ann Lee"
+  "Copyright (C) Acme Ltd 2020 Parses options"           => "Acme Ltd"
+  "Copyright (C) yyyy name of author. © [dates] [owner]" => ""
   "Copyright 2020. All Rights Reserved."                 => ""
   "The above copyright notice. IN NO EVENT SHALL THE COPYRIGHT HOLDERS BE LIABLE" => ""
   "Copyright (C) <year> <name of author>. (c) You must. Written in 2020 by Ann" => ""
@@ -27,6 +30,8 @@ fn with_reference(reference: Str, header: Str) -> Text {
 test with_reference {
   `Copyright {year} {holder} Anyone may`, "Copyright 2020 Ann Lee Anyone may" => "Ann Lee"
   `© {year} {holder} Free`, "© 2019 Ann, 2020 Bo. Copyright 2021 Cy Free"     => "Ann | Bo | Cy"
+  `© {year} {holder} Anyone may`, "© 2019 Ann, 2020 Anyone may"               => "Ann"
+  `Put the © symbol on it`, "Put the © symbol on it"                          => ""
   `{name} is by {holder}`, "Tool is by ann"                                   => "ann"
   `Copyright {year} The Go Authors.`, "Copyright 2020 The Go Authors."        => "The Go Authors"
   `Copyright {year} {holder} Free`, "Declarations for Big Math Copyright 2020 Ann Free" => "Ann"
