@@ -1,12 +1,10 @@
 # Notes
 
 ## Open questions
-- **Where does a header end?** Many files have a description next to their notice, and the spec doesn't say whether its words count as added. For now they do if they're in the same comment. A separate comment is left aside, unless it has a legal word such as "license" or "commercial". So rule 1 takes it that restyling doesn't merge a description into the notice's comment, or split one off.
-- **Where does a name end?** Line breaks can't say, since rewrapping moves them. For now a name ends with its sentence, or at a word that doesn't look like part of a name. So a capitalized word right after a name that has no full stop is read as more of the name, as are one or two plain words after "and". In a holder's blank, the longer name then needs its own credit, so it's still reported.
-- **How far is too far?** For now, more added and missing words than half of the reference's own. A replaced word counts as two, and a single difference is never too far.
+- **Is "Copyright Header" a title, or a copyright line?** Its words can't tell it from "Copyright Acme". For now it's a first copyright line. So above a whole line with a year, it's reported as a missing `{year}` and not as added words, which falls short of rule 8.
 
 ## Rules that must always hold
-1. Rewrapping a notice, or changing its comment style, never changes its verdict.
+1. Rewrapping a notice, or changing its comment style, never changes its verdict, unless the restyling joins a description to the notice's comment, or splits one off.
 2. A header with a word added or missing outside the blanks is never called exact, and I'm shown that word.
 3. A header is named after the closest reference, and is unrecognized if it's too far from them all.
 4. A file passes only if it has the exact notice of a license that I expect in its folder.
@@ -27,8 +25,10 @@
 - Ahead of a header's first word, a setting such as `-*- Mode: C -*-` or `encoding: utf-8` (src/headers.stet) is passed over, whatever marks its line has. Any punctuation counts as marks there, as does a further `REM` or `dnl` in a comment of that kind.
 - A `-*-` setting ends at the next `-*-` on its line, and the words after that belong to the header. With no second `-*-`, it isn't a setting. Any other setting takes the rest of its line.
 - A comment ends at an empty line outside its marks, or where the marks change, as from `/*` to `/**`. A notice may span several comments.
+- The words of a description count as added if they're in the notice's own comment. A separate comment is left aside, unless it has a legal word such as "license" or "commercial".
 - A file's extension decides its comment marks (src/languages.stet). If that's unknown, the common ones are all tried.
 - In a license file, the whole text is the header. Its name begins with LICENSE, COPYING or the like, in any case. Or it ends with `LICENSE`, `LICENCE` or `COPYING` in capitals, which `.txt` or `.md` in any case may follow. So `check-license` is a script, and `about-license.md` a document.
+- A header is too far from a reference if it has more added and missing words than half of the reference's own. A replaced word counts as two, and a single difference is never too far.
 - A header that only describes its file is unrecognized. An empty source file is missing its notice.
 
 **Blanks**
@@ -36,7 +36,8 @@
 - `{year}` takes years from 1900 to 2199, with ranges and lists such as "1998, 99" and "2019-present".
 - `{holder}` also takes further copyright lines that follow directly, and each of their holders needs a credit.
 - A title is the words ahead of a header's first copyright sign. It never fills a `{holder}` that follows a sign in the reference, and it counts as differences like any other words. It stands for another blank or word after that sign only if that makes for fewer differences even when its words in blanks are counted, as when the copyright line was moved to the end.
-- A copyright sign is "©", a "(c)" before a year, or a "Copyright" before "(c)", a year or a capitalized name. So a title such as "Copyright Header" is read as a first copyright line. If the reference has no year or "(c)" there, as in `Copyright {holder}`, the name may be in lower case.
+- A copyright sign is "©", a "(c)" before a year, or a "Copyright" before "(c)", a year or a capitalized name. If the reference has no year or "(c)" there, as in `Copyright {holder}`, the name may be in lower case.
+- A name ends with its sentence, or at a word that doesn't look like part of a name, and never just at a line break. So a capitalized word right after a name that has no full stop is read as more of the name, as are one or two plain words after "and". In a holder's blank, the longer name then needs its own credit.
 - A name can't have a word such as "not", "use" or "license" (src/blanks.stet). To accept one that does, write it out in a reference.
 - If references are equally close, an expected one wins, and then the first by file name.
 

@@ -29,7 +29,7 @@ It exits with 0 if all is in order, 1 if it found a problem, and 2 if it couldn'
 | exact | is an expected license, word for word. Case, punctuation and wrapping don't count |
 | wrong license | is a reference word for word, but not one that's expected in its folder |
 | altered | is near a reference. Each added, missing or replaced word is shown |
-| unrecognized | is too far from every reference |
+| unrecognized | is too far from every reference: it has more added and missing words than half of the reference's own. A single difference is never too far |
 | missing | isn't there: no comment with words comes before the code |
 
 ## What you supply
@@ -55,7 +55,16 @@ ignore  *.min.js
 
 **The notices file** that ships with the product, as text in any layout.
 
-NOTES.md has the finer rules, such as where a header or a name ends.
+## Limits
+
+A description counts as added words if it's in the notice's own comment, and is left aside if it has a comment of its own with no legal word, such as "license" or "commercial". A name ends with its sentence, or at a word that doesn't look like part of one. So:
+- Restyling can change a verdict if it joins a description to the notice's comment, or splits one off. Two block comments with the same marks and no empty line between them count as one.
+- An added sentence that has a comment of its own and no legal word isn't seen.
+- A capitalized word right after a name can be read as part of the name.
+
+Outside a holder's blank, a holder is only found after a copyright sign, so "Written by Ann Lee" names none. A title such as "Copyright Header" is read as a copyright line.
+
+NOTES.md has the finer rules.
 
 ## What's proved, and what's tested
 
@@ -67,12 +76,12 @@ Proved, for every run that finishes:
 - The report's exit code is 0 just when every file that was found is exact or skipped and nothing is left out, and 2 just when something was unreadable. Walking the tree and choosing what to skip are only tested.
 
 Only tested:
-- Rewrapping and comment style don't change a verdict, on generated notices in ten layouts.
+- Rewrapping and comment style don't change a verdict, within the limits above, on generated notices in ten layouts.
 - A setting ahead of the header, such as `-*- coding: utf-8 -*-`, is passed over whatever marks are around it, on generated lines in every comment style.
 - Each added or missing word is shown, at every position of four real licenses.
 - A title above a perfect notice is shown whole as added, or makes it unrecognized, on generated titles above twelve kinds of copyright line.
 - The closest reference is chosen, and a far header is unrecognized, against a search of every alignment.
-- The holders in a license file, such as LICENSE or MIT-LICENSE.txt, are reported whatever its verdict, on generated file names and copyright lines. Outside a holder's blank, only a name after a copyright sign is found, so "Written by Ann Lee" isn't.
+- The holders in a license file, such as LICENSE or MIT-LICENSE.txt, are reported whatever its verdict, on generated file names and copyright lines.
 - A tree of 10,000 files with 200 references, which takes under two seconds on four cores.
 
 Enforced as it runs: the program reads only what its command line names, and can't write a file or use the network.
