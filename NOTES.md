@@ -27,7 +27,7 @@
 - A comment ends at an empty line outside its marks, or where the marks change, as from `/*` to `/**`. A notice may span several comments.
 - The words of a description count as added if they're in the notice's own comment. A separate comment is left aside, unless it has a legal word such as "license" or "commercial".
 - A file's extension decides its comment marks (src/languages.stet). If that's unknown, the common ones are all tried.
-- In a license file, the whole text is the header. Its name begins with LICENSE, COPYING or the like, in any case. Or it ends with `LICENSE`, `LICENCE` or `COPYING` in capitals, which `.txt` or `.md` in any case may follow. So `check-license` is a script, and `about-license.md` a document.
+- In a license file, the whole text is the header. Its name begins with LICENSE, COPYING or the like, in any case, and has no extension of source or data. Or it ends with `LICENSE`, `LICENCE` or `COPYING` in capitals, which `.txt` or `.md` in any case may follow. So `check-license` is a script, and `about-license.md` a document.
 - A header is too far from a reference if it has more added and missing words than half of the reference's own. A replaced word counts as two, and a single difference is never too far.
 - A header that only describes its file is unrecognized. An empty source file is missing its notice.
 

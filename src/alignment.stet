@@ -1,4 +1,5 @@
-// Aligns a header with a reference, word by word, with as few differences as possible.
+// Aligns a header with a reference, word by word, with as few differences as it can without hiding
+// a title.
 import ./blanks { Blank }
 import ./references { Part, Reference }
 import ./titles
