@@ -41,11 +41,51 @@ pub spec fn is_copy(parts: [Part], words: [Word], start: Int, end: Int) -> Bool 
   }
 }
 
+// Returns whether the step's move is what really happens at its place.
+pub spec fn is_true(step: Step, parts: [Part], words: [Word]) -> Bool {
+  step.end <= words.size and match step.move {
+    :added => step.part <= parts.size and step.end == step.start + 1
+    :missing => step.part < parts.size and step.end == step.start
+    :same | :filled => parts.get(step.part) is some(part)
+      and (part.blank is none) == (step.move is :same)
+      and stands_for(part, words, step.start, step.end)
+  }
+}
+
+// The part that's next after the first `count` steps.
+pub spec fn part_after(steps: [Step], count: Int) -> Int {
+  last = steps.get(count - 1) else return 0
+  if last.move is :added { last.part } else { last.part + 1 }
+}
+
+// The header's word that's next after the first `count` steps.
+pub spec fn word_after(steps: [Step], count: Int, start: Int) -> Int {
+  last = steps.get(count - 1) else return start
+  last.end
+}
+
+// Returns whether each step is true, and begins where the one before it ended.
+pub spec fn is_walk(steps: [Step], parts: [Part], words: [Word], start: Int) -> Bool {
+  every at, step in steps {
+    is_true(step, parts, words)
+      and step.part == part_after(steps, at)
+      and step.start == word_after(steps, at, start)
+  }
+}
+
+// Returns whether the steps account for every part, and for every word from the start to the end.
+pub spec fn is_alignment(found: Alignment, parts: [Part], words: [Word]) -> Bool {
+  is_walk(found.steps, parts, words, found.start)
+    and part_after(found.steps, found.steps.size) == parts.size
+    and word_after(found.steps, found.steps.size, found.start) == found.end
+}
+
 pub fn align(reference: Reference, words: [Word], bounds: Bounds) -> Alignment {
   require bounds.starts.has(0), every start in bounds.starts { start <= words.size }
   require bounds.ends.has(words.size), every end in bounds.ends { end <= words.size }
 
   claim bounds.starts.has(result.start) and bounds.ends.has(result.end)
+  claim is_alignment(result, reference.parts, words)
   claim if result.differences() == 0 { is_copy(reference.parts, words, result.start, result.end) }
 
   // A title never fills the blank of a holder who follows a copyright sign.
@@ -89,6 +129,7 @@ fn align_from(earliest: [Size], parts: [Part], words: [Word], bounds: Bounds) ->
   require earliest.size == parts.size
 
   claim bounds.starts.has(result.start) and bounds.ends.has(result.end)
+  claim is_alignment(result, parts, words)
   claim if result.differences() == 0 { is_copy(parts, words, result.start, result.end) }
   claim every step in result.steps {
     if step.move is :filled { step.part < parts.size and step.start >= earliest[step.part] }
@@ -108,18 +149,20 @@ const can_add: Choices = 4
 // `fill_ends` says where its words end.
 data Row { choices: List<Choices>, fill_ends: List<Size> = [] }
 
-// Returns whether the row only offers true matches.
+// Returns whether the row only offers true matches, and no word beyond the header's last.
 spec fn is_sound(row: Row, part: Part, words: [Word]) -> Bool {
-  every at, choices in row.choices {
-    if (choices & can_match) != 0 {
-      stands_for(
-        part,
-        words,
-        at,
-        if part.blank is none { at + 1 } else { row.fill_ends.get(at) else 0 },
-      )
+  row.choices.size == words.size + 1
+    and row.choices[words.size] == can_miss
+    and every at, choices in row.choices {
+      if (choices & can_match) != 0 {
+        stands_for(
+          part,
+          words,
+          at,
+          if part.blank is none { at + 1 } else { row.fill_ends.get(at) else 0 },
+        )
+      }
     }
-  }
 }
 
 spec fn offers_match(row: Row, at: Int) -> Bool {
@@ -140,6 +183,7 @@ fn find_routes(earliest: [Size], parts: [Part], words: [Word], bounds: Bounds) -
     every at in 0..earliest[index] { not offers_match(row, at) }
   }
 
+  claim result.last.size == words.size + 1
   claim every at, choices in result.last {
     if choices == 0 { bounds.ends.has(at) }
   }
@@ -228,6 +272,7 @@ fn choose_moves(
 ) -> List<Choices> {
   require costs.size == match_costs.size + 1
 
+  claim result.size == costs.size and result[match_costs.size] == can_miss
   claim every at, choices in result {
     if (choices & can_match) != 0 { at < match_costs.size and match_costs[at] is not none }
   }
@@ -258,10 +303,11 @@ fn choose(choices: Choices, previous: Move) -> Choices {
 }
 
 fn follow(routes: Routes, parts: [Part], words: [Word]) -> Alignment {
-  proved require routes.rows.size == parts.size
+  proved require routes.rows.size == parts.size and routes.last.size == words.size + 1
   proved require every index, row in routes.rows { is_sound(row, parts[index], words) }
 
   claim result.start == routes.start and routes.last.get(result.end) == 0
+  claim is_alignment(result, parts, words)
   claim if result.differences() == 0 { is_copy(parts, words, result.start, result.end) }
   claim every step in result.steps {
     if step.move is :filled {
@@ -271,6 +317,9 @@ fn follow(routes: Routes, parts: [Part], words: [Word]) -> Alignment {
 
   var steps = List<Step>(), part = 0, at = routes.start, previous = Move.same
   while part < parts.size {
+    invariant is_walk(steps, parts, words, routes.start) and part <= parts.size
+    invariant part == part_after(steps, steps.size)
+      and at == word_after(steps, steps.size, routes.start)
     invariant if steps.count(step => step.is_difference()) == 0 {
       is_copy(parts[..part], words, routes.start, at)
     }
@@ -294,6 +343,10 @@ fn follow(routes: Routes, parts: [Part], words: [Word]) -> Alignment {
   }
 
   while routes.last[at] != 0 {
+    invariant if at <= words.size { is_walk(steps, parts, words, routes.start) }
+    invariant part == part_after(steps, steps.size)
+      and at == word_after(steps, steps.size, routes.start)
+
     steps.push(Step { move: :added, part, start: at, end: at + 1 })
     at += 1
   }
