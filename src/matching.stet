@@ -16,6 +16,13 @@ pub spec fn carries(header: Header, reference: Reference, start: Int, end: Int) 
     and can_end_at(header, end)
 }
 
+// Returns whether `found` aligns the reference with such a run of comments.
+pub spec fn is_notice(found: Alignment, header: Header, reference: Reference) -> Bool {
+  alignment.is_alignment(found, reference.parts, header.words)
+    and can_start_at(header, found.start)
+    and can_end_at(header, found.end)
+}
+
 spec fn can_start_at(header: Header, start: Int) -> Bool {
   (start == 0 or any end in header.comment_ends { end == start })
     and every at in 0..min(start, header.words.size) { not is_legal(header.words, at) }
@@ -66,7 +73,8 @@ pub fn closest(header: Header, references: [Reference], expected: [Text]) -> Mat
 pub spec fn is_true_match(found: Match, header: Header, references: [Reference]) -> Bool {
   reference = references.get(found.reference) else return false
   differences = found.alignment.differences()
-  differences <= max(reference.word_count / 2, 1)
+  is_notice(found.alignment, header, reference)
+    and differences <= max(reference.word_count / 2, 1)
     and if differences == 0 {
       carries(header, reference, found.alignment.start, found.alignment.end)
     }

@@ -1,5 +1,5 @@
 // Judges one file's header against the references and its folder's rule.
-import ./alignment { Step }
+import ./alignment { Alignment, Step }
 import ./headers { Header }
 import ./holders
 import ./matching
@@ -31,6 +31,16 @@ pub fn judge(header: Header, references: [Reference], expected: [Text]) -> Judgm
     not expected.has(license) and has_notice(header, references, license)
   }
 
+  // The changes show every difference of a true alignment with the license that's named.
+  claim if result.verdict is :altered(license, changes) {
+    any reference in references, found: Alignment {
+      reference.name == license
+        and matching.is_notice(found, header, reference)
+        and found.differences() > 0
+        and shows_all(changes, found.steps, reference.parts, header.words)
+    }
+  }
+
   if header.words.is_empty() { return Judgment { verdict: :missing, holders: [] } }
   found = matching.closest(header, references, expected) else {
     opening = words.phrase(header.words.first_items(opening_words))
@@ -57,21 +67,56 @@ spec fn has_notice(header: Header, references: [Reference], license: Str) -> Boo
   }
 }
 
+// Returns whether the change has the word that the step adds or misses.
+spec fn shows(change: Change, step: Step, parts: [Part], found: [Word]) -> Bool {
+  if step.move is :added {
+    found.get(step.start) is some(word) and change.added.contains(word.text)
+  } else {
+    parts.get(step.part) is some(part) and change.missing.contains(part.word.text)
+  }
+}
+
+spec fn shows_all(changes: [Change], steps: [Step], parts: [Part], found: [Word]) -> Bool {
+  every step in steps {
+    if step.is_difference() {
+      any change in changes { shows(change, step, parts, found) }
+    }
+  }
+}
+
 fn changes(steps: [Step], parts: [Part], found: [Word]) -> List<Change> {
-  var changes = List<Change>()
-  for run in steps.chunks_by(step => step.is_difference()) {
-    if not run[0].is_difference() { continue }
-    start = run[0].start
-    added = found[start..run[run.size - 1].end]
-    missing = run.filter(step => step.move is :missing).map(step => parts[step.part].word)
-    before = found[steps[0].start..start].last_items(context_words)
-    changes.push(Change {
-      line: (added.first() else before.last() else found[min(start, found.size - 1)]).line,
-      missing: words.phrase(missing),
-      added: words.phrase(added),
-      after: words.phrase(before),
-    })
+  claim shows_all(result, steps, parts, found)
+
+  var changes = List<Change>(), first: Size = 0  // of the run of differences
+  for at, step in steps {
+    invariant first <= at and shows_all(changes, steps[..first], parts, found)
+    invariant first == at or steps.get(at) is some(next) and next.is_difference()
+
+    if not step.is_difference() {
+      first = at + 1
+    } else if at + 1 == steps.size or not steps[at + 1].is_difference() {
+      changes.push(change_of(steps[first..at + 1], parts, found, steps[0].start))
+      first = at + 1
+    }
   }
 
   changes
+}
+
+// `run` is a run of differences, in a notice that begins at the word `notice_start`.
+fn change_of(run: [Step], parts: [Part], found: [Word], notice_start: Size) -> Change {
+  claim every step in run {
+    if step.is_difference() { shows(result, step, parts, found) }
+  }
+
+  start = run[0].start
+  added = run.filter(step => step.move is :added).map(step => found[step.start])
+  missing = run.filter(step => step.move is :missing).map(step => parts[step.part].word)
+  before = found[notice_start..start].last_items(context_words)
+  Change {
+    line: (added.first() else before.last() else found[min(start, found.size - 1)]).line,
+    missing: words.phrase(missing),
+    added: words.phrase(added),
+    after: words.phrase(before),
+  }
 }

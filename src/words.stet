@@ -109,11 +109,17 @@ const loose_ends = ascii_set(".,;:-/*#|")
 
 // Returns the words on one line, for a person to read.
 pub fn phrase(words: [Word]) -> Text {
+  claim every word in words { result.contains(word.text) }
+
   var text = ""
-  for word in words {
-    if not text.is_empty() and not word.is_joined { text.push(' ') }
-    text.add("{word.lead}{word.text}{word.trail}")
+  for at, word in words {
+    invariant every done in words[..at] { text.contains(done.text) }
+
+    if at > 0 and not word.is_joined { text.push(' ') }
+    lead = if at == 0 { word.lead.trim_start_chars(loose_ends) } else { word.lead }
+    trail = if at == words.size - 1 { word.trail.trim_end_chars(loose_ends) } else { word.trail }
+    text.add("{lead}{word.text}{trail}")
   }
 
-  text.trim_chars(loose_ends)
+  text
 }
