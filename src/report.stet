@@ -1,6 +1,6 @@
 // Puts the findings into words, and into an exit code.
 import printf
-import ./omissions { Omissions }
+import ./omissions { Mention, Omissions }
 import ./policy { Policy, Rule }
 import ./survey { Finding, Outcome }
 import ./verdicts { Change, Verdict }
@@ -26,24 +26,96 @@ pub fn Report.exit_code(self) -> u8 {
 }
 
 pub fn Report.text(self, policy: Policy, shows_all: Bool) -> Text {
+  claim any lines: List<Text> { tells_all(lines, self) and is_page_of(result, lines) }
+
   var lines = List<Text>()
-  for finding in @findings {
+  for at, finding in @findings {
+    invariant every done in @findings[..at] { tells_if_problem(lines, done) }
+
     if not shows_all and not is_problem(finding.outcome) { continue }
-    lines.push("{finding.path}: {describe(finding.outcome, policy.licenses_for(finding.path))}")
-    if finding.outcome is :checked(:altered(_, changes)) {
-      for change in changes {
-        lines.push("  line {change.line}: {describe_change(change)}")
-      }
-    }
+    lines.append(describe_finding(finding, policy.licenses_for(finding.path)))
   }
 
-  lines.append(describe_omissions(@omissions))
+  lines.append(describe_libraries(@omissions))
+  lines.append(describe_holders(@omissions.holders))
   if not lines.is_empty() { lines.push("") }
   lines.push(@summary())
   lines.push(summarize_omissions(@omissions))
+  prove tells_all(lines, self)
+  page_of(lines)
+}
 
-  // File names and headers are other people's text, and mustn't be able to forge a line.
-  lines.map(line => "{printf.replace_control_chars(line)}\n").join("")
+// Returns whether the lines tell of every file that fails, every change and every omission.
+spec fn tells_all(lines: [Text], report: Report) -> Bool {
+  tells_libraries(lines, report.omissions)
+    and tells_holders(lines, report.omissions.holders)
+    and every finding in report.findings { tells_if_problem(lines, finding) }
+}
+
+spec fn tells_if_problem(lines: [Text], finding: Finding) -> Bool {
+  finding.outcome is :checked(:exact(_)) | :skipped(_)
+    or any at in 0..lines.size { tells_at(lines, at, finding) }
+}
+
+// Returns whether the line at `at` is the file's, and is followed by one for each of its changes.
+spec fn tells_at(lines: [Text], at: Int, finding: Finding) -> Bool {
+  lines.get(at) is some(first)
+    and first.starts_with(finding.path)
+    and if finding.outcome is :checked(:altered(_, changes)) {
+      every index, change in changes {
+        lines.get(at + 1 + index) is some(line)
+          and line.contains(change.added)
+          and line.contains(change.missing)
+      }
+    }
+}
+
+spec fn tells_libraries(lines: [Text], omissions: Omissions) -> Bool {
+  (every rule in omissions.libraries {
+    if rule.library is some(name) {
+      any line in lines { line.starts_with(rule.folder) and line.contains(name) }
+    }
+  })
+    and every rule in omissions.libraries_with_no_notice {
+      any line in lines {
+        line.starts_with(rule.folder) and line.contains("no license file")
+      }
+    }
+}
+
+// A holder may be spelled as in any of the files that name them.
+spec fn tells_holders(lines: [Text], mentions: [Mention]) -> Bool {
+  every mention in mentions {
+    any other in mentions, line in lines { other.key == mention.key and tells_mention(line, other) }
+  }
+}
+
+spec fn tells_mention(line: Str, mention: Mention) -> Bool {
+  line.starts_with(mention.path) and line.contains(mention.name)
+}
+
+spec fn is_page_of(page: [u8], lines: [Text]) -> Bool {
+  page == lines.flat_map(line => printf.replace_control_chars(line).bytes + ['\n'])
+}
+
+// File names and headers are other people's text, and mustn't be able to forge a line.
+fn page_of(lines: [Text]) -> Text {
+  claim is_page_of(result, lines)
+
+  var page = ""
+  for line in lines { page.add("{printf.replace_control_chars(line)}\n") }
+  page
+}
+
+fn describe_finding(finding: Finding, expected: [Text]) -> List<Text> {
+  claim tells_at(result, 0, finding)
+
+  var lines: List<Text> = ["{finding.path}: {describe(finding.outcome, expected)}"]
+  if finding.outcome is :checked(:altered(_, changes)) {
+    lines.append(changes.map(describe_change))
+  }
+
+  lines
 }
 
 fn describe(outcome: Outcome, expected: [Text]) -> Text {
@@ -66,14 +138,18 @@ fn describe(outcome: Outcome, expected: [Text]) -> Text {
 }
 
 fn describe_change(change: Change) -> Text {
+  claim result.contains(change.added) and result.contains(change.missing)
+
+  line = "  line {change.line}:"
   place = if change.after.is_empty() { "at the start" } else { "after \"{change.after}\"" }
-  if change.missing.is_empty() { return "added \"{change.added}\" {place}" }
-  if change.added.is_empty() { return "missing \"{change.missing}\" {place}" }
-  "\"{change.added}\" in place of \"{change.missing}\" {place}"
+  if change.missing.is_empty() { return "{line} added \"{change.added}\" {place}" }
+  if change.added.is_empty() { return "{line} missing \"{change.missing}\" {place}" }
+  "{line} \"{change.added}\" in place of \"{change.missing}\" {place}"
 }
 
-// A holder gets one line, at the first file that names them.
-fn describe_omissions(omissions: Omissions) -> List<Text> {
+fn describe_libraries(omissions: Omissions) -> List<Text> {
+  claim tells_libraries(result, omissions)
+
   var lines = List<Text>()
   for rule in omissions.libraries_with_no_notice {
     lines.push("{folder_name(rule)}: missing: the library has no license file or source file")
@@ -85,19 +161,35 @@ fn describe_omissions(omissions: Omissions) -> List<Text> {
     }
   }
 
-  for _, mentions in omissions.holders.group_by(mention => mention.key) {
-    first = mentions[0]
-    others = Set.of(mentions.map(mention => mention.path)).size - 1
-    elsewhere = if others == 0 {
-      ""
-    } else {
-      " (and in {others.with_noun("other file", "other files")})"
-    }
+  lines
+}
 
-    lines.push("{first.path}:{first.line}: not in the notices: holder \"{first.name}\"{elsewhere}")
+fn describe_holders(mentions: [Mention]) -> List<Text> {
+  claim tells_holders(result, mentions)
+
+  groups = mentions.group_by(mention => mention.key)
+  lines = groups.values().map(describe_holder)
+  prove every key, group in groups { mentions.has(group[0]) and group[0].key == key }
+  prove every _, group in groups {
+    any line in lines { tells_mention(line, group[0]) }
   }
 
   lines
+}
+
+// A holder gets one line, at the first file that names them.
+fn describe_holder(mentions: [Mention]) -> Text {
+  claim mentions.first() is some(first) and tells_mention(result, first)
+
+  first = mentions[0]
+  others = Set.of(mentions.map(mention => mention.path)).size - 1
+  elsewhere = if others == 0 {
+    ""
+  } else {
+    " (and in {others.with_noun("other file", "other files")})"
+  }
+
+  "{first.path}:{first.line}: not in the notices: holder \"{first.name}\"{elsewhere}"
 }
 
 fn folder_name(rule: Rule) -> Text {
