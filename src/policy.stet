@@ -86,5 +86,13 @@ pub fn Policy.ignores(self, path: Str, is_folder: Bool) -> Bool {
   @ignored.ignores(path, is_folder)
 }
 
+pub spec fn Policy.expects(self, license: Str, path: Str) -> Bool {
+  @rule_for(path) is some(rule) and rule.licenses.has(license)
+}
+
 // No license is accepted where no rule applies.
-pub fn Policy.licenses_for(self, path: Str) -> List<Text> { @rule_for(path)?.licenses else [] }
+pub fn Policy.licenses_for(self, path: Str) -> List<Text> {
+  claim every license: Text { result.has(license) == @expects(license, path) }
+
+  @rule_for(path)?.licenses else []
+}

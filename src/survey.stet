@@ -23,16 +23,44 @@ pub type Outcome = checked(Verdict) | skipped(Skip) | unreadable(reason: Text)
 // `path` is relative to the top of the tree.
 pub data Finding { path: Text, outcome: Outcome, holders: List<holders.Name> = [] }
 
+// Returns whether the finding is the entry's, and lets it off only as the rules allow.
+pub spec fn is_finding_of(finding: Finding, entry: io.WalkEntry, inputs: Inputs) -> Bool {
+  finding.path == entry.name and match finding.outcome {
+    :checked(:exact(license)) => inputs.policy.expects(license, entry.name)
+    :checked(:wrong_license(license)) => not inputs.policy.expects(license, entry.name)
+    :checked(:altered(_, _) | :unrecognized(_) | :missing) | :unreadable(_) => true
+    :skipped(skip) => may_skip(skip, entry, inputs)
+  }
+}
+
+spec fn may_skip(skip: Skip, entry: io.WalkEntry, inputs: Inputs) -> Bool {
+  match skip {
+    :ignored => inputs.policy.ignores(entry.name, entry.stat.kind is :folder)
+    :input => any file in inputs.files { file.is_same_file(entry.stat) }
+    :document => kind_of(entry) is :document
+    :binary => kind_of(entry) is :unknown
+    :link => entry.stat.kind is :link
+    :special => entry.stat.kind is not :file | :link
+  }
+}
+
 // Returns a finding for each file, and for each folder that wasn't entered, sorted by path.
 pub fn survey(top: Path, inputs: Inputs) -> List<Finding> {
-  var findings = List<Finding>()
+  claim if succeeds {
+    any io.walk(folder, _, _) returned entries {
+      folder == top and has_one_each(result, entries, inputs)
+    }
+  }
+
+  var unread = List<Finding>()
   entries = io.walk(
     top,
     enter: folder => not inputs.policy.ignores(folder, true),
-    on_failure: (folder, e) => findings.push(Finding {
-      path: folder,
-      outcome: :unreadable(e.unquoted()),
-    }),
+    on_failure: (folder, e) => {
+      invariant every finding in unread { finding.outcome is :unreadable(_) }
+
+      unread.push(Finding { path: folder, outcome: :unreadable(e.unquoted()) })
+    },
   )
 
   // A misspelled folder would otherwise get its parent's rule without a word.
@@ -47,15 +75,55 @@ pub fn survey(top: Path, inputs: Inputs) -> List<Finding> {
     }
   }
 
+  examine_all(entries, unread, inputs)
+}
+
+// `unread` has the folders that couldn't be listed.
+fn examine_all(entries: [io.WalkEntry], unread: [Finding], inputs: Inputs) -> List<Finding> {
+  proved require every finding in unread { finding.outcome is :unreadable(_) }
+
+  claim has_one_each(result, entries, inputs)
+  claim every finding in unread { result.has(finding) }
+
   listed = entries.filter(
     entry => entry.stat.kind is not :folder or inputs.policy.ignores(entry.name, true)
   )
-  findings.append(cores.map(listed, entry => examine(entry, inputs)))
+  examined = cores.map(listed, entry => examine(entry, inputs))
+  prove every at, entry in listed { is_finding_of(examined[at], entry, inputs) }
+  prove every path: Text {
+    examined.count(finding => finding.path == path and finding.outcome is not :unreadable(_))
+      <= listed.count(entry => entry.name == path)
+  }
+
+  var findings = unread + examined
+  prove has_one_each(findings, entries, inputs)
   findings.sort_by(finding => finding.path[..])
   findings
 }
 
+// Returns whether every file has a finding, and none is checked or skipped twice.
+pub spec fn has_one_each(findings: [Finding], entries: [io.WalkEntry], inputs: Inputs) -> Bool {
+  (every entry in entries {
+    entry.stat.kind is :folder or any finding in findings { is_finding_of(finding, entry, inputs) }
+  })
+    and every path: Text {
+      findings.count(finding => finding.path == path and finding.outcome is not :unreadable(_))
+        <= entries.count(entry => entry.name == path)
+    }
+}
+
 fn examine(entry: io.WalkEntry, inputs: Inputs) -> Finding {
+  claim is_finding_of(result, entry, inputs)
+  claim if read_header failed io.Error(_) | LinkLeadsOut(_) { result.outcome is :unreadable(_) }
+
+  // The verdict and the holders are those of the file's own header, under its own folder's rule.
+  claim if result.outcome is :checked(verdict) {
+    any read_header(from, _) returned header {
+      judgment = verdicts.judge(header, inputs.references, inputs.policy.licenses_for(entry.name))
+      from.path == entry.path and verdict == judgment.verdict and result.holders == judgment.holders
+    }
+  }
+
   path = entry.name
   header = read_header(entry, inputs) catch e {
     outcome: Outcome = match e {
@@ -75,6 +143,17 @@ data LinkLeadsOut {}
 
 // Fails with a Skip if the entry needs no notice.
 fn read_header(entry: io.WalkEntry, inputs: Inputs) -> Header {
+  claim if fails Skip(skip) { may_skip(skip, entry, inputs) }
+  claim if fails Skip(:binary) {
+    any read_start returned bytes { bytes.has(0) }
+  }
+
+  claim before io.read(path, _) { path == entry.path }
+  claim before io.open(path) { path == entry.path }
+
+  // No failure to read is passed over.
+  claim if io.read failed _ or io.open failed _ or io.File.read_with failed _ { fails io.Error }
+
   if inputs.policy.ignores(entry.name, entry.stat.kind is :folder) { fail Skip.ignored }
   if inputs.files.any(file => file.is_same_file(entry.stat)) { fail Skip.input }
   if entry.stat.kind is :link {
@@ -83,7 +162,7 @@ fn read_header(entry: io.WalkEntry, inputs: Inputs) -> Header {
   }
 
   if entry.stat.kind is not :file { fail Skip.special }
-  match languages.kind_of(entry.name.cut_last('/').1 else entry.name) {
+  match kind_of(entry) {
     :document => fail Skip.document
     :license_text => headers.of_plain_text(decoding.decode(io.read(entry.path)))
     :source(styles) => read_comments(io.open(entry.path), styles)
@@ -93,6 +172,10 @@ fn read_header(entry: io.WalkEntry, inputs: Inputs) -> Header {
       read_comments(file, languages.common_styles)
     }
   }
+}
+
+fn kind_of(entry: io.WalkEntry) -> languages.Kind {
+  languages.kind_of(entry.name.cut_last('/').1 else entry.name)
 }
 
 const first_read_bytes = 8192
