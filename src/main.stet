@@ -1,10 +1,10 @@
 import cli
 import io
 import system
-import ./inputs { BadInput }
+import ./inputs { BadInput, Inputs }
 import ./omissions
 import ./report { Report }
-import ./survey
+import ./survey { Finding }
 
 // Checks that every source file in FOLDER carries the license notice that's expected of it, and
 // that the notices file credits each copyright holder and library. Exits with 0 if all is in order,
@@ -25,7 +25,40 @@ Options is cli.Cli {
   shows_all as "-a --all"
 }
 
+// The check never changes a file.
+claim never uses files except [files.read]
+
 fn check(options: Options) -> u8 {
+  // What's printed, and the exit code, are the report on the tree and the inputs that were named.
+  claim if succeeds {
+    any inputs.read(licenses, policy, notices) returned supplied {
+      licenses == options.licenses.path()
+        and policy == options.policy.path()
+        and notices == options.notices.path()
+        and any survey.survey(top, used) returned findings {
+          left_out = omissions.find(findings, supplied.policy, supplied.notices)
+          found = Report { findings, omissions: left_out }
+          top == options.top.path()
+            and identical(used, supplied)
+            and io.printed() == found.text(supplied.policy, options.shows_all).bytes
+            and result == found.exit_code()
+        }
+    }
+  }
+
+  // It only passes if each file in the tree may be skipped, or is exact for its own folder.
+  claim if succeeds and result == 0 {
+    any inputs.read returned supplied {
+      any io.walk returned entries {
+        any survey.survey returned findings {
+          every entry in entries {
+            entry.stat.kind is :folder or passes(entry, findings, supplied)
+          }
+        }
+      }
+    }
+  }
+
   supplied = inputs.read(options.licenses.path(), options.policy.path(), options.notices.path())
   findings = survey.survey(options.top.path(), supplied)
   if findings.all(finding => finding.outcome is :skipped(_)) {
@@ -41,7 +74,18 @@ fn check(options: Options) -> u8 {
   found.exit_code()
 }
 
+spec fn passes(entry: io.WalkEntry, findings: [Finding], supplied: Inputs) -> Bool {
+  any finding in findings {
+    survey.is_finding_of(finding, entry, supplied)
+      and finding.outcome is :checked(:exact(_)) | :skipped(_)
+  }
+}
+
 fn main() -> u8 {
+  claim cli.read<Options> failed _
+    or check failed _ and result == 2
+    or any check returned code { result == code }
+
   options = cli.read<Options>("noticecheck") catch e { return cli.report(e) }
   check(options) catch e {
     message = match e {
