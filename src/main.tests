@@ -377,3 +377,112 @@ test "every holder in a license file is reported, whatever its name and wording"
     ]
   })
 }
+
+// `unentered` is the folder on the way that the check doesn't go into, if there is one.
+table Folder | path: Str        | license: Str | unentered: Str {
+  top        | ""               | "Free"       | ""
+  own        | "own/"           | "Kept"       | ""
+  below_own  | "own/deep/"      | "Kept"       | ""
+  in_library | "own/zlib/src/"  | "Free"       | ""
+  like_own   | "owned/"         | "Free"       | ""
+  same_name  | "src/own/"       | "Free"       | ""
+  hidden     | ".github/"       | "Free"       | ""
+  like_file  | "docs.md/"       | "Free"       | ""
+  like_build | "builder/"       | "Free"       | ""
+  build      | "own/build/out/" | ""           | "own/build"
+  git        | "own/zlib/.git/" | ""           | "own/zlib/.git"
+  mercurial  | ".hg/"           | ""           | ".hg"
+  subversion | "src/.svn/"      | ""           | "src/.svn"
+}
+
+// A file has its notice between `top` and `bottom`. It's checked unless it has a reason to `skip`.
+table File   | file_name: Str   | top: Str | bottom: Str | skip: Str {
+  source     | "a.c"            | "// "    | "\nint a;"  | ""
+  with_zero  | "zero.c"         | "// "    | "\n\0"      | ""
+  script     | "run"            | "# "     | ""          | ""
+  dot_file   | ".profile"       | "# "     | ""          | ""
+  unknown    | "a.md.in"        | "# "     | ""          | ""
+  cmake      | "CMakeLists.txt" | "# "     | ""          | ""
+  like_build | "build"          | "# "     | ""          | ""
+  license    | "LICENSE.md"     | ""       | ""          | ""
+  like_input | "policy"         | "# "     | ""          | ""
+  document   | "a.txt"          | ""       | ""          | "a document or data"
+  readme     | "README"         | ""       | ""          | "a document or data"
+  settings   | "a.json"         | ""       | ""          | "a document or data"
+  binary     | "a.png"          | "\0"     | ""          | "a binary file"
+  ignored    | "a.min.js"       | "// "    | ""          | "ignored by the policy"
+}
+
+type Carried = free | kept | nothing
+type Placements = List<(Folder, File, Carried)> where it.size <= 12
+
+test "each file of a tree gets one line, by its own folder's rule" (placements: Placements)
+    with scenarios {
+  with_tree(() => {
+    write_file(
+      "policy",
+      "folder own = Kept\nlibrary own/zlib = Free\nfolder . = Free\nowner Acme\nignore build/\nignore *.min.js",
+    )
+    write_file("tree/own/zlib/COPYING", free)
+    var model = Map<Text, Text>()
+    model["main.c"] = "exact: Free"
+    model["own/zlib/COPYING"] = "exact: Free"
+    for (folder, file, carried) in placements {
+      path = "{folder.path}{file.file_name}"
+      if path == "own/build" { continue }  // This is a folder's path.
+      (license, notice) = match carried {
+        :free => ("Free", free)
+        :kept => ("Kept", kept)
+        :nothing => ("", "")
+      }
+
+      write_file("tree/{path}", "{file.top}{notice}{file.bottom}")
+      if not folder.unentered.is_empty() {
+        model[folder.unentered] = "skipped: ignored by the policy"
+      } else if not file.skip.is_empty() {
+        model[path] = "skipped: {file.skip}"
+      } else if carried is :nothing {
+        model[path] = "missing: no notice (expected {folder.license})"
+      } else if license == folder.license {
+        model[path] = "exact: {license}"
+      } else {
+        model[path] = "wrong license: {license} (expected {folder.license})"
+      }
+    }
+
+    lines = model.keys().sorted().map(path => "{path}: {model[path]}\n")
+    problems = lines.filter(line => not line.contains(": exact") and not line.contains(": skipped"))
+    expect run_check("--all").stdout.starts_with("{lines.join("")}\nFiles: ")
+    result = run_check()
+    expect result.stdout.cut_text("Files: ").0.trim() == problems.join("").trim()
+    expect result.exit_code == if problems.is_empty() { 0 } else { 1 }
+  })
+}
+
+test "the check never passes if any one call to the disk fails" with scenarios {
+  with_tree(() => {
+    write_file("tree/deep/LICENSE", free)
+    write_file("tree/deep/run", "# {free}")
+    write_file("tree/logo.png", "PNG\0")
+
+    // A run makes fewer calls than this, so in the last cases none fails.
+    call = each(0..=60)
+    main_host().edit_disk(disk => disk.failing_calls = [call])
+    result = run_check()
+    var has_failed = false
+    main_host().edit_disk(disk => has_failed = disk.failing_calls.is_empty())
+    expect result.exit_code == if has_failed { 2 } else { 0 }
+    expect call < 60 or not has_failed
+  })
+}
+
+test "a word that's added where the first read of a file ends is shown" with scenarios {
+  with_tree(() => {
+    // The last comment begins ahead of the 8,192nd byte, on it, or after it.
+    padding = "-".repeat(8192 - free.size - each(-3..30))
+    write_file("tree/main.c", "// {free}{padding}\n\n/* Café only */\n// proprietary\nint main;")
+    expect run_check().stdout.starts_with(
+      "main.c: altered: closest to Free\n  line 3: added \"Café only proprietary\" after"
+    )
+  })
+}
