@@ -1,5 +1,7 @@
 // Aligns a header with a reference, word by word, with as few differences as it can without hiding
 // a title.
+part proofs/alignment
+
 import ./blanks { Blank }
 import ./references { Part, Reference }
 import ./titles
@@ -80,13 +82,34 @@ pub spec fn is_alignment(found: Alignment, parts: [Part], words: [Word]) -> Bool
     and word_after(found.steps, found.steps.size, found.start) == found.end
 }
 
+// Returns whether no word of the header's title stands for a part from the reference's sign on.
+pub spec fn keeps_title_apart(steps: [Step], reference: Reference, words: [Word]) -> Bool {
+  sign = reference.first_sign else return true
+  every step in steps {
+    step.is_difference() or step.part < sign.part or not titles.is_in_title(words, step.start, sign)
+  }
+}
+
+pub spec fn is_within(found: Alignment, bounds: Bounds) -> Bool {
+  bounds.starts.has(found.start) and bounds.ends.has(found.end)
+}
+
 pub fn align(reference: Reference, words: [Word], bounds: Bounds) -> Alignment {
   require bounds.starts.has(0), every start in bounds.starts { start <= words.size }
   require bounds.ends.has(words.size), every end in bounds.ends { end <= words.size }
 
-  claim bounds.starts.has(result.start) and bounds.ends.has(result.end)
+  claim is_within(result, bounds)
   claim is_alignment(result, reference.parts, words)
   claim if result.differences() == 0 { is_copy(reference.parts, words, result.start, result.end) }
+
+  // No alignment has fewer differences, unless it makes use of the title.
+  claim every other: Alignment {
+    if is_alignment(other, reference.parts, words)
+        and is_within(other, bounds)
+        and keeps_title_apart(other.steps, reference, words) {
+      result.differences() <= other.differences()
+    }
+  }
 
   // A title never fills the blank of a holder who follows a copyright sign.
   claim if reference.first_sign is some(sign) {
@@ -127,15 +150,40 @@ pub fn align(reference: Reference, words: [Word], bounds: Bounds) -> Alignment {
 // `earliest` has, for each part, the first of the header's words that it may take.
 fn align_from(earliest: [Size], parts: [Part], words: [Word], bounds: Bounds) -> Alignment {
   require earliest.size == parts.size
+  proved require bounds.ends.has(words.size)
 
-  claim bounds.starts.has(result.start) and bounds.ends.has(result.end)
+  claim is_within(result, bounds)
   claim is_alignment(result, parts, words)
   claim if result.differences() == 0 { is_copy(parts, words, result.start, result.end) }
   claim every step in result.steps {
     if step.move is :filled { step.part < parts.size and step.start >= earliest[step.part] }
   }
 
-  follow(find_routes(earliest, parts, words, bounds), parts, words)
+  claim every other: Alignment {
+    if is_alignment(other, parts, words)
+        and is_within(other, bounds)
+        and obeys(other.steps, earliest) {
+      result.differences() <= other.differences()
+    }
+  }
+
+  routes = find_routes(earliest, parts, words, bounds)
+  found = follow(routes, parts, words)
+  prove every other: Alignment {
+    if is_alignment(other, parts, words)
+        and is_within(other, bounds)
+        and obeys(other.steps, earliest) {
+      found.differences() <= other.differences()
+    }
+  } by {
+    costs_bound_a_walk(
+      routes.costs, earliest, parts, words, other.steps, other.start, other.steps.size,
+    )
+    prove other.steps[..other.steps.size] == other.steps
+    prove (parts.size + 1) * found.differences() < (parts.size + 1) * (other.differences() + 1)
+  }
+
+  found
 }
 
 // The moves that begin a cheapest way on from one place, as bits. A place with none is an end.
@@ -169,12 +217,14 @@ spec fn offers_match(row: Row, at: Int) -> Bool {
   row.choices.get(at) is some(choices) and (choices & can_match) != 0
 }
 
-// There's a row for each part, and `last` is for what follows them all.
-data Routes { rows: List<Row>, last: List<Choices>, start: Size }
+// There's a row for each part, and `last` is for what follows them all. `costs` has the cost of
+// finishing from each part and word.
+data Routes { rows: List<Row>, last: List<Choices>, start: Size, costs: ProofOnly<List<List<Int>>> }
 
 // Works out the cheapest way to finish from each place, beginning with the reference's end.
 fn find_routes(earliest: [Size], parts: [Part], words: [Word], bounds: Bounds) -> Routes {
   require earliest.size == parts.size
+  proved require bounds.ends.has(words.size)
 
   claim bounds.starts.has(result.start)
   claim result.rows.size == parts.size
@@ -188,23 +238,58 @@ fn find_routes(earliest: [Size], parts: [Part], words: [Word], bounds: Bounds) -
     if choices == 0 { bounds.ends.has(at) }
   }
 
+  claim are_paid(result, parts, words) and are_least(result.costs, earliest, parts, words)
+  claim every end in bounds.ends { result.costs[parts.size].get(end) == 0 }
+  claim every start in bounds.starts {
+    start <= words.size
+      and result.start <= words.size
+      and result.costs[0][result.start] <= result.costs[0][start]
+  }
+
   var last = List.filled(words.size + 1, can_add)
   for end in bounds.ends { last[end] = 0 }
+  prove every choices in last { choices == 0 or choices == can_add }
+  prove every end in bounds.ends { last.get(end) == 0 }
 
   difference_cost = parts.size + 1
   var costs = List.filled(words.size + 1, 0)
   for at in reverse 0..words.size {
+    invariant every other, cost in costs {
+      cost >= 0 and (cost == 0 or other >= at and last[other] != 0)
+    }
+
+    invariant every other in at..words.size {
+      last[other] != can_add or costs[other] == costs[other + 1] + difference_cost
+    }
+
     if last[at] == can_add { costs[at] = costs[at + 1] + difference_cost }
   }
 
   var rows = List.filled(parts.size, Row { choices: [] })
+  spec last_costs = costs
+  prove is_last_paid(last, last_costs, difference_cost)
+    and is_add_least(last_costs, difference_cost)
+  spec var table = range_list(0, parts.size + 1).map(_ => last_costs)
   for index in reverse 0..parts.size {
+    invariant table.size == parts.size + 1
+      and table[index] == costs
+      and table[parts.size] == last_costs
+    invariant every row in table { row.size == words.size + 1 }
+    invariant every done in index..parts.size {
+      is_paid(rows[done], parts[done], table[done], table[done + 1], difference_cost)
+    }
+
+    invariant every done in index..parts.size {
+      is_least(table[done], table[done + 1], parts[done], words, earliest[done], difference_cost)
+    }
+
     rows[index] = find_row(parts[index], words, earliest[index], difference_cost, edit costs)
+    spec table = table.with_item_at(index, costs)
   }
 
   // The latest start wins a tie, so that a blank doesn't take in the comment before the notice.
   start = bounds.starts.min_by(start => (costs[start], -start)) else panic("there is a start")
-  Routes { rows, last, start }
+  Routes { rows, last, start, costs: proof_only(table) }
 }
 
 // Turns the costs of finishing from the next part into those from this one.
@@ -215,7 +300,11 @@ fn find_row(
   difference_cost: Int,
   edit costs: [Int],
 ) -> Row {
+  proved require costs.size == words.size + 1
+
   claim is_sound(result, part, words)
+  claim is_paid(result, part, costs, old costs, difference_cost)
+  claim is_least(costs, old costs, part, words, earliest, difference_cost)
   claim every at in 0..earliest { not offers_match(result, at) }
 
   if part.blank is some(blank) {
@@ -247,11 +336,17 @@ fn find_row(
 // For each word, returns where the blank's words should end if they begin there. The earliest end
 // wins a tie, so that a blank doesn't take in the next comment.
 fn find_fill_ends(blank: Blank, words: [Word], costs_after: [Int]) -> List<Size> {
+  proved require costs_after.size == words.size + 1
+
   claim result.size == words.size
-  claim every start, end in result { blanks.goes_on(blank, words, start, end) }
+  claim every start, end in result { is_best_end(blank, words, costs_after, start, end) }
 
   var ends = List.filled(words.size, Size(0))
   for at in reverse 0..words.size {
+    invariant every start in at..words.size {
+      is_best_end(blank, words, costs_after, start, ends[start])
+    }
+
     can_go_on = at + 1 < words.size and blanks.can_continue(blank, words, at + 1)
     ends[at] = if can_go_on and costs_after[ends[at + 1]] < costs_after[at + 1] {
       ends[at + 1]
@@ -277,9 +372,18 @@ fn choose_moves(
     if (choices & can_match) != 0 { at < match_costs.size and match_costs[at] is not none }
   }
 
+  claim every at, choices in result {
+    is_best_move(choices, at, match_costs, miss_cost, add_cost, costs, old costs)
+  }
+
   var choices = List.filled(costs.size, can_miss)
   costs[match_costs.size] += miss_cost
   for at in reverse 0..match_costs.size {
+    invariant every other in 0..at { costs[other] == (old costs)[other] }
+    invariant every other in at..costs.size {
+      is_best_move(choices[other], other, match_costs, miss_cost, add_cost, costs, old costs)
+    }
+
     if_missing = costs[at] + miss_cost
     if_added = costs[at + 1] + add_cost
     if_different = min(if_missing, if_added)
@@ -305,7 +409,9 @@ fn choose(choices: Choices, previous: Move) -> Choices {
 fn follow(routes: Routes, parts: [Part], words: [Word]) -> Alignment {
   proved require routes.rows.size == parts.size and routes.last.size == words.size + 1
   proved require every index, row in routes.rows { is_sound(row, parts[index], words) }
+  proved require are_paid(routes, parts, words) and routes.start <= words.size
 
+  claim (parts.size + 1) * result.differences() <= routes.costs[0][routes.start]
   claim result.start == routes.start and routes.last.get(result.end) == 0
   claim is_alignment(result, parts, words)
   claim if result.differences() == 0 { is_copy(parts, words, result.start, result.end) }
@@ -318,6 +424,9 @@ fn follow(routes: Routes, parts: [Part], words: [Word]) -> Alignment {
   var steps = List<Step>(), part = 0, at = routes.start, previous = Move.same
   while part < parts.size {
     invariant is_walk(steps, parts, words, routes.start) and part <= parts.size
+    invariant at <= words.size
+      and (parts.size + 1) * steps.count(step => step.is_difference()) + routes.costs[part][at]
+        <= routes.costs[0][routes.start]
     invariant part == part_after(steps, steps.size)
       and at == word_after(steps, steps.size, routes.start)
     invariant if steps.count(step => step.is_difference()) == 0 {
@@ -343,7 +452,10 @@ fn follow(routes: Routes, parts: [Part], words: [Word]) -> Alignment {
   }
 
   while routes.last[at] != 0 {
-    invariant if at <= words.size { is_walk(steps, parts, words, routes.start) }
+    invariant is_walk(steps, parts, words, routes.start)
+    invariant at <= words.size
+      and (parts.size + 1) * steps.count(step => step.is_difference()) + routes.costs[part][at]
+        <= routes.costs[0][routes.start]
     invariant part == part_after(steps, steps.size)
       and at == word_after(steps, steps.size, routes.start)
 
