@@ -4,7 +4,11 @@ import ./words { Word }
 
 // The words ahead of a file's first code, and where each comment ends among them. A comment ends at
 // an empty line outside the marks, or where the marks change. No comment is without words.
-pub data Header { words: List<Word> = [], comment_ends: List<Size> = [] }
+pub type Header { pub readonly words: List<Word> = [], pub readonly comment_ends: List<Size> = [] }
+  claim (@comment_ends.last() else 0) == @words.size
+  claim every at, end in @comment_ends {
+    0 < end <= @words.size and every before in 0..at { @comment_ends[before] < end }
+  }
 
 // Reads a text that has no comment marks, such as a license file.
 pub fn of_plain_text(text: Str) -> Header {

@@ -1,8 +1,10 @@
 // Finds the reference that's closest to a header.
-import ./alignment { Alignment, Bounds }
+part proofs/matching
+
+import ./alignment { Alignment, Bounds, Step }
 import ./blanks
 import ./headers { Header }
-import ./references { Reference }
+import ./references { Part, Reference }
 import ./words { Word }
 
 // `reference` is a position in the list that was searched.
@@ -89,8 +91,23 @@ data Outline {
 }
 
 fn Outline.new(words: [Word], bounds: Bounds) -> Outline {
+  claim is_outline_of(result, words)
+  claim bounds.ends.first() is some(end)
+    and bounds.starts.last() is some(start)
+    and result.required == end - start
+
   var counts = Map<Text, Int>(), longest_fill = 0, run = 0
   for at, word in words {
+    invariant every key: Text { (counts.get(key) else 0) == count_key(words[..at], key) }
+    invariant 0 <= run <= at and run <= longest_fill <= at
+    invariant every start in 0..at {
+      if blanks.goes_on(:holder, words, start, at) { at - start <= run }
+    }
+
+    invariant every start in 0..at, end in 0..=at {
+      if blanks.goes_on(:holder, words, start, end) { end - start <= longest_fill }
+    }
+
     counts.increment(word.key)
 
     // A holder's blank takes whatever the other kinds do.
@@ -103,19 +120,48 @@ fn Outline.new(words: [Word], bounds: Bounds) -> Outline {
 }
 
 fn Outline.has_enough_words_for(self, reference: Reference) -> Bool {
+  claim every words: List<Word>, found: Alignment {
+    if covers(self, words, found, reference) and not result {
+      found.differences() > max(reference.word_count / 2, 1)
+    }
+  } by {
+    differences_have_a_floor(self, words, found, reference)
+  }
+
   reference.word_count - @size <= reference.max_differences()
 }
 
 // No alignment with the reference has fewer differences than this.
 fn Outline.min_differences(self, reference: Reference) -> Int {
-  var shared = 0
-  for key, count in @counts {
-    if reference.counts.get(key) is some(in_reference) { shared += min(count, in_reference) }
+  claim every words: List<Word>, found: Alignment {
+    if covers(self, words, found, reference) { result <= found.differences() }
+  } by {
+    differences_have_a_floor(self, words, found, reference)
   }
 
+  shared = count_shared(@counts, reference.counts)
   blank_count = reference.parts.size - reference.word_count
   added = @required - shared - blank_count * @longest_fill
   reference.word_count - shared + max(added, 0)
+}
+
+fn count_shared(ours: Map<Text, Int>, theirs: Map<Text, Int>) -> Int {
+  claim every keys: List<Text> {
+    if is_among(keys, ours) and is_among(keys, theirs) { keys.size <= result }
+  }
+
+  var shared = 0
+  for key, count in ours {
+    invariant every keys: List<Text> {
+      if is_among(keys, ours) and is_among(keys, theirs) {
+        keys.count(each => not _rest.has(each)) <= shared
+      }
+    }
+
+    if theirs.get(key) is some(their_count) { shared += min(count, their_count) }
+  }
+
+  shared
 }
 
 fn rank(found: Match, references: [Reference], expected: [Text]) -> (Size, Bool, Size) {

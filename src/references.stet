@@ -16,6 +16,12 @@ pub type Reference {
   pub readonly counts: Map<Text, Int>,  // how often each of those words appears
   pub readonly first_sign: Sign?,
 }
+  claim @word_count == @parts.count(part => part.blank is none)
+  claim every key: Text { (@counts.get(key) else 0) == count_word(@parts, key) }
+
+pub spec fn count_word(parts: [Part], key: Str) -> Int {
+  parts.count(part => part.blank is none and part.word.key == key)
+}
 
 pub type BadReference = unknown_blank(line: Int, name: Text) | no_words
 
@@ -45,7 +51,9 @@ pub fn parse(name: Str, text: Str) -> Reference {
   }
 
   var counts = Map<Text, Int>()
-  for part in parts {
+  for at, part in parts {
+    invariant every key: Text { (counts.get(key) else 0) == count_word(parts[..at], key) }
+
     if part.blank is none { counts.increment(part.word.key) }
   }
 

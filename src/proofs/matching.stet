@@ -1,0 +1,128 @@
+// Why a reference can be ruled out by counting words, without aligning it.
+part of matching
+
+spec fn count_key(words: [Word], key: Str) -> Int { words.count(word => word.key == key) }
+
+spec fn is_outline_of(outline: Outline, words: [Word]) -> Bool {
+  outline.size == words.size
+    and (every key: Text { (outline.counts.get(key) else 0) == count_key(words, key) })
+    and every start in 0..words.size, end in 0..=words.size {
+      if blanks.goes_on(:holder, words, start, end) { end - start <= outline.longest_fill }
+    }
+}
+
+// Returns whether `found` is one of the alignments that the outline speaks for.
+spec fn covers(outline: Outline, words: [Word], found: Alignment, reference: Reference) -> Bool {
+  is_outline_of(outline, words)
+    and alignment.is_alignment(found, reference.parts, words)
+    and found.start <= words.size
+    and found.end - found.start >= outline.required
+}
+
+spec fn is_among(keys: [Text], counts: Map<Text, Int>) -> Bool {
+  every key: Text { keys.count(each => each == key) <= (counts.get(key) else 0) }
+}
+
+// The words that the first `count` steps find to be the same.
+spec fn same_keys(steps: [Step], words: [Word], count: Int) -> List<Text> {
+  decreases count
+  claim result.size <= max(count, 0)
+
+  last = steps.get(count - 1) else return []
+  before = same_keys(steps, words, count - 1)
+  if last.move is :same and words.get(last.start) is some(word) {
+    before + [word.key]
+  } else {
+    before
+  }
+}
+
+proof fn differences_have_a_floor(
+  outline: Outline,
+  words: [Word],
+  found: Alignment,
+  reference: Reference,
+) {
+  require covers(outline, words, found, reference)
+
+  spec keys = same_keys(found.steps, words, found.steps.size)
+  spec blank_count = reference.parts.size - reference.word_count
+  claim keys.size <= words.size
+    and is_among(keys, outline.counts)
+    and is_among(keys, reference.counts)
+  claim found.differences()
+    >= reference.word_count
+      - keys.size
+      + max(outline.required - keys.size - blank_count * outline.longest_fill, 0)
+
+  same_keys_are_shared(found.steps, reference.parts, words, found.start, found.steps.size)
+  other_words_differ(outline, found.steps, reference.parts, words, found.start, found.steps.size)
+  prove found.steps[..found.steps.size] == found.steps
+  prove reference.parts[..reference.parts.size] == reference.parts
+  prove every key: Text { count_key(words[..found.end], key) <= count_key(words, key) }
+}
+
+proof fn same_keys_are_shared(
+  steps: [Step],
+  parts: [Part],
+  words: [Word],
+  start: Size,
+  count: Int,
+) {
+  require alignment.is_walk(steps, parts, words, start),
+    start <= words.size,
+    0 <= count <= steps.size
+  decreases count
+
+  spec keys = same_keys(steps, words, count)
+  spec part = alignment.part_after(steps, count)
+  spec at = alignment.word_after(steps, count, start)
+  claim part <= parts.size and keys.size <= at <= words.size
+  claim every key: Text {
+    keys.count(each => each == key) <= count_key(words[..at], key)
+  }
+
+  claim every key: Text {
+    keys.count(each => each == key) <= references.count_word(parts[..part], key)
+  }
+
+  if count > 0 {
+    same_keys_are_shared(steps, parts, words, start, count - 1)
+    spec last = steps[count - 1]
+    prove words[..at] == words[..last.start] + words[last.start..at]
+    prove parts[..part] == parts[..last.part] + parts[last.part..part]
+  }
+}
+
+// A reference's word that isn't the same is missing, and a header's is added or in a blank.
+proof fn other_words_differ(
+  outline: Outline,
+  steps: [Step],
+  parts: [Part],
+  words: [Word],
+  start: Size,
+  count: Int,
+) {
+  require is_outline_of(outline, words)
+  require alignment.is_walk(steps, parts, words, start),
+    start <= words.size,
+    0 <= count <= steps.size
+  decreases count
+
+  spec same = same_keys(steps, words, count).size
+  spec part = alignment.part_after(steps, count)
+  spec at = alignment.word_after(steps, count, start)
+  claim part <= parts.size and {
+    word_count = parts[..part].count(each => each.blank is none)
+    steps[..count].count(step => step.is_difference())
+      >= word_count - same + max(at - start - same - (part - word_count) * outline.longest_fill, 0)
+  }
+
+  if count > 0 {
+    other_words_differ(outline, steps, parts, words, start, count - 1)
+    spec last = steps[count - 1]
+    prove steps[..count] == steps[..count - 1] + [last]
+    prove if last.move is not :added { parts[..part] == parts[..last.part] + [parts[last.part]] }
+    prove if last.move is :filled { blanks.goes_on(:holder, words, last.start, last.end) }
+  }
+}
