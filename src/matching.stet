@@ -25,6 +25,33 @@ pub spec fn is_notice(found: Alignment, header: Header, reference: Reference) ->
     and can_end_at(header, found.end)
 }
 
+// Returns whether `found` shows that the header isn't too far from the reference.
+pub spec fn is_near(found: Alignment, header: Header, reference: Reference) -> Bool {
+  is_notice(found, header, reference)
+    and found.start < header.words.size
+    and alignment.keeps_title_apart(found.steps, reference, header.words)
+    and (found.differences() <= 1 or 2 * found.differences() <= reference.word_count)
+}
+
+// Returns whether `best` is as good as the reference at `index` would be, with these differences.
+spec fn is_no_worse(
+  best: Match?,
+  index: Int,
+  differences: Int,
+  references: [Reference],
+  expected: [Text],
+) -> Bool {
+  found = best else return false
+  ours = references.get(found.reference) else return false
+  theirs = references.get(index) else return false
+  if found.alignment.differences() != differences {
+    return found.alignment.differences() < differences
+  }
+
+  if expected.has(ours.name) != expected.has(theirs.name) { return expected.has(ours.name) }
+  found.reference <= index
+}
+
 spec fn can_start_at(header: Header, start: Int) -> Bool {
   (start == 0 or any end in header.comment_ends { end == start })
     and every at in 0..min(start, header.words.size) { not is_legal(header.words, at) }
@@ -39,22 +66,33 @@ spec fn can_end_at(header: Header, end: Int) -> Bool {
 // that's `expected` wins, and then the first.
 pub fn closest(header: Header, references: [Reference], expected: [Text]) -> Match? {
   claim if result is some(found) { is_true_match(found, header, references) }
+  claim every index in 0..references.size, other: Alignment {
+    if is_near(other, header, references[index]) {
+      is_no_worse(result, index, other.differences(), references, expected)
+    }
+  }
 
   if header.words.is_empty() { return none }
   bounds = bounds_of(header)
   outline = Outline(header.words, bounds)
 
-  // Aligning is slow, so the likeliest references go first, and rule out most of the others.
-  var candidates = List<(Int, Size)>()
-  for index, reference in references {
-    if outline.has_enough_words_for(reference) {
-      candidates.push((outline.min_differences(reference), index))
+  prove every index in 0..references.size, other: Alignment {
+    if is_near(other, header, references[index]) {
+      alignment.is_within(other, bounds) and covers(outline, header.words, other, references[index])
     }
   }
 
-  candidates.sort()
+  // Aligning is slow, so the likeliest references go first, and rule out most of the others.
+  candidates = outline.candidates(references)
   var best: Match? = none
-  for (min_differences, index) in candidates {
+  for at, (min_differences, index) in candidates {
+    invariant if best is some(found) { is_true_match(found, header, references) }
+    invariant every done in 0..at, other: Alignment {
+      if is_near(other, header, references[candidates[done].1]) {
+        is_no_worse(best, candidates[done].1, other.differences(), references, expected)
+      }
+    }
+
     reference = references[index]
     if best is some(other) and min_differences > other.alignment.differences() { break }
     if min_differences > reference.max_differences() { continue }
@@ -119,11 +157,30 @@ fn Outline.new(words: [Word], bounds: Bounds) -> Outline {
   Outline { size: words.size, counts, required, longest_fill }
 }
 
+// Returns the references that may be near, each as its fewest differences and its position.
+fn Outline.candidates(self, references: [Reference]) -> List<(Int, Size)> {
+  claim every candidate in result { candidate.1 < references.size }
+  claim every later in 0..result.size, at in 0..later { result[at].0 <= result[later].0 }
+  claim every candidate in result { is_floor(candidate.0, self, references[candidate.1]) }
+  claim every index, reference in references {
+    is_floor(max(reference.word_count / 2, 1) + 1, self, reference)
+      or any candidate in result { candidate.1 == index }
+  }
+
+  var candidates = List<(Int, Size)>()
+  for index, reference in references {
+    if @has_enough_words_for(reference) { candidates.push((@min_differences(reference), index)) }
+  }
+
+  candidates.sort()
+  candidates
+}
+
 fn Outline.has_enough_words_for(self, reference: Reference) -> Bool {
-  claim every words: List<Word>, found: Alignment {
-    if covers(self, words, found, reference) and not result {
-      found.differences() > max(reference.word_count / 2, 1)
-    }
+  claim result or is_floor(max(reference.word_count / 2, 1) + 1, self, reference)
+
+  prove every words: List<Word>, found: Alignment {
+    if covers(self, words, found, reference) { reference.word_count - @size <= found.differences() }
   } by {
     differences_have_a_floor(self, words, found, reference)
   }
@@ -133,16 +190,19 @@ fn Outline.has_enough_words_for(self, reference: Reference) -> Bool {
 
 // No alignment with the reference has fewer differences than this.
 fn Outline.min_differences(self, reference: Reference) -> Int {
-  claim every words: List<Word>, found: Alignment {
-    if covers(self, words, found, reference) { result <= found.differences() }
-  } by {
-    differences_have_a_floor(self, words, found, reference)
-  }
+  claim is_floor(result, self, reference)
 
   shared = count_shared(@counts, reference.counts)
   blank_count = reference.parts.size - reference.word_count
   added = @required - shared - blank_count * @longest_fill
-  reference.word_count - shared + max(added, 0)
+  fewest = reference.word_count - shared + max(added, 0)
+  prove every words: List<Word>, found: Alignment {
+    if covers(self, words, found, reference) { fewest <= found.differences() }
+  } by {
+    differences_have_a_floor(self, words, found, reference)
+  }
+
+  fewest
 }
 
 fn count_shared(ours: Map<Text, Int>, theirs: Map<Text, Int>) -> Int {
@@ -172,11 +232,20 @@ fn rank(found: Match, references: [Reference], expected: [Text]) -> (Size, Bool,
 // A notice is a run of whole comments. It has to take in every comment that has a legal word, so
 // that a clause can't hide in a comment of its own. The others may just describe the file.
 fn bounds_of(header: Header) -> Bounds {
-  require header.comment_ends.last() == header.words.size
-  require every end in header.comment_ends { end <= header.words.size }
+  require not header.words.is_empty()
 
   claim every start in result.starts { can_start_at(header, start) }
   claim every end in result.ends { can_end_at(header, end) }
+  claim every start in 0..header.words.size {
+    if can_start_at(header, start) { result.starts.has(start) }
+  }
+
+  claim every end in 0..=header.words.size {
+    if can_end_at(header, end) { result.ends.has(end) }
+  }
+
+  claim every start in result.starts { start <= result.starts[result.starts.size - 1] }
+  claim every end in result.ends { end >= result.ends[0] }
 
   var starts: List<Size> = [0], ends = List<Size>(), start: Size = 0, has_seen_legal_word = false
   for index, end in header.comment_ends {
@@ -188,6 +257,21 @@ fn bounds_of(header: Header) -> Bounds {
     invariant every other in starts { can_start_at(header, other) }
     invariant every other in ends {
       header.comment_ends.has(other) and every at in other..start { not is_legal(header.words, at) }
+    }
+
+    invariant if has_seen_legal_word {
+      any at in 0..start { is_legal(header.words, at) }
+    }
+
+    invariant starts.has(0)
+      and every other in starts { other <= starts[starts.size - 1] and other <= start }
+    invariant every other in ends { ends[0] <= other <= start }
+    invariant every done in 0..index - 1 {
+      if can_start_at(header, header.comment_ends[done]) { starts.has(header.comment_ends[done]) }
+    }
+
+    invariant every done in 0..index {
+      if can_end_at(header, header.comment_ends[done]) { ends.has(header.comment_ends[done]) }
     }
 
     if start > 0 and not has_seen_legal_word { starts.push(start) }

@@ -31,13 +31,30 @@ pub fn judge(header: Header, references: [Reference], expected: [Text]) -> Judgm
     not expected.has(license) and has_notice(header, references, license)
   }
 
-  // The changes show every difference of a true alignment with the license that's named.
+  // The changes show every difference of a true alignment with the license that's named, which is
+  // near enough, and no reference has an alignment with fewer.
   claim if result.verdict is :altered(license, changes) {
     any reference in references, found: Alignment {
       reference.name == license
         and matching.is_notice(found, header, reference)
-        and found.differences() > 0
+        and 1 <= found.differences() <= max(reference.word_count / 2, 1)
         and shows_all(changes, found.steps, reference.parts, header.words)
+        and has_none_closer(header, references, found.differences())
+    }
+  }
+
+  claim if result.verdict is :unrecognized(_) {
+    every reference in references, other: Alignment {
+      not matching.is_near(other, header, reference)
+    }
+  }
+
+  // A true copy of an expected license is never refused.
+  claim every reference in references, other: Alignment {
+    if matching.is_near(other, header, reference)
+        and other.differences() == 0
+        and expected.has(reference.name) {
+      result.verdict is :exact(_)
     }
   }
 
@@ -64,6 +81,12 @@ spec fn has_notice(header: Header, references: [Reference], license: Str) -> Boo
   any reference in references {
     reference.name == license
       and any start: Int, end: Int { matching.carries(header, reference, start, end) }
+  }
+}
+
+spec fn has_none_closer(header: Header, references: [Reference], differences: Int) -> Bool {
+  every reference in references, other: Alignment {
+    if matching.is_near(other, header, reference) { differences <= other.differences() }
   }
 }
 

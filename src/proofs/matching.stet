@@ -19,6 +19,12 @@ spec fn covers(outline: Outline, words: [Word], found: Alignment, reference: Ref
     and found.end - found.start >= outline.required
 }
 
+spec fn is_floor(floor: Int, outline: Outline, reference: Reference) -> Bool {
+  every words: List<Word>, found: Alignment {
+    if covers(outline, words, found, reference) { floor <= found.differences() }
+  }
+}
+
 spec fn is_among(keys: [Text], counts: Map<Text, Int>) -> Bool {
   every key: Text { keys.count(each => each == key) <= (counts.get(key) else 0) }
 }
