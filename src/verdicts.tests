@@ -179,3 +179,87 @@ test "words ahead of a whole copyright line are shown as added, and nothing else
     expect verdict == :altered("MIT", [Change { line: 1, missing: "", added: title, after: "" }])
   }
 }
+
+table Sample   | license: Str {
+  mit          | "MIT"
+  apache       | "Apache-2.0"
+  two_clause   | "BSD-2-Clause"
+  three_clause | "BSD-3-Clause"
+}
+
+// The words of a sample's terms, with no copyright line and no blanks.
+fn terms_of(sample: Sample) -> List<Text> {
+  words.keys(words.split(samples.notice(sample.license).cut('\n').1 else ""))
+}
+
+// The fewest words to add and drop, by the textbook's longest common subsequence.
+fn distance(left: [Text], right: [Text]) -> Int {
+  var common = List.filled(right.size + 1, 0)
+  for word in left {
+    above = copy common
+    for at, other in right {
+      common[at + 1] = if word == other { above[at] + 1 } else { max(common[at], above[at + 1]) }
+    }
+  }
+
+  left.size + right.size - 2 * common[right.size]
+}
+
+// Puts some of a sample's words in place of some of the header's.
+data Splice { at: u8, dropped: RunSize, source: Sample, from: u8, added: RunSize }
+type RunSize = u8 where it <= 80
+type Splices = List<Splice> where it.size <= 3
+
+test "real licenses with spliced clauses get the verdict that a plain word count gives" (
+  sample: Sample,
+  splices: Splices,
+) {
+  set_time_limit(120s)
+  var header = terms_of(sample)
+  for splice in splices {
+    at = Int(splice.at) % (header.size + 1)
+    source = terms_of(splice.source)
+    added = source[Int(splice.from) % source.size..].first_items(splice.added)
+    header = header[..at] + added + header[min(at + splice.dropped, header.size)..]
+  }
+
+  terms = Sample.all.map(terms_of)
+  known = Sample.all.map(each => references.parse(each.license, terms[Int(each)].join(" ")))
+  verdict = verdict_of("# {header.join(" ")}", :hash, known)
+  distances = terms.map(each => distance(header, each))
+  near = Sample.all.filter(each => 2 * distances[Int(each)] <= terms[Int(each)].size)
+  closest = near.min_by(each => distances[Int(each)]) else {
+    expect if header.is_empty() { verdict is :missing } else { verdict is :unrecognized(_) }
+    return
+  }
+
+  if distances[Int(closest)] == 0 {
+    expect verdict == if closest is :mit { :exact("MIT") } else { :wrong_license(closest.license) }
+    return
+  }
+
+  // Undoing the changes gives the reference's words, and no word is shown that needn't be.
+  :altered(license, shown) = verdict else panic("expected an altered verdict")
+  added = shown.flat_map(change => words.keys(words.split(change.added)))
+  missing = shown.flat_map(change => words.keys(words.split(change.missing)))
+  expect license == closest.license
+  expect added.size + missing.size == distances[Int(closest)]
+  expect (header + missing).sorted() == (terms[Int(closest)] + added).sorted()
+}
+
+test "half of a real license's words may be missing or added, and no more" {
+  reference = samples.all()[each(0..4)]
+  filled = filled_words(reference)
+  half = reference.word_count / 2
+  differences = each(half, half + 1)
+
+  // The words that are dropped are the last outside the blanks.
+  var kept = List<Text>(), to_drop = each(0, 20, differences)
+  extra = " never".repeat(differences - to_drop)
+  for (text, is_word) in reverse filled {
+    if is_word and to_drop > 0 { to_drop -= 1 } else { kept.insert(0, text) }
+  }
+
+  verdict = verdict_of("# {kept.join(". ")}{extra}", :hash, [reference])
+  expect if differences == half { verdict is :altered(_, _) } else { verdict is :unrecognized(_) }
+}
