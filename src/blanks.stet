@@ -119,7 +119,7 @@ pub fn continues_name(words: [Word], at: Size) -> Bool {
   if not can_be_in_name(words, at) { return false }
   if word.is_address or is_company_form(word) { return true }
   if before.trail.contains("。") { return false }
-  if word.is_joined { return true }
+  if word.is_joined and not word.needs_no_space() { return true }
   if word.key == "the" { return is_connector(before) or before.trail.has(',') }
   if ends_sentence(before) { return is_lower_case(word) and is_connector(word) }
   if is_role(word) and word.trail.has(':') { return false }  // as in "Author: Jane Doe"

@@ -45,5 +45,8 @@ test longest {
   :holder, "Jane Doe and military users pay double" => "Jane Doe and military users"
   :holder, "Bruce Ellis Portions Copyright 2005"    => "Bruce Ellis"
   :holder, "KU Leuven Author: Nikos"                => "KU Leuven"
+  :holder, "张三<z@a.example>。禁止商用"            => "张三<z@a.example>。"
+  :holder, "示例公司.禁止商用"                      => "示例公司"
+  :holder, "Ann <ann@a.example>,not for resale"     => "Ann <ann@a.example>"
   :name, "Ann. Copyright (c) 2021 Bo"               => "Ann"
 }

@@ -10,6 +10,8 @@ test is_mentioned {
   "zlib", "zlib-1.3"                     => true
   "zlib", "https://example.org/zlib"     => true
   "left-pad", "left-\npad"               => true
+  "Ann Lee<ann@a.example>", "Ann Lee"    => true
+  "Ann Lee<ann@a.example>", "Ann Roe"    => false
   "Acme, Inc.", "Acme Ltd"               => false
   "Ann Lee", "Joann Lee, Ann Leeds, Lee Ann, Ann B. Lee" => false
   "pad", "left-pad, pad-right"           => false

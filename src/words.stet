@@ -92,7 +92,7 @@ pub fn split(text: Str, first_line: Int = 1) -> List<Word> {
 fn mark_addresses(edit words: [Word]) {
   var start = 0
   for end in 1..=words.size {
-    if end < words.size and words[end].is_joined { continue }
+    if end < words.size and may_share_address(words[end - 1], words[end]) { continue }
     if words[start].key == "www" or words[start..end - 1].any(has_address_sign) {
       for edit word in words[start..end] { word.is_address = true }
     }
@@ -100,6 +100,21 @@ fn mark_addresses(edit words: [Word]) {
     start = end
   }
 }
+
+const address_ends = ascii_set("<>()[],;")
+
+// A name or a clause may touch an address, as in "Ann Lee<ann@a.example>", and is no part of it.
+fn may_share_address(before: Word, word: Word) -> Bool {
+  word.is_joined
+    and before.trail.is_ascii()
+    and before.trail.find_in(address_ends) is none
+    and not before.needs_no_space()
+    and not word.needs_no_space()
+}
+
+// Returns whether the word is one letter of a script such as Chinese, or "©". A line may be broken
+// next to it, so whether it's joined to its neighbors means nothing.
+pub fn Word.needs_no_space(self) -> Bool { @text.chars.first() is some(c) and kind_of(c) is :alone }
 
 fn has_address_sign(word: Word) -> Bool { word.trail == "@" or word.trail == "://" }
 

@@ -31,3 +31,15 @@ test "the kind of space between two texts changes only line numbers" (left: Text
   wrapped = split("{left}\t\r\n * {right}").map(word => Word { ..word, line: 0 })
   expect wrapped == on_one_line
 }
+
+fn outside_addresses(text: Str) -> Text {
+  keys(split(text).filter(word => not word.is_address)).join(" ")
+}
+
+test outside_addresses {
+  "Ann Lee<ann@a.example>"               => "ann lee"
+  "Ann Lee(https://a.example/x?y=z),Bo"  => "ann lee bo"
+  "(c)2020,ann.lee+x@a.example;not free" => "c 2020 not free"
+  "张三zhang@a.example禁止商用"          => "张 三 禁 止 商 用"
+  "Ann（ann@a.example）Bo"               => "ann bo"
+}
