@@ -50,7 +50,7 @@ pub fn is_year(words: [Word], at: Size) -> Bool {
   if word.key == "present" { return is_full_year(before) }
   is_two_digits(word)
     and (is_full_year(before) or is_two_digits(before))
-    and not before.trail.is_empty()
+    and (word.is_joined or not before.punctuation().is_empty())
 }
 
 fn is_two_digits(word: Word) -> Bool {
@@ -122,7 +122,7 @@ pub fn continues_name(words: [Word], at: Size) -> Bool {
   if word.is_joined and not word.needs_no_space() { return true }
   if word.key == "the" { return is_connector(before) or before.trail.has(',') }
   if ends_sentence(before) { return is_lower_case(word) and is_connector(word) }
-  if is_role(word) and word.trail.has(':') { return false }  // as in "Author: Jane Doe"
+  if is_role(word) and word.punctuation().has(':') { return false }  // as in "Author: Jane Doe"
   if not is_plain_word(word) { return true }
 
   // This allows "the curl authors" and "jane doe", but not "Jane Doe grudgingly", nor a clause.

@@ -15,7 +15,7 @@ pub fn key_of(name: [Word]) -> Key {
 fn spaced(words: [Word]) -> Text {
   var text = ""
   for at, word in words {
-    is_second_half = at > 0 and words[at - 1].trail == "-" and not word.key[0].is_digit()
+    is_second_half = at > 0 and words[at - 1].punctuation() == "-" and not word.key[0].is_digit()
     text.add(if is_second_half { "-" } else { " " })
     text.add(word.key)
   }

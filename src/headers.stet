@@ -107,7 +107,7 @@ fn next_piece(text: Str, styles: [Style]) -> Piece? {
   // A setting may share a dash with the marks, as in <!--*-nxml-*-->.
   var from = style.open.size, to = from + body.size
   if style.open.ends_with("-") and body.starts_with("*-") { from -= 1 }
-  if body.ends_with("-*") and text.get(to) == '-' { to += 1 }
+  if body.ends_with("-*") and text.get(to) == '-' and text[from..to].contains("-*-") { to += 1 }
   rest = inside[body.size..].trim_prefix(style.close)
   Piece { style, is_documentation, body: text[from..to], rest }
 }

@@ -71,7 +71,7 @@ fn begins_undated_name(words: [Word], at: Size) -> Bool {
   word = words[at]
   blanks.can_begin(:name, words, at)
     and not blanks.is_copyright_term(word)
-    and word.lead.is_empty()
+    and not word.has_opening()
     and not word.key.ends_with("yy")
 }
 

@@ -13,6 +13,21 @@ pub data Word {
   is_address: Bool = false,  // whether it's part of a web or e-mail address
 }
 
+const box_edges = ascii_set("*#|%!'\"")
+const doubled_edges: List<Text> = ["//", "--", ";;", "::"]
+
+// The word's trail, without the edge of a boxed comment, which may touch a line's last word.
+pub fn Word.punctuation(self) -> Str {
+  if @trail.is_empty() { return "" }
+  edge_size = if doubled_edges.any(edge => @trail.ends_with(edge)) { 2 } else { 0 }
+  @trail[..@trail.size - edge_size].trim_end_chars(box_edges)
+}
+
+const comment_marks = ascii_set("*#|%!'\"/-;:")
+
+// Returns whether something other than a comment's marks touches the word's start, as in "<name>".
+pub fn Word.has_opening(self) -> Bool { not @lead.trim_chars(comment_marks).is_empty() }
+
 type CharKind =
   | space
   | punctuation
@@ -72,7 +87,7 @@ pub fn split(text: Str, first_line: Int = 1) -> List<Word> {
       :letter | :alone => {
         if kind is :alone or previous is not :letter {
           // Some editors wrap after a hyphen, which mustn't pull its two halves apart.
-          is_joined = is_attached or words.last() is some(last) and last.trail == "-"
+          is_joined = is_attached or words.last() is some(last) and last.punctuation() == "-"
           words.push(Word { text: "", key: "", line, lead: replace(edit lead, ""), is_joined })
           is_attached = true
         }
@@ -107,7 +122,7 @@ const address_ends = ascii_set("<>()[],;")
 fn may_share_address(before: Word, word: Word) -> Bool {
   word.is_joined
     and before.trail.is_ascii()
-    and before.trail.find_in(address_ends) is none
+    and before.punctuation().find_in(address_ends) is none
     and not before.needs_no_space()
     and not word.needs_no_space()
 }
