@@ -90,7 +90,7 @@ pub fn is_bare_sign(words: [Word], at: Size) -> Bool {
 // Returns whether this is "Copyright", "©" or "(c)", whatever follows it.
 pub fn is_sign_word(word: Word) -> Bool { word.key == "copyright" or is_circled_c(word) }
 
-fn is_circled_c(word: Word) -> Bool {
+pub fn is_circled_c(word: Word) -> Bool {
   word.text == "©" or word.key == "c" and word.trail.starts_with(")")
 }
 
@@ -143,7 +143,7 @@ fn ends_sentence(word: Word) -> Bool {
   word.trail.has('.') and not word.trail.has(',') and not is_abbreviation
 }
 
-fn has_capital(word: Word) -> Bool { word.text.chars.any(c => unicode.is_upper(c)) }
+pub fn has_capital(word: Word) -> Bool { word.text.chars.any(c => unicode.is_upper(c)) }
 
 // A word of digits, or of a script that has no case, isn't in lower case.
 pub fn is_lower_case(word: Word) -> Bool {
@@ -173,6 +173,8 @@ fn is_connector(word: Word) -> Bool {
     | "et" | "al" | "de" | "del" | "della" | "di" | "da" | "do" | "dos" | "du" | "des" | "la" | "le"
     | "van" | "von" | "der" | "den" | "ter" | "und" | "für" | "zur" | "y" | "bin"
 }
+
+pub fn names_a_group(word: Word) -> Bool { is_role(word) or is_company_form(word) }
 
 fn is_role(word: Word) -> Bool {
   word.key is "holder" | "holders" | "owner" | "owners" | "author" | "authors" | "contributors"

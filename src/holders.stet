@@ -15,12 +15,12 @@ pub fn find(words: [Word], steps: [Step], parts: [Part]) -> List<Name> {
   var has_sign = false, has_year = false  // in the run of signs and years just before `at`
   var is_in_list = false  // whether that run follows a dated name, as in "© 2019 Ann, 2020 Bo"
   while at < words.size {
-    if blanks.is_copyright_sign(words, at) {
+    if is_sign(words, at) {
       has_sign = true
     } else if blanks.is_year(words, at) {
       has_year = true
       if words[at].trail.has('.') { is_in_list = false }
-    } else if words[at].key != "by" {
+    } else if not is_filler(words[at]) {
       fill = fills.first_where(fill => fill.start <= at < fill.end)
       is_sure = fill?.is_sure == true or has_sign and begins_name(words, at, has_year)
 
@@ -28,15 +28,14 @@ pub fn find(words: [Word], steps: [Step], parts: [Part]) -> List<Name> {
       is_likely = if has_year {
         is_in_list and begins_name(words, at, has_year)
       } else {
-        has_sign and begins_undated_name(words, at)
+        begins_undated_name(words, at) and (has_sign or follows_weak_sign(words, at))
       }
 
       is_name =
         is_sure or is_likely and not steps.any(step => step.move is :same and step.start == at)
       if is_name {
         start = at
-        limit = fill?.end else words.size
-        while at + 1 < limit and blanks.continues_name(words, at + 1) { at += 1 }
+        at = name_end(words, start, fill?.end else words.size) - 1
         names.push(copy words[start..at + 1])
       }
 
@@ -49,6 +48,32 @@ pub fn find(words: [Word], steps: [Step], parts: [Part]) -> List<Name> {
   }
 
   names
+}
+
+fn is_sign(words: [Word], at: Size) -> Bool {
+  blanks.is_copyright_sign(words, at) or words[at].key == "filecopyrighttext"  // SPDX's tag
+}
+
+// These may come between a sign and its name, as in "Copyright 2020 (C) by Ann Lee".
+fn is_filler(word: Word) -> Bool { word.key == "by" or blanks.is_circled_c(word) }
+
+fn name_end(words: [Word], start: Size, limit: Size) -> Size {
+  var end = start + 1
+  while end < limit and blanks.continues_name(words, end) { end += 1 }
+  end
+}
+
+// Returns whether a "copyright" that could be prose introduces a name here, as in "Portions
+// copyright Ann Lee", "Copyright by Ann Lee" and "Copyright the curl authors".
+fn follows_weak_sign(words: [Word], at: Size) -> Bool {
+  has_by = words.get(at - 1)?.key == "by"
+  sign = words.get(if has_by { at - 2 } else { at - 1 }) else return false
+  if sign.key is not "copyright" | "copyrighted" or sign.is_address { return false }
+  if sign.trail.has('.') or sign.trail.has(',') { return false }
+  name = words[at..name_end(words, at, words.size)]
+  first = if name[0].key == "the" and name.size > 1 { name[1] } else { name[0] }
+  if blanks.is_copyright_term(first) or blanks.is_sign_word(first) { return false }
+  blanks.has_capital(first) or blanks.has_capital(sign) and name.any(blanks.names_a_group)
 }
 
 // The words in a holder's blank. One that comes right after a difference isn't sure to be a name.
