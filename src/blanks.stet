@@ -137,7 +137,7 @@ fn is_plain_word(word: Word) -> Bool {
   is_lower_case(word) and not is_connector(word) and not is_role(word) and not is_circled_c(word)
 }
 
-fn ends_sentence(word: Word) -> Bool {
+pub fn ends_sentence(word: Word) -> Bool {
   is_abbreviation = word.text.char_count() == 1 and has_capital(word)
     or word.key is "dr" | "prof" | "mr" | "mrs" | "ms" | "st" | "univ" | "dept"
   word.trail.has('.') and not word.trail.has(',') and not is_abbreviation

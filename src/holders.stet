@@ -13,7 +13,8 @@ pub fn find(words: [Word], steps: [Step], parts: [Part]) -> List<Name> {
   fills = holder_fills(steps, parts)
   var names = List<Name>(), at = 0
   var has_sign = false, has_year = false  // in the run of signs and years just before `at`
-  var is_in_list = false  // whether that run follows a dated name, as in "© 2019 Ann, 2020 Bo"
+  var is_after_name = false  // whether that run comes right after a name
+  var is_in_list = false  // whether a dated name has begun a list, as in "© 2019 Ann, 2020 Bo"
   while at < words.size {
     if is_sign(words, at) {
       has_sign = true
@@ -26,7 +27,7 @@ pub fn find(words: [Word], steps: [Step], parts: [Part]) -> List<Name> {
 
       // These signs of a name are weaker, so they don't count in the reference's own wording.
       is_likely = if has_year {
-        is_in_list and begins_name(words, at, has_year)
+        begins_name(words, at, has_year) and goes_on_list(words, at, is_in_list, is_after_name)
       } else {
         begins_undated_name(words, at) and (has_sign or follows_weak_sign(words, at))
       }
@@ -39,7 +40,13 @@ pub fn find(words: [Word], steps: [Step], parts: [Part]) -> List<Name> {
         names.push(copy words[start..at + 1])
       }
 
-      is_in_list = is_name and has_year
+      is_in_list = if is_name {
+        is_in_list or has_year
+      } else {
+        is_in_list and not ends_list(words[at])
+      }
+
+      is_after_name = is_name
       has_sign = false
       has_year = false
     }
@@ -56,6 +63,21 @@ fn is_sign(words: [Word], at: Size) -> Bool {
 
 // These may come between a sign and its name, as in "Copyright 2020 (C) by Ann Lee".
 fn is_filler(word: Word) -> Bool { word.key == "by" or blanks.is_circled_c(word) }
+
+// Returns whether the word at `at`, which follows a year, may be the next holder of a list.
+fn goes_on_list(words: [Word], at: Size, is_in_list: Bool, is_after_name: Bool) -> Bool {
+  if is_in_list and is_after_name { return true }
+
+  // The list had a remark, as in "© 2019 Ann (the parser) 2020 Bo", or is like "© Ann 2019, Bo
+  // 2020".
+  blanks.has_capital(words[at])
+    and blanks.can_begin(:name, words, at)
+    and (is_in_list or is_after_name and words[at - 1].trail.has(','))
+}
+
+fn ends_list(word: Word) -> Bool {
+  blanks.is_legal_term(word) or blanks.ends_sentence(word) and word.key != "reserved"
+}
 
 fn name_end(words: [Word], start: Size, limit: Size) -> Size {
   var end = start + 1

@@ -43,3 +43,70 @@ test with_reference {
   `Copyright {year} The Go Authors.`, "Copyright 2020 The Go Authors."        => "The Go Authors"
   `Copyright {year} {holder} Free`, "Declarations for Big Math Copyright 2020 Ann Free" => "Ann"
 }
+
+test "a list of holders ends with its sentence, or at a legal word" {
+  expect with_no_reference("© 2019 Ann (the parser). In 2020 Bo left") == "Ann"
+  expect with_no_reference("© 2019 Ann, under the License of 2004 Apache") == "Ann"
+  expect with_no_reference("© 2019 Ann (the parser) 2020 saw changes") == "Ann"
+}
+
+table Sign    | text: Str {
+  word        | "Copyright"
+  capitals    | "COPYRIGHT (C)"
+  colon       | "Copyright:"
+  symbol      | "©"
+  portions    | "Portions copyright ©"
+  spdx        | "SPDX-FileCopyrightText:"
+  circle_last | "Copyright 2001 (C)"
+}
+
+table Years | text: Str {
+  one       | "2019"
+  range     | "2019-21"
+  list      | "1998, 99, 2001,"
+  open      | "2015-present"
+  with_by   | "2019 by"
+}
+
+table Holder | text: Str {
+  person     | "Ann Lee"
+  initial    | "Kevin B. Knapp"
+  company    | "Acme Co., Ltd"
+  group      | "The go-ethereum Authors"
+  address    | "Bo Roe<bo@roe.example>"
+  accents    | "Jörg van der Müller"
+}
+
+// What may follow a name, ahead of the next line.
+table Remark | text: Str {
+  nothing    | ""
+  comma      | ","
+  full_stop  | "."
+  aside      | " (original code)"
+  reserved   | ". All rights reserved."
+}
+
+// A line with no sign goes on with the list that's above it.
+data Line { sign: Sign?, years: Years, holder: Holder, remark: Remark }
+type Lines = List<Line> where 1 <= it.size <= 5
+
+test "every holder of some copyright lines is found, whatever they're aligned with" (lines: Lines) {
+  var header = ""
+  for at, line in lines {
+    sign = line.sign?.text else if at == 0 { "(c)" } else { "" }
+    header.add("{sign} {line.years.text} {line.holder.text}{line.remark.text}\n")
+  }
+
+  terms = "Permission is hereby granted to use it."
+  header.add(terms)
+  expected = lines.map(line => line.holder.text).join(" | ")
+  expect with_no_reference(header) == expected
+  for opening in [`Copyright (c) {year} {holder}`, `Copyright {holder}`, `© {year} {name}`, ""] {
+    expect with_reference("{opening} {terms}", header) == expected
+  }
+}
+
+test "every holder is found if each has their years after them" {
+  expect with_no_reference("Copyright (c) Ann Lee 2019, Bo Roe 2020-21, Cy Doe 2022")
+    == "Ann Lee | Bo Roe | Cy Doe"
+}
