@@ -7,15 +7,86 @@ import ./words { Word }
 // The words of a holder's name.
 pub type Name = List<Word> where it.size > 0
 
+// The words that stand between names, and are no part of one.
+spec fn is_lead_in(words: [Word], at: Int) -> Bool {
+  0 <= at < words.size and (is_sign(words, at) or blanks.is_year(words, at) or is_filler(words[at]))
+}
+
+// Returns whether a name begins at `at`, with only years and the like between it and a sign.
+spec fn is_signed_name(words: [Word], sign: Int, at: Int) -> Bool {
+  0 <= sign < at < words.size
+    and is_sign(words, sign)
+    and (every between in sign..at { is_lead_in(words, between) })
+    and not is_lead_in(words, at)
+    and blanks.can_begin(:name, words, at)
+    and (has_year_in(words, sign, at)
+      or not blanks.is_lower_case(words[at]) and not blanks.is_copyright_term(words[at]))
+}
+
+spec fn has_year_in(words: [Word], start: Int, end: Int) -> Bool {
+  any at in 0..words.size {
+    start <= at < end and blanks.is_year(words, at) and not is_sign(words, at)
+  }
+}
+
+pub spec fn has_signed_names(names: [Name], words: [Word]) -> Bool {
+  every at in 0..words.size, sign in 0..at {
+    if is_signed_name(words, sign, at) {
+      any name in names { name[0] == words[at] }
+    }
+  }
+}
+
+spec fn is_accounted_for(names: [Name], words: [Word], at: Int) -> Bool {
+  is_lead_in(words, at) or words.get(at) is some(word) and any name in names { name.has(word) }
+}
+
+// Returns whether the names have all the words in the holders' blanks, other than years and the
+// like.
+pub spec fn has_filled_names(names: [Name], words: [Word], steps: [Step], parts: [Part]) -> Bool {
+  every step in steps {
+    if fills_holder(step, parts) {
+      every at in step.start..min(step.end, words.size) { is_accounted_for(names, words, at) }
+    }
+  }
+}
+
+spec fn fills_holder(step: Step, parts: [Part]) -> Bool {
+  step.move is :filled and parts.get(step.part) is some(part) and part.blank is some(:holder)
+}
+
 // Returns the names in the {holder} blanks that `steps` fill, and those in any other copyright
 // line. With no steps, as for a header that's unrecognized, it still finds the latter.
 pub fn find(words: [Word], steps: [Step], parts: [Part]) -> List<Name> {
+  claim has_signed_names(result, words)
+  claim if not steps.any(step => step.is_difference()) {
+    has_filled_names(result, words, steps, parts)
+  }
+
   fills = holder_fills(steps, parts)
   var names = List<Name>(), at = 0
   var has_sign = false, has_year = false  // in the run of signs and years just before `at`
   var is_after_name = false  // whether that run comes right after a name
   var is_in_list = false  // whether a dated name has begun a list, as in "© 2019 Ann, 2020 Bo"
   while at < words.size {
+    invariant every sign in 0..at {
+      if is_sign(words, sign) and every between in sign..at { is_lead_in(words, between) } {
+        has_sign and (has_year or not has_year_in(words, sign, at))
+      }
+    }
+
+    invariant every done in 0..at, sign in 0..done {
+      if is_signed_name(words, sign, done) {
+        any name in names { name[0] == words[done] }
+      }
+    }
+
+    invariant if fills.all(fill => fill.is_sure) {
+      every fill in fills, done in fill.start..min(fill.end, at) {
+        is_accounted_for(names, words, done)
+      }
+    }
+
     if is_sign(words, at) {
       has_sign = true
     } else if blanks.is_year(words, at) {
@@ -80,8 +151,11 @@ fn ends_list(word: Word) -> Bool {
 }
 
 fn name_end(words: [Word], start: Size, limit: Size) -> Size {
+  claim result > start
+    and every at in start + 1..result { at < words.size and not is_sign(words, at) }
+
   var end = start + 1
-  while end < limit and blanks.continues_name(words, end) { end += 1 }
+  while end < limit and blanks.continues_name(words, end) and not is_sign(words, end) { end += 1 }
   end
 }
 
@@ -103,6 +177,13 @@ fn follows_weak_sign(words: [Word], at: Size) -> Bool {
 data Fill { start: Size, end: Size, is_sure: Bool }
 
 fn holder_fills(steps: [Step], parts: [Part]) -> List<Fill> {
+  claim steps.any(step => step.is_difference()) or result.all(fill => fill.is_sure)
+  claim every step in steps {
+    if fills_holder(step, parts) {
+      any fill in result { fill.start == step.start and fill.end == step.end }
+    }
+  }
+
   var fills = List<Fill>()
   for at, step in steps {
     if step.move is not :filled or parts[step.part].blank is not some(:holder) { continue }

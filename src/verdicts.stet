@@ -58,6 +58,18 @@ pub fn judge(header: Header, references: [Reference], expected: [Text]) -> Judgm
     }
   }
 
+  // Whatever the verdict, a name after a copyright sign is a holder. And no name gets through in a
+  // holder's blank of a header that passes.
+  claim holders.has_signed_names(result.holders, header.words)
+  claim if result.verdict is :exact(license) {
+    any reference in references, found: Alignment {
+      reference.name == license
+        and matching.is_notice(found, header, reference)
+        and found.differences() == 0
+        and holders.has_filled_names(result.holders, header.words, found.steps, reference.parts)
+    }
+  }
+
   if header.words.is_empty() { return Judgment { verdict: :missing, holders: [] } }
   found = matching.closest(header, references, expected) else {
     opening = words.phrase(header.words.first_items(opening_words))
