@@ -34,6 +34,12 @@ pub fn find(findings: [Finding], policy: Policy, notices: Credits) -> Omissions 
   }
 
   claim every mention in result.holders { not notices.mention(mention.key) }
+  claim every mention in result.holders { is_from(mention, findings) }
+  claim every rule in policy.rules {
+    rule.library is none or result.libraries_with_no_notice.has(rule) or any finding in findings {
+      finding.outcome is :checked(_) and policy.rule_for(finding.path) == rule
+    }
+  }
 
   libraries = policy.rules.filter(rule => rule.library is not none)
   Omissions {
@@ -47,6 +53,16 @@ pub fn find(findings: [Finding], policy: Policy, notices: Credits) -> Omissions 
   }
 }
 
+// Returns whether the mention shows the words of a holder who has its key, in a file that names
+// them.
+spec fn is_from(mention: Mention, findings: [Finding]) -> Bool {
+  any finding in findings, name in finding.holders {
+    mention.path == finding.path
+      and mention.key == credits.key_of(name)
+      and every word in name { mention.name.contains(word.text) }
+  }
+}
+
 fn key_of_text(name: Str) -> credits.Key { credits.key_of(words.split(name)) }
 
 fn mentions_in(findings: [Finding]) -> List<Mention> {
@@ -55,6 +71,8 @@ fn mentions_in(findings: [Finding]) -> List<Mention> {
       result.any(mention => mention.key == credits.key_of(name) and mention.path == finding.path)
     }
   }
+
+  claim every mention in result { is_from(mention, findings) }
 
   var mentions = List<Mention>()
   for finding in findings {
