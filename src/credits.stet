@@ -11,12 +11,14 @@ pub fn key_of(name: [Word]) -> Key {
 }
 
 // A hyphenated word stays whole, so that "left-pad" doesn't credit "pad". A version may follow one,
-// as in "zlib-1.3".
+// as in "zlib-1.3". An e-mail address stays whole too, so that "bo@acme.example" doesn't credit
+// Acme.
 fn spaced(words: [Word]) -> Text {
   var text = ""
   for at, word in words {
     is_second_half = at > 0 and words[at - 1].punctuation() == "-" and not word.key[0].is_digit()
-    text.add(if is_second_half { "-" } else { " " })
+    is_in_email = at > 0 and word.is_email and word.may_share_address(words[at - 1])
+    text.add(if is_second_half or is_in_email { "-" } else { " " })
     text.add(word.key)
   }
 

@@ -3,18 +3,61 @@ fn is_mentioned(name: Str, notices: Str) -> Bool {
 }
 
 test is_mentioned {
-  "Acme, Inc.", "Thanks to ACME\n * Inc" => true
-  "Ann Lee <ann@a.example>", "Ann Lee"   => true
+  "Acme, Inc.", "Thanks to ACME\n * Inc"        => true
+  "Ann Lee <ann@a.example>", "Ann Lee"          => true
   "Ann Lee and Bo", "Ann Lee <ann@a.example> and Bo" => true
-  "ann@a.example", "By ann@a.example"    => true
-  "zlib", "zlib-1.3"                     => true
-  "zlib", "https://example.org/zlib"     => true
-  "left-pad", "left-\npad"               => true
-  "Ann Lee<ann@a.example>", "Ann Lee"    => true
-  "Ann Lee<ann@a.example>", "Ann Roe"    => false
-  "Acme, Inc.", "Acme Ltd"               => false
+  "ann@a.example", "By ann@a.example"           => true
+  "ann@a.example", "bo@b.example,ann@a.example" => true
+  "zlib", "zlib-1.3"                            => true
+  "zlib", "https://example.org/zlib"            => true
+  "left-pad", "left-\npad"                      => true
+  "Ann Lee<ann@a.example>", "Ann Lee"           => true
+  "Ann Lee<ann@a.example>", "Ann Roe"           => false
+  "pad", "pad@1.3.0-beta"                       => true
+  "text", "golang.org/x/text@v0.3.0"            => true
+  "Acme", "Bo <bo@acme.example>"                => false
+  "Acme, Inc.", "Acme Ltd"                      => false
   "Ann Lee", "Joann Lee, Ann Leeds, Lee Ann, Ann B. Lee" => false
-  "pad", "left-pad, pad-right"           => false
-  "Ann", ""                              => false
-  "++", "Anything"                       => false
+  "pad", "left-pad, pad-right"                  => false
+  "Ann", ""                                     => false
+  "++", "Anything"                              => false
+}
+
+// Some are parts of others, so that a match of less than a whole word would show.
+table Token | text: Str {
+  ann       | "Ann"
+  joann     | "Joann"
+  lee       | "Lee"
+  leeds     | "Leeds"
+  double    | "Ann-Lee"
+  address   | "<ann@lee.example>"
+}
+
+table Gap  | text: Str {
+  space    | " "
+  comma    | ", "
+  new_line | "\n * "
+}
+
+type Name = List<Token> where it.size <= 2
+type Notices = List<(Token, Gap)> where it.size <= 8
+
+test "a name is credited just if the notices have its words together and in order" (
+  first: Token,
+  rest: Name,
+  notices: Notices,
+) {
+  name = [first] + rest
+  wanted = name.filter(token => token is not :address)
+  listed = notices.map(entry => entry.0).filter(token => token is not :address)
+  text = notices.map(((token, gap)) => "{token.text.upper_ascii()}{gap.text}").join("")
+  is_credited = is_mentioned(name.map(token => token.text).join(" "), text)
+  expect is_credited
+    == if wanted.is_empty() {
+      any at in 0..notices.size {
+        notices[at..].first_items(name.size).map(entry => entry.0) == name
+      }
+    } else {
+      any at in 0..listed.size { listed[at..].first_items(wanted.size) == wanted }
+    }
 }

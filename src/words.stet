@@ -11,6 +11,7 @@ pub data Word {
   trail: Text = "",          // the punctuation from the word to the next word or space
   is_joined: Bool = false,   // whether it's attached to the word before, as in "non-free"
   is_address: Bool = false,  // whether it's part of a web or e-mail address
+  is_email: Bool = false,
 }
 
 const box_edges = ascii_set("*#|%!'\"")
@@ -107,9 +108,10 @@ pub fn split(text: Str, first_line: Int = 1) -> List<Word> {
 fn mark_addresses(edit words: [Word]) {
   var start = 0
   for end in 1..=words.size {
-    if end < words.size and may_share_address(words[end - 1], words[end]) { continue }
+    if end < words.size and words[end].may_share_address(words[end - 1]) { continue }
     if words[start].key == "www" or words[start..end - 1].any(has_address_sign) {
-      for edit word in words[start..end] { word.is_address = true }
+      is_email = is_email_address(words[start..end])
+      for edit word in words[start..end] { (word.is_address, word.is_email) = (true, is_email) }
     }
 
     start = end
@@ -119,17 +121,26 @@ fn mark_addresses(edit words: [Word]) {
 const address_ends = ascii_set("<>()[],;")
 
 // A name or a clause may touch an address, as in "Ann Lee<ann@a.example>", and is no part of it.
-fn may_share_address(before: Word, word: Word) -> Bool {
-  word.is_joined
+pub fn Word.may_share_address(self, before: Word) -> Bool {
+  @is_joined
     and before.trail.is_ascii()
     and before.punctuation().find_in(address_ends) is none
     and not before.needs_no_space()
-    and not word.needs_no_space()
+    and not @needs_no_space()
 }
 
 // Returns whether the word is one letter of a script such as Chinese, or "©". A line may be broken
 // next to it, so whether it's joined to its neighbors means nothing.
 pub fn Word.needs_no_space(self) -> Bool { @text.chars.first() is some(c) and kind_of(c) is :alone }
+
+// Tells "ann@a.example" from a package and its version, such as "pad@1.3-beta" or "pad@latest".
+fn is_email_address(words: [Word]) -> Bool {
+  sign = words.find_where(word => word.trail == "@") else return false
+  domain = words[sign + 1..]
+  domain.size > 1
+    and not domain[0].key[0].is_digit()
+    and not domain[domain.size - 1].key[0].is_digit()
+}
 
 fn has_address_sign(word: Word) -> Bool { word.trail == "@" or word.trail == "://" }
 
