@@ -179,7 +179,6 @@ fn align_from(earliest: [Size], parts: [Part], words: [Word], bounds: Bounds) ->
     costs_bound_a_walk(
       routes.costs, earliest, parts, words, other.steps, other.start, other.steps.size,
     )
-    prove other.steps[..other.steps.size] == other.steps
     prove (parts.size + 1) * found.differences() < (parts.size + 1) * (other.differences() + 1)
   }
 
@@ -343,10 +342,6 @@ fn find_fill_ends(blank: Blank, words: [Word], costs_after: [Int]) -> List<Size>
 
   var ends = List.filled(words.size, Size(0))
   for at in reverse 0..words.size {
-    invariant every start in at..words.size {
-      is_best_end(blank, words, costs_after, start, ends[start])
-    }
-
     can_go_on = at + 1 < words.size and blanks.can_continue(blank, words, at + 1)
     ends[at] = if can_go_on and costs_after[ends[at + 1]] < costs_after[at + 1] {
       ends[at + 1]
@@ -379,6 +374,7 @@ fn choose_moves(
   var choices = List.filled(costs.size, can_miss)
   costs[match_costs.size] += miss_cost
   for at in reverse 0..match_costs.size {
+    // Ahead of `at` the costs are still the next part's, and from there on they're this one's.
     invariant every other in 0..at { costs[other] == (old costs)[other] }
     invariant every other in at..costs.size {
       is_best_move(choices[other], other, match_costs, miss_cost, add_cost, costs, old costs)

@@ -137,7 +137,6 @@ fn Outline.new(words: [Word], bounds: Bounds) -> Outline {
   var counts = Map<Text, Int>(), longest_fill = 0, run = 0
   for at, word in words {
     invariant every key: Text { (counts.get(key) else 0) == count_key(words[..at], key) }
-    invariant 0 <= run <= at and run <= longest_fill <= at
     invariant every start in 0..at {
       if blanks.goes_on(:holder, words, start, at) { at - start <= run }
     }
@@ -254,7 +253,6 @@ fn bounds_of(header: Header) -> Bounds {
       every at in 0..start { not is_legal(header.words, at) }
     }
 
-    invariant every other in starts { can_start_at(header, other) }
     invariant every other in ends {
       header.comment_ends.has(other) and every at in other..start { not is_legal(header.words, at) }
     }
@@ -265,14 +263,6 @@ fn bounds_of(header: Header) -> Bounds {
 
     invariant starts.has(0)
       and every other in starts { other <= starts[starts.size - 1] and other <= start }
-    invariant every other in ends { ends[0] <= other <= start }
-    invariant every done in 0..index - 1 {
-      if can_start_at(header, header.comment_ends[done]) { starts.has(header.comment_ends[done]) }
-    }
-
-    invariant every done in 0..index {
-      if can_end_at(header, header.comment_ends[done]) { ends.has(header.comment_ends[done]) }
-    }
 
     if start > 0 and not has_seen_legal_word { starts.push(start) }
     if any at in start..end { is_legal(header.words, at) } {

@@ -167,14 +167,7 @@ fn describe_libraries(omissions: Omissions) -> List<Text> {
 fn describe_holders(mentions: [Mention]) -> List<Text> {
   claim tells_holders(result, mentions)
 
-  groups = mentions.group_by(mention => mention.key)
-  lines = groups.values().map(describe_holder)
-  prove every key, group in groups { mentions.has(group[0]) and group[0].key == key }
-  prove every _, group in groups {
-    any line in lines { tells_mention(line, group[0]) }
-  }
-
-  lines
+  mentions.group_by(mention => mention.key).values().map(describe_holder)
 }
 
 // A holder gets one line, at the first file that names them.

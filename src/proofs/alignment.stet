@@ -133,6 +133,5 @@ proof fn costs_bound_a_walk(
 
   if count > 0 {
     costs_bound_a_walk(table, earliest, parts, words, steps, start, count - 1)
-    prove steps[..count] == steps[..count - 1] + [steps[count - 1]]
   }
 }

@@ -63,8 +63,6 @@ proof fn differences_have_a_floor(
 
   same_keys_are_shared(found.steps, reference.parts, words, found.start, found.steps.size)
   other_words_differ(outline, found.steps, reference.parts, words, found.start, found.steps.size)
-  prove found.steps[..found.steps.size] == found.steps
-  prove reference.parts[..reference.parts.size] == reference.parts
   prove every key: Text { count_key(words[..found.end], key) <= count_key(words, key) }
 }
 
@@ -92,12 +90,7 @@ proof fn same_keys_are_shared(
     keys.count(each => each == key) <= references.count_word(parts[..part], key)
   }
 
-  if count > 0 {
-    same_keys_are_shared(steps, parts, words, start, count - 1)
-    spec last = steps[count - 1]
-    prove words[..at] == words[..last.start] + words[last.start..at]
-    prove parts[..part] == parts[..last.part] + parts[last.part..part]
-  }
+  if count > 0 { same_keys_are_shared(steps, parts, words, start, count - 1) }
 }
 
 // A reference's word that isn't the same is missing, and a header's is added or in a blank.
@@ -127,8 +120,6 @@ proof fn other_words_differ(
   if count > 0 {
     other_words_differ(outline, steps, parts, words, start, count - 1)
     spec last = steps[count - 1]
-    prove steps[..count] == steps[..count - 1] + [last]
-    prove if last.move is not :added { parts[..part] == parts[..last.part] + [parts[last.part]] }
     prove if last.move is :filled { blanks.goes_on(:holder, words, last.start, last.end) }
   }
 }
