@@ -139,8 +139,8 @@ fn is_filler(word: Word) -> Bool { word.key == "by" or blanks.is_circled_c(word)
 fn goes_on_list(words: [Word], at: Size, is_in_list: Bool, is_after_name: Bool) -> Bool {
   if is_in_list and is_after_name { return true }
 
-  // The list had a remark, as in "© 2019 Ann (the parser) 2020 Bo", or is like "© Ann 2019, Bo
-  // 2020".
+  // The list either had a remark, as in "© 2019 Ann (the parser) 2020 Bo", or has its years last,
+  // as in "© Ann 2019, Bo 2020".
   blanks.has_capital(words[at])
     and blanks.can_begin(:name, words, at)
     and (is_in_list or is_after_name and words[at - 1].trail.has(','))

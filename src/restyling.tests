@@ -8,7 +8,7 @@ import ./verdicts { Verdict }
 import ./words
 
 // How a comment's lines are decorated, on one side. The mark is the style's own, or a star.
-type Edge = bare | space | mark | tight_mark
+type Edge = bare | space | mark | tight_mark | drawn_box
 
 table Preamble | text: Str {
   nothing      | ""
@@ -85,6 +85,7 @@ fn edge(kind: Edge, tight: Str, spaced: Str) -> Text {
     :space => " "
     :mark => spaced
     :tight_mark => tight
+    :drawn_box => "║"
   }
 }
 

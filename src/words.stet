@@ -41,6 +41,7 @@ fn kind_of(c: Char) -> CharKind {
   if c is 'a'..='z' | 'A'..='Z' | '0'..='9' { return :letter }
   if c.is_space() { return :space }
   if Int(c) < 128 { return :punctuation }
+  if c is '│' | '┃' | '║' { return :space }  // the side of a drawn box
   if c == '©' { return :alone }
   if unicode.is_default_ignorable(c) { return :invisible }
   if unicode.category(c) is :nonspacing_mark | :spacing_mark { return :accent }
