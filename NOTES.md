@@ -2,6 +2,8 @@
 
 ## Open questions
 - **Is "Copyright Header" a title, or a copyright line?** Its words can't tell it from "Copyright Acme". For now it's a first copyright line. So above a whole line with a year, it's reported as a missing `{year}` and not as added words, which falls short of rule 8.
+- **Is a lone `-` that touches a line's last word a hyphen, or the edge of a box?** The text can't tell, and the same goes for `;`, `:` and `/`. For now it's the word's punctuation. So such a box can change where a name or its years end, which falls short of rule 1. Other edges, such as `*`, `#` or a doubled `--`, don't.
+- **Should a name with neither a copyright sign nor a year of its own be a holder?** "Written by Ann Lee" and the "Bo Roe" of "© 2019 Ann Lee, (unspecified) Bo Roe" can't be told from a description. For now they aren't holders outside a holder's blank, which falls short of rules 5 and 9 if they hold a copyright.
 
 ## Rules that must always hold
 1. Rewrapping a notice, or changing its comment style, never changes its verdict, unless the restyling joins a description to the notice's comment, or splits one off.
@@ -40,7 +42,7 @@
 - A copyright sign is "©", a "(c)" before a year, or a "Copyright" before "(c)", a year or a capitalized name. If the reference has no year or "(c)" there, as in `Copyright {holder}`, the name may be in lower case.
 - A name ends with its sentence, or at a word that doesn't look like part of a name, and never just at a line break. So a capitalized word right after a name that has no full stop is read as more of the name, as are one or two plain words after "and". In a holder's blank, the longer name then needs its own credit.
 - A name can't have a word such as "not", "use" or "license" (src/blanks.stet). To accept one that does, write it out in a reference.
-- If references are equally close, an expected one wins, and then the first by file name.
+- Only the references that a header isn't too far from compete for it. If they're equally close, an expected one wins, and then the first by file name.
 
 **Credits**
 - Holders are taken from every checked file, in a library or not, whatever its verdict.

@@ -62,26 +62,43 @@ A description counts as added words if it's in the notice's own comment, and is 
 - An added sentence that has a comment of its own and no legal word isn't seen.
 - A capitalized word right after a name can be read as part of the name.
 
-Outside a holder's blank, a holder is only found after a copyright sign, so "Written by Ann Lee" names none. A title such as "Copyright Header" is read as a copyright line.
+A lone `-`, `;`, `:` or `/` that touches a line's last word is read as that word's punctuation, even if it's the edge of a box.
+
+Outside a holder's blank, a holder is only found after a copyright sign or the word "copyright", or after the years of a list that one began. So "Written by Ann Lee" names none. A title such as "Copyright Header" is read as a copyright line.
 
 NOTES.md has the finer rules.
 
 ## What's proved, and what's tested
 
 Proved, for every run that finishes:
-- A header is called exact only if its words are those of an expected reference, in order, with none added or missing outside the blanks. Only whole comments that have no legal word are left aside. Splitting files and references into comments, words and blanks, and what counts as years, a name or a legal word, are only tested.
-- When a header is aligned with a reference, the words ahead of its first copyright sign never fill the blank of a holder who follows the reference's sign. What counts as a sign is only tested.
-- Of the policy's rules, a file gets that of the deepest folder that it's in. Reading the policy, and handing that rule to the comparison, are only tested.
-- Every holder that was found, other than an owner, and every library in the policy, is either matched in the notices file or counted as left out. Finding the holders, matching a name and printing the list are only tested.
-- The report's exit code is 0 just when every file that was found is exact or skipped and nothing is left out, and 2 just when something was unreadable. Walking the tree and choosing what to skip are only tested.
+
+**Verdicts.** These start from a header's comments and words, and a reference's words and blanks. Splitting files into those, and what counts as years, a name, a copyright sign or a legal word, are only tested.
+- A header is called exact only if its words are those of an expected reference, in order, with none added or missing outside the blanks. Only whole comments that have no legal word are left aside.
+- An altered header's changes have every word that's added or missing, in an alignment that accounts for all of the notice and all of the reference. That they have no other words, and their line numbers, are only tested.
+- An altered header is near enough to the reference that it's named after, and no reference that's near enough can be aligned with fewer differences. A header is unrecognized only if it's too far from them all, and a true copy of an expected license is exact. These three leave out any alignment in which a word of the header's title stands for the reference's copyright sign or anything after it.
+- The words ahead of a header's first copyright sign never fill the blank of a holder who follows the reference's sign.
+
+**Credits**
+- Whatever the verdict, a holder is found at each name that follows a copyright sign and its years. With no year, that covers a name that doesn't begin in lower case, or with a word such as "notice" or "authors". Where such a name ends, the later holders of a list, and the other forms in NOTES.md are only tested.
+- In an exact header, every word in a `{holder}` blank is in the name of a holder that was found, other than years, signs and "by".
+- Every holder that was found, other than an owner, and every library in the policy, is either matched in the notices file or counted as left out. A library that has no checked file of its own is counted too. Matching a name is only tested.
+
+**The tree**
+- Every file that the walk lists gets a finding, and none is checked or skipped twice. A file's verdict and holders are those of the header that was read from it, under the rule of the deepest folder that it's in. Reading the policy, which folders the walk enters, and reporting one that it can't list are only tested.
+- A file is skipped only if the policy ignores it, it's one of the check's inputs, its name is a document's, it's of an unknown kind and has a zero byte, or it's a link or isn't a regular file. Which names are documents, what a pattern ignores, and where a link leads are only tested.
+- If opening or reading a file of the tree fails, it's unreadable. The program never writes a file.
+
+**The report**
+- What's printed has a line for every file that fails, followed by one with the words of each of its changes, and a line for every holder and library that's left out. Control characters in them are replaced. The rest of each line's wording, including the verdict's name, and the totals are only tested.
+- Once the inputs are accepted, the exit code is 0 just when every finding is exact or skipped and nothing is left out, and 2 just when something was unreadable. A check that stops early exits with 2.
 
 Only tested:
-- Rewrapping and comment style don't change a verdict, within the limits above, on generated notices in ten layouts.
+- Wrapping and comment style change neither a verdict nor its holders, within the limits above. The generated headers have five licenses, every comment style, boxes, preambles, settings, titles, descriptions and altered words.
 - A setting ahead of the header, such as `-*- coding: utf-8 -*-`, is passed over whatever marks are around it, on generated lines in every comment style.
-- Each added or missing word is shown, at every position of four real licenses.
+- One added or missing word is shown, and nothing else is, at every position of four real licenses. With clauses spliced among those licenses, the verdict and the changes agree with a plain count of the words.
 - A title above a perfect notice is shown whole as added, or makes it unrecognized, on generated titles above twelve kinds of copyright line.
-- The closest reference is chosen, and a far header is unrecognized, against a search of every alignment.
-- The holders in a license file, such as LICENSE or MIT-LICENSE.txt, are reported whatever its verdict, on generated file names and copyright lines.
+- Every holder is found, on generated lists of copyright lines, and in license files with generated names such as MIT-LICENSE.txt. Credits agree with a plain search of generated notices.
+- Generated trees get the lines that a simple model gives them, and the check exits with 2 if any one call to the disk fails.
 - A tree of 10,000 files with 200 references, which takes under two seconds on four cores.
 
 Enforced as it runs: the program reads only what its command line names, and can't write a file or use the network.
