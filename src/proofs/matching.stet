@@ -63,6 +63,10 @@ proof fn differences_have_a_floor(
 
   same_keys_are_shared(found.steps, reference.parts, words, found.start, found.steps.size)
   other_words_differ(outline, found.steps, reference.parts, words, found.start, found.steps.size)
+
+  // The lemmas' prefixes are now the whole of the steps and the parts.
+  prove found.steps[..found.steps.size] == found.steps
+    and reference.parts[..reference.parts.size] == reference.parts
   prove every key: Text { count_key(words[..found.end], key) <= count_key(words, key) }
 }
 
@@ -90,7 +94,14 @@ proof fn same_keys_are_shared(
     keys.count(each => each == key) <= references.count_word(parts[..part], key)
   }
 
-  if count > 0 { same_keys_are_shared(steps, parts, words, start, count - 1) }
+  if count > 0 {
+    same_keys_are_shared(steps, parts, words, start, count - 1)
+    spec last = steps[count - 1]
+
+    // The last step only adds to the words and the parts that are counted.
+    prove words[..at] == words[..last.start] + words[last.start..at]
+      and parts[..part] == parts[..last.part] + parts[last.part..part]
+  }
 }
 
 // A reference's word that isn't the same is missing, and a header's is added or in a blank.
@@ -120,6 +131,10 @@ proof fn other_words_differ(
   if count > 0 {
     other_words_differ(outline, steps, parts, words, start, count - 1)
     spec last = steps[count - 1]
+
+    // Each count grows by the last step, and by its part if it takes one.
+    prove steps[..count] == steps[..count - 1] + [last]
+      and if last.move is not :added { parts[..part] == parts[..last.part] + [parts[last.part]] }
     prove if last.move is :filled { blanks.goes_on(:holder, words, last.start, last.end) }
   }
 }
