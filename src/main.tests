@@ -486,3 +486,18 @@ test "a word that's added where the first read of a file ends is shown" with sce
     )
   })
 }
+
+test "a holder after a (c) with no year, or a rarer sign, needs a credit" with scenarios {
+  with_tiny_license(() => {
+    write_file("tree/a.c", "{commented("//", tiny)}\n// (c) Bo Roe <bo@roe.example>\n")
+    write_file("tree/b.c", "// ⓒ 2020 Cy Doe\n\n{commented("//", tiny)}")
+    write_file("tree/LICENSE", "Copyright (c) Project Jupyter. Do as you like.")
+    result = run_check()
+    expect result.exit_code == 1
+    expect result.stdout.lines().filter(line => line.contains("not in the notices")) == [
+      `LICENSE:1: not in the notices: holder "Project Jupyter"`,
+      `a.c:5: not in the notices: holder "Bo Roe <bo@roe.example>"`,
+      `b.c:1: not in the notices: holder "Cy Doe"`,
+    ]
+  })
+}
