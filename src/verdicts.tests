@@ -263,3 +263,58 @@ test "half of a real license's words may be missing or added, and no more" {
   verdict = verdict_of("# {kept.join(". ")}{extra}", :hash, [reference])
   expect if differences == half { verdict is :altered(_, _) } else { verdict is :unrecognized(_) }
 }
+
+// Ways to write a copyright line, around its holder's name.
+table CopyrightLine | before: Str            | after: Str {
+  word              | "Copyright"            | ""
+  word_years_last   | "Copyright"            | ", 2020"
+  both_signs        | "Copyright (c)"        | ""
+  both_reversed     | "(C) Copyright"        | " 2020"
+  wide_brackets     | "Copyright （C） 2020" | ""
+  symbol            | "©"                    | ""
+  circled_capital   | "Ⓒ"                    | ""
+  circled_small     | "ⓒ 2020"               | ""
+  brackets          | "(c)"                  | ""
+  brackets_dated    | "(c) 2020"             | ""
+  years_last        | "(C)"                  | ", 1999, 2011"
+  years_first       | "2014 (C)"             | ""
+  portions          | "Portions are (c)"     | ""
+  plural            | "Copyrights 2020"      | ""
+  participle        | "Copyrighted 2020 by"  | ""
+  abbreviated       | "Copr. 2020"           | ""
+}
+
+table Stranger | text: Str {
+  person       | "Bo Roe"
+  initials     | "H.J. Lu <hj@lu.example>"
+  company      | "UNIX System Laboratories, Inc"
+  project      | "Project Jupyter"
+  team         | "Team Kodi"
+  group        | "Authors of Cilium"
+}
+
+// What a header has ahead of a copyright line, and after it.
+fn surroundings() -> List<(Text, Text)> {
+  mit = samples.commented("#", samples.notice("MIT"))
+  (first_line, terms) = mit.cut('\n')
+  [
+    ("", ""),
+    ("", "\n{mit}"),
+    ("{mit}\n", ""),
+    (copy mit, ""),
+    ("{first_line}\n", copy (terms else "")),
+    ("# You may (a) copy it, (b) change it and (c) sell it.\n", "# Do as you like.\n"),
+  ]
+}
+
+test "a holder is found wherever their copyright line is, and however it's written" {
+  set_time_limit(120s)
+  (line, holder) = (each(CopyrightLine.all), each(Stranger.all))
+  known = samples.all()
+  for (above, below) in surroundings() {
+    header =
+      headers.of_source("{above}# {line.before} {holder.text}{line.after}.\n{below}", [:hash])
+    found = judge(header, known, []).holders.map(name => words.phrase(name))
+    expect found.filter(name => name != "Acme, Inc") == ["{holder.text}"]
+  }
+}
