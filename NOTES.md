@@ -19,7 +19,7 @@
 ## Other rules
 **Words**
 - A word is a run of letters and digits, so "non-free" and "2.0" are two each. In scripts without spaces, such as Chinese, each letter is one.
-- "©" and "(c)" are the same word, and leaving it out is a difference. The plus in "2.0+" counts too.
+- "©", "Ⓒ" and "(c)" are the same word, and leaving it out is a difference. The plus in "2.0+" counts too.
 - An address ends at a space, a bracket, a comma, a semicolon or a letter of a script without spaces. So "Ann Lee<ann@a.example>" is Ann Lee.
 - Files may be in UTF-8, Latin-1, or UTF-16 with a byte-order mark.
 
@@ -39,7 +39,7 @@
 - `{year}` takes years from 1900 to 2199, with ranges and lists such as "1998, 99" and "2019-present".
 - `{holder}` also takes further copyright lines that follow directly, and each of their holders needs a credit.
 - A title is the words ahead of a header's first copyright sign. It never fills a `{holder}` that follows a sign in the reference, and it counts as differences like any other words. It stands for another blank or word after that sign only if that makes for fewer differences even when its words in blanks are counted, as when the copyright line was moved to the end.
-- A copyright sign is "©", a "(c)" before a year, or a "Copyright" before "(c)", a year or a capitalized name. If the reference has no year or "(c)" there, as in `Copyright {holder}`, the name may be in lower case.
+- A copyright sign is "©", a "Copyright" or "(c)" that comes before the other, a year or a capitalized name, or "Copyrights", "Copyrighted" or "Copr." before a year. With no year, a "(c)" that's next after a "(b)" is a list's item, and "Holder", "Owner" or "Notice" isn't a name. If the reference has no year or "(c)" there, as in `Copyright {holder}`, the name may be in lower case.
 - A name ends with its sentence, or at a word that doesn't look like part of a name, and never just at a line break. So a capitalized word right after a name that has no full stop is read as more of the name, as are one or two plain words after "and". In a holder's blank, the longer name then needs its own credit.
 - A name can't have a word such as "not", "use" or "license" (src/blanks.stet). To accept one that does, write it out in a reference.
 - Only the references that a header isn't too far from compete for it. If they're equally close, an expected one wins, and then the first by file name.

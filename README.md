@@ -79,7 +79,7 @@ Proved, for every run that finishes:
 - The words ahead of a header's first copyright sign never fill the blank of a holder who follows the reference's sign.
 
 **Credits**
-- Whatever the verdict, a holder is found at each name that follows a copyright sign and its years. With no year, that covers a name that doesn't begin in lower case, or with a word such as "notice" or "authors". What counts as a name, where it ends, the later holders of a list, and the other forms in NOTES.md are only tested.
+- Whatever the verdict, a holder is found at each name that follows a copyright sign and its years. With no year, that covers a name that doesn't begin in lower case, or with a word such as "notice" or "holders". What counts as a name, where it ends, the later holders of a list, and the other forms in NOTES.md are only tested.
 - In an exact header, every word in a `{holder}` blank is in the name of a holder that was found, other than years, signs and "by".
 - Every holder that was found, other than an owner, and every library in the policy, is either matched in the notices file or counted as left out. A library that has no checked file of its own is counted too. Matching a name is only tested.
 

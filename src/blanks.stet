@@ -61,21 +61,39 @@ fn is_two_digits(word: Word) -> Bool {
 // in "the above copyright notice" and "(c) You must retain".
 pub fn is_copyright_sign(words: [Word], at: Size) -> Bool {
   word = words[at]
-  if word.text == "©" { return true }
-  if is_circled_c(word) and words.get(at - 1) is some(before) and before.key == "copyright" {
-    return true
-  }
-
+  if word.is_copyright_symbol() { return true }
+  if not is_circled_c(word) { return is_spelled_sign(words, at) }
+  if words.get(at - 1) is some(before) and before.key == "copyright" { return true }
   next = words.get(at + 1) else return false
-  if is_circled_c(word) { return is_full_year(next) }
+  if is_full_year(next) { return true }
+
+  // With no year, it may also be part of "f(c)", or a list's third item.
+  (word.lead.ends_with("(") or word.lead.ends_with("（"))
+    and (is_spelled_sign(words, at + 1) or has_capital(next) and can_begin_holder(words, at + 1))
+    and not follows_item_b(words, at)
+}
+
+fn is_spelled_sign(words: [Word], at: Size) -> Bool {
+  word = words[at]
+  next = words.get(at + 1) else return false
+  if word.key is "copyrights" | "copyrighted" | "copr" { return is_full_year(next) }
   if word.key != "copyright" { return false }
   is_circled_c(next)
     or is_full_year(next)
     or has_capital(word)
       and not is_lower_case(next)
       and not ends_sentence(word)
-      and can_be_in_name(words, at + 1)
-      and not is_copyright_term(next)
+      and can_begin_holder(words, at + 1)
+}
+
+pub fn can_begin_holder(words: [Word], at: Size) -> Bool {
+  can_be_in_name(words, at) and not is_copyright_term(words[at])
+}
+
+// Returns whether a list has reached its "(b)" ahead of this word, and not yet its "(c)".
+fn follows_item_b(words: [Word], at: Size) -> Bool {
+  item = words[..at].last_where(word => word.key is "b" | "c" and closes_bracket(word))
+  item?.key == "b"
 }
 
 // Returns whether a name of any kind follows a sign's word, as in "Copyright the curl authors".
@@ -91,7 +109,11 @@ pub fn is_bare_sign(words: [Word], at: Size) -> Bool {
 pub fn is_sign_word(word: Word) -> Bool { word.key == "copyright" or is_circled_c(word) }
 
 pub fn is_circled_c(word: Word) -> Bool {
-  word.text == "©" or word.key == "c" and word.trail.starts_with(")")
+  word.is_copyright_symbol() or word.key == "c" and closes_bracket(word)
+}
+
+fn closes_bracket(word: Word) -> Bool {
+  word.trail.starts_with(")") or word.trail.starts_with("）")
 }
 
 fn is_after_years_or_sign(words: [Word], at: Size) -> Bool {
@@ -188,7 +210,6 @@ fn is_company_form(word: Word) -> Bool {
 
 // A word that makes a legal term of "Copyright", or stands for a holder in a license's own sample.
 pub fn is_copyright_term(word: Word) -> Bool {
-  is_role(word)
-    or word.key is "notice" | "notices" | "statement" | "law" | "laws" | "act" | "treaty" | "and"
-      | "or" | "year"
+  word.key is "holder" | "holders" | "owner" | "owners" | "author" | "notice" | "notices"
+    | "statement" | "law" | "laws" | "act" | "treaty" | "and" | "or" | "year"
 }

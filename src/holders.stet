@@ -197,18 +197,13 @@ fn holder_fills(steps: [Step], parts: [Part]) -> List<Fill> {
 // Takes a name in lower case too, as in "© npm, Inc.", but not a sample's "<name>" or "yyyy".
 fn begins_undated_name(words: [Word], at: Size) -> Bool {
   word = words[at]
-  blanks.can_begin(:name, words, at)
-    and not blanks.is_copyright_term(word)
-    and not word.has_opening()
-    and not word.key.ends_with("yy")
+  blanks.can_begin_holder(words, at) and not word.has_opening() and not word.key.ends_with("yy")
 }
 
 // Without a year, this may be a license's own sample, such as "Copyright (C) <year> <name>".
 fn begins_name(words: [Word], at: Size, has_year: Bool) -> Bool {
   if not has_year {
-    return blanks.can_begin(:name, words, at)
-      and not blanks.is_lower_case(words[at])
-      and not blanks.is_copyright_term(words[at])
+    return blanks.can_begin_holder(words, at) and not blanks.is_lower_case(words[at])
   }
 
   // The second case is a name like "No Starch Press", which no blank would take.

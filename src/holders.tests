@@ -22,6 +22,8 @@ test with_no_reference {
   "It is copyrighted by the University of Cambridge"             => "the University of Cambridge"
   "the copyright of the authors, any copyright, Trade Mark or copyright. Ann" => ""
   "Copyright remains with us. Copyright by the Copyright Holder" => ""
+  "(a) Copies, (b) Changes and (c) Sales. (c) Bo Roe"            => "Bo Roe"
+  "isalpha(c) Tests a letter. (c) and so on"                     => ""
   "Copyright 2020. All Rights Reserved."                         => ""
   "The above copyright notice. IN NO EVENT SHALL THE COPYRIGHT HOLDERS BE LIABLE" => ""
   "Copyright (C) <year> <name of author>. (c) You must. Written in 2020 by Ann" => ""

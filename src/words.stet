@@ -42,7 +42,7 @@ fn kind_of(c: Char) -> CharKind {
   if c.is_space() { return :space }
   if Int(c) < 128 { return :punctuation }
   if c is '│' | '┃' | '║' { return :space }  // the side of a drawn box
-  if c == '©' { return :alone }
+  if c is '©' | 'Ⓒ' | 'ⓒ' { return :alone }
   if unicode.is_default_ignorable(c) { return :invisible }
   if unicode.category(c) is :nonspacing_mark | :spacing_mark { return :accent }
   if not unicode.is_letter(c) and not unicode.is_digit(c) { return :punctuation }
@@ -57,8 +57,12 @@ fn is_written_without_spaces(c: Char) -> Bool {
 
 fn key_of(text: Str) -> Text {
   if text.bytes.is_ascii() { return text.lower_ascii() }
-  if text == "©" { "c" } else { unicode.nfc(unicode.fold_full(text)) }
+  if is_copyright_symbol(text) { "c" } else { unicode.nfc(unicode.fold_full(text)) }
 }
+
+fn is_copyright_symbol(text: Str) -> Bool { text is "©" | "Ⓒ" | "ⓒ" }
+
+pub fn Word.is_copyright_symbol(self) -> Bool { is_copyright_symbol(@text) }
 
 pub fn split(text: Str, first_line: Int = 1) -> List<Word> {
   var words = List<Word>(), line = first_line, lead = ""
