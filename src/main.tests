@@ -501,3 +501,25 @@ test "a holder after a (c) with no year, or a rarer sign, needs a credit" with s
     ]
   })
 }
+
+test "other terms in a comment of their own are shown, if it has a legal word" with scenarios {
+  with_tiny_license(() => {
+    write_file("tree/a.js", "/** @license GPL-3.0 */\n{commented("//", tiny)}")
+    write_file("tree/b.js", "{commented("//", tiny)}\n// UNLICENSED\n")
+    write_file("tree/c.js", "{commented("//", tiny)}\n// Other licenses apply.\n")
+    expect run_check() == CommandResult {
+      exit_code: 1,
+      stdout: """
+        a.js: altered: closest to Tiny
+          line 1: added "GPL-3.0" at the start
+        b.js: altered: closest to Tiny
+          line 5: added "UNLICENSED" after "kept in all copies"
+        c.js: altered: closest to Tiny
+          line 5: added "Other licenses apply" after "kept in all copies"
+
+        Files: 3 altered.
+        {none_left_out}
+        """,
+    }
+  })
+}
