@@ -318,3 +318,33 @@ test "a holder is found wherever their copyright line is, and however it's writt
     expect found.filter(name => name != "Acme, Inc") == ["{holder.text}"]
   }
 }
+
+// The legal words, in each form that a notice might use.
+const legal_words = `
+  license licenses licensed licensing licensee licensees licensor licensors licensable
+  licence licences licenced licencing unlicense unlicensed relicense relicensed
+  sublicense sublicensed sublicensing @license copyright copyrights copyrighted uncopyrighted
+  warranty warranties liable liability liabilities patent patents patented unpatented
+  redistribute redistributed redistributing redistribution redistributable nonredistributable
+  commercial commercially noncommercial noncommercially confidential confidentiality
+  royalty royalties proprietary spdx hereby prohibited forbidden
+  `
+
+fn verdict_beside(comment: Str, is_above: Bool) -> Verdict {
+  mit = samples.commented("#", samples.notice("MIT"))
+  verdict_of(if is_above { "# {comment}\n\n{mit}" } else { "{mit}\n# {comment}\n" })
+}
+
+test "a comment with any form of a legal word is never left aside" {
+  set_time_limit(120s)
+  word = each(legal_words.words().list())
+  for comment in ["{word} Zeta", "See Zeta {word.upper_ascii()}"] {
+    verdict = verdict_beside(comment, each(true, false))
+    expect verdict is :altered("MIT", [change]) and change.added.contains("Zeta")
+  }
+}
+
+test "a description that only resembles a legal word is left aside" {
+  comment = each("Reliable queues", "Royal Mail rates", "Patch lists", "@preserve Parses options")
+  expect verdict_beside(comment, each(true, false)) == :exact("MIT")
+}
