@@ -172,15 +172,17 @@ pub fn is_lower_case(word: Word) -> Bool {
   not has_capital(word) and word.text.chars.any(c => unicode.is_lower(c))
 }
 
-// A word that is rare outside a license.
+// A word that is rare outside a license, in any of its forms.
 pub fn is_legal_term(word: Word) -> Bool {
-  word.key is "copyright" | "copyrighted" | "license" | "licence" | "licensed" | "licenced"
-    | "licensee" | "licensor" | "licensing" | "sublicense" | "spdx" | "warranty" | "warranties"
-    | "liable" | "liability" | "redistribute" | "redistributed" | "redistribution"
-    | "redistributions" | "commercial" | "commercially" | "noncommercial" | "proprietary"
-    | "confidential" | "royalty" | "royalties" | "patent" | "patents" | "hereby" | "prohibited"
-    | "forbidden"
+  if word.key is "spdx" | "proprietary" | "hereby" | "prohibited" | "forbidden" { return true }
+  bare = word.key.trim_prefix("un").trim_prefix("non").trim_prefix("sub")
+  legal_stems.any(stem => bare.starts_with(stem))
 }
+
+const legal_stems: List<Text> = [
+  "licens", "licenc", "relicens", "relicenc", "copyright", "warranty", "warranties", "liable",
+  "liabilit", "redistribut", "commercial", "confidential", "royalty", "royalties", "patent",
+]
 
 // A word that is common in clauses, and rare in names.
 fn is_clause_word(word: Word) -> Bool {

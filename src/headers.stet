@@ -26,7 +26,11 @@ fn Header.add_comment(edit self, text: Str, line: Int) {
 
 fn comment_words(text: Str, line: Int = 1) -> List<Word> {
   var found = words.split(text, line)
-  if found.first() is some(first) and is_keep_tag(first) { found.remove(0) }
+  if found.first() is some(first) and is_keep_tag(first) {
+    tag = found.remove(0)
+    if not found.is_empty() { found[0].follows_license_tag = tag.key == "license" }
+  }
+
   found
 }
 

@@ -280,5 +280,7 @@ fn bounds_of(header: Header) -> Bounds {
 fn is_legal(words: [Word], at: Size) -> Bool {
   require at < words.size
 
-  blanks.is_legal_term(words[at]) or blanks.is_copyright_sign(words, at)
+  blanks.is_legal_term(words[at])
+    or blanks.is_copyright_sign(words, at)
+    or words[at].follows_license_tag
 }

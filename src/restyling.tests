@@ -187,8 +187,10 @@ test "no wrapping, comment style, preamble or setting changes a verdict or its h
     }
   }
 
+  // A tag on a comment above the notice is more than style: it says that the comment is a license.
+  opener = if layout.opener is :tag and not above.is_empty() { Opener.tag } else { :nothing }
   texts = above + [text] + below
-  expect judged(texts, layout) == judged(texts, usual)
+  expect judged(texts, layout) == judged(texts, Layout { ..usual, opener })
 }
 
 test "a true copy beside a description is exact in every style, at one word to a line" {

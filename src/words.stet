@@ -12,6 +12,7 @@ pub data Word {
   is_joined: Bool = false,   // whether it's attached to the word before, as in "non-free"
   is_address: Bool = false,  // whether it's part of a web or e-mail address
   is_email: Bool = false,
+  follows_license_tag: Bool = false,  // whether an "@license" was stripped from ahead of it
 }
 
 const box_edges = ascii_set("*#|%!'\"")
