@@ -523,3 +523,22 @@ test "other terms in a comment of their own are shown, if it has a legal word" w
     }
   })
 }
+
+test "a holder who goes by an address isn't credited by the words around it" with scenarios {
+  with_tiny_license(() => {
+    write_file("notices", "zed, by Zed, Inc. and contributors")
+    write_file("tree/LICENSE", tiny.replace("Ann Lee", "bo@roe.example and contributors"))
+    write_file("tree/COPYING", tiny.replace("Ann Lee", "www.doe.example, Inc."))
+    expect run_check() == CommandResult {
+      exit_code: 1,
+      stdout: """
+        COPYING:1: not in the notices: holder "www.doe.example, Inc"
+        LICENSE:1: not in the notices: holder "bo@roe.example and contributors"
+
+        Files: 2 exact.
+        Left out of the notices: 2 holders, 0 libraries.
+
+        """,
+    }
+  })
+}
