@@ -61,3 +61,37 @@ test "a name is credited just if the notices have its words together and in orde
       any at in 0..listed.size { listed[at..].first_items(wanted.size) == wanted }
     }
 }
+
+// One party of a holder's name, and another who differs only in what identifies them.
+table Party     | ours: Str                 | theirs: Str {
+  person        | "Ann Lee"                 | "Cy Lee"
+  with_contact  | "Ann Lee <ann@a.example>" | "Cy Lee <ann@a.example>"
+  contact_first | "ann@a.example (Ann Lee)" | "ann@a.example (Cy Lee)"
+  email         | "bo@roe.example"          | "cy@doe.example"
+  site          | "https://roe.example"     | "https://doe.example"
+  company       | "www.roe.example, Inc."   | "www.doe.example, Inc."
+  team          | "Folding@home Team"       | "Rosetta@home Team"
+}
+
+table Ending | text: Str {
+  nothing    | ""
+  group      | " and contributors"
+  others     | " et al."
+  with_site  | " and other contributors <https://a.example>"
+}
+
+type Parties = List<Party> where 1 <= it.size <= 3
+
+test "a name is credited by a copy of it, and not if one of its parties is someone else" (
+  parties: Parties,
+  ending: Ending,
+  changed: u8,
+) {
+  var names = parties.map(party => "{party.ours}")
+  name = names.join(" and ") + ending.text
+  expect is_mentioned(name, "Made by {name}. Thanks to <di@d.example>.")
+
+  at = Int(changed) % parties.size
+  names[at] = parties[at].theirs
+  expect not is_mentioned(name, "Made by {names.join(" and ")}{ending.text}.")
+}
