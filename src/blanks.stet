@@ -198,6 +198,9 @@ fn is_connector(word: Word) -> Bool {
     | "van" | "von" | "der" | "den" | "ter" | "und" | "für" | "zur" | "y" | "bin"
 }
 
+// A word that many names share, and that tells nobody apart.
+pub fn is_generic(word: Word) -> Bool { is_connector(word) or names_a_group(word) }
+
 pub fn names_a_group(word: Word) -> Bool { is_role(word) or is_company_form(word) }
 
 fn is_role(word: Word) -> Bool {
