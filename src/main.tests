@@ -542,3 +542,31 @@ test "a holder who goes by an address isn't credited by the words around it" wit
     }
   })
 }
+
+test "a library isn't credited by another whose name has its own in it" with scenarios {
+  with_tiny_license(() => {
+    write_file("policy", "library serde = Tiny\nlibrary libc++ = Tiny\nlibrary pad = Tiny")
+    write_file("notices", "serde_json, libc and left\u{2011}pad, by Ann Lee")
+    for library in ["serde", "libc++", "pad"] { write_file("tree/{library}/LICENSE", tiny) }
+    expect run_check() == CommandResult {
+      exit_code: 1,
+      stdout: """
+        serde/: not in the notices: library "serde"
+        libc++/: not in the notices: library "libc++"
+        pad/: not in the notices: library "pad"
+
+        Files: 3 exact.
+        Left out of the notices: 0 holders, 3 libraries.
+
+        """,
+    }
+  })
+}
+
+test "a name is credited in a table that has no spaces" with scenarios {
+  with_tiny_license(() => {
+    write_file("notices", "|Holder|Contact|\n|Ann Lee|ann@a.example|")
+    write_file("tree/LICENSE", tiny)
+    expect run_check() == CommandResult { stdout: "Files: 1 exact.\n{none_left_out}" }
+  })
+}
