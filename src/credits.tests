@@ -95,3 +95,34 @@ test "a name is credited by a copy of it, and not if one of its parties is someo
   names[at] = parties[at].theirs
   expect not is_mentioned(name, "Made by {names.join(" and ")}{ending.text}.")
 }
+
+// Each is a different library.
+const libraries: List<Text> = [
+  "pad",
+  "left-pad",
+  "pad_right",
+  "right\u{2010}pad",
+  "pad\u{2011}left",
+  "pad++",
+  "libpad",
+  "left",
+  "c++",
+  "c",
+]
+
+// What a notices file may have on each side of a name.
+table Frame | before: Str       | after: Str {
+  list      | "- "              | " 1.3, MIT"
+  version   | ""                | "-1.3"
+  italics   | "_"               | "_ by Bo"
+  bold      | "**"              | "**: a tool"
+  cells     | "|MIT|"           | "|bo@roe.example|"
+  last_cell | "bo@roe.example|" | "|"
+  quoted    | "name=\""         | "\"mail=\"bo@roe.example\""
+  code      | "`"               | "`bo@roe.example"
+}
+
+test "a library is credited by its own name in any layout, and by no other's" {
+  (ours, theirs, frame) = (each(libraries), each(libraries), each(Frame.all))
+  expect is_mentioned(ours, "{frame.before}{theirs}{frame.after}") == (ours == theirs)
+}
