@@ -20,7 +20,7 @@
 **Words**
 - A word is a run of letters and digits, so "non-free" and "2.0" are two each. In scripts without spaces, such as Chinese, each letter is one.
 - "©", "Ⓒ" and "(c)" are the same word, and leaving it out is a difference. The plus in "2.0+" counts too.
-- An address ends at a space, a bracket, a comma, a semicolon or a letter of a script without spaces. So "Ann Lee<ann@a.example>" is Ann Lee.
+- An address ends at a space, a bracket, a comma, a semicolon, a `|`, a double quote, a backtick or a letter of a script without spaces. So "Ann Lee<ann@a.example>" is Ann Lee.
 - Files may be in UTF-8, Latin-1, or UTF-16 with a byte-order mark.
 
 **Headers**
@@ -47,7 +47,7 @@
 **Credits**
 - Holders are taken from every checked file, in a library or not, whatever its verdict.
 - Outside a holder's blank, a holder is a name after a copyright sign or `SPDX-FileCopyrightText` and its years, if any. So is one in "copyright Ann Lee", "copyrighted by the Acme Group" or "Copyright the curl authors". One sign serves for a list, as in "© 2019 Ann Lee, 2020 Bo Roe" or "© Ann Lee 2019, Bo Roe 2020". A dated list goes on past a remark or "All rights reserved", and ends at any other sentence's end outside a name, or at a legal word. A sample such as "Copyright (C) <year> <name>" has no holder.
-- A name is credited if the notices file has its words together and in order, even inside a longer name. The name's own addresses are ignored, unless someone in it goes by an address alone, as in "Acme and bo@roe.example" or "www.roe.example, Inc.". A name inside a web address is credited, but "bo@acme.example" doesn't credit "Acme", nor "left-pad" "pad". An owner has to match the whole name.
+- A name is credited if the notices file has its words together and in order, even inside a longer name. The name's own addresses are ignored, unless someone in it goes by an address alone, as in "Acme and bo@roe.example" or "www.roe.example, Inc.". A name inside a web address is credited, but "bo@acme.example" doesn't credit "Acme", and "left-pad", "left_pad" and "pad++" don't credit "pad". An owner has to match the whole name.
 - A library needs at least one license file or source file. Its license file doesn't excuse its source files from having headers.
 
 **The tree**

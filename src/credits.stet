@@ -19,19 +19,23 @@ fn goes_by_address(party: [Word]) -> Bool {
 
 fn without_addresses(words: [Word]) -> List<Word> { words.filter(word => not word.is_address) }
 
-// A hyphenated word stays whole, so that "left-pad" doesn't credit "pad". A version may follow one,
-// as in "zlib-1.3". An e-mail address stays whole too, so that "bo@acme.example" doesn't credit
-// Acme.
+// A compound word stays whole, so that neither "left-pad" nor "pad++" credits "pad". An e-mail
+// address does too, so that "bo@acme.example" doesn't credit Acme.
 fn spaced(words: [Word]) -> Text {
   var text = ""
   for at, word in words {
-    is_second_half = at > 0 and words[at - 1].punctuation() == "-" and not word.key[0].is_digit()
-    is_in_email = at > 0 and word.is_email and word.may_share_address(words[at - 1])
-    text.add(if is_second_half or is_in_email { "-" } else { " " })
+    text.add(if at > 0 and belongs_with(word, words[at - 1]) { "-" } else { " " })
     text.add(word.key)
+    if word.trail.starts_with("++") { text.add("++") }
   }
 
   text + " "
+}
+
+fn belongs_with(word: Word, before: Word) -> Bool {
+  if word.is_email and word.may_share_address(before) { return true }
+  if word.key[0].is_digit() { return false }  // a version, as in "zlib-1.3"
+  before.ends_with_hyphen() or before.trail == "_" and word.is_joined
 }
 
 pub type Credits { with_addresses: Text, without_addresses: Text }

@@ -25,6 +25,8 @@ pub fn Word.punctuation(self) -> Str {
   @trail[..@trail.size - edge_size].trim_end_chars(box_edges)
 }
 
+pub fn Word.ends_with_hyphen(self) -> Bool { @punctuation() is "-" | "\u{2010}" | "\u{2011}" }
+
 const comment_marks = ascii_set("*#|%!'\"/-;:")
 
 // Returns whether something other than a comment's marks touches the word's start, as in "<name>".
@@ -94,7 +96,7 @@ pub fn split(text: Str, first_line: Int = 1) -> List<Word> {
       :letter | :alone => {
         if kind is :alone or previous is not :letter {
           // Some editors wrap after a hyphen, which mustn't pull its two halves apart.
-          is_joined = is_attached or words.last() is some(last) and last.punctuation() == "-"
+          is_joined = is_attached or words.last() is some(last) and last.ends_with_hyphen()
           words.push(Word { text: "", key: "", line, lead: replace(edit lead, ""), is_joined })
           is_attached = true
         }
@@ -124,13 +126,13 @@ fn mark_addresses(edit words: [Word]) {
   }
 }
 
-const address_ends = ascii_set("<>()[],;")
+const address_ends = ascii_set("<>()[],;|\"`")
 
 // A name or a clause may touch an address, as in "Ann Lee<ann@a.example>", and is no part of it.
 pub fn Word.may_share_address(self, before: Word) -> Bool {
   @is_joined
     and before.trail.is_ascii()
-    and before.punctuation().find_in(address_ends) is none
+    and (before.ends_with_hyphen() or before.trail.find_in(address_ends) is none)
     and not before.needs_no_space()
     and not @needs_no_space()
 }
