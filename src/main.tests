@@ -570,3 +570,15 @@ test "a name is credited in a table that has no spaces" with scenarios {
     expect run_check() == CommandResult { stdout: "Files: 1 exact.\n{none_left_out}" }
   })
 }
+
+test "a library's files count as its own, even in a folder that has another rule" with scenarios {
+  with_tree(() => {
+    write_file("policy", "folder . = Free\nlibrary zlib = Kept\nfolder zlib/src = Free\nowner Acme")
+    write_file("tree/zlib/src/a.c", "// {free}")
+    expect run_check() == CommandResult { stdout: "Files: 2 exact.\n{none_left_out}" }
+
+    // Those of another library inside it don't.
+    write_file("policy", "folder . = Free\nlibrary zlib = Kept\nlibrary zlib/src = Free as zlib")
+    expect run_check().stdout.starts_with("zlib/: missing: the library has no license file")
+  })
+}
