@@ -41,6 +41,15 @@ pub fn find(findings: [Finding], policy: Policy, notices: Credits) -> Omissions 
     }
   }
 
+  // No library is reported that's in order.
+  claim every rule in result.libraries {
+    rule.library is some(name) and not notices.mention(key_of_text(name))
+  }
+
+  claim every rule in result.libraries_with_no_notice, finding in findings {
+    not (finding.outcome is :checked(_) and policy.is_in_library(finding.path, rule))
+  }
+
   libraries = policy.rules.filter(rule => rule.library is not none)
   Omissions {
     holders: uncredited(mentions_in(findings), policy.owners.map(key_of_text), notices),

@@ -82,6 +82,16 @@ pub fn Policy.rule_for(self, path: Str) -> Rule? {
   @rules.filter(rule => path.starts_with(rule.folder)).max_by(rule => rule.folder.size)
 }
 
+// Returns whether the file is in the library's folder, and not in another library inside that.
+pub fn Policy.is_in_library(self, path: Str, library: Rule) -> Bool {
+  path.starts_with(library.folder)
+    and not @rules.any(
+      inner => inner.library is not none
+        and inner.folder.size > library.folder.size
+        and path.starts_with(inner.folder)
+    )
+}
+
 pub fn Policy.ignores(self, path: Str, is_folder: Bool) -> Bool {
   @ignored.ignores(path, is_folder)
 }
