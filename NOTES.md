@@ -48,7 +48,7 @@
 - Holders are taken from every checked file, in a library or not, whatever its verdict.
 - Outside a holder's blank, a holder is a name after a copyright sign or `SPDX-FileCopyrightText` and its years, if any. So is one in "copyright Ann Lee", "copyrighted by the Acme Group" or "Copyright the curl authors". One sign serves for a list, as in "© 2019 Ann Lee, 2020 Bo Roe" or "© Ann Lee 2019, Bo Roe 2020". A dated list goes on past a remark or "All rights reserved", and ends at any other sentence's end outside a name, or at a legal word. A sample such as "Copyright (C) <year> <name>" has no holder.
 - A name is credited if the notices file has its words together and in order, even inside a longer name. The name's own addresses are ignored, unless someone in it goes by an address alone, as in "Acme and bo@roe.example" or "www.roe.example, Inc.". A name inside a web address is credited, but "bo@acme.example" doesn't credit "Acme", and "left-pad", "left_pad" and "pad++" don't credit "pad". An owner has to match the whole name.
-- A library needs at least one license file or source file. Its license file doesn't excuse its source files from having headers.
+- A library needs at least one license file or source file, other than those of a library inside it. Its license file doesn't excuse its source files from having headers.
 
 **The tree**
 - Only these are skipped: documents and data, binary files of unknown kinds, whatever is named `.git`, `.hg` or `.svn`, what the policy ignores, the check's own inputs, and pipes, sockets and devices.

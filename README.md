@@ -81,7 +81,7 @@ Proved, for every run that finishes:
 **Credits**
 - Whatever the verdict, a holder is found at each name that follows a copyright sign and its years. With no year, that covers a name that doesn't begin in lower case, or with a word such as "notice" or "holders". What counts as a name, where it ends, the later holders of a list, and the other forms in NOTES.md are only tested.
 - In an exact header, every word in a `{holder}` blank is in the name of a holder that was found, other than years, signs and "by".
-- Every holder that was found, other than an owner, and every library in the policy, is either matched in the notices file or counted as left out. A library that has no checked file of its own is counted too. Matching a name is only tested.
+- Every holder that was found, other than an owner, and every library in the policy, is either matched in the notices file or counted as left out. A library that has no checked file of its own is counted too, and no other library is. Matching a name, and telling which files are a library's own, are only tested.
 
 **The tree**
 - Every file that the walk lists gets a finding, and none is checked or skipped twice. A file's verdict and holders are those of the header that was read from it, under the rule of the deepest folder that it's in. Reading the policy, which folders the walk enters, and reporting one that it can't list are only tested.

@@ -37,7 +37,7 @@ pub fn find(findings: [Finding], policy: Policy, notices: Credits) -> Omissions 
   claim every mention in result.holders { is_from(mention, findings) }
   claim every rule in policy.rules {
     rule.library is none or result.libraries_with_no_notice.has(rule) or any finding in findings {
-      finding.outcome is :checked(_) and policy.rule_for(finding.path) == rule
+      finding.outcome is :checked(_) and policy.is_in_library(finding.path, rule)
     }
   }
 
@@ -112,8 +112,6 @@ fn uncredited(mentions: [Mention], owners: [credits.Key], notices: Credits) -> L
 
 fn has_checked_file(library: Rule, findings: [Finding], policy: Policy) -> Bool {
   findings.any(
-    finding => finding.outcome is :checked(_)
-      and finding.path.starts_with(library.folder)
-      and policy.rule_for(finding.path) == library
+    finding => finding.outcome is :checked(_) and policy.is_in_library(finding.path, library)
   )
 }
