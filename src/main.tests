@@ -582,3 +582,14 @@ test "a library's files count as its own, even in a folder that has another rule
     expect run_check().stdout.starts_with("zlib/: missing: the library has no license file")
   })
 }
+
+test "a notice is found in Pascal's braces, and in other languages' block comments" with scenarios {
+  with_tiny_license(() => {
+    write_file("tree/a.pas", "\{\n{tiny}}\n\{$mode objfpc}\nunit a;")
+    write_file("tree/a.nim", "#[\n{tiny}]#\necho 1")
+    write_file("tree/a.cmake", "#[====[\n{tiny}]====]\nproject(a)")
+    write_file("tree/a.py", "r\"\"\"\n{tiny}\"\"\"\nx = 1")
+    write_file("tree/a.hs", "\{-# LANGUAGE GADTs #-}\n\{-\n{tiny}-}\nmodule A")
+    expect run_check() == CommandResult { stdout: "Files: 5 exact.\n{none_left_out}" }
+  })
+}
