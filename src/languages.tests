@@ -35,22 +35,24 @@ const comments_by_extension = `
   m|/* a */|// a|% a|%{ a %}
   php tf|/* a */|// a|# a
   nix|/* a */|# a
-  sh bash zsh pl pm r tcl awk mk yml yaml toml ex exs nim|# a
-  py pyi pyx bzl|# a|"""a"""|'''a'''
+  sh bash zsh pl pm r tcl awk mk yml yaml toml ex exs|# a
+  nim|# a|#[ a ]#|##[ a ]##
+  py pyi pyx bzl|# a|"""a"""|'''a'''|r"""a"""|R'''a'''|u"""a"""|u'''a'''
   rb|# a|=begin a =end
   jl|# a|#= a =#
-  cmake|# a|#[[ a ]]
+  cmake|# a|#[[ a ]]|#[=[ a ]=]|#[======[ a ]======]
   ps1 psm1|# a|<# a #>
   m4 ac|# a|dnl a
   sql|-- a|/* a */
-  lua|-- a|--[[ a ]]
+  lua|-- a|--[[ a ]]|--[=[ a ]=]|--[==[ ]] a ]==]
   hs elm|-- a|{- a -}
   adb ads vhd vhdl|-- a
   lisp el scm rkt clj|;; a
   erl hrl tex sty|% a
   html htm xml xsl xsd vue svelte|<!-- a -->
   jsp|<%-- a --%>
-  ml mli fs pas|(* a *)
+  ml mli fs|(* a *)
+  pas|(* a *)|{ a }|// a
   vb vbs bas|' a|REM a
   vim|" a
   f90 f95|! a
@@ -63,6 +65,12 @@ test "each language's own comments are read, and its files are never skipped" {
       :source(styles) = kind_of("README.{extension}") else panic("{extension} isn't source")
       for comment in row[1..] {
         expect words.keys(headers.of_source("{comment}\ncode", styles).words) == ["a"]
+
+        // A block comment's words may be on a later line than its opening mark.
+        if not comment.ends_with("a") {
+          block = comment.replace("a", "\na\n")
+          expect words.keys(headers.of_source("{block}\ncode", styles).words) == ["a"]
+        }
       }
     }
   }
