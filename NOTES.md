@@ -27,7 +27,7 @@
 - A header is the comments ahead of the first code. A `#!` line, `<?xml`, `<?php` and the like may come first. A leading `@license` tag is a comment mark, but its comment is never left aside.
 - Ahead of a header's first word, a setting such as `-*- Mode: C -*-` or `encoding: utf-8` (src/headers.stet) is passed over, whatever marks its line has. Any punctuation counts as marks there, as does a further `REM` or `dnl` in a comment of that kind.
 - A `-*-` setting ends at the next `-*-` on its line, and the words after that belong to the header. With no second `-*-`, it isn't a setting. Any other setting takes the rest of its line.
-- A comment ends at an empty line outside its marks, or where the marks change, as from `/*` to `/**`. A notice may span several comments.
+- A comment ends at an empty line outside its marks, or where the marks change, as from `/*` to `/**` or to a pragma's `{-#`. A notice may span several comments.
 - The words of a description count as added if they're in the notice's own comment. A separate comment is left aside, unless it has a legal word such as "license" or "commercial", in any form, as in "unlicensed".
 - A file's extension decides its comment marks (src/languages.stet). If that's unknown, the common ones are all tried.
 - In a license file, the whole text is the header. Its name begins with LICENSE, COPYING or the like, in any case, and has no extension of source or data. Or it ends with `LICENSE`, `LICENCE` or `COPYING` in capitals, which `.txt` or `.md` in any case may follow. So `check-license` is a script, and `about-license.md` a document.

@@ -39,11 +39,11 @@ fn is_keep_tag(word: Word) -> Bool {
   word.lead.ends_with("@") and word.key is "license" | "preserve"
 }
 
-// One line comment, or one pair of block marks.
-data Piece { style: Style, is_documentation: Bool, body: Str, rest: Str }
+// One line comment, or one pair of block marks. A special one is documentation, or a pragma.
+data Piece { style: Style, is_special: Bool, body: Str, rest: Str }
 
 fn Piece.is_marked_like(self, other: Piece) -> Bool {
-  @style == other.style and @is_documentation == other.is_documentation
+  @style == other.style and @is_special == other.is_special
 }
 
 pub fn of_source(source: Str, styles: [Style]) -> Header { scan(source, styles).0 }
@@ -98,22 +98,42 @@ fn scan(source: Str, styles: [Style]) -> (Header, Str) {
 }
 
 fn next_piece(text: Str, styles: [Style]) -> Piece? {
-  style = try Style.all.first_where(style => styles.has(style) and is_opened_by(text, style.open))
-  inside = text[style.open.size..]
-  end = inside.find_bytes(if style.close.is_empty() { "\n" } else { style.close })
+  style =
+    try Style.all.first_where(style => styles.has(style) and delimiters_at(text, style) is not none)
+  marks = try delimiters_at(text, style)
+  inside = text[marks.open_size..]
+  end = inside.find_bytes(if marks.close.is_empty() { "\n" } else { marks.close })
   body = inside[..end else inside.size]
-  is_documentation = match style {
+  is_special = match style {
     :slashes => body.starts_with("!") or body.starts_with("/") and not body.starts_with("//")
     :slash_star => body.starts_with("!") or body.starts_with("*") and not body.starts_with("**")
+    :brace_dash => body.starts_with("#")
+    :braces => body.starts_with("$")
     else => false
   }
 
   // A setting may share a dash with the marks, as in <!--*-nxml-*-->.
-  var from = style.open.size, to = from + body.size
+  var from = marks.open_size, to = from + body.size
   if style.open.ends_with("-") and body.starts_with("*-") { from -= 1 }
   if body.ends_with("-*") and text.get(to) == '-' and text[from..to].contains("-*-") { to += 1 }
-  rest = inside[body.size..].trim_prefix(style.close)
-  Piece { style, is_documentation, body: text[from..to], rest }
+  rest = inside[body.size..].trim_prefix(marks.close)
+  Piece { style, is_special, body: text[from..to], rest }
+}
+
+data Delimiters { open_size: Size, close: Text }
+
+// Returns none if the text doesn't begin with a comment of this style.
+fn delimiters_at(text: Str, style: Style) -> Delimiters? {
+  if style is not :lua_block | :cmake_block {
+    if not is_opened_by(text, style.open) { return none }
+    return Delimiters { open_size: style.open.size, close: style.close }
+  }
+
+  // A long bracket, as in --[==[, is closed by one with as many equals signs.
+  inside = try text.strip_prefix(style.open.trim_suffix("["))
+  level = inside.size - inside.trim_start_chars("=").size
+  if inside.get(level) != '[' { return none }
+  Delimiters { open_size: style.open.size + level, close: "]{"=".repeat(level)}]" }
 }
 
 // A mark that's a word, such as REM, may be in either case, and can't be the start of a longer

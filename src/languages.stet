@@ -8,6 +8,8 @@ pub table Style | open: Str | close: Str {
   julia_block   | "#="      | "=#"
   lisp_block    | "#|"      | "|#"
   cmake_block   | "#[["     | "]]"
+  nim_block     | "#["      | "]#"
+  nim_doc_block | "##["     | "]##"
   hash          | "#"       | ""
   lua_block     | "--[["    | "]]"
   dashes        | "--"      | ""
@@ -20,8 +22,13 @@ pub table Style | open: Str | close: Str {
   paren_star    | "(*"      | "*)"
   brace_dash    | "\{-"     | "-}"
   brace_hash    | "\{#"     | "#}"
+  braces        | "\{"      | "}"
   double_quotes | "\"\"\""  | "\"\"\""
   single_quotes | "'''"     | "'''"
+  raw_double    | "r\"\"\"" | "\"\"\""
+  raw_single    | "r'''"    | "'''"
+  u_double      | "u\"\"\"" | "\"\"\""
+  u_single      | "u'''"    | "'''"
   ruby_block    | "=begin"  | "=end"
   apostrophe    | "'"       | ""
   quote         | "\""      | ""
@@ -98,8 +105,17 @@ fn styles_for(extension: Str) -> List<Style> {
     "m" => [:slash_star, :slashes, :matlab_block, :percent]  // Objective-C or MATLAB
     "php" | "tf" | "nix" => [:slash_star, :slashes, :hash]
     "sh" | "bash" | "zsh" | "pl" | "pm" | "r" | "tcl" | "awk" | "mk" | "yml" | "yaml" | "toml"
-      | "ex" | "exs" | "nim" => [:hash]
-    "py" | "pyi" | "pyx" | "bzl" => [:hash, :double_quotes, :single_quotes]
+      | "ex" | "exs" => [:hash]
+    "nim" => [:nim_block, :nim_doc_block, :hash]
+    "py" | "pyi" | "pyx" | "bzl" => [
+      :hash,
+      :double_quotes,
+      :single_quotes,
+      :raw_double,
+      :raw_single,
+      :u_double,
+      :u_single,
+    ]
     "rb" => [:hash, :ruby_block]
     "jl" => [:julia_block, :hash]
     "cmake" => [:cmake_block, :hash]
@@ -116,7 +132,8 @@ fn styles_for(extension: Str) -> List<Style> {
       :server_page,
       :brace_hash,
     ]
-    "ml" | "mli" | "fs" | "pas" => [:slashes, :paren_star]
+    "ml" | "mli" | "fs" => [:slashes, :paren_star]
+    "pas" => [:slashes, :paren_star, :braces]
     "vb" | "vbs" | "bas" => [:apostrophe, :rem]
     "vim" => [:quote]
     "f90" | "f95" => [:bang]

@@ -71,7 +71,7 @@ fn Layout.comment(self, lines: [Text]) -> Text {
   if @has_rules { drawn = [mark.repeat(8)] + drawn + [mark.repeat(8)] }
 
   // These marks would run into a word or a quotation mark.
-  gap = if is_word or style is :double_quotes { " " } else { "" }
+  gap = if is_word or style.close.has('"') { " " } else { "" }
   if @is_one_block and not style.close.is_empty() {
     return "{style.open}{gap}{drawn.join("\n")}{gap}{style.close}\n"
   }
