@@ -593,3 +593,16 @@ test "a notice is found in Pascal's braces, and in other languages' block commen
     expect run_check() == CommandResult { stdout: "Files: 5 exact.\n{none_left_out}" }
   })
 }
+
+test "a rule for a folder that's there but wasn't reached is refused for that reason"
+    with scenarios {
+  with_tree(() => {
+    write_file("tree/build/pad/a.c", "// {free}")
+    write_file("policy", "folder . = Free\nlibrary build/pad = Free\nignore build/")
+    expect run_check() == refusal("the policy has a rule for build/pad/, but ignores build/")
+
+    write_file("policy", "folder . = Free\nlibrary build/pad = Free")
+    main_host().edit_disk(disk => disk.denied = ["tree/build/pad"])
+    expect run_check() == refusal("the policy has a rule for build/pad/, but build/ can't be read")
+  })
+}
