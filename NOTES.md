@@ -54,4 +54,4 @@
 - Only these are skipped: documents and data, binary files of unknown kinds, whatever is named `.git`, `.hg` or `.svn`, what the policy ignores, the check's own inputs, and pipes, sockets and devices.
 - Documents and data are .md, .markdown, .rst, .txt and .adoc files other than license files and CMakeLists.txt; .json, .jsonl, .csv, .tsv, .lock, .sum, .map, .svg and .pdf files; and README, NOTICE, AUTHORS, CONTRIBUTORS, CHANGELOG, NEWS, VERSION, PATENTS, .gitignore, .gitattributes, .gitmodules and .gitkeep. A file is binary if it has a zero byte in its first 8,192, and isn't UTF-16.
 - Links aren't followed. One that may lead out of the tree counts as unreadable, until it's ignored.
-- A file that no rule covers can't pass. A rule for a folder that isn't there stops the check, and so does a tree with nothing to check.
+- A file that no rule covers can't pass. A rule for a folder that isn't there, or is below an ignored or unreadable one, stops the check, and so does a tree with nothing to check.

@@ -69,13 +69,26 @@ pub fn survey(top: Path, inputs: Inputs) -> List<Finding> {
     if not entries.any(
       entry => entry.stat.kind is :folder and entry.name == rule.folder.trim_suffix("/")
     ) {
-      fail BadInput {
-        message: "the policy has a rule for {rule.folder}, which isn't a folder in {top}",
-      }
+      reason =
+        why_unreached(rule.folder, entries, unread, inputs) else "which isn't a folder in {top}"
+      fail BadInput { message: "the policy has a rule for {rule.folder}, {reason}" }
     }
   }
 
   examine_all(entries, unread, inputs)
+}
+
+// Returns none if the walk entered every folder above this one.
+fn why_unreached(folder: Str, entries: [io.WalkEntry], unread: [Finding], inputs: Inputs) -> Text? {
+  for above in entries {
+    if above.stat.kind is not :folder or not folder.starts_with("{above.name}/") { continue }
+    if inputs.policy.ignores(above.name, true) { return "but ignores {above.name}/" }
+    if unread.any(finding => finding.path == above.name) {
+      return "but {above.name}/ can't be read"
+    }
+  }
+
+  none
 }
 
 // `unread` has the folders that couldn't be listed.
