@@ -4,6 +4,11 @@
 - **Is "Copyright Header" a title, or a copyright line?** Its words can't tell it from "Copyright Acme". For now it's a first copyright line. So above a whole line with a year, it's reported as a missing `{year}` and not as added words, which falls short of rule 8.
 - **Is a lone `-` that touches a line's last word a hyphen, or the edge of a box?** The text can't tell, and the same goes for `;`, `:` and `/`. For now it's the word's punctuation. So such a box can change where a name or its years end, which falls short of rule 1. Other edges, such as `*`, `#` or a doubled `--`, don't.
 - **Should a name with neither a copyright sign nor a year of its own be a holder?** "Written by Ann Lee" and the "Bo Roe" of "© 2019 Ann Lee, (unspecified) Bo Roe" can't be told from a description. For now they aren't holders outside a holder's blank, which falls short of rules 5 and 9 if they hold a copyright.
+- **Should a clause of one of my references ever be left aside as a description?** X11 is MIT and one more paragraph, which has no legal word. If that paragraph is a comment of its own, the header passes as MIT, even with X11 among the references. For now it does, as does one with a separate "All rights reserved. Do not distribute." The alternative is to prefer the reference that covers more of the header, and to count "rights reserved" as legal.
+- **Are LICENSES.txt, LICENSE2.txt, COPYING3 and LICENSES/MIT.txt license files?** For now they aren't. Those with `.txt` are skipped as documents, so the check can pass with their holders left out, which falls short of rule 9. The alternative is to allow a plural or a number after the word, and to read the files in a LICENSES folder.
+- **Does "lodash.merge" in the notices credit the library "lodash"?** It can't be told from "pad.js", which should credit "pad". For now both do, which can fall short of rule 5.
+- **Should a name that a reference writes out end where the reference's line does?** With "Copyright {year} Acme" above "Unauthorized copying…", an exact header's holder is "Acme Unauthorized", who needs a credit even if Acme is an owner. For now a full stop after the name in each header, or a `{holder}` in the reference, avoids that.
+- **Should a link be checked as the file that it names?** For now a link such as `a.c` or `LICENSE` that leads to a document or an ignored file is skipped, and so is its target, so neither is read.
 
 ## Rules that must always hold
 1. Rewrapping a notice, or changing its comment style, never changes its verdict, unless the restyling joins a description to the notice's comment, or splits one off.
@@ -30,12 +35,12 @@
 - A comment ends at an empty line outside its marks, or where the marks change, as from `/*` to `/**` or to a pragma's `{-#`. A notice may span several comments.
 - The words of a description count as added if they're in the notice's own comment. A separate comment is left aside, unless it has a legal word such as "license" or "commercial", in any form, as in "unlicensed".
 - A file's extension decides its comment marks (src/languages.stet). If that's unknown, the common ones are all tried.
-- In a license file, the whole text is the header. Its name begins with LICENSE, COPYING or the like, in any case, and has no extension of source or data. Or it ends with `LICENSE`, `LICENCE` or `COPYING` in capitals, which `.txt` or `.md` in any case may follow. So `check-license` is a script, and `about-license.md` a document.
+- In a license file, the whole text is the header. Its name, up to any `.`, `-` or `_`, is LICENSE, COPYING or the like, in any case, and it has no extension of source or data. Or it ends with `LICENSE`, `LICENCE` or `COPYING` in capitals, which `.txt` or `.md` in any case may follow. So `check-license` is a script, and `about-license.md` a document.
 - A header is too far from a reference if it has more added and missing words than half of the reference's own. A replaced word counts as two, and a single difference is never too far.
 - A header that only describes its file is unrecognized. An empty source file is missing its notice.
 
 **Blanks**
-- A blank that's left empty is a missing word.
+- A blank that's left empty is a missing word. A lone "by" fills a holder's.
 - `{year}` takes years from 1900 to 2199, with ranges and lists such as "1998, 99" and "2019-present".
 - `{holder}` also takes further copyright lines that follow directly, and each of their holders needs a credit.
 - A title is the words ahead of a header's first copyright sign. It never fills a `{holder}` that follows a sign in the reference, and it counts as differences like any other words. It stands for another blank or word after that sign only if that makes for fewer differences even when its words in blanks are counted, as when the copyright line was moved to the end.
