@@ -606,3 +606,29 @@ test "a rule for a folder that's there but wasn't reached is refused for that re
     expect run_check() == refusal("the policy has a rule for build/pad/, but build/ can't be read")
   })
 }
+
+test "a longer license doesn't pass as a shorter one, if its last clause is a comment of its own"
+    with scenarios {
+  with_tiny_license(() => {
+    clause = "Our name may not appear in advertising."
+    write_file("licenses/TinyPlus.txt", "Copyright \{year} \{holder}\n{tiny_terms}{clause}\n")
+    write_file("policy", "folder . = Tiny\nfolder both = Tiny, TinyPlus\n")
+    notice = commented("//", tiny)
+    write_file("tree/a.c", "{notice}\n// {clause}\nint x;\n")
+    write_file("tree/b.c", "{notice}\n// Parses the options.\nint x;\n")
+    write_file("tree/both/c.c", "{notice}/* {clause}\n*/\nint x;\n")
+    write_file("tree/d.c", "{notice}\n// {clause}\n\n// Parses the options.\nint x;\n")
+    expect run_check("--all") == CommandResult {
+      exit_code: 1,
+      stdout: """
+        a.c: wrong license: TinyPlus (expected Tiny)
+        b.c: exact: Tiny
+        both/c.c: exact: TinyPlus
+        d.c: wrong license: TinyPlus (expected Tiny)
+
+        Files: 2 exact, 2 with the wrong license.
+        {none_left_out}
+        """,
+    }
+  })
+}
