@@ -31,6 +31,15 @@ pub fn judge(header: Header, references: [Reference], expected: [Text]) -> Judgm
     not expected.has(license) and has_notice(header, references, license)
   }
 
+  // A header never goes for a shorter license than one that it has word for word.
+  claim if result.verdict is :exact(license) | :wrong_license(license) {
+    any reference in references, start: Int, end: Int {
+      reference.name == license
+        and matching.carries(header, reference, start, end)
+        and has_none_longer(header, references, end - start)
+    }
+  }
+
   // The changes show every difference of a true alignment with the license that's named, which is
   // near enough, and no reference has an alignment with fewer.
   claim if result.verdict is :altered(license, changes) {
@@ -99,6 +108,14 @@ spec fn has_notice(header: Header, references: [Reference], license: Str) -> Boo
 spec fn has_none_closer(header: Header, references: [Reference], differences: Int) -> Bool {
   every reference in references, other: Alignment {
     if matching.is_near(other, header, reference) { differences <= other.differences() }
+  }
+}
+
+spec fn has_none_longer(header: Header, references: [Reference], size: Int) -> Bool {
+  every reference in references, other: Alignment {
+    if matching.is_near(other, header, reference) and other.differences() == 0 {
+      other.end - other.start <= size
+    }
   }
 }
 

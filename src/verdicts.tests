@@ -348,3 +348,49 @@ test "a description that only resembles a legal word is left aside" {
   comment = each("Reliable queues", "Royal Mail rates", "Patch lists", "@preserve Parses options")
   expect verdict_beside(comment, each(true, false)) == :exact("MIT")
 }
+
+// Two references, and a header that's word for word the longer. TERMS stands for what they share.
+// Where the shorter one's blank could take in the rest, the header begins a comment with "|".
+table Pair     | shorter: Str         | longer: Str                | header: Str {
+  clause_below | "TERMS"              | "TERMS Keep our name"      | "TERMS Keep our name"
+  clause_above | "TERMS"              | "For tests only TERMS"     | "For tests only TERMS"
+  other_sides  | "TERMS Enjoy"        | "For tests only TERMS"     | "For tests only TERMS |Enjoy"
+  blank_below  | "TERMS"              | `TERMS Ask {name}`         | "TERMS Ask Bo Roe"
+  longer_name  | "TERMS Ask Acme"     | `TERMS Ask {name}`         | "TERMS Ask Acme Labs"
+  name_above   | "Widget TERMS"       | `{name} TERMS`             | "Big Widget TERMS"
+  past_a_blank | `TERMS Ask {holder}` | `TERMS Ask {holder} Trial` | "TERMS Ask Bo Roe |Trial"
+  ahead_of_one | `{name} TERMS`       | `Trial {name} TERMS`       | "Trial |Widget TERMS"
+}
+
+type Expected = neither | shorter | longer | both
+
+test "a header is named after the longer of two licenses, however it's split into comments" (
+  pair: Pair,
+  begins_comment: [Bool; 16],
+  descriptions: (Bool, Bool),
+  expected: Expected,
+  is_longer_first: Bool,
+) {
+  terms = `Copyright {year} {holder}. You may share this file.`
+  var known: List<Reference> = [
+    references.parse("Shorter", pair.shorter.replace("TERMS", terms)),
+    references.parse("Longer", pair.longer.replace("TERMS", terms)),
+  ]
+  if is_longer_first { known.reverse() }
+  accepted: List<Text> = match expected {
+    :neither => []
+    :shorter => ["Shorter"]
+    :longer => ["Longer"]
+    :both => ["Shorter", "Longer"]
+  }
+
+  notice = pair.header.replace("TERMS", "Copyright 2020 Ann Lee. You may share this file.")
+  var source = if descriptions.0 { "# It is a parser.\n\n#" } else { "#" }
+  for at, word in notice.words().list() {
+    source.add(if begins_comment[at] or word.starts_with("|") { "\n\n# {word}" } else { " {word}" })
+  }
+
+  if descriptions.1 { source.add("\n\n# It is fast.") }
+  expect judge(headers.of_source(source, [:hash]), known, accepted).verdict
+    == if expected is :longer | :both { :exact("Longer") } else { :wrong_license("Longer") }
+}
