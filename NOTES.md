@@ -4,7 +4,6 @@
 - **Is "Copyright Header" a title, or a copyright line?** Its words can't tell it from "Copyright Acme". For now it's a first copyright line. So above a whole line with a year, it's reported as a missing `{year}` and not as added words, which falls short of rule 8.
 - **Is a lone `-` that touches a line's last word a hyphen, or the edge of a box?** The text can't tell, and the same goes for `;`, `:` and `/`. For now it's the word's punctuation. So such a box can change where a name or its years end, which falls short of rule 1. Other edges, such as `*`, `#` or a doubled `--`, don't.
 - **Should a name with neither a copyright sign nor a year of its own be a holder?** "Written by Ann Lee" and the "Bo Roe" of "© 2019 Ann Lee, (unspecified) Bo Roe" can't be told from a description. For now they aren't holders outside a holder's blank, which falls short of rules 5 and 9 if they hold a copyright.
-- **Should a clause of one of my references ever be left aside as a description?** X11 is MIT and one more paragraph, which has no legal word. If that paragraph is a comment of its own, the header passes as MIT, even with X11 among the references. For now it does, as does one with a separate "All rights reserved. Do not distribute." The alternative is to prefer the reference that covers more of the header, and to count "rights reserved" as legal.
 - **Are LICENSES.txt, LICENSE2.txt, COPYING3 and LICENSES/MIT.txt license files?** For now they aren't. Those with `.txt` are skipped as documents, so the check can pass with their holders left out, which falls short of rule 9. The alternative is to allow a plural or a number after the word, and to read the files in a LICENSES folder.
 - **Does "lodash.merge" in the notices credit the library "lodash"?** It can't be told from "pad.js", which should credit "pad". For now both do, which can fall short of rule 5.
 - **Should a name that a reference writes out end where the reference's line does?** With "Copyright {year} Acme" above "Unauthorized copying…", an exact header's holder is "Acme Unauthorized", who needs a credit even if Acme is an owner. For now a full stop after the name in each header, or a `{holder}` in the reference, avoids that.
@@ -20,6 +19,7 @@
 7. The marks around a setting never change a verdict.
 8. Words added ahead of the copyright line in the notice's comment are shown, and a copyright line that's whole is never called missing on their account.
 9. I'm told of every holder in a license file whom my notices file leaves out.
+10. A header that's word for word one of my licenses never passes as a shorter one, however it's split into comments.
 
 ## Other rules
 **Words**
@@ -47,7 +47,7 @@
 - A copyright sign is "©", a "Copyright" or "(c)" that comes before the other, a year or a capitalized name, or "Copyrights", "Copyrighted" or "Copr." before a year. With no year, a "(c)" that's next after a "(b)" is a list's item, and "Holder", "Owner" or "Notice" isn't a name. If the reference has no year or "(c)" there, as in `Copyright {holder}`, the name may be in lower case.
 - A name ends with its sentence, or at a word that doesn't look like part of a name, and never just at a line break. So a capitalized word right after a name that has no full stop is read as more of the name, as are one or two plain words after "and". In a holder's blank, the longer name then needs its own credit.
 - A name can't have a word such as "not", "use" or "license" (src/blanks.stet). To accept one that does, write it out in a reference.
-- Only the references that a header isn't too far from compete for it. If they're equally close, an expected one wins, and then the first by file name.
+- Only the references that a header isn't too far from compete for it. Among those that it has word for word, the one that can leave the fewest of its words aside wins, and then one that needn't stretch a blank over another comment to do so. In any other tie, an expected one wins, and then the first by file name.
 
 **Credits**
 - Holders are taken from every checked file, in a library or not, whatever its verdict.

@@ -59,8 +59,8 @@ ignore  *.min.js
 
 A description counts as added words if it's in the notice's own comment, and is left aside if it has a comment of its own with no legal word, such as "license" or "commercial". A name ends with its sentence, or at a word that doesn't look like part of one. So:
 - Restyling can change a verdict if it joins a description to the notice's comment, or splits one off. Two block comments with the same marks and no empty line between them count as one.
-- An added sentence that has a comment of its own and no legal word isn't seen.
-- A capitalized word right after a name can be read as part of the name.
+- An added sentence that has a comment of its own and no legal word isn't seen, unless it makes the header word for word a longer reference. X11 is MIT and one more paragraph. With that paragraph in a comment of its own, the header still passes as MIT if X11 isn't among your references, or if a word of the paragraph was changed.
+- A capitalized word right after a name can be read as part of the name. If that's all that one reference has more than another, a header in one comment is word for word both, and an expected one wins.
 
 A lone `-`, `;`, `:` or `/` that touches a line's last word is read as that word's punctuation, even if it's the edge of a box.
 
@@ -79,7 +79,7 @@ Proved, for every run that finishes:
 **Verdicts.** These start from a header's comments and words, and a reference's words and blanks. Splitting files into those, and what counts as years, a name, a copyright sign or a legal word, are only tested.
 - A header is called exact only if its words are those of an expected reference, in order, with none added or missing outside the blanks. Only whole comments that have no legal word are left aside.
 - An altered header's changes have every word that's added or missing, in an alignment that accounts for all of the notice and all of the reference. That they have no other words, and their line numbers, are only tested.
-- An altered header is near enough to the reference that it's named after, and no reference that's near enough can be aligned with fewer differences. A header is unrecognized only if it's too far from them all, and a true copy of an expected license is exact. These three leave out any alignment in which a word of the header's title stands for the reference's copyright sign or anything after it.
+- An altered header is near enough to the reference that it's named after, and no reference that's near enough can be aligned with fewer differences. A header is unrecognized only if it's too far from them all, and a true copy of an expected license is exact, unless the header has a longer copy of another. A header that's word for word several references is named after one that can take in as many of its words as any other. These four leave out any alignment in which a word of the header's title stands for the reference's copyright sign or anything after it.
 - The words ahead of a header's first copyright sign never fill the blank of a holder who follows the reference's sign.
 
 **Credits**
@@ -100,6 +100,7 @@ Only tested:
 - Wrapping and comment style change neither a verdict nor its holders, within the limits above. The generated headers have five licenses, every comment style, boxes, preambles, settings, titles, descriptions and altered words.
 - A setting ahead of the header, such as `-*- coding: utf-8 -*-`, is passed over whatever marks are around it, on generated lines in every comment style.
 - One added or missing word is shown, and nothing else is, at every position of four real licenses. With clauses spliced among those licenses, the verdict and the changes agree with a plain count of the words.
+- A header is named after the longer of two licenses, on generated ways to split it into comments, even where the shorter one's blank could take in the rest.
 - A title above a perfect notice is shown whole as added, or makes it unrecognized, on generated titles above twelve kinds of copyright line.
 - Every holder is found, on generated lists of copyright lines, with sixteen kinds of line in each place of a header, and in license files with generated names such as MIT-LICENSE.txt. Credits agree with a plain search of generated notices, and the name of a similar holder or library is no credit.
 - Generated trees get the lines that a simple model gives them, and the check exits with 2 if any one call to the disk fails.

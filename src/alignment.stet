@@ -147,6 +147,44 @@ pub fn align(reference: Reference, words: [Word], bounds: Bounds) -> Alignment {
   if apart.differences() <= found.differences() + hidden { apart } else { found }
 }
 
+// Returns the most words that a copy of the parts can take in, or 0 if there's no
+// copy. That may be more than `align` takes, which keeps blanks out of the comments beside a
+// notice.
+pub fn longest_copy(parts: [Part], words: [Word], bounds: Bounds) -> Size {
+  require every start in bounds.starts { start <= words.size }
+  require every end in bounds.ends { end <= words.size }
+
+  claim every start in bounds.starts, end in bounds.ends {
+    if is_copy(parts, words, start, end) { end - start <= result }
+  }
+
+  claim result == 0 or any start in bounds.starts, end in bounds.ends {
+    is_copy(parts, words, start, end) and end - start == result
+  }
+
+  // Each word that's left after the end costs one, and a difference costs more than all of them.
+  difference_cost = words.size + 1
+  var costs = List.filled(words.size + 1, difference_cost)
+  for end in bounds.ends { costs[end] = words.size - end }
+  prove parts[..parts.size] == parts
+  prove every end in bounds.ends { costs[end] == words.size - end }
+  for index in reverse 0..parts.size {
+    invariant costs.size == words.size + 1 and every cost in costs { cost >= 0 }
+    invariant copies_are_cheap(costs, index, parts, words, bounds.ends)
+    invariant cheap_are_copies(costs, index, parts, words, bounds.ends)
+
+    spec next = costs
+    row = find_row(parts[index], words, 0, difference_cost, edit costs)
+    prove every at in 0..costs.size { costs[at] >= 0 } by {
+      no_cost_is_negative(row, parts[index], costs, next, difference_cost, at)
+    }
+  }
+
+  prove every start in bounds.starts { is_copy(parts[..0], words, start, start) }
+  start = bounds.starts.min_by(start => start + costs[start]) else panic("there is a start")
+  if costs[start] >= difference_cost { 0 } else { words.size - start - costs[start] }
+}
+
 // `earliest` has, for each part, the first of the header's words that it may take.
 fn align_from(earliest: [Size], parts: [Part], words: [Word], bounds: Bounds) -> Alignment {
   require earliest.size == parts.size

@@ -18,6 +18,15 @@ pub spec fn carries(header: Header, reference: Reference, start: Int, end: Int) 
     and can_end_at(header, end)
 }
 
+// Returns whether the header holds a copy of `ours` that has more words than one of `theirs`.
+pub spec fn has_longer_copy(header: Header, ours: Reference, theirs: Reference) -> Bool {
+  any start: Int, end: Int, their_start: Int, their_end: Int {
+    carries(header, ours, start, end)
+      and carries(header, theirs, their_start, their_end)
+      and end - start > their_end - their_start
+  }
+}
+
 // Returns whether `found` aligns the reference with such a run of comments.
 pub spec fn is_notice(found: Alignment, header: Header, reference: Reference) -> Bool {
   alignment.is_alignment(found, reference.parts, header.words)
@@ -33,11 +42,20 @@ pub spec fn is_near(found: Alignment, header: Header, reference: Reference) -> B
     and (found.differences() <= 1 or 2 * found.differences() <= reference.word_count)
 }
 
+pub spec fn has_none_longer(header: Header, references: [Reference], size: Int) -> Bool {
+  every reference in references, other: Alignment {
+    if is_near(other, header, reference) and other.differences() == 0 {
+      other.end - other.start <= size
+    }
+  }
+}
+
 // Returns whether `best` is as good as the reference at `index` would be, with these differences.
 spec fn is_no_worse(
   best: Match?,
   index: Int,
   differences: Int,
+  header: Header,
   references: [Reference],
   expected: [Text],
 ) -> Bool {
@@ -48,8 +66,20 @@ spec fn is_no_worse(
     return found.alignment.differences() < differences
   }
 
-  if expected.has(ours.name) != expected.has(theirs.name) { return expected.has(ours.name) }
-  found.reference <= index
+  wins_tie = if expected.has(ours.name) != expected.has(theirs.name) {
+    expected.has(ours.name)
+  } else {
+    found.reference <= index
+  }
+
+  if differences > 0 { return wins_tie }
+  our_longest = copy_size(header, ours, header.words.size)
+  their_longest = copy_size(header, theirs, header.words.size)
+  if our_longest != their_longest { return our_longest > their_longest }
+  size = found.alignment.end - found.alignment.start
+  any start: Int, end: Int {
+    carries(header, theirs, start, end) and (end - start < size or end - start == size and wins_tie)
+  }
 }
 
 spec fn can_start_at(header: Header, start: Int) -> Bool {
@@ -62,13 +92,14 @@ spec fn can_end_at(header: Header, end: Int) -> Bool {
     and every at in max(end, 0)..header.words.size { not is_legal(header.words, at) }
 }
 
-// Returns none if the header is too far from every reference. Among equally close ones, a license
-// that's `expected` wins, and then the first.
+// Returns none if the header is too far from every reference. Among those that it has word for
+// word, the one that leaves the fewest words aside wins. In a tie, a license that's `expected`
+// does, and then the first.
 pub fn closest(header: Header, references: [Reference], expected: [Text]) -> Match? {
   claim if result is some(found) { is_true_match(found, header, references) }
   claim every index in 0..references.size, other: Alignment {
     if is_near(other, header, references[index]) {
-      is_no_worse(result, index, other.differences(), references, expected)
+      is_no_worse(result, index, other.differences(), header, references, expected)
     }
   }
 
@@ -89,7 +120,7 @@ pub fn closest(header: Header, references: [Reference], expected: [Text]) -> Mat
     invariant if best is some(found) { is_true_match(found, header, references) }
     invariant every done in 0..at, other: Alignment {
       if is_near(other, header, references[candidates[done].1]) {
-        is_no_worse(best, candidates[done].1, other.differences(), references, expected)
+        is_no_worse(best, candidates[done].1, other.differences(), header, references, expected)
       }
     }
 
@@ -100,7 +131,8 @@ pub fn closest(header: Header, references: [Reference], expected: [Text]) -> Mat
     if found.differences() > reference.max_differences() { continue }
     candidate = Match { reference: index, alignment: found }
     if best is some(other)
-        and rank(other, references, expected) <= rank(candidate, references, expected) {
+        and rank(other, header, references, expected)
+          <= rank(candidate, header, references, expected) {
       continue
     }
 
@@ -223,9 +255,31 @@ fn count_shared(ours: Map<Text, Int>, theirs: Map<Text, Int>) -> Int {
   shared
 }
 
-fn rank(found: Match, references: [Reference], expected: [Text]) -> (Size, Bool, Size) {
-  is_expected = expected.has(references[found.reference].name)
-  (found.alignment.differences(), not is_expected, found.reference)
+// The lowest rank wins. Of two references that could take in as many words, one may only do so by
+// stretching a blank over another comment, which its alignment leaves aside. That one loses.
+fn rank(
+  found: Match,
+  header: Header,
+  references: [Reference],
+  expected: [Text],
+) -> (Size, Int, Int, Bool, Size) {
+  reference = references[found.reference]
+  differences = found.alignment.differences()
+  (longest, taken) = if differences == 0 {
+    (longest_copy(header, reference), found.alignment.end - found.alignment.start)
+  } else {
+    (0, 0)
+  }
+
+  (differences, -longest, -taken, not expected.has(reference.name), found.reference)
+}
+
+fn longest_copy(header: Header, reference: Reference) -> Size {
+  require not header.words.is_empty()
+
+  claim result == copy_size(header, reference, header.words.size)
+
+  alignment.longest_copy(reference.parts, header.words, bounds_of(header))
 }
 
 // A notice is a run of whole comments. It has to take in every comment that has a legal word, so

@@ -36,7 +36,7 @@ pub fn judge(header: Header, references: [Reference], expected: [Text]) -> Judgm
     any reference in references, start: Int, end: Int {
       reference.name == license
         and matching.carries(header, reference, start, end)
-        and has_none_longer(header, references, end - start)
+        and matching.has_none_longer(header, references, end - start)
     }
   }
 
@@ -58,12 +58,15 @@ pub fn judge(header: Header, references: [Reference], expected: [Text]) -> Judgm
     }
   }
 
-  // A true copy of an expected license is never refused.
+  // A true copy of an expected license is only refused for a longer copy of another.
   claim every reference in references, other: Alignment {
     if matching.is_near(other, header, reference)
         and other.differences() == 0
         and expected.has(reference.name) {
       result.verdict is :exact(_)
+        or result.verdict is :wrong_license(license) and any longer in references {
+          longer.name == license and matching.has_longer_copy(header, longer, reference)
+        }
     }
   }
 
@@ -86,6 +89,10 @@ pub fn judge(header: Header, references: [Reference], expected: [Text]) -> Judgm
   }
 
   reference = references[found.reference]
+  if found.alignment.differences() == 0 {
+    proof matching.best_copy_is_longest(found, header, references, expected)
+  }
+
   steps = found.alignment.steps
   verdict: Verdict = if found.alignment.differences() > 0 {
     :altered(reference.name, changes(steps, reference.parts, header.words))
@@ -108,14 +115,6 @@ spec fn has_notice(header: Header, references: [Reference], license: Str) -> Boo
 spec fn has_none_closer(header: Header, references: [Reference], differences: Int) -> Bool {
   every reference in references, other: Alignment {
     if matching.is_near(other, header, reference) { differences <= other.differences() }
-  }
-}
-
-spec fn has_none_longer(header: Header, references: [Reference], size: Int) -> Bool {
-  every reference in references, other: Alignment {
-    if matching.is_near(other, header, reference) and other.differences() == 0 {
-      other.end - other.start <= size
-    }
   }
 }
 

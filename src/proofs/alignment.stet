@@ -135,3 +135,76 @@ proof fn costs_bound_a_walk(
     costs_bound_a_walk(table, earliest, parts, words, steps, start, count - 1)
   }
 }
+
+// Returns whether each whole copy gets past the first `count` parts at a place that costs no more
+// than the words that it leaves after it.
+spec fn copies_are_cheap(
+  costs: [Int],
+  count: Int,
+  parts: [Part],
+  words: [Word],
+  ends: [Size],
+) -> Bool {
+  0 <= count <= parts.size and every start in 0..=words.size, end in ends {
+    if is_copy(parts, words, start, end) {
+      any at in 0..costs.size {
+        is_copy(parts[..count], words, start, at) and costs[at] <= words.size - end
+      }
+    }
+  }
+}
+
+// Returns whether a copy of the first `count` parts can be finished from each place that costs less
+// than a difference, leaving no more words than that cost.
+spec fn cheap_are_copies(
+  costs: [Int],
+  count: Int,
+  parts: [Part],
+  words: [Word],
+  ends: [Size],
+) -> Bool {
+  0 <= count <= parts.size and every start in 0..=words.size, at in 0..costs.size {
+    if is_copy(parts[..count], words, start, at) and costs[at] <= words.size {
+      any end in ends {
+        is_copy(parts, words, start, end) and words.size - end <= costs[at]
+      }
+    }
+  }
+}
+
+proof fn no_cost_is_negative(
+  row: Row,
+  part: Part,
+  costs: [Int],
+  next: [Int],
+  difference_cost: Int,
+  at: Int,
+) {
+  require is_paid(row, part, costs, next, difference_cost), every cost in next { cost >= 0 }
+  require difference_cost >= 0, 0 <= at < costs.size
+  decreases costs.size - at
+  claim costs[at] >= 0
+
+  if at + 1 < costs.size {
+    no_cost_is_negative(row, part, costs, next, difference_cost, at + 1)
+  }
+}
+
+pub proof fn walk_without_differences_is_a_copy(
+  steps: [Step],
+  parts: [Part],
+  words: [Word],
+  start: Int,
+  count: Int,
+) {
+  require is_walk(steps, parts, words, start), 0 <= count <= steps.size
+  require every step in steps { not step.is_difference() }
+  decreases count
+
+  spec part = part_after(steps, count)
+  claim part <= parts.size and is_copy(parts[..part], words, start, word_after(steps, count, start))
+
+  if count > 0 {
+    walk_without_differences_is_a_copy(steps, parts, words, start, count - 1)
+  }
+}

@@ -138,3 +138,76 @@ proof fn other_words_differ(
     prove if last.move is :filled { blanks.goes_on(:holder, words, last.start, last.end) }
   }
 }
+
+// The size of the header's longest copy of the reference that's within the limit, or 0.
+spec fn copy_size(header: Header, reference: Reference, limit: Int) -> Int {
+  decreases limit
+  claim result >= 0
+  claim every start: Int, end: Int {
+    if carries(header, reference, start, end) and end - start <= limit { end - start <= result }
+  }
+
+  claim result == 0 or any start: Int, end: Int {
+    carries(header, reference, start, end) and end - start == result
+  }
+
+  if limit <= 0 { return 0 }
+  is_reached = any start: Int, end: Int {
+    carries(header, reference, start, end) and end - start == limit
+  }
+
+  if is_reached { limit } else { copy_size(header, reference, limit - 1) }
+}
+
+proof fn exact_notice_is_carried(found: Alignment, header: Header, reference: Reference) {
+  require is_notice(found, header, reference), found.differences() == 0
+
+  claim carries(header, reference, found.start, found.end)
+  claim found.end - found.start <= copy_size(header, reference, header.words.size)
+
+  alignment.walk_without_differences_is_a_copy(
+    found.steps, reference.parts, header.words, found.start, found.steps.size,
+  )
+  prove reference.parts[..reference.parts.size] == reference.parts
+}
+
+// What it means for a match with no differences that no reference is better.
+pub proof fn best_copy_is_longest(
+  best: Match,
+  header: Header,
+  references: [Reference],
+  expected: [Text],
+) {
+  require is_true_match(best, header, references), best.alignment.differences() == 0
+  require every index in 0..references.size, other: Alignment {
+    if is_near(other, header, references[index]) {
+      is_no_worse(best, index, other.differences(), header, references, expected)
+    }
+  }
+
+  spec ours = references[best.reference]
+  claim any start: Int, end: Int {
+    carries(header, ours, start, end) and has_none_longer(header, references, end - start)
+  }
+
+  claim every theirs in references, other: Alignment {
+    if is_near(other, header, theirs) and other.differences() == 0 and expected.has(theirs.name) {
+      expected.has(ours.name) or has_longer_copy(header, ours, theirs)
+    }
+  }
+
+  spec longest = copy_size(header, ours, header.words.size)
+  exact_notice_is_carried(best.alignment, header, ours)
+  prove any start: Int, end: Int { carries(header, ours, start, end) and end - start == longest }
+  prove every index in 0..references.size, other: Alignment {
+    if is_near(other, header, references[index]) and other.differences() == 0 {
+      carries(header, references[index], other.start, other.end)
+        and other.end - other.start <= copy_size(header, references[index], header.words.size)
+        and other.end - other.start <= longest
+    }
+  } by {
+    exact_notice_is_carried(other, header, references[index])
+  }
+
+  prove has_none_longer(header, references, longest)
+}
