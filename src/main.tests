@@ -632,3 +632,72 @@ test "a longer license doesn't pass as a shorter one, if its last clause is a co
     }
   })
 }
+
+test "a license file's name may have an s or digits after its word" with scenarios {
+  with_tiny_license(() => {
+    write_file("tree/COPYING3", tiny)
+    write_file("tree/LICENSE2.txt", tiny)
+    write_file("tree/LICENSES.txt", tiny.replace("Ann Lee", "Bo Roe"))
+    write_file("tree/THIRD_PARTY_LICENSES.txt", tiny.replace("Ann Lee", "Cy Poe"))
+    write_file("tree/about-licenses.md", "Some prose.\n")
+    write_file("tree/copying.cpython-312.pyc", "\0\0Copyright 2020 Dee Low\n")
+    write_file("tree/licenses.cpython-312.pyc", "\0\0Copyright 2020 Dee Low\n")
+    write_file("tree/licenses.py", "{commented("#", tiny)}x = 1\n")
+    expect run_check("--all") == CommandResult {
+      exit_code: 1,
+      stdout: """
+        COPYING3: exact: Tiny
+        LICENSE2.txt: exact: Tiny
+        LICENSES.txt: exact: Tiny
+        THIRD_PARTY_LICENSES.txt: exact: Tiny
+        about-licenses.md: skipped: a document or data
+        copying.cpython-312.pyc: skipped: a binary file
+        licenses.cpython-312.pyc: skipped: a binary file
+        licenses.py: exact: Tiny
+        LICENSES.txt:1: not in the notices: holder "Bo Roe"
+        THIRD_PARTY_LICENSES.txt:1: not in the notices: holder "Cy Poe"
+
+        Files: 5 exact, 3 skipped.
+        Left out of the notices: 2 holders, 0 libraries.
+
+        """,
+    }
+  })
+}
+
+test "the files in a LICENSES folder are license files" with scenarios {
+  with_tiny_license(() => {
+    write_file("tree/LICENSES/README.md", "Some prose.\n")
+    write_file("tree/LICENSES/Tiny.txt", tiny.replace("Ann Lee", "Bo Roe"))
+    write_file("tree/LICENSES/index.json", "\{}\n")
+    write_file("tree/LICENSES/list.py", "{commented("#", tiny)}x = 1\n")
+    write_file("tree/LICENSES/old/notes.txt", "Some prose.\n")
+    write_file("tree/lib/licences/Tiny-1.0", tiny.replace("and share", "and never share"))
+    expect run_check("--all") == CommandResult {
+      exit_code: 1,
+      stdout: """
+        LICENSES/README.md: skipped: a document or data
+        LICENSES/Tiny.txt: exact: Tiny
+        LICENSES/index.json: skipped: a document or data
+        LICENSES/list.py: exact: Tiny
+        LICENSES/old/notes.txt: skipped: a document or data
+        lib/licences/Tiny-1.0: altered: closest to Tiny
+          line 2: added "never" after "You may use and"
+        LICENSES/Tiny.txt:1: not in the notices: holder "Bo Roe"
+
+        Files: 2 exact, 1 altered, 3 skipped.
+        Left out of the notices: 1 holder, 0 libraries.
+
+        """,
+    }
+  })
+}
+
+test "references in the tree's own LICENSES folder are still skipped" with scenarios {
+  with_tiny_license(() => {
+    write_file("tree/LICENSES/Tiny.txt", "Copyright \{year} \{holder}\n{tiny_terms}")
+    write_file("tree/LICENSE", tiny)
+    result = run_command("tree --licenses tree/LICENSES --policy policy --notices notices")
+    expect result == CommandResult { stdout: "Files: 1 exact, 1 skipped.\n{none_left_out}" }
+  })
+}
