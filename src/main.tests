@@ -701,3 +701,78 @@ test "references in the tree's own LICENSES folder are still skipped" with scena
     expect result == CommandResult { stdout: "Files: 1 exact, 1 skipped.\n{none_left_out}" }
   })
 }
+
+// The parts of a file's path. A stem is a license's with any extension, or only with a plain one.
+table Parent | path: Str       | holds_licenses: Bool {
+  top        | ""              | false
+  capitals   | "LICENSES/"     | true
+  british    | "lib/Licences/" | true
+  below      | "licenses/old/" | false
+  singular   | "license/"      | false
+  longer     | "all-licenses/" | false
+}
+
+type Naming = license | license_if_plain | other | about_the_folder
+
+table Stem     | text: Str              | naming: Naming {
+  word         | "License"              | :license
+  plural       | "licences"             | :license
+  plural_first | "COPYRIGHTS-lib"       | :license
+  numbered     | "COPYING3"             | :license
+  versioned    | "UNLICENSE20_old"      | :license
+  word_last    | "MIT-LICENSE"          | :license_if_plain
+  plural_last  | "THIRD_PARTY_LICENCES" | :license_if_plain
+  number_last  | "libCOPYING21"         | :license_if_plain
+  small_s      | "MIT-LICENSEs"         | :other
+  lower_case   | "about-licenses"       | :other
+  two_endings  | "LICENSES2"            | :other
+  other_ending | "LICENSE2b"            | :other
+  no_word      | "MIT"                  | :other
+  read_me      | "ReadMe-first"         | :about_the_folder
+  notices      | "NOTICES"              | :about_the_folder
+  authors      | "AUTHORS_2020"         | :about_the_folder
+}
+
+table Extension | text: Str | is_plain: Bool | is_prose: Bool {
+  nothing       | ""        | true           | false
+  txt           | ".TXT"    | true           | true
+  md            | ".md"     | true           | true
+  rst           | ".rst"    | false          | true
+  unknown       | ".pyc"    | false          | false
+  source        | ".py"     | false          | false
+  json          | ".json"   | false          | false
+}
+
+test "a file is read as a license just if its name or its folder says so" with scenarios {
+  set_time_limit(120s)
+  with_tiny_license(() => {
+    (parent, is_binary) = (each(Parent.all), each(false, true))
+    write_file("tree/a.c", commented("//", tiny))
+    var model: List<Text> = ["a.c: exact: Tiny"]
+    for stem in Stem.all {
+      for extension in Extension.all {
+        path = "{parent.path}{stem.text}{extension.text}"
+        write_file("tree/{path}", if is_binary { "{tiny}\0" } else { tiny })
+        is_named = stem.naming is :license
+          or stem.naming is :license_if_plain and extension.is_plain
+          or stem.naming is not :about_the_folder and parent.holds_licenses
+        outcome = if extension is :source {
+          "missing: no notice (expected Tiny)"
+        } else if is_named and extension is not :json and (extension.is_plain or not is_binary) {
+          "exact: Tiny"
+        } else if extension is :json or extension.is_prose {
+          "skipped: a document or data"
+        } else if is_binary {
+          "skipped: a binary file"
+        } else {
+          "missing: no notice (expected Tiny)"
+        }
+
+        model.push("{path}: {outcome}")
+      }
+    }
+
+    lines = run_check("--all").stdout.lines()
+    expect model.first_where(line => not lines.has(line)) == none
+  })
+}
