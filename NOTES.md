@@ -4,7 +4,6 @@
 - **Is "Copyright Header" a title, or a copyright line?** Its words can't tell it from "Copyright Acme". For now it's a first copyright line. So above a whole line with a year, it's reported as a missing `{year}` and not as added words, which falls short of rule 8.
 - **Is a lone `-` that touches a line's last word a hyphen, or the edge of a box?** The text can't tell, and the same goes for `;`, `:` and `/`. For now it's the word's punctuation. So such a box can change where a name or its years end, which falls short of rule 1. Other edges, such as `*`, `#` or a doubled `--`, don't.
 - **Should a name with neither a copyright sign nor a year of its own be a holder?** "Written by Ann Lee" and the "Bo Roe" of "© 2019 Ann Lee, (unspecified) Bo Roe" can't be told from a description. For now they aren't holders outside a holder's blank, which falls short of rules 5 and 9 if they hold a copyright.
-- **Are LICENSES.txt, LICENSE2.txt, COPYING3 and LICENSES/MIT.txt license files?** For now they aren't. Those with `.txt` are skipped as documents, so the check can pass with their holders left out, which falls short of rule 9. The alternative is to allow a plural or a number after the word, and to read the files in a LICENSES folder.
 - **Does "lodash.merge" in the notices credit the library "lodash"?** It can't be told from "pad.js", which should credit "pad". For now both do, which can fall short of rule 5.
 - **Should a name that a reference writes out end where the reference's line does?** With "Copyright {year} Acme" above "Unauthorized copying…", an exact header's holder is "Acme Unauthorized", who needs a credit even if Acme is an owner. For now a full stop after the name in each header, or a `{holder}` in the reference, avoids that.
 - **Should a link be checked as the file that it names?** For now a link such as `a.c` or `LICENSE` that leads to a document or an ignored file is skipped, and so is its target, so neither is read.
@@ -35,7 +34,9 @@
 - A comment ends at an empty line outside its marks, or where the marks change, as from `/*` to `/**` or to a pragma's `{-#`. A notice may span several comments.
 - The words of a description count as added if they're in the notice's own comment. A separate comment is left aside, unless it has a legal word such as "license" or "commercial", in any form, as in "unlicensed".
 - A file's extension decides its comment marks (src/languages.stet). If that's unknown, the common ones are all tried.
-- In a license file, the whole text is the header. Its name, up to any `.`, `-` or `_`, is LICENSE, COPYING or the like, in any case, and it has no extension of source or data. Or it ends with `LICENSE`, `LICENCE` or `COPYING` in capitals, which `.txt` or `.md` in any case may follow. So `check-license` is a script, and `about-license.md` a document.
+- In a license file, the whole text is the header. Its name, up to any `.`, `-` or `_`, is LICENSE, COPYING or the like, in any case, and it has no extension of source or data. Or it ends with `LICENSE`, `LICENCE` or `COPYING` in capitals, which `.txt` or `.md` in any case may follow. So `check-license` is a script, and `about-license.md` a document. Either an "s" or digits may come right after the word, as in LICENSES.txt and COPYING3, and that's an "S" where the word has to be in capitals.
+- Each file directly in a LICENSES or LICENCES folder below the top of the tree is a license file too, even a .gitkeep, unless it's CMakeLists.txt, it has an extension of source or data, or its name begins with README, NOTICE or AUTHORS. Case doesn't count in any of those.
+- A binary file with an extension other than .txt or .md is never a license file.
 - A header is too far from a reference if it has more added and missing words than half of the reference's own. A replaced word counts as two, and a single difference is never too far.
 - A header that only describes its file is unrecognized. An empty source file is missing its notice.
 

@@ -66,8 +66,6 @@ A lone `-`, `;`, `:` or `/` that touches a line's last word is read as that word
 
 Outside a holder's blank, a holder is only found after a copyright sign or the word "copyright", or after the years of a list that one began. So "Written by Ann Lee" names none. A title such as "Copyright Header" is read as a copyright line.
 
-A file such as LICENSES.txt or LICENSES/MIT.txt is skipped as a document, so its holders aren't seen.
-
 A notice in marks that src/languages.stet doesn't list for its file, such as Perl's POD or a template's `<%# %>`, is called missing.
 
 NOTES.md has the finer rules.
@@ -89,7 +87,7 @@ Proved, for every run that finishes:
 
 **The tree**
 - Every file that the walk lists gets a finding, and none is checked or skipped twice. A file's verdict and holders are those of the header that was read from it, under the rule of the deepest folder that it's in. Reading the policy, which folders the walk enters, and reporting one that it can't list are only tested.
-- A file is skipped only if the policy ignores it, it's one of the check's inputs, its name is a document's, it's of an unknown kind and has a zero byte, or it's a link or isn't a regular file. Which names are documents, what a pattern ignores, and where a link leads are only tested.
+- A file is skipped only if the policy ignores it, it's one of the check's inputs, its name is a document's, it has a zero byte and a name that doesn't then make it source or a license file, or it's a link or isn't a regular file. Which names are documents or license files, what a pattern ignores, and where a link leads are only tested.
 - If opening or reading a file of the tree fails, it's unreadable. The program never writes a file.
 
 **The report**

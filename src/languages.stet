@@ -1,4 +1,4 @@
-// Tells from a file's name what kind of file it is, and how it marks its comments.
+// Tells from a file's path what kind of file it is, and how it marks its comments.
 
 // A way to mark a comment. One with no `close` runs to the end of its line. The first style that
 // fits is used, so a mark has to come before any shorter one that it begins with.
@@ -64,7 +64,10 @@ pub const common_styles: List<Style> = [
   :dnl,
 ]
 
-pub fn kind_of(file_name: Str) -> Kind {
+// `path` is relative to the top of the tree. `is_binary` only matters to what may be a license
+// file.
+pub fn kind_of(path: Str, is_binary: Bool = false) -> Kind {
+  file_name = last_name(path)
   name = file_name.lower_ascii()
   extension = name.cut_last('.').1 else ""
   if name == "cmakelists.txt" { return :source(styles_for("cmake")) }
@@ -74,7 +77,10 @@ pub fn kind_of(file_name: Str) -> Kind {
     return :document
   }
 
-  if begins_like_license(name) or ends_like_license(file_name, extension) { return :license_text }
+  may_be_license = not is_binary or extension is "" | "txt" | "md"
+  is_named_as_license =
+    begins_like_license(name) or ends_like_license(file_name, extension) or is_among_licenses(path)
+  if may_be_license and is_named_as_license { return :license_text }
   if extension is "md" | "markdown" | "rst" | "txt" | "adoc" { return :document }
   if name is "readme" | "notice" | "authors" | "contributors" | "changelog" | "news" | "version"
       | "patents" | ".gitignore" | ".gitattributes" | ".gitmodules" | ".gitkeep" {
@@ -84,15 +90,33 @@ pub fn kind_of(file_name: Str) -> Kind {
   :unknown
 }
 
+fn last_name(path: Str) -> Str { path.cut_last('/').1 else path }
+
 fn begins_like_license(name: Str) -> Bool {
   separators = ascii_set(".-_")
-  name.cut_in(separators).0 is "license" | "licence" | "unlicense" | "copying" | "copyright"
+  word = without_ending(name.cut_in(separators).0, "s")
+  word is "license" | "licence" | "unlicense" | "copying" | "copyright"
 }
 
 // Only capitals count here, since a name such as check-license is more likely a script's.
 fn ends_like_license(file_name: Str, extension: Str) -> Bool {
   stem = if extension is "txt" | "md" { file_name.cut_last('.').0 } else { file_name }
-  stem.ends_with("LICENSE") or stem.ends_with("LICENCE") or stem.ends_with("COPYING")
+  bare = without_ending(stem, "S")
+  bare.ends_with("LICENSE") or bare.ends_with("LICENCE") or bare.ends_with("COPYING")
+}
+
+// Drops the plural or the number of a name such as LICENSES or COPYING3.
+fn without_ending(stem: Str, plural: Str) -> Str {
+  digits = ascii_set("0123456789")
+  stem.strip_suffix(plural) else stem.trim_end_chars(digits)
+}
+
+// Returns whether the file is directly in a LICENSES folder, and isn't one that tells about it.
+fn is_among_licenses(path: Str) -> Bool {
+  lower = path.lower_ascii()
+  (folder, some(name)) = lower.cut_last('/') else return false
+  last_name(folder) is "licenses" | "licences"
+    and not ["readme", "notice", "authors"].any(start => name.starts_with(start))
 }
 
 // Returns no styles if the language isn't known.

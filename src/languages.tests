@@ -2,22 +2,24 @@ import ./headers
 import ./words
 
 test kind_of {
-  "Main.C"             => :source([:slash_star, :slashes])
-  "CMakeLists.txt"     => :source([:cmake_block, :hash])
-  "license.go"         => :source([:slash_star, :slashes])
-  "LICENSE"            => :license_text
-  "LICENSE-MIT.txt"    => :license_text
-  "COPYING.LESSER"     => :license_text
-  "MIT-LICENSE.TXT"    => :license_text
-  "MIT-License.txt"    => :document
-  "MIT-LICENSE.rst"    => :document
-  "MIT-LICENSE.md.txt" => :document
-  "MIT-LICENSE.go"     => :source([:slash_star, :slashes])
-  "MIT-LICENSES"       => :unknown
-  "README.md"          => :document
-  "license.json"       => :document
-  "Makefile"           => :unknown
-  "licensed.xyz"       => :unknown
+  "Main.C"                  => :source([:slash_star, :slashes])
+  "CMakeLists.txt"          => :source([:cmake_block, :hash])
+  "license.go"              => :source([:slash_star, :slashes])
+  "LICENSE"                 => :license_text
+  "LICENSE-MIT.txt"         => :license_text
+  "COPYING.LESSER"          => :license_text
+  "MIT-LICENSE.TXT"         => :license_text
+  "MIT-License.txt"         => :document
+  "MIT-LICENSE.rst"         => :document
+  "MIT-LICENSE.md.txt"      => :document
+  "MIT-LICENSE.go"          => :source([:slash_star, :slashes])
+  "MIT-LICENSES"            => :license_text
+  "LICENSES/CMakeLists.txt" => :source([:cmake_block, :hash])
+  "LICENSES/PATENTS"        => :license_text
+  "README.md"               => :document
+  "license.json"            => :document
+  "Makefile"                => :unknown
+  "licensed.xyz"            => :unknown
 }
 
 test "no mark is hidden by a shorter one before it" {

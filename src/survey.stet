@@ -37,8 +37,8 @@ spec fn may_skip(skip: Skip, entry: io.WalkEntry, inputs: Inputs) -> Bool {
   match skip {
     :ignored => inputs.policy.ignores(entry.name, entry.stat.kind is :folder)
     :input => any file in inputs.files { file.is_same_file(entry.stat) }
-    :document => kind_of(entry) is :document
-    :binary => kind_of(entry) is :unknown
+    :document => languages.kind_of(entry.name, is_binary: true) is :document
+    :binary => languages.kind_of(entry.name, is_binary: true) is :unknown
     :link => entry.stat.kind is :link
     :special => entry.stat.kind is not :file | :link
   }
@@ -157,7 +157,8 @@ data LinkLeadsOut {}
 // Fails with a Skip if the entry needs no notice.
 fn read_header(entry: io.WalkEntry, inputs: Inputs) -> Header {
   claim if fails Skip(skip) { may_skip(skip, entry, inputs) }
-  claim if fails Skip(:binary) {
+  claim if fails Skip(:binary)
+      or fails Skip(:document) and languages.kind_of(entry.name) is not :document {
     any read_start returned bytes { bytes.has(0) }
   }
 
@@ -175,26 +176,27 @@ fn read_header(entry: io.WalkEntry, inputs: Inputs) -> Header {
   }
 
   if entry.stat.kind is not :file { fail Skip.special }
-  match kind_of(entry) {
+  kind = languages.kind_of(entry.name)
+  if kind is :document { fail Skip.document }
+  file = io.open(entry.path)
+  is_binary = kind is not :source(_) and decoding.is_binary(read_start(file, first_read_bytes))
+  match if is_binary { languages.kind_of(entry.name, is_binary) } else { kind } {
     :document => fail Skip.document
     :license_text => headers.of_plain_text(decoding.decode(io.read(entry.path)))
-    :source(styles) => read_comments(io.open(entry.path), styles)
+    :source(styles) => read_comments(file, styles)
     :unknown => {
-      file = io.open(entry.path)
-      if decoding.is_binary(read_start(file, first_read_bytes)) { fail Skip.binary }
+      if is_binary { fail Skip.binary }
       read_comments(file, languages.common_styles)
     }
   }
-}
-
-fn kind_of(entry: io.WalkEntry) -> languages.Kind {
-  languages.kind_of(entry.name.cut_last('/').1 else entry.name)
 }
 
 const first_read_bytes = 8192
 
 // Reads little more than the header, since a file such as a database dump may be huge.
 fn read_comments(file: io.File, styles: [languages.Style]) -> Header {
+  claim if io.File.read_with failed _ { fails io.Error }
+
   var wanted = first_read_bytes
   loop {
     bytes = read_start(file, wanted)
