@@ -776,3 +776,36 @@ test "a file is read as a license just if its name or its folder says so" with s
     expect model.first_where(line => not lines.has(line)) == none
   })
 }
+
+test "a library isn't credited by the longer name of another in the policy" with scenarios {
+  with_tiny_license(() => {
+    write_file(
+      "policy",
+      """
+        library v/lodash = Tiny
+        library v/lodash.merge = Tiny
+        library v/pad = Tiny
+        library v/tools = Tiny as Pad Tools
+        """,
+    )
+    for library in ["lodash", "lodash.merge", "pad", "tools"] {
+      write_file("tree/v/{library}/LICENSE", tiny)
+    }
+
+    write_file("notices", "lodash.merge 4.6.2 and Pad Tools, by Ann Lee\n")
+    expect run_check() == CommandResult {
+      exit_code: 1,
+      stdout: """
+        v/lodash/: not in the notices: library "lodash"
+        v/pad/: not in the notices: library "pad"
+
+        Files: 4 exact.
+        Left out of the notices: 0 holders, 2 libraries.
+
+        """,
+    }
+
+    write_file("notices", "lodash.merge 4.6.2\nlodash 4.17.21\nPad Tools\npad.js\nAll by Ann Lee\n")
+    expect run_check() == CommandResult { stdout: "Files: 4 exact.\n{none_left_out}" }
+  })
+}
