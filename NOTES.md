@@ -4,7 +4,6 @@
 - **Is "Copyright Header" a title, or a copyright line?** Its words can't tell it from "Copyright Acme". For now it's a first copyright line. So above a whole line with a year, it's reported as a missing `{year}` and not as added words, which falls short of rule 8.
 - **Is a lone `-` that touches a line's last word a hyphen, or the edge of a box?** The text can't tell, and the same goes for `;`, `:` and `/`. For now it's the word's punctuation. So such a box can change where a name or its years end, which falls short of rule 1. Other edges, such as `*`, `#` or a doubled `--`, don't.
 - **Should a name with neither a copyright sign nor a year of its own be a holder?** "Written by Ann Lee" and the "Bo Roe" of "© 2019 Ann Lee, (unspecified) Bo Roe" can't be told from a description. For now they aren't holders outside a holder's blank, which falls short of rules 5 and 9 if they hold a copyright.
-- **Does "lodash.merge" in the notices credit the library "lodash"?** It can't be told from "pad.js", which should credit "pad". For now both do, which can fall short of rule 5.
 - **Should a name that a reference writes out end where the reference's line does?** With "Copyright {year} Acme" above "Unauthorized copying…", an exact header's holder is "Acme Unauthorized", who needs a credit even if Acme is an owner. For now a full stop after the name in each header, or a `{holder}` in the reference, avoids that.
 - **Should a link be checked as the file that it names?** For now a link such as `a.c` or `LICENSE` that leads to a document or an ignored file is skipped, and so is its target, so neither is read.
 
@@ -19,6 +18,7 @@
 8. Words added ahead of the copyright line in the notice's comment are shown, and a copyright line that's whole is never called missing on their account.
 9. I'm told of every holder in a license file whom my notices file leaves out.
 10. A header that's word for word one of my licenses never passes as a shorter one, however it's split into comments.
+11. A library is never credited only by the longer name of another in my policy.
 
 ## Other rules
 **Words**
@@ -54,6 +54,7 @@
 - Holders are taken from every checked file, in a library or not, whatever its verdict.
 - Outside a holder's blank, a holder is a name after a copyright sign or `SPDX-FileCopyrightText` and its years, if any. So is one in "copyright Ann Lee", "copyrighted by the Acme Group" or "Copyright the curl authors". One sign serves for a list, as in "© 2019 Ann Lee, 2020 Bo Roe" or "© Ann Lee 2019, Bo Roe 2020". A dated list goes on past a remark or "All rights reserved", and ends at any other sentence's end outside a name, or at a legal word. A sample such as "Copyright (C) <year> <name>" has no holder.
 - A name is credited if the notices file has its words together and in order, even inside a longer name. The name's own addresses are ignored, unless someone in it goes by an address alone, as in "Acme and bo@roe.example" or "www.roe.example, Inc.". A name inside a web address is credited, but "bo@acme.example" doesn't credit "Acme", and "left-pad", "left_pad" and "pad++" don't credit "pad". An owner has to match the whole name.
+- A mention doesn't credit a library where it's part of a mention of another library's longer name in the policy, including one given by "as". Two libraries with the same name share their mentions.
 - A library needs at least one license file or source file, other than those of a library inside it. Its license file doesn't excuse its source files from having headers.
 
 **The tree**

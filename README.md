@@ -66,6 +66,8 @@ A lone `-`, `;`, `:` or `/` that touches a line's last word is read as that word
 
 Outside a holder's blank, a holder is only found after a copyright sign or the word "copyright", or after the years of a list that one began. So "Written by Ann Lee" names none. A title such as "Copyright Header" is read as a copyright line.
 
+A library is credited by any mention of its name that isn't part of a longer library's name in your policy. So "pad.js" credits pad, and "lodash.merge" credits lodash unless lodash.merge is in the policy too. Even then, a web address that ends with "/lodash" does. Names are compared by their words, so gtk and gtk+ are one name, and "pad" on the line above "tools" is a mention of Pad Tools.
+
 A notice in marks that src/languages.stet doesn't list for its file, such as Perl's POD or a template's `<%# %>`, is called missing.
 
 NOTES.md has the finer rules.
@@ -100,7 +102,7 @@ Only tested:
 - One added or missing word is shown, and nothing else is, at every position of four real licenses. With clauses spliced among those licenses, the verdict and the changes agree with a plain count of the words.
 - A header is named after the longer of two licenses, on generated ways to split it into comments, even where the shorter one's blank could take in the rest.
 - A title above a perfect notice is shown whole as added, or makes it unrecognized, on generated titles above twelve kinds of copyright line.
-- Every holder is found, on generated lists of copyright lines, with sixteen kinds of line in each place of a header, and in license files with generated names such as MIT-LICENSE.txt. Credits agree with a plain search of generated notices, and the name of a similar holder or library is no credit.
+- Every holder is found, on generated lists of copyright lines, with sixteen kinds of line in each place of a header, and in license files with generated names such as MIT-LICENSE.txt. Credits agree with a plain search of generated notices, and the name of a similar holder or library is no credit. Nor is a longer library's name, on generated policies.
 - Generated trees get the lines that a simple model gives them, and the check exits with 2 if any one call to the disk fails.
 - A tree of 10,000 files with 200 references, which takes under two seconds on four cores.
 

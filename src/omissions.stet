@@ -33,6 +33,12 @@ pub fn find(findings: [Finding], policy: Policy, notices: Credits) -> Omissions 
     }
   }
 
+  claim every rule in policy.rules {
+    if rule.library is some(name) {
+      notices.mention_apart(key_of_text(name), library_keys(policy)) or result.libraries.has(rule)
+    }
+  }
+
   claim every mention in result.holders { not notices.mention(mention.key) }
   claim every mention in result.holders { is_from(mention, findings) }
   claim every rule in policy.rules {
@@ -43,7 +49,8 @@ pub fn find(findings: [Finding], policy: Policy, notices: Credits) -> Omissions 
 
   // No library is reported that's in order.
   claim every rule in result.libraries {
-    rule.library is some(name) and not notices.mention(key_of_text(name))
+    rule.library is some(name)
+      and not notices.mention_apart(key_of_text(name), library_keys(policy))
   }
 
   claim every rule in result.libraries_with_no_notice, finding in findings {
@@ -51,10 +58,11 @@ pub fn find(findings: [Finding], policy: Policy, notices: Credits) -> Omissions 
   }
 
   libraries = policy.rules.filter(rule => rule.library is not none)
+  keys = library_keys(policy)
   Omissions {
     holders: uncredited(mentions_in(findings), policy.owners.map(key_of_text), notices),
     libraries: libraries.filter(
-      rule => rule.library is some(name) and not notices.mention(key_of_text(name))
+      rule => rule.library is some(name) and not notices.mention_apart(key_of_text(name), keys)
     ),
     libraries_with_no_notice: libraries.filter(
       rule => not has_checked_file(rule, findings, policy)
@@ -73,6 +81,10 @@ spec fn is_from(mention: Mention, findings: [Finding]) -> Bool {
 }
 
 fn key_of_text(name: Str) -> credits.Key { credits.key_of(words.split(name)) }
+
+fn library_keys(policy: Policy) -> List<credits.Key> {
+  policy.rules.filter_map(rule => rule.library).map(key_of_text)
+}
 
 fn mentions_in(findings: [Finding]) -> List<Mention> {
   claim every finding in findings {

@@ -15,7 +15,7 @@ test left_out_of {
   "pad|pad.js", "pad.js@1.3.0"                           => "pad"
   "pad|pad.js", "pad.js, at https://a.example/pad"       => ""
   "pad|Pad Tools", "Pad <https://a.example> Tools"       => "pad"
-  "pad|Pad Tools", "Pad <https://a.example/pad> Tools"   => ""
+  "pad|Pad Tools", "Pad <https://pad.example> Tools"     => ""
   "pad|www.pad.example", "See www.pad.example"           => "pad"
   "pad|Pad and bo@roe.example", "Pad and bo@roe.example" => "pad"
   "pad|Pad <bo@roe.example>", "pad"                      => ""
