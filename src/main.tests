@@ -1,4 +1,5 @@
 // These tests run the real main on a simulated machine.
+import file_details
 import server/scenarios { CommandResult, main_host, run_command, write_file }
 import ./samples { commented }
 
@@ -807,5 +808,57 @@ test "a library isn't credited by the longer name of another in the policy" with
 
     write_file("notices", "lodash.merge 4.6.2\nlodash 4.17.21\nPad Tools\npad.js\nAll by Ann Lee\n")
     expect run_check() == CommandResult { stdout: "Files: 4 exact.\n{none_left_out}" }
+  })
+}
+
+// `target` is relative to the link's folder.
+fn write_link(path: Str, target: Str) {
+  main_host().run_function(() => {
+    io.make_folders(system.any_path(path.cut_last('/').0))
+    file_details.make_symlink(system.any_path(target), system.any_path(path))
+  })
+}
+
+test "a link to a document is checked under its own name" with scenarios {
+  with_tiny_license(() => {
+    write_file("tree/docs/terms.md", tiny.replace("Ann Lee", "Bo Roe"))
+    write_link("tree/LICENSE", "docs/terms.md")
+    expect run_check("--all") == CommandResult {
+      exit_code: 1,
+      stdout: """
+        LICENSE: exact: Tiny
+        docs/terms.md: skipped: a document or data
+        LICENSE:1: not in the notices: holder "Bo Roe"
+
+        Files: 1 exact, 1 skipped.
+        Left out of the notices: 1 holder, 0 libraries.
+
+        """,
+    }
+  })
+}
+
+test "a link to an ignored file is checked, unless it's ignored too" with scenarios {
+  with_tiny_license(() => {
+    write_file("policy", "folder . = Tiny\nignore gen")
+    write_file("tree/LICENSE", tiny)
+    write_file("tree/gen/b.c", "int x;")
+    write_link("tree/b.c", "gen/b.c")
+    expect run_check() == CommandResult {
+      exit_code: 1,
+      stdout: "b.c: missing: no notice (expected Tiny)\n\nFiles: 1 exact, 1 missing, 1 skipped.\n{none_left_out}",
+    }
+
+    write_file("policy", "folder . = Tiny\nignore gen\nignore b.c")
+    expect run_check() == CommandResult { stdout: "Files: 1 exact, 2 skipped.\n{none_left_out}" }
+  })
+}
+
+test "a link can be a library's license file" with scenarios {
+  with_tiny_license(() => {
+    write_file("policy", "folder . = Tiny\nlibrary vendor/pad = Tiny")
+    write_file("tree/LICENSE", tiny)
+    write_link("tree/vendor/pad/LICENSE", "../../LICENSE")
+    expect run_check() == CommandResult { stdout: "Files: 2 exact.\n{none_left_out}" }
   })
 }
