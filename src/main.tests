@@ -862,3 +862,64 @@ test "a link can be a library's license file" with scenarios {
     expect run_check() == CommandResult { stdout: "Files: 2 exact.\n{none_left_out}" }
   })
 }
+
+test "a link to a file in the tree gets the report that a copy would" (
+  link: (Folder, File),
+  target: (Folder, File),
+  contents: File,
+  carried: Carried,
+  is_indirect: Bool,
+) with scenarios {
+  with_tree(() => {
+    write_file(
+      "policy",
+      "folder own = Kept\nlibrary own/zlib = Free\nfolder . = Free\nignore build/\nignore *.min.js",
+    )
+    write_file("tree/own/zlib/README", "")
+    notice = match carried {
+      :free => free
+      :kept => kept
+      :nothing => ""
+    }
+
+    text = "{contents.top}{notice}{contents.bottom}"
+    original = "{target.0.path}originals/{target.1.file_name}"
+    write_file("tree/{original}", text)
+    write_link("tree/step.md", original)
+
+    path = "tree/{link.0.path}sub/{link.1.file_name}"
+    to_top = "../".repeat(path.count("/") - 1)
+    write_link(path, if is_indirect { "{to_top}step.md" } else { "{to_top}{original}" })
+    with_link = run_check("--all")
+    main_host().run_function(() => io.remove(system.any_path(path)))
+    write_file(path, text)
+    expect with_link == run_check("--all")
+  })
+}
+
+test "a link to a folder, nothing or an input is skipped, and one that leaves the tree is unreadable"
+    with scenarios {
+  with_tree(() => {
+    write_file("tree/own/policy.c", "folder . = Free\nowner Acme")
+    write_file("outside.c", "// {free}")
+    write_link("tree/a.c", "own")
+    write_link("tree/b.c", "nothing.c")
+    write_link("tree/c.c", "own/policy.c")
+    write_link("tree/d.c", "../outside.c")
+    write_link("tree/e.md", "d.c")
+    result = run_command("tree --licenses licenses --policy tree/own/policy.c --notices notices -a")
+    expect result.exit_code == 2
+    expect result.stdout == """
+      a.c: skipped: a link that leads to nothing outside the tree
+      b.c: skipped: a link that leads to nothing outside the tree
+      c.c: skipped: a link that leads to nothing outside the tree
+      d.c: unreadable: a link that may lead out of the tree, and isn't followed
+      e.md: unreadable: a link that may lead out of the tree, and isn't followed
+      main.c: exact: Free
+      own/policy.c: skipped: one of the check's own inputs
+
+      Files: 1 exact, 2 unreadable, 4 skipped.
+      {none_left_out}
+      """
+  })
+}

@@ -129,6 +129,11 @@ fn examine(entry: io.WalkEntry, inputs: Inputs) -> Finding {
   claim is_finding_of(result, entry, inputs)
   claim if read_header failed io.Error(_) | LinkLeadsOut(_) { result.outcome is :unreadable(_) }
 
+  // A link never hides a file.
+  claim if result.outcome is :skipped(:link) {
+    any io.stat(link) returned target { link == entry.path and not is_to_check(target, inputs) }
+  }
+
   // The verdict and the holders are those of the file's own header, under its own folder's rule.
   claim if result.outcome is :checked(verdict) {
     any read_header(from, _) returned header {
@@ -152,6 +157,13 @@ fn examine(entry: io.WalkEntry, inputs: Inputs) -> Finding {
   Finding { path, outcome: :checked(judgment.verdict), holders: judgment.holders }
 }
 
+// Returns whether a link's target is a regular file other than one of the check's inputs.
+spec fn is_to_check(target: io.Stat?, inputs: Inputs) -> Bool {
+  target is some(stat)
+    and stat.kind is :file
+    and every file in inputs.files { not file.is_same_file(stat) }
+}
+
 data LinkLeadsOut {}
 
 // Fails with a Skip if the entry needs no notice.
@@ -160,6 +172,10 @@ fn read_header(entry: io.WalkEntry, inputs: Inputs) -> Header {
   claim if fails Skip(:binary)
       or fails Skip(:document) and languages.kind_of(entry.name) is not :document {
     any read_start returned bytes { bytes.has(0) }
+  }
+
+  claim if fails Skip(:link) {
+    any io.stat(link) returned target { link == entry.path and not is_to_check(target, inputs) }
   }
 
   claim before io.read(path, _) { path == entry.path }
