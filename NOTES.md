@@ -5,7 +5,6 @@
 - **Is a lone `-` that touches a line's last word a hyphen, or the edge of a box?** The text can't tell, and the same goes for `;`, `:` and `/`. For now it's the word's punctuation. So such a box can change where a name or its years end, which falls short of rule 1. Other edges, such as `*`, `#` or a doubled `--`, don't.
 - **Should a name with neither a copyright sign nor a year of its own be a holder?** "Written by Ann Lee" and the "Bo Roe" of "© 2019 Ann Lee, (unspecified) Bo Roe" can't be told from a description. For now they aren't holders outside a holder's blank, which falls short of rules 5 and 9 if they hold a copyright.
 - **Should a name that a reference writes out end where the reference's line does?** With "Copyright {year} Acme" above "Unauthorized copying…", an exact header's holder is "Acme Unauthorized", who needs a credit even if Acme is an owner. For now a full stop after the name in each header, or a `{holder}` in the reference, avoids that.
-- **Should a link be checked as the file that it names?** For now a link such as `a.c` or `LICENSE` that leads to a document or an ignored file is skipped, and so is its target, so neither is read.
 
 ## Rules that must always hold
 1. Rewrapping a notice, or changing its comment style, never changes its verdict, unless the restyling joins a description to the notice's comment, or splits one off.
@@ -19,6 +18,7 @@
 9. I'm told of every holder in a license file whom my notices file leaves out.
 10. A header that's word for word one of my licenses never passes as a shorter one, however it's split into comments.
 11. A library is never credited only by the longer name of another in my policy.
+12. A link to a file in the tree, other than an input, gets the verdict and holders that a copy would.
 
 ## Other rules
 **Words**
@@ -60,5 +60,5 @@
 **The tree**
 - Only these are skipped: documents and data, binary files of unknown kinds, whatever is named `.git`, `.hg` or `.svn`, what the policy ignores, the check's own inputs, and pipes, sockets and devices.
 - Documents and data are .md, .markdown, .rst, .txt and .adoc files other than license files and CMakeLists.txt; .json, .jsonl, .csv, .tsv, .lock, .sum, .map, .svg and .pdf files; and README, NOTICE, AUTHORS, CONTRIBUTORS, CHANGELOG, NEWS, VERSION, PATENTS, .gitignore, .gitattributes, .gitmodules and .gitkeep. A file is binary if it has a zero byte in its first 8,192, and isn't UTF-16.
-- Links aren't followed. One that may lead out of the tree counts as unreadable, until it's ignored.
+- A link to a regular file in the tree is checked under its own name and folder, even if its target is a document or ignored. One to a folder, a pipe, nothing or one of the check's inputs is skipped. One that may lead out of the tree counts as unreadable, until it's ignored.
 - A file that no rule covers can't pass. A rule for a folder that isn't there, or is below an ignored or unreadable one, stops the check, and so does a tree with nothing to check.

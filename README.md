@@ -89,7 +89,7 @@ Proved, for every run that finishes:
 
 **The tree**
 - Every file that the walk lists gets a finding, and none is checked or skipped twice. A file's verdict and holders are those of the header that was read from it, under the rule of the deepest folder that it's in. Reading the policy, which folders the walk enters, and reporting one that it can't list are only tested.
-- A file is skipped only if the policy ignores it, it's one of the check's inputs, its name is a document's, it has a zero byte and a name that doesn't then make it source or a license file, or it's a link or isn't a regular file. Which names are documents or license files, what a pattern ignores, and where a link leads are only tested.
+- A file is skipped only if the policy ignores it, it's one of the check's inputs, its name is a document's, it has a zero byte and a name that doesn't then make it source or a license file, or it's neither a regular file nor a link to one that isn't an input. Which names are documents or license files, what a pattern ignores, and where a link leads are only tested.
 - If opening or reading a file of the tree fails, it's unreadable. The program never writes a file.
 
 **The report**
@@ -104,6 +104,7 @@ Only tested:
 - A title above a perfect notice is shown whole as added, or makes it unrecognized, on generated titles above twelve kinds of copyright line.
 - Every holder is found, on generated lists of copyright lines, with sixteen kinds of line in each place of a header, and in license files with generated names such as MIT-LICENSE.txt. Credits agree with a plain search of generated notices, and the name of a similar holder or library is no credit. Nor is a longer library's name, on generated policies.
 - Generated trees get the lines that a simple model gives them, and the check exits with 2 if any one call to the disk fails.
+- A link gets the report that a copy of its file would, on generated names and folders.
 - A tree of 10,000 files with 200 references, which takes under two seconds on four cores.
 
 Enforced as it runs: the program reads only what its command line names, and can't write a file or use the network.

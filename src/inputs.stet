@@ -13,6 +13,8 @@ pub data Inputs {
   files: List<io.Stat>,
 }
 
+pub fn Inputs.has_file(self, stat: io.Stat) -> Bool { @files.any(file => file.is_same_file(stat)) }
+
 // A mistake in what was supplied, which keeps the check from starting.
 pub data BadInput { message: Text }
 

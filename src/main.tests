@@ -923,3 +923,20 @@ test "a link to a folder, nothing or an input is skipped, and one that leaves th
       """
   })
 }
+
+test "a link's file is never passed over if any one call to the disk fails" with scenarios {
+  with_tree(() => {
+    write_file("tree/terms.md", kept)
+    write_link("tree/LICENSE", "terms.md")
+    whole = run_check("--all")
+    expect whole.stdout.starts_with("LICENSE: wrong license: Kept")
+
+    // The runtime gets past some failures as it follows a link, and then still reads the file.
+    call = each(0..=60)
+    main_host().edit_disk(disk => disk.failing_calls = [call])
+    result = run_check("--all")
+    has_failed = main_host().edit_disk(disk => disk.failing_calls.is_empty())
+    expect result == whole or has_failed and result.exit_code == 2
+    expect call < 60 or not has_failed
+  })
+}

@@ -183,15 +183,19 @@ fn read_header(entry: io.WalkEntry, inputs: Inputs) -> Header {
 
   // No failure to read is passed over.
   claim if io.read failed _ or io.open failed _ or io.File.read_with failed _ { fails io.Error }
+  claim if io.stat failed _ { fails io.Error or fails LinkLeadsOut }
 
   if inputs.policy.ignores(entry.name, entry.stat.kind is :folder) { fail Skip.ignored }
-  if inputs.files.any(file => file.is_same_file(entry.stat)) { fail Skip.input }
+  if inputs.has_file(entry.stat) { fail Skip.input }
   if entry.stat.kind is :link {
-    _ = io.stat(entry.path) catch io.Error { reason: :denied, .. } { fail LinkLeadsOut {} }
-    fail Skip.link  // What's inside the tree is checked where it is.
+    // The runtime denies a path that leaves the tree, here and when the file is opened.
+    found = io.stat(entry.path) catch io.Error { reason: :denied, .. } { fail LinkLeadsOut {} }
+    target = found else fail Skip.link
+    if target.kind is not :file or inputs.has_file(target) { fail Skip.link }
+  } else if entry.stat.kind is not :file {
+    fail Skip.special
   }
 
-  if entry.stat.kind is not :file { fail Skip.special }
   kind = languages.kind_of(entry.name)
   if kind is :document { fail Skip.document }
   file = io.open(entry.path)
