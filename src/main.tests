@@ -940,3 +940,31 @@ test "a link's file is never passed over if any one call to the disk fails" with
     expect call < 60 or not has_failed
   })
 }
+
+test "a name that a reference writes out ends before that reference's next line" with scenarios {
+  with_tiny_license(() => {
+    terms = "Unauthorized copying of this file is strictly prohibited."
+    write_file("licenses/Own.txt", "Copyright \{year} Acme\n{terms}\n")
+    write_file("policy", "folder . = Own\nowner Acme\n")
+    write_file("tree/a.c", "// Copyright 2020 Acme\n// {terms}\nint x;\n")
+    write_file("tree/b.c", "// Copyright 2020 Acme {terms}\nint x;\n")
+    write_file("tree/c.c", "// Copyright 2020 Acme\n// {terms.replace("strictly ", "")}\nint x;\n")
+    write_file("tree/d.c", "// Copyright 2020 Acme\n// Labs {terms}\nint x;\n")
+    expect run_check("--all") == CommandResult {
+      exit_code: 1,
+      stdout: """
+        a.c: exact: Own
+        b.c: exact: Own
+        c.c: altered: closest to Own
+          line 2: missing "strictly" after "of this file is"
+        d.c: altered: closest to Own
+          line 2: added "Labs" after "Copyright 2020 Acme"
+        d.c:1: not in the notices: holder "Acme Labs"
+
+        Files: 2 exact, 2 altered.
+        Left out of the notices: 1 holder, 0 libraries.
+
+        """,
+    }
+  })
+}
