@@ -112,3 +112,56 @@ test "every holder is found if each has their years after them" {
   expect with_no_reference("Copyright (c) Ann Lee 2019, Bo Roe 2020-21, Cy Doe 2022")
     == "Ann Lee | Bo Roe | Cy Doe"
 }
+
+// A reference's lines down to a name that it writes out, with NAME for the name.
+table Lead   | text: Str                            | others: Str {
+  dated      | `Copyright {year} NAME`              | ""
+  fixed_year | "© 2019 by NAME"                     | ""
+  undated    | "Copyright (c) NAME"                 | ""
+  own_line   | "Copyright \{year}\nNAME"            | ""
+  titled     | "Big Tool\n\nCopyright \{year} NAME" | ""
+  second     | "© \{year} Globex\n© \{year} NAME"   | "Globex | "
+}
+
+// How the reference's next line begins, and the header's copy of that. Each could go on with a
+// name.
+table NextLine | in_reference: Str        | in_header: Str {
+  capital      | "Unauthorized copying"   | "Unauthorized copying"
+  capitals     | "INTERNAL TOOLING"       | "INTERNAL TOOLING"
+  connector    | "For internal purposes"  | "For internal purposes"
+  address      | "www.a.example Copying"  | "www.a.example Copying"
+  blank        | `{name} software`        | "Widget software"
+  after_a_gap  | "\nUnauthorized copying" | "Unauthorized copying"
+  first_gone   | "Unauthorized Copying"   | "Copying"
+  interrupted  | "Unauthorized copying"   | "Unauthorized Bulk copying"
+}
+
+// Words that a header adds to the name.
+table Addition | before: Str | after: Str {
+  nothing      | ""          | ""
+  ahead        | "New "      | ""
+  behind       | ""          | " Labs"
+}
+
+test "a name that a reference writes out ends with its line, however the header is wrapped" (
+  lead: Lead,
+  holder: Holder,
+  next: NextLine,
+  addition: Addition,
+  breaks_line: [Bool; 8],
+  is_altered_later: Bool,
+) {
+  terms = "is not allowed without our consent."
+  reference = "{lead.text.replace("NAME", holder.text)}\n{next.in_reference} {terms}"
+  name = "{addition.before}{holder.text}{addition.after}"
+  opening = lead.text.replace("NAME", name).replace(`{year}`, "2020")
+  rest = if is_altered_later { terms.replace("not ", "") } else { terms }
+  var header = ""
+  for at, word in "{opening} {next.in_header} {rest}".words().list() {
+    header.add(if breaks_line[at % 8] { "{word}\n" } else { "{word} " })
+  }
+
+  // A blank that begins the next line takes in what's added ahead of it, if that's a name.
+  expected = if next is :blank and addition is :behind { holder.text } else { name }
+  expect with_reference(reference, header) == "{lead.others}{expected}"
+}
