@@ -4,7 +4,6 @@
 - **Is "Copyright Header" a title, or a copyright line?** Its words can't tell it from "Copyright Acme". For now it's a first copyright line. So above a whole line with a year, it's reported as a missing `{year}` and not as added words, which falls short of rule 8.
 - **Is a lone `-` that touches a line's last word a hyphen, or the edge of a box?** The text can't tell, and the same goes for `;`, `:` and `/`. For now it's the word's punctuation. So such a box can change where a name or its years end, which falls short of rule 1. Other edges, such as `*`, `#` or a doubled `--`, don't.
 - **Should a name with neither a copyright sign nor a year of its own be a holder?** "Written by Ann Lee" and the "Bo Roe" of "© 2019 Ann Lee, (unspecified) Bo Roe" can't be told from a description. For now they aren't holders outside a holder's blank, which falls short of rules 5 and 9 if they hold a copyright.
-- **Should a name that a reference writes out end where the reference's line does?** With "Copyright {year} Acme" above "Unauthorized copying…", an exact header's holder is "Acme Unauthorized", who needs a credit even if Acme is an owner. For now a full stop after the name in each header, or a `{holder}` in the reference, avoids that.
 
 ## Rules that must always hold
 1. Rewrapping a notice, or changing its comment style, never changes its verdict, unless the restyling joins a description to the notice's comment, or splits one off.
@@ -46,7 +45,8 @@
 - `{holder}` also takes further copyright lines that follow directly, and each of their holders needs a credit.
 - A title is the words ahead of a header's first copyright sign. It never fills a `{holder}` that follows a sign in the reference, and it counts as differences like any other words. It stands for another blank or word after that sign only if that makes for fewer differences even when its words in blanks are counted, as when the copyright line was moved to the end.
 - A copyright sign is "©", a "Copyright" or "(c)" that comes before the other, a year or a capitalized name, or "Copyrights", "Copyrighted" or "Copr." before a year. With no year, a "(c)" that's next after a "(b)" is a list's item, and "Holder", "Owner" or "Notice" isn't a name. If the reference has no year or "(c)" there, as in `Copyright {holder}`, the name may be in lower case.
-- A name ends with its sentence, or at a word that doesn't look like part of a name, and never just at a line break. So a capitalized word right after a name that has no full stop is read as more of the name, as are one or two plain words after "and". In a holder's blank, the longer name then needs its own credit.
+- A name ends with its sentence, or at a word that doesn't look like part of a name, and never just at a line break of the header. So a capitalized word right after a name that has no full stop is read as more of the name, as are one or two plain words after "and". In a holder's blank, the longer name then needs its own credit.
+- A name that a reference writes out, or has a `{name}` for, ends before the words of that reference's next line, in an altered header too. Words that the header adds ahead of those may still be part of it, as in "Acme Labs".
 - A name can't have a word such as "not", "use" or "license" (src/blanks.stet). To accept one that does, write it out in a reference.
 - Only the references that a header isn't too far from compete for it. Among those that it has word for word, the one that can leave the fewest of its words aside wins, and then one that needn't stretch a blank over another comment to do so. In any other tie, an expected one wins, and then the first by file name.
 

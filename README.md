@@ -62,6 +62,8 @@ A description counts as added words if it's in the notice's own comment, and is 
 - An added sentence that has a comment of its own and no legal word isn't seen, unless it makes the header word for word a longer reference. X11 is MIT and one more paragraph. With that paragraph in a comment of its own, the header still passes as MIT if X11 isn't among your references, or if a word of the paragraph was changed.
 - A capitalized word right after a name can be read as part of the name. If that's all that one reference has more than another, a header in one comment is word for word both, and an expected one wins.
 
+A name that a reference writes out ends where that line of the reference does. So keep the whole name on one line there, and end the line or the sentence after it. A capitalized word that a header adds after the name is read as part of it, unless a blank that begins the next line takes that word. In an altered header, a name that the reference doesn't have can still run on into the next line.
+
 A lone `-`, `;`, `:` or `/` that touches a line's last word is read as that word's punctuation, even if it's the edge of a box.
 
 Outside a holder's blank, a holder is only found after a copyright sign or the word "copyright", or after the years of a list that one began. So "Written by Ann Lee" names none. A title such as "Copyright Header" is read as a copyright line.
@@ -102,6 +104,7 @@ Only tested:
 - One added or missing word is shown, and nothing else is, at every position of four real licenses. With clauses spliced among those licenses, the verdict and the changes agree with a plain count of the words.
 - A header is named after the longer of two licenses, on generated ways to split it into comments, even where the shorter one's blank could take in the rest.
 - A title above a perfect notice is shown whole as added, or makes it unrecognized, on generated titles above twelve kinds of copyright line.
+- A name that a reference writes out ends before that reference's next line, on generated references and headers, rewrapped and altered.
 - Every holder is found, on generated lists of copyright lines, with sixteen kinds of line in each place of a header, and in license files with generated names such as MIT-LICENSE.txt. Credits agree with a plain search of generated notices, and the name of a similar holder or library is no credit. Nor is a longer library's name, on generated policies.
 - Generated trees get the lines that a simple model gives them, and the check exits with 2 if any one call to the disk fails.
 - A link gets the report that a copy of its file would, on generated names and folders.

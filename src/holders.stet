@@ -107,7 +107,8 @@ pub fn find(words: [Word], steps: [Step], parts: [Part]) -> List<Name> {
         is_sure or is_likely and not steps.any(step => step.move is :same and step.start == at)
       if is_name {
         start = at
-        at = name_end(words, start, fill?.end else words.size) - 1
+        limit = fill?.end else next_line_start(start, steps, parts) else words.size
+        at = name_end(words, start, limit) - 1
         names.push(copy words[start..at + 1])
       }
 
@@ -157,6 +158,14 @@ fn name_end(words: [Word], start: Size, limit: Size) -> Size {
   var end = start + 1
   while end < limit and blanks.continues_name(words, end) and not is_sign(words, end) { end += 1 }
   end
+}
+
+// Returns where the header reaches a later line of the reference than that of the name at `start`.
+// The name's line is that of its first word that the reference has, since words may be added to it.
+fn next_line_start(start: Size, steps: [Step], parts: [Part]) -> Size? {
+  shared = steps.filter(step => step.start >= start and not step.is_difference())
+  first = try shared.first()
+  shared.first_where(step => parts[step.part].word.line > parts[first.part].word.line)?.start
 }
 
 // Returns whether a "copyright" that could be prose introduces a name here, as in "Portions

@@ -139,7 +139,7 @@ table NextLine | in_reference: Str        | in_header: Str {
 // Words that a header adds to the name.
 table Addition | before: Str | after: Str {
   nothing      | ""          | ""
-  ahead        | "New "      | ""
+  ahead        | "Cy and "   | ""
   behind       | ""          | " Labs"
 }
 

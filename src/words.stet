@@ -1,5 +1,5 @@
-// Splits text into words. Spaces and line breaks leave no trace but each word's line number, which
-// is only used for reports, so nothing that's decided from the words can depend on the wrapping.
+// Splits text into words. Spaces and line breaks leave no trace but each word's line number. A
+// header's are only used for reports, so nothing that's decided can depend on how it's wrapped.
 import unicode
 
 // A run of letters and digits.
