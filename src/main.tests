@@ -968,3 +968,23 @@ test "a name that a reference writes out ends before that reference's next line"
     }
   })
 }
+
+test "a copyright line with a lone by is altered" with scenarios {
+  with_tiny_license(() => {
+    write_file("tree/a.c", commented("//", tiny.replace("Ann Lee", "by")))
+    write_file("tree/b.c", commented("//", tiny.replace("Ann Lee", "by Ann Lee")))
+    write_file("tree/c.c", commented("//", tiny.replace("Ann Lee", "by\nAnn Lee")))
+    expect run_check("--all") == CommandResult {
+      exit_code: 1,
+      stdout: """
+        a.c: altered: closest to Tiny
+          line 1: "by" in place of "\{holder}" after "Copyright 2020"
+        b.c: exact: Tiny
+        c.c: exact: Tiny
+
+        Files: 2 exact, 1 altered.
+        {none_left_out}
+        """,
+    }
+  })
+}
