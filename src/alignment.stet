@@ -111,6 +111,13 @@ pub fn align(reference: Reference, words: [Word], bounds: Bounds) -> Alignment {
     }
   }
 
+  // A "by" is never all that stands for a name.
+  claim every step in result.steps {
+    if step.move is :filled and reference.parts[step.part].blank is some(:holder | :name) {
+      any at in step.start..step.end { words[at].key != "by" or words[at].is_address }
+    }
+  }
+
   // A title never fills the blank of a holder who follows a copyright sign.
   claim if reference.first_sign is some(sign) {
     every step in result.steps {

@@ -394,3 +394,32 @@ test "a header is named after the longer of two licenses, however it's split int
   expect judge(headers.of_source(source, [:hash]), known, accepted).verdict
     == if expected is :longer | :both { :exact("Longer") } else { :wrong_license("Longer") }
 }
+
+// What may stand where a name belongs.
+table Filling  | text: Str              | names_someone: Bool {
+  lone_by      | "by"                   | false
+  capitals     | "BY:"                  | false
+  twice        | "by by"                | false
+  more_years   | "by 2021"              | false
+  sign         | "by (c)"               | false
+  another_line | "by\nCopyright 2021"   | false
+  person       | "by Ann Lee"           | true
+  lower_case   | "by\nthe curl authors" | true
+  first_word   | "By Design Ltd"        | true
+  last_word    | "Ann By"               | true
+  address      | "by@roe.example"       | true
+  by_address   | "by <ann@a.example>"   | true
+}
+
+test "a name's blank is filled just by words that name someone" {
+  (filling, blank) = (each(Filling.all), each(`{holder}`, `{name}`))
+
+  // The second of these begins with a word that could be a name.
+  terms = each("You may share this file as it is.", "Anyone may share this file as it is.")
+  for opening in [`Copyright {year}`, `© {year} by`, "Made for"] {
+    reference = references.parse("MIT", "{opening} {blank}\n{terms}")
+    notice = "{opening.replace(`{year}`, "2020")} {filling.text}\n{terms}"
+    verdict = verdict_of(samples.commented("#", notice), :hash, [reference])
+    expect if filling.names_someone { verdict == :exact("MIT") } else { verdict is :altered(_, _) }
+  }
+}
