@@ -40,7 +40,7 @@
 - A header that only describes its file is unrecognized. An empty source file is missing its notice.
 
 **Blanks**
-- A blank that's left empty is a missing word. A lone "by" fills a holder's.
+- A blank that's left empty is a missing word. A name's or a holder's may begin with "by" only if a name comes right after that, in the same blank.
 - `{year}` takes years from 1900 to 2199, with ranges and lists such as "1998, 99" and "2019-present".
 - `{holder}` also takes further copyright lines that follow directly, and each of their holders needs a credit.
 - A title is the words ahead of a header's first copyright sign. It never fills a `{holder}` that follows a sign in the reference, and it counts as differences like any other words. It stands for another blank or word after that sign only if that makes for fewer differences even when its words in blanks are counted, as when the copyright line was moved to the end.

@@ -82,6 +82,7 @@ Proved, for every run that finishes:
 - A header is called exact only if its words are those of an expected reference, in order, with none added or missing outside the blanks. Only whole comments that have no legal word are left aside.
 - An altered header's changes have every word that's added or missing, in an alignment that accounts for all of the notice and all of the reference. That they have no other words, and their line numbers, are only tested.
 - An altered header is near enough to the reference that it's named after, and no reference that's near enough can be aligned with fewer differences. A header is unrecognized only if it's too far from them all, and a true copy of an expected license is exact, unless the header has a longer copy of another. A header that's word for word several references is named after one that can take in as many of its words as any other. These four leave out any alignment in which a word of the header's title stands for the reference's copyright sign or anything after it.
+- A lone "by" never fills the blank of a holder or a name.
 - The words ahead of a header's first copyright sign never fill the blank of a holder who follows the reference's sign.
 
 **Credits**

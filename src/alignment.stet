@@ -352,7 +352,11 @@ fn find_row(
   claim every at in 0..earliest { not offers_match(result, at) }
 
   if part.blank is some(blank) {
-    fill_ends = find_fill_ends(blank, words, costs)
+    best_ends = find_fill_ends(blank, words, costs)
+    fill_ends = List.filled_by(
+      words.size,
+      at => best_ends[if blanks.is_by(words[at]) and at + 1 < words.size { at + 1 } else { at }],
+    )
     fill_costs: List<Int?> = List.filled_by(
       words.size,
       at => if at >= earliest and blanks.can_begin(blank, words, at) {

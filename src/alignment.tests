@@ -58,6 +58,7 @@ table Token | in_reference: Str | in_header: Str {
   clause    | "use"             | "use"
   plain     | "copy"            | "copy"
   connector | "and"             | "and"
+  by        | "by"              | "by"
   year      | `{year}`          | "2020"
   name      | `{name}`          | "Acme."
   holder    | `{holder}`        | "Jane"
@@ -80,6 +81,7 @@ fn fewest_differences(parts: [Part], is_barred: [Bool], found: [Word], at: Size,
   for next in at + 1..=end {
     is_match = if part.blank is some(blank) {
       blanks.can_begin(blank, found, at)
+        and found[at..next].any(word => word.text != "by")
         and every inner in at + 1..next { blanks.can_continue(blank, found, inner) }
     } else {
       next == at + 1 and found[at].key == part.word.key

@@ -10,7 +10,9 @@ pub type Blank =
 
 // Returns whether `words[start..end]` may fill the blank.
 pub spec fn fits(blank: Blank, words: [Word], start: Int, end: Int) -> Bool {
-  goes_on(blank, words, start, end) and can_begin(blank, words, start)
+  goes_on(blank, words, start, end)
+    and can_begin(blank, words, start)
+    and (end > start + 1 or not is_by(words[start]))
 }
 
 // Returns whether the blank, once it has taken the word at `start`, may take the rest up to `end`.
@@ -21,8 +23,13 @@ pub spec fn goes_on(blank: Blank, words: [Word], start: Int, end: Int) -> Bool {
 pub fn can_begin(blank: Blank, words: [Word], at: Size) -> Bool {
   require at < words.size
 
-  if blank is :year { is_full_year(words[at]) } else { can_be_in_name(words, at) }
+  if blank is :year { return is_full_year(words[at]) }
+  if not is_by(words[at]) { return can_be_in_name(words, at) }
+  words.get(at + 1) is some(next) and not is_by(next) and continues_name(words, at + 1)
 }
+
+// A "by" names nobody, so a blank that begins with one has to take the name after it too.
+pub fn is_by(word: Word) -> Bool { word.key == "by" and not word.is_address }
 
 pub fn can_continue(blank: Blank, words: [Word], at: Size) -> Bool {
   require 0 < at < words.size
