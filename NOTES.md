@@ -1,20 +1,15 @@
 # Notes
 
-## Open questions
-- **Is "Copyright Header" a title, or a copyright line?** Its words can't tell it from "Copyright Acme". For now it's a first copyright line. So above a whole line with a year, it's reported as a missing `{year}` and not as added words, which falls short of rule 8.
-- **Is a lone `-` that touches a line's last word a hyphen, or the edge of a box?** The text can't tell, and the same goes for `;`, `:` and `/`. For now it's the word's punctuation. So such a box can change where a name or its years end, which falls short of rule 1. Other edges, such as `*`, `#` or a doubled `--`, don't.
-- **Should a name with neither a copyright sign nor a year of its own be a holder?** "Written by Ann Lee" and the "Bo Roe" of "© 2019 Ann Lee, (unspecified) Bo Roe" can't be told from a description. For now they aren't holders outside a holder's blank, which falls short of rules 5 and 9 if they hold a copyright.
-
 ## Rules that must always hold
-1. Rewrapping a notice, or changing its comment style, never changes its verdict, unless the restyling joins a description to the notice's comment, or splits one off.
+1. Rewrapping a notice, or changing its comment style, never changes its verdict, unless the restyling joins a description to the notice's comment, or splits one off, or puts a lone `-`, `;`, `:` or `/` against a line's last word. That's the word's punctuation.
 2. A header with a word added or missing outside the blanks is never called exact, and I'm shown that word.
 3. A header is named after the closest reference, and is unrecognized if it's too far from them all.
-4. A file passes only if it has the exact notice of a license that I expect in its folder.
-5. I'm told of every copyright holder and every borrowed library that the notices file leaves out.
+4. A file passes only if it has the exact notice of a license that I expect in its folder. A name that no blank takes, such as "Evan You" or "Contributors to the X Project", needs a reference that writes it out.
+5. I'm told of every copyright holder and every borrowed library that the notices file leaves out. Outside a holder's blank, a name with no sign or year of its own is no holder. An e-mail address in the notices credits no name.
 6. The check never passes if it couldn't read something, and it never changes my files.
 7. The marks around a setting never change a verdict.
-8. Words added ahead of the copyright line in the notice's comment are shown, and a copyright line that's whole is never called missing on their account.
-9. I'm told of every holder in a license file whom my notices file leaves out.
+8. Words added ahead of the copyright line in the notice's comment are shown, and a copyright line that's whole is never called missing on their account. Words such as "Copyright Header" are a copyright line themselves, and so aren't ahead of it.
+9. I'm told of every holder in a license file whom my notices file leaves out, with holders and credits as in rule 5.
 10. A header that's word for word one of my licenses never passes as a shorter one, however it's split into comments.
 11. A library is never credited only by the longer name of another in my policy.
 12. A link to a file in the tree, other than an input, gets the verdict and holders that a copy would.

@@ -68,6 +68,10 @@ A lone `-`, `;`, `:` or `/` that touches a line's last word is read as that word
 
 Outside a holder's blank, a holder is only found after a copyright sign or the word "copyright", or after the years of a list that one began. So "Written by Ann Lee" names none. A title such as "Copyright Header" is read as a copyright line.
 
+"Evan You" and "Contributors to the X Project" don't fit a blank, so they need a reference that writes them out. Their holders are then "Evan" and "Contributors", both in the notices and as owners.
+
+An e-mail address in the notices credits no name, so "bo@acme.example" doesn't credit Acme. It only credits a holder who goes by that address.
+
 A library is credited by any mention of its name that isn't part of a longer library's name in your policy. So "pad.js" credits pad, and "lodash.merge" credits lodash unless lodash.merge is in the policy too. Even then, a web address that ends with "/lodash" does. Names are compared by their words, so gtk and gtk+ are one name, and "pad" on the line above "tools" is a mention of Pad Tools.
 
 A notice in marks that src/languages.stet doesn't list for its file, such as Perl's POD or a template's `<%# %>`, is called missing.

@@ -43,6 +43,7 @@ test with_reference {
   `Put the © symbol on it`, "Put the © symbol on it"                          => ""
   `{name} is by {holder}`, "Tool is by ann"                                   => "ann"
   `Copyright {year} The Go Authors.`, "Copyright 2020 The Go Authors."        => "The Go Authors"
+  "© \{year} \{name}\nAnyone may", "© 2020 Ann Lee Anyone may"                => "Ann Lee"
   `Copyright {year} {holder} Free`, "Declarations for Big Math Copyright 2020 Ann Free" => "Ann"
 }
 

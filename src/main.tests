@@ -988,3 +988,55 @@ test "a copyright line with a lone by is altered" with scenarios {
     }
   })
 }
+
+test "a name with no sign is no holder, and an e-mail address is no credit" with scenarios {
+  with_tiny_license(() => {
+    write_file("notices", "Ann Lee <ann@globex.example>\n")
+    write_file("tree/a.c", "{commented("//", tiny)}\n// Written by Bo Roe\nint x;\n")
+    write_file("tree/b.c", commented("//", tiny.replace("Ann Lee", "Globex")))
+    expect run_check() == CommandResult {
+      exit_code: 1,
+      stdout: """
+        b.c:1: not in the notices: holder "Globex"
+
+        Files: 2 exact.
+        Left out of the notices: 1 holder, 0 libraries.
+
+        """,
+    }
+  })
+}
+
+test "a name that no blank takes needs a reference that writes it out" with scenarios {
+  with_tiny_license(() => {
+    name = each("Evan You", "Contributors to the X Project")
+    write_file("notices", name)
+    write_file("tree/LICENSE", tiny.replace("Ann Lee", name))
+    expect run_check().stdout.starts_with("LICENSE: altered: closest to Tiny\n")
+
+    write_file("licenses/Own.txt", "Copyright \{year} {name}\n{tiny_terms}")
+    write_file("policy", "folder . = Own")
+    expect run_check() == CommandResult { stdout: "Files: 1 exact.\n{none_left_out}" }
+  })
+}
+
+test "\"Copyright Header\" is a copyright line, and a dash on a line's last word is a hyphen"
+    with scenarios {
+  with_tiny_license(() => {
+    write_file("tree/a.c", commented("//", "Copyright Header\n{tiny}"))
+    write_file("tree/b.c", commented("//", tiny.replace("Ann Lee", "Bo-\njun")))
+    expect run_check() == CommandResult {
+      exit_code: 1,
+      stdout: """
+        a.c: altered: closest to Tiny
+          line 1: missing "\{year}" after "Copyright"
+        a.c:1: not in the notices: holder "Header"
+        b.c:1: not in the notices: holder "Bo-jun"
+
+        Files: 1 exact, 1 altered.
+        Left out of the notices: 2 holders, 0 libraries.
+
+        """,
+    }
+  })
+}
