@@ -423,8 +423,10 @@ fn choose_moves(
   var choices = List.filled(costs.size, can_miss)
   costs[match_costs.size] += miss_cost
   for at in reverse 0..match_costs.size {
-    // Ahead of `at` the costs are still the next part's, and from there on they're this one's.
+    // Ahead of `at` the costs are still the next part's.
     invariant every other in 0..at { costs[other] == (old costs)[other] }
+
+    // From there on they're this one's.
     invariant every other in at..costs.size {
       is_best_move(choices[other], other, match_costs, miss_cost, add_cost, costs, old costs)
     }

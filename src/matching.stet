@@ -168,7 +168,6 @@ fn Outline.new(words: [Word], bounds: Bounds) -> Outline {
 
   var counts = Map<Text, Int>(), longest_fill = 0, run = 0
   for at, word in words {
-    invariant every key: Text { (counts.get(key) else 0) == count_key(words[..at], key) }
     invariant every start in 0..at {
       if blanks.goes_on(:holder, words, start, at) { at - start <= run }
     }

@@ -168,7 +168,6 @@ proof fn exact_notice_is_carried(found: Alignment, header: Header, reference: Re
   alignment.walk_without_differences_is_a_copy(
     found.steps, reference.parts, header.words, found.start, found.steps.size,
   )
-  prove reference.parts[..reference.parts.size] == reference.parts
 }
 
 // What it means for a match with no differences that no reference is better.
