@@ -112,7 +112,7 @@ Only tested:
 - A name that a reference writes out ends before that reference's next line, on generated references and headers, rewrapped and altered.
 - Every holder is found, on generated lists of copyright lines, with sixteen kinds of line in each place of a header, and in license files with generated names such as MIT-LICENSE.txt. Credits agree with a plain search of generated notices, and the name of a similar holder or library is no credit. Nor is a longer library's name, on generated policies.
 - Generated trees get the lines that a simple model gives them, and the check exits with 2 if any one call to the disk fails.
-- A link gets the report that a copy of its file would, on generated names and folders.
+- A link gets the report that a copy of its file would, on generated names and folders. If one call to the disk fails as it's followed, the check either exits with 2 or still reads that file.
 - A tree of 10,000 files with 200 references, which takes under two seconds on four cores.
 
 Enforced as it runs: the program reads only what its command line names, and can't write a file or use the network.

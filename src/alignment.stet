@@ -154,9 +154,8 @@ pub fn align(reference: Reference, words: [Word], bounds: Bounds) -> Alignment {
   if apart.differences() <= found.differences() + hidden { apart } else { found }
 }
 
-// Returns the most words that a copy of the parts can take in, or 0 if there's no
-// copy. That may be more than `align` takes, which keeps blanks out of the comments beside a
-// notice.
+// Returns the most words that a copy of the parts can take in, or 0 if there's no copy. That may be
+// more than `align` takes, which keeps blanks out of the comments beside a notice.
 pub fn longest_copy(parts: [Part], words: [Word], bounds: Bounds) -> Size {
   require every start in bounds.starts { start <= words.size }
   require every end in bounds.ends { end <= words.size }
@@ -352,6 +351,7 @@ fn find_row(
   claim every at in 0..earliest { not offers_match(result, at) }
 
   if part.blank is some(blank) {
+    // A blank that begins with "by" ends where it would if it began with the name after that.
     best_ends = find_fill_ends(blank, words, costs)
     fill_ends = List.filled_by(
       words.size,
