@@ -33,6 +33,11 @@ test "an expected license wins a tie, but not otherwise" {
   expect identify("# a b c d", known, ["B"]) == "A 0"
 }
 
+test "of two that the header has word for word, the one that leaves fewer words aside wins" {
+  known = [references.parse("A", "use"), references.parse("B", `{year} use`)]
+  expect identify("# 2020\n\n# use", known, ["A"]) == "B 0"
+}
+
 test "a description counts only if it's in the notice's own comment" {
   mit = header("MIT")
   expect identify("# Tool.\n\n{mit}\n# Parses options.") == "MIT 0"
@@ -63,6 +68,21 @@ table Token   | in_reference: Str | in_header: Str {
 
 type Tokens = List<Token> where it.size <= 8
 
+// Tries every way to fill the blanks.
+fn is_word_for_word(parts: [Part], found: [Word], start: Size, end: Size) -> Bool {
+  part = parts.first() else return start == end
+  any next in start + 1..end + 1 {
+    is_match = if part.blank is some(blank) {
+      blanks.can_begin(blank, found, start)
+        and every inner in start + 1..next { blanks.can_continue(blank, found, inner) }
+    } else {
+      next == start + 1 and found[start].key == part.word.key
+    }
+
+    is_match and is_word_for_word(parts[1..], found, next, end)
+  }
+}
+
 test "ruling references out early doesn't change the answer" (
   texts: [Tokens; 3],
   extra: Tokens,
@@ -76,16 +96,27 @@ test "ruling references out early doesn't change the answer" (
   split = Int(at) % (texts[0].size + 1)
   tokens = texts[0][..split] + extra + texts[0][split..]
   found = headers.of_source("# {tokens.map(token => token.in_header).join(" ")} use", [:hash])
-  var best: (Int, Size)? = none
+  bounds = bounds_of(found)
+  var near = List<(Int, Int, Int, Size)>()
   for index, reference in known {
-    differences = alignment.align(reference, found.words, bounds_of(found)).differences()
-    is_near =
-      differences == 1 or 2 * differences <= reference.parts.count(part => part.blank is none)
-    if is_near and (best is none or best is some((fewest, _)) and differences < fewest) {
-      best = (differences, index)
+    aligned = alignment.align(reference, found.words, bounds)
+    differences = aligned.differences()
+    if differences == 0 {
+      fewest_aside = bounds.starts
+          .flat_map(
+            start => bounds.ends
+              .filter(end => is_word_for_word(reference.parts, found.words, start, end))
+              .map(end => start + found.words.size - end)
+          )
+          .min()
+        else panic("the alignment is a copy")
+      near.push((0, fewest_aside, aligned.start + found.words.size - aligned.end, index))
+    } else if differences == 1
+        or 2 * differences <= reference.parts.count(part => part.blank is none) {
+      near.push((differences, 0, 0, index))
     }
   }
 
   expect closest(found, known, []).map(each => (each.alignment.differences(), each.reference))
-    == best
+    == near.min().map(best => (best.0, best.3))
 }
