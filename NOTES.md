@@ -4,7 +4,7 @@
 1. Rewrapping a notice, or changing its comment style, never changes its verdict, unless the restyling joins a description to the notice's comment, or splits one off, or puts a lone `-`, `;`, `:` or `/` against a line's last word. That's the word's punctuation.
 2. A header with a word added or missing outside the blanks is never called exact, and I'm shown that word.
 3. A header is named after the closest reference, and is unrecognized if it's too far from them all.
-4. A file passes only if it has the exact notice of a license that I expect in its folder. A name that no blank takes, such as "Evan You" or "Contributors to the X Project", needs a reference that writes it out.
+4. A file passes only if it has the notice of a license that I expect in its folder, either exact or with no changes but those I've accepted, or if it's bare and I let its library's license files cover it. A name that no blank takes, such as "Evan You" or "Contributors to the X Project", needs a reference that writes it out.
 5. I'm told of every copyright holder and every borrowed library that the notices file leaves out. Outside a holder's blank, a name with no sign or year of its own is no holder. An e-mail address in the notices credits no name.
 6. The check never passes if it couldn't read something, and it never changes my files.
 7. The marks around a setting never change a verdict.
@@ -13,6 +13,9 @@
 10. A header that's word for word one of my licenses never passes as a shorter one, however it's split into comments.
 11. A library is never credited only by the longer name of another in my policy.
 12. A link to a file in the tree, other than an input, gets the verdict and holders that a copy would.
+13. An `accept` entry never lets through other words, the same words at another place, another license, or a file outside its path.
+14. A file with a legal word or a holder in its header is never covered.
+15. Once I paste in all that `--review` prints, every altered file that's closest to an expected license passes.
 
 ## Other rules
 **Words**
@@ -51,6 +54,15 @@
 - A name is credited if the notices file has its words together and in order, even inside a longer name. The name's own addresses are ignored, unless someone in it goes by an address alone, as in "Acme and bo@roe.example" or "www.roe.example, Inc.". A name inside a web address is credited, but "bo@acme.example" doesn't credit "Acme", and "left-pad", "left_pad" and "pad++" don't credit "pad". An owner has to match the whole name.
 - A mention doesn't credit a library where it's part of a mention of another library's longer name in the policy, including one given by "as". Two libraries with the same name share their mentions.
 - A library needs at least one license file or source file, other than those of a library inside it. Its license file doesn't excuse its source files from having headers.
+
+**Accepting**
+- An entry's WORDS need at least one word, and can't have a `"`. In a place and in missing words, `{holder}` is only the blank and `holder` only the word. In added words, braces are punctuation.
+- An entry for a path that isn't there is unused, and doesn't stop the check. Entries that overlap are all used, and so is one that matches a change in a file that stays altered. A `no notice` entry is only used if a file in its path is covered.
+- If two references have one name, as MIT and MIT.txt do, an entry applies to each that has its place and its missing words.
+- A copyright sign, or an `@license` tag ahead of other words, keeps a file from being bare, as a legal word does. "All rights reserved" alone doesn't.
+- A library's license file that's skipped, such as an ignored one, neither covers files nor keeps the others from doing so. One that's unreadable doesn't pass. Those in its LICENSES folder aren't directly in its folder.
+- `--review` spells a place as the reference does, and prints the same with `--all`. Its libraries are sorted by their folders with no slash at the end, so pad comes before pad-tools.
+- `--review` writes `./` ahead of a path that begins with a space, and `/` after one that ends with a space. If a name in the path can't be printed, as when it has a line break or isn't UTF-8, the entry is for the deepest folder above it that can.
 
 **The tree**
 - Only these are skipped: documents and data, binary files of unknown kinds, whatever is named `.git`, `.hg` or `.svn`, what the policy ignores, the check's own inputs, and pipes, sockets and devices.
