@@ -36,7 +36,7 @@ pub fn read(licenses: Path, policy_file: Path, notices_file: Path) -> Inputs {
   }
 
   policy_text = read_text(policy_file, edit files)
-  parsed = policy.parse(policy_text, known.map(reference => reference.name)) catch e {
+  parsed = policy.parse(policy_text, known) catch e {
     fail BadInput { message: "{policy_file}: {e}" }
   }
 

@@ -1,7 +1,9 @@
+import ./references
+
 // Returns the names of those libraries of a policy that the notices leave out.
 fn left_out(libraries: [Text], notices: Str) -> List<Text> {
   rules = List.filled_by(libraries.size, at => "library v{at} = MIT as {libraries[at]}\n")
-  known: List<Text> = ["MIT"]
+  known = [references.parse("MIT", "Free")]
   found = find([], policy.parse(rules.join(""), known), Credits(notices))
   found.libraries.filter_map(rule => rule.library)
 }

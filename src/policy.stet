@@ -1,14 +1,21 @@
 // What the release manager expects in each folder.
 import glob
+import ./alterations { Alteration, BadWording }
+import ./references { BadReference, Reference }
 
 // The licenses that are accepted in a folder, and in those below it that have no rule of their own.
 // `folder` is empty for the top of the tree, and otherwise ends with a slash. If the folder holds a
 // borrowed library, `library` is the name by which the notices file has to mention it.
 pub data Rule { folder: Text, licenses: List<Text>, library: Text? = none }
 
+// An "accept" entry. Its path is a file's or a folder's with no slash at the end, or empty for the
+// top of the tree.
+pub data Entry { line: Int, path: Text }
+
 pub type Policy {
   pub readonly rules: List<Rule>,
   pub readonly owners: List<Text>,  // holders who need no credit
+  pub readonly accepted: Map<Alteration, List<Entry>>,
   ignored: glob.Gitignore,
 }
 
@@ -18,7 +25,9 @@ BadPolicy is Shown {
   fn text(self) -> Text { "line {@line}: {@message}" }
 }
 
-pub fn parse(text: Str, known_licenses: [Text]) -> Policy {
+pub fn parse(text: Str, known: [Reference]) -> Policy {
+  known_licenses = known.map(reference => reference.name)
+  var accepted = Map<Alteration, List<Entry>>()
   var rules = List<Rule>(), owners = List<Text>(), patterns = ".git\n.hg\n.svn\n"
   for index, written in text.lines() {
     line = index + 1
@@ -27,6 +36,12 @@ pub fn parse(text: Str, known_licenses: [Text]) -> Policy {
     match entry.words_n(2) {
       ["owner", name] => owners.push(name)
       ["ignore", pattern] => patterns.add("{pattern}\n")
+      ["accept", rest] => {
+        (path, named) = parse_change(rest, known, line)
+        for alteration in named {
+          accepted.get_or_insert(alteration, []).push(Entry { line, path })
+        }
+      }
       [kind, rest] if kind is "folder" | "library" => {
         rule = parse_rule(rest, kind == "library", known_licenses, line)
         if rules.any(other => other.folder == rule.folder) {
@@ -37,28 +52,22 @@ pub fn parse(text: Str, known_licenses: [Text]) -> Policy {
       }
       else => fail BadPolicy {
         line,
-        message: "expected folder, library, owner or ignore, and then a value",
+        message: "expected folder, library, owner, ignore or accept, and then a value",
       }
     }
   }
 
-  Policy { rules, owners, ignored: glob.parse_gitignore(patterns) }
+  Policy { rules, owners, accepted, ignored: glob.parse_gitignore(patterns) }
 }
 
 // Reads "PATH = LICENSE, LICENSE", which for a library may end with "as NAME".
 fn parse_rule(text: Str, is_library: Bool, known_licenses: [Text], line: Int) -> Rule {
-  (path, some(value)) = text.cut_last('=')
-    else fail BadPolicy { line, message: "expected PATH = LICENSE" }
-  names = path.trim().split('/').filter(name => name is not "" | ".")
-  if path.is_blank() or path.starts_with("/") or names.has("..") {
-    fail BadPolicy { line, message: "expected a path inside the tree, or . for its top" }
-  }
-
+  (names, value) = cut_path(text, line)
   (listed, alias) = if is_library { value.cut_text(" as ") } else { (value, none) }
   var licenses = List<Text>()
   for name in listed.split(',') {
     license = known_licenses.first_where(known => known == name.trim())
-      else fail BadPolicy { line, message: "no reference text is named \"{name.trim()}\"" }
+      else fail unknown_license(name.trim(), line)
     licenses.push(license)
   }
 
@@ -68,6 +77,74 @@ fn parse_rule(text: Str, is_library: Bool, known_licenses: [Text], line: Int) ->
     else names.last()
     else fail BadPolicy { line, message: "name this library, with \"as NAME\"" }
   Rule { folder, licenses, library: library.trim() }
+}
+
+// Reads "PATH = VALUE", and returns the names in the path.
+fn cut_path(text: Str, line: Int) -> (List<Str>, Str) {
+  (path, some(value)) = text.cut_last('=')
+    else fail BadPolicy { line, message: "expected PATH = LICENSE" }
+  names = path.trim().split('/').filter(name => name is not "" | ".")
+  if path.is_blank() or path.starts_with("/") or names.has("..") {
+    fail BadPolicy { line, message: "expected a path inside the tree, or . for its top" }
+  }
+
+  (names, value)
+}
+
+fn unknown_license(name: Str, line: Int) -> BadPolicy {
+  BadPolicy { line, message: "no reference text is named \"{name}\"" }
+}
+
+// Reads "PATH = LICENSE: CHANGE PLACE". Two references may have one name, as MIT and MIT.txt do, so
+// it returns the alteration of each that has the place and the missing words.
+fn parse_change(text: Str, known: [Reference], line: Int) -> (Text, List<Alteration>) {
+  (head, wording) = alterations.cut_wording(text) catch e {
+    fail BadPolicy {
+      line,
+      message: match e {
+        BadWording(bad) => "{bad}"
+        BadReference(_) => `only {year}, {holder} and {name} are blanks`
+      },
+    }
+  }
+
+  (names, value) = cut_path(head, line)
+  license = value.trim()
+  if not known.any(reference => reference.name == license) { fail unknown_license(license, line) }
+  var named = List<Alteration>(), has_place = false
+  for index, reference in known {
+    if reference.name != license { continue }
+    spot = reference.spot_after(wording.after) else continue
+    has_place = true
+    if not reference.has_at(wording.missing, spot) { continue }
+    named.push(Alteration {
+      reference: index,
+      spot,
+      missing_count: wording.missing.size,
+      added: wording.added,
+    })
+  }
+
+  if not has_place {
+    fail BadPolicy { line, message: "{license} has no such place" }
+  }
+
+  if named.is_empty() {
+    fail BadPolicy { line, message: "{license} doesn't have the missing words at that place" }
+  }
+
+  (names.join("/"), named)
+}
+
+// Returns whether the file is the entry's own, or is somewhere below its folder.
+pub fn Entry.applies_to(self, file: Str) -> Bool {
+  @path.is_empty() or file.starts_with(@path) and file.get(@path.size) is none | some('/')
+}
+
+// Returns the lines of the entries that accept this in the file.
+pub fn Policy.lines_accepting(self, alteration: Alteration, file: Str) -> List<Int> {
+  entries = @accepted.get(alteration) else return []
+  entries.filter_map(entry => if entry.applies_to(file) { entry.line } else { none })
 }
 
 // Returns the rule of the deepest folder that the file is in.

@@ -1,4 +1,9 @@
-const known: List<Text> = ["MIT", "Zlib"]
+fn known() -> List<Reference> {
+  [
+    references.parse("MIT", `Copyright (c){year} {holder}. Keep this list, and keep this holder.`),
+    references.parse("Zlib", "Use it as you like."),
+  ]
+}
 
 const sample = """
   # The order of the rules doesn't matter.
@@ -12,7 +17,7 @@ const sample = """
   """
 
 test "the deepest folder's rule applies" {
-  policy = parse(sample, known)
+  policy = parse(sample, known())
   top = Rule { folder: "", licenses: ["MIT"] }
   expect policy.rule_for("main.c") == top
   expect policy.rule_for("vendor/padding/a.c") == top
@@ -20,11 +25,11 @@ test "the deepest folder's rule applies" {
     == Rule { folder: "vendor/pad/", licenses: ["MIT"], library: "pad" }
   expect policy.rule_for("vendor/z lib-1.3/a.c")
     == Rule { folder: "vendor/z lib-1.3/", licenses: ["Zlib", "MIT"], library: "zlib" }
-  expect parse("folder src = MIT", known).rule_for("main.c") is none
+  expect parse("folder src = MIT", known()).rule_for("main.c") is none
 }
 
 test "owners and ignored files are read" {
-  policy = parse(sample, known)
+  policy = parse(sample, known())
   expect policy.owners == ["Acme, Inc."]
   expect policy.ignores("web/app.min.js", false) and policy.ignores("build", true)
   expect policy.ignores("vendor/pad/.git", true)
@@ -45,5 +50,79 @@ test "a mistake is refused, with its line" {
     "library . = MIT",
     "library src/ = Zlib",
   )
-  expect parse("folder src = MIT\n{mistake}", known) fails BadPolicy { line: 2, .. }
+  expect parse("folder src = MIT\n{mistake}", known()) fails BadPolicy { line: 2, .. }
+}
+
+// Returns the spot, the number of missing words and the added ones, or why the entry is refused.
+fn read_change(change: Str) -> Text {
+  policy = parse("accept src = MIT: {change}", known()) catch BadPolicy(e) {
+    return e.message.cut(',').0
+  }
+
+  [read] = policy.accepted.keys() else panic("expected one alteration")
+  "{read.spot} -{read.missing_count} +{read.added.join(" ")}"
+}
+
+test read_change {
+  `added "The MIT-License." at the start`            => "0 -0 +the mit license"
+  `added "© {year} a=b:c" after "COPYRIGHT"`         => "1 -0 +c year a b c"
+  `added "at the start" after "{holder}"`            => "4 -0 +at the start"
+  `added "x" after "holder"`                         => "11 -0 +x"
+  `added "x" after "keep this"`                      => "6 -0 +x"
+  `added "x" after "and keep this"`                  => "10 -0 +x"
+  `missing "{year}{holder}"   after  "©"`            => "2 -2 +"
+  `"Copr." in place of "Copyright (c)" at the start` => "0 -2 +copr"
+  `added "x" after "year"`                           => "MIT has no such place"
+  `added "x" after "keep list"`                      => "MIT has no such place"
+  `missing "holder" after "keep this"`               => "MIT doesn't have the missing words at that place"
+  `missing "holder" after "{year}"`                  => "MIT doesn't have the missing words at that place"
+  `missing "holder too" after "and keep this"`       => "MIT doesn't have the missing words at that place"
+  `added "x" after "{yyyy}"`                         => `only {year}`
+  `added "..." at the start`                         => "there are no words between a pair of quotes"
+  `added "x" after ""`                               => "there are no words between a pair of quotes"
+}
+
+test "a malformed entry is refused, with its line" {
+  mistake = each(
+    "",
+    "a",
+    "a = MIT",
+    "a = MIT:",
+    `a = MIT added "x" at the start`,
+    `a MIT: added "x" at the start`,
+    `= MIT: added "x" at the start`,
+    `/a = MIT: added "x" at the start`,
+    `a/.. = MIT: added "x" at the start`,
+    `a = GPL: added "x" at the start`,
+    `a = MIT, Zlib: added "x" at the start`,
+    `a = MIT: added "x"`,
+    `a = MIT: added x at the start`,
+    `a = MIT: added "x at the start`,
+    `a = MIT: added "an "x" too" at the start`,
+    `a = MIT: "x" at the start`,
+    `a = MIT: in place of "Copyright" at the start`,
+    `a = MIT: added "x" in place of "Copyright" at the start`,
+    `a = MIT: added "x" before "Copyright"`,
+    `a = MIT: added "x" after "Copyright" (accepted)`,
+  )
+  expect parse("folder . = MIT\naccept {mistake}", known()) fails BadPolicy { line: 2, .. }
+}
+
+test "entries add up, and each applies to its own file or folder" {
+  paths = [".", "./src/", "src/a.c", `a = "b": c`]
+  text = paths.map(path => "accept {path} = Zlib: missing \"Use\" at the start").join("\n")
+  policy = parse(text, known())
+  change = Alteration { reference: 1, spot: 0, missing_count: 1, added: [] }
+  expect policy.lines_accepting(change, "src/a.c") == [1, 2, 3]
+  expect policy.lines_accepting(change, "src/a.cc") == [1, 2]
+  expect policy.lines_accepting(change, each("src2/a.c", "lib/src/a.c", "sr")) == [1]
+  expect policy.lines_accepting(change, `a = "b": c/d`) == [1, 4]
+  expect policy.lines_accepting(Alteration { ..change, reference: 0 }, "src/a.c") == []
+}
+
+test "an entry applies to each reference of its name, at that one's own spot" {
+  texts = ["Keep this list", "Keep nothing", "Please keep this list"]
+  twins = texts.map(text => references.parse("MIT", text))
+  policy = parse(`accept . = MIT: missing "list" after "this"`, twins)
+  expect policy.accepted.keys().map(each => (each.reference, each.spot)) == [(0, 2), (2, 3)]
 }

@@ -38,6 +38,21 @@ BadReference is Shown {
 // Reads a text in which {year}, {holder} and {name} are blanks.
 pub fn parse(name: Str, text: Str) -> Reference {
   found = words.split(text)
+  parts = parts_of(found)
+  var counts = Map<Text, Int>()
+  for at, part in parts {
+    invariant every key: Text { (counts.get(key) else 0) == count_word(parts[..at], key) }
+
+    if part.blank is none { counts.increment(part.word.key) }
+  }
+
+  if counts.is_empty() { fail BadReference.no_words }
+  word_count = parts.count(part => part.blank is none)
+  first_sign = find_first_sign(parts, found)
+  Reference { name, parts, word_count, counts, first_sign }
+}
+
+pub fn parts_of(found: [Word]) -> List<Part> {
   var parts = List<Part>()
   for at, word in found {
     is_attached_to_brace = word.is_joined and at > 0 and found[at - 1].trail.ends_with("\{")
@@ -50,17 +65,7 @@ pub fn parse(name: Str, text: Str) -> Reference {
     }
   }
 
-  var counts = Map<Text, Int>()
-  for at, part in parts {
-    invariant every key: Text { (counts.get(key) else 0) == count_word(parts[..at], key) }
-
-    if part.blank is none { counts.increment(part.word.key) }
-  }
-
-  if counts.is_empty() { fail BadReference.no_words }
-  word_count = parts.count(part => part.blank is none)
-  first_sign = find_first_sign(parts, found)
-  Reference { name, parts, word_count, counts, first_sign }
+  parts
 }
 
 // `found` has the word of each part.
@@ -77,3 +82,27 @@ fn find_first_sign(parts: [Part], found: [Word]) -> Sign? {
 
 // A header with more added and missing words than this is too far from the reference.
 pub fn Reference.max_differences(self) -> Size { max(@word_count / 2, 1) }
+
+// A blank is only the same as a blank, so "{holder}" isn't the word in "the copyright holder".
+fn Part.is_same_as(self, other: Part) -> Bool {
+  @blank == other.blank and @word.key == other.word.key
+}
+
+pub fn Reference.has_at(self, wanted: [Part], start: Size) -> Bool {
+  start + wanted.size <= @parts.size
+    and every at, part in wanted { part.is_same_as(@parts[start + at]) }
+}
+
+// Returns the first spot that follows these parts, as the number of parts ahead of it.
+pub fn Reference.spot_after(self, wanted: [Part]) -> Size? {
+  claim if result is some(spot) { spot >= wanted.size and @has_at(wanted, spot - wanted.size) }
+  claim every start in 0..=@parts.size {
+    if @has_at(wanted, start) { result is some(spot) and spot <= start + wanted.size }
+  }
+
+  for start in 0..=@parts.size {
+    if @has_at(wanted, start) { return start + wanted.size }
+  }
+
+  none
+}

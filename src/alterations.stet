@@ -1,0 +1,62 @@
+// Changes to a reference, as the policy's entries name them.
+import ./references { Part }
+import ./words { Word }
+
+// What tells one change from another, in any header. `reference` is a position in the list of
+// references. The change has `spot` of its parts ahead of it, and drops the next `missing_count`.
+// `added` has the keys of the words that it puts there.
+pub data Alteration { reference: Size, spot: Size, missing_count: Size, added: List<Text> }
+
+// An entry's words. Those that it doesn't give are empty, as `after` is at the start.
+pub data Wording { added: List<Text>, missing: List<Part>, after: List<Part> }
+
+pub type BadWording = malformed | no_words
+
+BadWording is Shown {
+  fn text(self) -> Text {
+    match self {
+      :malformed => `expected added "WORDS", missing "WORDS" or "WORDS" in place of "WORDS", `
+        + `and then at the start or after "WORDS", with no " inside the words`
+      :no_words => "there are no words between a pair of quotes"
+    }
+  }
+}
+
+// Reads the change at the end of an entry, and returns what's ahead of it too. It goes from right
+// to left, since a path may have any punctuation, and the words may have any but a double quote.
+pub fn cut_wording(entry: Str) -> (Str, Wording) {
+  var rest = entry, wording = Wording { added: [], missing: [], after: [] }
+  if not cut_keyword(edit rest, "at the start") {
+    wording.after = references.parts_of(cut_quoted(edit rest))
+    if not cut_keyword(edit rest, "after") { fail BadWording.malformed }
+  }
+
+  quoted = cut_quoted(edit rest)
+  if cut_keyword(edit rest, "added") {
+    wording.added = words.keys(quoted)
+  } else if cut_keyword(edit rest, "missing") {
+    wording.missing = references.parts_of(quoted)
+  } else if cut_keyword(edit rest, "in place of") {
+    wording.missing = references.parts_of(quoted)
+    wording.added = words.keys(cut_quoted(edit rest))
+  } else {
+    fail BadWording.malformed
+  }
+
+  if not cut_keyword(edit rest, ":") { fail BadWording.malformed }
+  (rest, wording)
+}
+
+fn cut_keyword(edit text: Str, keyword: Str) -> Bool {
+  text = text.trim_end().strip_suffix(keyword) else return false
+  true
+}
+
+fn cut_quoted(edit text: Str) -> List<Word> {
+  if not cut_keyword(edit text, "\"") { fail BadWording.malformed }
+  (before, some(inside)) = text.cut_last('"') else fail BadWording.malformed
+  found = words.split(inside)
+  if found.is_empty() { fail BadWording.no_words }
+  text = before
+  found
+}
