@@ -22,6 +22,16 @@ BadWording is Shown {
   }
 }
 
+// Puts a change into words, as the report and an entry both do.
+pub fn describe(added: Str, missing: Str, after: Str) -> Text {
+  claim result.contains(added) and result.contains(missing)
+
+  place = if after.is_empty() { "at the start" } else { "after \"{after}\"" }
+  if missing.is_empty() { return "added \"{added}\" {place}" }
+  if added.is_empty() { return "missing \"{missing}\" {place}" }
+  "\"{added}\" in place of \"{missing}\" {place}"
+}
+
 // Reads the change at the end of an entry, and returns what's ahead of it too. It goes from right
 // to left, since a path may have any punctuation, and the words may have any but a double quote.
 pub fn cut_wording(entry: Str) -> (Str, Wording) {

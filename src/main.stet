@@ -1,6 +1,7 @@
 import cli
 import io
 import system
+import ./acceptance
 import ./inputs { BadInput, Inputs }
 import ./omissions
 import ./report { Report }
@@ -35,7 +36,8 @@ fn check(options: Options) -> u8 {
       licenses == options.licenses.path()
         and policy == options.policy.path()
         and notices == options.notices.path()
-        and any survey.survey(top, used) returned findings {
+        and any survey.survey(top, used) returned surveyed {
+          findings = acceptance.apply(surveyed, supplied.policy)
           left_out = omissions.find(findings, supplied.policy, supplied.notices)
           found = Report { findings, omissions: left_out }
           top == options.top.path()
@@ -60,7 +62,7 @@ fn check(options: Options) -> u8 {
   }
 
   supplied = inputs.read(options.licenses.path(), options.policy.path(), options.notices.path())
-  findings = survey.survey(options.top.path(), supplied)
+  findings = acceptance.apply(survey.survey(options.top.path(), supplied), supplied.policy)
   if findings.all(finding => finding.outcome is :skipped(_)) {
     fail BadInput { message: "{options.top.path()}: there are no source files to check" }
   }

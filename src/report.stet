@@ -1,5 +1,7 @@
 // Puts the findings into words, and into an exit code.
 import printf
+import ./acceptance
+import ./alterations
 import ./omissions { Mention, Omissions }
 import ./policy { Policy, Rule }
 import ./survey { Finding, Outcome }
@@ -7,14 +9,19 @@ import ./verdicts { Change, Verdict }
 
 pub data Report { findings: List<Finding>, omissions: Omissions }
 
-fn is_problem(outcome: Outcome) -> Bool { outcome is not :checked(:exact(_)) | :skipped(_) }
+fn is_problem(outcome: Outcome) -> Bool {
+  outcome is not :checked(:exact(_) | :accepted(_, _)) | :skipped(_)
+}
 
 pub fn Report.exit_code(self) -> u8 {
   claim (result == 0)
     == (@omissions.holders.is_empty()
       and @omissions.libraries.is_empty()
       and @omissions.libraries_with_no_notice.is_empty()
-      and every finding in @findings { finding.outcome is :checked(:exact(_)) | :skipped(_) })
+      and every finding in @findings {
+        finding.outcome is :checked(:exact(_) | :accepted(_, _)) | :skipped(_)
+      })
+
   claim (result == 2) == any finding in @findings { finding.outcome is :unreadable(_) }
 
   if @findings.any(finding => finding.outcome is :unreadable(_)) { return 2 }
@@ -38,6 +45,7 @@ pub fn Report.text(self, policy: Policy, shows_all: Bool) -> Text {
 
   lines.append(describe_libraries(@omissions))
   lines.append(describe_holders(@omissions.holders))
+  lines.append(acceptance.unused_lines(@findings, policy).map(line => "policy line {line}: unused"))
   if not lines.is_empty() { lines.push("") }
   lines.push(@summary())
   lines.push(summarize_omissions(@omissions))
@@ -53,7 +61,7 @@ spec fn tells_all(lines: [Text], report: Report) -> Bool {
 }
 
 spec fn tells_if_problem(lines: [Text], finding: Finding) -> Bool {
-  finding.outcome is :checked(:exact(_)) | :skipped(_)
+  finding.outcome is :checked(:exact(_) | :accepted(_, _)) | :skipped(_)
     or any at in 0..lines.size { tells_at(lines, at, finding) }
 }
 
@@ -111,10 +119,7 @@ fn describe_finding(finding: Finding, expected: [Text]) -> List<Text> {
   claim tells_at(result, 0, finding)
 
   var lines: List<Text> = ["{finding.path}: {describe(finding.outcome, expected)}"]
-  if finding.outcome is :checked(:altered(_, changes)) {
-    lines.append(changes.map(describe_change))
-  }
-
+  lines.append(finding.outcome.changes().map(describe_change))
   lines
 }
 
@@ -127,6 +132,7 @@ fn describe(outcome: Outcome, expected: [Text]) -> Text {
 
   match outcome {
     :checked(:exact(license)) => "exact: {license}"
+    :checked(:accepted(license, _)) => "accepted: {license}"
     :checked(:wrong_license(license)) => "wrong license: {license} ({expectation})"
     :checked(:altered(license, _)) if expected.has(license) => "altered: closest to {license}"
     :checked(:altered(license, _)) => "altered: closest to {license} ({expectation})"
@@ -140,11 +146,8 @@ fn describe(outcome: Outcome, expected: [Text]) -> Text {
 fn describe_change(change: Change) -> Text {
   claim result.contains(change.added) and result.contains(change.missing)
 
-  line = "  line {change.line}:"
-  place = if change.after.is_empty() { "at the start" } else { "after \"{change.after}\"" }
-  if change.missing.is_empty() { return "{line} added \"{change.added}\" {place}" }
-  if change.added.is_empty() { return "{line} missing \"{change.missing}\" {place}" }
-  "{line} \"{change.added}\" in place of \"{change.missing}\" {place}"
+  mark = if change.is_accepted { " (accepted)" } else { "" }
+  "  line {change.line}: {alterations.describe(change.added, change.missing, change.after)}{mark}"
 }
 
 fn describe_libraries(omissions: Omissions) -> List<Text> {
@@ -201,6 +204,7 @@ fn summarize_omissions(omissions: Omissions) -> Text {
 fn Report.summary(self) -> Text {
   counts = [
     (@findings.count(each => each.outcome is :checked(:exact(_))), "exact"),
+    (@findings.count(each => each.outcome is :checked(:accepted(_, _))), "accepted"),
     (@findings.count(each => each.outcome is :checked(:altered(_, _))), "altered"),
     (
       @findings.count(each => each.outcome is :checked(:wrong_license(_))),

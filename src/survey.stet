@@ -6,7 +6,7 @@ import ./headers { Header }
 import ./holders
 import ./inputs { BadInput, Inputs }
 import ./languages
-import ./verdicts { Verdict }
+import ./verdicts { Change, Verdict }
 
 // Why something needs no notice.
 pub table Skip | reason: Str {
@@ -20,6 +20,11 @@ pub table Skip | reason: Str {
 
 pub type Outcome = checked(Verdict) | skipped(Skip) | unreadable(reason: Text)
 
+pub fn Outcome.changes(self) -> [Change] {
+  :checked(:altered(_, changes) | :accepted(_, changes)) = self else return []
+  changes
+}
+
 // `path` is relative to the top of the tree.
 pub data Finding { path: Text, outcome: Outcome, holders: List<holders.Name> = [] }
 
@@ -29,6 +34,7 @@ pub spec fn is_finding_of(finding: Finding, entry: io.WalkEntry, inputs: Inputs)
     :checked(:exact(license)) => inputs.policy.expects(license, entry.name)
     :checked(:wrong_license(license)) => not inputs.policy.expects(license, entry.name)
     :checked(:altered(_, _) | :unrecognized(_) | :missing) | :unreadable(_) => true
+    :checked(:accepted(_, _)) => false
     :skipped(skip) => may_skip(skip, entry, inputs)
   }
 }

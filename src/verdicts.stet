@@ -1,20 +1,30 @@
 // Judges one file's header against the references and its folder's rule.
 import ./alignment { Alignment, Step }
+import ./alterations { Alteration }
 import ./headers { Header }
 import ./holders
 import ./matching
 import ./references { Part, Reference }
 import ./words { Word }
 
+// Only the policy's entries make a file accepted, after it's been judged (src/acceptance.stet).
 pub type Verdict =
   | exact(license: Text)
+  | accepted(license: Text, changes: List<Change>)
   | wrong_license(license: Text)  // word for word, but not expected in this folder
   | altered(license: Text, changes: List<Change>)
   | unrecognized(opening: Text)
   | missing
 
 // A run of differences, which comes `after` these words of the header. Any text may be empty.
-pub data Change { line: Int, missing: Text, added: Text, after: Text }
+pub data Change {
+  line: Int,
+  missing: Text,
+  added: Text,
+  after: Text,
+  alteration: Alteration,
+  is_accepted: Bool = false,
+}
 
 const opening_words = 8
 const context_words = 4
@@ -95,7 +105,7 @@ pub fn judge(header: Header, references: [Reference], expected: [Text]) -> Judgm
 
   steps = found.alignment.steps
   verdict: Verdict = if found.alignment.differences() > 0 {
-    :altered(reference.name, changes(steps, reference.parts, header.words))
+    :altered(reference.name, changes(steps, found.reference, reference.parts, header.words))
   } else if expected.has(reference.name) {
     :exact(reference.name)
   } else {
@@ -135,7 +145,8 @@ spec fn shows_all(changes: [Change], steps: [Step], parts: [Part], found: [Word]
   }
 }
 
-fn changes(steps: [Step], parts: [Part], found: [Word]) -> List<Change> {
+// `reference` is the position of the one that has these parts.
+fn changes(steps: [Step], reference: Size, parts: [Part], found: [Word]) -> List<Change> {
   claim shows_all(result, steps, parts, found)
 
   var changes = List<Change>(), first: Size = 0  // of the run of differences
@@ -146,7 +157,7 @@ fn changes(steps: [Step], parts: [Part], found: [Word]) -> List<Change> {
     if not step.is_difference() {
       first = at + 1
     } else if at + 1 == steps.size or not steps[at + 1].is_difference() {
-      changes.push(change_of(steps[first..at + 1], parts, found, steps[0].start))
+      changes.push(change_of(steps[first..at + 1], reference, parts, found, steps[0].start))
       first = at + 1
     }
   }
@@ -155,7 +166,13 @@ fn changes(steps: [Step], parts: [Part], found: [Word]) -> List<Change> {
 }
 
 // `run` is a run of differences, in a notice that begins at the word `notice_start`.
-fn change_of(run: [Step], parts: [Part], found: [Word], notice_start: Size) -> Change {
+fn change_of(
+  run: [Step],
+  reference: Size,
+  parts: [Part],
+  found: [Word],
+  notice_start: Size,
+) -> Change {
   claim every step in run {
     if step.is_difference() { shows(result, step, parts, found) }
   }
@@ -169,5 +186,11 @@ fn change_of(run: [Step], parts: [Part], found: [Word], notice_start: Size) -> C
     missing: words.phrase(missing),
     added: words.phrase(added),
     after: words.phrase(before),
+    alteration: Alteration {
+      reference,
+      spot: run[0].part,
+      missing_count: missing.size,
+      added: words.keys(added),
+    },
   }
 }

@@ -19,12 +19,24 @@ test "each verdict" {
     mit.replace("free of charge", "for a fee").replace("(c) 2019-2021", "(c)")
   )
     == :altered("MIT", [
-      Change { line: 1, missing: `{year}`, added: "", after: "Copyright (c)" },
+      Change {
+        line: 1,
+        missing: `{year}`,
+        added: "",
+        after: "Copyright (c)",
+        alteration: Alteration { reference: 3, spot: 2, missing_count: 1, added: [] },
+      },
       Change {
         line: 3,
         missing: "free of charge",
         added: "for a fee",
         after: "Permission is hereby granted",
+        alteration: Alteration {
+          reference: 3,
+          spot: 8,
+          missing_count: 3,
+          added: ["for", "a", "fee"],
+        },
       },
     ])
 }
@@ -176,7 +188,10 @@ test "words ahead of a whole copyright line are shown as added, and nothing else
   if 2 * words.split(title).size > reference.word_count {
     expect verdict is :unrecognized(_)
   } else {
-    expect verdict == :altered("MIT", [Change { line: 1, missing: "", added: title, after: "" }])
+    added = words.keys(words.split(title))
+    alteration = Alteration { reference: 0, spot: 0, missing_count: 0, added }
+    expect verdict
+      == :altered("MIT", [Change { line: 1, missing: "", added: title, after: "", alteration }])
   }
 }
 
