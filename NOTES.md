@@ -1,5 +1,8 @@
 # Notes
 
+## Open questions
+- Should a name right after a change need a credit while its file is still altered? In "Copyright 2020. All rights reserved. Bo Roe", Bo Roe isn't reported then, as before. Once the file is accepted he is, since the check would otherwise pass against rule 5. So pasting in a review can bring up a holder. That takes a name in a holder's blank, with "Copyright" or its symbol somewhere ahead of it, and not a sample such as `<name>`.
+
 ## Rules that must always hold
 1. Rewrapping a notice, or changing its comment style, never changes its verdict, unless the restyling joins a description to the notice's comment, or splits one off, or puts a lone `-`, `;`, `:` or `/` against a line's last word. That's the word's punctuation.
 2. A header with a word added or missing outside the blanks is never called exact, and I'm shown that word.

@@ -20,7 +20,11 @@ fn accept_changes(finding: Finding, policy: Policy) -> Finding {
     return Finding { ..finding, outcome: :checked(:altered(license, marked)) }
   }
 
-  Finding { ..finding, outcome: :checked(:accepted(license, marked)) }
+  Finding {
+    ..finding,
+    outcome: :checked(:accepted(license, marked)),
+    holders: finding.holders + finding.doubtful_holders,
+  }
 }
 
 // Returns the lines of the entries that did nothing for these findings, which `apply` returned.

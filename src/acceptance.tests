@@ -123,3 +123,35 @@ test "an entry whose words the reference doesn't have there stops the check" wit
     }
   })
 }
+
+// Changes that come right before the holder's blank, and the holder whom each header names.
+table Lead    | line: Str                                     | change: Str                                  | holder: Str {
+  remark      | "Copyright 2020. All rights reserved. Cy Doe" | `added "All rights reserved" after "{year}"` | "Cy Doe"
+  no_year     | "Copyright Cy Doe"                            | `missing "{year}" after "Copyright"`         | "Cy Doe"
+  lower_case  | "Copyright cy doe"                            | `missing "{year}" after "Copyright"`         | "cy doe"
+  odd_name    | "Copyright 2020 No Starch Press"              | `added "No" after "{year}"`                  | "No Starch Press"
+  sample      | `Copyright {yyyy} {name}`                     | `missing "{year}" after "Copyright"`         | ""
+  description | "String Padding"                              | `missing "Copyright {year}" at the start`    | ""
+}
+
+test "an accepted change doesn't hide the holder who comes after it" with scenarios {
+  lead = each(Lead.all)
+  with_policy("folder . = Tiny\naccept . = Tiny: {lead.change}", () => {
+    write_source("a.c", "{lead.line}\n{sample_tree.tiny_terms}")
+    expect run_check()
+      == if lead.holder.is_empty() {
+        CommandResult { stdout: "Files: 1 accepted.\n{none_left_out}" }
+      } else {
+        CommandResult {
+          exit_code: 1,
+          stdout: """
+            a.c:1: not in the notices: holder "{lead.holder}"
+
+            Files: 1 accepted.
+            Left out of the notices: 1 holder, 0 libraries.
+
+            """,
+        }
+      }
+  })
+}

@@ -129,6 +129,20 @@ pub fn find(words: [Word], steps: [Step], parts: [Part]) -> List<Name> {
   names
 }
 
+// Returns the further names in the {holder} blanks of an altered header, which `find` didn't list
+// among those `known` because they come right after a difference. A header that passes mustn't
+// hide them. With no sign ahead of them, or as a sample's "<name>", they're still no holders.
+pub fn find_doubtful(words: [Word], steps: [Step], parts: [Part], known: [Name]) -> List<Name> {
+  has_doubt = holder_fills(steps, parts).any(
+    fill => not fill.is_sure
+      and words[..fill.start].any(blanks.is_sign_word)
+      and begins_undated_name(words, fill.start)
+  )
+  if not has_doubt { return [] }
+  find(words, steps.filter(step => not step.is_difference()), parts)
+    .filter(name => not known.any(other => other.has(name[0])))
+}
+
 fn is_sign(words: [Word], at: Size) -> Bool {
   blanks.is_copyright_sign(words, at) or words[at].key == "filecopyrighttext"  // SPDX's tag
 }

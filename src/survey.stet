@@ -26,7 +26,12 @@ pub fn Outcome.changes(self) -> [Change] {
 }
 
 // `path` is relative to the top of the tree.
-pub data Finding { path: Text, outcome: Outcome, holders: List<holders.Name> = [] }
+pub data Finding {
+  path: Text,
+  outcome: Outcome,
+  holders: List<holders.Name> = [],
+  doubtful_holders: List<holders.Name> = [],
+}
 
 // Returns whether the finding is the entry's, and lets it off only as the rules allow.
 pub spec fn is_finding_of(finding: Finding, entry: io.WalkEntry, inputs: Inputs) -> Bool {
@@ -160,7 +165,12 @@ fn examine(entry: io.WalkEntry, inputs: Inputs) -> Finding {
   }
 
   judgment = verdicts.judge(header, inputs.references, inputs.policy.licenses_for(path))
-  Finding { path, outcome: :checked(judgment.verdict), holders: judgment.holders }
+  Finding {
+    path,
+    outcome: :checked(judgment.verdict),
+    holders: judgment.holders,
+    doubtful_holders: judgment.doubtful_holders,
+  }
 }
 
 // Returns whether a link's target is a regular file other than one of the check's inputs.

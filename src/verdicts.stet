@@ -29,7 +29,12 @@ pub data Change {
 const opening_words = 8
 const context_words = 4
 
-pub data Judgment { verdict: Verdict, holders: List<holders.Name> }
+// `doubtful_holders` only count if the header's changes are accepted.
+pub data Judgment {
+  verdict: Verdict,
+  holders: List<holders.Name>,
+  doubtful_holders: List<holders.Name> = [],
+}
 
 pub fn judge(header: Header, references: [Reference], expected: [Text]) -> Judgment {
   claim (result.verdict is :missing) == header.words.is_empty()
@@ -112,7 +117,9 @@ pub fn judge(header: Header, references: [Reference], expected: [Text]) -> Judgm
     :wrong_license(reference.name)
   }
 
-  Judgment { verdict, holders: holders.find(header.words, steps, reference.parts) }
+  names = holders.find(header.words, steps, reference.parts)
+  doubtful_holders = holders.find_doubtful(header.words, steps, reference.parts, names)
+  Judgment { verdict, holders: names, doubtful_holders }
 }
 
 spec fn has_notice(header: Header, references: [Reference], license: Str) -> Bool {
