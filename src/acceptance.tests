@@ -1,5 +1,5 @@
 // These tests run the real main on a simulated machine.
-import server/scenarios { CommandResult, write_file }
+import server/scenarios { CommandResult, main_host, write_file }
 import ./sample_tree { none_left_out, notice, run_check, with_policy, write_source }
 
 const reserved = `added "All Rights Reserved" after "{holder}"`
@@ -153,5 +153,127 @@ test "an accepted change doesn't hide the holder who comes after it" with scenar
             """,
         }
       }
+  })
+}
+
+test "a library's license file covers its bare files, and no others" with scenarios {
+  policy = """
+    folder . = Tiny
+    library vendor/pad = Tiny
+    library vendor/pad/ring = Tiny
+    accept . = no notice
+    accept vendor = Tiny: added "Tiny License" at the start
+    """
+  with_policy(policy, () => {
+    write_source("main.c", "")
+    write_file("tree/vendor/pad/LICENSE", "Tiny License\n\n{notice()}")
+    write_source("vendor/pad/a.c", "")
+    write_source("vendor/pad/lib/b.c", "Pads a string.")
+    write_source("vendor/pad/lib/c.c", "Not for commercial use.")
+    write_source("vendor/pad/lib/d.c", "© 2021 Bo Roe")
+    write_source("vendor/pad/ring/e.c", "")
+    expect run_check("--all") == CommandResult {
+      exit_code: 1,
+      stdout: """
+        main.c: missing: no notice (expected Tiny)
+        vendor/pad/LICENSE: accepted: Tiny
+          line 1: added "Tiny License" at the start (accepted)
+        vendor/pad/a.c: covered: by vendor/pad/LICENSE
+        vendor/pad/lib/b.c: covered: by vendor/pad/LICENSE
+        vendor/pad/lib/c.c: unrecognized: begins "Not for commercial use" (expected Tiny)
+        vendor/pad/lib/d.c: unrecognized: begins "© 2021 Bo Roe" (expected Tiny)
+        vendor/pad/ring/e.c: missing: no notice (expected Tiny)
+
+        Files: 1 accepted, 2 covered, 2 unrecognized, 2 missing.
+        {none_left_out}
+        """,
+    }
+  })
+}
+
+test "a file is only covered if its deepest rule is a library's whose license files all pass"
+    with scenarios {
+  policy = """
+    library pad = Tiny
+    library ring = Tiny
+    folder ring/extra = Other
+    accept pad = no notice
+    accept ring = no notice
+    """
+  with_policy(policy, () => {
+    write_file("tree/pad/COPYING", notice(terms: sample_tree.other_terms))
+    for path in ["pad/LICENSE", "ring/COPYING", "ring/LICENSE"] {
+      write_file("tree/{path}", notice())
+    }
+
+    write_source("pad/a.c", "")
+    write_file("tree/ring/b.c", "")
+    write_source("ring/extra/c.c", "")
+    expect run_check("--all") == CommandResult {
+      exit_code: 1,
+      stdout: """
+        pad/COPYING: wrong license: Other (expected Tiny)
+        pad/LICENSE: exact: Tiny
+        pad/a.c: missing: no notice (expected Tiny)
+        ring/COPYING: exact: Tiny
+        ring/LICENSE: exact: Tiny
+        ring/b.c: covered: by ring/COPYING
+        ring/extra/c.c: missing: no notice (expected Other)
+        policy line 4: unused
+
+        Files: 3 exact, 1 covered, 1 with the wrong license, 2 missing.
+        {none_left_out}
+        """,
+    }
+  })
+}
+
+const whole_library = "library . = Tiny as pad\naccept . = no notice\nignore COPYING.old\n"
+
+test "a header with a legal word, a sign or a holder in any comment isn't covered" with scenarios {
+  comment =
+    each("// UNLICENSED", "// © 2021", "/** @license Zeta */", "// FileCopyrightText: Ann Lee")
+  with_policy(whole_library, () => {
+    write_file("tree/LICENSE", notice())
+    write_file("tree/a.c", "// Pads a string.\n\n{comment}\nint x;")
+    expect run_check().stdout.starts_with("a.c: unrecognized")
+  })
+}
+
+test "a license file is never covered, and only counts if it's checked and directly in the folder"
+    with scenarios {
+  with_policy(whole_library, () => {
+    write_source("a.c", "")
+    write_file("tree/COPYING.old", notice())
+    write_file("tree/LICENSES/Tiny.txt", notice())
+    expect run_check().stdout.starts_with("a.c: missing")
+
+    write_file("tree/LICENSE", notice())
+    write_file("tree/LICENSE.pyc", "\0")
+    write_file("tree/LICENSES/.gitkeep", "")
+    expect run_check() == CommandResult {
+      exit_code: 1,
+      stdout: """
+        LICENSES/.gitkeep: missing: no notice (expected Tiny)
+
+        Files: 2 exact, 1 covered, 1 missing, 2 skipped.
+        {none_left_out}
+        """,
+    }
+  })
+}
+
+test "no file is covered if any one call to the disk for its library's license fails"
+    with scenarios {
+  with_policy(whole_library, () => {
+    write_source("a.c", "")
+    for name in ["COPYING", "LICENSE"] { write_file("tree/{name}", notice()) }
+    call = each(0..=60)
+    main_host().edit_disk(disk => disk.failing_calls = [call])
+    result = run_check("--all")
+    has_failed = main_host().edit_disk(disk => disk.failing_calls.is_empty())
+    expect result.exit_code == if has_failed { 2 } else { 0 }
+    expect result.stdout.contains("a.c: covered: by COPYING") == not has_failed
+    expect call < 60 or not has_failed
   })
 }

@@ -15,8 +15,9 @@ pub type BadWording = malformed | no_words
 BadWording is Shown {
   fn text(self) -> Text {
     match self {
-      :malformed => `expected added "WORDS", missing "WORDS" or "WORDS" in place of "WORDS", `
-        + `and then at the start or after "WORDS", with no " inside the words`
+      :malformed => `expected PATH = no notice, or PATH = LICENSE: with added "WORDS", `
+        + `missing "WORDS" or "WORDS" in place of "WORDS", and then at the start or after "WORDS". `
+        + `Inside the words, write ' for "`
       :no_words => "there are no words between a pair of quotes"
     }
   }

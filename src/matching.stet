@@ -330,7 +330,7 @@ fn bounds_of(header: Header) -> Bounds {
   Bounds { starts, ends }
 }
 
-fn is_legal(words: [Word], at: Size) -> Bool {
+pub fn is_legal(words: [Word], at: Size) -> Bool {
   require at < words.size
 
   blanks.is_legal_term(words[at])

@@ -12,10 +12,13 @@ pub data Rule { folder: Text, licenses: List<Text>, library: Text? = none }
 // top of the tree.
 pub data Entry { line: Int, path: Text }
 
+// What an entry accepts.
+pub type Subject = change(Alteration) | no_notice
+
 pub type Policy {
   pub readonly rules: List<Rule>,
   pub readonly owners: List<Text>,  // holders who need no credit
-  pub readonly accepted: Map<Alteration, List<Entry>>,
+  pub readonly accepted: Map<Subject, List<Entry>>,
   ignored: glob.Gitignore,
 }
 
@@ -27,7 +30,7 @@ BadPolicy is Shown {
 
 pub fn parse(text: Str, known: [Reference]) -> Policy {
   known_licenses = known.map(reference => reference.name)
-  var accepted = Map<Alteration, List<Entry>>()
+  var accepted = Map<Subject, List<Entry>>()
   var rules = List<Rule>(), owners = List<Text>(), patterns = ".git\n.hg\n.svn\n"
   for index, written in text.lines() {
     line = index + 1
@@ -37,9 +40,9 @@ pub fn parse(text: Str, known: [Reference]) -> Policy {
       ["owner", name] => owners.push(name)
       ["ignore", pattern] => patterns.add("{pattern}\n")
       ["accept", rest] => {
-        (path, named) = parse_change(rest, known, line)
-        for alteration in named {
-          accepted.get_or_insert(alteration, []).push(Entry { line, path })
+        (path, subjects) = parse_entry(rest, known, line)
+        for subject in subjects {
+          accepted.get_or_insert(subject, []).push(Entry { line, path })
         }
       }
       [kind, rest] if kind is "folder" | "library" => {
@@ -95,9 +98,14 @@ fn unknown_license(name: Str, line: Int) -> BadPolicy {
   BadPolicy { line, message: "no reference text is named \"{name}\"" }
 }
 
-// Reads "PATH = LICENSE: CHANGE PLACE". Two references may have one name, as MIT and MIT.txt do, so
-// it returns the alteration of each that has the place and the missing words.
-fn parse_change(text: Str, known: [Reference], line: Int) -> (Text, List<Alteration>) {
+// Reads "PATH = no notice" or "PATH = LICENSE: CHANGE PLACE". Two references may have one name, as
+// MIT and MIT.txt do, so it returns the alteration of each that has the place and the missing
+// words.
+fn parse_entry(text: Str, known: [Reference], line: Int) -> (Text, List<Subject>) {
+  if text.cut_last('=').1?.trim() == "no notice" {
+    return (cut_path(text, line).0.join("/"), [:no_notice])
+  }
+
   (head, wording) = alterations.cut_wording(text) catch e {
     fail BadPolicy {
       line,
@@ -133,7 +141,7 @@ fn parse_change(text: Str, known: [Reference], line: Int) -> (Text, List<Alterat
     fail BadPolicy { line, message: "{license} doesn't have the missing words at that place" }
   }
 
-  (names.join("/"), named)
+  (names.join("/"), named.map(alteration => Subject.change(alteration)))
 }
 
 // Returns whether the file is the entry's own, or is somewhere below its folder.
@@ -142,8 +150,8 @@ pub fn Entry.applies_to(self, file: Str) -> Bool {
 }
 
 // Returns the lines of the entries that accept this in the file.
-pub fn Policy.lines_accepting(self, alteration: Alteration, file: Str) -> List<Int> {
-  entries = @accepted.get(alteration) else return []
+pub fn Policy.lines_accepting(self, subject: Subject, file: Str) -> List<Int> {
+  entries = @accepted.get(subject) else return []
   entries.filter_map(entry => if entry.applies_to(file) { entry.line } else { none })
 }
 

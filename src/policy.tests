@@ -59,7 +59,7 @@ fn read_change(change: Str) -> Text {
     return e.message.cut(',').0
   }
 
-  [read] = policy.accepted.keys() else panic("expected one alteration")
+  [:change(read)] = policy.accepted.keys() else panic("expected one alteration")
   "{read.spot} -{read.missing_count} +{read.added.join(" ")}"
 }
 
@@ -88,6 +88,11 @@ test "a malformed entry is refused, with its line" {
     "a",
     "a = MIT",
     "a = MIT:",
+    "no notice",
+    "= no notice",
+    "../a = no notice",
+    "a = no notices",
+    "a = MIT: no notice",
     `a = MIT added "x" at the start`,
     `a MIT: added "x" at the start`,
     `= MIT: added "x" at the start`,
@@ -113,16 +118,19 @@ test "entries add up, and each applies to its own file or folder" {
   text = paths.map(path => "accept {path} = Zlib: missing \"Use\" at the start").join("\n")
   policy = parse(text, known())
   change = Alteration { reference: 1, spot: 0, missing_count: 1, added: [] }
-  expect policy.lines_accepting(change, "src/a.c") == [1, 2, 3]
-  expect policy.lines_accepting(change, "src/a.cc") == [1, 2]
-  expect policy.lines_accepting(change, each("src2/a.c", "lib/src/a.c", "sr")) == [1]
-  expect policy.lines_accepting(change, `a = "b": c/d`) == [1, 4]
-  expect policy.lines_accepting(Alteration { ..change, reference: 0 }, "src/a.c") == []
+  expect policy.lines_accepting(:change(change), "src/a.c") == [1, 2, 3]
+  expect policy.lines_accepting(:change(change), "src/a.cc") == [1, 2]
+  expect policy.lines_accepting(:change(change), each("src2/a.c", "lib/src/a.c", "sr")) == [1]
+  expect policy.lines_accepting(:change(change), `a = "b": c/d`) == [1, 4]
+  expect policy.lines_accepting(:change(Alteration { ..change, reference: 0 }), "src/a.c") == []
+  expect policy.lines_accepting(:no_notice, "src/a.c") == []
 }
 
 test "an entry applies to each reference of its name, at that one's own spot" {
   texts = ["Keep this list", "Keep nothing", "Please keep this list"]
   twins = texts.map(text => references.parse("MIT", text))
   policy = parse(`accept . = MIT: missing "list" after "this"`, twins)
-  expect policy.accepted.keys().map(each => (each.reference, each.spot)) == [(0, 2), (2, 3)]
+  first = Alteration { reference: 0, spot: 2, missing_count: 1, added: [] }
+  expect policy.accepted.keys()
+    == [:change(first), :change(Alteration { ..first, reference: 2, spot: 3 })]
 }

@@ -10,7 +10,7 @@ import ./verdicts { Change, Verdict }
 pub data Report { findings: List<Finding>, omissions: Omissions }
 
 fn is_problem(outcome: Outcome) -> Bool {
-  outcome is not :checked(:exact(_) | :accepted(_, _)) | :skipped(_)
+  outcome is not :checked(:exact(_) | :accepted(_, _) | :covered(_)) | :skipped(_)
 }
 
 pub fn Report.exit_code(self) -> u8 {
@@ -19,7 +19,7 @@ pub fn Report.exit_code(self) -> u8 {
       and @omissions.libraries.is_empty()
       and @omissions.libraries_with_no_notice.is_empty()
       and every finding in @findings {
-        finding.outcome is :checked(:exact(_) | :accepted(_, _)) | :skipped(_)
+        finding.outcome is :checked(:exact(_) | :accepted(_, _) | :covered(_)) | :skipped(_)
       })
 
   claim (result == 2) == any finding in @findings { finding.outcome is :unreadable(_) }
@@ -61,7 +61,7 @@ spec fn tells_all(lines: [Text], report: Report) -> Bool {
 }
 
 spec fn tells_if_problem(lines: [Text], finding: Finding) -> Bool {
-  finding.outcome is :checked(:exact(_) | :accepted(_, _)) | :skipped(_)
+  finding.outcome is :checked(:exact(_) | :accepted(_, _) | :covered(_)) | :skipped(_)
     or any at in 0..lines.size { tells_at(lines, at, finding) }
 }
 
@@ -133,6 +133,7 @@ fn describe(outcome: Outcome, expected: [Text]) -> Text {
   match outcome {
     :checked(:exact(license)) => "exact: {license}"
     :checked(:accepted(license, _)) => "accepted: {license}"
+    :checked(:covered(license_file)) => "covered: by {license_file}"
     :checked(:wrong_license(license)) => "wrong license: {license} ({expectation})"
     :checked(:altered(license, _)) if expected.has(license) => "altered: closest to {license}"
     :checked(:altered(license, _)) => "altered: closest to {license} ({expectation})"
@@ -205,6 +206,7 @@ fn Report.summary(self) -> Text {
   counts = [
     (@findings.count(each => each.outcome is :checked(:exact(_))), "exact"),
     (@findings.count(each => each.outcome is :checked(:accepted(_, _))), "accepted"),
+    (@findings.count(each => each.outcome is :checked(:covered(_))), "covered"),
     (@findings.count(each => each.outcome is :checked(:altered(_, _))), "altered"),
     (
       @findings.count(each => each.outcome is :checked(:wrong_license(_))),

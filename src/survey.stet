@@ -31,6 +31,12 @@ pub data Finding {
   outcome: Outcome,
   holders: List<holders.Name> = [],
   doubtful_holders: List<holders.Name> = [],
+  is_bare: Bool = false,  // whether a library's license file could stand in for its notice
+}
+
+// One that was skipped doesn't count.
+pub fn Finding.is_license_file(self) -> Bool {
+  @outcome is not :skipped(_) and languages.kind_of(@path) is :license_text
 }
 
 // Returns whether the finding is the entry's, and lets it off only as the rules allow.
@@ -39,7 +45,7 @@ pub spec fn is_finding_of(finding: Finding, entry: io.WalkEntry, inputs: Inputs)
     :checked(:exact(license)) => inputs.policy.expects(license, entry.name)
     :checked(:wrong_license(license)) => not inputs.policy.expects(license, entry.name)
     :checked(:altered(_, _) | :unrecognized(_) | :missing) | :unreadable(_) => true
-    :checked(:accepted(_, _)) => false
+    :checked(:accepted(_, _) | :covered(_)) => false
     :skipped(skip) => may_skip(skip, entry, inputs)
   }
 }
@@ -170,6 +176,7 @@ fn examine(entry: io.WalkEntry, inputs: Inputs) -> Finding {
     outcome: :checked(judgment.verdict),
     holders: judgment.holders,
     doubtful_holders: judgment.doubtful_holders,
+    is_bare: judgment.is_bare(header) and languages.kind_of(path) is not :license_text,
   }
 }
 

@@ -7,10 +7,12 @@ import ./matching
 import ./references { Part, Reference }
 import ./words { Word }
 
-// Only the policy's entries make a file accepted, after it's been judged (src/acceptance.stet).
+// Only the policy's entries make a file accepted or covered, after it's been judged
+// (src/acceptance.stet).
 pub type Verdict =
   | exact(license: Text)
   | accepted(license: Text, changes: List<Change>)
+  | covered(license_file: Text)
   | wrong_license(license: Text)  // word for word, but not expected in this folder
   | altered(license: Text, changes: List<Change>)
   | unrecognized(opening: Text)
@@ -120,6 +122,13 @@ pub fn judge(header: Header, references: [Reference], expected: [Text]) -> Judgm
   names = holders.find(header.words, steps, reference.parts)
   doubtful_holders = holders.find_doubtful(header.words, steps, reference.parts, names)
   Judgment { verdict, holders: names, doubtful_holders }
+}
+
+// Returns whether nothing in the header speaks of terms or of a holder.
+pub fn Judgment.is_bare(self, header: Header) -> Bool {
+  @verdict is :missing | :unrecognized(_)
+    and @holders.is_empty()
+    and every at in 0..header.words.size { not matching.is_legal(header.words, at) }
 }
 
 spec fn has_notice(header: Header, references: [Reference], license: Str) -> Bool {
