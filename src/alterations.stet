@@ -1,5 +1,5 @@
 // Changes to a reference, as the policy's entries name them.
-import ./references { Part }
+import ./references { Part, Reference }
 import ./words { Word }
 
 // What tells one change from another, in any header. `reference` is a position in the list of
@@ -31,6 +31,32 @@ pub fn describe(added: Str, missing: Str, after: Str) -> Text {
   if missing.is_empty() { return "added \"{added}\" {place}" }
   if added.is_empty() { return "missing \"{missing}\" {place}" }
   "\"{added}\" in place of \"{missing}\" {place}"
+}
+
+// Returns the change as an entry has it. `added` is how to spell its added words.
+pub fn write(alteration: Alteration, added: Str, reference: Reference) -> Text {
+  missing = reference.parts[alteration.spot..][..alteration.missing_count]
+  after = place_of(alteration.spot, reference)
+  describe(
+    quotable(added),
+    quotable(references.phrase(missing)),
+    quotable(references.phrase(after)),
+  )
+}
+
+fn quotable(phrase: Str) -> Text { phrase.replace("\"", "'") }
+
+const place_words = 4
+
+// Returns the parts ahead of the spot, with enough of them that no earlier spot follows the same.
+fn place_of(spot: Size, reference: Reference) -> [Part] {
+  require spot <= reference.parts.size
+
+  claim reference.spot_after(result) == spot
+
+  var start = max(spot - place_words, 0)
+  while reference.spot_after(reference.parts[start..spot]) != spot { start -= 1 }
+  reference.parts[start..spot]
 }
 
 // Reads the change at the end of an entry, and returns what's ahead of it too. It goes from right

@@ -16,6 +16,7 @@ data Options {
   policy: cli.File,    // the license that's expected in each folder
   notices: cli.File,   // the credits that ship with the product
   shows_all: Bool,     // also list the files that pass or are skipped
+  is_review: Bool,     // in place of the report, print entries that would accept what was found
 }
 
 Options is cli.Cli {
@@ -23,7 +24,8 @@ Options is cli.Cli {
   licenses as "--licenses FOLDER",
   policy as "--policy FILE",
   notices as "--notices FILE",
-  shows_all as "-a --all"
+  shows_all as "-a --all",
+  is_review as "--review"
 }
 
 // The check never changes a file.
@@ -42,7 +44,7 @@ fn check(options: Options) -> u8 {
           found = Report { findings, omissions: left_out }
           top == options.top.path()
             and identical(used, supplied)
-            and io.printed() == found.text(supplied.policy, options.shows_all).bytes
+            and io.printed() == page_of(found, supplied, options).bytes
             and result == found.exit_code()
         }
     }
@@ -72,8 +74,16 @@ fn check(options: Options) -> u8 {
     omissions: omissions.find(findings, supplied.policy, supplied.notices),
   }
 
-  io.with_stdout(print => print(found.text(supplied.policy, options.shows_all)))
+  io.with_stdout(print => print(page_of(found, supplied, options)))
   found.exit_code()
+}
+
+fn page_of(found: Report, supplied: Inputs, options: Options) -> Text {
+  if options.is_review {
+    return found.review_text(supplied.policy, supplied.references)
+  }
+
+  found.text(supplied.policy, options.shows_all)
 }
 
 spec fn passes(entry: io.WalkEntry, findings: [Finding], supplied: Inputs) -> Bool {

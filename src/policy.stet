@@ -144,15 +144,16 @@ fn parse_entry(text: Str, known: [Reference], line: Int) -> (Text, List<Subject>
   (names.join("/"), named.map(alteration => Subject.change(alteration)))
 }
 
-// Returns whether the file is the entry's own, or is somewhere below its folder.
-pub fn Entry.applies_to(self, file: Str) -> Bool {
-  @path.is_empty() or file.starts_with(@path) and file.get(@path.size) is none | some('/')
+// Returns whether `path`, which is spelled as in an Entry, is the file's own or a folder's above
+// it.
+pub fn is_within(file: Str, path: Str) -> Bool {
+  path.is_empty() or file.starts_with(path) and file.get(path.size) is none | some('/')
 }
 
 // Returns the lines of the entries that accept this in the file.
 pub fn Policy.lines_accepting(self, subject: Subject, file: Str) -> List<Int> {
   entries = @accepted.get(subject) else return []
-  entries.filter_map(entry => if entry.applies_to(file) { entry.line } else { none })
+  entries.filter_map(entry => if is_within(file, entry.path) { entry.line } else { none })
 }
 
 // Returns the rule of the deepest folder that the file is in.

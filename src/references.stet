@@ -68,6 +68,16 @@ pub fn parts_of(found: [Word]) -> List<Part> {
   parts
 }
 
+// Returns the parts on one line, with each blank in its braces. Where a blank touches the word
+// before it, as in "(c){year}", its opening brace is that word's punctuation.
+pub fn phrase(parts: [Part]) -> Text {
+  first = parts.first() else return ""
+  brace = if first.blank is none or first.word.lead.ends_with("\{") { "" } else { "\{" }
+  var found = parts.map(part => part.word)
+  found[found.size - 1].trail = parts[parts.size - 1].word.trail.trim_suffix("\{")
+  "{brace}{words.phrase(found)}"
+}
+
 // `found` has the word of each part.
 fn find_first_sign(parts: [Part], found: [Word]) -> Sign? {
   for at, word in found {

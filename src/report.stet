@@ -4,6 +4,8 @@ import ./acceptance
 import ./alterations
 import ./omissions { Mention, Omissions }
 import ./policy { Policy, Rule }
+import ./references { Reference }
+import ./review
 import ./survey { Finding, Outcome }
 import ./verdicts { Change, Verdict }
 
@@ -50,6 +52,14 @@ pub fn Report.text(self, policy: Policy, shows_all: Bool) -> Text {
   lines.push(@summary())
   lines.push(summarize_omissions(@omissions))
   prove tells_all(lines, self)
+  page_of(lines)
+}
+
+// Returns entries and comments, which can be pasted into the policy as they are.
+pub fn Report.review_text(self, policy: Policy, known: [Reference]) -> Text {
+  var lines = review.lines(@findings, policy, known)
+  lines.push("# {@summary()}")
+  lines.push("# {summarize_omissions(@omissions)}")
   page_of(lines)
 }
 

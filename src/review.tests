@@ -1,0 +1,84 @@
+// These tests run the real main on a simulated machine.
+import server/scenarios { CommandResult, read_file, write_file }
+import ./sample_tree { none_left_out, notice, run_check, with_policy, write_source }
+
+// Adds all that the review prints to the policy, and returns its entries.
+fn paste_review() -> List<Text> {
+  printed = run_check("--review").stdout
+  write_file("policy", "{read_file("policy") else ""}\n{printed}")
+  printed.lines().filter(line => not line.starts_with("#")).map(line => "{line}")
+}
+
+test "a place has as many words as it takes, and no double quotes" with scenarios {
+  terms = """
+    Copies of the source must keep this list of terms.
+    Copies of a binary must keep this list of terms.
+    The work comes "as is" with no warranty.
+    """
+  policy =
+    "folder . = Twice\naccept . = Twice: \"conditions\" in place of \"terms\" after \"list of\""
+  with_policy(policy, () => {
+    write_file("licenses/Twice.txt", "Copyright \{year} \{holder}\n{terms}")
+    write_source("a.c", notice(terms: terms.replace("terms.\nCopies", "conditions.\nCopies")))
+    write_source("b.c", notice(terms: terms.replace("terms.\nThe", "conditions.\nThe")))
+    write_source("c.c", notice(terms: terms.replace("no warranty", "a warranty")))
+    expect run_check("--review") == CommandResult {
+      exit_code: 1,
+      stdout: """
+        # 1 file, first b.c
+        accept b.c = Twice: "conditions" in place of "terms" after "binary must keep this list of"
+        # 1 file, first c.c
+        accept c.c = Twice: "a" in place of "no" after "comes 'as is' with"
+        # Files: 1 accepted, 2 altered.
+        # {none_left_out}
+        """,
+    }
+
+    _ = paste_review()
+    expect run_check("--review --all")
+      == CommandResult { stdout: "# Files: 3 accepted.\n# {none_left_out}" }
+  })
+}
+
+test "a review leaves out a license that isn't expected, and keeps the exit code" with scenarios {
+  with_policy("folder . = Tiny", () => {
+    write_source("a.c", notice("Cy Doe. All Rights Reserved", sample_tree.other_terms))
+    expect run_check("--review") == CommandResult {
+      exit_code: 1,
+      stdout: "# Files: 1 altered.\n# Left out of the notices: 1 holder, 0 libraries.\n",
+    }
+  })
+}
+
+table OddPath    | path: Str                         | written: Str {
+  signs          | `a = Tiny: "b" #c/d=e.c`          | `a = Tiny: "b" #c/d=e.c`
+  like_cover     | "a = no notice"                   | "a = no notice"
+  leading_space  | " a/b.c"                          | "./ a/b.c"
+  trailing_space | "a/b "                            | "a/b /"
+  line_break     | "a/b\naccept . = no notice\n/c.c" | "a"
+  tab            | "\ta.c"                           | "."
+}
+
+test "an entry is read back, whatever the file's name" with scenarios {
+  odd = each(OddPath.all)
+  with_policy("folder . = Tiny", () => {
+    write_source(odd.path, notice().replace("use and", "use, sell and"))
+    expect paste_review() == [
+      `accept PATH = Tiny: added "sell" after "{holder} You may use"`.replace("PATH", odd.written),
+    ]
+    expect run_check() == CommandResult { stdout: "Files: 1 accepted.\n{none_left_out}" }
+  })
+}
+
+test "a blank has both its braces, even where it touches the word before" with scenarios {
+  with_policy("folder . = Tiny", () => {
+    write_file("licenses/Tiny.txt", "Copyright (c)\{year},\{holder}\n{sample_tree.tiny_terms}")
+    write_source("a.c", notice().replace("2020", "(c)"))
+    write_source("b.c", notice().replace("2020", "(c) 2020").replace("use and", "use \"\{x}\" and"))
+    expect paste_review() == [
+      `accept a.c = Tiny: missing "{year}" after "Copyright (c)"`,
+      `accept b.c = Tiny: added "'{x}'" after "{holder} You may use"`,
+    ]
+    expect run_check() == CommandResult { stdout: "Files: 2 accepted.\n{none_left_out}" }
+  })
+}
