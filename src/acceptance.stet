@@ -15,7 +15,7 @@ fn accept_changes(finding: Finding, policy: Policy) -> Finding {
   if not policy.licenses_for(finding.path).has(license) { return finding }
   marked = changes.map(change => Change {
     ..change,
-    is_accepted: not policy.lines_accepting(:change(change.alteration), finding.path).is_empty(),
+    is_accepted: policy.accepts(:change(change.alteration), finding.path),
   })
 
   if not marked.all(change => change.is_accepted) {
@@ -52,9 +52,7 @@ fn covers_by_folder(findings: [Finding]) -> Map<Text, Text> {
 }
 
 fn cover(finding: Finding, covers: Map<Text, Text>, policy: Policy) -> Finding {
-  if not finding.is_bare or policy.lines_accepting(:no_notice, finding.path).is_empty() {
-    return finding
-  }
+  if not finding.is_bare or not policy.accepts(:no_notice, finding.path) { return finding }
 
   rule = policy.rule_for(finding.path) else return finding
   if rule.library is none { return finding }

@@ -150,6 +150,10 @@ pub fn is_within(file: Str, path: Str) -> Bool {
   path.is_empty() or file.starts_with(path) and file.get(path.size) is none | some('/')
 }
 
+pub fn Policy.accepts(self, subject: Subject, file: Str) -> Bool {
+  @accepted.get(subject) is some(entries) and entries.any(entry => is_within(file, entry.path))
+}
+
 // Returns the lines of the entries that accept this in the file.
 pub fn Policy.lines_accepting(self, subject: Subject, file: Str) -> List<Int> {
   entries = @accepted.get(subject) else return []

@@ -1,5 +1,6 @@
 // Proposes the entries that would accept what the policy doesn't yet.
 import printf
+import ./acceptance
 import ./alterations { Alteration }
 import ./policy { Policy, is_within }
 import ./references { Reference }
@@ -19,6 +20,10 @@ pub fn lines(findings: [Finding], policy: Policy, known: [Reference]) -> List<Te
     )
   }
 
+  for (folder, files) in bare_files_by_library(findings, policy) {
+    written.append(entry_lines(files, folder, "no notice"))
+  }
+
   written
 }
 
@@ -36,6 +41,20 @@ fn proposals(findings: [Finding], policy: Policy) -> List<Proposal> {
 
   // They're in order of first file and then of place already, and ties stay that way.
   by_alteration.values().sorted_by(proposal => -proposal.files.size)
+}
+
+// Returns the bare files that no entry applies to, for each library that has a license file.
+fn bare_files_by_library(findings: [Finding], policy: Policy) -> List<(Text, List<Text>)> {
+  license_files = acceptance.license_files_by_folder(findings)
+  var by_library = Map<Text, List<Text>>()
+  for finding in findings {
+    if not finding.is_bare or policy.accepts(:no_notice, finding.path) { continue }
+    rule = policy.rule_for(finding.path) else continue
+    if rule.library is none or not license_files.has(rule.folder) { continue }
+    by_library.get_or_insert(rule.folder.trim_suffix("/"), []).push(finding.path)
+  }
+
+  by_library.map((folder, files) => (copy folder, copy files)).sorted()
 }
 
 fn entry_lines(files: [Text], path: Str, subject: Str) -> List<Text> {

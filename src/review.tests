@@ -82,3 +82,77 @@ test "a blank has both its braces, even where it touches the word before" with s
     expect run_check() == CommandResult { stdout: "Files: 2 accepted.\n{none_left_out}" }
   })
 }
+
+test "a review has the commonest change first, and then the libraries" with scenarios {
+  policy = """
+    folder . = Tiny
+    library vendor/pad = Tiny
+    library vendor/ring = Tiny
+    accept old = Tiny: added "All Rights Reserved" after "\{holder}"
+    """
+  with_policy(policy, () => {
+    reserved = notice("Ann Lee. All Rights Reserved")
+    write_source("old/z.c", reserved)
+    write_source("src/a/x.c", reserved.replace("kept", "retained"))
+    write_source("src/b/y.c", notice("Bo Roe. All rights reserved"))
+    write_source("src/z.c", reserved)
+    undated = notice().replace("2020 ", "").replace("kept", "retained")
+    write_file("tree/vendor/pad/LICENSE", "Tiny License\n\n{undated}")
+    write_source("vendor/pad/a.c", "")
+    write_source("vendor/pad/b.c", "Pads a string.")
+    write_source("vendor/ring/c.c", "")
+    expect run_check("--review") == CommandResult {
+      exit_code: 1,
+      stdout: """
+        # 3 files, first src/a/x.c
+        accept src = Tiny: added "All Rights Reserved" after "Copyright \{year} \{holder}"
+        # 2 files, first src/a/x.c
+        accept . = Tiny: "retained" in place of "kept" after "that this notice is"
+        # 1 file, first vendor/pad/LICENSE
+        accept vendor/pad/LICENSE = Tiny: added "Tiny License" at the start
+        # 1 file, first vendor/pad/LICENSE
+        accept vendor/pad/LICENSE = Tiny: missing "\{year}" after "Copyright"
+        # 2 files, first vendor/pad/a.c
+        accept vendor/pad = no notice
+        # Files: 1 accepted, 4 altered, 1 unrecognized, 2 missing.
+        # {none_left_out}
+        """,
+    }
+
+    _ = paste_review()
+    expect run_check().stdout == """
+      vendor/ring/c.c: missing: no notice (expected Tiny)
+
+      Files: 5 accepted, 2 covered, 1 missing.
+      {none_left_out}
+      """
+  })
+}
+
+test "a library is proposed for its own bare files that have no entry, even if its license fails"
+    with scenarios {
+  policy = """
+    library . = Tiny as pad
+    library pad = Tiny
+    library pad-tools = Tiny as pad
+    folder pad/own = Tiny
+    accept pad/a.c = no notice
+    """
+  with_policy(policy, () => {
+    for folder in [".", "pad", "pad-tools"] { write_file("tree/{folder}/LICENSE", "") }
+    for path in ["pad-tools/a.c", "pad/a.c", "pad/lib/b.c", "pad/own/c.c", "z.c"] {
+      write_source(path, "")
+    }
+
+    expect run_check("--review").stdout == """
+      # 1 file, first z.c
+      accept . = no notice
+      # 1 file, first pad/lib/b.c
+      accept pad = no notice
+      # 1 file, first pad-tools/a.c
+      accept pad-tools = no notice
+      # Files: 8 missing.
+      # {none_left_out}
+      """
+  })
+}
