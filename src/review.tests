@@ -1,6 +1,7 @@
 // These tests run the real main on a simulated machine.
 import server/scenarios { CommandResult, read_file, write_file }
 import ./sample_tree { none_left_out, notice, run_check, with_policy, write_source }
+import ./samples
 
 // Adds all that the review prints to the policy, and returns its entries.
 fn paste_review() -> List<Text> {
@@ -154,5 +155,76 @@ test "a library is proposed for its own bare files that have no entry, even if i
       # Files: 8 missing.
       # {none_left_out}
       """
+  })
+}
+
+// With so few words, a reference repeats itself, and a place needs many of them.
+table Token | text: Str {
+  keep      | "keep"
+  list      | "LIST"
+  quoted    | `"as is"`
+  version   | "2.0+"
+  symbol    | "©"
+  accent    | "Straße"
+  chinese   | "版权"
+  entry     | `= no notice: added "a" at the start`
+  year      | `{year}`
+  name      | `<{name}>`
+}
+
+table Gap        | text: Str {
+  space          | " "
+  nothing        | ""
+  comma          | ","
+  hyphen         | "-\n"
+  control        | "\u{1b} "
+  tagged_comment | "\n\n@license:"
+}
+
+type Phrase = List<(Token, Gap)> where it.size <= 12
+data Splice { at: u8, dropped: DroppedSize, added: ShortPhrase }
+type DroppedSize = u8 where it <= 3
+type ShortPhrase = List<(Token, Gap)> where it.size <= 3
+type Splices = List<Splice> where it.size <= 4
+
+fn spelled(phrase: [(Token, Gap)]) -> Text {
+  phrase.map(((token, gap)) => "{token.text}{gap.text}").join("")
+}
+
+fn expect_review_to_suffice(phrase: [(Token, Gap)], splices: [Splice]) {
+  with_policy("folder . = Tiny", () => {
+    twice = phrase + phrase
+    write_file("licenses/Tiny.txt", "{sample_tree.tiny_terms.repeat(2)}{spelled(twice)}")
+    write_source("a.c", "")
+    for index, splice in splices {
+      at = Int(splice.at) % (twice.size + 1)
+      kept = spelled(twice[..at]).replace(`{year}`, "2020").replace(`{name}`, "Zed")
+      rest = spelled(twice[min(at + splice.dropped, twice.size)..]).replace(`{year}`, "2020")
+      header = "{sample_tree.tiny_terms.repeat(2)}{kept}{spelled(splice.added)}{rest}"
+      comments = header.split_text("\n\n").map(comment => samples.commented("//", comment))
+      write_file("tree/{index % 2}/{index}.c", comments.join("\n"))
+    }
+
+    altered = run_check().stdout.count(": altered: ")
+    _ = paste_review()
+    result = run_check("--all")
+    expect result.exit_code == 1
+    expect result.stdout.count(": accepted: ") == altered
+    expect not result.stdout.contains(": altered: ") and not result.stdout.contains(": unused")
+    expect paste_review() == []
+  })
+}
+
+test "once a review is pasted in, every altered file passes" (phrase: Phrase, splices: Splices)
+    with scenarios {
+  set_time_limit(120s)
+  expect_review_to_suffice(phrase, splices)
+}
+
+test "added words stay apart where the next comment begins with a tag" with scenarios {
+  with_policy("folder . = Tiny", () => {
+    write_file("tree/a.c", "{samples.commented("//", "{notice()}See")}/* @license:Zeta */")
+    expect paste_review() == [`accept a.c = Tiny: added "See Zeta" after "kept in all copies"`]
+    expect run_check() == CommandResult { stdout: "Files: 1 accepted.\n{none_left_out}" }
   })
 }

@@ -156,6 +156,12 @@ pub fn keys(words: [Word]) -> List<Text> { words.map(word => word.key) }
 
 const loose_ends = ascii_set(".,;:-/*#|")
 
+// A comment's first word may be joined to a tag that was stripped, as in "@license:MIT". It mustn't
+// run together with the last word of the comment before.
+fn Word.touches(self, before: Word) -> Bool {
+  @is_joined and (not before.trail.is_empty() or before.needs_no_space() or @needs_no_space())
+}
+
 // Returns the words on one line, for a person to read.
 pub fn phrase(words: [Word]) -> Text {
   claim every word in words { result.contains(word.text) }
@@ -164,7 +170,7 @@ pub fn phrase(words: [Word]) -> Text {
   for at, word in words {
     invariant every done in words[..at] { text.contains(done.text) }
 
-    if at > 0 and not word.is_joined { text.push(' ') }
+    if at > 0 and not word.touches(words[at - 1]) { text.push(' ') }
     lead = if at == 0 { word.lead.trim_start_chars(loose_ends) } else { word.lead }
     trail = if at == words.size - 1 { word.trail.trim_end_chars(loose_ends) } else { word.trail }
     text.add("{lead}{word.text}{trail}")

@@ -43,3 +43,9 @@ test outside_addresses {
   "张三zhang@a.example禁止商用"          => "张 三 禁 止 商 用"
   "Ann（ann@a.example）Bo"               => "ann bo"
 }
+
+test "any run of words is read back from its phrase" (text: Text, other: Text, from: u8) {
+  all = split(text) + split("@tag:{other}")[1..]
+  run = all[Int(from) % (all.size + 1)..]
+  expect keys(split(phrase(run))) == keys(run)
+}
