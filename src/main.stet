@@ -42,15 +42,22 @@ fn check(options: Options) -> u8 {
           findings = acceptance.apply(surveyed, supplied.policy)
           left_out = omissions.find(findings, supplied.policy, supplied.notices)
           found = Report { findings, omissions: left_out }
+          page = if options.is_review {
+            found.review_text(supplied.policy, supplied.references)
+          } else {
+            found.text(supplied.policy, options.shows_all)
+          }
+
           top == options.top.path()
             and identical(used, supplied)
-            and io.printed() == page_of(found, supplied, options).bytes
+            and io.printed() == page.bytes
             and result == found.exit_code()
         }
     }
   }
 
-  // It only passes if each file in the tree may be skipped, or is exact for its own folder.
+  // It only passes if each file in the tree may be skipped, is exact for its own folder, or
+  // is let through by the policy's entries.
   claim if succeeds and result == 0 {
     any inputs.read returned supplied {
       any io.walk returned entries {
@@ -89,7 +96,9 @@ fn page_of(found: Report, supplied: Inputs, options: Options) -> Text {
 spec fn passes(entry: io.WalkEntry, findings: [Finding], supplied: Inputs) -> Bool {
   any finding in findings {
     survey.is_finding_of(finding, entry, supplied)
-      and finding.outcome is :checked(:exact(_)) | :skipped(_)
+      and (finding.outcome is :checked(:exact(_)) | :skipped(_)
+        or acceptance.may_accept(finding, supplied.policy)
+        or acceptance.may_cover(finding, findings, supplied.policy))
   }
 }
 

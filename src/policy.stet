@@ -147,6 +147,8 @@ fn parse_entry(text: Str, known: [Reference], line: Int) -> (Text, List<Subject>
 // Returns whether `path`, which is spelled as in an Entry, is the file's own or a folder's above
 // it.
 pub fn is_within(file: Str, path: Str) -> Bool {
+  claim result == (path.is_empty() or file == path or file.bytes.starts_with(path.bytes + ['/']))
+
   path.is_empty() or file.starts_with(path) and file.get(path.size) is none | some('/')
 }
 

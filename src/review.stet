@@ -1,23 +1,24 @@
 // Proposes the entries that would accept what the policy doesn't yet.
 import printf
 import ./acceptance
-import ./alterations { Alteration }
+import ./alterations
 import ./policy { Policy, is_within }
 import ./references { Reference }
 import ./survey { Finding }
+import ./verdicts { Change }
 
-// A change that no entry matches in these files. `added` is spelled as in the first of them.
-data Proposal { alteration: Alteration, added: Text, files: List<Text> }
+// A change that no entry matches in the file at `path`.
+data Unmatched { change: Change, path: Text }
 
 // `findings` are sorted by path, and are as they stand under the policy's entries.
 pub fn lines(findings: [Finding], policy: Policy, known: [Reference]) -> List<Text> {
   var written = List<Text>()
-  for proposal in proposals(findings, policy) {
-    reference = known[proposal.alteration.reference]
-    change = alterations.write(proposal.alteration, proposal.added, reference)
-    written.append(
-      entry_lines(proposal.files, common_path(proposal.files), "{reference.name}: {change}")
-    )
+  for group in grouped(unmatched_changes(findings, policy)) {
+    first = group[0].change
+    reference = known[first.alteration.reference]
+    change = alterations.write(first.alteration, first.added, reference)
+    files = group.map(each => each.path)
+    written.append(entry_lines(files, common_path(files), "{reference.name}: {change}"))
   }
 
   for (folder, files) in bare_files_by_library(findings, policy) {
@@ -27,20 +28,38 @@ pub fn lines(findings: [Finding], policy: Policy, known: [Reference]) -> List<Te
   written
 }
 
-fn proposals(findings: [Finding], policy: Policy) -> List<Proposal> {
-  var by_alteration = Map<Alteration, Proposal>()
+// Returns them in order of file, and then of place.
+fn unmatched_changes(findings: [Finding], policy: Policy) -> List<Unmatched> {
+  claim every finding in findings {
+    if finding.outcome is :checked(:altered(license, changes))
+        and policy.expects(license, finding.path) {
+      every change in changes {
+        change.is_accepted or result.has(Unmatched { change, path: finding.path })
+      }
+    }
+  }
+
+  var unmatched = List<Unmatched>()
   for finding in findings {
     :checked(:altered(license, changes)) = finding.outcome else continue
     if not policy.licenses_for(finding.path).has(license) { continue }
     for change in changes {
-      if change.is_accepted { continue }
-      first = Proposal { alteration: change.alteration, added: change.added, files: [] }
-      by_alteration.get_or_insert(change.alteration, first).files.push(finding.path)
+      if not change.is_accepted { unmatched.push(Unmatched { change, path: finding.path }) }
     }
   }
 
-  // They're in order of first file and then of place already, and ties stay that way.
-  by_alteration.values().sorted_by(proposal => -proposal.files.size)
+  unmatched
+}
+
+// Returns a group for each distinct change, the largest first. Ties keep their order.
+fn grouped(unmatched: [Unmatched]) -> List<List<Unmatched>> {
+  claim every each in unmatched {
+    any group in result {
+      group.has(each) and group[0].change.alteration == each.change.alteration
+    }
+  }
+
+  unmatched.group_by(each => each.change.alteration).values().sorted_by(group => -group.size)
 }
 
 // Returns the bare files that no entry applies to, for each library that has a license file.
@@ -66,6 +85,8 @@ fn entry_lines(files: [Text], path: Str, subject: Str) -> List<Text> {
 
 // Returns the only file, or else the deepest folder that holds them all.
 fn common_path(files: [Text]) -> Str {
+  claim every file in files { is_within(file, result) }
+
   var path = files[0][..]
   while not files.all(file => is_within(file, path)) { path = parent_of(path) }
   path

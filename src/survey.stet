@@ -1,6 +1,7 @@
 // Walks a tree, and finds out what each of its files carries.
 import cores
 import io
+import ./blanks
 import ./decoding
 import ./headers { Header }
 import ./holders
@@ -50,6 +51,12 @@ pub spec fn is_finding_of(finding: Finding, entry: io.WalkEntry, inputs: Inputs)
   }
 }
 
+// Returns whether no entry of the policy has been applied to the finding.
+pub spec fn is_as_judged(finding: Finding) -> Bool {
+  finding.outcome is not :checked(:accepted(_, _) | :covered(_))
+    and if finding.is_bare { finding.outcome is :checked(:missing | :unrecognized(_)) }
+}
+
 spec fn may_skip(skip: Skip, entry: io.WalkEntry, inputs: Inputs) -> Bool {
   match skip {
     :ignored => inputs.policy.ignores(entry.name, entry.stat.kind is :folder)
@@ -64,6 +71,10 @@ spec fn may_skip(skip: Skip, entry: io.WalkEntry, inputs: Inputs) -> Bool {
 // Returns a finding for each file, and for each folder that wasn't entered, sorted by path.
 pub fn survey(top: Path, inputs: Inputs) -> List<Finding> {
   claim if succeeds {
+    every finding in result { is_as_judged(finding) }
+  }
+
+  claim if succeeds {
     any io.walk(folder, _, _) returned entries {
       folder == top and has_one_each(result, entries, inputs)
     }
@@ -74,7 +85,9 @@ pub fn survey(top: Path, inputs: Inputs) -> List<Finding> {
     top,
     enter: folder => not inputs.policy.ignores(folder, true),
     on_failure: (folder, e) => {
-      invariant every finding in unread { finding.outcome is :unreadable(_) }
+      invariant every finding in unread {
+        finding.outcome is :unreadable(_) and not finding.is_bare
+      }
 
       unread.push(Finding { path: folder, outcome: :unreadable(e.unquoted()) })
     },
@@ -110,10 +123,13 @@ fn why_unreached(folder: Str, entries: [io.WalkEntry], unread: [Finding], inputs
 
 // `unread` has the folders that couldn't be listed.
 fn examine_all(entries: [io.WalkEntry], unread: [Finding], inputs: Inputs) -> List<Finding> {
-  proved require every finding in unread { finding.outcome is :unreadable(_) }
+  proved require every finding in unread {
+    finding.outcome is :unreadable(_) and not finding.is_bare
+  }
 
   claim has_one_each(result, entries, inputs)
   claim every finding in unread { result.has(finding) }
+  claim every finding in result { is_as_judged(finding) }
 
   listed = entries.filter(
     entry => entry.stat.kind is not :folder or inputs.policy.ignores(entry.name, true)
@@ -143,7 +159,7 @@ pub spec fn has_one_each(findings: [Finding], entries: [io.WalkEntry], inputs: I
 }
 
 fn examine(entry: io.WalkEntry, inputs: Inputs) -> Finding {
-  claim is_finding_of(result, entry, inputs)
+  claim is_finding_of(result, entry, inputs) and is_as_judged(result)
   claim if read_header failed io.Error(_) | LinkLeadsOut(_) { result.outcome is :unreadable(_) }
 
   // A link never hides a file.
@@ -157,6 +173,17 @@ fn examine(entry: io.WalkEntry, inputs: Inputs) -> Finding {
       judgment = verdicts.judge(header, inputs.references, inputs.policy.licenses_for(entry.name))
       from.path == entry.path and verdict == judgment.verdict and result.holders == judgment.holders
     }
+  }
+
+  // Neither a license file nor a header with a legal word or a holder is ever bare.
+  claim if result.is_bare {
+    not result.is_license_file()
+      and result.holders.is_empty()
+      and any read_header(from, _) returned header {
+        from.path == entry.path and every at, word in header.words {
+          not blanks.is_legal_term(word) and not blanks.is_copyright_sign(header.words, at)
+        }
+      }
   }
 
   path = entry.name

@@ -39,6 +39,7 @@ pub data Judgment {
 }
 
 pub fn judge(header: Header, references: [Reference], expected: [Text]) -> Judgment {
+  claim result.verdict is not :accepted(_, _) | :covered(_)
   claim (result.verdict is :missing) == header.words.is_empty()
   claim if result.verdict is :exact(license) {
     expected.has(license) and has_notice(header, references, license)
@@ -66,6 +67,15 @@ pub fn judge(header: Header, references: [Reference], expected: [Text]) -> Judgm
         and 1 <= found.differences() <= max(reference.word_count / 2, 1)
         and shows_all(changes, found.steps, reference.parts, header.words)
         and has_none_closer(header, references, found.differences())
+    }
+  }
+
+  // What an entry has to match is all of a run of differences, at its own place in that reference.
+  claim if result.verdict is :altered(license, changes) {
+    any index in 0..references.size, found: Alignment {
+      references[index].name == license
+        and matching.is_notice(found, header, references[index])
+        and has_all_runs(changes, index, found.steps, found.steps.size, header.words)
     }
   }
 
@@ -161,14 +171,59 @@ spec fn shows_all(changes: [Change], steps: [Step], parts: [Part], found: [Word]
   }
 }
 
+// Returns whether the steps from `first` up to `end` are all of a run of differences, and the
+// alteration has just their place and their words.
+spec fn is_run(alteration: Alteration, steps: [Step], first: Int, end: Int, found: [Word]) -> Bool {
+  0 <= first < end <= steps.size
+    and (first == 0 or not steps[first - 1].is_difference())
+    and (end == steps.size or not steps[end].is_difference())
+    and (every at in first..end { steps[at].is_difference() })
+    and has_words_of(alteration, steps[first..end], found)
+}
+
+spec fn has_words_of(alteration: Alteration, run: [Step], found: [Word]) -> Bool {
+  added = run.filter(step => step.move is :added)
+  run.first()?.part == alteration.spot
+    and alteration.missing_count == run.count(step => step.move is :missing)
+    and alteration.added.size == added.size
+    and every at, step in added {
+      found.get(step.start) is some(word) and word.key == alteration.added[at]
+    }
+}
+
+// Returns whether each difference among the first `count` steps is in the run of some change.
+spec fn has_all_runs(
+  changes: [Change],
+  reference: Int,
+  steps: [Step],
+  count: Int,
+  found: [Word],
+) -> Bool {
+  every at in 0..min(count, steps.size) {
+    if steps[at].is_difference() {
+      any change in changes, first: Int, end: Int {
+        first <= at < end
+          and change.alteration.reference == reference
+          and is_run(change.alteration, steps, first, end, found)
+      }
+    }
+  }
+}
+
 // `reference` is the position of the one that has these parts.
 fn changes(steps: [Step], reference: Size, parts: [Part], found: [Word]) -> List<Change> {
   claim shows_all(result, steps, parts, found)
+  claim has_all_runs(result, reference, steps, steps.size, found)
 
   var changes = List<Change>(), first: Size = 0  // of the run of differences
   for at, step in steps {
     invariant first <= at and shows_all(changes, steps[..first], parts, found)
     invariant first == at or steps.get(at) is some(next) and next.is_difference()
+    invariant has_all_runs(changes, reference, steps, first, found)
+    invariant first == 0
+      or not steps[first - 1].is_difference()
+      or steps.get(first)?.is_difference() != true
+    invariant every other in first..at { steps[other].is_difference() }
 
     if not step.is_difference() {
       first = at + 1
@@ -192,6 +247,8 @@ fn change_of(
   claim every step in run {
     if step.is_difference() { shows(result, step, parts, found) }
   }
+
+  claim result.alteration.reference == reference and has_words_of(result.alteration, run, found)
 
   start = run[0].start
   added = run.filter(step => step.move is :added).map(step => found[step.start])
