@@ -10,15 +10,20 @@ Build it with `stet build -o tmp/noticecheck`, and then check the sample product
 tmp/noticecheck example/product --licenses example/licenses --policy example/policy.txt --notices example/NOTICES.txt
 ```
 ```text
+src/options.c: altered: closest to Apache-2.0
+  line 2: added "All Rights Reserved" after "2024-2026 Acme, Inc"
+src/options.h: altered: closest to Apache-2.0
+  line 2: added "All Rights Reserved" after "2024-2026 Acme, Inc"
 src/query.sql: altered: closest to Apache-2.0
   line 3: missing "not" after "(the "License"); you may"
 src/util.js: missing: no notice (expected Apache-2.0)
 vendor/pad/pad.js: altered: closest to MIT
   line 3: "for a fee" in place of "free of charge" after "Permission is hereby granted"
+vendor/ring/ring.c: unrecognized: begins "Steps around a ring" (expected BSD-2-Clause or BSD-3-Clause)
 vendor/pad/: not in the notices: library "pad"
 vendor/pad/pad.js:1: not in the notices: holder "Bo Roe <bo@roe.example>"
 
-Files: 3 exact, 2 altered, 1 missing.
+Files: 3 exact, 4 altered, 1 unrecognized, 1 missing.
 Left out of the notices: 1 holder, 1 library.
 ```
 
@@ -27,6 +32,8 @@ It exits with 0 if all is in order, 1 if it found a problem, and 2 if it couldn'
 | Verdict | The header |
 |-|-|
 | exact | is an expected license, word for word. Case, punctuation and wrapping don't count |
+| accepted | is altered from an expected license, and your policy accepts each change |
+| covered | is missing or has no legal word or holder, and your policy lets its library's license files stand for it |
 | wrong license | is a reference word for word, but not one that's expected in its folder |
 | altered | is near a reference. Each added, missing or replaced word is shown |
 | unrecognized | is too far from every reference: it has more added and missing words than half of the reference's own. A single difference is never too far |
@@ -51,9 +58,71 @@ owner   Acme, Inc.
 
 # What not to check, as in .gitignore.
 ignore  *.min.js
+
+# What you've reviewed, in a file or in a folder and below it. These entries add up.
+accept  src = Apache-2.0: added "All Rights Reserved" after "{holder}"
+accept  src/old.c = Apache-2.0: missing "Copyright {year} {holder}" at the start
+accept  vendor/pad = MIT: "must" in place of "shall" after "permission notice"
+accept  vendor/ring = no notice
 ```
 
 **The notices file** that ships with the product, as text in any layout.
+
+## Reviewing
+
+`--review` prints entries for your policy in place of the report, with the same exit code. The change with the most files comes first, and the libraries whose files have no notice come last:
+
+```
+tmp/noticecheck example/product --licenses example/licenses --policy example/policy.txt --notices example/NOTICES.txt --review
+```
+```text
+# 2 files, first src/options.c
+accept src = Apache-2.0: added "All Rights Reserved" after "Copyright {year} {holder}"
+# 1 file, first src/query.sql
+accept src/query.sql = Apache-2.0: missing "not" after "(the 'License'); you may"
+# 1 file, first vendor/pad/pad.js
+accept vendor/pad/pad.js = MIT: "for a fee" in place of "free of charge" after "Permission is hereby granted"
+# 1 file, first vendor/ring/ring.c
+accept vendor/ring = no notice
+# Files: 3 exact, 4 altered, 1 unrecognized, 1 missing.
+# Left out of the notices: 1 holder, 1 library.
+```
+
+You can paste in all of that as it is, and then every altered file that's closest to an expected license passes. But read each entry first, and keep only those that you accept. Say that you add these two to the end of example/policy.txt:
+
+```text
+accept src = Apache-2.0: added "All Rights Reserved" after "Copyright {year} {holder}"
+accept vendor/ring = no notice
+```
+
+Run the check again with `--all`. Those files now pass, and the rest are still reported:
+
+```text
+src/build.py: exact: Apache-2.0
+src/main.c: exact: Apache-2.0
+src/options.c: accepted: Apache-2.0
+  line 2: added "All Rights Reserved" after "2024-2026 Acme, Inc" (accepted)
+src/options.h: accepted: Apache-2.0
+  line 2: added "All Rights Reserved" after "2024-2026 Acme, Inc" (accepted)
+src/query.sql: altered: closest to Apache-2.0
+  line 3: missing "not" after "(the "License"); you may"
+src/util.js: missing: no notice (expected Apache-2.0)
+vendor/pad/pad.js: altered: closest to MIT
+  line 3: "for a fee" in place of "free of charge" after "Permission is hereby granted"
+vendor/ring/LICENSE: exact: BSD-2-Clause
+vendor/ring/ring.c: covered: by vendor/ring/LICENSE
+vendor/pad/: not in the notices: library "pad"
+vendor/pad/pad.js:1: not in the notices: holder "Bo Roe <bo@roe.example>"
+
+Files: 3 exact, 2 accepted, 1 covered, 2 altered, 1 missing.
+Left out of the notices: 1 holder, 1 library.
+```
+
+**A change** is accepted only where an entry has all of its words, at the same place, in a file that's closest to that license and expected to have it. The place is the first spot in the reference that follows the words after `after`, with blanks in braces. Case and punctuation don't count, so write `'` for a `"` among the words. A file with any other change stays altered.
+
+**A file with no notice** is bare if its header is missing, or is unrecognized and has no legal word or holder. A license file is never bare. Under `no notice`, a bare file is covered if its deepest rule is a library's, and that library has license files directly in its folder, which all pass. **A notice that the check can't see leaves a file bare,** such as one below the first code or in comment marks that it doesn't know. So look at a library's files before you accept them.
+
+Holders and libraries need their credits either way. An entry that matches no change and covers no file is listed as `policy line N: unused`, which doesn't fail the check. One that's malformed, or names a license, a place or missing words that your references don't have, stops it.
 
 ## Limits
 
@@ -74,7 +143,11 @@ An e-mail address in the notices credits no name, so "bo@acme.example" doesn't c
 
 A library is credited by any mention of its name that isn't part of a longer library's name in your policy. So "pad.js" credits pad, and "lodash.merge" credits lodash unless lodash.merge is in the policy too. Even then, a web address that ends with "/lodash" does. Names are compared by their words, so gtk and gtk+ are one name, and "pad" on the line above "tools" is a mention of Pad Tools.
 
-A notice in marks that src/languages.stet doesn't list for its file, such as Perl's POD or a template's `<%# %>`, is called missing.
+A notice in marks that src/languages.stet doesn't list for its file, such as Perl's POD or a template's `<%# %>`, is called missing, so it's bare and can be covered. "All rights reserved" has no legal word, so a header that says only that is bare too.
+
+The words that fill a blank are no part of a change. So if you accept `missing "Copyright {year}"`, whatever looks like a name may stand in the holder's blank, and with no copyright sign it needs no credit. After a sign, a name that comes right after a change may only be reported once its file is accepted.
+
+If a file's name can't be printed, as when it has a line break, `--review` proposes the entry for a folder above it.
 
 NOTES.md has the finer rules.
 
@@ -94,14 +167,20 @@ Proved, for every run that finishes:
 - In an exact header, every word in a `{holder}` blank is in the name of a holder that was found, other than years, signs and "by".
 - Every holder that was found, other than an owner, and every library in the policy, is either matched in the notices file or counted as left out. A library that has no checked file of its own is counted too, and no other library is. Matching a name, and telling which files are a library's own, are only tested.
 
+**Accepting.** Reading an entry's path and words, what counts as a legal word or a license file, and which folder a file is directly in are only tested.
+- A file is accepted just if it's altered, its closest license is expected there, and each of its changes has an entry for the file or a folder above it. Entries are matched against a whole run of differences: its reference, its place, how many words it drops and the words that it adds.
+- A file is covered just if it's bare, a `no notice` entry applies to it, its deepest rule is a library's, and that library has license files, all of them exact or accepted. No license file is bare, nor a header with a legal word, a copyright sign or a holder that was found. That the other missing and unrecognized headers are bare is only tested.
+- No entry takes a holder away from a file, or changes any other verdict.
+- A review collects every change that isn't marked as accepted in a file that's closest to an expected license. The words that it picks for a place mean that very spot, and the path that it picks holds all of the files. Spelling those so that they're read back is only tested.
+
 **The tree**
-- Every file that the walk lists gets a finding, and none is checked or skipped twice. A file's verdict and holders are those of the header that was read from it, under the rule of the deepest folder that it's in. Reading the policy, which folders the walk enters, and reporting one that it can't list are only tested.
+- Every file that the walk lists gets a finding, and none is checked or skipped twice. Before the `accept` entries apply, a file's verdict and holders are those of the header that was read from it, under the rule of the deepest folder that it's in. Reading the policy, which folders the walk enters, and reporting one that it can't list are only tested.
 - A file is skipped only if the policy ignores it, it's one of the check's inputs, its name is a document's, it has a zero byte and a name that doesn't then make it source or a license file, or it's neither a regular file nor a link to one that isn't an input. Which names are documents or license files, what a pattern ignores, and where a link leads are only tested.
 - If opening or reading a file of the tree fails, it's unreadable. The program never writes a file.
 
 **The report**
-- What's printed has a line for every file that fails, followed by one with the words of each of its changes, and a line for every holder and library that's left out. Control characters in them are replaced. The rest of each line's wording, including the verdict's name, and the totals are only tested.
-- With a report, the exit code is 0 just when every finding is exact or skipped and nothing is left out, and 2 just when something was unreadable. A check that stops early exits with 2.
+- Without `--review`, what's printed has a line for every file that fails, followed by one with the words of each of its changes, and a line for every holder and library that's left out. Control characters in them are replaced. The rest of each line's wording, including the verdict's name, the unused entries and the totals are only tested.
+- With a report or a review, the exit code is 0 just when every finding is exact, accepted, covered or skipped and nothing is left out, and 2 just when something was unreadable. A check that stops early exits with 2.
 
 Only tested:
 - Wrapping and comment style change neither a verdict nor its holders, within the limits above. The generated headers have five licenses, every comment style, boxes, preambles, settings, titles, descriptions and altered words.
@@ -113,6 +192,9 @@ Only tested:
 - Every holder is found, on generated lists of copyright lines, with sixteen kinds of line in each place of a header, and in license files with generated names such as MIT-LICENSE.txt. Credits agree with a plain search of generated notices, and the name of a similar holder or library is no credit. Nor is a longer library's name, on generated policies.
 - Generated trees get the lines that a simple model gives them, and the check exits with 2 if any one call to the disk fails.
 - A link gets the report that a copy of its file would, on generated names and folders. If one call to the disk fails as it's followed, the check either exits with 2 or still reads that file.
-- A tree of 10,000 files with 200 references, which takes under two seconds on four cores.
+- Generated trees and entries get the verdicts, unused lines and review that a simple model gives them.
+- Once a review is pasted in, every altered file that's closest to an expected license passes, on generated references and changes with odd punctuation, and on odd file names.
+- An accepted change doesn't hide the name after it in a copyright line, on six kinds of line.
+- A tree of 10,000 files with 200 references, which takes under two seconds on four cores. So does a review of 18,000 files with 24,000 distinct changes, and the check once that's pasted in.
 
 Enforced as it runs: the program reads only what its command line names, and can't write a file or use the network.

@@ -1,0 +1,2 @@
+// Steps around a ring.
+int next(int at, int size) { return (at + 1) % size; }
