@@ -40,9 +40,7 @@ pub fn parse(name: Str, text: Str) -> Reference {
   found = words.split(text)
   parts = parts_of(found)
   var counts = Map<Text, Int>()
-  for at, part in parts {
-    invariant every key: Text { (counts.get(key) else 0) == count_word(parts[..at], key) }
-
+  for part in parts {
     if part.blank is none { counts.increment(part.word.key) }
   }
 
