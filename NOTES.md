@@ -1,10 +1,11 @@
 # Notes
 
 ## Open questions
-- Should a name right after a change need a credit while its file is still altered? In "Copyright 2020. All rights reserved. Bo Roe", Bo Roe isn't reported then, as before. Once the file is accepted he is, since the check would otherwise pass against rule 5. So pasting in a review can bring up a holder. That takes a name in a holder's blank, with "Copyright" or its symbol somewhere ahead of it, and not a sample such as `<name>`.
+- Is it all right that wrapping can now change a verdict in one case? "NON-" above "INFRINGEMENT" may be MIT's "NONINFRINGEMENT" broken, or "NON-INFRINGEMENT" rewrapped, and nothing tells which. Rules 1 and 16 can't both hold there. It's read as MIT's word, so that header is exact, though it's altered with "NON-INFRINGEMENT" on one line.
+- Should parts that spell a word that no reference has count as one difference? "cop-" above "iers" can't be told from a rewrapped "third-party". I kept rule 1, so they count as two, as on one line. That only matters to which reference is closest, and whether it's too far.
 
 ## Rules that must always hold
-1. Rewrapping a notice, or changing its comment style, never changes its verdict, unless the restyling joins a description to the notice's comment, or splits one off, or puts a lone `-`, `;`, `:` or `/` against a line's last word. That's the word's punctuation.
+1. Rewrapping a notice, or changing its comment style, never changes its verdict, unless the restyling joins a description to the notice's comment, or splits one off, or puts a lone `-`, `;`, `:` or `/` against a line's last word. That's the word's punctuation. Or unless it ends a line at a hyphen whose two sides spell a known word (below), which rule 16 needs.
 2. A header with a word added or missing outside the blanks is never called exact, and I'm shown that word.
 3. A header is named after the closest reference, and is unrecognized if it's too far from them all.
 4. A file passes only if it has the notice of a license that I expect in its folder, either exact or with no changes but those I've accepted, or if it's bare and I let its library's license files cover it. A name that no blank takes, such as "Evan You" or "Contributors to the X Project", needs a reference that writes it out.
@@ -19,6 +20,8 @@
 13. An `accept` entry never lets through other words, the same words at another place, another license, or a file outside its path.
 14. A file with a legal word or a holder in its header is never covered.
 15. Once I paste in all that `--review` prints, every altered file that's closest to an expected license passes.
+16. Breaking a word of a license's text with a hyphen at the end of a line never changes the file's verdict.
+17. Parts that spell a word other than the reference's are still shown as a change.
 
 ## Other rules
 **Words**
@@ -26,6 +29,16 @@
 - "©", "Ⓒ" and "(c)" are the same word, and leaving it out is a difference. The plus in "2.0+" counts too.
 - An address ends at a space, a bracket, a comma, a semicolon, a `|`, a double quote, a backtick or a letter of a script without spaces. So "Ann Lee<ann@a.example>" is Ann Lee.
 - Files may be in UTF-8, Latin-1, or UTF-16 with a byte-order mark.
+
+**Broken words**
+- The rest of a broken word has to be on the very next line, with only comment marks and spaces ahead of it. That line may begin another comment, and the two are then one. "‐" and "‑" are hyphens too.
+- Parts are compared as one word if they spell a known word: one that any reference has, a year, a word that src/blanks.stet lists, or a legal word none of whose parts is one already. So "GPL-" above "licensed" keeps its legal word, and so does "re-" above "liable".
+- Where a reference has the parts as words of their own, as in "sub-license", they may be read that way too. If it has both spellings, the words around them decide. The reading that's closest to a reference wins, with ties settled as between references.
+- Where only some parts are the reference's words, as in "un-" above "limited", the change shows the whole word. It shows just the other parts, as on one line, if the hyphen is next to a digit, follows "non", is in an address or is the reference's own, or if another change is next to the word.
+- An entry may have a broken word whole, or with its hyphens. But one that has a break of the reference's own word among its changed words, such as `"pro-vided also" in place of "provided"`, no longer matches.
+- `--review` gives one entry for a change, however its words are broken. It only keeps their hyphens if that matches all of the files.
+- A change is on the line where its first added part is. Missing words are on the line where the word ahead of them ends.
+- A holder's name keeps its hyphen, even where a reference writes the name out. So "Acme Soft-" above "ware" needs the credit "Acme Soft-ware".
 
 **Headers**
 - A header is the comments ahead of the first code. A `#!` line, `<?xml`, `<?php` and the like may come first. A leading `@license` tag is a comment mark, but its comment is never left aside.
@@ -54,6 +67,7 @@
 **Credits**
 - Holders are taken from every checked file, in a library or not, whatever its verdict.
 - Outside a holder's blank, a holder is a name after a copyright sign or `SPDX-FileCopyrightText` and its years, if any. So is one in "copyright Ann Lee", "copyrighted by the Acme Group" or "Copyright the curl authors". One sign serves for a list, as in "© 2019 Ann Lee, 2020 Bo Roe" or "© Ann Lee 2019, Bo Roe 2020". A dated list goes on past a remark or "All rights reserved", and ends at any other sentence's end outside a name, or at a legal word. A sample such as "Copyright (C) <year> <name>" has no holder.
+- A name right after a change, as in "Copyright 2020. All rights reserved. Bo Roe", only needs a credit once its file is accepted. So pasting in a review can bring up a holder. That takes a name in a holder's blank, with "Copyright" or its symbol somewhere ahead of it, and not a sample such as `<name>`.
 - A name is credited if the notices file has its words together and in order, even inside a longer name. The name's own addresses are ignored, unless someone in it goes by an address alone, as in "Acme and bo@roe.example" or "www.roe.example, Inc.". A name inside a web address is credited, but "bo@acme.example" doesn't credit "Acme", and "left-pad", "left_pad" and "pad++" don't credit "pad". An owner has to match the whole name.
 - A mention doesn't credit a library where it's part of a mention of another library's longer name in the policy, including one given by "as". Two libraries with the same name share their mentions.
 - A library needs at least one license file or source file, other than those of a library inside it. Its license file doesn't excuse its source files from having headers.
