@@ -191,6 +191,18 @@ const legal_stems: List<Text> = [
   "liabilit", "redistribut", "commercial", "confidential", "royalty", "royalties", "patent",
 ]
 
+// A word that has a meaning of its own in a copyright line or a name.
+pub fn is_keyword(word: Word) -> Bool {
+  is_full_year(word)
+    or is_clause_word(word)
+    or is_generic(word)
+    or is_copyright_term(word)
+    or word.key is "copyrights" | "copyrighted" | "copr" | "filecopyrighttext" | "present"
+}
+
+// Neither a keyword nor the start that makes a word legal is longer than this.
+pub const longest_keyword = 20
+
 // A word that is common in clauses, and rare in names.
 fn is_clause_word(word: Word) -> Bool {
   word.key is "all" | "rights" | "reserved" | "permission" | "permitted" | "this" | "you"

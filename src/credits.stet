@@ -5,10 +5,12 @@ import ./words { Word }
 // A name as it's compared, with a space on each side of each word, so that only whole words match.
 pub type Key = Text
 
-// Leaves out the addresses, which notices often do too, unless someone is known by theirs alone.
+// Leaves out the addresses, which notices often do too, unless someone is known by theirs alone. A
+// hyphen at the end of a line stays in the name.
 pub fn key_of(name: [Word]) -> Key {
-  parties = name.split_where(word => word.key is "and" | "or" and not word.is_address)
-  spaced(name, keeps_addresses: parties.any(goes_by_address)).text
+  parts = name.flat_map(word => word.parts())
+  parties = parts.split_where(word => word.key is "and" | "or" and not word.is_address)
+  spaced(parts, keeps_addresses: parties.any(goes_by_address)).text
 }
 
 // As in "bo@roe.example" or "www.roe.example, Inc.", but not "bo@roe.example (Bo Roe)".

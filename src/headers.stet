@@ -24,6 +24,23 @@ fn Header.add_comment(edit self, text: Str, line: Int) {
   @comment_ends.push(@words.size)
 }
 
+// Makes one word of each run of parts. `joins` has, for each word, whether it's to be joined to the
+// one before. A comment that ends inside a word becomes one with the next.
+pub fn Header.joined(self, joins: [Bool]) -> Header {
+  require joins.size == @words.size
+
+  var found = List<Word>(), comment_ends = List<Size>(), start = 0
+  ends = Set.of(@comment_ends)
+  for end in 1..@words.size + 1 {
+    if end < @words.size and joins[end] { continue }
+    found.push(words.whole(@words[start..end]))
+    if ends.has(end) { comment_ends.push(found.size) }
+    start = end
+  }
+
+  Header { words: found, comment_ends }
+}
+
 fn comment_words(text: Str, line: Int = 1) -> List<Word> {
   var found = words.split(text, line)
   if found.first() is some(first) and is_keep_tag(first) {

@@ -14,6 +14,7 @@ pub type Reference {
   pub readonly parts: List<Part>,
   pub readonly word_count: Size,        // outside the blanks
   pub readonly counts: Map<Text, Int>,  // how often each of those words appears
+  pub readonly longest_word: Size,      // in bytes
   pub readonly first_sign: Sign?,
 }
   claim @word_count == @parts.count(part => part.blank is none)
@@ -47,7 +48,8 @@ pub fn parse(name: Str, text: Str) -> Reference {
   if counts.is_empty() { fail BadReference.no_words }
   word_count = parts.count(part => part.blank is none)
   first_sign = find_first_sign(parts, found)
-  Reference { name, parts, word_count, counts, first_sign }
+  longest_word = found.map(word => word.key.size).max() else panic("it has a word")
+  Reference { name, parts, word_count, counts, longest_word, first_sign }
 }
 
 pub fn parts_of(found: [Word]) -> List<Part> {

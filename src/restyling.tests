@@ -1,6 +1,7 @@
 // Writes the same header in any comment style and at any width, and expects the same judgment.
 import ./credits
 import ./headers
+import ./hyphens
 import ./languages { Style }
 import ./references { Reference }
 import ./samples
@@ -105,8 +106,8 @@ const chinese = `Copyright {year} {holder}。本文件可以自由使用和分�
 fn judged(texts: [Text], layout: Layout) -> (Text, List<credits.Key>) {
   known = samples.all() + [references.parse("Chinese", chinese)]
   expected: List<Text> = ["MIT", "BSD-2-Clause", "Chinese"]
-  judgment =
-    verdicts.judge(headers.of_source(layout.source(texts), [layout.style]), known, expected)
+  header = hyphens.mend(headers.of_source(layout.source(texts), [layout.style]), known)
+  judgment = verdicts.judge(header, known, expected)
   verdict = match judgment.verdict {
     :altered(license, changes) =>
       "altered {license} {changes.map(change => (plain(change.missing), plain(change.added)))}"

@@ -5,6 +5,7 @@ import ./blanks
 import ./decoding
 import ./headers { Header }
 import ./holders
+import ./hyphens
 import ./inputs { BadInput, Inputs }
 import ./languages
 import ./verdicts { Change, Verdict }
@@ -170,7 +171,8 @@ fn examine(entry: io.WalkEntry, inputs: Inputs) -> Finding {
   // The verdict and the holders are those of the file's own header, under its own folder's rule.
   claim if result.outcome is :checked(verdict) {
     any read_header(from, _) returned header {
-      judgment = verdicts.judge(header, inputs.references, inputs.policy.licenses_for(entry.name))
+      mended = hyphens.mend(header, inputs.references)
+      judgment = verdicts.judge(mended, inputs.references, inputs.policy.licenses_for(entry.name))
       from.path == entry.path and verdict == judgment.verdict and result.holders == judgment.holders
     }
   }
@@ -197,13 +199,16 @@ fn examine(entry: io.WalkEntry, inputs: Inputs) -> Finding {
     return Finding { path, outcome }
   }
 
-  judgment = verdicts.judge(header, inputs.references, inputs.policy.licenses_for(path))
+  mended = hyphens.mend(header, inputs.references)
+  judgment = verdicts.judge(mended, inputs.references, inputs.policy.licenses_for(path))
   Finding {
     path,
     outcome: :checked(judgment.verdict),
     holders: judgment.holders,
     doubtful_holders: judgment.doubtful_holders,
-    is_bare: judgment.is_bare(header) and languages.kind_of(path) is not :license_text,
+    is_bare: judgment.is_bare(header)
+      and judgment.is_bare(mended)
+      and languages.kind_of(path) is not :license_text,
   }
 }
 

@@ -255,7 +255,9 @@ fn change_of(
   missing = run.filter(step => step.move is :missing).map(step => parts[step.part].word)
   before = found[notice_start..start].last_items(context_words)
   Change {
-    line: (added.first() else before.last() else found[min(start, found.size - 1)]).line,
+    line: added.first()?.line
+      else before.last()?.last_line()
+      else found[min(start, found.size - 1)].line,
     missing: words.phrase(missing),
     added: words.phrase(added),
     after: words.phrase(before),

@@ -1,12 +1,13 @@
 // Splits text into words. Spaces and line breaks leave no trace but each word's line number. A
-// header's are only used for reports, so nothing that's decided can depend on how it's wrapped.
+// header's are only used for reports and to find a broken word, so nothing else that's decided can
+// depend on how it's wrapped.
 import unicode
 
-// A run of letters and digits.
+// A run of letters and digits, or several that are the parts of a broken word.
 pub data Word {
-  text: Text,  // as it was written
-  key: Text,   // what's compared, which ignores case
-  line: Int,
+  text: Text,                // as it was written, with a "-" at each break
+  key: Text,                 // what's compared, which ignores case
+  line: Int,                 // where it begins
   lead: Text = "",           // the punctuation between the last space and the word
   trail: Text = "",          // the punctuation from the word to the next word or space
   is_joined: Bool = false,   // whether it's attached to the word before, as in "non-free"
@@ -31,6 +32,43 @@ const comment_marks = ascii_set("*#|%!'\"/-;:")
 
 // Returns whether something other than a comment's marks touches the word's start, as in "<name>".
 pub fn Word.has_opening(self) -> Bool { not @lead.trim_chars(comment_marks).is_empty() }
+
+pub fn Word.last_line(self) -> Int { @line + @text.count("-") }
+
+// Returns whether this may be the rest of a word that was broken after `before`. The hyphen may
+// also be a real one, as in "non-free".
+pub fn Word.may_continue(self, before: Word) -> Bool {
+  before.ends_with_hyphen()
+    and @line == before.last_line() + 1
+    and not @has_opening()
+    and not before.needs_no_space()
+    and not @needs_no_space()
+}
+
+// Returns the one word that the parts spell.
+pub fn whole(parts: [Word]) -> Word {
+  require not parts.is_empty()
+
+  Word {
+    ..parts[0],
+    text: parts.map(part => part.text).join("-"),
+    key: keys(parts).join(""),
+    trail: parts[parts.size - 1].trail,
+  }
+}
+
+// Takes a broken word apart again. Any other word is its own only part.
+pub fn Word.parts(self) -> List<Word> {
+  if not @text.has('-') { return [self] }
+  texts = @text.split('-').list()
+  List.filled_by(texts.size, at => Word {
+    ..self,
+    text: texts[at],
+    key: key_of(texts[at]),
+    trail: if at + 1 < texts.size { "-" } else { @trail },
+    is_joined: at > 0 or @is_joined,
+  })
+}
 
 type CharKind =
   | space

@@ -1,0 +1,157 @@
+import server/scenarios { CommandResult, write_file }
+import ./sample_tree { none_left_out, notice, run_check, with_policy, write_source }
+import ./samples
+
+// Shows the words of a C file's header as they're compared.
+fn mended(source: Str) -> Text {
+  header = mend(headers.of_source(source, [:slash_star, :slashes]), samples.all())
+  words.keys(header.words).join(" ")
+}
+
+test mended {
+  "// MERCHANTABIL-\n// ity"                  => "merchantability"
+  "// dis-\n// trib-\n// ute"                 => "distribute"
+  "/* dis\u{2010}\n   tribute */"             => "distribute"
+  "/*|dis-|\n  |tribute|*/"                   => "distribute"
+  "/** dis- */\n// tribute"                   => "distribute"
+  "// dis-tribute dis- tribute"               => "dis tribute dis tribute"
+  "// dis\n// tribute dis -\n// tribute"      => "dis tribute dis tribute"
+  "// dis-\n//\n// tribute"                   => "dis tribute"
+  "// dis--\n// tribute dis-\n// (tribute)"   => "dis tribute dis tribute"
+  "// dis-"                                   => "dis"
+  "// third-\n// party 2019-\n// 21"          => "third party 2019 21"
+  "// self-\n// dis-\n// tribute"             => "self distribute"
+  "// con-\n// fiden-\n// tial"               => "confidential"
+  "// GPL-\n// licensed Copyright-\n// Ann"   => "gpl licensed copyright ann"
+  "// SPDX-\n// FileCopy-\n// rightText: Ann" => "spdx filecopyrighttext ann"
+}
+
+const broken = """
+  Copyright 2020 Ann Lee.
+  You may use and share this file, pro-
+  vided that this notice is kept in all cop-
+  ies.
+
+  """
+
+test "a broken word is read as one, in a header and in a license file" with scenarios {
+  with_policy("folder . = Tiny", () => {
+    write_file("tree/LICENSE", broken)
+    write_source("a.c", broken)
+    write_file(
+      "tree/box.c",
+      """
+        /****************************************************/
+        /* Copyright 2020 Ann Lee.                          */
+        /* You may use and share this file, pro-            */
+        /* vided that this notice is kept in all cop-       */
+        /* ies.                                             */
+        /****************************************************/
+        int x;
+        """,
+    )
+    write_file(
+      "tree/caps.py",
+      "# Copyright 2020 Ann Lee.\r\n"
+        + "# YOU MAY USE AND SHARE THIS FILE, PROVIDED THAT THIS NO-  \r\n"
+        + "#     TICE IS KEPT IN ALL COPIES.\r\nx = 1\r\n",
+    )
+    twice = notice().replace("provided that\n", "pro-\nvid-\ned that ")
+    write_file("tree/twice.js", "/*\n{samples.commented(" *", twice)} */\nlet x;\n")
+    expect run_check() == CommandResult { stdout: "Files: 5 exact.\n{none_left_out}" }
+
+    write_file("policy", "folder . = Other")
+    expect run_check().stdout.contains("\na.c: wrong license: Tiny (expected Other)\n")
+  })
+}
+
+test "other parts are still a change, on the file's own line" with scenarios {
+  with_policy("folder . = Tiny", () => {
+    write_source("a.c", notice().replace("copies", "cop-\niers"))
+    write_source("b.c", broken.replace(" all cop-\nies", "\nsome copies"))
+    write_source("c.c", notice().replace("provided that\n", "pro\nvided that "))
+    write_source("d.c", notice().replace("provided that\n", "pro -\nvided that "))
+    write_source("e.c", broken.replace("vided that", "vided"))
+    expect run_check() == CommandResult {
+      exit_code: 1,
+      stdout: """
+        a.c: altered: closest to Tiny
+          line 3: "cop-iers" in place of "copies" after "is kept in all"
+        b.c: altered: closest to Tiny
+          line 4: "some" in place of "all" after "notice is kept in"
+        c.c: altered: closest to Tiny
+          line 2: "pro vided" in place of "provided" after "and share this file"
+        d.c: altered: closest to Tiny
+          line 2: "pro vided" in place of "provided" after "and share this file"
+        e.c: altered: closest to Tiny
+          line 3: missing "that" after "share this file, pro-vided"
+
+        Files: 5 altered.
+        {none_left_out}
+        """,
+    }
+  })
+}
+
+test "an entry that only excused a break is unused, and a review proposes none" with scenarios {
+  policy =
+    "folder . = Tiny\naccept . = Tiny: \"pro-vided\" in place of \"provided\" after \"this file\""
+  with_policy(policy, () => {
+    write_source("a.c", broken)
+    expect run_check("--all") == CommandResult {
+      stdout: "a.c: exact: Tiny\npolicy line 2: unused\n\nFiles: 1 exact.\n{none_left_out}",
+    }
+
+    write_file("policy", "folder . = Tiny")
+    write_source("a.c", broken.replace("Lee.", "Lee. All Rights Reserved."))
+    write_source("b.c", notice("Ann Lee. All Rights Reserved"))
+    expect run_check("--review") == CommandResult {
+      exit_code: 1,
+      stdout: """
+        # 2 files, first a.c
+        accept . = Tiny: added "All Rights Reserved" after "Copyright \{year} \{holder}"
+        # Files: 2 altered.
+        # {none_left_out}
+        """,
+    }
+  })
+}
+
+test "a legal word keeps a file from being covered, whether it's broken or a part" with scenarios {
+  with_policy("folder . = Tiny\nlibrary pad = Tiny\naccept pad = no notice", () => {
+    write_file("tree/pad/LICENSE", broken)
+    write_source("pad/a.c", "Pads a string with lead-\ning spaces")
+    write_source("pad/b.c", "Strictly propri-\netary")
+    write_source("pad/c.c", "GPL-\nlicensed")
+    expect run_check("--all") == CommandResult {
+      exit_code: 1,
+      stdout: """
+        pad/LICENSE: exact: Tiny
+        pad/a.c: covered: by pad/LICENSE
+        pad/b.c: unrecognized: begins "Strictly propri-etary" (expected Tiny)
+        pad/c.c: unrecognized: begins "GPL-licensed" (expected Tiny)
+
+        Files: 1 exact, 1 covered, 2 unrecognized.
+        {none_left_out}
+        """,
+    }
+  })
+}
+
+test "a holder is found after a broken sign, and their name keeps its hyphen" with scenarios {
+  with_policy("folder . = Tiny", () => {
+    write_file("notices", "Acme Developers, Ann Any-one")
+    write_source("a.c", notice("Acme Devel-\nopers"))
+    write_source("b.c", notice("Ann Any-\none"))
+    write_source("c.c", "Copy-\nright 2020 Cy Doe")
+    expect run_check().stdout == """
+      c.c: unrecognized: begins "Copy-right 2020 Cy Doe" (expected Tiny)
+      a.c:1: not in the notices: holder "Acme Devel-opers"
+      c.c:2: not in the notices: holder "Cy Doe"
+
+      Files: 2 exact, 1 unrecognized.
+      Left out of the notices: 2 holders, 0 libraries.
+
+      """
+  })
+}
