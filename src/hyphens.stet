@@ -2,13 +2,31 @@
 // "non-free" or "2019-21", so parts are only joined if they spell a word that's known.
 import ./blanks
 import ./headers { Header }
+import ./matching
 import ./references { Reference }
-import ./words { Word }
+import ./words { Letters, Word }
 
-pub fn mend(take header: Header, known: [Reference]) -> Header {
+// One reference may have "sublicense" where another has "sub-license". So each may have its own
+// reading of the header, and the one that comes closest to a reference wins.
+pub fn mend(take header: Header, known: [Reference], expected: [Text]) -> Header {
   chains = chains_in(header.words)
   if chains.is_empty() { return header }
-  header.joined(join_known(header.words, chains, known))
+  usual = join_known(header.words, chains, known)
+  letters = Letters(header.words)
+  var readings: List<List<Bool>> = [usual]
+  for reference in known {
+    if reference.word_count - header.words.size > reference.max_differences() { continue }
+    doubtful = chains.filter(chain => may_be_apart(letters, chain, reference))
+    if doubtful.is_empty() { continue }
+    readings.push_unique(join_like(reference, letters, doubtful, usual))
+  }
+
+  if readings.size == 1 { return header.joined(usual) }
+  ranked = readings.filter_map(
+    joins => matching.closeness(header.joined(joins), known, expected)
+      .map(rank => (rank, copy joins))
+  )
+  header.joined(ranked.min_by(reading => reading.0)?.1 else usual)
 }
 
 // The header's words from `start` up to `end`, with a hyphen and a line break between each two.
@@ -59,4 +77,70 @@ fn spells_known_word(parts: [Word], known: [Reference]) -> Bool {
   blanks.is_keyword(word)
     or blanks.is_legal_term(word) and not parts.any(blanks.is_legal_term)
     or known.any(reference => reference.counts.has(word.key))
+}
+
+// Returns whether the reference has a word that ends at one of the chain's hyphens.
+fn may_be_apart(letters: Letters, chain: Chain, reference: Reference) -> Bool {
+  for end in chain.start + 1..chain.end {
+    first = letters.of_words(chain.start, end)
+    if first.size > reference.longest_word { break }
+    if reference.counts.has(first) { return true }
+  }
+
+  false
+}
+
+// Changes the usual joins, so that each chain that the reference has is in the reference's words.
+// If it has one in several places, the place with the most letters in common around it decides.
+fn join_like(reference: Reference, letters: Letters, chains: [Chain], usual: [Bool]) -> List<Bool> {
+  var joins = copy usual
+  theirs = reference.letters
+  for chain in chains {
+    (start, end) = (letters.bounds[chain.start], letters.bounds[chain.end])
+    var best: (Size, List<Bool>)? = none
+    for first in 0..reference.parts.size {
+      inner = joins_to_spell(letters, chain, theirs, first) else continue
+      at = theirs.bounds[first]
+      shared = count_shared_last(letters.text.bytes[..start], theirs.text.bytes[..at])
+        + count_shared_first(letters.text.bytes[end..], theirs.text.bytes[at + end - start..])
+      if best is some(other) and other.0 >= shared { continue }
+      best = (shared, inner)
+    }
+
+    (_, chosen) = best else continue
+    for at, is_joined in chosen { joins[chain.start + 1 + at] = is_joined }
+  }
+
+  joins
+}
+
+// Returns which of the chain's hyphens are breaks, if it spells some of `theirs` from `first` on.
+fn joins_to_spell(ours: Letters, chain: Chain, theirs: Letters, first: Size) -> List<Bool>? {
+  var joins = List<Bool>(), at = theirs.bounds[first], next = first + 1
+  for index in chain.start..chain.end {
+    part = ours.of_words(index, index + 1)
+    end = try theirs.bounds.get(next)
+    if not theirs.text.bytes[at..end].starts_with(part) { return none }
+    at += part.size
+    joins.push(at < end)
+    if at == end { next += 1 }
+  }
+
+  if joins.pop() == true { none } else { joins }
+}
+
+fn count_shared_first(ours: [u8], theirs: [u8]) -> Size {
+  var count = 0
+  while count < min(ours.size, theirs.size) and ours[count] == theirs[count] { count += 1 }
+  count
+}
+
+fn count_shared_last(ours: [u8], theirs: [u8]) -> Size {
+  var count = 0
+  while count < min(ours.size, theirs.size)
+      and ours[ours.size - 1 - count] == theirs[theirs.size - 1 - count] {
+    count += 1
+  }
+
+  count
 }

@@ -1,10 +1,11 @@
 import server/scenarios { CommandResult, write_file }
 import ./sample_tree { none_left_out, notice, run_check, with_policy, write_source }
 import ./samples
+import ./verdicts { Verdict }
 
 // Shows the words of a C file's header as they're compared.
 fn mended(source: Str) -> Text {
-  header = mend(headers.of_source(source, [:slash_star, :slashes]), samples.all())
+  header = mend(headers.of_source(source, [:slash_star, :slashes]), samples.all(), [])
   words.keys(header.words).join(" ")
 }
 
@@ -154,4 +155,91 @@ test "a holder is found after a broken sign, and their name keeps its hyphen" wi
 
       """
   })
+}
+
+fn verdict_of(text: Str, known: [Reference], expected: [Text]) -> Verdict {
+  verdicts.judge(mend(headers.of_plain_text(text), known, expected), known, expected).verdict
+}
+
+test "of two references that spell a word differently, the rest of the header decides" {
+  known = [
+    references.parse("Whole", "You may sublicense it to anyone."),
+    references.parse("Apart", "You may sub-license it to anyone."),
+    references.parse("Longer", "You may sub-license it to any one for a fee."),
+  ]
+  name = each("Whole", "Apart")
+  text = "You may sub-\nli-\ncense it to any-\none"
+  expect verdict_of(text, known, [name]) == :exact(name)
+  expect verdict_of("{text} for a fee", known, [name]) == :wrong_license("Longer")
+  expect verdict_of("You may subli-\ncense it to anyone", known, ["Apart"])
+    == :wrong_license("Whole")
+}
+
+// Words that have the same letters as one another, or as two in a row.
+table Token  | in_reference: Str | in_header: Str {
+  whole      | "sublicense"      | "sublicense"
+  hyphenated | "sub-license"     | "sub-license"
+  other_cut  | "subli-cense"     | "subli-cense"
+  spaced     | "any one"         | "any-one"
+  closed     | "anyone"          | "ANYONE"
+  first_half | "any"             | "any"
+  legal      | "non-commercial"  | "non-commercial"
+  version    | "1.0"             | "1-0"
+  number     | "10"              | "10"
+  accent     | "Straße"          | "Straße"
+}
+
+type Tokens = List<Token> where it.size <= 6
+
+// Ends a line at the hyphens and between the letters that `breaks` picks, as it's gone round.
+fn with_breaks(text: Str, breaks: [Bool], mark: Str = "") -> Text {
+  var written = ""
+  chars = text.char_list()
+  for at, c in chars {
+    written.push_char(c)
+    if not breaks[at % breaks.size] or chars.get(at + 1) is not some(next) { continue }
+    if c == '-' {
+      written.add("\n{mark}")
+    } else if words.split("{c}{next}").any(word => word.text == "{c}{next}") {
+      written.add("-\n{mark}")
+    }
+  }
+
+  written
+}
+
+test "a copy stays exact, wherever its words are broken or its own hyphens end a line" (
+  texts: [Tokens; 3],
+  breaks: [Bool; 13],
+) {
+  known = List.filled_by(
+    3,
+    at => references.parse("{at}", "Terms {texts[at].map(token => token.in_reference).join(" ")}"),
+  )
+  for at, text in texts {
+    header = with_breaks("Terms {text.map(token => token.in_header).join(" ")}", breaks)
+    expect verdict_of(header, known, ["{at}"]) == :exact("{at}")
+  }
+}
+
+// A verdict, without the way that its words were written.
+fn gist(verdict: Verdict) -> Text {
+  :altered(license, changes) = verdict else return "{verdict}"
+  "{license} {changes.map(change => copy change.alteration)}"
+}
+
+test "breaking the words of a real license changes neither its verdict nor its changes" (
+  license: u8,
+  breaks: [Bool; 61],
+  dropped: u8?,
+) {
+  set_time_limit(120s)
+  known = samples.all()
+  name = known[Int(license) % known.size].name
+  text = samples.notice(name, "X").replace("THE AUTHORS", "THE COPYRIGHT HOLDERS AND CONTRIBUTORS")
+  var chunks = text.words().list()
+  if dropped is some(at) { _ = chunks.remove(Int(at) % chunks.size) }
+  whole = chunks.join(" ")
+  expect gist(verdict_of(with_breaks(whole, breaks, " * "), known, ["MIT"]))
+    == gist(verdict_of(whole, known, ["MIT"]))
 }

@@ -273,6 +273,19 @@ fn rank(
   (differences, -longest, -taken, not expected.has(reference.name), found.reference)
 }
 
+// The rank of the closest reference, in a form that can be compared between two readings of one
+// header. Those differ in size, so it counts the words that are left aside.
+pub fn closeness(
+  header: Header,
+  references: [Reference],
+  expected: [Text],
+) -> (Size, Int, Int, Bool, Size)? {
+  found = try closest(header, references, expected)
+  own = rank(found, header, references, expected)
+  size = if found.alignment.differences() == 0 { header.words.size } else { 0 }
+  (own.0, size + own.1, size + own.2, own.3, own.4)
+}
+
 fn longest_copy(header: Header, reference: Reference) -> Size {
   require not header.words.is_empty()
 

@@ -1,6 +1,6 @@
 // The reference texts that headers are compared with.
 import ./blanks { Blank }
-import ./words { Word }
+import ./words { Letters, Word }
 
 // A word of a reference. If it stands for a blank, it's the blank's name.
 pub data Part { word: Word, blank: Blank? = none }
@@ -15,6 +15,7 @@ pub type Reference {
   pub readonly word_count: Size,        // outside the blanks
   pub readonly counts: Map<Text, Int>,  // how often each of those words appears
   pub readonly longest_word: Size,      // in bytes
+  pub readonly letters: Letters,
   pub readonly first_sign: Sign?,
 }
   claim @word_count == @parts.count(part => part.blank is none)
@@ -49,7 +50,7 @@ pub fn parse(name: Str, text: Str) -> Reference {
   word_count = parts.count(part => part.blank is none)
   first_sign = find_first_sign(parts, found)
   longest_word = found.map(word => word.key.size).max() else panic("it has a word")
-  Reference { name, parts, word_count, counts, longest_word, first_sign }
+  Reference { name, parts, word_count, counts, longest_word, letters: Letters(found), first_sign }
 }
 
 pub fn parts_of(found: [Word]) -> List<Part> {

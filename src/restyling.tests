@@ -106,7 +106,7 @@ const chinese = `Copyright {year} {holder}。本文件可以自由使用和分�
 fn judged(texts: [Text], layout: Layout) -> (Text, List<credits.Key>) {
   known = samples.all() + [references.parse("Chinese", chinese)]
   expected: List<Text> = ["MIT", "BSD-2-Clause", "Chinese"]
-  header = hyphens.mend(headers.of_source(layout.source(texts), [layout.style]), known)
+  header = hyphens.mend(headers.of_source(layout.source(texts), [layout.style]), known, expected)
   judgment = verdicts.judge(header, known, expected)
   verdict = match judgment.verdict {
     :altered(license, changes) =>

@@ -171,8 +171,9 @@ fn examine(entry: io.WalkEntry, inputs: Inputs) -> Finding {
   // The verdict and the holders are those of the file's own header, under its own folder's rule.
   claim if result.outcome is :checked(verdict) {
     any read_header(from, _) returned header {
-      mended = hyphens.mend(header, inputs.references)
-      judgment = verdicts.judge(mended, inputs.references, inputs.policy.licenses_for(entry.name))
+      expected = inputs.policy.licenses_for(entry.name)
+      mended = hyphens.mend(header, inputs.references, expected)
+      judgment = verdicts.judge(mended, inputs.references, expected)
       from.path == entry.path and verdict == judgment.verdict and result.holders == judgment.holders
     }
   }
@@ -199,8 +200,9 @@ fn examine(entry: io.WalkEntry, inputs: Inputs) -> Finding {
     return Finding { path, outcome }
   }
 
-  mended = hyphens.mend(header, inputs.references)
-  judgment = verdicts.judge(mended, inputs.references, inputs.policy.licenses_for(path))
+  expected = inputs.policy.licenses_for(path)
+  mended = hyphens.mend(header, inputs.references, expected)
+  judgment = verdicts.judge(mended, inputs.references, expected)
   Finding {
     path,
     outcome: :checked(judgment.verdict),

@@ -5,7 +5,7 @@ import ./samples
 fn verdict_of(source: Str, style: Style = :hash, known: [Reference] = samples.all()) -> Verdict {
   header = headers.of_source(source, [style])
   expected: List<Text> = ["MIT"]
-  judge(hyphens.mend(header, known), known, expected).verdict
+  judge(hyphens.mend(header, known, expected), known, expected).verdict
 }
 
 fn verdict_of_notice(notice: Str) -> Verdict { verdict_of(samples.commented("#", notice)) }

@@ -192,6 +192,21 @@ fn has_address_sign(word: Word) -> Bool { word.trail == "@" or word.trail == ":/
 
 pub fn keys(words: [Word]) -> List<Text> { words.map(word => word.key) }
 
+// The keys of some words, run together. `bounds` has where each begins, and where the last ends.
+pub data Letters { text: Text, bounds: List<Size> }
+
+pub fn Letters.new(words: [Word]) -> Letters {
+  var text = "", bounds: List<Size> = [0]
+  for word in words {
+    text.add(word.key)
+    bounds.push(text.size)
+  }
+
+  Letters { text, bounds }
+}
+
+pub fn Letters.of_words(self, start: Size, end: Size) -> Str { @text[@bounds[start]..@bounds[end]] }
+
 const loose_ends = ascii_set(".,;:-/*#|")
 
 // A comment's first word may be joined to a tag that was stripped, as in "@license:MIT". It mustn't
