@@ -12,7 +12,11 @@ spec fn has_entry(policy: Policy, subject: Subject, file: Str) -> Bool {
 pub spec fn may_accept(finding: Finding, policy: Policy) -> Bool {
   finding.outcome is :checked(:altered(license, changes))
     and policy.expects(license, finding.path)
-    and every change in changes { has_entry(policy, :change(change.alteration), finding.path) }
+    and every change in changes {
+      any reading in change.readings(policy.changes) {
+        has_entry(policy, :change(reading), finding.path)
+      }
+    }
 }
 
 spec fn is_license_in(folder: Str, finding: Finding) -> Bool {
@@ -81,7 +85,8 @@ fn accept_changes(finding: Finding, policy: Policy) -> Finding {
   if not policy.licenses_for(finding.path).has(license) { return finding }
   marked = changes.map(change => Change {
     ..change,
-    is_accepted: policy.accepts(:change(change.alteration), finding.path),
+    is_accepted: change.readings(policy.changes)
+      .any(reading => policy.accepts(:change(reading), finding.path)),
   })
 
   if not marked.all(change => change.is_accepted) {
@@ -155,8 +160,9 @@ pub fn unused_lines(findings: [Finding], policy: Policy) -> List<Int> {
     }
 
     for change in finding.outcome.changes() {
-      if change.is_accepted {
-        used.extend(policy.lines_accepting(:change(change.alteration), finding.path))
+      if not change.is_accepted { continue }
+      for reading in change.readings(policy.changes) {
+        used.extend(policy.lines_accepting(:change(reading), finding.path))
       }
     }
   }

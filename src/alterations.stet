@@ -7,6 +7,61 @@ import ./words { Word }
 // `added` has the keys of the words that it puts there.
 pub data Alteration { reference: Size, spot: Size, missing_count: Size, added: List<Text> }
 
+// An alteration whose added words have a "-" wherever a line ends at a hyphen, as "cop-iers" does.
+// Each of those may be a break or a real hyphen.
+pub type Hyphenated = Alteration
+
+// Returns none if no line ends at a hyphen among `added`, which are the alteration's own words.
+pub fn Alteration.hyphenated(self, added: [Word]) -> Hyphenated? {
+  var keys = List<Text>()
+  for at, word in added {
+    key = words.keys(word.parts()).join("-")
+    if at > 0 and word.may_continue(added[at - 1]) {
+      keys[keys.size - 1].add("-{key}")
+    } else {
+      keys.push(key)
+    }
+  }
+
+  if keys == @added { none } else { Alteration { ..self, added: keys } }
+}
+
+// Returns whether `other` is the same, once each hyphen is either closed up or made a space.
+pub fn can_be_read_as(written: Hyphenated, other: Alteration) -> Bool {
+  if Alteration { ..written, added: other.added } != other { return false }
+  wanted = other.added.join(" ")
+  var at = 0
+  for byte in written.added.join(" ").bytes {
+    if wanted.get(at) == (if byte == '-' { ' ' } else { byte }) {
+      at += 1
+    } else if byte != '-' {
+      return false
+    }
+  }
+
+  at == wanted.size
+}
+
+// Some alterations, to be looked up by a hyphenated one.
+pub type Index { by_letters: Map<Alteration, List<Alteration>> = Map() }
+
+pub fn Index.new() -> Index { Index {} }
+
+fn Alteration.run_together(self) -> Alteration {
+  Alteration { ..self, added: [@added.join("").replace("-", "")] }
+}
+
+pub fn Index.add(edit self, alteration: Alteration) {
+  @by_letters.get_or_insert(alteration.run_together(), []).push_unique(alteration)
+}
+
+pub fn Index.readings_of(self, written: Hyphenated) -> List<Alteration> {
+  claim every other in result { can_be_read_as(written, other) }
+
+  alike = @by_letters.get(written.run_together()) else return []
+  alike.filter(other => can_be_read_as(written, other))
+}
+
 // An entry's words. Those that it doesn't give are empty, as `after` is at the start.
 pub data Wording { added: List<Text>, missing: List<Part>, after: List<Part> }
 

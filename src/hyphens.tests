@@ -243,3 +243,32 @@ test "breaking the words of a real license changes neither its verdict nor its c
   expect gist(verdict_of(with_breaks(whole, breaks, " * "), known, ["MIT"]))
     == gist(verdict_of(whole, known, ["MIT"]))
 }
+
+table Spelling | in_entry: Str             | in_header: Str                 | is_accepted: Bool {
+  known        | "other copies"            | "other cop-\nies"              | true
+  known_apart  | "other cop-ies"           | "other cop-\nies"              | true
+  unknown      | "copiers"                 | "cop-\ni-\ners"                | true
+  real_hyphen  | "third-party"             | "third-\nparty"                | true
+  both_kinds   | "third-party copiers"     | "third-\nparty cop-\niers"     | true
+  address      | "www.big-example.example" | "www.big-\nexam-\nple.example" | true
+  on_one_line  | "copiers"                 | "cop-iers"                     | false
+  not_broken   | "cop-iers"                | "copiers"                      | false
+  other_place  | "copi ers"                | "cop-\niers"                   | false
+  other_words  | "notable copiers"         | "not able cop-\niers"          | false
+  first_part   | "cop"                     | "cop-\niers"                   | false
+}
+
+test "an entry may have a broken word whole or with its hyphens, and in no other way"
+    with scenarios {
+  spelling = each(Spelling.all)
+  entry = "accept . = Tiny: added \"{spelling.in_entry}\" after \"use and share\""
+  with_policy("folder . = Tiny\n{entry}", () => {
+    write_source("a.c", notice().replace("share", "share {spelling.in_header}"))
+    result = run_check()
+    if spelling.is_accepted {
+      expect result == CommandResult { stdout: "Files: 1 accepted.\n{none_left_out}" }
+    } else {
+      expect result.exit_code == 1 and result.stdout.contains("policy line 2: unused")
+    }
+  })
+}

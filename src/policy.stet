@@ -19,6 +19,7 @@ pub type Policy {
   pub readonly rules: List<Rule>,
   pub readonly owners: List<Text>,  // holders who need no credit
   pub readonly accepted: Map<Subject, List<Entry>>,
+  pub readonly changes: alterations.Index,  // those that are subjects of `accepted`
   ignored: glob.Gitignore,
 }
 
@@ -30,7 +31,7 @@ BadPolicy is Shown {
 
 pub fn parse(text: Str, known: [Reference]) -> Policy {
   known_licenses = known.map(reference => reference.name)
-  var accepted = Map<Subject, List<Entry>>()
+  var accepted = Map<Subject, List<Entry>>(), changes = alterations.Index()
   var rules = List<Rule>(), owners = List<Text>(), patterns = ".git\n.hg\n.svn\n"
   for index, written in text.lines() {
     line = index + 1
@@ -43,6 +44,7 @@ pub fn parse(text: Str, known: [Reference]) -> Policy {
         (path, subjects) = parse_entry(rest, known, line)
         for subject in subjects {
           accepted.get_or_insert(subject, []).push(Entry { line, path })
+          if subject is :change(alteration) { changes.add(alteration) }
         }
       }
       [kind, rest] if kind is "folder" | "library" => {
@@ -60,7 +62,7 @@ pub fn parse(text: Str, known: [Reference]) -> Policy {
     }
   }
 
-  Policy { rules, owners, accepted, ignored: glob.parse_gitignore(patterns) }
+  Policy { rules, owners, accepted, changes, ignored: glob.parse_gitignore(patterns) }
 }
 
 // Reads "PATH = LICENSE, LICENSE", which for a library may end with "as NAME".

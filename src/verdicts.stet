@@ -1,6 +1,6 @@
 // Judges one file's header against the references and its folder's rule.
 import ./alignment { Alignment, Step }
-import ./alterations { Alteration }
+import ./alterations { Alteration, Hyphenated }
 import ./headers { Header }
 import ./holders
 import ./matching
@@ -25,7 +25,15 @@ pub data Change {
   added: Text,
   after: Text,
   alteration: Alteration,
+  hyphenated: Hyphenated? = none,
   is_accepted: Bool = false,
+}
+
+// Returns the change's own alteration, and any others of `known` that it can be read as.
+pub fn Change.readings(self, known: alterations.Index) -> List<Alteration> {
+  var readings: List<Alteration> = [@alteration]
+  if @hyphenated is some(written) { readings.append(known.readings_of(written)) }
+  readings
 }
 
 const opening_words = 8
@@ -254,6 +262,13 @@ fn change_of(
   added = run.filter(step => step.move is :added).map(step => found[step.start])
   missing = run.filter(step => step.move is :missing).map(step => parts[step.part].word)
   before = found[notice_start..start].last_items(context_words)
+  alteration = Alteration {
+    reference,
+    spot: run[0].part,
+    missing_count: missing.size,
+    added: words.keys(added),
+  }
+
   Change {
     line: added.first()?.line
       else before.last()?.last_line()
@@ -261,11 +276,7 @@ fn change_of(
     missing: words.phrase(missing),
     added: words.phrase(added),
     after: words.phrase(before),
-    alteration: Alteration {
-      reference,
-      spot: run[0].part,
-      missing_count: missing.size,
-      added: words.keys(added),
-    },
+    alteration,
+    hyphenated: alteration.hyphenated(added),
   }
 }

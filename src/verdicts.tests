@@ -105,7 +105,7 @@ fn laid_out(notice: Str, layout: Layout, width: Int) -> Text {
 
 fn without_lines(verdict: Verdict) -> Verdict {
   :altered(license, changes) = verdict else return verdict
-  :altered(license, changes.map(change => Change { ..change, line: 0 }))
+  :altered(license, changes.map(change => Change { ..change, line: 0, hyphenated: none }))
 }
 
 table Holder  | text: Str {
