@@ -42,6 +42,11 @@ pub fn can_be_read_as(written: Hyphenated, other: Alteration) -> Bool {
   at == wanted.size
 }
 
+// Takes each hyphen for a break.
+pub fn closed_up(written: Hyphenated) -> Alteration {
+  Alteration { ..written, added: written.added.map(key => key.replace("-", "")) }
+}
+
 // Some alterations, to be looked up by a hyphenated one.
 pub type Index { by_letters: Map<Alteration, List<Alteration>> = Map() }
 

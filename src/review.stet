@@ -1,7 +1,7 @@
 // Proposes the entries that would accept what the policy doesn't yet.
 import printf
 import ./acceptance
-import ./alterations
+import ./alterations { Alteration }
 import ./policy { Policy, is_within }
 import ./references { Reference }
 import ./survey { Finding }
@@ -14,9 +14,8 @@ data Unmatched { change: Change, path: Text }
 pub fn lines(findings: [Finding], policy: Policy, known: [Reference]) -> List<Text> {
   var written = List<Text>()
   for group in grouped(unmatched_changes(findings, policy)) {
-    first = group[0].change
-    reference = known[first.alteration.reference]
-    change = alterations.write(first.alteration, first.added, reference)
+    reference = known[group[0].change.alteration.reference]
+    change = write_change(group.map(each => each.change), reference)
     files = group.map(each => each.path)
     written.append(entry_lines(files, common_path(files), "{reference.name}: {change}"))
   }
@@ -53,13 +52,39 @@ fn unmatched_changes(findings: [Finding], policy: Policy) -> List<Unmatched> {
 
 // Returns a group for each distinct change, the largest first. Ties keep their order.
 fn grouped(unmatched: [Unmatched]) -> List<List<Unmatched>> {
-  claim every each in unmatched {
-    any group in result {
-      group.has(each) and group[0].change.alteration == each.change.alteration
+  claim any unbroken: alterations.Index {
+    every each in unmatched {
+      any group in result {
+        group.has(each)
+          and reading_of(group[0].change, unbroken) == reading_of(each.change, unbroken)
+      }
     }
   }
 
-  unmatched.group_by(each => each.change.alteration).values().sorted_by(group => -group.size)
+  var unbroken = alterations.Index()
+  for each in unmatched {
+    if each.change.hyphenated is none { unbroken.add(each.change.alteration) }
+  }
+
+  groups = unmatched.group_by(each => reading_of(each.change, unbroken))
+  groups.values().sorted_by(group => -group.size)
+}
+
+// A hyphen that ends a line is taken for a break, unless another file has the parts apart.
+fn reading_of(change: Change, unbroken: alterations.Index) -> Alteration {
+  written = change.hyphenated else return change.alteration
+  unbroken.readings_of(written).first() else alterations.closed_up(written)
+}
+
+// Spells a group's change so that it matches in every file, however its words are broken there.
+fn write_change(group: [Change], reference: Reference) -> Text {
+  first = group.first_where(change => change.hyphenated is none) else group[0]
+  written = first.hyphenated else return alterations.write(first.alteration, first.added, reference)
+  if group.all(change => change.hyphenated == written) {
+    return alterations.write(written, first.added, reference)
+  }
+
+  alterations.write(written, alterations.closed_up(written).added.join(" "), reference)
 }
 
 // Returns the bare files that no entry applies to, for each library that has a license file.

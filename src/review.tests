@@ -158,6 +158,25 @@ test "a library is proposed for its own bare files that have no entry, even if i
   })
 }
 
+test "a change gets one entry, however its words are broken" with scenarios {
+  with_policy("folder . = Tiny", () => {
+    for at, added in [
+      "Re-\nserved", "Reserved", "third-\nparty", "third-party", "Cop-\niers", "Copi-\ners",
+      "lead-\ning",
+    ] {
+      write_source("{at}.c", notice().replace("share", "share {added}"))
+    }
+
+    expect paste_review() == [
+      `accept . = Tiny: added "Reserved" after "may use and share"`,
+      `accept . = Tiny: added "third-party" after "may use and share"`,
+      `accept . = Tiny: added "copiers" after "may use and share"`,
+      `accept 6.c = Tiny: added "lead-ing" after "may use and share"`,
+    ]
+    expect run_check() == CommandResult { stdout: "Files: 7 accepted.\n{none_left_out}" }
+  })
+}
+
 // With so few words, a reference repeats itself, and a place needs many of them.
 table Token | text: Str {
   keep      | "keep"
