@@ -272,3 +272,33 @@ test "an entry may have a broken word whole or with its hyphens, and in no other
     }
   })
 }
+
+// Returns the changes that are reported in a copy of a short license.
+fn shown(text: Str) -> Text {
+  known = [references.parse("R", "Use is limited to royalty-free copies, and is at your own risk")]
+  :altered(_, changes) = verdict_of(text.replace("…", "at your own risk"), known, []) else return ""
+  changes.map(change => "{change.line}: {change.added} / {change.missing}").join("; ")
+}
+
+test shown {
+  "Use is un-\nlimited to royalty-free copies and is …"            => "1: un-limited / limited"
+  "Use is lim-\nited-\nly to royalty-free copies and is …"         => "1: lim-ited-ly / limited"
+  "Use is limited to royalty-free copies and-\nor-\nis …"          => "1: and-or-is / and is"
+  "Use is non-\nlimited to royalty-free copies and is …"           => "1: non / "
+  "Use is 2-\nlimited to royalty-free copies and is …"             => "1: 2 / "
+  "Use is limited to royalty-\nbearing copies and is …"            => "2: bearing / free"
+  "Use is un-\nlimited for royalty-free copies and is …"           => "1: un / ; 2: for / to"
+  "Re-\nuse is limited to royalty-free copies and is …-\ns"        => "1: Re-use / Use; 2: risk-s / risk"
+  "Use is limited to royalty-free copies and is at your own-\nish" => "1: own-ish / own risk"
+}
+
+test "a word of which one part matches is accepted whole, or as it is on one line" with scenarios {
+  change = each(`"unkept" in place of "kept"`, `"un-kept" in place of "kept"`, `added "un"`)
+  with_policy("folder . = Tiny", () => {
+    write_source("a.c", notice().replace("kept", "un-\nkept"))
+    expect run_check("--review").stdout
+      .contains(`accept a.c = Tiny: "un-kept" in place of "kept" after "that this notice is"`)
+    write_file("policy", "folder . = Tiny\naccept . = Tiny: {change} after \"notice is\"")
+    expect run_check() == CommandResult { stdout: "Files: 1 accepted.\n{none_left_out}" }
+  })
+}

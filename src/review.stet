@@ -73,7 +73,9 @@ fn grouped(unmatched: [Unmatched]) -> List<List<Unmatched>> {
 // A hyphen that ends a line is taken for a break, unless another file has the parts apart.
 fn reading_of(change: Change, unbroken: alterations.Index) -> Alteration {
   written = change.hyphenated else return change.alteration
-  unbroken.readings_of(written).first() else alterations.closed_up(written)
+  unbroken.readings_of(written).first()
+    else unbroken.readings_of(change.alteration).first()
+    else alterations.closed_up(written)
 }
 
 // Spells a group's change so that it matches in every file, however its words are broken there.

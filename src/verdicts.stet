@@ -18,7 +18,8 @@ pub type Verdict =
   | unrecognized(opening: Text)
   | missing
 
-// A run of differences, which comes `after` these words of the header. Any text may be empty.
+// A run of differences, which comes `after` these words of the header. Any text may be empty. If
+// the run has part of a broken word, the texts and `hyphenated` have all of that word.
 pub data Change {
   line: Int,
   missing: Text,
@@ -236,7 +237,7 @@ fn changes(steps: [Step], reference: Size, parts: [Part], found: [Word]) -> List
     if not step.is_difference() {
       first = at + 1
     } else if at + 1 == steps.size or not steps[at + 1].is_difference() {
-      changes.push(change_of(steps[first..at + 1], reference, parts, found, steps[0].start))
+      changes.push(change_in_whole_words(steps, first, at + 1, reference, parts, found))
       first = at + 1
     }
   }
@@ -244,7 +245,69 @@ fn changes(steps: [Step], reference: Size, parts: [Part], found: [Word]) -> List
   changes
 }
 
-// `run` is a run of differences, in a notice that begins at the word `notice_start`.
+// The steps from `first` up to `end` are a run of differences. It may have just the "un-" of
+// "un-limited", and that whole word is then shown in place of the reference's "limited".
+fn change_in_whole_words(
+  steps: [Step],
+  first: Size,
+  end: Size,
+  reference: Size,
+  parts: [Part],
+  found: [Word],
+) -> Change {
+  require first < end <= steps.size
+  proved require every step in steps[first..end] { step.is_difference() }
+
+  claim every step in steps[first..end] { shows(result, step, parts, found) }
+  claim result.alteration.reference == reference
+    and has_words_of(result.alteration, steps[first..end], found)
+
+  change = change_of(steps[first..end], reference, parts, found, steps[0].start)
+  if change.added.is_empty() { return change }
+  (wide_first, wide_end) = widen(steps, first, end, parts, found)
+  if wide_first == first and wide_end == end { return change }
+  wide = change_of(steps[wide_first..wide_end], reference, parts, found, steps[0].start)
+  Change { ..wide, alteration: change.alteration }
+}
+
+// Takes in the steps on each side that match other parts of the run's broken words, unless that
+// would reach another run.
+fn widen(steps: [Step], first: Size, end: Size, parts: [Part], found: [Word]) -> (Size, Size) {
+  require first < end <= steps.size
+
+  claim result.0 <= first and end <= result.1 <= steps.size
+
+  var before = first, after = end
+  while before > 0
+      and steps[before - 1].move is :same
+      and is_inside_word(steps[before], parts, found) {
+    before -= 1
+  }
+
+  while after < steps.size
+      and steps[after].move is :same
+      and is_inside_word(steps[after], parts, found) {
+    after += 1
+  }
+
+  if steps.get(before - 1)?.is_difference() == true { before = first }
+  if steps.get(after)?.is_difference() == true { after = end }
+  (before, after)
+}
+
+// Returns whether the step begins after a break, with no sign that the hyphen is a real one.
+fn is_inside_word(step: Step, parts: [Part], found: [Word]) -> Bool {
+  (before, word) = (found[step.start - 1], found[step.start])
+  word.may_continue(before)
+    and not word.is_address
+    and before.key != "non"
+    and not before.key[before.key.size - 1].is_digit()
+    and not word.key[0].is_digit()
+    and parts.get(step.part - 1)?.word.ends_with_hyphen() != true
+}
+
+// `run` is a run of differences, in a notice that begins at the word `notice_start`. Any matching
+// words at its ends count as replaced.
 fn change_of(
   run: [Step],
   reference: Size,
@@ -256,11 +319,13 @@ fn change_of(
     if step.is_difference() { shows(result, step, parts, found) }
   }
 
-  claim result.alteration.reference == reference and has_words_of(result.alteration, run, found)
+  claim if run.all(step => step.is_difference()) {
+    result.alteration.reference == reference and has_words_of(result.alteration, run, found)
+  }
 
   start = run[0].start
-  added = run.filter(step => step.move is :added).map(step => found[step.start])
-  missing = run.filter(step => step.move is :missing).map(step => parts[step.part].word)
+  added = run.filter(step => step.move is :added | :same).map(step => found[step.start])
+  missing = run.filter(step => step.move is :missing | :same).map(step => parts[step.part].word)
   before = found[notice_start..start].last_items(context_words)
   alteration = Alteration {
     reference,
