@@ -53,7 +53,17 @@ type Content = edited(Edit?, Edit?) | empty | described | restricted | absent
 type Accepted = change(Edit) | twin_change(Edit) | no_notice
 type Entries = List<(Scope, Accepted)> where it.size <= 8
 
-data Model { files: List<(File, Content)>, entries: Entries }
+// The `broken` files have words that are broken at the end of a line, which changes nothing.
+data Model { files: List<(File, Content)>, entries: Entries, broken: List<File> = [] }
+
+fn with_breaks(header: Str) -> Text {
+  var text = copy header
+  for word in ["Copy-right", "sha-re", "pro-vid-ed", "no-tice", "com-mercial", "str-ing"] {
+    text = text.replace(word.replace("-", ""), word.replace("-", "-\n"))
+  }
+
+  text
+}
 
 fn edits_of(content: Content) -> List<Edit> {
   :edited(first, second) = content else return []
@@ -169,10 +179,11 @@ fn Model.write(self) {
   write_file("licenses/Twin.txt", "Copyright \{year} \{holder}\n{sample_tree.tiny_terms}Enjoy it.")
   for folder in ["pad/own", "pad/ring"] { write_file("tree/{folder}/README", "") }
   for (file, content) in @files {
+    header = if @broken.has(file) { with_breaks(header_of(content)) } else { header_of(content) }
     if file.is_license {
-      write_file("tree/{file.path}", header_of(content))
+      write_file("tree/{file.path}", header)
     } else {
-      write_source(file.path, header_of(content))
+      write_source(file.path, header)
     }
   }
 
@@ -217,6 +228,7 @@ fn expect_agreement(model: Model) {
 test "verdicts, unused entries and reviews agree with a plain model" (
   contents: [Content; 9],
   entries: Entries,
+  broken: List<File>,
 ) with scenarios {
   set_time_limit(120s)
 
@@ -227,7 +239,7 @@ test "verdicts, unused entries and reviews agree with a plain model" (
     content => (file, content)
   })
 
-  with_policy(rules, () => expect_agreement(Model { files, entries }))
+  with_policy(rules, () => expect_agreement(Model { files, entries, broken }))
 }
 
 test "the model agrees on each change under each entry" with scenarios {

@@ -194,6 +194,26 @@ test "no wrapping, comment style, preamble or setting changes a verdict or its h
   expect judged(texts, layout) == judged(texts, Layout { ..usual, opener })
 }
 
+// Returns the lines of the text, with each long word broken in the middle.
+fn broken(whole: Str) -> List<Text> {
+  var text = ""
+  for chunk in whole.words() {
+    half = chunk.size / 2
+    is_long = chunk.size > 5 and chunk.bytes.all(byte => byte.is_letter())
+    text.add(if is_long { "{chunk[..half]}-\n{chunk[half..]} " } else { "{chunk} " })
+  }
+
+  text.lines().map(line => "{line.trim()}")
+}
+
+test "a copy with broken words is exact in every style and box" (layout: Layout, license: License) {
+  set_time_limit(120s)
+  known = samples.all() + [references.parse("Chinese", chinese)]
+  source = layout.comment(broken(notice(license, "Ann Lee")))
+  header = hyphens.mend(headers.of_source(source, [layout.style]), known, [license.key])
+  expect verdicts.judge(header, known, [license.key]).verdict == :exact(license.key)
+}
+
 test "a true copy beside a description is exact in every style, at one word to a line" {
   set_time_limit(120s)
   edge = each(Edge.all)

@@ -181,6 +181,8 @@ test "a change gets one entry, however its words are broken" with scenarios {
 table Token | text: Str {
   keep      | "keep"
   list      | "LIST"
+  broken    | "ke-\nep"
+  prefixed  | "un-\nLIST"
   quoted    | `"as is"`
   version   | "2.0+"
   symbol    | "©"
