@@ -21,12 +21,32 @@ pub fn mend(take header: Header, known: [Reference], expected: [Text]) -> Header
     readings.push_unique(join_like(reference, letters, doubtful, usual))
   }
 
-  if readings.size == 1 { return header.joined(usual) }
-  ranked = readings.filter_map(
-    joins => matching.closeness(header.joined(joins), known, expected)
-      .map(rank => (rank, copy joins))
-  )
-  header.joined(ranked.min_by(reading => reading.0)?.1 else usual)
+  best = if readings.size == 1 { 0 } else { find_closest(header, readings, known, expected) }
+  header.joined(readings[best])
+}
+
+// Returns the position of the reading that's closest to a reference. The first wins a tie.
+fn find_closest(
+  header: Header,
+  readings: [List<Bool>],
+  known: [Reference],
+  expected: [Text],
+) -> Size {
+  // Aligning is slow, so the likeliest readings go first, and rule out most of the others.
+  var candidates = List<(Int, Size)>()
+  for index, joins in readings {
+    floor = matching.min_differences(header.joined(joins), known) else continue
+    candidates.push((floor, index))
+  }
+
+  var best: (matching.Rank, Size)? = none
+  for (floor, index) in candidates.sorted() {
+    if best is some((rank, _)) and floor > rank.0 { break }
+    rank = matching.closeness(header.joined(readings[index]), known, expected) else continue
+    best = min(best else (rank, index), (rank, index))
+  }
+
+  best?.1 else 0
 }
 
 // The header's words from `start` up to `end`, with a hyphen and a line break between each two.

@@ -254,14 +254,11 @@ fn count_shared(ours: Map<Text, Int>, theirs: Map<Text, Int>) -> Int {
   shared
 }
 
+pub type Rank = (Size, Int, Int, Bool, Size)
+
 // The lowest rank wins. Of two references that could take in as many words, one may only do so by
 // stretching a blank over another comment, which its alignment leaves aside. That one loses.
-fn rank(
-  found: Match,
-  header: Header,
-  references: [Reference],
-  expected: [Text],
-) -> (Size, Int, Int, Bool, Size) {
+fn rank(found: Match, header: Header, references: [Reference], expected: [Text]) -> Rank {
   reference = references[found.reference]
   differences = found.alignment.differences()
   (longest, taken) = if differences == 0 {
@@ -275,15 +272,18 @@ fn rank(
 
 // The rank of the closest reference, in a form that can be compared between two readings of one
 // header. Those differ in size, so it counts the words that are left aside.
-pub fn closeness(
-  header: Header,
-  references: [Reference],
-  expected: [Text],
-) -> (Size, Int, Int, Bool, Size)? {
+pub fn closeness(header: Header, references: [Reference], expected: [Text]) -> Rank? {
   found = try closest(header, references, expected)
   own = rank(found, header, references, expected)
   size = if found.alignment.differences() == 0 { header.words.size } else { 0 }
   (own.0, size + own.1, size + own.2, own.3, own.4)
+}
+
+// No reference that's near has fewer differences than this. Returns none if none can be near.
+pub fn min_differences(header: Header, references: [Reference]) -> Int? {
+  if header.words.is_empty() { return none }
+  candidates = Outline(header.words, bounds_of(header)).candidates(references)
+  candidates.first_where(((floor, index)) => floor <= references[index].max_differences())?.0
 }
 
 fn longest_copy(header: Header, reference: Reference) -> Size {
