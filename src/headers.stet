@@ -25,14 +25,22 @@ fn Header.add_comment(edit self, text: Str, line: Int) {
 }
 
 // Makes one word of each run of parts. `joins` has, for each word, whether it's to be joined to the
-// one before. A comment that ends inside a word becomes one with the next.
+// one before, if it may be. A comment that ends inside a word becomes one with the next.
 pub fn Header.joined(self, joins: [Bool]) -> Header {
   require joins.size == @words.size
 
+  claim words.is_reading(result.words, @words, @words.size)
+
   var found = List<Word>(), comment_ends = List<Size>(), start = 0
   ends = Set.of(@comment_ends)
-  for end in 1..@words.size + 1 {
-    if end < @words.size and joins[end] { continue }
+  for at in 0..@words.size {
+    invariant start <= at and words.is_reading(found, @words, start)
+    invariant start == at or at < @words.size
+    invariant every inner in start + 1..at + 1 { @words[inner].may_continue(@words[inner - 1]) }
+    invariant at < @words.size or (comment_ends.last() else 0) == found.size
+
+    end = at + 1
+    if end < @words.size and joins[end] and @words[end].may_continue(@words[at]) { continue }
     found.push(words.whole(@words[start..end]))
     if ends.has(end) { comment_ends.push(found.size) }
     start = end

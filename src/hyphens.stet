@@ -9,6 +9,9 @@ import ./words { Letters, Word }
 // One reference may have "sublicense" where another has "sub-license". So each may have its own
 // reading of the header, and the one that comes closest to a reference wins.
 pub fn mend(take header: Header, known: [Reference], expected: [Text]) -> Header {
+  claim result == old header
+    or words.is_reading(result.words, (old header).words, (old header).words.size)
+
   chains = chains_in(header.words)
   if chains.is_empty() { return header }
   usual = join_known(header.words, chains, known)

@@ -57,6 +57,17 @@ pub fn whole(parts: [Word]) -> Word {
   }
 }
 
+// Returns whether `read` is the first `count` of the written words, with none lost or changed, and
+// none joined but at a hyphen that ends a line.
+pub spec fn is_reading(read: [Word], written: [Word], count: Int) -> Bool {
+  last = read.last() else return count == 0
+  count <= written.size and any start in 0..count {
+    is_reading(read[..read.size - 1], written, start)
+      and last == whole(written[start..count])
+      and every at in start + 1..count { written[at].may_continue(written[at - 1]) }
+  }
+}
+
 // Takes a broken word apart again. Any other word is its own only part.
 pub fn Word.parts(self) -> List<Word> {
   if not @text.has('-') { return [self] }
