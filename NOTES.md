@@ -38,6 +38,7 @@
 - An entry may have a broken word whole, or with its hyphens. But one that has a break of the reference's own word among its changed words, such as `"pro-vided also" in place of "provided"`, no longer matches.
 - `--review` gives one entry for a change, however its words are broken. It only keeps their hyphens if that matches all of the files.
 - A change is on the line where its first added part is. Missing words are on the line where the word ahead of them ends.
+- The four words that a change comes after, and the eight that an unrecognized header begins with, count each part that wasn't joined.
 - A holder's name keeps its hyphen, even where a reference writes the name out. So "Acme Soft-" above "ware" needs the credit "Acme Soft-ware".
 
 **Headers**

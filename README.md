@@ -39,6 +39,23 @@ It exits with 0 if all is in order, 1 if it found a problem, and 2 if it couldn'
 | unrecognized | is too far from every reference: it has more added and missing words than half of the reference's own. A single difference is never too far |
 | missing | isn't there: no comment with words comes before the code |
 
+### Broken words
+
+If a line of a header or a license file ends with a `-` right against part of a word, and the next line goes on with the rest, the parts are read as one word. So this is word for word "provided that this notice":
+
+```c
+/* pro-                */
+/* vided that this NO- */
+/* TI-                 */
+/* CE                  */
+```
+
+- Comment marks, the edge of a box, spaces and case don't matter. With no hyphen, or a space ahead of it, the parts are two words.
+- A broken word is a legal word if it spells one, or if one of its parts is.
+- A real hyphen may end a line too. Parts stay apart where the reference has them apart, as in "non-exclusive" or "LICENSE-2.0", and so do "2019-21" and "Jean-Luc".
+- Parts that spell another word than the reference's are a change, which is quoted with its hyphen: `"cop-iers" in place of "copies"`. An entry may have either "copiers" or "cop-iers" for that. One that only excused a break is unused.
+- Reference texts and the notices file are read as they're written. A holder's name keeps its hyphen, and needs it in its credit.
+
 ## What you supply
 
 **A folder of reference texts.** Each file is one license, named after the file without its `.txt`. A text may have three kinds of blanks: `{year}` for years, `{holder}` for a copyright holder, and `{name}` for any other name. If a license has several accepted wordings, such as a short header and a full text, give each a file.
@@ -133,6 +150,8 @@ A description counts as added words if it's in the notice's own comment, and is 
 
 A name that a reference writes out ends where that line of the reference does. So keep the whole name on one line there, and end the line or the sentence after it. A capitalized word that a header adds after the name is read as part of it, unless a blank that begins the next line takes that word. In an altered header, a name that the reference doesn't have can still run on into the next line.
 
+A hyphen at the end of a line may be a break or a real one, and nothing says which. It's taken for a break if the parts spell a word of any of your references, a legal word, or a word of copyright lines such as "authors". So "NON-" above "INFRINGEMENT" is MIT's "NONINFRINGEMENT", though "NON-INFRINGEMENT" on one line is a change. Parts that spell any other word count as a difference each, as they would on one line.
+
 A lone `-`, `;`, `:` or `/` that touches a line's last word is read as that word's punctuation, even if it's the edge of a box.
 
 Outside a holder's blank, a holder is only found after a copyright sign or the word "copyright", or after the years of a list that one began. So "Written by Ann Lee" names none. A title such as "Copyright Header" is read as a copyright line.
@@ -161,6 +180,7 @@ Proved, for every run that finishes:
 - An altered header is near enough to the reference that it's named after, and no reference that's near enough can be aligned with fewer differences. A header is unrecognized only if it's too far from them all, and a true copy of an expected license is exact, unless the header has a longer copy of another. A header that's word for word several references is named after one that can take in as many of its words as any other. These four leave out any alignment in which a word of the header's title stands for the reference's copyright sign or anything after it.
 - A lone "by" never fills the blank of a holder or a name.
 - The words ahead of a header's first copyright sign never fill the blank of a holder who follows the reference's sign.
+- A header is judged with none of its words lost, changed or moved, and none joined but where a hyphen ends one line and the next goes on. Which of those are joined, and which comments then become one, are only tested. The other claims are about the words once they're joined.
 
 **Credits**
 - Whatever the verdict, a holder is found at each name that follows a copyright sign and its years. With no year, that covers a name that doesn't begin in lower case, or with a word such as "notice" or "holders". What counts as a name, where it ends, the later holders of a list, and the other forms in NOTES.md are only tested.
@@ -168,7 +188,7 @@ Proved, for every run that finishes:
 - Every holder that was found, other than an owner, and every library in the policy, is either matched in the notices file or counted as left out. A library that has no checked file of its own is counted too, and no other library is. Matching a name, and telling which files are a library's own, are only tested.
 
 **Accepting.** Reading an entry's path and words, what counts as a legal word or a license file, and which folder a file is directly in are only tested.
-- A file is accepted just if it's altered, its closest license is expected there, and each of its changes has an entry for the file or a folder above it. Entries are matched against a whole run of differences: its reference, its place, how many words it drops and the words that it adds.
+- A file is accepted just if it's altered, its closest license is expected there, and each of its changes has an entry for the file or a folder above it. Entries are matched against a whole run of differences: its reference, its place, how many words it drops and the words that it adds. The other ways to read a run that has a broken word, which an entry may match too, are only tested.
 - A file is covered just if it's bare, a `no notice` entry applies to it, its deepest rule is a library's, and that library has license files, all of them exact or accepted. No license file is bare, nor a header with a legal word, a copyright sign or a holder that was found. That the other missing and unrecognized headers are bare is only tested.
 - No entry takes a holder away from a file, or changes any other verdict.
 - A review collects every change that isn't marked as accepted in a file that's closest to an expected license. The words that it picks for a place mean that very spot, and the path that it picks holds all of the files. Spelling those so that they're read back is only tested.
@@ -184,6 +204,7 @@ Proved, for every run that finishes:
 
 Only tested:
 - Wrapping and comment style change neither a verdict nor its holders, within the limits above. The generated headers have five licenses, every comment style, boxes, preambles, settings, titles, descriptions and altered words.
+- Breaking a license's words changes neither its verdict nor its changes, on generated breaks in four real licenses. A copy stays exact in every comment style, and among generated references that spell the same letters as one word and as two.
 - A setting ahead of the header, such as `-*- coding: utf-8 -*-`, is passed over whatever marks are around it, on generated lines in every comment style.
 - One added or missing word is shown, and nothing else is, at every position of four real licenses. With clauses spliced among those licenses, the verdict and the changes agree with a plain count of the words.
 - A header is named after the longer of two licenses, on generated ways to split it into comments, even where the shorter one's blank could take in the rest.
@@ -196,5 +217,6 @@ Only tested:
 - Once a review is pasted in, every altered file that's closest to an expected license passes, on generated references and changes with odd punctuation, and on odd file names.
 - An accepted change doesn't hide the name after it in a copyright line, on six kinds of line.
 - A tree of 10,000 files with 200 references, which takes under two seconds on four cores. So does a review of 18,000 files with 24,000 distinct changes, and the check once that's pasted in.
+- 10,000 files with broken words, which take about as long. A header is read once more for each different way that references hyphenate its broken words, so a license file of 190,000 words takes 14 seconds if 200 references all disagree.
 
 Enforced as it runs: the program reads only what its command line names, and can't write a file or use the network.
