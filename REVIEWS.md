@@ -1,0 +1,84 @@
+# Reviews
+
+## 2027-01-07, of commit 94597cc
+
+### What I tried
+- Real trees, against 19 references: Go's source, a Python library, C headers, Perl and Debian's copyright files, about 75,000 files in all. I compared the holders with a plain search, and pasted each review back in. Every altered file then passed, with no unused entry.
+- 900 of those headers with their words broken at random, under the entries for the unbroken ones. And broken words in 45 comment styles and boxes, in names, and inside accepted changes.
+- 12,000 headers with odd punctuation and Unicode spliced in. There was no panic, and each review was read back and sufficed.
+- Links, a loop of links, a pipe, odd file names, files cut short, UTF-16, a header across the first read's end, a license twice, a library inside another, and a review appended to its own policy. I found nothing wrong there.
+- Size: 3,000 libraries with 93,000 files take 6 s, and a license file of 17 MB takes 4 s. 500 copies of the GPL's full text take 35 s. 20,000 holders against 17 MB of notices take 87 s, which I don't think a real product has.
+
+### Bugs, worst first
+The references are those in example/licenses, unless one is given. Headers are in `//` comments, unless it says otherwise.
+
+**1. A holder is cut to their first word if a `{name}` comes next, and the check passes without their credit.** The reference is shaped like many GNU headers:
+```text
+Copyright {year} {holder}
+{name} is free software: you can share it.
+```
+The policy expects it, the notices file has only "John Doe", and the header is:
+```text
+Copyright 2020 John Smith
+Foobar is free software: you can share it.
+```
+- Right: `not in the notices: holder "John Smith"`, and exit 1, by rule 5.
+- Got: exact, nothing left out, and exit 0. With no John in the notices, it reports the holder "John".
+
+In the same way, any "the" in the notices credits "The Mozilla Foundation". `owner Acme` excuses "Acme Rockets", and `owner Acme Rockets` doesn't. With a second line, "Copyright 2021 Bo Roe", it asks for a credit for "Bo Roe Foobar". An empty line between the two makes no difference, but a full stop after the name avoids it.
+
+**2. An accepted change cuts a holder short, with the same result.** The reference is:
+```text
+Copyright {year} {holder}
+This file is part of {name}.
+{name} is free software: you can share it and change it as you like.
+```
+The policy has what `--review` proposes, `missing "This file is part of" after "Copyright {year} {holder}"`. The notices file has only "free software", and the header is:
+```text
+Copyright 2020 Free Software Foundation, Inc.
+Foobar is free software: you can share it and change it as you like.
+```
+- Right: the Free Software Foundation is left out, and exit 1, by rule 5. Its name ends with a full stop, and the entry says nothing about it.
+- Got: accepted, nothing left out, and exit 0. The holder is taken to be "Free". glibc's bits/rseq.h does this against glibc's usual header.
+
+It also happens under MIT with "Copyright (c) 2020 Jan (janneke) Nieuwenhuizen", a name from Linux's xattr.h. `--review` proposes `added "Jan"`. With that pasted in, "Jan Kara" in the notices is enough for exit 0, and the words in the holder's blank are never asked for.
+
+**3. A holder who goes by an address is lost after "&".** MIT, with "Copyright (c) 2020 Ann Lee & bo@roe.example", and only "Ann Lee" in the notices.
+- Right: exit 1, as it is with "and" in place of "&". NOTES.md says that an address counts if someone goes by it alone.
+- Got: exact, and exit 0.
+
+Likewise, "Unicode Consortium" in the notices credits a second line's "Copyright (c) 2021 Folding@home Consortium".
+
+**4. Breaking a word in a `{name}` blank changes the verdict, both ways.** BSD-3-Clause, with these in "Neither the name of … nor". A `/` stands for the line break.
+
+| Name | Unbroken, which is right | Broken |
+|-|-|-|
+| Acme Corpo-/ration alone | altered: added "alone" | exact, so the added word isn't shown |
+| No-/kia Corporation | exact | altered: added "No" |
+| the lib-/png library | exact | altered: added "library" |
+
+Rule 16 says that a break never changes the verdict, and rule 2 that an added word is shown. These aren't holders' names, which the ticket leaves as they were.
+
+Next to a holder's blank, Apache-2.0 with "Un-/licensed under" below "Copyright 2020 Ann Lee" is exact, against rule 17. Unbroken, it's `"Unlicensed" in place of "Licensed"`. The only sign of it is a holder called "Ann Lee Un".
+
+**5. Breaking a word of an accepted change makes the file fail.** The policy has `accept . = MIT: "within any" in place of "in all" after "shall be included"`, and the header has "with-" above "in any copies".
+- Right: accepted, as it is unbroken, by rule 16.
+- Got: altered, with `added "with"` and `"any" in place of "all"`.
+
+**6. Some comment marks and box edges keep a broken word apart.** MIT with "MERCHANTABIL-" above "ITY", in a .f90 file whose lines begin with `!>` and no space. Or in a .el file, with a box whose right edge `;;;` touches the hyphen.
+- Right: exact, as those styles are with no break. The ticket and README.md say that marks and edges don't matter.
+- Got: altered, as in `"MERCHANTABIL->ITY" in place of "MERCHANTABILITY"`.
+
+A box of `///`, `+` or `=` that touches the words does it too, and so do `//<`, `--^`, `#~`, and a `>` in LICENSE.md. And with no break at all, a .bat file with " REM" as its box's right edge is altered, with "REM" added on each line, against rule 1.
+
+**7. An open range of years hides a credit.** The holder is "Ann Lee", and the notices file has "Copyright 2017- Ann Lee", a form that's in Debian's copyright files.
+- Right: exit 0, since the notices have her words together and in order.
+- Got: `not in the notices: holder "Ann Lee"`, and exit 1. "Ann Lee- the parser" does the same.
+
+### Known gaps that could hurt, for the owner to decide
+README.md or NOTES.md allows each of these. All but the last pass with no warning.
+- **"GPL" and "GNU" aren't legal words.** An Apache-2.0 header is exact with "Alternatively, this file may be used under the terms of the GNU GPL version 2." in a comment of its own, or with "Not for military use. You may not sell this." Under `no notice`, a library's MIT license covers a file that says "Released under the GNU GPL v3."
+- **A notice that isn't seen is covered.** That includes one below an include guard or `'use strict';`, one on the line of a `vim:` setting, and "&copy; 2020 Bo Roe" in an HTML comment. Their holders aren't reported. Notices below an include guard are common in the C headers that I tried.
+- **A name that's cut at an unusual word is credited by what's left.** libffi's second holder, "The Written Word, Inc.", is read as "The". Once the rest is accepted as added, any "the" in the notices credits it. "Ken Thomson" credits "Thomson Licensing, SAS" in the same way, and "Kim Davies" credits "Kim woelders".
+- **In a paragraph of capitals, a `{name}` takes in added words.** BSD-3-Clause is exact with "PROVIDED BY THE AUTHOR FOR EVALUATION PURPOSES", and with "SHALL THE AUTHOR FAIL TO BE LIABLE". So it is with "the name of Acme or any other product nor". No credit is asked for, so nothing shows those words.
+- **Parts that spell no known word count as a difference each,** which is NOTES.md's second question. In four rounds of breaking 557 accepted headers, one became unrecognized.
