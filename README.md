@@ -174,28 +174,33 @@ NOTES.md has the finer rules.
 
 Proved, for every run that finishes:
 
-**Verdicts.** These start from a header's comments and words, and a reference's words and blanks. Splitting files into those, and what counts as years, a name, a copyright sign or a legal word, are only tested.
+**Verdicts.** These start from a header's comments and words, with its broken words joined, and a reference's words and blanks. Splitting files into those, and what counts as years, a name, a copyright sign or a legal word, are only tested.
 - A header is called exact only if its words are those of an expected reference, in order, with none added or missing outside the blanks. Only whole comments that have no legal word are left aside.
-- An altered header's changes have every word that's added or missing, in an alignment that accounts for all of the notice and all of the reference. That they have no other words, and their line numbers, are only tested.
-- An altered header is near enough to the reference that it's named after, and no reference that's near enough can be aligned with fewer differences. A header is unrecognized only if it's too far from them all, and a true copy of an expected license is exact, unless the header has a longer copy of another. A header that's word for word several references is named after one that can take in as many of its words as any other. These four leave out any alignment in which a word of the header's title stands for the reference's copyright sign or anything after it.
+- An altered header's changes have every word that's added or missing, when the whole notice is lined up with the whole reference. That they have no other words, and their line numbers, are only tested.
+- A header's title, the words ahead of its first copyright sign, never fills the blank of a holder who follows the reference's sign.
+- A header is named after the closest reference. Matches that use its title for the reference's sign, or for anything after that, aren't counted here:
+  - An altered header is near enough to its reference, and no other that's near enough has fewer differences.
+  - A header is unrecognized only if it's too far from them all.
+  - A true copy of an expected license is exact, unless the header has a longer copy of another.
+  - A header that's word for word several references is named after one that takes in the most of its words.
 - A lone "by" never fills the blank of a holder or a name.
-- The words ahead of a header's first copyright sign never fill the blank of a holder who follows the reference's sign.
-- A header is judged with none of its words lost, changed or moved, and none joined but where a hyphen ends one line and the next goes on. Which of those are joined, and which comments then become one, are only tested. The other claims are about the words once they're joined.
+- Joining broken words drops and moves no word, and joins parts only at a hyphen that ends a line. Recognizing such a hyphen, choosing which parts to join, spelling the joined word and merging its comments are only tested. So it isn't proved that a break leaves the verdict alone.
 
-**Credits**
-- Whatever the verdict, a holder is found at each name that follows a copyright sign and its years. With no year, that covers a name that doesn't begin in lower case, or with a word such as "notice" or "holders". What counts as a name, where it ends, the later holders of a list, and the other forms in NOTES.md are only tested.
-- In an exact header, every word in a `{holder}` blank is in the name of a holder that was found, other than years, signs and "by".
-- Every holder that was found, other than an owner, and every library in the policy, is either matched in the notices file or counted as left out. A library that has no checked file of its own is counted too, and no other library is. Matching a name, and telling which files are a library's own, are only tested.
+**Credits.** It isn't proved that a holder's whole name is found, even in an exact header. Where a name or its blank ends is only tested, and a name that's cut short can be credited by someone else's (see REVIEWS.md).
+- Whatever the verdict, the first word of each name that follows a copyright sign and its years in a header is found as a holder. With no year, that leaves out a name that begins in lower case, or with a word such as "notice" or "holders". The later holders of a list, and the other forms in NOTES.md, are only tested.
+- In an exact header, every word that a `{holder}` blank takes is in the name of a holder that was found, other than years, signs and "by". That isn't proved of an accepted header.
+- Every holder that was found, other than an owner, and every library in the policy, is either matched in the notices file or counted as left out. A library that has no checked file of its own is counted too, and no other library is. Matching a name to a credit or an owner, and telling which files are a library's own, are only tested.
 
 **Accepting.** Reading an entry's path and words, what counts as a legal word or a license file, and which folder a file is directly in are only tested.
-- A file is accepted just if it's altered, its closest license is expected there, and each of its changes has an entry for the file or a folder above it. Entries are matched against a whole run of differences: its reference, its place, how many words it drops and the words that it adds. The other ways to read a run that has a broken word, which an entry may match too, are only tested.
-- A file is covered just if it's bare, a `no notice` entry applies to it, its deepest rule is a library's, and that library has license files, all of them exact or accepted. No license file is bare, nor a header with a legal word, a copyright sign or a holder that was found. That the other missing and unrecognized headers are bare is only tested.
+- A file is accepted just if it's altered, its closest license is expected there, and each of its changes has an entry for the file or a folder above it. An entry has to match the whole change: its reference, its place, how many words it drops and the words that it adds. Which entries match a change that has a broken word is only tested.
+- A file is covered just if it's bare, a `no notice` entry applies to it, its deepest rule is a library's, and that library has license files, all of them exact or accepted.
+- No license file is bare, nor a header with an unbroken legal word, a copyright sign or a holder that was found. It's only tested that a broken legal word, such as "propri-etary", counts too, and that the other missing and unrecognized headers are bare.
 - No entry takes a holder away from a file, or changes any other verdict.
-- A review collects every change that isn't marked as accepted in a file that's closest to an expected license. The words that it picks for a place mean that very spot, and the path that it picks holds all of the files. Spelling those so that they're read back is only tested.
+- A review collects every change that isn't marked as accepted in a file that's closest to an expected license. The words that it picks for a place mean that very spot, and the path that it picks holds all of the files. Printing the entries, so that they can be pasted in, is only tested.
 
 **The tree**
 - Every file that the walk lists gets a finding, and none is checked or skipped twice. Before the `accept` entries apply, a file's verdict and holders are those of the header that was read from it, under the rule of the deepest folder that it's in. Reading the policy, which folders the walk enters, and reporting one that it can't list are only tested.
-- A file is skipped only if the policy ignores it, it's one of the check's inputs, its name is a document's, it has a zero byte and a name that doesn't then make it source or a license file, or it's neither a regular file nor a link to one that isn't an input. Which names are documents or license files, what a pattern ignores, and where a link leads are only tested.
+- Only these are skipped: what the policy ignores, the check's inputs and links to them, documents, files with a zero byte that aren't named as source or a license file, and whatever is neither a regular file nor a link to one. Which names are documents or license files, what a pattern ignores, and where a link leads are only tested.
 - If opening or reading a file of the tree fails, it's unreadable. The program never writes a file.
 
 **The report**
