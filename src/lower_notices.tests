@@ -59,3 +59,68 @@ test "a notice may begin on any of the first 50 lines, unless one is above it" w
     }
   })
 }
+
+// `tricky` is code with marks that don't begin a comment.
+table Language | file: Str | open: Str | left: Str | close: Str | tricky: Str {
+  slashes      | "a.c"     | ""        | "//"      | ""         | `s = "/* © 2020 Di"; // © 2020 Di`
+  stars        | "a.js"    | "/*"      | " *"      | "*/"       | "s = 1; /* © 2020 Di\n * Doe */"
+  hashes       | "a.py"    | ""        | "#"       | ""         | "s = '''\n# a\n'''\nt = '© 2020 Di'"
+  docstring    | "a.py"    | "\"\"\""  | ""        | "\"\"\""   | "s = \"\"\"a\\\"\"\"\n\"\"\"\nt = '© 2020 Di'"
+  after_quotes | "a.py"    | "r\"\"\"" | ""        | "\"\"\""   | "s = '\"\"\"'  # \"\"\" '''"
+  hash_bangs   | "a.yml"   | ""        | "#!"      | ""         | "a: b # © 2020 Di"
+  markup       | "a.xml"   | "<!--"    | ""        | "-->"      | "<a><!-- © 2020 Di --></a>"
+  batch        | "a.bat"   | ""        | "REM"     | ""         | "remove © 2020 Di"
+  unknown      | "a.xyz"   | ""        | ";"       | ""         | "it's \"a"
+}
+
+fn Language.comment(self, text: Str) -> Text {
+  lines = commented(@left, text)
+  if @open.is_empty() { lines } else { "{@open}\n{lines}{@close}\n" }
+}
+
+// What may be above a notice. Each ends with code.
+type Above = code | long_code | tricky_code | description | gap(u8)
+type Aboves = List<Above> where it.size <= 6
+
+fn Above.text(self, language: Language) -> Text {
+  match self {
+    :code => "x\n"
+    :long_code => "{"x = 1; ".repeat(1170)}\n"
+    :tricky_code => "{language.tricky}\n"
+    :description => "{language.comment("Pads a string.")}x\n"
+    :gap(lines) => "{"\n".repeat(Int(lines) % 52)}x\n"
+  }
+}
+
+table Terms | text: Str {
+  other     | "Copyright 2020 Cy Poe.\nAnyone may run this program for any purpose."
+  symbol    | "Pads a string.\n\n© Cy Poe"
+  broken    | "Copy-\nright 2020 Cy Poe"
+  no_holder | "(c) 2020"
+  tag       | "spdx-\nlicense-identifier: MIT"
+}
+
+test "code above a notice changes nothing, so long as the notice begins in the first 50 lines" (
+  language: Language,
+  above: Aboves,
+  terms: Terms,
+  is_indented: Bool,
+  ends_lines_with_return: Bool,
+) with scenarios {
+  set_time_limit(120s)
+  code = "x\n{above.map(each => each.text(language)).join("")}"
+  lower = "{if is_indented { " \t" } else { "" }}{language.comment(terms.text)}x\n"
+  line = code.count("\n") + 1
+  with_policy(library, () => {
+    write_file("tree/pad/LICENSE", notice())
+    line_end = if ends_lines_with_return { "\r\n" } else { "\n" }
+    write_file("tree/pad/{language.file}", "{code}{lower}".replace("\n", line_end))
+    result = run_check("--all")
+    expect result.stdout.contains("{language.file}: covered") == (line > 50)
+    if line > 50 { return }
+
+    // At the top of a file, "#!" begins no comment.
+    write_file("tree/pad/{language.file}", "{"\n".repeat(line - 1)}{lower.replace("#!", "#")}")
+    expect result == run_check("--all")
+  })
+}
