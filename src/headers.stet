@@ -1,9 +1,10 @@
-// Finds the comments at the top of a file, and strips their marks.
+// Finds the comments at the top of a file, and below its first code, and strips their marks.
 import ./languages { Style }
 import ./words { Word }
 
-// The words ahead of a file's first code, and where each comment ends among them. A comment ends at
-// an empty line outside the marks, or where the marks change. No comment is without words.
+// The words of a run of comments, up to the next code, and where each comment ends among them. A
+// comment ends at an empty line outside the marks, or where the marks change. None is without
+// words.
 pub type Header { pub readonly words: List<Word> = [], pub readonly comment_ends: List<Size> = [] }
   claim (@comment_ends.last() else 0) == @words.size
   claim every at, end in @comment_ends {
@@ -82,17 +83,82 @@ pub fn of_source_start(start: Str, styles: [Style]) -> Header? {
 // No opening mark or preamble needs more bytes than this to be told from code.
 const longest_mark = 16
 
-// Returns the header and what follows it.
-fn scan(source: Str, styles: [Style]) -> (Header, Str) {
-  var header = Header {}, rest = source, line = 1
-  var comment = "", comment_line = 1
+// Returns each run of comments that begins one of the file's first lines, spaces aside.
+pub fn runs_of_source(source: Str, styles: [Style]) -> List<Header> { scan_runs(source, styles).0 }
+
+// Reads just the start of a file, and returns none if those runs might go on past it.
+pub fn runs_of_source_start(start: Str, styles: [Style]) -> List<Header>? {
+  (runs, rest) = scan_runs(start, styles)
+  if rest.size > longest_mark { runs } else { none }
+}
+
+const first_lines = 50
+
+// Returns the runs and what follows the last line that was looked at.
+fn scan_runs(source: Str, styles: [Style]) -> (List<Header>, Str) {
+  var runs = List<Header>(), rest = source, line = 1
+  while line <= first_lines and not rest.is_empty() {
+    start = rest.trim_start()
+    line += rest[..rest.size - start.size].count("\n")
+    if line > first_lines { break }
+
+    // The quotes that close a string often begin a line, as those that open a docstring do.
+    above = source[..source.size - start.size]
+    is_in_string =
+      styles.any(is_quoted) and next_piece(start, styles) is not none and ends_inside_string(above)
+    usable = styles.filter(style => not (is_in_string and is_quoted(style)))
+    (run, code) = scan(start, usable, first_line: line, has_preamble: false)
+    if not run.words.is_empty() { runs.push(run) }
+    line += start[..start.size - code.size].count("\n") + 1
+    rest = if line > first_lines { code } else { code.cut('\n').1 else "" }
+  }
+
+  (runs, rest)
+}
+
+const triple_quotes: List<Text> = [`"""`, "'''"]
+
+fn is_quoted(style: Style) -> Bool { triple_quotes.any(quotes => style.close == quotes) }
+
+// Returns whether the code, read as Python, leaves a string in triple quotes open.
+fn ends_inside_string(code: [u8]) -> Bool {
+  var at = 0, close: [u8] = []  // the quotes of the string that's open
+  while at < code.size {
+    rest = code[at..]
+    var size = 1
+    if close.is_empty() {
+      if triple_quotes.any(quotes => rest.starts_with(quotes)) { size = 3 }
+      if rest[0] is '"' | '\'' { close = rest[..size] }
+      if rest[0] == '#' { size = rest.find_or_end('\n') }
+    } else if rest[0] == '\\' {
+      size = 2
+    } else if rest.starts_with(close) or rest[0] == '\n' and close.size == 1 {
+      size = close.size
+      close = []
+    }
+
+    at += size
+  }
+
+  close.size == 3
+}
+
+// Returns the run of comments that the text begins with, and the code that follows it.
+fn scan(
+  source: Str,
+  styles: [Style],
+  first_line: Int = 1,
+  has_preamble: Bool = true,
+) -> (Header, Str) {
+  var header = Header {}, rest = source, line = first_line
+  var comment = "", comment_line = first_line
   var previous: Piece? = none  // the comment's last piece
   var has_word = false
   loop {
     start = rest.trim_start()
     line_breaks = rest[..rest.size - start.size].count("\n")
     line += line_breaks
-    if previous is none and skip_preamble(start) is some(after) {
+    if has_preamble and previous is none and skip_preamble(start) is some(after) {
       line += start[..start.size - after.size].count("\n")
       rest = after
       continue

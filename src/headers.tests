@@ -56,6 +56,36 @@ test "the start of a file gives its whole header, or none" {
   }
 }
 
+// Shows the first line and the words of each run.
+fn runs(source: Str) -> Text {
+  runs_of_source(source, [:slash_star, :slashes, :hash, :double_quotes])
+    .map(run => "{run.words[0].line} {words.keys(run.words).join(" ")}")
+    .join(" | ")
+}
+
+test runs {
+  "// a\nx\n\n \t/* b */\n\n// c\ny\n// d"     => "1 a | 4 b c | 8 d"
+  "x // a\n/* b */ y // c\n// d"               => "2 b | 3 d"
+  "x\n/* a\n// b\n*/\n//\nx\n//\nx"            => "2 a b"
+  "x\n#! a\n<?php\n# b"                        => "2 a | 4 b"
+  "x = \"\"\"a\n# b\n\"\"\"\nc\n\"\"\"d\"\"\"" => "2 b | 5 d"
+  "x = '\"\"\"' # \"\"\"\n\"\"\"a\"\"\""       => "2 a"
+  "{"x\n".repeat(49)}// a\n\n// b\nx\n// c"    => "50 a b"
+  "x{"\n".repeat(50)}// a"                     => ""
+}
+
+test "the start of a file gives all of its runs, or none" {
+  code = each("x\n", "\n").repeat(each(46, 47, 48))
+  source =
+    "x\n<!-- a -->{code} <!-- b -->\n\n<!-- a long enough comment -->\n<code>and some more of it"
+  styles: List<Style> = [:markup]
+  whole = runs_of_source(source, styles)
+  expect runs_of_source_start("{source}\n{source}", styles) == whole
+  for size in 0..source.size {
+    if runs_of_source_start(source[..size], styles) is some(found) { expect found == whole }
+  }
+}
+
 table Setting | text: Str {
   emacs       | "-*- Mode: C; tab-width: 4 -*-"
   tight_emacs | "-*-nxml-*-"
