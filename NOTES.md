@@ -1,6 +1,7 @@
 # Notes
 
 ## Open questions
+- Should a lower comment such as "Copyright by Bo Roe" or "SPDX-FileCopyrightText: Bo Roe" become the header? It names a holder, but has no copyright sign, so it doesn't. For rule 18, it still keeps its file from being covered. That file is then missing its notice, and the holder isn't reported.
 - Is it all right that wrapping can now change a verdict in one case? "NON-" above "INFRINGEMENT" may be MIT's "NONINFRINGEMENT" broken, or "NON-INFRINGEMENT" rewrapped, and nothing tells which. Rules 1 and 16 can't both hold there. It's read as MIT's word, so that header is exact, though it's altered with "NON-INFRINGEMENT" on one line.
 - Should parts that spell a word that no reference has count as one difference? "cop-" above "iers" can't be told from a rewrapped "third-party". I kept rule 1, so they count as two, as on one line. That only matters to which reference is closest, and whether it's too far.
 
@@ -22,6 +23,7 @@
 15. Once I paste in all that `--review` prints, every altered file that's closest to an expected license passes.
 16. Breaking a word of a license's text with a hyphen at the end of a line never changes the file's verdict.
 17. Parts that spell a word other than the reference's are still shown as a change.
+18. Code above a copyright comment never gets its file covered, if the comment begins one of the first 50 lines.
 
 ## Other rules
 **Words**
@@ -42,7 +44,8 @@
 - A holder's name keeps its hyphen, even where a reference writes the name out. So "Acme Soft-" above "ware" needs the credit "Acme Soft-ware".
 
 **Headers**
-- A header is the comments ahead of the first code. A `#!` line, `<?xml`, `<?php` and the like may come first. A leading `@license` tag is a comment mark, but its comment is never left aside.
+- A header is the comments ahead of the first code, or a lower run of them, as README.md says. A `#!` line, `<?xml`, `<?php` and the like may come first. A leading `@license` tag is a comment mark, but its comment is never left aside.
+- A lower run's sign or tag may be broken, and in any case. "SPDX-License-Identifier" needs its hyphens. No `#!` line is passed over in such a run. Triple quotes that close a string, as Python reads it, begin no comment.
 - Ahead of a header's first word, a setting such as `-*- Mode: C -*-` or `encoding: utf-8` (src/headers.stet) is passed over, whatever marks its line has. Any punctuation counts as marks there, as does a further `REM` or `dnl` in a comment of that kind.
 - A `-*-` setting ends at the next `-*-` on its line, and the words after that belong to the header. With no second `-*-`, it isn't a setting. Any other setting takes the rest of its line.
 - A comment ends at an empty line outside its marks, or where the marks change, as from `/*` to `/**` or to a pragma's `{-#`. A notice may span several comments.

@@ -37,7 +37,11 @@ It exits with 0 if all is in order, 1 if it found a problem, and 2 if it couldn'
 | wrong license | is a reference word for word, but not one that's expected in its folder |
 | altered | is near a reference. Each added, missing or replaced word is shown |
 | unrecognized | is too far from every reference: it has more added and missing words than half of the reference's own. A single difference is never too far |
-| missing | isn't there: no comment with words comes before the code |
+| missing | isn't there: no comment with words comes before the code, and no notice is a little below it |
+
+### A notice below some code
+
+A file's header is the comments ahead of its first code. If there are none, or they have no legal word or holder, a later run of comments takes their place, such as one below an include guard or `'use strict';`. That's the first run that begins one of the file's first 50 lines, spaces aside, and has a copyright sign or `SPDX-License-Identifier`. It ends at the next code, and line numbers are still the file's.
 
 ### Broken words
 
@@ -137,7 +141,7 @@ Left out of the notices: 1 holder, 1 library.
 
 **A change** is accepted only where an entry has all of its words, at the same place, in a file that's closest to that license and expected to have it. The place is the first spot in the reference that follows the words after `after`, with blanks in braces. Case and punctuation don't count, so write `'` for a `"` among the words. A file with any other change stays altered.
 
-**A file with no notice** is bare if its header is missing, or is unrecognized and has no legal word or holder. A license file is never bare. Under `no notice`, a bare file is covered if its deepest rule is a library's, and that library has license files directly in its folder, which all pass. **A notice that the check can't see leaves a file bare,** such as one below the first code or in comment marks that it doesn't know. So look at a library's files before you accept them.
+**A file with no notice** is bare if its header is missing, or is unrecognized and has no legal word or holder. A license file is never bare, nor is one with a holder in any comment that begins one of its first 50 lines. Under `no notice`, a bare file is covered if its deepest rule is a library's, and that library has license files directly in its folder, which all pass. **A notice that the check can't see leaves a file bare,** such as one that begins below line 50 or in comment marks that it doesn't know. So look at a library's files before you accept them.
 
 Holders and libraries need their credits either way. An entry that matches no change and covers no file is listed as `policy line N: unused`, which doesn't fail the check. One that's malformed, or names a license, a place or missing words that your references don't have, stops it.
 
@@ -147,6 +151,8 @@ A description counts as added words if it's in the notice's own comment, and is 
 - Restyling can change a verdict if it joins a description to the notice's comment, or splits one off. Two block comments with the same marks and no empty line between them count as one.
 - An added sentence that has a comment of its own and no legal word isn't seen, unless it makes the header word for word a longer reference. X11 is MIT and one more paragraph. With that paragraph in a comment of its own, the header still passes as MIT if X11 isn't among your references, or if a word of the paragraph was changed.
 - A capitalized word right after a name can be read as part of the name. If that's all that one reference has more than another, a header in one comment is word for word both, and an expected one wins.
+
+A notice below code isn't seen if it begins after line 50, or on a line that has code ahead of it. Nor is one with no copyright sign or `SPDX-License-Identifier`, such as "Released under the GPL". Only one run is the header, so a second notice is never checked, and its holders aren't reported, if code parts it from the first or from top comments that have a legal word. The check doesn't parse the code, so a line of a string that looks like a comment is read as one. A file with no notice at its top has its first 50 lines read whole, which takes about three times their size in memory.
 
 A name that a reference writes out ends where that line of the reference does. So keep the whole name on one line there, and end the line or the sentence after it. A capitalized word that a header adds after the name is read as part of it, unless a blank that begins the next line takes that word. In an altered header, a name that the reference doesn't have can still run on into the next line.
 

@@ -124,3 +124,30 @@ test "code above a notice changes nothing, so long as the notice begins in the f
     expect result == run_check("--all")
   })
 }
+
+test "a lower comment that names a holder with no sign is no header, but keeps its file uncovered"
+    with scenarios {
+  line = each("Copyright by Cy Poe", "SPDX-FileCopyrightText: 2020 Cy Poe")
+  with_policy(library, () => {
+    write_file("tree/pad/LICENSE", notice())
+    write_file("tree/pad/a.c", "#pragma once\n// {line}\n")
+    write_file("tree/pad/b.c", "#pragma once\n// Finds a copyright or an SPDX license identifier\n")
+    expect run_check() == CommandResult {
+      exit_code: 1,
+      stdout: """
+        pad/a.c: missing: no notice (expected Tiny)
+
+        Files: 1 exact, 1 covered, 1 missing.
+        {none_left_out}
+        """,
+    }
+  })
+}
+
+test "a header with a legal word or a holder doesn't give way to a lower notice" with scenarios {
+  top = each("Not for com-\n// mercial use", "FileCopyrightText: Bo Roe")
+  with_policy("folder . = Tiny", () => {
+    write_file("tree/a.c", "// {top}\nint x;\n{commented("//", notice())}")
+    expect run_check().stdout.starts_with("a.c: unrecognized: ")
+  })
+}

@@ -3,10 +3,10 @@ import cores
 import io
 import ./blanks
 import ./decoding
-import ./headers { Header }
+import ./headers
 import ./holders
-import ./hyphens
 import ./inputs { BadInput, Inputs }
+import ./inspection { Comments }
 import ./languages
 import ./verdicts { Change, Verdict }
 
@@ -168,13 +168,15 @@ fn examine(entry: io.WalkEntry, inputs: Inputs) -> Finding {
     any io.stat(link) returned target { link == entry.path and not is_to_check(target, inputs) }
   }
 
-  // The verdict and the holders are those of the file's own header, under its own folder's rule.
+  // The verdict and the holders are those of the file's own comments, under its own folder's rule.
   claim if result.outcome is :checked(verdict) {
-    any read_header(from, _) returned header {
+    any read_header(from, _) returned comments {
       expected = inputs.policy.licenses_for(entry.name)
-      mended = hyphens.mend(header, inputs.references, expected)
-      judgment = verdicts.judge(mended, inputs.references, expected)
-      from.path == entry.path and verdict == judgment.verdict and result.holders == judgment.holders
+      judgment = inspection.judge(comments, inputs.references, expected)
+      from.path == entry.path
+        and verdict == judgment.verdict
+        and result.holders == judgment.holders
+        and if result.is_bare { comments.are_bare(judgment) }
     }
   }
 
@@ -182,15 +184,15 @@ fn examine(entry: io.WalkEntry, inputs: Inputs) -> Finding {
   claim if result.is_bare {
     not result.is_license_file()
       and result.holders.is_empty()
-      and any read_header(from, _) returned header {
-        from.path == entry.path and every at, word in header.words {
-          not blanks.is_legal_term(word) and not blanks.is_copyright_sign(header.words, at)
+      and any read_header(from, _) returned comments {
+        from.path == entry.path and every at, word in comments.top.words {
+          not blanks.is_legal_term(word) and not blanks.is_copyright_sign(comments.top.words, at)
         }
       }
   }
 
   path = entry.name
-  header = read_header(entry, inputs) catch e {
+  comments = read_header(entry, inputs) catch e {
     outcome: Outcome = match e {
       Skip(skip) => :skipped(skip)
       LinkLeadsOut(_) => :unreadable("a link that may lead out of the tree, and isn't followed")
@@ -200,17 +202,13 @@ fn examine(entry: io.WalkEntry, inputs: Inputs) -> Finding {
     return Finding { path, outcome }
   }
 
-  expected = inputs.policy.licenses_for(path)
-  mended = hyphens.mend(header, inputs.references, expected)
-  judgment = verdicts.judge(mended, inputs.references, expected)
+  judgment = inspection.judge(comments, inputs.references, inputs.policy.licenses_for(path))
   Finding {
     path,
     outcome: :checked(judgment.verdict),
     holders: judgment.holders,
     doubtful_holders: judgment.doubtful_holders,
-    is_bare: judgment.is_bare(header)
-      and judgment.is_bare(mended)
-      and languages.kind_of(path) is not :license_text,
+    is_bare: comments.are_bare(judgment) and languages.kind_of(path) is not :license_text,
   }
 }
 
@@ -224,7 +222,7 @@ spec fn is_to_check(target: io.Stat?, inputs: Inputs) -> Bool {
 data LinkLeadsOut {}
 
 // Fails with a Skip if the entry needs no notice.
-fn read_header(entry: io.WalkEntry, inputs: Inputs) -> Header {
+fn read_header(entry: io.WalkEntry, inputs: Inputs) -> Comments {
   claim if fails Skip(skip) { may_skip(skip, entry, inputs) }
   claim if fails Skip(:binary)
       or fails Skip(:document) and languages.kind_of(entry.name) is not :document {
@@ -259,7 +257,7 @@ fn read_header(entry: io.WalkEntry, inputs: Inputs) -> Header {
   is_binary = kind is not :source(_) and decoding.is_binary(read_start(file, first_read_bytes))
   match if is_binary { languages.kind_of(entry.name, is_binary) } else { kind } {
     :document => fail Skip.document
-    :license_text => headers.of_plain_text(decoding.decode(io.read(entry.path)))
+    :license_text => Comments { top: headers.of_plain_text(decoding.decode(io.read(entry.path))) }
     :source(styles) => read_comments(file, styles)
     :unknown => {
       if is_binary { fail Skip.binary }
@@ -270,16 +268,33 @@ fn read_header(entry: io.WalkEntry, inputs: Inputs) -> Header {
 
 const first_read_bytes = 8192
 
-// Reads little more than the header, since a file such as a database dump may be huge.
-fn read_comments(file: io.File, styles: [languages.Style]) -> Header {
+fn read_comments(file: io.File, styles: [languages.Style]) -> Comments {
+  claim if io.File.read_with failed _ { fails io.Error }
+
+  top = read_enough(
+    file,
+    whole: text => headers.of_source(text, styles),
+    start: text => headers.of_source_start(text, styles),
+  )
+  if not inspection.lacks_notice(top) { return Comments { top } }
+  runs = read_enough(
+    file,
+    whole: text => headers.runs_of_source(text, styles),
+    start: text => headers.runs_of_source_start(text, styles),
+  )
+  Comments { top, runs }
+}
+
+// Reads little more than `start` needs, since a file such as a database dump may be huge.
+fn read_enough<T: Owned>(file: io.File, whole: fn(Str) -> T, start: fn(Str) -> T?) -> T {
   claim if io.File.read_with failed _ { fails io.Error }
 
   var wanted = first_read_bytes
   loop {
     bytes = read_start(file, wanted)
     text = decoding.decode(bytes)
-    if bytes.size < wanted { return headers.of_source(text, styles) }
-    if headers.of_source_start(text, styles) is some(header) { return header }
+    if bytes.size < wanted { return whole(text) }
+    if start(text) is some(found) { return found }
     wanted *= 4
   }
 }

@@ -143,13 +143,6 @@ pub fn judge(header: Header, references: [Reference], expected: [Text]) -> Judgm
   Judgment { verdict, holders: names, doubtful_holders }
 }
 
-// Returns whether nothing in the header speaks of terms or of a holder.
-pub fn Judgment.is_bare(self, header: Header) -> Bool {
-  @verdict is :missing | :unrecognized(_)
-    and @holders.is_empty()
-    and every at in 0..header.words.size { not matching.is_legal(header.words, at) }
-}
-
 spec fn has_notice(header: Header, references: [Reference], license: Str) -> Bool {
   any reference in references {
     reference.name == license

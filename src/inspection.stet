@@ -1,0 +1,87 @@
+// Chooses a file's header among its comments, and judges it.
+import ./blanks
+import ./headers { Header }
+import ./holders
+import ./hyphens
+import ./matching
+import ./references { Reference }
+import ./verdicts { Judgment }
+import ./words { Letters, Word }
+
+// `top` is ahead of the first code, and `runs` begin the file's first lines. They're only needed if
+// `top` has no notice.
+pub data Comments { top: Header, runs: List<Header> = [] }
+
+pub fn judge(comments: Comments, references: [Reference], expected: [Text]) -> Judgment {
+  // The verdict and the holders are those of the top comments, or of a notice that's below them.
+  claim any header: Header {
+    own = verdicts.judge(hyphens.mend(header, references, expected), references, expected)
+    (header == comments.top
+        or lacks_notice(comments.top) and comments.runs.has(header) and is_lower_notice(header))
+      and result.verdict == own.verdict
+      and every name in own.holders { result.holders.has(name) }
+  }
+
+  top = judge_header(comments.top, references, expected)
+  lower = comments.runs.first_where(is_lower_notice) else return top
+  if not top.holders.is_empty() or not lacks_notice(comments.top) { return top }
+  judge_header(lower, references, expected)
+}
+
+fn judge_header(header: Header, references: [Reference], expected: [Text]) -> Judgment {
+  verdicts.judge(hyphens.mend(header, references, expected), references, expected)
+}
+
+// Returns whether nothing in the comments speaks of terms or of a holder. `judgment` is theirs.
+pub fn Comments.are_bare(self, judgment: Judgment) -> Bool {
+  claim if result {
+    judgment.holders.is_empty() and every at, word in @top.words {
+      not blanks.is_legal_term(word) and not blanks.is_copyright_sign(@top.words, at)
+    }
+  }
+
+  claim if result {
+    every run in @runs { not is_lower_notice(run) and plain_holders(run).is_empty() }
+  }
+
+  judgment.verdict is :missing | :unrecognized(_)
+    and judgment.holders.is_empty()
+    and lacks_notice(@top)
+    and @runs.all(run => not is_lower_notice(run) and plain_holders(run).is_empty())
+}
+
+// Returns whether the header has no legal word, broken or not, and names no holder by itself.
+pub fn lacks_notice(header: Header) -> Bool {
+  claim if result {
+    every at in 0..header.words.size { not matching.is_legal(header.words, at) }
+  }
+
+  not has_legal_word(header.words)
+    and not has_legal_word(plain_words(header))
+    and plain_holders(header).is_empty()
+}
+
+fn has_legal_word(found: [Word]) -> Bool {
+  any at in 0..found.size { matching.is_legal(found, at) }
+}
+
+fn is_lower_notice(run: Header) -> Bool {
+  found = plain_words(run)
+  (any at in 0..found.size { blanks.is_copyright_sign(found, at) }) or has_license_tag(run.words)
+}
+
+// The tag may be broken anywhere, but "the SPDX license identifier" is prose.
+fn has_license_tag(found: [Word]) -> Bool {
+  var letters = ""
+  for word in found {
+    letters.add(word.key)
+    if not word.ends_with_hyphen() { letters.push(' ') }
+  }
+
+  letters.contains("spdxlicenseidentifier")
+}
+
+// The header's words, as they're read with no references.
+fn plain_words(header: Header) -> List<Word> { hyphens.mend(header, [], []).words }
+
+fn plain_holders(header: Header) -> List<holders.Name> { holders.find(plain_words(header), [], []) }
