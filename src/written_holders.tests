@@ -34,3 +34,59 @@ test "a holder whose line a reference writes out needs a credit, up to that line
     }
   })
 }
+
+// Copyright lines, as a header and its own reference have them. WHO stands for a name.
+table Line     | in_header: Str                    | in_reference: Str {
+  dated        | "Copyright 2020 WHO."             | `Copyright {year} WHO.`
+  undated      | "© WHO."                          | "© WHO."
+  by           | "Copyright by WHO."               | "Copyright by WHO."
+  weak         | "Portions copyright WHO."         | "Portions copyright WHO."
+  prose        | "It is copyrighted by the WHO."   | `It is copyrighted by the {name}.`
+  group        | "Copyright the WHO contributors." | `Copyright the {name} contributors.`
+  lower_case   | "Copyright (c) npm WHO."          | "Copyright (c) npm WHO."
+  list         | "© 2019 Ann Lee, 2020 WHO."       | `© {year} Ann Lee, {year} WHO.`
+  years_last   | "© Ann Lee 2019, WHO 2020."       | `© Ann Lee {year}, WHO {year}.`
+  wrapped_list | "© 2019 Ann Lee Inc. 2020 WHO."   | "© 2019 Ann Lee\nInc. 2020 WHO."
+  broken_sign  | "Copy-\nright 2020 WHO."          | "Copy-\nright 2020 WHO."
+  partner      | "© 2020 Ann Lee and WHO."         | `© {year} {holder} and WHO.`
+  comma        | "© 2020 Ann Lee, WHO."            | `© {year} {holder}, WHO.`
+  no_sign      | "Made by Ann Lee."                | `Made by {holder}.`
+}
+
+type Lines = List<Line> where 1 <= it.size <= 3
+
+// Returns the holders that the check reports.
+fn reported() -> List<Text> {
+  run_check().stdout.lines().filter_map(line => line.cut_text(": holder ").1.map(name => "{name}"))
+}
+
+test "a holder who is reported with no reference still is with one, and with its changes accepted" (
+  lines: Lines,
+  is_altered: Bool,
+  has_lower_notice: Bool,
+) with scenarios {
+  set_time_limit(120s)
+  var header = "", reference = ""
+  for at, line in lines {
+    header.add("{line.in_header.replace("WHO", "Zed{at} Works")}\n")
+    reference.add("{line.in_reference.replace("WHO", "Zed{at} Works")}\n")
+  }
+
+  terms = "Do what you like with it, but never blame us for anything."
+  lower = if has_lower_notice { "// © 2020 Zed3 Works\n" } else { "" }
+  with_policy("folder . = Tiny", () => {
+    write_file("tree/a.c", "/* {header}{terms} */\nint x;\n{lower}")
+    before = reported()
+    write_file("licenses/Own.txt", "{reference}{if is_altered { "Enjoy. " } else { "" }}{terms}")
+    write_file("policy", "folder . = Own\n")
+    write_file("policy", "folder . = Own\n{run_check("--review").stdout}")
+    expect run_check().stdout
+      .contains(if is_altered { "Files: 1 accepted" } else { "Files: 1 exact" })
+    after = reported()
+    for name in List.filled_by(4, at => "Zed{at} Works") {
+      expect if before.any(holder => holder.contains(name)) {
+        after.any(holder => holder.contains(name))
+      }
+    }
+  })
+}
