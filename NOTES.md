@@ -2,6 +2,7 @@
 
 ## Open questions
 - Should a lower comment such as "Copyright by Bo Roe" or "SPDX-FileCopyrightText: Bo Roe" become the header? It names a holder, but has no copyright sign, so it doesn't. For rule 18, it still keeps its file from being covered. That file is then missing its notice, and the holder isn't reported.
+- Should a name in a reference's prose still end with its line? The GPL 2's own text has "copyrighted by the Free" above "Software Foundation". With that as a reference, a copy asks for a credit for "the Free", until the reference has the name on one line.
 - Is it all right that wrapping can now change a verdict in one case? "NON-" above "INFRINGEMENT" may be MIT's "NONINFRINGEMENT" broken, or "NON-INFRINGEMENT" rewrapped, and nothing tells which. Rules 1 and 16 can't both hold there. It's read as MIT's word, so that header is exact, though it's altered with "NON-INFRINGEMENT" on one line.
 - Should parts that spell a word that no reference has count as one difference? "cop-" above "iers" can't be told from a rewrapped "third-party". I kept rule 1, so they count as two, as on one line. That only matters to which reference is closest, and whether it's too far.
 
@@ -24,6 +25,7 @@
 16. Breaking a word of a license's text with a hyphen at the end of a line never changes the file's verdict.
 17. Parts that spell a word other than the reference's are still shown as a change.
 18. Code above a copyright comment never gets its file covered, if the comment begins one of the first 50 lines.
+19. Adding a reference or accepting a change never excuses a holder from needing a credit.
 
 ## Other rules
 **Words**
@@ -71,6 +73,9 @@
 **Credits**
 - Holders are taken from every checked file, in a library or not, whatever its verdict.
 - Outside a holder's blank, a holder is a name after a copyright sign or `SPDX-FileCopyrightText` and its years, if any. So is one in "copyright Ann Lee", "copyrighted by the Acme Group" or "Copyright the curl authors". One sign serves for a list, as in "© 2019 Ann Lee, 2020 Bo Roe" or "© Ann Lee 2019, Bo Roe 2020". A dated list goes on past a remark or "All rights reserved", and ends at any other sentence's end outside a name, or at a legal word. A sample such as "Copyright (C) <year> <name>" has no holder.
+- That goes for a reference's own words too, other than those right after a holder's blank that ends with a year. A word in lower case after "the ©" is no holder.
+- A holder's name goes on past their blank if the reference's line or sentence ends with another name after "and", "or" or a comma, as in "{holder} and Bo Roe", but not "{holder} and contributors".
+- If the top comments have no legal word, and only a reference's blank finds a holder there, they stay the header. The holders of a lower notice then need their credits too.
 - A name right after a change, as in "Copyright 2020. All rights reserved. Bo Roe", only needs a credit once its file is accepted. So pasting in a review can bring up a holder. That takes a name in a holder's blank, with "Copyright" or its symbol somewhere ahead of it, and not a sample such as `<name>`.
 - A name is credited if the notices file has its words together and in order, even inside a longer name. The name's own addresses are ignored, unless someone in it goes by an address alone, as in "Acme and bo@roe.example" or "www.roe.example, Inc.". A name inside a web address is credited, but "bo@acme.example" doesn't credit "Acme", and "left-pad", "left_pad" and "pad++" don't credit "pad". An owner has to match the whole name.
 - A mention doesn't credit a library where it's part of a mention of another library's longer name in the policy, including one given by "as". Two libraries with the same name share their mentions.

@@ -154,7 +154,7 @@ A description counts as added words if it's in the notice's own comment, and is 
 
 A notice below code isn't seen if it begins after line 50, or on a line that has code ahead of it. Nor is one with no copyright sign or `SPDX-License-Identifier`, such as "Released under the GPL". Only one run is the header, so a second notice is never checked, and its holders aren't reported, if code parts it from the first or from top comments that have a legal word. The check doesn't parse the code, so a line of a string that looks like a comment is read as one. A file with no notice at its top has its first 50 lines read whole, which takes about three times their size in memory.
 
-A name that a reference writes out ends where that line of the reference does. So keep the whole name on one line there, and end the line or the sentence after it. A capitalized word that a header adds after the name is read as part of it, unless a blank that begins the next line takes that word. In an altered header, a name that the reference doesn't have can still run on into the next line.
+A holder whose line a reference writes out needs a credit too, even in prose such as "copyrighted by the Free Software Foundation". That name ends where its line of the reference does. So keep the whole name on one line there, and end the line or the sentence after it. A capitalized word that a header adds after the name is read as part of it, unless a blank that begins the next line takes that word. In an altered header, a name that the reference doesn't have can still run on into the next line.
 
 A hyphen at the end of a line may be a break or a real one, and nothing says which. It's taken for a break if the parts spell a word of any of your references, a legal word, or a word of copyright lines such as "authors". So "NON-" above "INFRINGEMENT" is MIT's "NONINFRINGEMENT", though "NON-INFRINGEMENT" on one line is a change. Parts that spell any other word count as a difference each, as they would on one line.
 

@@ -68,6 +68,7 @@ pub fn find(words: [Word], steps: [Step], parts: [Part]) -> List<Name> {
   var has_sign = false, has_year = false  // in the run of signs and years just before `at`
   var is_after_name = false  // whether that run comes right after a name
   var is_in_list = false  // whether a dated name has begun a list, as in "© 2019 Ann, 2020 Bo"
+  var uncut_end = 0  // of the last name, if no reference ended it, as that mustn't end its list
   while at < words.size {
     invariant every sign in 0..at {
       if is_sign(words, sign) and every between in sign..at { is_lead_in(words, between) } {
@@ -94,31 +95,36 @@ pub fn find(words: [Word], steps: [Step], parts: [Part]) -> List<Name> {
       if words[at].trail.has('.') { is_in_list = false }
     } else if not is_filler(words[at]) {
       fill = fills.first_where(fill => fill.start <= at < fill.end)
-      is_sure = fill?.is_sure == true or has_sign and begins_name(words, at, has_year)
 
-      // These signs of a name are weaker, so they don't count in the reference's own wording.
-      is_likely = if has_year {
-        begins_name(words, at, has_year) and goes_on_list(words, at, is_in_list, is_after_name)
+      // These count in a reference's own words too, since it may write the holder's line out.
+      is_introduced = if has_year {
+        begins_name(words, at, has_year)
+          and (has_sign
+            or goes_on_list(words, at, is_in_list, is_after_name)
+              and not resumes_terms(at, fills, steps))
       } else {
-        begins_undated_name(words, at) and (has_sign or follows_weak_sign(words, at))
+        has_sign and begins_name(words, at, has_year)
+          or begins_undated_name(words, at)
+            and not follows_mentioned_sign(words, at)
+            and (has_sign or follows_weak_sign(words, at))
       }
 
-      is_name =
-        is_sure or is_likely and not steps.any(step => step.move is :same and step.start == at)
+      is_name = is_introduced or fill?.is_sure == true
       if is_name {
         start = at
-        limit = fill?.end else next_line_start(start, steps, parts) else words.size
+        limit = name_limit(words, start, fill, is_introduced, steps, parts)
         at = name_end(words, start, limit) - 1
         names.push(copy words[start..at + 1])
+        uncut_end = name_end(words, start, words.size)
       }
 
-      is_in_list = if is_name {
+      is_after_name = at < uncut_end
+      is_in_list = if is_after_name {
         is_in_list or has_year
       } else {
         is_in_list and not ends_list(words[at])
       }
 
-      is_after_name = is_name
       has_sign = false
       has_year = false
     }
@@ -161,6 +167,12 @@ fn goes_on_list(words: [Word], at: Size, is_in_list: Bool, is_after_name: Bool) 
     and (is_in_list or is_after_name and words[at - 1].trail.has(','))
 }
 
+// Returns whether the reference's words go on here, right after a holder's blank. Any years at the
+// end of that blank then belong to the name ahead of them.
+fn resumes_terms(at: Size, fills: [Fill], steps: [Step]) -> Bool {
+  fills.any(fill => fill.end == at) and steps.any(step => step.move is :same and step.start == at)
+}
+
 fn ends_list(word: Word) -> Bool {
   blanks.is_legal_term(word) or blanks.ends_sentence(word) and word.key != "reserved"
 }
@@ -174,12 +186,44 @@ fn name_end(words: [Word], start: Size, limit: Size) -> Size {
   end
 }
 
+// Returns where the reference makes the name at `start` end. `fill` is the holder's blank that it's
+// in, if any.
+fn name_limit(
+  words: [Word],
+  start: Size,
+  fill: Fill?,
+  is_introduced: Bool,
+  steps: [Step],
+  parts: [Part],
+) -> Size {
+  blank = fill else return next_line_start(start, steps, parts) else words.size
+  if not is_introduced or name_end(words, start, words.size) <= blank.end { return blank.end }
+  line_end = next_line_start(blank.start, steps, parts) else words.size
+  if has_partner(words, blank, line_end) { line_end } else { blank.end }
+}
+
 // Returns where the header reaches a later line of the reference than that of the name at `start`.
 // The name's line is that of its first word that the reference has, since words may be added to it.
 fn next_line_start(start: Size, steps: [Step], parts: [Part]) -> Size? {
   shared = steps.filter(step => step.start >= start and not step.is_difference())
   first = try shared.first()
   shared.first_where(step => parts[step.part].word.line > parts[first.part].word.line)?.start
+}
+
+// Returns whether the reference's line or sentence ends with another name after the blank, as
+// "{holder} and Bo Roe" does, but not "{holder} and contributors" or "{holder}, MIT License".
+fn has_partner(words: [Word], fill: Fill, line_end: Size) -> Bool {
+  end = name_end(words, fill.end - 1, line_end)
+  (end == line_end or blanks.ends_sentence(words[end - 1])) and any at in fill.end..end {
+    (words[at - 1].key is "and" | "or" | "the" or words[at - 1].trail.has(','))
+      and blanks.has_capital(words[at])
+      and not blanks.is_generic(words[at])
+  }
+}
+
+// As in "put the © symbol on it".
+fn follows_mentioned_sign(words: [Word], at: Size) -> Bool {
+  words.get(at - 2)?.key == "the" and blanks.is_circled_c(words[at - 1])
 }
 
 // Returns whether a "copyright" that could be prose introduces a name here, as in "Portions

@@ -6,31 +6,44 @@ import ./hyphens
 import ./matching
 import ./references { Reference }
 import ./verdicts { Judgment }
-import ./words { Letters, Word }
+import ./words { Word }
 
 // `top` is ahead of the first code, and `runs` begin the file's first lines. They're only needed if
 // `top` has no notice.
 pub data Comments { top: Header, runs: List<Header> = [] }
 
-pub fn judge(comments: Comments, references: [Reference], expected: [Text]) -> Judgment {
+pub fn Comments.judge(self, references: [Reference], expected: [Text]) -> Judgment {
   // The verdict and the holders are those of the top comments, or of a notice that's below them.
   claim any header: Header {
     own = verdicts.judge(hyphens.mend(header, references, expected), references, expected)
-    (header == comments.top
-        or lacks_notice(comments.top) and comments.runs.has(header) and is_lower_notice(header))
+    (header == @top or lacks_notice(@top) and @runs.has(header) and is_lower_notice(header))
       and result.verdict == own.verdict
       and every name in own.holders { result.holders.has(name) }
   }
 
-  top = judge_header(comments.top, references, expected)
-  lower = comments.runs.first_where(is_lower_notice) else return top
-  if not top.holders.is_empty() or not lacks_notice(comments.top) { return top }
-  judge_header(lower, references, expected)
+  top = judge_header(@top, references, expected)
+  lower = @runs.first_where(is_lower_notice) else return top
+  if not lacks_notice(@top) { return top }
+  if top.holders.is_empty() { return judge_header(lower, references, expected) }
+
+  // Only a reference's blank found a holder at the top, and that mustn't excuse the lower ones.
+  Judgment { ..top, holders: top.holders + plain_holders(lower) }
 }
 
 fn judge_header(header: Header, references: [Reference], expected: [Text]) -> Judgment {
-  verdicts.judge(hyphens.mend(header, references, expected), references, expected)
+  mended = hyphens.mend(header, references, expected)
+  judgment = verdicts.judge(mended, references, expected)
+  if mended.words == plain_words(header) { return judgment }
+
+  // A reference that has "Copy-right" keeps those parts apart, which mustn't hide the holder.
+  found = judgment.holders + holders.find(mended.words, [], [])
+  known = Set.of(found.flat_map(name => name.map(place_of)))
+  hidden = plain_holders(header).filter(name => not known.has(place_of(name[0])))
+  Judgment { ..judgment, holders: judgment.holders + hidden }
 }
+
+// A word's line and first part, which are the same however its parts are joined.
+fn place_of(word: Word) -> (Int, Text) { (word.line, word.text.cut('-').0) }
 
 // Returns whether nothing in the comments speaks of terms or of a holder. `judgment` is theirs.
 pub fn Comments.are_bare(self, judgment: Judgment) -> Bool {

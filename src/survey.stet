@@ -172,7 +172,7 @@ fn examine(entry: io.WalkEntry, inputs: Inputs) -> Finding {
   claim if result.outcome is :checked(verdict) {
     any read_header(from, _) returned comments {
       expected = inputs.policy.licenses_for(entry.name)
-      judgment = inspection.judge(comments, inputs.references, expected)
+      judgment = comments.judge(inputs.references, expected)
       from.path == entry.path
         and verdict == judgment.verdict
         and result.holders == judgment.holders
@@ -202,7 +202,7 @@ fn examine(entry: io.WalkEntry, inputs: Inputs) -> Finding {
     return Finding { path, outcome }
   }
 
-  judgment = inspection.judge(comments, inputs.references, inputs.policy.licenses_for(path))
+  judgment = comments.judge(inputs.references, inputs.policy.licenses_for(path))
   Finding {
     path,
     outcome: :checked(judgment.verdict),

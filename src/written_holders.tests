@@ -90,3 +90,14 @@ test "a holder who is reported with no reference still is with one, and with its
     }
   })
 }
+
+test "a reference's words after a holder's blank are no part of the name, unless they're another"
+    with scenarios {
+  line = each(`{holder} and contributors.`, `{holder}, MIT License.`, `{holder} Anyone may.`)
+  with_policy("folder . = Own\nowner Ann Lee", () => {
+    reference = "Copyright \{year} {line}\nPut the © symbol on it. {tiny_terms}"
+    write_file("licenses/Own.txt", reference)
+    write_file("tree/LICENSE", filled(reference))
+    expect run_check().exit_code == 0
+  })
+}
