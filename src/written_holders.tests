@@ -1,6 +1,6 @@
 // These tests run the real main, to see that no reference or entry excuses a holder.
 import server/scenarios { CommandResult, write_file }
-import ./sample_tree { run_check, tiny_terms, with_policy }
+import ./sample_tree { run_check, tiny_terms, with_policy, write_source }
 
 table Written | line: Str                                  | holder: Str {
   lower_case  | "Copyright (c) npm, Inc. and Contributors" | "npm, Inc. and Contributors"
@@ -99,5 +99,57 @@ test "a reference's words after a holder's blank are no part of the name, unless
     write_file("licenses/Own.txt", reference)
     write_file("tree/LICENSE", filled(reference))
     expect run_check().exit_code == 0
+  })
+}
+
+const free = "\{name} is free software: you can share it and change it as you like."
+
+test "a holder ahead of a name's blank keeps their whole name" with scenarios {
+  with_policy("folder . = Free\nowner Acme Rockets", () => {
+    write_file("licenses/Free.txt", "Copyright \{year} \{holder}\n{free}")
+    write_file("notices", "Ann Lee, Bo Roe, Cy Poe, John Doe")
+    for (file, lines, name) in [
+      ("a.c", "Copyright 2020 John Smith", "Foobar"),
+      ("b.c", "Copyright 2020 Ann Lee\nCopyright 2021 Bo Roe", "Foobar"),
+      ("c.c", "Copyright 2020 Cy Poe.", "GNU Emacs"),
+      ("d.c", "Copyright 2020 Acme Rockets", "Foobar"),
+      ("e.c", "Copyright 2020 John Smith", "GNU Emacs"),
+    ] {
+      write_source(file, "{lines}\n{free.replace(`{name}`, name)}")
+    }
+
+    expect run_check() == CommandResult {
+      exit_code: 1,
+      stdout: """
+        a.c:1: not in the notices: holder "John Smith"
+        e.c:1: not in the notices: holder "John Smith GNU"
+
+        Files: 5 exact.
+        Left out of the notices: 2 holders, 0 libraries.
+
+        """,
+    }
+  })
+}
+
+test "an accepted change between two blanks doesn't cut a holder short" with scenarios {
+  entry = `accept . = Part: missing "This file is part of" after "Copyright {year} {holder}"`
+  with_policy("folder . = Part\n{entry}", () => {
+    write_file(
+      "licenses/Part.txt",
+      "Copyright \{year} \{holder}\nThis file is part of \{name}.\n{free}",
+    )
+    write_file("notices", "free software")
+    write_source("a.c", "Copyright 2020 Free Software Foundation, Inc.\n{filled(free)}")
+    expect run_check() == CommandResult {
+      exit_code: 1,
+      stdout: """
+        a.c:1: not in the notices: holder "Free Software Foundation, Inc"
+
+        Files: 1 accepted.
+        Left out of the notices: 1 holder, 0 libraries.
+
+        """,
+    }
   })
 }
