@@ -166,3 +166,41 @@ test "a name that a reference writes out ends with its line, however the header 
   expected = if next is :blank and addition is :behind { holder.text } else { name }
   expect with_reference(reference, header) == "{lead.others}{expected}"
 }
+
+// What a reference has between a holder's blank and a name's, and the header leaves out.
+table Dropped | text: Str {
+  nothing     | ""
+  sentence    | "This file is ours.\n"
+  with_name   | "This file is part of \{name}.\n"
+  with_words  | "This software is part of the work of a university.\n"
+}
+
+table Maker   | text: Str {
+  one_word    | "Acme"
+  person      | "John Smith"
+  company     | "Free Software Foundation, Inc"
+  common_word | "Acme Software"
+  school      | "University of Cambridge"
+  address     | "Bo Roe <bo@roe.example>"
+}
+
+type Makers = List<Maker> where 1 <= it.size <= 3
+
+test "a holder runs to the end of their sentence, but for the last word of a name's blank" (
+  makers: Makers,
+  dropped: Dropped,
+  has_full_stop: Bool,
+  has_long_product: Bool,
+  is_in_name_blank: Bool,
+) {
+  terms = "is free: you can share it and change it as you like."
+  is_alone = makers.size == 1 and dropped is not :with_words
+  blank = if is_in_name_blank and is_alone { `{name}` } else { `{holder}` }
+  reference = "Copyright \{year} {blank}\n{dropped.text}\{name} {terms}"
+  var names = makers.map(maker => "{maker.text}")
+  lines = names.map(name => "Copyright 2020 {name}").join("\n")
+  product = if has_long_product { "GNU Emacs" } else { "Foobar" }
+  header = "{lines}{if has_full_stop { "." } else { "" }}\n{product} {terms}"
+  if has_long_product and not has_full_stop { names[names.size - 1].add(" GNU") }
+  expect with_reference(reference, header) == names.join(" | ")
+}
