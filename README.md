@@ -156,6 +156,8 @@ A notice below code isn't seen if it begins after line 50, or on a line that has
 
 A holder whose line a reference writes out needs a credit too, even in prose such as "copyrighted by the Free Software Foundation". That name ends where its line of the reference does. So keep the whole name on one line there, and end the line or the sentence after it. A capitalized word that a header adds after the name is read as part of it, unless a blank that begins the next line takes that word. In an altered header, a name that the reference doesn't have can still run on into the next line.
 
+Line breaks don't show where a `{holder}` ends and a `{name}` after it begins. So the holder runs to the end of their sentence, and if that runs on into the `{name}`, they're all of it but that blank's last word. "John Smith" above "Foobar is free software" is "John Smith", but above "GNU Emacs is free software" he's "John Smith GNU", and needs that credit. A full stop after his name avoids that. If the header has nothing for the `{name}`, that blank takes the holder's last word, so "John Smith is free software" is exact, and its holder is "John".
+
 A hyphen at the end of a line may be a break or a real one, and nothing says which. It's taken for a break if the parts spell a word of any of your references, a legal word, or a word of copyright lines such as "authors". So "NON-" above "INFRINGEMENT" is MIT's "NONINFRINGEMENT", though "NON-INFRINGEMENT" on one line is a change. Parts that spell any other word count as a difference each, as they would on one line.
 
 A lone `-`, `;`, `:` or `/` that touches a line's last word is read as that word's punctuation, even if it's the edge of a box.

@@ -1,6 +1,6 @@
 // Finds the copyright holders that a header names.
 import ./alignment { Step }
-import ./blanks
+import ./blanks { Blank }
 import ./references { Part }
 import ./words { Word }
 
@@ -56,8 +56,14 @@ spec fn fills_holder(step: Step, parts: [Part]) -> Bool {
 }
 
 // Returns the names in the {holder} blanks that `steps` fill, and those in any other copyright
-// line. With no steps, as for a header that's unrecognized, it still finds the latter.
-pub fn find(words: [Word], steps: [Step], parts: [Part]) -> List<Name> {
+// line. With no steps, as for a header that's unrecognized, it still finds the latter. A blank that
+// comes right after a difference only counts if it `trusts_blanks`.
+pub fn find(
+  words: [Word],
+  steps: [Step],
+  parts: [Part],
+  trusts_blanks: Bool = false,
+) -> List<Name> {
   claim has_signed_names(result, words)
   claim if not steps.any(step => step.is_difference()) {
     has_filled_names(result, words, steps, parts)
@@ -109,7 +115,7 @@ pub fn find(words: [Word], steps: [Step], parts: [Part]) -> List<Name> {
             and (has_sign or follows_weak_sign(words, at))
       }
 
-      is_name = is_introduced or fill?.is_sure == true
+      is_name = is_introduced or fill is some(blank) and (blank.is_sure or trusts_blanks)
       if is_name {
         start = at
         limit = name_limit(words, start, fill, is_introduced, steps, parts)
@@ -145,7 +151,7 @@ pub fn find_doubtful(words: [Word], steps: [Step], parts: [Part], known: [Name])
       and begins_undated_name(words, fill.start)
   )
   if not has_doubt { return [] }
-  find(words, steps.filter(step => not step.is_difference()), parts)
+  find(words, steps, parts, trusts_blanks: true)
     .filter(name => not known.any(other => other.has(name[0])))
 }
 
@@ -196,10 +202,65 @@ fn name_limit(
   steps: [Step],
   parts: [Part],
 ) -> Size {
-  blank = fill else return next_line_start(start, steps, parts) else words.size
-  if not is_introduced or name_end(words, start, words.size) <= blank.end { return blank.end }
+  claim if fill is some(blank) { result >= blank.end }
+
+  end = name_end(words, start, words.size)
+  blank = fill else {
+    if holder_end_before(start, steps, parts) is some(limit) {
+      reach = run_on(words, limit, end, steps, parts)
+      if reach > start { return reach }
+    }
+
+    return run_on(words, next_line_start(start, steps, parts) else end, end, steps, parts)
+  }
+
+  if end <= blank.end { return blank.end }
   line_end = next_line_start(blank.start, steps, parts) else words.size
-  if has_partner(words, blank, line_end) { line_end } else { blank.end }
+  goes_on = is_introduced
+    and steps.any(step => step.move is :same and step.start == blank.end)
+    and has_partner(words, blank, line_end)
+  max(blank.end, if goes_on { line_end } else { run_on(words, blank.end, end, steps, parts) })
+}
+
+// Returns where a holder's blank ends, if there are only names' blanks from there to `start`. It
+// may have taken no more of a further copyright line than its sign and years.
+fn holder_end_before(start: Size, steps: [Step], parts: [Part]) -> Size? {
+  step = try steps.last_where(
+    step => step.start < start and step.move is not :missing and filled_by(step, parts) != :name
+  )
+  if filled_by(step, parts) == :holder { step.end } else { none }
+}
+
+fn filled_by(step: Step, parts: [Part]) -> Blank? {
+  if step.move is :filled { parts[step.part].blank } else { none }
+}
+
+// Returns how far a name goes past `limit`, if it could reach `end`. A blank ends as early as it
+// can, so a {name} after it takes the rest of the name. So may the words of a clause that was
+// dropped, as the "of" of "part of {name}" does in "University of Cambridge".
+fn run_on(words: [Word], limit: Size, end: Size, steps: [Step], parts: [Part]) -> Size {
+  if end <= limit { return limit }
+  last = steps.last_where(step => step.start < limit and not step.is_difference()) else return limit
+  own_blank = filled_by(last, parts)
+  var reach = limit, is_altered = false, is_past_name = false
+  for step in steps {
+    if step.start < limit { continue }
+    if step.start > end or step.start == end and step.move is not :missing { break }
+    if step.is_difference() {
+      is_altered = true
+      if own_blank == :holder and not is_past_name { reach = step.end }
+    } else if filled_by(step, parts) == :name {
+      // After a difference, the blank may have nothing but the end of the holder's sentence.
+      is_past_name = true
+      if is_altered and blanks.ends_sentence(words[step.end - 1]) { return step.end }
+      if own_blank is some(:holder | :name) { reach = step.end - 1 }
+    } else {
+      may_be_theirs = own_blank == :holder or blanks.is_generic(words[step.start])
+      if step.move is :filled or not is_altered or is_past_name or not may_be_theirs { break }
+    }
+  }
+
+  reach
 }
 
 // Returns where the header reaches a later line of the reference than that of the name at `start`.
