@@ -1040,3 +1040,30 @@ test "\"Copyright Header\" is a copyright line, and a dash on a line's last word
     }
   })
 }
+
+test "a mention of the GPL is shown beside a notice, and keeps a file from being covered"
+    with scenarios {
+  with_tiny_license(() => {
+    write_file("policy", "folder . = Tiny\nlibrary pad = Tiny\naccept pad = no notice\n")
+    write_file("notices", "pad, by Ann Lee\n")
+    write_file("tree/a.c", "{commented("//", tiny)}\n// Or under the GPL.\nint x;\n")
+    write_file("tree/pad/LICENSE", tiny)
+    write_file("tree/pad/a.c", "// Released under the GNU GPL v3.\nint x;\n")
+    write_file("tree/pad/b.c", "// Released under the lgplv3\nint x;\n")
+    write_file("tree/pad/c.c", "// Built with GNU make\nint x;\n")
+    expect run_check("--all") == CommandResult {
+      exit_code: 1,
+      stdout: """
+        a.c: altered: closest to Tiny
+          line 5: added "Or under the GPL" after "kept in all copies"
+        pad/LICENSE: exact: Tiny
+        pad/a.c: unrecognized: begins "Released under the GNU GPL v3" (expected Tiny)
+        pad/b.c: unrecognized: begins "Released under the lgplv3" (expected Tiny)
+        pad/c.c: covered: by pad/LICENSE
+
+        Files: 1 exact, 1 covered, 1 altered, 2 unrecognized.
+        {none_left_out}
+        """,
+    }
+  })
+}
