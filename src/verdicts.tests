@@ -360,8 +360,40 @@ test "a comment with any form of a legal word is never left aside" {
   }
 }
 
+table Gpl | text: Str {
+  plain   | "gpl"
+  lesser  | "lgpl"
+  affero  | "agpl"
+}
+
+test "a comment with a word that begins with GPL, LGPL or AGPL is never left aside" (
+  gpl: Gpl,
+  ending: Text,
+  capitals: u8,
+  broken_at: u8?,
+  is_above: Bool,
+) {
+  set_time_limit(120s)
+  size = gpl.text.size
+  cut = Int(capitals) % (size + 1)
+  var word = "{gpl.text[..cut].upper_ascii()}{gpl.text[cut..]}"
+  if broken_at is some(at) { word.insert(1 + Int(at) % (size - 1), "-\n# ") }
+  for c in ending.first_bytes(8).chars {
+    if c is 'a'..='z' | 'A'..='Z' | '0'..='9' | '+' | '.' | '-' { word.push_char(c) }
+  }
+
+  verdict = verdict_beside("See {word} Zeta", is_above)
+  expect verdict is :altered("MIT", [change]) and change.added.contains("Zeta")
+}
+
 test "a description that only resembles a legal word is left aside" {
-  comment = each("Reliable queues", "Royal Mail rates", "Patch lists", "@preserve Parses options")
+  comment = each(
+    "Reliable queues",
+    "Royal Mail rates",
+    "Patch lists",
+    "@preserve Parses options",
+    "GNU eggplants",
+  )
   expect verdict_beside(comment, each(true, false)) == :exact("MIT")
 }
 
