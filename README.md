@@ -147,7 +147,7 @@ Holders and libraries need their credits either way. An entry that matches no ch
 
 ## Limits
 
-A description counts as added words if it's in the notice's own comment, and is left aside if it has a comment of its own with no legal word, such as "license" or "commercial". A name ends with its sentence, or at a word that doesn't look like part of one. So:
+A description counts as added words if it's in the notice's own comment, and is left aside if it has a comment of its own with no legal word, such as "license", "commercial" or any word that begins with GPL, LGPL or AGPL. "GNU" alone isn't one. A name ends with its sentence, or at a word that doesn't look like part of one. So:
 - Restyling can change a verdict if it joins a description to the notice's comment, or splits one off. Two block comments with the same marks and no empty line between them count as one.
 - An added sentence that has a comment of its own and no legal word isn't seen, unless it makes the header word for word a longer reference. X11 is MIT and one more paragraph. With that paragraph in a comment of its own, the header still passes as MIT if X11 isn't among your references, or if a word of the paragraph was changed.
 - A capitalized word right after a name can be read as part of the name. If that's all that one reference has more than another, a header in one comment is word for word both, and an expected one wins.

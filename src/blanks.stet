@@ -182,6 +182,7 @@ pub fn is_lower_case(word: Word) -> Bool {
 // A word that is rare outside a license, in any of its forms.
 pub fn is_legal_term(word: Word) -> Bool {
   if word.key is "spdx" | "proprietary" | "hereby" | "prohibited" | "forbidden" { return true }
+  if ["gpl", "lgpl", "agpl"].any(start => word.key.starts_with(start)) { return true }
   bare = word.key.trim_prefix("un").trim_prefix("non").trim_prefix("sub")
   legal_stems.any(stem => bare.starts_with(stem))
 }
