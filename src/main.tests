@@ -1067,3 +1067,28 @@ test "a mention of the GPL is shown beside a notice, and keeps a file from being
     }
   })
 }
+
+test "GPLv2 doesn't pass as GPLv2+" with scenarios {
+  with_tiny_license(() => {
+    write_file("policy", "folder . = Later\n")
+    for (license, version) in [("Later", "GPLv2+"), ("Only", "GPLv2")] {
+      terms = "Licensed under the {version}, see COPYING."
+      write_file("licenses/{license}.txt", "Copyright \{year} \{holder}\n{terms}\n")
+      write_file(
+        "tree/{license.lower_ascii()}.c",
+        "// Copyright 2020 Ann Lee.\n// {terms}\nint x;\n",
+      )
+    }
+
+    expect run_check("--all") == CommandResult {
+      exit_code: 1,
+      stdout: """
+        later.c: exact: Later
+        only.c: wrong license: Only (expected Later)
+
+        Files: 1 exact, 1 with the wrong license.
+        {none_left_out}
+        """,
+    }
+  })
+}
