@@ -49,3 +49,24 @@ test "any run of words is read back from its phrase" (text: Text, other: Text, f
   run = all[Int(from) % (all.size + 1)..]
   expect keys(split(phrase(run))) == keys(run)
 }
+
+table Stem | text: Str {
+  nothing  | ""
+  letters  | "GPLv"
+  dotted   | "v2."
+  accent   | "é"
+}
+
+test "a plus counts just after a digit, and changes no other word" (
+  before: Text,
+  stem: Stem,
+  number: u8?,
+  after: Text,
+) {
+  start = "{before} {stem.text}{number.map(digits => "{digits}") else "x"}"
+  var expected = keys(split(start))
+  if number is not none { expected[expected.size - 1].add("+") }
+  found = split("{start}+{after}")
+  expect keys(found) == expected + keys(split(after))
+  expect keys(split(phrase(found))) == keys(found)
+}
