@@ -30,7 +30,7 @@
 ## Other rules
 **Words**
 - A word is a run of letters and digits, so "non-free" and "2.0" are two each. In scripts without spaces, such as Chinese, each letter is one.
-- "©", "Ⓒ" and "(c)" are the same word, and leaving it out is a difference. The plus in "2.0+" counts too.
+- "©", "Ⓒ" and "(c)" are the same word, and leaving it out is a difference. A plus right after a digit, as in "2.0+" or "GPLv2+", counts too, and ends its word. So "gtk2+" in the notices doesn't credit gtk2.
 - An address ends at a space, a bracket, a comma, a semicolon, a `|`, a double quote, a backtick or a letter of a script without spaces. So "Ann Lee<ann@a.example>" is Ann Lee.
 - Files may be in UTF-8, Latin-1, or UTF-16 with a byte-order mark.
 

@@ -31,7 +31,7 @@ It exits with 0 if all is in order, 1 if it found a problem, and 2 if it couldn'
 
 | Verdict | The header |
 |-|-|
-| exact | is an expected license, word for word. Case, punctuation and wrapping don't count |
+| exact | is an expected license, word for word. Case, punctuation and wrapping don't count, other than a plus right after a digit, as in "GPLv2+" |
 | accepted | is altered from an expected license, and your policy accepts each change |
 | covered | is missing or has no legal word or holder, and your policy lets its library's license files stand for it |
 | wrong license | is a reference word for word, but not one that's expected in its folder |

@@ -116,16 +116,21 @@ fn is_copyright_symbol(text: Str) -> Bool { text is "©" | "Ⓒ" | "ⓒ" }
 
 pub fn Word.is_copyright_symbol(self) -> Bool { is_copyright_symbol(@text) }
 
+fn Word.ends_with_digit(self) -> Bool { @text[@text.size - 1].is_digit() }
+
 pub fn split(text: Str, first_line: Int = 1) -> List<Word> {
   var words = List<Word>(), line = first_line, lead = ""
   var previous = CharKind.space
   var is_attached = false  // whether there's been a word since the last space
   for c in text.chars {
-    // "GPL-2.0+" is another license than "GPL-2.0", so this plus sign isn't just punctuation.
-    is_version_plus = c == '+'
-      and previous is :letter
-      and words[words.size - 1].text.bytes.all(byte => byte.is_digit())
-    kind = if is_version_plus { CharKind.letter } else { kind_of(c) }
+    // "GPLv2+" is another license than "GPLv2", so this plus sign is the last letter of its word.
+    if c == '+' and previous is :letter and words[words.size - 1].ends_with_digit() {
+      words[words.size - 1].text.push('+')
+      previous = :punctuation
+      continue
+    }
+
+    kind = kind_of(c)
     match kind {
       :invisible => continue
       :space => {
@@ -223,7 +228,8 @@ const loose_ends = ascii_set(".,;:-/*#|")
 // A comment's first word may be joined to a tag that was stripped, as in "@license:MIT". It mustn't
 // run together with the last word of the comment before.
 fn Word.touches(self, before: Word) -> Bool {
-  @is_joined and (not before.trail.is_empty() or before.needs_no_space() or @needs_no_space())
+  has_mark = not before.trail.is_empty() or before.text.ends_with("+")
+  @is_joined and (has_mark or before.needs_no_space() or @needs_no_space())
 }
 
 // Returns the words on one line, for a person to read.
