@@ -3,11 +3,9 @@
 ## Open questions
 - Should a lower comment such as "Copyright by Bo Roe" or "SPDX-FileCopyrightText: Bo Roe" become the header? It names a holder, but has no copyright sign, so it doesn't. For rule 18, it still keeps its file from being covered. That file is then missing its notice, and the holder isn't reported.
 - Should a name in a reference's prose still end with its line? The GPL 2's own text has "copyrighted by the Free" above "Software Foundation". With that as a reference, a copy asks for a credit for "the Free", until the reference has the name on one line.
-- Is it all right that wrapping can now change a verdict in one case? "NON-" above "INFRINGEMENT" may be MIT's "NONINFRINGEMENT" broken, or "NON-INFRINGEMENT" rewrapped, and nothing tells which. Rules 1 and 16 can't both hold there. It's read as MIT's word, so that header is exact, though it's altered with "NON-INFRINGEMENT" on one line.
-- Should parts that spell a word that no reference has count as one difference? "cop-" above "iers" can't be told from a rewrapped "third-party". I kept rule 1, so they count as two, as on one line. That only matters to which reference is closest, and whether it's too far.
 
 ## Rules that must always hold
-1. Rewrapping a notice, or changing its comment style, never changes its verdict, unless the restyling joins a description to the notice's comment, or splits one off, or puts a lone `-`, `;`, `:` or `/` against a line's last word. That's the word's punctuation. Or unless it ends a line at a hyphen whose two sides spell a known word (below), which rule 16 needs.
+1. Rewrapping a notice, or changing its comment style, never changes its verdict, unless the restyling joins a description to the notice's comment, or splits one off, or puts a lone `-`, `;`, `:` or `/` against a line's last word. That's the word's punctuation. Where its hyphens fall makes no difference.
 2. A header with a word added or missing outside the blanks is never called exact, and I'm shown that word.
 3. A header is named after the closest reference, and is unrecognized if it's too far from them all.
 4. A file passes only if it has the notice of a license that I expect in its folder, either exact or with no changes but those I've accepted, or if it's bare and I let its library's license files cover it. A name that no blank takes, such as "Evan You" or "Contributors to the X Project", needs a reference that writes it out.
@@ -35,10 +33,10 @@
 - Files may be in UTF-8, Latin-1, or UTF-16 with a byte-order mark.
 
 **Broken words**
-- The rest of a broken word has to be on the very next line, with only comment marks and spaces ahead of it. That line may begin another comment, and the two are then one. "‐" and "‑" are hyphens too.
-- Parts are compared as one word if they spell a known word: one that any reference has, a year, a word that src/blanks.stet lists, or a legal word none of whose parts is one already. So "GPL-" above "licensed" keeps its legal word, and so does "re-" above "liable".
+- The rest of a broken word has to be on the same line or the very next, with only comment marks and spaces ahead of it. So an empty line keeps parts apart. The rest may begin another comment, and the two are then one. "‐" and "‑" are hyphens too, but "--" is a dash.
+- Parts are compared as one word if they spell a known word: one that any reference has, a year, a word that src/blanks.stet lists, or a legal word none of whose parts is one already. So "GPL-licensed" keeps its legal words, and so does "re-liable". Parts that spell no known word count as a difference each.
 - Where a reference has the parts as words of their own, as in "sub-license", they may be read that way too. If it has both spellings, the words around them decide. The reading that's closest to a reference wins, with ties settled as between references.
-- Where only some parts are the reference's words, as in "un-" above "limited", the change shows the whole word. It shows just the other parts, as on one line, if the hyphen is next to a digit, follows "non", is in an address or is the reference's own, or if another change is next to the word.
+- Where only some parts are the reference's words, as in "un-limited", the change shows the whole word. It shows just the other parts if the hyphen is next to a digit, follows "non", is in an address or is the reference's own, or if another change is next to the word.
 - An entry may have a broken word whole, or with its hyphens. But one that has a break of the reference's own word among its changed words, such as `"pro-vided also" in place of "provided"`, no longer matches.
 - `--review` gives one entry for a change, however its words are broken. It only keeps their hyphens if that matches all of the files.
 - A change is on the line where its first added part is. Missing words are on the line where the word ahead of them ends.
