@@ -7,11 +7,11 @@ import ./words { Word }
 // `added` has the keys of the words that it puts there.
 pub data Alteration { reference: Size, spot: Size, missing_count: Size, added: List<Text> }
 
-// An alteration whose added words have a "-" wherever a line ends at a hyphen, as "cop-iers" does.
+// An alteration whose added words keep the hyphens between their parts, as "cop-iers" does.
 // Each of those may be a break or a real hyphen.
 pub type Hyphenated = Alteration
 
-// Returns none if no line ends at a hyphen among `added`, which are the alteration's own words.
+// Returns none if there's no hyphen among `added`, which are the alteration's own words.
 pub fn Alteration.hyphenated(self, added: [Word]) -> Hyphenated? {
   var keys = List<Text>()
   for at, word in added {

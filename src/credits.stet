@@ -6,7 +6,7 @@ import ./words { Word }
 pub type Key = Text
 
 // Leaves out the addresses, which notices often do too, unless someone is known by theirs alone. A
-// hyphen at the end of a line stays in the name.
+// broken word's hyphen stays in the name.
 pub fn key_of(name: [Word]) -> Key {
   parts = name.flat_map(word => word.parts())
   parties = parts.split_where(word => word.key is "and" | "or" and not word.is_address)

@@ -1,5 +1,6 @@
-// Puts a header's broken words together. A hyphen at the end of a line may be a real one, as in
-// "non-free" or "2019-21", so parts are only joined if they spell a word that's known.
+// Puts a header's broken words together. Rewrapping can move a break into a line, so it doesn't
+// matter where a hyphen falls. Any may be a real one, as in "non-free" or "2019-21", so parts are
+// only joined if they spell a word that's known.
 import ./blanks
 import ./headers { Header }
 import ./matching
@@ -52,7 +53,7 @@ fn find_closest(
   best?.1 else 0
 }
 
-// The header's words from `start` up to `end`, with a hyphen and a line break between each two.
+// The header's words from `start` up to `end`, with a hyphen between each two.
 data Chain { start: Size, end: Size }
 
 fn chains_in(found: [Word]) -> List<Chain> {

@@ -15,7 +15,7 @@ test mended {
   "/* dis\u{2010}\n   tribute */"             => "distribute"
   "/*|dis-|\n  |tribute|*/"                   => "distribute"
   "/** dis- */\n// tribute"                   => "distribute"
-  "// dis-tribute dis- tribute"               => "dis tribute dis tribute"
+  "// dis-tribute dis- tribute"               => "distribute distribute"
   "// dis\n// tribute dis -\n// tribute"      => "dis tribute dis tribute"
   "// dis-\n//\n// tribute"                   => "dis tribute"
   "// dis--\n// tribute dis-\n// (tribute)"   => "dis tribute dis tribute"
@@ -251,7 +251,7 @@ table Spelling | in_entry: Str             | in_header: Str                 | is
   real_hyphen  | "third-party"             | "third-\nparty"                | true
   both_kinds   | "third-party copiers"     | "third-\nparty cop-\niers"     | true
   address      | "www.big-example.example" | "www.big-\nexam-\nple.example" | true
-  on_one_line  | "copiers"                 | "cop-iers"                     | false
+  on_one_line  | "copiers"                 | "cop-iers"                     | true
   not_broken   | "cop-iers"                | "copiers"                      | false
   other_place  | "copi ers"                | "cop-\niers"                   | false
   other_words  | "notable copiers"         | "not able cop-\niers"          | false
@@ -301,4 +301,49 @@ test "a word of which one part matches is accepted whole, or as it is on one lin
     write_file("policy", "folder . = Tiny\naccept . = Tiny: {change} after \"notice is\"")
     expect run_check() == CommandResult { stdout: "Files: 1 accepted.\n{none_left_out}" }
   })
+}
+
+test "a hyphen inside a line is read as if the line ended there" with scenarios {
+  policy = """
+    folder . = Tiny
+    library pad = Tiny
+    accept pad = no notice
+    accept a.c = Tiny: "pro-vided" in place of "provided" after "this file"
+    """
+  with_policy(policy, () => {
+    write_source("a.c", notice().replace("provided", "pro-vided"))
+    write_source("b.c", notice().replace("provided", "pro- vided"))
+    write_source("c.c", notice().replace("copies", "cop-iers"))
+    write_source("d.c", notice().replace("provided", "pro - vided"))
+    write_source("e.c", notice().replace("provided that", "pro-vid-ed"))
+    write_file("tree/pad/LICENSE", notice())
+    write_source("pad/a.c", "For com- mercial use")
+    write_source("pad/b.c", "A re-usable pad")
+    expect run_check("--all") == CommandResult {
+      exit_code: 1,
+      stdout: """
+        a.c: exact: Tiny
+        b.c: exact: Tiny
+        c.c: altered: closest to Tiny
+          line 3: "cop-iers" in place of "copies" after "is kept in all"
+        d.c: altered: closest to Tiny
+          line 2: "pro vided" in place of "provided" after "and share this file"
+        e.c: altered: closest to Tiny
+          line 2: missing "that" after "share this file, pro-vid-ed"
+        pad/LICENSE: exact: Tiny
+        pad/a.c: unrecognized: begins "For com-mercial use" (expected Tiny)
+        pad/b.c: covered: by pad/LICENSE
+        policy line 4: unused
+
+        Files: 3 exact, 1 covered, 3 altered, 1 unrecognized.
+        {none_left_out}
+        """,
+    }
+  })
+}
+
+test "NON-INFRINGEMENT is MIT's word, however it's wrapped" {
+  word = "NON-{each("", " ", "\n")}INFRINGEMENT"
+  text = samples.notice("MIT").replace("NONINFRINGEMENT", word)
+  expect text.contains(word) and verdict_of(text, samples.all(), ["MIT"]) == :exact("MIT")
 }

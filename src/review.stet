@@ -70,7 +70,7 @@ fn grouped(unmatched: [Unmatched]) -> List<List<Unmatched>> {
   groups.values().sorted_by(group => -group.size)
 }
 
-// A hyphen that ends a line is taken for a break, unless another file has the parts apart.
+// A hyphen is taken for a break, unless another file has the parts apart.
 fn reading_of(change: Change, unbroken: alterations.Index) -> Alteration {
   written = change.hyphenated else return change.alteration
   unbroken.readings_of(written).first()

@@ -105,7 +105,7 @@ fn laid_out(notice: Str, layout: Layout, width: Int) -> Text {
 
 fn without_lines(verdict: Verdict) -> Verdict {
   :altered(license, changes) = verdict else return verdict
-  :altered(license, changes.map(change => Change { ..change, line: 0, hyphenated: none }))
+  :altered(license, changes.map(change => Change { ..change, line: 0 }))
 }
 
 table Holder  | text: Str {
@@ -191,8 +191,15 @@ test "words ahead of a whole copyright line are shown as added, and nothing else
   } else {
     added = words.keys(words.split(title))
     alteration = Alteration { reference: 0, spot: 0, missing_count: 0, added }
-    expect verdict
-      == :altered("MIT", [Change { line: 1, missing: "", added: title, after: "", alteration }])
+    with_hyphens = added.join(" ").replace("big shop", "big-shop").words().map(key => "{key}")
+    hyphenated = if parts.has(:address) {
+      Alteration { ..alteration, added: with_hyphens }
+    } else {
+      none
+    }
+
+    change = Change { line: 1, missing: "", added: title, after: "", alteration, hyphenated }
+    expect verdict == :altered("MIT", [change])
   }
 }
 

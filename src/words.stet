@@ -1,6 +1,6 @@
 // Splits text into words. Spaces and line breaks leave no trace but each word's line number. A
-// header's are only used for reports and to find a broken word, so nothing else that's decided can
-// depend on how it's wrapped.
+// header's are only used for reports and to notice an empty line after a hyphen, so nothing that's
+// decided can depend on how it's wrapped.
 import unicode
 
 // A run of letters and digits, or several that are the parts of a broken word.
@@ -8,6 +8,7 @@ pub data Word {
   text: Text,                // as it was written, with a "-" at each break
   key: Text,                 // what's compared, which ignores case
   line: Int,                 // where it begins
+  line_breaks: Int = 0,      // between its parts
   lead: Text = "",           // the punctuation between the last space and the word
   trail: Text = "",          // the punctuation from the word to the next word or space
   is_joined: Bool = false,   // whether it's attached to the word before, as in "non-free"
@@ -33,13 +34,13 @@ const comment_marks = ascii_set("*#|%!'\"/-;:")
 // Returns whether something other than a comment's marks touches the word's start, as in "<name>".
 pub fn Word.has_opening(self) -> Bool { not @lead.trim_chars(comment_marks).is_empty() }
 
-pub fn Word.last_line(self) -> Int { @line + @text.count("-") }
+pub fn Word.last_line(self) -> Int { @line + @line_breaks }
 
-// Returns whether this may be the rest of a word that was broken after `before`. The hyphen may
-// also be a real one, as in "non-free".
+// Returns whether this may be the rest of a word that was broken after `before`, whether or not
+// a line ends there. The hyphen may also be a real one, as in "non-free".
 pub fn Word.may_continue(self, before: Word) -> Bool {
   before.ends_with_hyphen()
-    and @line == before.last_line() + 1
+    and @line <= before.last_line() + 1
     and not @has_opening()
     and not before.needs_no_space()
     and not @needs_no_space()
@@ -53,12 +54,13 @@ pub fn whole(parts: [Word]) -> Word {
     ..parts[0],
     text: parts.map(part => part.text).join("-"),
     key: keys(parts).join(""),
+    line_breaks: parts[parts.size - 1].last_line() - parts[0].line,
     trail: parts[parts.size - 1].trail,
   }
 }
 
 // Returns whether `read` is the first `count` of the written words, with none lost or changed, and
-// none joined but at a hyphen that ends a line.
+// none joined but at a hyphen.
 pub spec fn is_reading(read: [Word], written: [Word], count: Int) -> Bool {
   last = read.last() else return count == 0
   count <= written.size and any start in 0..count {
