@@ -13,9 +13,13 @@ pub fn mend(take header: Header, known: [Reference], expected: [Text]) -> Header
   claim result == old header
     or words.is_reading(result.words, (old header).words, (old header).words.size)
 
-  chains = chains_in(header.words)
+  all_chains = chains_in(header.words)
+  if all_chains.is_empty() { return header }
+  usual = join_known(header.words, all_chains, known)
+
+  // Most hyphens are real ones. Where no parts spell a known word, the references all agree.
+  chains = all_chains.filter(chain => usual[chain.start..chain.end].has(true))
   if chains.is_empty() { return header }
-  usual = join_known(header.words, chains, known)
   letters = Letters(header.words)
   var readings: List<List<Bool>> = [usual]
   for reference in known {
@@ -27,6 +31,11 @@ pub fn mend(take header: Header, known: [Reference], expected: [Text]) -> Header
 
   best = if readings.size == 1 { 0 } else { find_closest(header, readings, known, expected) }
   header.joined(readings[best])
+}
+
+// Returns whether some parts spell a word that's known even with no references.
+pub fn has_broken_keyword(header: Header) -> Bool {
+  join_known(header.words, chains_in(header.words), []).has(true)
 }
 
 // Returns the position of the reading that's closest to a reference. The first wins a tie.

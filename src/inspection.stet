@@ -33,7 +33,7 @@ pub fn Comments.judge(self, references: [Reference], expected: [Text]) -> Judgme
 fn judge_header(header: Header, references: [Reference], expected: [Text]) -> Judgment {
   mended = hyphens.mend(header, references, expected)
   judgment = verdicts.judge(mended, references, expected)
-  if mended.words == plain_words(header) { return judgment }
+  if not hyphens.has_broken_keyword(header) { return judgment }
 
   // A reference that has "Copy-right" keeps those parts apart, which mustn't hide the holder.
   found = judgment.holders + holders.find(mended.words, [], [])
