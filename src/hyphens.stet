@@ -94,22 +94,24 @@ fn join_known(found: [Word], chains: [Chain], known: [Reference]) -> List<Bool> 
 
 // Returns how many of the first parts spell a known word, or else 1.
 fn count_known_parts(parts: [Word], known: [Reference], longest: Int) -> Size {
-  var count = 1, size = 0
+  var count = 1, size = 0, is_whole_legal_word = false
   for end in 2..parts.size + 1 {
     size += parts[end - 2].key.size
     if size >= longest { break }
-    if spells_known_word(parts[..end], known) { count = end }
+    word = words.whole(parts[..end])
+    if blanks.is_keyword(word) or known.any(reference => reference.counts.has(word.key)) {
+      count = end
+      is_whole_legal_word = blanks.is_legal_term(word)
+    } else if blanks.is_legal_term(word)
+        and not is_whole_legal_word
+        and not parts[..end].any(blanks.is_legal_term) {
+      // A legal word is told by how it begins, so "Copyright-Ann" and "roy-alty-free" would seem to
+      // be one.
+      count = end
+    }
   }
 
   count
-}
-
-// A legal word is told by how it begins, so "Copyright-" above "Ann" would seem to be one.
-fn spells_known_word(parts: [Word], known: [Reference]) -> Bool {
-  word = words.whole(parts)
-  blanks.is_keyword(word)
-    or blanks.is_legal_term(word) and not parts.any(blanks.is_legal_term)
-    or known.any(reference => reference.counts.has(word.key))
 }
 
 // Returns whether the reference has a word that ends at one of the chain's hyphens.

@@ -1,4 +1,5 @@
 import server/scenarios { CommandResult, write_file }
+import ./inspection
 import ./sample_tree { none_left_out, notice, run_check, with_policy, write_source }
 import ./samples
 import ./verdicts { Verdict }
@@ -10,21 +11,22 @@ fn mended(source: Str) -> Text {
 }
 
 test mended {
-  "// MERCHANTABIL-\n// ity"                  => "merchantability"
-  "// dis-\n// trib-\n// ute"                 => "distribute"
-  "/* dis\u{2010}\n   tribute */"             => "distribute"
-  "/*|dis-|\n  |tribute|*/"                   => "distribute"
-  "/** dis- */\n// tribute"                   => "distribute"
-  "// dis-tribute dis- tribute"               => "distribute distribute"
-  "// dis\n// tribute dis -\n// tribute"      => "dis tribute dis tribute"
-  "// dis-\n//\n// tribute"                   => "dis tribute"
-  "// dis--\n// tribute dis-\n// (tribute)"   => "dis tribute dis tribute"
-  "// dis-"                                   => "dis"
-  "// third-\n// party 2019-\n// 21"          => "third party 2019 21"
-  "// self-\n// dis-\n// tribute"             => "self distribute"
-  "// con-\n// fiden-\n// tial"               => "confidential"
-  "// GPL-\n// licensed Copyright-\n// Ann"   => "gpl licensed copyright ann"
-  "// SPDX-\n// FileCopy-\n// rightText: Ann" => "spdx filecopyrighttext ann"
+  "// MERCHANTABIL-\n// ity"                   => "merchantability"
+  "// dis-\n// trib-\n// ute"                  => "distribute"
+  "/* dis\u{2010}\n   tribute */"              => "distribute"
+  "/*|dis-|\n  |tribute|*/"                    => "distribute"
+  "/** dis- */\n// tribute"                    => "distribute"
+  "// dis-tribute dis- tribute"                => "distribute distribute"
+  "// dis\n// tribute dis -\n// tribute"       => "dis tribute dis tribute"
+  "// dis-\n//\n// tribute"                    => "dis tribute"
+  "// dis--\n// tribute dis-\n// (tribute)"    => "dis tribute dis tribute"
+  "// dis-"                                    => "dis"
+  "// third-\n// party 2019-\n// 21"           => "third party 2019 21"
+  "// self-\n// dis-\n// tribute"              => "self distribute"
+  "// con-\n// fiden-\n// tial"                => "confidential"
+  "// li-\n// cense-free copy-right-able-ness" => "license free copyright able ness"
+  "// GPL-\n// licensed Copyright-\n// Ann"    => "gpl licensed copyright ann"
+  "// SPDX-\n// FileCopy-\n// rightText: Ann"  => "spdx filecopyrighttext ann"
 }
 
 const broken = """
@@ -346,4 +348,63 @@ test "NON-INFRINGEMENT is MIT's word, however it's wrapped" {
   word = "NON-{each("", " ", "\n")}INFRINGEMENT"
   text = samples.notice("MIT").replace("NONINFRINGEMENT", word)
   expect text.contains(word) and verdict_of(text, samples.all(), ["MIT"]) == :exact("MIT")
+}
+
+// What may follow a hyphen with no space, ahead of the next word.
+table Sequel | text: Str {
+  nothing    | ""
+  slash      | "/"
+  colon      | ":"
+  quote      | "\""
+  bracket    | "("
+  angle      | "<"
+}
+
+table Piece   | text: Str {
+  start       | "pro"
+  rest        | "vided"
+  prefix      | "non"
+  legal_start | "com"
+  legal_rest  | "mercial"
+  year        | "2019"
+  short_year  | "21"
+  name        | "Bo"
+  sign        | "c) Cy"
+  address     | "bo@roe.example>"
+  whole       | "share"
+}
+
+table Wrap | text: Str {
+  tight    | ""
+  space    | " "
+  new_line | "\n * "
+}
+
+type Pieces = List<(Piece, Sequel, Wrap)> where 1 <= it.size <= 4
+
+// The verdict with its changes, the holders, and whether the header is bare.
+fn inspected(text: Str) -> Text {
+  known = [references.parse("Tiny", "Copyright \{year} \{holder}\n{sample_tree.tiny_terms}")]
+  comments = inspection.Comments { top: headers.of_source("/* {text} */", [:slash_star]) }
+  judgment = comments.judge(known, ["Tiny"])
+  verdict = match judgment.verdict {
+    :altered(_, changes) => "{changes.map(change => (change.alteration, change.hyphenated))}"
+    :unrecognized(_) => "unrecognized"
+    other => "{other}"
+  }
+
+  names = judgment.holders.map(name => words.keys(name).join(" "))
+  "{verdict} {names} {comments.are_bare(judgment)}"
+}
+
+test "whether a line, a space or nothing follows a hyphen changes no verdict, change or holder" (
+  pieces: Pieces,
+  last: Piece,
+  place: u8,
+) {
+  slot = ["Copyright", "2020", "Ann Lee", "provided", "copies", notice()][Int(place) % 6]
+  tight = pieces.map(((piece, sequel, _)) => "{piece.text}-{sequel.text}").join("")
+  loose = pieces.map(((piece, sequel, wrap)) => "{piece.text}-{wrap.text}{sequel.text}").join("")
+  expect inspected(notice().replace(slot, "{loose}{last.text}"))
+    == inspected(notice().replace(slot, "{tight}{last.text}"))
 }

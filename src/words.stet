@@ -9,7 +9,7 @@ pub data Word {
   key: Text,                 // what's compared, which ignores case
   line: Int,                 // where it begins
   line_breaks: Int = 0,      // between its parts
-  lead: Text = "",           // the punctuation between the last space and the word
+  lead: Text = "",           // the punctuation between the last space or hyphen and the word
   trail: Text = "",          // the punctuation from the word to the next word or space
   is_joined: Bool = false,   // whether it's attached to the word before, as in "non-free"
   is_address: Bool = false,  // whether it's part of a web or e-mail address
@@ -27,7 +27,14 @@ pub fn Word.punctuation(self) -> Str {
   @trail[..@trail.size - edge_size].trim_end_chars(box_edges)
 }
 
-pub fn Word.ends_with_hyphen(self) -> Bool { @punctuation() is "-" | "\u{2010}" | "\u{2011}" }
+fn is_hyphen(marks: Str) -> Bool { marks is "-" | "\u{2010}" | "\u{2011}" }
+
+pub fn Word.ends_with_hyphen(self) -> Bool { is_hyphen(@punctuation()) }
+
+// Returns whether a hyphen is right against `before`, with no more after it than this word's lead.
+fn Word.follows_hyphen(self, before: Word) -> Bool {
+  before.ends_with_hyphen() or @is_joined and is_hyphen(before.trail.trim_suffix(@lead))
+}
 
 const comment_marks = ascii_set("*#|%!'\"/-;:")
 
@@ -39,7 +46,7 @@ pub fn Word.last_line(self) -> Int { @line + @line_breaks }
 // Returns whether this may be the rest of a word that was broken after `before`, whether or not
 // a line ends there. The hyphen may also be a real one, as in "non-free".
 pub fn Word.may_continue(self, before: Word) -> Bool {
-  before.ends_with_hyphen()
+  @follows_hyphen(before)
     and @line <= before.last_line() + 1
     and not @has_opening()
     and not before.needs_no_space()
@@ -151,8 +158,16 @@ pub fn split(text: Str, first_line: Int = 1) -> List<Word> {
       }
       :letter | :alone => {
         if kind is :alone or previous is not :letter {
-          // Some editors wrap after a hyphen, which mustn't pull its two halves apart.
-          is_joined = is_attached or words.last() is some(last) and last.ends_with_hyphen()
+          // Some editors wrap after a hyphen, which mustn't change the word that comes next.
+          var is_joined = is_attached
+          if words.last() is some(last) and not last.trail.is_empty() {
+            marks = if is_attached { last.trail[..] } else { last.punctuation() }
+            if after_last_hyphen(marks) is some(rest) {
+              if is_attached { lead = rest }
+              is_joined = is_attached or rest.is_empty()
+            }
+          }
+
           words.push(Word { text: "", key: "", line, lead: replace(edit lead, ""), is_joined })
           is_attached = true
         }
@@ -167,6 +182,17 @@ pub fn split(text: Str, first_line: Int = 1) -> List<Word> {
   for edit word in words { word.key = key_of(word.text) }
   mark_addresses(edit words)
   words
+}
+
+fn after_last_hyphen(marks: Str) -> Str? {
+  var found: Str? = none, at = 0
+  for c in marks.chars {
+    end = at + c.utf8_size()
+    if is_hyphen(marks[at..end]) { found = marks[end..] }
+    at = end
+  }
+
+  found
 }
 
 fn mark_addresses(edit words: [Word]) {
@@ -188,7 +214,8 @@ const address_ends = ascii_set("<>()[],;|\"`")
 pub fn Word.may_share_address(self, before: Word) -> Bool {
   @is_joined
     and before.trail.is_ascii()
-    and (before.ends_with_hyphen() or before.trail.find_in(address_ends) is none)
+    and (@follows_hyphen(before) or before.trail.find_in(address_ends) is none)
+    and @lead.trim_chars(comment_marks).find_in(address_ends) is none
     and not before.needs_no_space()
     and not @needs_no_space()
 }
@@ -242,8 +269,10 @@ pub fn phrase(words: [Word]) -> Text {
   for at, word in words {
     invariant every done in words[..at] { text.contains(done.text) }
 
-    if at > 0 and not word.touches(words[at - 1]) { text.push(' ') }
-    lead = if at == 0 { word.lead.trim_start_chars(loose_ends) } else { word.lead }
+    touches = at > 0 and word.touches(words[at - 1])
+    if at > 0 and not touches { text.push(' ') }
+    var lead = if at == 0 { word.lead.trim_start_chars(loose_ends) } else { word.lead }
+    if touches and words[at - 1].trail.ends_with(lead) { lead = "" }
     trail = if at == words.size - 1 { word.trail.trim_end_chars(loose_ends) } else { word.trail }
     text.add("{lead}{word.text}{trail}")
   }
