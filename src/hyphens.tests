@@ -193,17 +193,17 @@ table Token  | in_reference: Str | in_header: Str {
 
 type Tokens = List<Token> where it.size <= 6
 
-// Ends a line at the hyphens and between the letters that `breaks` picks, as it's gone round.
-fn with_breaks(text: Str, breaks: [Bool], mark: Str = "") -> Text {
+// Breaks the text at the hyphens and between the letters that `breaks` picks, as it's gone round.
+fn with_breaks(text: Str, breaks: [Bool], wrap: Wrap) -> Text {
   var written = ""
   chars = text.char_list()
   for at, c in chars {
     written.push_char(c)
     if not breaks[at % breaks.size] or chars.get(at + 1) is not some(next) { continue }
     if c == '-' {
-      written.add("\n{mark}")
+      written.add(wrap.text)
     } else if words.split("{c}{next}").any(word => word.text == "{c}{next}") {
-      written.add("-\n{mark}")
+      written.add("-{wrap.text}")
     }
   }
 
@@ -213,13 +213,14 @@ fn with_breaks(text: Str, breaks: [Bool], mark: Str = "") -> Text {
 test "a copy stays exact, wherever its words are broken or its own hyphens end a line" (
   texts: [Tokens; 3],
   breaks: [Bool; 13],
+  wrap: Wrap,
 ) {
   known = List.filled_by(
     3,
     at => references.parse("{at}", "Terms {texts[at].map(token => token.in_reference).join(" ")}"),
   )
   for at, text in texts {
-    header = with_breaks("Terms {text.map(token => token.in_header).join(" ")}", breaks)
+    header = with_breaks("Terms {text.map(token => token.in_header).join(" ")}", breaks, wrap)
     expect verdict_of(header, known, ["{at}"]) == :exact("{at}")
   }
 }
@@ -233,6 +234,7 @@ fn gist(verdict: Verdict) -> Text {
 test "breaking the words of a real license changes neither its verdict nor its changes" (
   license: u8,
   breaks: [Bool; 61],
+  wrap: Wrap,
   dropped: u8?,
 ) {
   set_time_limit(120s)
@@ -242,7 +244,7 @@ test "breaking the words of a real license changes neither its verdict nor its c
   var chunks = text.words().list()
   if dropped is some(at) { _ = chunks.remove(Int(at) % chunks.size) }
   whole = chunks.join(" ")
-  expect gist(verdict_of(with_breaks(whole, breaks, " * "), known, ["MIT"]))
+  expect gist(verdict_of(with_breaks(whole, breaks, wrap), known, ["MIT"]))
     == gist(verdict_of(whole, known, ["MIT"]))
 }
 

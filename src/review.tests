@@ -198,6 +198,10 @@ table Gap        | text: Str {
   nothing        | ""
   comma          | ","
   hyphen         | "-\n"
+  inner_hyphen   | "-"
+  loose_hyphen   | "- "
+  hyphen_bracket | "-("
+  plus           | "+"
   control        | "\u{1b} "
   tagged_comment | "\n\n@license:"
 }

@@ -20,7 +20,8 @@ def write(path, text):
 def broken(text, share):
     def cut(word):
         at = word.index("-") if "-" in word else rng.randrange(1, len(word))
-        return f"{word[:at]}-\n{word[at:].lstrip('-')}"
+        gap = rng.choice(["\n", "\n", " ", ""])
+        return f"{word[:at]}-{gap}{word[at:].lstrip('-')}"
 
     return " ".join(cut(word) if rng.random() < share else word for word in text.split())
 
@@ -37,6 +38,9 @@ by_acme = "Copyright 2020 Acme. "
 for n in range(10_000):
     write(f"tree/{n % 100}/{n}.c", f"/* {by_acme}{broken(bodies[1 + n % 20], 0.05)} */\nint x;\n")
 
+# This notice is below 49 lines of 1 MB, as in a database dump.
+rows = f"INSERT INTO numbers VALUES {'(1),' * 250_000}(1);\n" * 49
+write("tree/dump.sql", f"{rows}/* {by_acme}{broken(bodies[1], 0.05)} */\n{rows}")
 write("tree/COPYING", by_acme + broken(bodies[0], 0.1))
 write("tree/LICENSE", by_acme + broken(" ".join(bodies), 0.05))
 write("tree/one_word.c", f"// {by_acme}{bodies[1]}\n\n" + "// ha-\n" * 30_000)
@@ -48,6 +52,6 @@ lines = run.stdout.splitlines()
 assert lines[0].startswith("LICENSE: unrecognized: "), run.stdout
 assert lines[1:] == [
     "",
-    "Files: 10002 exact, 1 unrecognized.",
+    "Files: 10003 exact, 1 unrecognized.",
     "Left out of the notices: 0 holders, 0 libraries.",
 ], run.stdout
