@@ -65,7 +65,7 @@
 - A copyright sign is "©", a "Copyright" or "(c)" that comes before the other, a year or a capitalized name, or "Copyrights", "Copyrighted" or "Copr." before a year. With no year, a "(c)" that's next after a "(b)" is a list's item, and "Holder", "Owner" or "Notice" isn't a name. If the reference has no year or "(c)" there, as in `Copyright {holder}`, the name may be in lower case.
 - A name ends with its sentence, or at a word that doesn't look like part of a name, and never just at a line break of the header. So a capitalized word right after a name that has no full stop is read as more of the name, as are one or two plain words after "and". In a holder's blank, the longer name then needs its own credit.
 - A name that a reference writes out, or has a `{name}` for, ends before the words of that reference's next line, in an altered header too. Words that the header adds ahead of those may still be part of it, as in "Acme Labs".
-- A holder in a `{holder}` or a `{name}` runs on into a `{name}` that comes next, as README.md says. If words are missing ahead of that blank, and the holder's sentence ends with it, the holder has all of it, even if the reference writes out their first words. One in a `{holder}` also takes the few words of a dropped clause that their name has, as "Acme Software" does of "This software is ours".
+- A holder in a `{holder}` or a `{name}` runs on into a `{name}` that comes next, as README.md says. If words are missing ahead of that blank, and a sentence ends or another `{name}` comes before the reference's next word, the holder has all of it, even if the reference writes out their first words. One in a `{holder}` also takes the few words of a dropped clause that their name has, as "Acme Software" does of "This software is ours".
 - A name can't have a word such as "not", "use", "license" or "GPLHost" (src/blanks.stet). To accept one that does, write it out in a reference.
 - Only the references that a header isn't too far from compete for it. Among those that it has word for word, the one that can leave the fewest of its words aside wins, and then one that needn't stretch a blank over another comment to do so. In any other tie, an expected one wins, and then the first by file name.
 

@@ -37,13 +37,16 @@ fn with_reference(reference: Str, header: Str) -> Text {
 }
 
 test with_reference {
-  `Copyright {year} {holder} Anyone may`, "Copyright 2020 Ann Lee Anyone may" => "Ann Lee"
-  `© {year} {holder} Free`, "© 2019 Ann, 2020 Bo. Copyright 2021 Cy Free"     => "Ann | Bo | Cy"
-  `© {year} {holder} Anyone may`, "© 2019 Ann, 2020 Anyone may"               => "Ann"
-  `Put the © symbol on it`, "Put the © symbol on it"                          => ""
-  `{name} is by {holder}`, "Tool is by ann"                                   => "ann"
-  `Copyright {year} The Go Authors.`, "Copyright 2020 The Go Authors."        => "The Go Authors"
-  "© \{year} \{name}\nAnyone may", "© 2020 Ann Lee Anyone may"                => "Ann Lee"
+  `Copyright {year} {holder} Anyone may`, "Copyright 2020 Ann Lee Anyone may"  => "Ann Lee"
+  `© {year} {holder} Part of {name}. {name} is free`, "© 2020 Bo Roe All Rights Reserved Pad is free" => "Bo Roe"
+  `© {year} {holder} Part of {name}. It is free`, "© 2020 Bo Roe, all rights reserved. It is free" => "Bo Roe"
+  `© {year} {holder} Part of {name} is free`, "© 2020 Bo Roe Pad only is free" => "Bo Roe"
+  `© {year} {holder} Free`, "© 2019 Ann, 2020 Bo. Copyright 2021 Cy Free"      => "Ann | Bo | Cy"
+  `© {year} {holder} Anyone may`, "© 2019 Ann, 2020 Anyone may"                => "Ann"
+  `Put the © symbol on it`, "Put the © symbol on it"                           => ""
+  `{name} is by {holder}`, "Tool is by ann"                                    => "ann"
+  `Copyright {year} The Go Authors.`, "Copyright 2020 The Go Authors."         => "The Go Authors"
+  "© \{year} \{name}\nAnyone may", "© 2020 Ann Lee Anyone may"                 => "Ann Lee"
   `Copyright {year} {holder} Free`, "Declarations for Big Math Copyright 2020 Ann Free" => "Ann"
 }
 

@@ -68,9 +68,8 @@ fn run_on(words: [Word], limit: Size, end: Size, steps: [Step], parts: [Part]) -
       is_altered = true
       if own_blank == :holder and not is_past_name { reach = step.end }
     } else if filled_by(step, parts) == :name {
-      // After a difference, the blank may have nothing but the end of the holder's sentence.
       is_past_name = true
-      if is_altered and blanks.ends_sentence(words[step.end - 1]) { return step.end }
+      if is_altered and step.end == end and is_stray(step, words, steps, parts) { return end }
       if own_blank is some(:holder | :name) { reach = step.end - 1 }
     } else {
       may_be_theirs = own_blank == :holder or blanks.is_generic(words[step.start])
@@ -79,6 +78,14 @@ fn run_on(words: [Word], limit: Size, end: Size, steps: [Step], parts: [Part]) -
   }
 
   reach
+}
+
+// Returns whether a sentence's end or another name parts a filled blank from the reference's next
+// word. After a difference, it then has nothing but the end of the holder's name.
+fn is_stray(filled: Step, words: [Word], steps: [Step], parts: [Part]) -> Bool {
+  next = steps.first_where(step => step.start >= filled.end and not step.is_difference())
+    else return blanks.ends_sentence(words[filled.end - 1])
+  filled_by(next, parts) == :name or words[filled.end - 1..next.start].any(blanks.ends_sentence)
 }
 
 // Returns where the header reaches a later line of the reference than that of the name at `start`.
