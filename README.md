@@ -45,7 +45,7 @@ A file's header is the comments ahead of its first code. If there are none, or t
 
 ### Broken words
 
-If a line of a header or a license file ends with a `-` right against part of a word, and the next line goes on with the rest, the parts are read as one word. So this is word for word "provided that this notice":
+If a header or a license file has a `-` right against part of a word, and goes on with the rest, the parts are read as one word. It makes no difference whether a line break, spaces or nothing follows the hyphen. So "pro-vided" and "pro- vided" are "provided", and this is word for word "provided that this notice":
 
 ```c
 /* pro-                */
@@ -54,9 +54,9 @@ If a line of a header or a license file ends with a `-` right against part of a 
 /* CE                  */
 ```
 
-- Comment marks, the edge of a box, spaces and case don't matter. With no hyphen, or a space ahead of it, the parts are two words.
+- Comment marks, the edge of a box, spaces and case don't matter. With no hyphen, a space ahead of it or an empty line after it, the parts are two words.
 - A broken word is a legal word if it spells one, or if one of its parts is.
-- A real hyphen may end a line too. Parts stay apart where the reference has them apart, as in "non-exclusive" or "LICENSE-2.0", and so do "2019-21" and "Jean-Luc".
+- A hyphen may be a real one too. Parts stay apart where the reference has them apart, as in "non-exclusive" or "LICENSE-2.0", and so do "2019-21" and "Jean-Luc".
 - Parts that spell another word than the reference's are a change, which is quoted with its hyphen: `"cop-iers" in place of "copies"`. An entry may have either "copiers" or "cop-iers" for that. One that only excused a break is unused.
 - Reference texts and the notices file are read as they're written. A holder's name keeps its hyphen, and needs it in its credit.
 
@@ -154,11 +154,11 @@ A description counts as added words if it's in the notice's own comment, and is 
 
 A notice below code isn't seen if it begins after line 50, or on a line that has code ahead of it. Nor is one with no copyright sign or `SPDX-License-Identifier`, such as "Released under the GPL". Only one run is the header, so a second notice is never checked, and its holders aren't reported, if code parts it from the first or from top comments that have a legal word. The check doesn't parse the code, so a line of a string that looks like a comment is read as one. A file with no notice at its top has its first 50 lines read whole, which takes about three times their size in memory.
 
-A holder whose line a reference writes out needs a credit too, even in prose such as "copyrighted by the Free Software Foundation". That name ends where its line of the reference does. So keep the whole name on one line there, and end the line or the sentence after it. A capitalized word that a header adds after the name is read as part of it, unless a blank that begins the next line takes that word. In an altered header, a name that the reference doesn't have can still run on into the next line.
+A holder whose line a reference writes out needs a credit too, even in prose such as "copyrighted by the Free Software Foundation". That name ends where its line of the reference does. So keep the whole name on one line there, and end the line or the sentence after it. A second name after a `{holder}` is only seen if "and", "or" or a comma comes ahead of it, and not "&". A capitalized word that a header adds after the name is read as part of it, unless a blank that begins the next line takes that word. In an altered header, a name that the reference doesn't have can still run on into the next line.
 
 Line breaks don't show where a `{holder}` ends and a `{name}` after it begins. So the holder runs to the end of their sentence, and if that runs on into the `{name}`, they're all of it but that blank's last word. "John Smith" above "Foobar is free software" is "John Smith", but above "GNU Emacs is free software" he's "John Smith GNU", and needs that credit. A full stop after his name avoids that. If the header has nothing for the `{name}`, that blank takes the holder's last word, so "John Smith is free software" is exact, and its holder is "John".
 
-A hyphen at the end of a line may be a break or a real one, and nothing says which. It's taken for a break if the parts spell a word of any of your references, a legal word, or a word of copyright lines such as "authors". So "NON-" above "INFRINGEMENT" is MIT's "NONINFRINGEMENT", though "NON-INFRINGEMENT" on one line is a change. Parts that spell any other word count as a difference each, as they would on one line.
+A hyphen may be a break or a real one, and nothing says which. It's taken for a break if the parts spell a word of any of your references, a legal word, or a word of copyright lines such as "authors". So "NON-INFRINGEMENT" is MIT's "NONINFRINGEMENT". Parts that spell any other word count as a difference each. Two hyphens in a row are a dash, unless a line ends between them.
 
 A lone `-`, `;`, `:` or `/` that touches a line's last word is read as that word's punctuation, even if it's the edge of a box.
 
@@ -182,7 +182,7 @@ NOTES.md has the finer rules.
 
 Proved, for every run that finishes:
 
-**Verdicts.** These start from a header's comments and words, with its broken words joined, and a reference's words and blanks. Splitting files into those, and what counts as years, a name, a copyright sign or a legal word, are only tested.
+**Verdicts.** These start from a header's comments and words, with its broken words joined, and a reference's words and blanks. Splitting files into those, choosing which run of comments is the header, and what counts as years, a name, a copyright sign or a legal word, are only tested.
 - A header is called exact only if its words are those of an expected reference, in order, with none added or missing outside the blanks. Only whole comments that have no legal word are left aside.
 - An altered header's changes have every word that's added or missing, when the whole notice is lined up with the whole reference. That they have no other words, and their line numbers, are only tested.
 - A header's title, the words ahead of its first copyright sign, never fills the blank of a holder who follows the reference's sign.
@@ -192,7 +192,7 @@ Proved, for every run that finishes:
   - A true copy of an expected license is exact, unless the header has a longer copy of another.
   - A header that's word for word several references is named after one that takes in the most of its words.
 - A lone "by" never fills the blank of a holder or a name.
-- Joining broken words drops and moves no word, and joins parts only at a hyphen that ends a line. Recognizing such a hyphen, choosing which parts to join, spelling the joined word and merging its comments are only tested. So it isn't proved that a break leaves the verdict alone.
+- Joining broken words drops and moves no word, and joins parts only at a hyphen. Recognizing such a hyphen, choosing which parts to join, spelling the joined word and merging its comments are only tested. So it isn't proved that a break, or rewrapping at a hyphen, leaves the verdict alone.
 
 **Credits.** It isn't proved that a holder's whole name is found, even in an exact header. Where a name or its blank ends is only tested, and a name that's cut short can be credited by someone else's (see REVIEWS.md).
 - Whatever the verdict, the first word of each name that follows a copyright sign and its years in a header is found as a holder. With no year, that leaves out a name that begins in lower case, or with a word such as "notice" or "holders". The later holders of a list, and the other forms in NOTES.md, are only tested.
@@ -202,12 +202,12 @@ Proved, for every run that finishes:
 **Accepting.** Reading an entry's path and words, what counts as a legal word or a license file, and which folder a file is directly in are only tested.
 - A file is accepted just if it's altered, its closest license is expected there, and each of its changes has an entry for the file or a folder above it. An entry has to match the whole change: its reference, its place, how many words it drops and the words that it adds. Which entries match a change that has a broken word is only tested.
 - A file is covered just if it's bare, a `no notice` entry applies to it, its deepest rule is a library's, and that library has license files, all of them exact or accepted.
-- No license file is bare, nor a header with an unbroken legal word, a copyright sign or a holder that was found. It's only tested that a broken legal word, such as "propri-etary", counts too, and that the other missing and unrecognized headers are bare.
+- No license file is bare, nor a header with an unbroken legal word, a copyright sign or a holder that was found. Nor is a file in which a lower run of comments was found to have a sign, the SPDX tag or a holder. Finding those runs is only tested. It's only tested that a broken legal word, such as "propri-etary", counts too, and that the other missing and unrecognized headers are bare.
 - No entry takes a holder away from a file, or changes any other verdict.
 - A review collects every change that isn't marked as accepted in a file that's closest to an expected license. The words that it picks for a place mean that very spot, and the path that it picks holds all of the files. Printing the entries, so that they can be pasted in, is only tested.
 
 **The tree**
-- Every file that the walk lists gets a finding, and none is checked or skipped twice. Before the `accept` entries apply, a file's verdict and holders are those of the header that was read from it, under the rule of the deepest folder that it's in. Reading the policy, which folders the walk enters, and reporting one that it can't list are only tested.
+- Every file that the walk lists gets a finding, and none is checked or skipped twice. Before the `accept` entries apply, a file's verdict is that of its top comments or of a notice that was read below them, and it has all of that header's holders, under the rule of the deepest folder that it's in. Reading the policy, which folders the walk enters, and reporting one that it can't list are only tested.
 - Only these are skipped: what the policy ignores, the check's inputs and links to them, documents, files with a zero byte that aren't named as source or a license file, and whatever is neither a regular file nor a link to one. Which names are documents or license files, what a pattern ignores, and where a link leads are only tested.
 - If opening or reading a file of the tree fails, it's unreadable. The program never writes a file.
 
@@ -217,11 +217,15 @@ Proved, for every run that finishes:
 
 Only tested:
 - Wrapping and comment style change neither a verdict nor its holders, within the limits above. The generated headers have five licenses, every comment style, boxes, preambles, settings, titles, descriptions and altered words.
-- Breaking a license's words changes neither its verdict nor its changes, on generated breaks in four real licenses. A copy stays exact in every comment style, and among generated references that spell the same letters as one word and as two.
+- Code above a notice changes nothing if the notice begins in the first 50 lines, on generated files in nine kinds of language.
+- Whether a line break, a space or nothing follows a hyphen changes no verdict, change or holder, on generated parts and punctuation.
+- Breaking a license's words changes neither its verdict nor its changes, on generated breaks in four real licenses, inside lines and at their ends. A copy stays exact in every comment style, and among generated references that spell the same letters as one word and as two.
 - A setting ahead of the header, such as `-*- coding: utf-8 -*-`, is passed over whatever marks are around it, on generated lines in every comment style.
 - One added or missing word is shown, and nothing else is, at every position of four real licenses. With clauses spliced among those licenses, the verdict and the changes agree with a plain count of the words.
 - A header is named after the longer of two licenses, on generated ways to split it into comments, even where the shorter one's blank could take in the rest.
 - A title above a perfect notice is shown whole as added, or makes it unrecognized, on generated titles above twelve kinds of copyright line.
+- A holder who is reported with no reference still is with one, and with its changes accepted, on generated headers with fourteen kinds of line.
+- A holder ahead of a `{name}` keeps their whole name, on generated lines, with and without a dropped sentence between.
 - A name that a reference writes out ends before that reference's next line, on generated references and headers, rewrapped and altered.
 - Every holder is found, on generated lists of copyright lines, with sixteen kinds of line in each place of a header, and in license files with generated names such as MIT-LICENSE.txt. Credits agree with a plain search of generated notices, and the name of a similar holder or library is no credit. Nor is a longer library's name, on generated policies.
 - Generated trees get the lines that a simple model gives them, and the check exits with 2 if any one call to the disk fails.

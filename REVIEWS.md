@@ -1,5 +1,7 @@
 # Reviews
 
+What has been dealt with since is marked in italics. The rest is still open.
+
 ## 2027-01-07, of commit 94597cc
 
 ### What I tried
@@ -12,7 +14,7 @@
 ### Bugs, worst first
 The references are those in example/licenses, unless one is given. Headers are in `//` comments, unless it says otherwise.
 
-**1. A holder is cut to their first word if a `{name}` comes next, and the check passes without their credit.** The reference is shaped like many GNU headers:
+**1. A holder is cut to their first word if a `{name}` comes next, and the check passes without their credit.** *Mended, within the limits in README.md.* The reference is shaped like many GNU headers:
 ```text
 Copyright {year} {holder}
 {name} is free software: you can share it.
@@ -27,7 +29,7 @@ Foobar is free software: you can share it.
 
 In the same way, any "the" in the notices credits "The Mozilla Foundation". `owner Acme` excuses "Acme Rockets", and `owner Acme Rockets` doesn't. With a second line, "Copyright 2021 Bo Roe", it asks for a credit for "Bo Roe Foobar". An empty line between the two makes no difference, but a full stop after the name avoids it.
 
-**2. An accepted change cuts a holder short, with the same result.** The reference is:
+**2. An accepted change cuts a holder short, with the same result.** *Mended, other than "Jan (janneke) Nieuwenhuizen", which is cut at an unusual word with or without a reference.* The reference is:
 ```text
 Copyright {year} {holder}
 This file is part of {name}.
@@ -77,11 +79,11 @@ A box of `///`, `+` or `=` that touches the words does it too, and so do `//<`, 
 
 ### Known gaps that could hurt, for the owner to decide
 README.md or NOTES.md allows each of these. All but the last pass with no warning.
-- **"GPL" and "GNU" aren't legal words.** An Apache-2.0 header is exact with "Alternatively, this file may be used under the terms of the GNU GPL version 2." in a comment of its own, or with "Not for military use. You may not sell this." Under `no notice`, a library's MIT license covers a file that says "Released under the GNU GPL v3."
-- **A notice that isn't seen is covered.** That includes one below an include guard or `'use strict';`, one on the line of a `vim:` setting, and "&copy; 2020 Bo Roe" in an HTML comment. Their holders aren't reported. Notices below an include guard are common in the C headers that I tried.
+- **"GPL" and "GNU" aren't legal words.** *Mended for GPL, LGPL and AGPL. "GNU" alone stays none, by the owner's choice, and "Not for military use" still has none.* An Apache-2.0 header is exact with "Alternatively, this file may be used under the terms of the GNU GPL version 2." in a comment of its own, or with "Not for military use. You may not sell this." Under `no notice`, a library's MIT license covers a file that says "Released under the GNU GPL v3."
+- **A notice that isn't seen is covered.** *Mended for a notice below code in the first 50 lines, but not for a setting's line or "&amp;copy;".* That includes one below an include guard or `'use strict';`, one on the line of a `vim:` setting, and "&copy; 2020 Bo Roe" in an HTML comment. Their holders aren't reported. Notices below an include guard are common in the C headers that I tried.
 - **A name that's cut at an unusual word is credited by what's left.** libffi's second holder, "The Written Word, Inc.", is read as "The". Once the rest is accepted as added, any "the" in the notices credits it. "Ken Thomson" credits "Thomson Licensing, SAS" in the same way, and "Kim Davies" credits "Kim woelders".
 - **In a paragraph of capitals, a `{name}` takes in added words.** BSD-3-Clause is exact with "PROVIDED BY THE AUTHOR FOR EVALUATION PURPOSES", and with "SHALL THE AUTHOR FAIL TO BE LIABLE". So it is with "the name of Acme or any other product nor". No credit is asked for, so nothing shows those words.
-- **Parts that spell no known word count as a difference each,** which is NOTES.md's second question. In four rounds of breaking 557 accepted headers, one became unrecognized.
+- **Parts that spell no known word count as a difference each,** which was NOTES.md's second question. In four rounds of breaking 557 accepted headers, one became unrecognized. *The owner has decided that they do.*
 
 ## 2027-01-07, a second review, of commit ae16710
 The code is the same as in the review above, so its seven bugs are still open. None of them is repeated here.
@@ -97,7 +99,7 @@ The code is the same as in the review above, so its seven bugs are still open. N
 ### Bugs, worst first
 The references are those in example/licenses, unless one is given. Headers are in `//` comments, unless it says otherwise.
 
-**1. A holder needs no credit once a reference writes out their copyright line.** The policy is `library v = X`, and the notices file has only "v". Both the reference X and v/LICENSE are:
+**1. A holder needs no credit once a reference writes out their copyright line.** *Mended.* The policy is `library v = X`, and the notices file has only "v". Both the reference X and v/LICENSE are:
 ```text
 Copyright (c) npm, Inc. and Contributors
 You may use this file as you like, with no warranty.
@@ -115,7 +117,7 @@ So adding a library's own text as a reference, to make it pass, silently drops i
 | Copyright the {name} contributors. | the Velero contributors, though they are with "The" and "Contributors" in capitals |
 | Copyright {year} Ann Lee, {year} Bo Roe | Bo Roe |
 
-**2. "GPLv2" passes as "GPLv2+".** The policy expects only Later, which is:
+**2. "GPLv2" passes as "GPLv2+".** *Mended.* The policy expects only Later, which is:
 ```text
 Copyright {year} {holder}
 Licensed under the GPLv2+, see COPYING.
@@ -124,7 +126,7 @@ The reference Only is the same with no plus. The header is a copy of Only, and i
 - Right: `wrong license: Only (expected Later)`, and exit 1, as it is when they're spelled "GPL-2.0" and "GPL-2.0+". They're two licenses, and NOTES.md says that the plus in "2.0+" counts.
 - Got: `exact: Later`, and exit 0.
 
-**3. A notice in `#!` comments is lost, with its holder.** That's the usual comment mark in ytt's YAML templates. A library's LICENSE is MIT, the policy has `no notice` for it, and its a.yml is:
+**3. A notice in `#!` comments is lost, with its holder.** *Partly mended: the first example is now read as a lower notice, so it isn't covered. The second is still open.* That's the usual comment mark in ytt's YAML templates. A library's LICENSE is MIT, the policy has `no notice` for it, and its a.yml is:
 ```yaml
 #! Copyright 2021 Bo Roe
 #! SPDX-License-Identifier: GPL-3.0-only
