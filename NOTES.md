@@ -1,29 +1,29 @@
 # Notes
 
-## Open questions
-- Should a lower comment such as "Copyright by Bo Roe" or "SPDX-FileCopyrightText: Bo Roe" become the header? It names a holder, but has no copyright sign, so it doesn't. For rule 18, it still keeps its file from being covered. That file is then missing its notice, and the holder isn't reported.
-- Should a name in a reference's prose still end with its line? The GPL 2's own text has "copyrighted by the Free" above "Software Foundation". With that as a reference, a copy asks for a credit for "the Free", until the reference has the name on one line.
-
 ## Rules that must always hold
-1. Rewrapping a notice, or changing its comment style, never changes its verdict, unless the restyling joins a description to the notice's comment, or splits one off, or puts a lone `-`, `;`, `:` or `/` against a line's last word. That's the word's punctuation. Where its hyphens fall makes no difference.
-2. A header with a word added or missing outside the blanks is never called exact, and I'm shown that word.
-3. A header is named after the closest reference, and is unrecognized if it's too far from them all.
-4. A file passes only if it has the notice of a license that I expect in its folder, either exact or with no changes but those I've accepted, or if it's bare and I let its library's license files cover it. A name that no blank takes, such as "Evan You" or "Contributors to the X Project", needs a reference that writes it out.
-5. I'm told of every copyright holder and every borrowed library that the notices file leaves out. Outside a holder's blank, a name with no sign or year of its own is no holder. An e-mail address in the notices credits no name.
-6. The check never passes if it couldn't read something, and it never changes my files.
-7. The marks around a setting never change a verdict.
-8. Words added ahead of the copyright line in the notice's comment are shown, and a copyright line that's whole is never called missing on their account. Words such as "Copyright Header" are a copyright line themselves, and so aren't ahead of it.
-9. I'm told of every holder in a license file whom my notices file leaves out, with holders and credits as in rule 5.
-10. A header that's word for word one of my licenses never passes as a shorter one, however it's split into comments.
-11. A library is never credited only by the longer name of another in my policy.
-12. A link to a file in the tree, other than an input, gets the verdict and holders that a copy would.
-13. An `accept` entry never lets through other words, the same words at another place, another license, or a file outside its path.
-14. A file with a legal word or a holder in its header is never covered.
-15. Once I paste in all that `--review` prints, every altered file that's closest to an expected license passes.
-16. Breaking a word of a license's text with a hyphen at the end of a line never changes the file's verdict.
-17. Parts that spell a word other than the reference's are still shown as a change.
-18. Code above a copyright comment never gets its file covered, if the comment begins one of the first 50 lines.
-19. Adding a reference or accepting a change never excuses a holder from needing a credit.
+Each exception is one of the limits in README.md, which has the details.
+
+1. A notice's layout never changes its verdict. That goes for its wrapping, its comment style, the marks around a setting, and a hyphen that breaks a word of the license's text, wherever the hyphen falls. The exceptions are:
+   - restyling that joins a description to the notice's comment, or splits one off
+   - a lone `-`, `;`, `:` or `/` against a line's last word, and a few marks and box edges that touch a broken word
+   - `#!` as the mark of a file's first comment, and `REM` as the right edge of a box
+   - a break in a `{name}`, right after a holder's name, or in an accepted change.
+2. A header with a word added or missing outside the blanks is never called exact, and I'm shown that word. That includes the parts of a broken word that spell another than the reference's. It includes words ahead of the copyright line too, and a line that's whole is never called missing on their account. The exceptions are:
+   - a comment of its own that has no legal word
+   - words that are passed over with a setting
+   - words or an address that are taken for more of a name
+   - a title such as "Copyright Header", which is read as a copyright line.
+3. A header is named after the closest reference, and is unrecognized if it's too far from them all. One that's word for word a license of mine never passes as a shorter one, however it's split into comments. The exception is a longer license whose only further words could be part of a name, where an expected one wins.
+4. A file passes only if it has the notice of a license that I expect in its folder, either exact or with no changes but those I've accepted, or if it's bare and I let its library's license files cover it. The exception is a license whose file name makes it a document, which is skipped.
+5. I'm told of every copyright holder, in a header or a license file, and every borrowed library that the notices file leaves out. Adding a reference or accepting a change never excuses a holder. An e-mail address in the notices credits no name, and a library is never credited only by the longer name of another in my policy. The exceptions are:
+   - a holder who isn't found, such as a name with no sign or year of its own outside a holder's blank, one in a notice that isn't the header, or one after "&"
+   - a name that's cut short, as at an unusual word or at the end of a reference's line, and is credited by what's left
+   - a credit by accident, as for a library with an everyday name.
+6. A file with a legal word or a holder in its header is never covered, and code above a copyright comment never gets its file covered, if the comment begins one of the first 50 lines. The exception is a notice that the check can't see, such as one in unknown marks, on a setting's line or in code.
+7. An `accept` entry never lets through other words, the same words at another place, another license, or a file outside its path. The words that fill a blank are no part of a change, so an entry doesn't limit those.
+8. Once I paste in all that `--review` prints, every altered file that's closest to an expected license passes.
+9. A link to a file in the tree, other than an input, gets the verdict and holders that a copy would.
+10. The check never passes if it couldn't read something, and it never changes my files.
 
 ## Other rules
 **Words**

@@ -152,9 +152,9 @@ A description counts as added words if it's in the notice's own comment, and is 
 - An added sentence that has a comment of its own and no legal word isn't seen, unless it makes the header word for word a longer reference. X11 is MIT and one more paragraph. With that paragraph in a comment of its own, the header still passes as MIT if X11 isn't among your references, or if a word of the paragraph was changed.
 - A capitalized word right after a name can be read as part of the name. If that's all that one reference has more than another, a header in one comment is word for word both, and an expected one wins.
 
-A notice below code isn't seen if it begins after line 50, or on a line that has code ahead of it. Nor is one with no copyright sign or `SPDX-License-Identifier`, such as "Released under the GPL". Only one run is the header, so a second notice is never checked, and its holders aren't reported, if code parts it from the first or from top comments that have a legal word. The check doesn't parse the code, so a line of a string that looks like a comment is read as one. A file with no notice at its top has its first 50 lines read whole, which takes about three times their size in memory.
+A notice below code isn't seen if it begins after line 50, or on a line that has code ahead of it. Nor is one with no copyright sign or `SPDX-License-Identifier`, such as "Released under the GPL". A lower comment that names a holder with no sign, such as "Copyright by Bo Roe" or "SPDX-FileCopyrightText: Bo Roe", is no header, but keeps its file from being covered. Only one run is the header, so a second notice is never checked, and its holders aren't reported, if code parts it from the first or from top comments that have a legal word. The check doesn't parse the code, so a line of a string that looks like a comment is read as one. A file with no notice at its top has its first 50 lines read whole, which takes about three times their size in memory.
 
-A holder whose line a reference writes out needs a credit too, even in prose such as "copyrighted by the Free Software Foundation". That name ends where its line of the reference does. So keep the whole name on one line there, and end the line or the sentence after it. A second name after a `{holder}` is only seen if "and", "or" or a comma comes ahead of it, and not "&". A capitalized word that a header adds after the name is read as part of it, unless a blank that begins the next line takes that word. In an altered header, a name that the reference doesn't have can still run on into the next line.
+A holder whose line a reference writes out needs a credit too, even in prose such as "copyrighted by the Free Software Foundation". That name ends where its line of the reference does. So keep the whole name on one line there, and end the line or the sentence after it. The GPL 2's own text has "the Free" at the end of such a line, and "the Free Software Foundation" in the notices is enough for that. A second name after a `{holder}` is only seen if "and", "or" or a comma comes ahead of it, and not "&". A capitalized word that a header adds after the name is read as part of it, unless a blank that begins the next line takes that word. In an altered header, a name that the reference doesn't have can still run on into the next line.
 
 Line breaks don't show where a `{holder}` ends and a `{name}` after it begins. So the holder runs to the end of their sentence, and if that runs on into the `{name}`, they're all of it but that blank's last word. "John Smith" above "Foobar is free software" is "John Smith", but above "GNU Emacs is free software" he's "John Smith GNU", and needs that credit. A full stop after his name avoids that. If the header has nothing for the `{name}`, that blank takes the holder's last word, so "John Smith is free software" is exact, and its holder is "John".
 
