@@ -147,34 +147,82 @@ Holders and libraries need their credits either way. An entry that matches no ch
 
 ## Limits
 
-A description counts as added words if it's in the notice's own comment, and is left aside if it has a comment of its own with no legal word, such as "license", "commercial" or any word that begins with GPL, LGPL or AGPL. "GNU" alone isn't one. A name ends with its sentence, or at a word that doesn't look like part of one. So:
-- Restyling can change a verdict if it joins a description to the notice's comment, or splits one off. Two block comments with the same marks and no empty line between them count as one.
-- An added sentence that has a comment of its own and no legal word isn't seen, unless it makes the header word for word a longer reference. X11 is MIT and one more paragraph. With that paragraph in a comment of its own, the header still passes as MIT if X11 isn't among your references, or if a word of the paragraph was changed.
-- A capitalized word right after a name can be read as part of the name. If that's all that one reference has more than another, a header in one comment is word for word both, and an expected one wins.
+The check compares words, and doesn't understand them or the code around them. The limits that matter most come first.
 
-A notice below code isn't seen if it begins after line 50, or on a line that has code ahead of it. Nor is one with no copyright sign or `SPDX-License-Identifier`, such as "Released under the GPL". A lower comment that names a holder with no sign, such as "Copyright by Bo Roe" or "SPDX-FileCopyrightText: Bo Roe", is no header, but keeps its file from being covered. Only one run is the header, so a second notice is never checked, and its holders aren't reported, if code parts it from the first or from top comments that have a legal word. The check doesn't parse the code, so a line of a string that looks like a comment is read as one. A file with no notice at its top has its first 50 lines read whole, which takes about three times their size in memory.
+### A problem can pass with exit 0
 
-A holder whose line a reference writes out needs a credit too, even in prose such as "copyrighted by the Free Software Foundation". That name ends where its line of the reference does. So keep the whole name on one line there, and end the line or the sentence after it. The GPL 2's own text has "the Free" at the end of such a line, and "the Free Software Foundation" in the notices is enough for that. A second name after a `{holder}` is only seen if "and", "or" or a comma comes ahead of it, and not "&". A capitalized word that a header adds after the name is read as part of it, unless a blank that begins the next line takes that word. In an altered header, a name that the reference doesn't have can still run on into the next line.
+**Some added words aren't shown, and the header is still exact.**
+- A sentence in a comment of its own is left aside if it has no legal word, so "Not for military use" isn't seen there. X11 is MIT and one more paragraph, and with that paragraph in its own comment, the header passes as MIT. Giving X11 as a reference catches that, unless a word of the paragraph was changed.
+- A setting other than `-*-` hides the rest of its line, as in "coding: utf-8 No commercial use". Words between two `-*-` are hidden too.
+- A capitalized word right after a name can be read as more of the name, unless a full stop ends the name. If that word is all that one reference has more than another, a header in one comment is word for word both, and an expected one wins.
+- In a paragraph of capitals, a `{name}` takes in added words, as in "BY THE AUTHOR FOR EVALUATION PURPOSES". It also takes "Acme or any other product". A reference that writes the name out shows them.
+- A broken word can join a name. "Acme Corpo-ration alone" hides "alone". "Un-licensed under" right below "Ann Lee" is exact, and the only sign of it is a holder called "Ann Lee Un".
+- A web address right after a holder is taken for part of their name, even if it leads to another license.
+- A template that nobody filled in passes. "Copyright (c) 2020 \<copyright holders>" is exact, and any MIT text in the notices credits it.
+- If the header has nothing for a `{name}` that follows a `{holder}`, that blank takes the holder's last word. So "John Smith is free software" is exact, and its holder is "John".
 
-Line breaks don't show where a `{holder}` ends and a `{name}` after it begins. So the holder runs to the end of their sentence, and if that runs on into the `{name}`, they're all of it but that blank's last word. "John Smith" above "Foobar is free software" is "John Smith", but above "GNU Emacs is free software" he's "John Smith GNU", and needs that credit. A full stop after his name avoids that. If the header has nothing for the `{name}`, that blank takes the holder's last word, so "John Smith is free software" is exact, and its holder is "John".
+**Some notices aren't seen, and their holders aren't reported.** Such a file is bare, so `no notice` can cover it. Read a library's files before you accept that.
+- A notice isn't seen if it begins after line 50, on a line that has code ahead of it, or on a setting's line. Nor is one in marks that src/languages.stet doesn't list for its file, such as Perl's POD or a template's `<%# %>`.
+- A copyright line that's code, such as Python's `__copyright__`, isn't seen, and HTML's `&copy;` isn't a sign.
+- Below code, a comment needs a copyright sign or `SPDX-License-Identifier`, so "Released under the GPL" isn't seen there.
+- A file that says only "Do not distribute" or "All rights reserved" can be covered, since neither has a legal word.
 
-A hyphen may be a break or a real one, and nothing says which. It's taken for a break if the parts spell a word of any of your references, a legal word, or a word of copyright lines such as "authors". So "NON-INFRINGEMENT" is MIT's "NONINFRINGEMENT". Parts that spell any other word count as a difference each. Two hyphens in a row are a dash, unless a line ends between them.
+**Some licenses are never checked.**
+- A file has only one header. A second notice isn't checked, and its holders aren't reported, if code parts it from the first one, or from top comments that have a legal word.
+- A license file is known by its name. One named gpl-3.0.txt, GPL-License.txt or "LICENSE (GPL).txt" is skipped as a document, and COPYINGv3 or LICENSE.html can be covered. To have it checked, rename it or link to it, with a name such as LICENSE-GPL.
 
-A lone `-`, `;`, `:` or `/` that touches a line's last word is read as that word's punctuation, even if it's the edge of a box.
+**Some holders aren't found.** Add their credits by hand.
+- Outside a holder's blank, a holder is only found after a copyright sign or the word "copyright", or after the years of a list that one began. So "Written by Ann Lee" names none.
+- A holder who goes by an address is lost after "&", as in "Ann Lee & bo@roe.example". So is Bo Roe if a reference has "{holder} & Bo Roe". Both are found with "and" in place of "&".
+- If you accept `missing "Copyright {year}"`, whatever looks like a name may stand in the holder's blank, and with no copyright sign it needs no credit.
+- If a file's first comment has `#!` for its marks, as in ytt's templates, its first lines can be passed over like a script's. The copyright line is then called missing, and accepting that change loses the holder. Put a line with only `#!` above the notice.
 
-Outside a holder's blank, a holder is only found after a copyright sign or the word "copyright", or after the years of a list that one began. So "Written by Ann Lee" names none. A title such as "Copyright Header" is read as a copyright line.
+**Some names are cut short, and what's left can be credited by someone else's.** So check the whole name whenever a short one is reported, or an added word is next to one.
+- A name ends at a word that doesn't look like part of one. "The Written Word, Inc." is read as "The", "Thomson Licensing, SAS" as "Thomson", "Kim woelders" as "Kim", and "Jan (janneke) Nieuwenhuizen" as "Jan". The file is altered until you accept that, and then "Jan Kara" in the notices is enough.
+- A number that begins a name is taken for a year after a comma, so the holder in "2015, 21 Inc." is "Inc". It's whole without that comma.
+- An address in a longer name needs no credit, so "Unicode Consortium" credits "Folding@home Consortium".
+- A name in a reference's prose, as in "copyrighted by the Free Software Foundation", ends with that line of the reference. So keep the whole name on one line there, and end the line or the sentence after it. The GPL 2's own text breaks its line after "the Free", and "the Free Software Foundation" in the notices is enough for that. The copyright line at its top asks for ", Inc." after it.
 
-"Evan You" and "Contributors to the X Project" don't fit a blank, so they need a reference that writes them out. Their holders are then "Evan" and "Contributors", both in the notices and as owners.
+**A library can be credited by accident.**
+- Any mention of its name counts, so the words of an MIT text credit libraries named express and merge, and "https://pad.sourceforge.net" credits one named net. Give such a library a longer name with `as`.
+- "lodash.merge" credits lodash, unless lodash.merge is in the policy too. Even then, a web address that ends with "/lodash" does.
+- Names are compared by their words, so gtk and gtk+ are one name, and "pad" on the line above "tools" is a mention of Pad Tools.
 
-An e-mail address in the notices credits no name, so "bo@acme.example" doesn't credit Acme. It only credits a holder who goes by that address.
+**A review can propose too wide a path.** If a file's name can't be printed, as when it has a line break, the entry is for a folder above it.
 
-A library is credited by any mention of its name that isn't part of a longer library's name in your policy. So "pad.js" credits pad, and "lodash.merge" credits lodash unless lodash.merge is in the policy too. Even then, a web address that ends with "/lodash" does. Names are compared by their words, so gtk and gtk+ are one name, and "pad" on the line above "tools" is a mention of Pad Tools.
+### A file that's in order can fail
 
-A notice in marks that src/languages.stet doesn't list for its file, such as Perl's POD or a template's `<%# %>`, is called missing, so it's bare and can be covered. "All rights reserved" has no legal word, so a header that says only that is bare too.
+Unless another way is given, accept the change that `--review` proposes.
 
-The words that fill a blank are no part of a change. So if you accept `missing "Copyright {year}"`, whatever looks like a name may stand in the holder's blank, and with no copyright sign it needs no credit. After a sign, a name that comes right after a change may only be reported once its file is accepted.
+**Comments**
+- A description in the notice's own comment counts as added words. So restyling can change a verdict if it joins a description to that comment, or splits one off. Put an empty line between the two, since even two block comments with the same marks count as one without it.
+- A title such as "Copyright Header" is read as a copyright line.
+- A lower comment that names a holder with no sign, such as "Copyright by Bo Roe" or "SPDX-FileCopyrightText: Bo Roe", is no header, but keeps its file from being covered. The file is reported without that holder. Give it a whole notice, or `ignore` it.
+- A line of a string that looks like a comment is read as one. If that's taken for the header, `ignore` the file.
+- A script named license-check is read as a license file, code and all. Name it license-check.sh or check-license.
+- A lone `-`, `;`, `:` or `/` that touches a line's last word is that word's punctuation, even if it's the edge of a box. A `REM` at the right edge of a box is an added word.
 
-If a file's name can't be printed, as when it has a line break, `--review` proposes the entry for a folder above it.
+**Broken words**
+- Nothing says whether a hyphen is a break or a real one. It's taken for a break if the parts spell a word of any of your references, a legal word, or a word of copyright lines such as "authors". So "NON-INFRINGEMENT" is MIT's "NONINFRINGEMENT". Parts that spell any other word count as a difference each.
+- Two hyphens in a row are a dash, unless a line ends between them.
+- Some marks keep the parts apart if they touch them, such as `!>`, `//<`, `--^`, `#~` and Markdown's `>`, or a box of `;;;`, `///`, `+` or `=`. Put a space between the marks and the words.
+- A break in a `{name}`, as in "No-kia" or "the lib-png library", can make some of it an added word.
+- A break in an accepted change can split it, so an entry for "within any" doesn't match "with-in any".
+
+**Names.** The way around most of these is to credit the holder, or to name them as an `owner`, just as the report spells them.
+- "Evan You" and "Contributors to the X Project" don't fit a blank, so they need a reference that writes them out. Their holders are then "Evan" and "Contributors".
+- Text after a copyright line can be taken for holders. certifi's cacert.pem gives eight, and needs an `ignore`.
+- The end of an unusual range of years joins the name, as in "1998-9 Tim Waugh", "2015-now Ann Lee", "2015 to present Ann Lee" and "2016 and later: Unicode, Inc.".
+- A holder runs on into a `{name}` that comes next, up to that blank's last word. "John Smith" above "Foobar is free software" is "John Smith", but above "GNU Emacs is free software" he's "John Smith GNU". A full stop after his name avoids that.
+- A name that a reference writes out takes in a capitalized word that the header adds after it, unless a blank that begins the next line takes that word. If the name ends the reference, it can run on into the next comment, as in "Acme Package". A full stop after it avoids that, and so does `{holder}` in its place.
+- In an altered header, a name that the reference doesn't have can run on into the next line. One that comes right after a change may only be reported once its file is accepted.
+- In the notices, a hyphen that touches a name hides it, as in "2017- Ann Lee" or "Ann Lee- the parser". Write "2017-present", or put a space ahead of the hyphen.
+
+### Some inputs are slow
+
+- A very long license file takes minutes and gigabytes if it has a reference as long. One of 660 KB took 117 seconds and 10.5 GB, and half of it took a quarter of that. Split such a file by license, or `ignore` it and add its credits by hand.
+- A header is read once more for each different way that your references hyphenate its broken words. A license file of 190,000 words takes 14 seconds if 200 references all disagree.
+- A file with no notice at its top has its first 50 lines read whole, which takes about three times their size in memory.
 
 NOTES.md has the finer rules.
 
@@ -194,7 +242,7 @@ Proved, for every run that finishes:
 - A lone "by" never fills the blank of a holder or a name.
 - Joining broken words drops and moves no word, and joins parts only at a hyphen. Recognizing such a hyphen, choosing which parts to join, spelling the joined word and merging its comments are only tested. So it isn't proved that a break, or rewrapping at a hyphen, leaves the verdict alone.
 
-**Credits.** It isn't proved that a holder's whole name is found, even in an exact header. Where a name or its blank ends is only tested, and a name that's cut short can be credited by someone else's (see REVIEWS.md).
+**Credits.** It isn't proved that a holder's whole name is found, even in an exact header. Where a name or its blank ends is only tested, and a name that's cut short can be credited by someone else's.
 - Whatever the verdict, the first word of each name that follows a copyright sign and its years in a header is found as a holder. With no year, that leaves out a name that begins in lower case, or with a word such as "notice" or "holders". The later holders of a list, and the other forms in NOTES.md, are only tested.
 - In an exact header, every word that a `{holder}` blank takes is in the name of a holder that was found, other than years, signs and "by". That isn't proved of an accepted header.
 - Every holder that was found, other than an owner, and every library in the policy, is either matched in the notices file or counted as left out. A library that has no checked file of its own is counted too, and no other library is. Matching a name to a credit or an owner, and telling which files are a library's own, are only tested.
