@@ -1,5 +1,5 @@
 // These tests run the real main on a simulated machine.
-import server/scenarios { CommandResult, main_host, write_file }
+import server/scenarios { CommandResult, write_file }
 import ./sample_tree { none_left_out, notice, run_check, with_policy, write_source }
 
 const reserved = `added "All Rights Reserved" after "{holder}"`
@@ -11,6 +11,7 @@ test "a file passes if all of its changes are accepted" with scenarios {
     accept d.c = Tiny: "retained" in place of "kept" after "notice is"
     """
   with_policy(policy, () => {
+    write_file("notices", "Ann Lee and Bo Roe")
     write_source("a.c", notice("Ann Lee. All Rights Reserved"))
     write_file(
       "tree/b.py",
@@ -80,7 +81,6 @@ test "an entry excuses neither an unexpected license nor a holder, and may be un
     accept gone = Tiny: missing "\{year}" after "Copyright"
     """
   with_policy(policy, () => {
-    write_file("notices", "Ann Lee\n")
     write_source("a.c", notice("Bo Roe. All Rights Reserved"))
     write_source("b.c", notice("Ann Lee. All Rights Reserved", sample_tree.other_terms))
     expect run_check("--all") == CommandResult {
@@ -165,6 +165,7 @@ test "a library's license file covers its bare files, and no others" with scenar
     accept vendor = Tiny: added "Tiny License" at the start
     """
   with_policy(policy, () => {
+    write_file("notices", "pad and ring, by Ann Lee and Bo Roe")
     write_source("main.c", "")
     write_file("tree/vendor/pad/LICENSE", "Tiny License\n\n{notice()}")
     write_source("vendor/pad/a.c", "")
@@ -268,12 +269,8 @@ test "no file is covered if any one call to the disk for its library's license f
   with_policy(whole_library, () => {
     write_source("a.c", "")
     for name in ["COPYING", "LICENSE"] { write_file("tree/{name}", notice()) }
-    call = each(0..=60)
-    main_host().edit_disk(disk => disk.failing_calls = [call])
-    result = run_check("--all")
-    has_failed = main_host().edit_disk(disk => disk.failing_calls.is_empty())
+    (result, has_failed) = sample_tree.run_with_each_call_failing("--all")
     expect result.exit_code == if has_failed { 2 } else { 0 }
     expect result.stdout.contains("a.c: covered: by COPYING") == not has_failed
-    expect call < 60 or not has_failed
   })
 }

@@ -176,7 +176,7 @@ fn Model.review(self) -> Text {
 }
 
 fn Model.write(self) {
-  write_file("licenses/Twin.txt", "Copyright \{year} \{holder}\n{sample_tree.tiny_terms}Enjoy it.")
+  write_file("licenses/Twin.txt", "{sample_tree.tiny_reference}Enjoy it.")
   for folder in ["pad/own", "pad/ring"] { write_file("tree/{folder}/README", "") }
   for (file, content) in @files {
     header = if @broken.has(file) { with_breaks(header_of(content)) } else { header_of(content) }

@@ -386,7 +386,7 @@ type Pieces = List<(Piece, Sequel, Wrap)> where 1 <= it.size <= 4
 
 // The verdict with its changes, the holders, and whether the header is bare.
 fn inspected(text: Str) -> Text {
-  known = [references.parse("Tiny", "Copyright \{year} \{holder}\n{sample_tree.tiny_terms}")]
+  known = [references.parse("Tiny", sample_tree.tiny_reference)]
   comments = inspection.Comments { top: headers.of_source("/* {text} */", [:slash_star]) }
   judgment = comments.judge(known, ["Tiny"])
   verdict = match judgment.verdict {

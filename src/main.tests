@@ -1,33 +1,14 @@
 // These tests run the real main on a simulated machine.
 import file_details
 import server/scenarios { CommandResult, main_host, run_command, write_file }
+import ./sample_tree {
+  free, kept, none_left_out, refusal, run_check, tiny, tiny_reference, tiny_terms,
+  with_passing_tree, with_policy,
+}
 import ./samples { commented }
 
-const free = "Copyright 2020 Acme. Anyone may copy this file, free of charge."
-const kept = "Property of Acme, and not to be shared with anyone."
-const none_left_out = "Left out of the notices: 0 holders, 0 libraries.\n"
-
-fn with_tree(scene: fn()) {
-  files: List<(Str, [u8])> = [
-    ("licenses/Free.txt", `Copyright {year} {holder}. Anyone may copy this file, free of charge.`),
-    ("licenses/Kept", `Property of {name}, and not to be shared with anyone.`),
-    ("policy", "folder . = Free\nowner Acme\nignore build/\n"),
-    ("notices", "This product includes zlib, by Ann Lee."),
-    ("tree/main.c", "/* {free} */\nint main;\n"),
-  ]
-  scenarios.run(main, autostart: false, files: files, scene)
-}
-
-fn run_check(more: Str = "") -> CommandResult {
-  run_command("tree --licenses licenses --policy policy --notices notices {more}".trim())
-}
-
-fn refusal(message: Str) -> CommandResult {
-  CommandResult { exit_code: 2, stderr: "noticecheck: {message}\n" }
-}
-
 test "a tree that's in order passes" with scenarios {
-  with_tree(() => {
+  with_passing_tree(() => {
     write_file("tree/LICENSE", free)
     write_file("tree/run", "#!/bin/sh\n# {free}\n")
     write_file("tree/README.md", "Hello")
@@ -50,7 +31,7 @@ test "a tree that's in order passes" with scenarios {
 }
 
 test "each kind of problem is reported" with scenarios {
-  with_tree(() => {
+  with_passing_tree(() => {
     write_file("tree/a.py", "# Copyright 2020 Acme.\n# Anyone may not copy file,\n# free of cost.")
     write_file("tree/b.c", "int b;")
     write_file("tree/c.c", "// {kept}")
@@ -78,7 +59,7 @@ test "each kind of problem is reported" with scenarios {
 }
 
 test "a file that no rule covers doesn't pass" with scenarios {
-  with_tree(() => {
+  with_passing_tree(() => {
     write_file("policy", "folder own = Free, Kept\nowner Acme")
     write_file("tree/own/a.c", "// {kept}")
     expect run_check() == CommandResult {
@@ -89,7 +70,7 @@ test "a file that no rule covers doesn't pass" with scenarios {
 }
 
 test "a folder that can't be read fails the check, and the rest are still checked" with scenarios {
-  with_tree(() => {
+  with_passing_tree(() => {
     write_file("tree/secret/a.c", "// {free}")
     main_host().edit_disk(disk => disk.denied = ["tree/secret/a.c"])
     expect run_check() == CommandResult {
@@ -100,14 +81,14 @@ test "a folder that can't be read fails the check, and the rest are still checke
 }
 
 test "a file's name can't forge a line of the report" with scenarios {
-  with_tree(() => {
+  with_passing_tree(() => {
     write_file("tree/a\nb.c", "")
     expect run_check().stdout.starts_with("a\u{fffd}b.c: missing")
   })
 }
 
 test "a mistake in what's supplied stops the check" with scenarios {
-  with_tree(() => {
+  with_passing_tree(() => {
     write_file("policy", "folder . = GPL")
     expect run_check() == refusal(`policy: line 1: no reference text is named "GPL"`)
     write_file("policy", "folder vendr = Free")
@@ -122,7 +103,7 @@ test "a mistake in what's supplied stops the check" with scenarios {
 fn free_by(holder: Str) -> Text { "// {free.replace("Acme", holder)}" }
 
 test "holders and libraries that the notices leave out are reported" with scenarios {
-  with_tree(() => {
+  with_passing_tree(() => {
     write_file(
       "policy",
       """
@@ -155,14 +136,14 @@ test "holders and libraries that the notices leave out are reported" with scenar
 }
 
 test "the holder of an unrecognized header needs a credit too" with scenarios {
-  with_tree(() => {
+  with_passing_tree(() => {
     write_file("tree/a.c", "// (c) 2020 Cy Doe. Do whatever you like with it, and buy me a beer.")
     expect run_check().stdout.contains("a.c:1: not in the notices: holder \"Cy Doe\"\n")
   })
 }
 
 test "a library has to carry a notice, even if it has no source" with scenarios {
-  with_tree(() => {
+  with_passing_tree(() => {
     write_file("policy", "folder . = Free\nlibrary zlib = Free\nowner Acme")
     write_file("tree/zlib/libz.a", "\0")
     expect run_check() == CommandResult {
@@ -181,24 +162,8 @@ test "a library has to carry a notice, even if it has no source" with scenarios 
   })
 }
 
-const tiny_terms =
-  "You may use and share this file, provided that\nthis notice is kept in all copies.\n"
-
-const tiny = "Copyright 2020 Ann Lee\n{tiny_terms}"
-
-// A tree with no files yet, in which a license of three lines is expected.
-fn with_tiny_license(scene: fn()) {
-  reference = "Copyright \{year} \{holder}\n{tiny_terms}"
-  files: List<(Str, [u8])> = [
-    ("licenses/Tiny.txt", reference),
-    ("policy", "folder . = Tiny\n"),
-    ("notices", "jq and pad, by Ann Lee\n"),
-  ]
-  scenarios.run(main, autostart: false, files: files, scene)
-}
-
 test "a setting is passed over, whatever marks its line has" with scenarios {
-  with_tiny_license(() => {
+  with_policy("folder . = Tiny", () => {
     write_file("tree/a.py", "# -*- coding: utf-8 -*- #\n{commented("#", tiny)}x = 1\n")
     write_file("tree/b.py", "#!/bin/python\n## -*- coding: utf-8 -*-\n{commented("##", tiny)}x = 1")
     write_file("tree/c.el", ";;; -*- lexical-binding: t -*-\n{commented(";;;", tiny)}(x)\n")
@@ -209,7 +174,7 @@ test "a setting is passed over, whatever marks its line has" with scenarios {
 }
 
 test "the words after a setting belong to the header" with scenarios {
-  with_tiny_license(() => {
+  with_policy("folder . = Tiny", () => {
     write_file("tree/a.py", "# -*- coding: utf-8 -*- not for resale\n{commented("#", tiny)}x = 1\n")
     altered = tiny.replace("and share", "and never share")
     write_file("tree/b.py", "# -*- coding: utf-8 -*- #\n{commented("#", altered)}x = 1\n")
@@ -229,7 +194,7 @@ test "the words after a setting belong to the header" with scenarios {
 }
 
 test "a title above the copyright line is shown" with scenarios {
-  with_tiny_license(() => {
+  with_policy("folder . = Tiny", () => {
     write_file("tree/a.c", commented("//", "Internal Evaluation Build\n{tiny}"))
     write_file(
       "tree/b.c",
@@ -253,7 +218,7 @@ test "a title above the copyright line is shown" with scenarios {
 }
 
 test "a long enough title makes a header unrecognized" with scenarios {
-  with_tiny_license(() => {
+  with_policy("folder . = Tiny", () => {
     title = "Acme Widget Toolkit Internal Evaluation Build Third Edition"
     write_file("tree/a.c", commented("//", "{title}\n{tiny}"))
     write_file("tree/b.c", commented("//", "{title} Draft\n{tiny}"))
@@ -272,8 +237,8 @@ test "a long enough title makes a header unrecognized" with scenarios {
 }
 
 test "a library's MIT-LICENSE.txt is read, and its holder needs a credit" with scenarios {
-  with_tiny_license(() => {
-    write_file("policy", "library vendor/jq = Tiny\n")
+  with_policy("library vendor/jq = Tiny\n", () => {
+    write_file("notices", "jq, by Ann Lee\n")
     write_file("tree/vendor/jq/jq.js", "{commented("//", tiny)}x = 1\n")
     altered = tiny.replace("Ann Lee", "Bo Roe").replace("and share", "and never share")
     write_file("tree/vendor/jq/MIT-LICENSE.txt", altered)
@@ -295,8 +260,7 @@ test "a library's MIT-LICENSE.txt is read, and its holder needs a credit" with s
 
 test "a name that ends with LICENSE or COPYING makes a license file only in capitals"
     with scenarios {
-  with_tiny_license(() => {
-    write_file("policy", "folder . = Tiny\nlibrary vendor/pad = Tiny\n")
+  with_policy("folder . = Tiny\nlibrary vendor/pad = Tiny\n", () => {
     write_file("tree/MIT-LICENSE", tiny)
     write_file("tree/about-license.md", "Some prose.\n")
     write_file("tree/check-license", "#!/bin/sh\n{commented("#", tiny)}exit 0\n")
@@ -365,7 +329,7 @@ test "every holder in a license file is reported, whatever its name and wording"
   holder: Holder,
   wording: Wording,
 ) with scenarios {
-  with_tiny_license(() => {
+  with_policy("folder . = Tiny", () => {
     name = "{start.text}{word.text}{end.text}"
     write_file("tree/a.c", commented("//", tiny))
     lines = "{credit.first} Cy Doe\n{credit.second} {holder.text}."
@@ -419,7 +383,7 @@ type Placements = List<(Folder, File, Carried)> where it.size <= 12
 
 test "each file of a tree gets one line, by its own folder's rule" (placements: Placements)
     with scenarios {
-  with_tree(() => {
+  with_passing_tree(() => {
     write_file(
       "policy",
       "folder own = Kept\nlibrary own/zlib = Free\nfolder . = Free\nowner Acme\nignore build/\nignore *.min.js",
@@ -461,24 +425,17 @@ test "each file of a tree gets one line, by its own folder's rule" (placements: 
 }
 
 test "the check never passes if any one call to the disk fails" with scenarios {
-  with_tree(() => {
+  with_passing_tree(() => {
     write_file("tree/deep/LICENSE", free)
     write_file("tree/deep/run", "# {free}")
     write_file("tree/logo.png", "PNG\0")
-
-    // A run makes fewer calls than this, so in the last cases none fails.
-    call = each(0..=60)
-    main_host().edit_disk(disk => disk.failing_calls = [call])
-    result = run_check()
-    var has_failed = false
-    main_host().edit_disk(disk => has_failed = disk.failing_calls.is_empty())
+    (result, has_failed) = sample_tree.run_with_each_call_failing()
     expect result.exit_code == if has_failed { 2 } else { 0 }
-    expect call < 60 or not has_failed
   })
 }
 
 test "a word that's added where the first read of a file ends is shown" with scenarios {
-  with_tree(() => {
+  with_passing_tree(() => {
     // The last comment begins ahead of the 8,192nd byte, on it, or after it.
     padding = "-".repeat(8192 - free.size - each(-3..30))
     write_file("tree/main.c", "// {free}{padding}\n\n/* Café only */\n// proprietary\nint main;")
@@ -489,7 +446,7 @@ test "a word that's added where the first read of a file ends is shown" with sce
 }
 
 test "a holder after a (c) with no year, or a rarer sign, needs a credit" with scenarios {
-  with_tiny_license(() => {
+  with_policy("folder . = Tiny", () => {
     write_file("tree/a.c", "{commented("//", tiny)}\n// (c) Bo Roe <bo@roe.example>\n")
     write_file("tree/b.c", "// ⓒ 2020 Cy Doe\n\n{commented("//", tiny)}")
     write_file("tree/LICENSE", "Copyright (c) Project Jupyter. Do as you like.")
@@ -504,7 +461,7 @@ test "a holder after a (c) with no year, or a rarer sign, needs a credit" with s
 }
 
 test "other terms in a comment of their own are shown, if it has a legal word" with scenarios {
-  with_tiny_license(() => {
+  with_policy("folder . = Tiny", () => {
     write_file("tree/a.js", "/** @license GPL-3.0 */\n{commented("//", tiny)}")
     write_file("tree/b.js", "{commented("//", tiny)}\n// UNLICENSED\n")
     write_file("tree/c.js", "{commented("//", tiny)}\n// Other licenses apply.\n")
@@ -526,7 +483,7 @@ test "other terms in a comment of their own are shown, if it has a legal word" w
 }
 
 test "a holder who goes by an address isn't credited by the words around it" with scenarios {
-  with_tiny_license(() => {
+  with_policy("folder . = Tiny", () => {
     write_file("notices", "zed, by Zed, Inc. and contributors")
     write_file("tree/LICENSE", tiny.replace("Ann Lee", "bo@roe.example and contributors"))
     write_file("tree/COPYING", tiny.replace("Ann Lee", "www.doe.example, Inc."))
@@ -545,8 +502,7 @@ test "a holder who goes by an address isn't credited by the words around it" wit
 }
 
 test "a library isn't credited by another whose name has its own in it" with scenarios {
-  with_tiny_license(() => {
-    write_file("policy", "library serde = Tiny\nlibrary libc++ = Tiny\nlibrary pad = Tiny")
+  with_policy("library serde = Tiny\nlibrary libc++ = Tiny\nlibrary pad = Tiny", () => {
     write_file("notices", "serde_json, libc and left\u{2011}pad, by Ann Lee")
     for library in ["serde", "libc++", "pad"] { write_file("tree/{library}/LICENSE", tiny) }
     expect run_check() == CommandResult {
@@ -565,7 +521,7 @@ test "a library isn't credited by another whose name has its own in it" with sce
 }
 
 test "a name is credited in a table that has no spaces" with scenarios {
-  with_tiny_license(() => {
+  with_policy("folder . = Tiny", () => {
     write_file("notices", "|Holder|Contact|\n|Ann Lee|ann@a.example|")
     write_file("tree/LICENSE", tiny)
     expect run_check() == CommandResult { stdout: "Files: 1 exact.\n{none_left_out}" }
@@ -573,7 +529,7 @@ test "a name is credited in a table that has no spaces" with scenarios {
 }
 
 test "a library's files count as its own, even in a folder that has another rule" with scenarios {
-  with_tree(() => {
+  with_passing_tree(() => {
     write_file("policy", "folder . = Free\nlibrary zlib = Kept\nfolder zlib/src = Free\nowner Acme")
     write_file("tree/zlib/src/a.c", "// {free}")
     expect run_check() == CommandResult { stdout: "Files: 2 exact.\n{none_left_out}" }
@@ -585,7 +541,7 @@ test "a library's files count as its own, even in a folder that has another rule
 }
 
 test "a notice is found in Pascal's braces, and in other languages' block comments" with scenarios {
-  with_tiny_license(() => {
+  with_policy("folder . = Tiny", () => {
     write_file("tree/a.pas", "\{\n{tiny}}\n\{$mode objfpc}\nunit a;")
     write_file("tree/a.nim", "#[\n{tiny}]#\necho 1")
     write_file("tree/a.cmake", "#[====[\n{tiny}]====]\nproject(a)")
@@ -597,7 +553,7 @@ test "a notice is found in Pascal's braces, and in other languages' block commen
 
 test "a rule for a folder that's there but wasn't reached is refused for that reason"
     with scenarios {
-  with_tree(() => {
+  with_passing_tree(() => {
     write_file("tree/build/pad/a.c", "// {free}")
     write_file("policy", "folder . = Free\nlibrary build/pad = Free\nignore build/")
     expect run_check() == refusal("the policy has a rule for build/pad/, but ignores build/")
@@ -610,9 +566,9 @@ test "a rule for a folder that's there but wasn't reached is refused for that re
 
 test "a longer license doesn't pass as a shorter one, if its last clause is a comment of its own"
     with scenarios {
-  with_tiny_license(() => {
+  with_policy("folder . = Tiny", () => {
     clause = "Our name may not appear in advertising."
-    write_file("licenses/TinyPlus.txt", "Copyright \{year} \{holder}\n{tiny_terms}{clause}\n")
+    write_file("licenses/TinyPlus.txt", "{tiny_reference}{clause}\n")
     write_file("policy", "folder . = Tiny\nfolder both = Tiny, TinyPlus\n")
     notice = commented("//", tiny)
     write_file("tree/a.c", "{notice}\n// {clause}\nint x;\n")
@@ -635,7 +591,7 @@ test "a longer license doesn't pass as a shorter one, if its last clause is a co
 }
 
 test "a license file's name may have an s or digits after its word" with scenarios {
-  with_tiny_license(() => {
+  with_policy("folder . = Tiny", () => {
     write_file("tree/COPYING3", tiny)
     write_file("tree/LICENSE2.txt", tiny)
     write_file("tree/LICENSES.txt", tiny.replace("Ann Lee", "Bo Roe"))
@@ -667,7 +623,7 @@ test "a license file's name may have an s or digits after its word" with scenari
 }
 
 test "the files in a LICENSES folder are license files" with scenarios {
-  with_tiny_license(() => {
+  with_policy("folder . = Tiny", () => {
     write_file("tree/LICENSES/README.md", "Some prose.\n")
     write_file("tree/LICENSES/Tiny.txt", tiny.replace("Ann Lee", "Bo Roe"))
     write_file("tree/LICENSES/index.json", "\{}\n")
@@ -695,8 +651,8 @@ test "the files in a LICENSES folder are license files" with scenarios {
 }
 
 test "references in the tree's own LICENSES folder are still skipped" with scenarios {
-  with_tiny_license(() => {
-    write_file("tree/LICENSES/Tiny.txt", "Copyright \{year} \{holder}\n{tiny_terms}")
+  with_policy("folder . = Tiny", () => {
+    write_file("tree/LICENSES/Tiny.txt", tiny_reference)
     write_file("tree/LICENSE", tiny)
     result = run_command("tree --licenses tree/LICENSES --policy policy --notices notices")
     expect result == CommandResult { stdout: "Files: 1 exact, 1 skipped.\n{none_left_out}" }
@@ -746,7 +702,7 @@ table Extension | text: Str | is_plain: Bool | is_prose: Bool {
 
 test "a file is read as a license just if its name or its folder says so" with scenarios {
   set_time_limit(120s)
-  with_tiny_license(() => {
+  with_policy("folder . = Tiny", () => {
     (parent, is_binary) = (each(Parent.all), each(false, true))
     write_file("tree/a.c", commented("//", tiny))
     var model: List<Text> = ["a.c: exact: Tiny"]
@@ -779,7 +735,7 @@ test "a file is read as a license just if its name or its folder says so" with s
 }
 
 test "a library isn't credited by the longer name of another in the policy" with scenarios {
-  with_tiny_license(() => {
+  with_policy("folder . = Tiny", () => {
     write_file(
       "policy",
       """
@@ -820,7 +776,7 @@ fn write_link(path: Str, target: Str) {
 }
 
 test "a link to a document is checked under its own name" with scenarios {
-  with_tiny_license(() => {
+  with_policy("folder . = Tiny", () => {
     write_file("tree/docs/terms.md", tiny.replace("Ann Lee", "Bo Roe"))
     write_link("tree/LICENSE", "docs/terms.md")
     expect run_check("--all") == CommandResult {
@@ -839,8 +795,7 @@ test "a link to a document is checked under its own name" with scenarios {
 }
 
 test "a link to an ignored file is checked, unless it's ignored too" with scenarios {
-  with_tiny_license(() => {
-    write_file("policy", "folder . = Tiny\nignore gen")
+  with_policy("folder . = Tiny\nignore gen", () => {
     write_file("tree/LICENSE", tiny)
     write_file("tree/gen/b.c", "int x;")
     write_link("tree/b.c", "gen/b.c")
@@ -855,8 +810,7 @@ test "a link to an ignored file is checked, unless it's ignored too" with scenar
 }
 
 test "a link can be a library's license file" with scenarios {
-  with_tiny_license(() => {
-    write_file("policy", "folder . = Tiny\nlibrary vendor/pad = Tiny")
+  with_policy("folder . = Tiny\nlibrary vendor/pad = Tiny", () => {
     write_file("tree/LICENSE", tiny)
     write_link("tree/vendor/pad/LICENSE", "../../LICENSE")
     expect run_check() == CommandResult { stdout: "Files: 2 exact.\n{none_left_out}" }
@@ -870,7 +824,7 @@ test "a link to a file in the tree gets the report that a copy would" (
   carried: Carried,
   is_indirect: Bool,
 ) with scenarios {
-  with_tree(() => {
+  with_passing_tree(() => {
     write_file(
       "policy",
       "folder own = Kept\nlibrary own/zlib = Free\nfolder . = Free\nignore build/\nignore *.min.js",
@@ -899,7 +853,7 @@ test "a link to a file in the tree gets the report that a copy would" (
 
 test "a link to a folder, nothing or an input is skipped, and one that leaves the tree is unreadable"
     with scenarios {
-  with_tree(() => {
+  with_passing_tree(() => {
     write_file("tree/own/policy.c", "folder . = Free\nowner Acme")
     write_file("outside.c", "// {free}")
     write_link("tree/a.c", "own")
@@ -925,24 +879,20 @@ test "a link to a folder, nothing or an input is skipped, and one that leaves th
 }
 
 test "a link's file is never passed over if any one call to the disk fails" with scenarios {
-  with_tree(() => {
+  with_passing_tree(() => {
     write_file("tree/terms.md", kept)
     write_link("tree/LICENSE", "terms.md")
     whole = run_check("--all")
     expect whole.stdout.starts_with("LICENSE: wrong license: Kept")
 
     // The runtime gets past some failures as it follows a link, and then still reads the file.
-    call = each(0..=60)
-    main_host().edit_disk(disk => disk.failing_calls = [call])
-    result = run_check("--all")
-    has_failed = main_host().edit_disk(disk => disk.failing_calls.is_empty())
+    (result, has_failed) = sample_tree.run_with_each_call_failing("--all")
     expect result == whole or has_failed and result.exit_code == 2
-    expect call < 60 or not has_failed
   })
 }
 
 test "a name that a reference writes out ends before that reference's next line" with scenarios {
-  with_tiny_license(() => {
+  with_policy("folder . = Tiny", () => {
     terms = "Unauthorized copying of this file is strictly prohibited."
     write_file("licenses/Own.txt", "Copyright \{year} Acme\n{terms}\n")
     write_file("policy", "folder . = Own\nowner Acme\n")
@@ -970,7 +920,7 @@ test "a name that a reference writes out ends before that reference's next line"
 }
 
 test "a copyright line with a lone by is altered" with scenarios {
-  with_tiny_license(() => {
+  with_policy("folder . = Tiny", () => {
     write_file("tree/a.c", commented("//", tiny.replace("Ann Lee", "by")))
     write_file("tree/b.c", commented("//", tiny.replace("Ann Lee", "by Ann Lee")))
     write_file("tree/c.c", commented("//", tiny.replace("Ann Lee", "by\nAnn Lee")))
@@ -990,7 +940,7 @@ test "a copyright line with a lone by is altered" with scenarios {
 }
 
 test "a name with no sign is no holder, and an e-mail address is no credit" with scenarios {
-  with_tiny_license(() => {
+  with_policy("folder . = Tiny", () => {
     write_file("notices", "Ann Lee <ann@globex.example>\n")
     write_file("tree/a.c", "{commented("//", tiny)}\n// Written by Bo Roe\nint x;\n")
     write_file("tree/b.c", commented("//", tiny.replace("Ann Lee", "Globex")))
@@ -1008,7 +958,7 @@ test "a name with no sign is no holder, and an e-mail address is no credit" with
 }
 
 test "a name that no blank takes needs a reference that writes it out" with scenarios {
-  with_tiny_license(() => {
+  with_policy("folder . = Tiny", () => {
     name = each("Evan You", "Contributors to the X Project")
     write_file("notices", name)
     write_file("tree/LICENSE", tiny.replace("Ann Lee", name))
@@ -1022,7 +972,7 @@ test "a name that no blank takes needs a reference that writes it out" with scen
 
 test "\"Copyright Header\" is a copyright line, and a dash on a line's last word is a hyphen"
     with scenarios {
-  with_tiny_license(() => {
+  with_policy("folder . = Tiny", () => {
     write_file("tree/a.c", commented("//", "Copyright Header\n{tiny}"))
     write_file("tree/b.c", commented("//", tiny.replace("Ann Lee", "Bo-\njun")))
     expect run_check() == CommandResult {
@@ -1043,8 +993,7 @@ test "\"Copyright Header\" is a copyright line, and a dash on a line's last word
 
 test "a mention of the GPL is shown beside a notice, and keeps a file from being covered"
     with scenarios {
-  with_tiny_license(() => {
-    write_file("policy", "folder . = Tiny\nlibrary pad = Tiny\naccept pad = no notice\n")
+  with_policy("folder . = Tiny\nlibrary pad = Tiny\naccept pad = no notice\n", () => {
     write_file("notices", "pad, by Ann Lee\n")
     write_file("tree/a.c", "{commented("//", tiny)}\n// Or under the GPL.\nint x;\n")
     write_file("tree/pad/LICENSE", tiny)
@@ -1069,8 +1018,7 @@ test "a mention of the GPL is shown beside a notice, and keeps a file from being
 }
 
 test "GPLv2 doesn't pass as GPLv2+" with scenarios {
-  with_tiny_license(() => {
-    write_file("policy", "folder . = Later\n")
+  with_policy("folder . = Later\n", () => {
     for (license, version) in [("Later", "GPLv2+"), ("Only", "GPLv2")] {
       terms = "Licensed under the {version}, see COPYING."
       write_file("licenses/{license}.txt", "Copyright \{year} \{holder}\n{terms}\n")

@@ -92,6 +92,7 @@ test "a review has the commonest change first, and then the libraries" with scen
     accept old = Tiny: added "All Rights Reserved" after "\{holder}"
     """
   with_policy(policy, () => {
+    write_file("notices", "pad and ring, by Ann Lee and Bo Roe")
     reserved = notice("Ann Lee. All Rights Reserved")
     write_source("old/z.c", reserved)
     write_source("src/a/x.c", reserved.replace("kept", "retained"))
