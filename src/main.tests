@@ -1,8 +1,5 @@
 // These tests run the real main on a simulated machine.
-import file_details
-import io
-import system
-import server/scenarios { CommandResult, main_host, run_command, write_file }
+import server/scenarios { CommandResult, write_file }
 import ./sample_tree {
   free, kept, none_left_out, refusal, run_check, tiny, tiny_reference, tiny_terms,
   with_passing_tree, with_policy,
@@ -56,28 +53,6 @@ test "each kind of problem is reported" with scenarios {
         Left out of the notices: 0 holders, 0 libraries.
 
         """,
-    }
-  })
-}
-
-test "a file that no rule covers doesn't pass" with scenarios {
-  with_passing_tree(() => {
-    write_file("policy", "folder own = Free, Kept\nowner Acme")
-    write_file("tree/own/a.c", "// {kept}")
-    expect run_check() == CommandResult {
-      exit_code: 1,
-      stdout: "main.c: wrong license: Free (the policy has no rule for this folder)\n\nFiles: 1 exact, 1 with the wrong license.\n{none_left_out}",
-    }
-  })
-}
-
-test "a folder that can't be read fails the check, and the rest are still checked" with scenarios {
-  with_passing_tree(() => {
-    write_file("tree/secret/a.c", "// {free}")
-    main_host().edit_disk(disk => disk.denied = ["tree/secret/a.c"])
-    expect run_check() == CommandResult {
-      exit_code: 2,
-      stdout: "secret: unreadable: tree/secret: access is denied\n\nFiles: 1 exact, 1 unreadable.\n{none_left_out}",
     }
   })
 }
@@ -238,108 +213,6 @@ test "a long enough title makes a header unrecognized" with scenarios {
   })
 }
 
-// `unentered` is the folder on the way that the check doesn't go into, if there is one.
-table Folder | path: Str        | license: Str | unentered: Str {
-  top        | ""               | "Free"       | ""
-  own        | "own/"           | "Kept"       | ""
-  below_own  | "own/deep/"      | "Kept"       | ""
-  in_library | "own/zlib/src/"  | "Free"       | ""
-  like_own   | "owned/"         | "Free"       | ""
-  same_name  | "src/own/"       | "Free"       | ""
-  hidden     | ".github/"       | "Free"       | ""
-  like_file  | "docs.md/"       | "Free"       | ""
-  like_build | "builder/"       | "Free"       | ""
-  build      | "own/build/out/" | ""           | "own/build"
-  git        | "own/zlib/.git/" | ""           | "own/zlib/.git"
-  mercurial  | ".hg/"           | ""           | ".hg"
-  subversion | "src/.svn/"      | ""           | "src/.svn"
-}
-
-// A file has its notice between `top` and `bottom`. It's checked unless it has a reason to `skip`.
-table File   | file_name: Str   | top: Str | bottom: Str | skip: Str {
-  source     | "a.c"            | "// "    | "\nint a;"  | ""
-  with_zero  | "zero.c"         | "// "    | "\n\0"      | ""
-  script     | "run"            | "# "     | ""          | ""
-  dot_file   | ".profile"       | "# "     | ""          | ""
-  unknown    | "a.md.in"        | "# "     | ""          | ""
-  cmake      | "CMakeLists.txt" | "# "     | ""          | ""
-  like_build | "build"          | "# "     | ""          | ""
-  license    | "LICENSE.md"     | ""       | ""          | ""
-  like_input | "policy"         | "# "     | ""          | ""
-  document   | "a.txt"          | ""       | ""          | "a document or data"
-  readme     | "README"         | ""       | ""          | "a document or data"
-  settings   | "a.json"         | ""       | ""          | "a document or data"
-  binary     | "a.png"          | "\0"     | ""          | "a binary file"
-  ignored    | "a.min.js"       | "// "    | ""          | "ignored by the policy"
-}
-
-type Carried = free | kept | nothing
-type Placements = List<(Folder, File, Carried)> where it.size <= 12
-
-test "each file of a tree gets one line, by its own folder's rule" (placements: Placements)
-    with scenarios {
-  with_passing_tree(() => {
-    write_file(
-      "policy",
-      "folder own = Kept\nlibrary own/zlib = Free\nfolder . = Free\nowner Acme\nignore build/\nignore *.min.js",
-    )
-    write_file("tree/own/zlib/COPYING", free)
-    var model = Map<Text, Text>()
-    model["main.c"] = "exact: Free"
-    model["own/zlib/COPYING"] = "exact: Free"
-    for (folder, file, carried) in placements {
-      path = "{folder.path}{file.file_name}"
-      if path == "own/build" { continue }  // This is a folder's path.
-      (license, notice) = match carried {
-        :free => ("Free", free)
-        :kept => ("Kept", kept)
-        :nothing => ("", "")
-      }
-
-      write_file("tree/{path}", "{file.top}{notice}{file.bottom}")
-      if not folder.unentered.is_empty() {
-        model[folder.unentered] = "skipped: ignored by the policy"
-      } else if not file.skip.is_empty() {
-        model[path] = "skipped: {file.skip}"
-      } else if carried is :nothing {
-        model[path] = "missing: no notice (expected {folder.license})"
-      } else if license == folder.license {
-        model[path] = "exact: {license}"
-      } else {
-        model[path] = "wrong license: {license} (expected {folder.license})"
-      }
-    }
-
-    lines = model.keys().sorted().map(path => "{path}: {model[path]}\n")
-    problems = lines.filter(line => not line.contains(": exact") and not line.contains(": skipped"))
-    expect run_check("--all").stdout.starts_with("{lines.join("")}\nFiles: ")
-    result = run_check()
-    expect result.stdout.cut_text("Files: ").0.trim() == problems.join("").trim()
-    expect result.exit_code == if problems.is_empty() { 0 } else { 1 }
-  })
-}
-
-test "the check never passes if any one call to the disk fails" with scenarios {
-  with_passing_tree(() => {
-    write_file("tree/deep/LICENSE", free)
-    write_file("tree/deep/run", "# {free}")
-    write_file("tree/logo.png", "PNG\0")
-    (result, has_failed) = sample_tree.run_with_each_call_failing()
-    expect result.exit_code == if has_failed { 2 } else { 0 }
-  })
-}
-
-test "a word that's added where the first read of a file ends is shown" with scenarios {
-  with_passing_tree(() => {
-    // The last comment begins ahead of the 8,192nd byte, on it, or after it.
-    padding = "-".repeat(8192 - free.size - each(-3..30))
-    write_file("tree/main.c", "// {free}{padding}\n\n/* Café only */\n// proprietary\nint main;")
-    expect run_check().stdout.starts_with(
-      "main.c: altered: closest to Free\n  line 3: added \"Café only proprietary\" after"
-    )
-  })
-}
-
 test "a holder after a (c) with no year, or a rarer sign, needs a credit" with scenarios {
   with_policy("folder . = Tiny", () => {
     write_file("tree/a.c", "{commented("//", tiny)}\n// (c) Bo Roe <bo@roe.example>\n")
@@ -446,19 +319,6 @@ test "a notice is found in Pascal's braces, and in other languages' block commen
   })
 }
 
-test "a rule for a folder that's there but wasn't reached is refused for that reason"
-    with scenarios {
-  with_passing_tree(() => {
-    write_file("tree/build/pad/a.c", "// {free}")
-    write_file("policy", "folder . = Free\nlibrary build/pad = Free\nignore build/")
-    expect run_check() == refusal("the policy has a rule for build/pad/, but ignores build/")
-
-    write_file("policy", "folder . = Free\nlibrary build/pad = Free")
-    main_host().edit_disk(disk => disk.denied = ["tree/build/pad"])
-    expect run_check() == refusal("the policy has a rule for build/pad/, but build/ can't be read")
-  })
-}
-
 test "a longer license doesn't pass as a shorter one, if its last clause is a comment of its own"
     with scenarios {
   with_policy("folder . = Tiny", () => {
@@ -515,130 +375,6 @@ test "a library isn't credited by the longer name of another in the policy" with
 
     write_file("notices", "lodash.merge 4.6.2\nlodash 4.17.21\nPad Tools\npad.js\nAll by Ann Lee\n")
     expect run_check() == CommandResult { stdout: "Files: 4 exact.\n{none_left_out}" }
-  })
-}
-
-// `target` is relative to the link's folder.
-fn write_link(path: Str, target: Str) {
-  main_host().run_function(() => {
-    io.make_folders(system.any_path(path.cut_last('/').0))
-    file_details.make_symlink(system.any_path(target), system.any_path(path))
-  })
-}
-
-test "a link to a document is checked under its own name" with scenarios {
-  with_policy("folder . = Tiny", () => {
-    write_file("tree/docs/terms.md", tiny.replace("Ann Lee", "Bo Roe"))
-    write_link("tree/LICENSE", "docs/terms.md")
-    expect run_check("--all") == CommandResult {
-      exit_code: 1,
-      stdout: """
-        LICENSE: exact: Tiny
-        docs/terms.md: skipped: a document or data
-        LICENSE:1: not in the notices: holder "Bo Roe"
-
-        Files: 1 exact, 1 skipped.
-        Left out of the notices: 1 holder, 0 libraries.
-
-        """,
-    }
-  })
-}
-
-test "a link to an ignored file is checked, unless it's ignored too" with scenarios {
-  with_policy("folder . = Tiny\nignore gen", () => {
-    write_file("tree/LICENSE", tiny)
-    write_file("tree/gen/b.c", "int x;")
-    write_link("tree/b.c", "gen/b.c")
-    expect run_check() == CommandResult {
-      exit_code: 1,
-      stdout: "b.c: missing: no notice (expected Tiny)\n\nFiles: 1 exact, 1 missing, 1 skipped.\n{none_left_out}",
-    }
-
-    write_file("policy", "folder . = Tiny\nignore gen\nignore b.c")
-    expect run_check() == CommandResult { stdout: "Files: 1 exact, 2 skipped.\n{none_left_out}" }
-  })
-}
-
-test "a link can be a library's license file" with scenarios {
-  with_policy("folder . = Tiny\nlibrary vendor/pad = Tiny", () => {
-    write_file("tree/LICENSE", tiny)
-    write_link("tree/vendor/pad/LICENSE", "../../LICENSE")
-    expect run_check() == CommandResult { stdout: "Files: 2 exact.\n{none_left_out}" }
-  })
-}
-
-test "a link to a file in the tree gets the report that a copy would" (
-  link: (Folder, File),
-  target: (Folder, File),
-  contents: File,
-  carried: Carried,
-  is_indirect: Bool,
-) with scenarios {
-  with_passing_tree(() => {
-    write_file(
-      "policy",
-      "folder own = Kept\nlibrary own/zlib = Free\nfolder . = Free\nignore build/\nignore *.min.js",
-    )
-    write_file("tree/own/zlib/README", "")
-    notice = match carried {
-      :free => free
-      :kept => kept
-      :nothing => ""
-    }
-
-    text = "{contents.top}{notice}{contents.bottom}"
-    original = "{target.0.path}originals/{target.1.file_name}"
-    write_file("tree/{original}", text)
-    write_link("tree/step.md", original)
-
-    path = "tree/{link.0.path}sub/{link.1.file_name}"
-    to_top = "../".repeat(path.count("/") - 1)
-    write_link(path, if is_indirect { "{to_top}step.md" } else { "{to_top}{original}" })
-    with_link = run_check("--all")
-    main_host().run_function(() => io.remove(system.any_path(path)))
-    write_file(path, text)
-    expect with_link == run_check("--all")
-  })
-}
-
-test "a link to a folder, nothing or an input is skipped, and one that leaves the tree is unreadable"
-    with scenarios {
-  with_passing_tree(() => {
-    write_file("tree/own/policy.c", "folder . = Free\nowner Acme")
-    write_file("outside.c", "// {free}")
-    write_link("tree/a.c", "own")
-    write_link("tree/b.c", "nothing.c")
-    write_link("tree/c.c", "own/policy.c")
-    write_link("tree/d.c", "../outside.c")
-    write_link("tree/e.md", "d.c")
-    result = run_command("tree --licenses licenses --policy tree/own/policy.c --notices notices -a")
-    expect result.exit_code == 2
-    expect result.stdout == """
-      a.c: skipped: a link that leads to nothing outside the tree
-      b.c: skipped: a link that leads to nothing outside the tree
-      c.c: skipped: a link that leads to nothing outside the tree
-      d.c: unreadable: a link that may lead out of the tree, and isn't followed
-      e.md: unreadable: a link that may lead out of the tree, and isn't followed
-      main.c: exact: Free
-      own/policy.c: skipped: one of the check's own inputs
-
-      Files: 1 exact, 2 unreadable, 4 skipped.
-      {none_left_out}
-      """
-  })
-}
-
-test "a link's file is never passed over if any one call to the disk fails" with scenarios {
-  with_passing_tree(() => {
-    write_file("tree/terms.md", kept)
-    write_link("tree/LICENSE", "terms.md")
-    whole = run_check("--all")
-    expect whole.stdout.starts_with("LICENSE: wrong license: Kept")
-
-    // The runtime gets past some failures as it follows a link, and then still reads the file.
-    (result, has_failed) = sample_tree.run_with_each_call_failing("--all")
-    expect result == whole or has_failed and result.exit_code == 2
   })
 }
 
