@@ -160,7 +160,7 @@ test "a holder is found after a broken sign, and their name keeps its hyphen" wi
 }
 
 fn verdict_of(text: Str, known: [Reference], expected: [Text]) -> Verdict {
-  verdicts.judge(mend(headers.of_plain_text(text), known, expected), known, expected).verdict
+  samples.judge_license_file(text, known, expected).verdict
 }
 
 test "of two references that spell a word differently, the rest of the header decides" {

@@ -1,7 +1,5 @@
 // Writes the same header in any comment style and at any width, and expects the same judgment.
 import ./credits
-import ./headers
-import ./hyphens
 import ./languages { Style }
 import ./references { Reference }
 import ./samples
@@ -106,8 +104,7 @@ const chinese = `Copyright {year} {holder}。本文件可以自由使用和分�
 fn judged(texts: [Text], layout: Layout) -> (Text, List<credits.Key>) {
   known = samples.all() + [references.parse("Chinese", chinese)]
   expected: List<Text> = ["MIT", "BSD-2-Clause", "Chinese"]
-  header = hyphens.mend(headers.of_source(layout.source(texts), [layout.style]), known, expected)
-  judgment = verdicts.judge(header, known, expected)
+  judgment = samples.judge_source(layout.source(texts), layout.style, known, expected)
   verdict = match judgment.verdict {
     :altered(license, changes) =>
       "altered {license} {changes.map(change => (plain(change.missing), plain(change.added)))}"
@@ -210,8 +207,8 @@ test "a copy with broken words is exact in every style and box" (layout: Layout,
   set_time_limit(120s)
   known = samples.all() + [references.parse("Chinese", chinese)]
   source = layout.comment(broken(notice(license, "Ann Lee")))
-  header = hyphens.mend(headers.of_source(source, [layout.style]), known, [license.key])
-  expect verdicts.judge(header, known, [license.key]).verdict == :exact(license.key)
+  judgment = samples.judge_source(source, layout.style, known, [license.key])
+  expect judgment.verdict == :exact(license.key)
 }
 
 test "a true copy beside a description is exact in every style, at one word to a line" {

@@ -1,5 +1,9 @@
-// Real license texts for the tests.
+// Real license texts for the tests, and a way to judge a file with no disk.
+import ./headers
+import ./inspection { Comments }
+import ./languages { Style }
 import ./references { Reference }
+import ./verdicts { Judgment }
 
 const files = embed "../example/licenses/"
 
@@ -18,4 +22,18 @@ pub fn notice(license: Str, holder: Str = "Acme, Inc.") -> Text {
 
 pub fn commented(mark: Str, text: Str) -> Text {
   text.lines().map(line => "{mark} {line}\n").join("")
+}
+
+// These judge a file just as main does once it has read it.
+pub fn judge_source(source: Str, style: Style, known: [Reference], expected: [Text]) -> Judgment {
+  comments = Comments {
+    top: headers.of_source(source, [style]),
+    runs: headers.runs_of_source(source, [style]),
+  }
+
+  comments.judge(known, expected)
+}
+
+pub fn judge_license_file(text: Str, known: [Reference], expected: [Text]) -> Judgment {
+  Comments { top: headers.of_plain_text(text) }.judge(known, expected)
 }

@@ -1,11 +1,8 @@
-import ./hyphens
 import ./languages { Style }
 import ./samples
 
 fn verdict_of(source: Str, style: Style = :hash, known: [Reference] = samples.all()) -> Verdict {
-  header = headers.of_source(source, [style])
-  expected: List<Text> = ["MIT"]
-  judge(hyphens.mend(header, known, expected), known, expected).verdict
+  samples.judge_source(source, style, known, ["MIT"]).verdict
 }
 
 fn verdict_of_notice(notice: Str) -> Verdict { verdict_of(samples.commented("#", notice)) }
@@ -15,7 +12,8 @@ test "each verdict" {
   expect verdict_of_notice(mit) == :exact("MIT")
   expect verdict_of_notice(samples.notice("Apache-2.0")) == :wrong_license("Apache-2.0")
   expect verdict_of_notice("Do as you like.") == :unrecognized("Do as you like")
-  expect verdict_of("# ---\ncode()\n# {mit}") == :missing
+  expect verdict_of("# ---\ncode()\n# Do as you like.") == :missing
+  expect headers.of_source("# ---\ncode()\n# {mit}", [:hash]).words.is_empty()
   expect verdict_of_notice(
     mit.replace("free of charge", "for a fee").replace("(c) 2019-2021", "(c)")
   )
@@ -335,9 +333,8 @@ test "a holder is found wherever their copyright line is, and however it's writt
   (line, holder) = (each(CopyrightLine.all), each(Stranger.all))
   known = samples.all()
   for (above, below) in surroundings() {
-    header =
-      headers.of_source("{above}# {line.before} {holder.text}{line.after}.\n{below}", [:hash])
-    found = judge(header, known, []).holders.map(name => words.phrase(name))
+    source = "{above}# {line.before} {holder.text}{line.after}.\n{below}"
+    found = samples.judge_source(source, :hash, known, []).holders.map(name => words.phrase(name))
     expect found.filter(name => name != "Acme, Inc") == ["{holder.text}"]
   }
 }
@@ -446,7 +443,7 @@ test "a header is named after the longer of two licenses, however it's split int
   }
 
   if descriptions.1 { source.add("\n\n# It is fast.") }
-  expect judge(headers.of_source(source, [:hash]), known, accepted).verdict
+  expect samples.judge_source(source, :hash, known, accepted).verdict
     == if expected is :longer | :both { :exact("Longer") } else { :wrong_license("Longer") }
 }
 
