@@ -3,8 +3,34 @@ import ./credits
 import ./languages { Style }
 import ./references { Reference }
 import ./samples
-import ./verdicts { Verdict }
+import ./verdicts { Change, Verdict }
 import ./words
+
+// Fills lines up to the width. It breaks at spaces, after hyphens and between Chinese letters.
+fn wrapped(text: Str, width: Int) -> List<Text> {
+  var lines = List<Text>(), line = "", piece = ""
+  chars = "{text.replace("\n", " ")} ".char_list()
+  for at, c in chars {
+    piece.push_char(c)
+    is_in_chinese = c is '一'..='龥' | '。' | '，' | '.' and chars[at + 1] is '一'..='龥'
+    if c is not ' ' | '-' and not is_in_chinese { continue }
+    if not line.is_blank() and line.size + piece.size > width {
+      lines.push(line.trim())
+      line.clear()
+    }
+
+    line.add(replace(edit piece, ""))
+  }
+
+  lines + ["{line.trim()}"]
+}
+
+// The marks of one comment. `left` and `right` go around each line.
+data Layout { top: Text, left: Text, right: Text, bottom: Text }
+
+fn Layout.comment(self, lines: [Text]) -> Text {
+  "{@top}{lines.map(line => "{@left}{line}{@right}").join("\n")}{@bottom}\n"
+}
 
 // How a comment's lines are decorated, on one side. The mark is the style's own, or a star.
 type Edge = bare | space | mark | tight_mark | drawn_box
@@ -26,7 +52,8 @@ table Opener | text: Str {
   tag        | "@license"
 }
 
-data Layout {
+// A way to write a whole file, which a test can generate.
+data Styling {
   style: Style,
   is_one_block: Bool,  // if the style has closing marks
   left: Edge = :space,
@@ -37,28 +64,9 @@ data Layout {
   opener: Opener = :nothing,
 }
 
-const usual = Layout { style: :hash, is_one_block: false }
+const usual = Styling { style: :hash, is_one_block: false }
 
-// Fills lines up to the width. It breaks at spaces, after hyphens and between Chinese letters.
-fn wrapped(text: Str, width: Int) -> List<Text> {
-  var lines = List<Text>(), line = "", piece = ""
-  chars = "{text.replace("\n", " ")} ".char_list()
-  for at, c in chars {
-    piece.push_char(c)
-    is_in_chinese = c is '一'..='龥' | '。' | '，' | '.' and chars[at + 1] is '一'..='龥'
-    if c is not ' ' | '-' and not is_in_chinese { continue }
-    if not line.is_blank() and line.size + piece.size > width {
-      lines.push(line.trim())
-      line.clear()
-    }
-
-    line.add(replace(edit piece, ""))
-  }
-
-  lines + ["{line.trim()}"]
-}
-
-fn Layout.comment(self, lines: [Text]) -> Text {
+fn Styling.layout(self) -> Layout {
   style = @style
   is_word = style.open[style.open.size - 1].is_letter()
   mark = if is_word or not style.close.is_empty() { "*" } else { style.open.last_bytes(1) }
@@ -66,16 +74,18 @@ fn Layout.comment(self, lines: [Text]) -> Text {
   // A lone mark such as "-" that touched the end of a word would be the word's own punctuation.
   closing = if mark is "-" | ";" | "/" | ":" { mark.repeat(2) } else { mark }
   (left, right) = (edge(@left, mark, "{mark} "), edge(@right, closing, " {mark}"))
-  var drawn = lines.map(line => "{left}{line}{right}")
-  if @has_rules { drawn = [mark.repeat(8)] + drawn + [mark.repeat(8)] }
 
   // These marks would run into a word or a quotation mark.
   gap = if is_word or style.close.has('"') { " " } else { "" }
-  if @is_one_block and not style.close.is_empty() {
-    return "{style.open}{gap}{drawn.join("\n")}{gap}{style.close}\n"
+  (open, close) = ("{style.open}{gap}", "{gap}{style.close}")
+  is_block = @is_one_block and not style.close.is_empty()
+  rule = if is_block { mark.repeat(8) } else { "{open}{mark.repeat(8)}{close}" }
+  (top, bottom) = if @has_rules { ("{rule}\n", "\n{rule}") } else { ("", "") }
+  if is_block {
+    return Layout { top: open + top, left, right, bottom: bottom + close }
   }
 
-  drawn.map(line => "{style.open}{gap}{line}{gap}{style.close}\n").join("")
+  Layout { top, left: open + left, right: right + close, bottom }
 }
 
 fn edge(kind: Edge, tight: Str, spaced: Str) -> Text {
@@ -89,10 +99,10 @@ fn edge(kind: Edge, tight: Str, spaced: Str) -> Text {
 }
 
 // Each text is a comment of its own.
-fn Layout.source(self, texts: [Text]) -> Text {
+fn Styling.source(self, texts: [Text]) -> Text {
   var comments = texts.map(text => wrapped(text, @width))
   if @opener is not :nothing { comments[0].insert(0, @opener.text) }
-  "{@preamble.text}{comments.map(lines => @comment(lines)).join("\n")}code()\n"
+  "{@preamble.text}{comments.map(lines => @layout().comment(lines)).join("\n")}code()\n"
 }
 
 // The words of a text, without the marks that were attached to them.
@@ -101,10 +111,10 @@ fn plain(text: Str) -> Text { words.keys(words.split(text)).join(" ") }
 const chinese = `Copyright {year} {holder}。本文件可以自由使用和分发，但是必须保留本声明。`
 
 // Returns the verdict with its words, and the holders as they're looked up.
-fn judged(texts: [Text], layout: Layout) -> (Text, List<credits.Key>) {
+fn judged(texts: [Text], styling: Styling) -> (Text, List<credits.Key>) {
   known = samples.all() + [references.parse("Chinese", chinese)]
   expected: List<Text> = ["MIT", "BSD-2-Clause", "Chinese"]
-  judgment = samples.judge_source(layout.source(texts), layout.style, known, expected)
+  judgment = samples.judge_source(styling.source(texts), styling.style, known, expected)
   verdict = match judgment.verdict {
     :altered(license, changes) =>
       "altered {license} {changes.map(change => (plain(change.missing), plain(change.added)))}"
@@ -162,7 +172,7 @@ table Edit   | added: Str   | dropped: Int {
 }
 
 test "no wrapping, comment style, preamble or setting changes a verdict or its holders" (
-  layout: Layout,
+  styling: Styling,
   license: License,
   holder: Holder,
   extras: Extras,
@@ -186,9 +196,9 @@ test "no wrapping, comment style, preamble or setting changes a verdict or its h
   }
 
   // A tag on a comment above the notice is more than style: it says that the comment is a license.
-  opener = if layout.opener is :tag and not above.is_empty() { Opener.tag } else { :nothing }
+  opener = if styling.opener is :tag and not above.is_empty() { Opener.tag } else { :nothing }
   texts = above + [text] + below
-  expect judged(texts, layout) == judged(texts, Layout { ..usual, opener })
+  expect judged(texts, styling) == judged(texts, Styling { ..usual, opener })
 }
 
 // Returns the lines of the text, with each long word broken in the middle.
@@ -203,18 +213,21 @@ fn broken(whole: Str) -> List<Text> {
   text.lines().map(line => "{line.trim()}")
 }
 
-test "a copy with broken words is exact in every style and box" (layout: Layout, license: License) {
+test "a copy with broken words is exact in every style and box" (
+  styling: Styling,
+  license: License,
+) {
   set_time_limit(120s)
   known = samples.all() + [references.parse("Chinese", chinese)]
-  source = layout.comment(broken(notice(license, "Ann Lee")))
-  judgment = samples.judge_source(source, layout.style, known, [license.key])
+  source = styling.layout().comment(broken(notice(license, "Ann Lee")))
+  judgment = samples.judge_source(source, styling.style, known, [license.key])
   expect judgment.verdict == :exact(license.key)
 }
 
 test "a true copy beside a description is exact in every style, at one word to a line" {
   set_time_limit(120s)
   edge = each(Edge.all)
-  layout = Layout {
+  styling = Styling {
     style: each(Style.all),
     is_one_block: each(true, false),
     left: edge,
@@ -224,7 +237,64 @@ test "a true copy beside a description is exact in every style, at one word to a
 
   for holder in [Holder.people, :number, :list, :undated, :with_email] {
     texts: List<Text> = [Extra.description.text, notice(:mit, holder.text)]
-    expect judged(texts, layout).0 == "{Verdict.exact("MIT")}"
-    expect judged(texts, layout).1 == judged(texts, usual).1
+    expect judged(texts, styling).0 == "{Verdict.exact("MIT")}"
+    expect judged(texts, styling).1 == judged(texts, usual).1
   }
+}
+
+// Layouts that are common in real files.
+table Common | style: Style   | top: Str      | left: Str | right: Str | bottom: Str {
+  stars      | :slash_star    | "/*\n"        | " * "     | ""         | " */"
+  boxed      | :slash_star    | "/*******\n"  | "* "      | " *"       | "*******/"
+  each_line  | :slash_star    | ""            | "/*"      | "*/"       | ""
+  slashes    | :slashes       | "////////\n"  | "//"      | ""         | "////////"
+  hashes     | :hash          | "#!/bin/sh\n" | "## "     | " ##\r"    | ""
+  dashes     | :dashes        | ""            | "-- "     | ""         | ""
+  semicolons | :semicolon     | ""            | ";; "     | ""         | ""
+  markup     | :markup        | "<!--"        | "\t"      | ""         | "-->"
+  docstring  | :double_quotes | "\"\"\""      | ""        | ""         | "\"\"\""
+  batch      | :rem           | "@echo off\n" | "REM "    | ""         | ""
+}
+
+fn Common.source(self, text: Str, width: Int) -> Text {
+  layout = Layout { top: @top, left: @left, right: @right, bottom: "\n{@bottom}" }
+  "{layout.comment(wrapped(text.words().list().join(" "), width))}code()\n"
+}
+
+// The whole verdict, down to the punctuation of its changes, but without their line numbers.
+fn verdict_of(source: Str, style: Style) -> Verdict {
+  verdict = samples.judge_source(source, style, samples.all(), ["MIT"]).verdict
+  :altered(license, changes) = verdict else return verdict
+  :altered(license, changes.map(change => Change { ..change, line: 0 }))
+}
+
+table Insertion | text: Str {
+  nothing       | ""
+  word          | "not"
+  mark          | "REM"
+  hyphenated    | "non-free"
+}
+
+// A line break between Chinese letters is quoted as a space.
+type SpacedHolder = Holder where it is not :chinese | :with_email
+
+test "no wrapping or common layout changes a verdict, or how its changes are quoted" (
+  common: Common,
+  width: u8,
+  holder: SpacedHolder,
+  added: Insertion,
+  at: u8,
+  kept: u8,
+) {
+  var chunks = samples.notice("MIT", holder.text).words().map(chunk => "{chunk}")
+  chunks.insert(Int(at) % chunks.size, added.text)
+  text = chunks.first_items(256 - Int(kept)).join(" ")
+  expect verdict_of(common.source(text, width), common.style)
+    == verdict_of(samples.commented("#", text), :hash)
+}
+
+test "every common layout of an exact notice is exact" {
+  common = each(Common.all)
+  source = common.source(samples.notice("MIT", Holder.people.text), each(1, 40, 2000))
+  expect verdict_of(source, common.style) == :exact("MIT")
 }

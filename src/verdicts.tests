@@ -1,8 +1,7 @@
-import ./languages { Style }
 import ./samples
 
-fn verdict_of(source: Str, style: Style = :hash, known: [Reference] = samples.all()) -> Verdict {
-  samples.judge_source(source, style, known, ["MIT"]).verdict
+fn verdict_of(source: Str, known: [Reference] = samples.all()) -> Verdict {
+  samples.judge_source(source, :hash, known, ["MIT"]).verdict
 }
 
 fn verdict_of_notice(notice: Str) -> Verdict { verdict_of(samples.commented("#", notice)) }
@@ -51,7 +50,7 @@ fn filled_words(reference: Reference) -> List<(Text, Bool)> {
 
 // Returns the one change that's found in these words.
 fn only_change(texts: [Text], reference: Reference) -> Change? {
-  :altered(_, [change]) = verdict_of("# {texts.join(" ")}", :hash, [reference]) else return none
+  :altered(_, [change]) = verdict_of("# {texts.join(" ")}", [reference]) else return none
   change
 }
 
@@ -68,77 +67,6 @@ test "any one word that's dropped or added outside the blanks is shown" {
     expect change?.added == ""
     expect words.keys(words.split(change?.missing else "")) == [reference.parts[at].word.key]
   }
-}
-
-// Ways to lay out a comment. `left` and `right` go around each line.
-table Layout | style: Style   | top: Str      | left: Str | right: Str | bottom: Str {
-  stars      | :slash_star    | "/*\n"        | " * "     | ""         | " */"
-  boxed      | :slash_star    | "/*******\n"  | "* "      | " *"       | "*******/"
-  each_line  | :slash_star    | ""            | "/*"      | "*/"       | ""
-  slashes    | :slashes       | "////////\n"  | "//"      | ""         | "////////"
-  hashes     | :hash          | "#!/bin/sh\n" | "## "     | " ##\r"    | ""
-  dashes     | :dashes        | ""            | "-- "     | ""         | ""
-  semicolons | :semicolon     | ""            | ";; "     | ""         | ""
-  markup     | :markup        | "<!--"        | "\t"      | ""         | "-->"
-  docstring  | :double_quotes | "\"\"\""      | ""        | ""         | "\"\"\""
-  batch      | :rem           | "@echo off\n" | "REM "    | ""         | ""
-}
-
-// Fills lines up to the width, breaking at spaces and after hyphens.
-fn laid_out(notice: Str, layout: Layout, width: Int) -> Text {
-  var source = copy layout.top, line = ""
-  for chunk in notice.words() {
-    for piece in "{chunk} ".split_inclusive('-') {
-      if not line.is_empty() and line.size + piece.size > width {
-        source.add("{layout.left}{line.trim()}{layout.right}\n")
-        line.clear()
-      }
-
-      line.add(piece)
-    }
-  }
-
-  "{source}{layout.left}{line.trim()}{layout.right}\n{layout.bottom}\ncode()\n"
-}
-
-fn without_lines(verdict: Verdict) -> Verdict {
-  :altered(license, changes) = verdict else return verdict
-  :altered(license, changes.map(change => Change { ..change, line: 0 }))
-}
-
-table Holder  | text: Str {
-  company     | "Acme Co., Ltd."
-  people      | "Jean-luc Roe <jl@big-shop.example> and others"
-  two_lines   | "Ann Lee\nCopyright © 2024 Bo"
-  with_clause | "Jane Doe. Military users pay"
-}
-
-table Insertion | text: Str {
-  nothing       | ""
-  word          | "not"
-  mark          | "REM"
-  hyphenated    | "non-free"
-}
-
-test "no wrapping or comment style changes a verdict" (
-  layout: Layout,
-  width: u8,
-  holder: Holder,
-  insertion: Insertion,
-  at: u8,
-  kept: u8,
-) {
-  var chunks = samples.notice("MIT", holder.text).words().map(chunk => "{chunk}")
-  chunks.insert(Int(at) % chunks.size, insertion.text)
-  notice = chunks.first_items(256 - Int(kept)).join(" ")
-  expect without_lines(verdict_of(laid_out(notice, layout, width), layout.style))
-    == without_lines(verdict_of_notice(notice))
-}
-
-test "every layout of an exact notice is exact" {
-  layout = each(Layout.all)
-  notice = samples.notice("MIT", Holder.people.text)
-  expect verdict_of(laid_out(notice, layout, each(1, 40, 2000)), layout.style) == :exact("MIT")
 }
 
 // Ways for a reference to begin, each with a header's copy.
@@ -180,10 +108,10 @@ test "words ahead of a whole copyright line are shown as added, and nothing else
     """
   reference = references.parse("MIT", "{opening.in_reference}\n{terms}")
   notice = samples.commented("#", "{opening.in_header}\n{terms}")
-  expect verdict_of(notice, :hash, [reference]) == :exact("MIT")
+  expect verdict_of(notice, [reference]) == :exact("MIT")
 
   title = parts.map(part => part.text).join(" ")
-  verdict = verdict_of("# {title}\n{notice}", :hash, [reference])
+  verdict = verdict_of("# {title}\n{notice}", [reference])
   if 2 * words.split(title).size > reference.word_count {
     expect verdict is :unrecognized(_)
   } else {
@@ -246,7 +174,7 @@ test "real licenses with spliced clauses get the verdict that a plain word count
 
   terms = Sample.all.map(terms_of)
   known = Sample.all.map(each => references.parse(each.license, terms[Int(each)].join(" ")))
-  verdict = verdict_of("# {header.join(" ")}", :hash, known)
+  verdict = verdict_of("# {header.join(" ")}", known)
   distances = terms.map(each => distance(header, each))
   near = Sample.all.filter(each => 2 * distances[Int(each)] <= terms[Int(each)].size)
   closest = near.min_by(each => distances[Int(each)]) else {
@@ -281,7 +209,7 @@ test "half of a real license's words may be missing or added, and no more" {
     if is_word and to_drop > 0 { to_drop -= 1 } else { kept.insert(0, text) }
   }
 
-  verdict = verdict_of("# {kept.join(". ")}{extra}", :hash, [reference])
+  verdict = verdict_of("# {kept.join(". ")}{extra}", [reference])
   expect if differences == half { verdict is :altered(_, _) } else { verdict is :unrecognized(_) }
 }
 
@@ -471,7 +399,7 @@ test "a name's blank is filled just by words that name someone" {
   for opening in [`Copyright {year}`, `© {year} by`, "Made for"] {
     reference = references.parse("MIT", "{opening} {blank}\n{terms}")
     notice = "{opening.replace(`{year}`, "2020")} {filling.text}\n{terms}"
-    verdict = verdict_of(samples.commented("#", notice), :hash, [reference])
+    verdict = verdict_of(samples.commented("#", notice), [reference])
     expect if filling.names_someone { verdict == :exact("MIT") } else { verdict is :altered(_, _) }
   }
 }
