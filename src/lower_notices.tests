@@ -151,3 +151,22 @@ test "a header with a legal word or a holder doesn't give way to a lower notice"
     expect run_check().stdout.starts_with("a.c: unrecognized: ")
   })
 }
+
+test "a docstring below code may be the header, but quotes that close a string begin none"
+    with scenarios {
+  with_policy(library, () => {
+    write_file("tree/pad/LICENSE", notice())
+    write_file("tree/pad/c.py", "s = \"\"\"a\n\"\"\"\nt = \"Copyright 2020 Cy Poe\"\n")
+    write_file("tree/pad/d.py", "import os\n\"\"\"\n{notice()}\"\"\"\nx = 1\n")
+    expect run_check("--all") == CommandResult {
+      stdout: """
+        pad/LICENSE: exact: Tiny
+        pad/c.py: covered: by pad/LICENSE
+        pad/d.py: exact: Tiny
+
+        Files: 2 exact, 1 covered.
+        {none_left_out}
+        """,
+    }
+  })
+}

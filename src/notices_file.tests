@@ -1,7 +1,8 @@
 // These tests run the real main, to see which holders and libraries the notices file has to credit.
 import server/scenarios { CommandResult, write_file }
 import ./sample_tree {
-  free, none_left_out, run_check, tiny, tiny_terms, with_passing_tree, with_policy,
+  free, none_left_out, notice, run_check, tiny, tiny_terms, with_passing_tree, with_policy,
+  write_source,
 }
 import ./samples { commented }
 
@@ -37,6 +38,32 @@ test "holders and libraries that the notices leave out are reported" with scenar
 
     write_file("notices", "zlib and pad, by Ann Lee, Bo\nRoe and Acme Rivals")
     expect run_check() == CommandResult { stdout: "Files: 5 exact.\n{none_left_out}" }
+  })
+}
+
+test "a holder gets one line however they're spelled, and an owner has to match the whole name"
+    with scenarios {
+  with_policy("folder . = Tiny\nowner Acme, Inc.", () => {
+    write_file("notices", "Cy\nPoe\n")
+    write_source(
+      "a.c",
+      "Copyright 2019-present Bo Roe <bo@roe.example>, 2021 Cy Poe.\n{tiny_terms}",
+    )
+    write_source("b.c", notice("BO ROE"))
+    write_source("c.c", notice("Bo Roe"))
+    write_source("d.c", notice("Acme, Inc"))
+    write_source("e.c", notice("Acme Rockets"))
+    expect run_check() == CommandResult {
+      exit_code: 1,
+      stdout: """
+        a.c:1: not in the notices: holder "Bo Roe <bo@roe.example>" (and in 2 other files)
+        e.c:1: not in the notices: holder "Acme Rockets"
+
+        Files: 5 exact.
+        Left out of the notices: 2 holders, 0 libraries.
+
+        """,
+    }
   })
 }
 

@@ -178,6 +178,30 @@ test "a change gets one entry, however its words are broken" with scenarios {
   })
 }
 
+test "a change's entry is for the deepest folder that has all its files, and pad is before pad-tools"
+    with scenarios {
+  with_policy("folder . = Tiny\nlibrary pad-tools = Tiny\nlibrary pad = Tiny", () => {
+    write_file("notices", "pad and pad-tools, by Ann Lee\n")
+    for library in ["pad", "pad-tools"] { write_file("tree/{library}/LICENSE", notice()) }
+    for path in ["pad/a.c", "pad-tools/a.c", "pad-tools/b.c"] { write_source(path, "") }
+    write_source("src/ui/a.c", notice().replace("kept", "re-\ntained"))
+    write_source("src/ui2/b.c", notice().replace("kept", "retai-ned"))
+    expect run_check("--review") == CommandResult {
+      exit_code: 1,
+      stdout: """
+        # 2 files, first src/ui/a.c
+        accept src = Tiny: "retained" in place of "kept" after "that this notice is"
+        # 1 file, first pad/a.c
+        accept pad = no notice
+        # 2 files, first pad-tools/a.c
+        accept pad-tools = no notice
+        # Files: 2 exact, 2 altered, 3 missing.
+        # {none_left_out}
+        """,
+    }
+  })
+}
+
 // With so few words, a reference repeats itself, and a place needs many of them.
 table Token | text: Str {
   keep      | "keep"

@@ -1,6 +1,9 @@
 // These tests run the real main, to see that each file is reached and gets its folder's rule.
 import server/scenarios { CommandResult, main_host, write_file }
-import ./sample_tree { free, kept, none_left_out, refusal, run_check, with_passing_tree }
+import ./sample_tree {
+  free, kept, none_left_out, notice, refusal, run_check, with_passing_tree, with_policy,
+  write_source,
+}
 
 test "a file that no rule covers doesn't pass" with scenarios {
   with_passing_tree(() => {
@@ -9,6 +12,32 @@ test "a file that no rule covers doesn't pass" with scenarios {
     expect run_check() == CommandResult {
       exit_code: 1,
       stdout: "main.c: wrong license: Free (the policy has no rule for this folder)\n\nFiles: 1 exact, 1 with the wrong license.\n{none_left_out}",
+    }
+  })
+}
+
+test "a rule is for its own folder however that's spelled, and not one that begins like it"
+    with scenarios {
+  policy = "folder ./src/ = Tiny\nlibrary vendor/pad = Tiny\nignore *.min.js\nignore build/"
+  with_policy(policy, () => {
+    for path in ["main.c", "src/a.c"] { write_source(path, notice()) }
+    for path in ["src/a.min.js", "src/build/out.c", "src2/b.c"] { write_source(path, "") }
+    write_file("tree/vendor/pad/README", "Pads strings.\n")
+    expect run_check("--all") == CommandResult {
+      exit_code: 1,
+      stdout: """
+        main.c: wrong license: Tiny (the policy has no rule for this folder)
+        src/a.c: exact: Tiny
+        src/a.min.js: skipped: ignored by the policy
+        src/build: skipped: ignored by the policy
+        src2/b.c: missing: no notice (the policy has no rule for this folder)
+        vendor/pad/README: skipped: a document or data
+        vendor/pad/: missing: the library has no license file or source file
+
+        Files: 1 exact, 1 with the wrong license, 1 missing, 3 skipped.
+        Left out of the notices: 0 holders, 0 libraries. Libraries with no notice of their own: 1.
+
+        """,
     }
   })
 }

@@ -1,6 +1,6 @@
 // These tests run the real main, to see which words of a header decide its verdict.
 import server/scenarios { CommandResult, write_file }
-import ./sample_tree { none_left_out, run_check, tiny, tiny_reference, with_policy }
+import ./sample_tree { none_left_out, notice, run_check, tiny, tiny_reference, with_policy }
 import ./samples { commented }
 
 test "a notice is found in Pascal's braces, and in other languages' block comments" with scenarios {
@@ -11,6 +11,29 @@ test "a notice is found in Pascal's braces, and in other languages' block commen
     write_file("tree/a.py", "r\"\"\"\n{tiny}\"\"\"\nx = 1")
     write_file("tree/a.hs", "\{-# LANGUAGE GADTs #-}\n\{-\n{tiny}-}\nmodule A")
     expect run_check() == CommandResult { stdout: "Files: 5 exact.\n{none_left_out}" }
+  })
+}
+
+test "a preamble or an @license tag may come ahead of the notice" with scenarios {
+  with_policy("folder . = Tiny", () => {
+    write_file("tree/a.bat", "@echo off\n{commented("REM", notice())}exit\n")
+    write_file("tree/b.php", "<?php\n{commented("#", notice())}echo 1;\n")
+    altered = notice().replace(" all ", " some ")
+    write_file("tree/c.xml", "<?xml version=\"1.0\"?>\n<!--\n{altered}-->\n<a/>\n")
+    write_file("tree/d.js", "/** @license\n{commented(" *", notice())} */\nlet x;\n")
+    write_file("tree/e.js", "/** @license Zeta */\n\n{commented("//", notice())}int x;\n")
+    expect run_check() == CommandResult {
+      exit_code: 1,
+      stdout: """
+        c.xml: altered: closest to Tiny
+          line 5: "some" in place of "all" after "notice is kept in"
+        e.js: altered: closest to Tiny
+          line 1: added "Zeta" at the start
+
+        Files: 3 exact, 2 altered.
+        {none_left_out}
+        """,
+    }
   })
 }
 
@@ -207,11 +230,11 @@ test "a longer license doesn't pass as a shorter one, if its last clause is a co
     clause = "Our name may not appear in advertising."
     write_file("licenses/TinyPlus.txt", "{tiny_reference}{clause}\n")
     write_file("policy", "folder . = Tiny\nfolder both = Tiny, TinyPlus\n")
-    notice = commented("//", tiny)
-    write_file("tree/a.c", "{notice}\n// {clause}\nint x;\n")
-    write_file("tree/b.c", "{notice}\n// Parses the options.\nint x;\n")
-    write_file("tree/both/c.c", "{notice}/* {clause}\n*/\nint x;\n")
-    write_file("tree/d.c", "{notice}\n// {clause}\n\n// Parses the options.\nint x;\n")
+    shorter = commented("//", tiny)
+    write_file("tree/a.c", "{shorter}\n// {clause}\nint x;\n")
+    write_file("tree/b.c", "{shorter}\n// Parses the options.\nint x;\n")
+    write_file("tree/both/c.c", "{shorter}/* {clause}\n*/\nint x;\n")
+    write_file("tree/d.c", "{shorter}\n// {clause}\n\n// Parses the options.\nint x;\n")
     expect run_check("--all") == CommandResult {
       exit_code: 1,
       stdout: """

@@ -153,3 +153,31 @@ test "an accepted change between two blanks doesn't cut a holder short" with sce
     }
   })
 }
+
+test "a name in a reference's prose ends with that line, and the whole name credits it"
+    with scenarios {
+  with_policy("folder . = Split, Whole", () => {
+    split = "This work is copyrighted by the Free\nRange Society. You may share it."
+    whole = "That book is copyrighted by the Open Door Guild.\nNobody else can print it."
+    write_file("licenses/Split.txt", split)
+    write_file("licenses/Whole.txt", whole)
+    write_source("a.c", split.replace("\n", " "))
+    write_source("b.c", whole.replace("Open ", "Open\n"))
+    expect run_check("--all") == CommandResult {
+      exit_code: 1,
+      stdout: """
+        a.c: exact: Split
+        b.c: exact: Whole
+        a.c:1: not in the notices: holder "the Free"
+        b.c:1: not in the notices: holder "the Open Door Guild"
+
+        Files: 2 exact.
+        Left out of the notices: 2 holders, 0 libraries.
+
+        """,
+    }
+
+    write_file("notices", "the Free Range Society and the Open Door Guild")
+    expect run_check().exit_code == 0
+  })
+}
