@@ -94,7 +94,7 @@ fn is_spelled_sign(words: [Word], at: Size) -> Bool {
 }
 
 pub fn can_begin_holder(words: [Word], at: Size) -> Bool {
-  can_be_in_name(words, at) and not is_copyright_term(words[at])
+  can_be_in_name(words, at) and not follows_copyright_in_prose(words[at])
 }
 
 // Returns whether a list has reached its "(b)" ahead of this word, and not yet its "(c)".
@@ -105,11 +105,11 @@ fn follows_item_b(words: [Word], at: Size) -> Bool {
 
 // Returns whether a name of any kind follows a sign's word, as in "Copyright the curl authors".
 // That could be prose too, so it only makes a sign where one with no year is expected.
-pub fn is_bare_sign(words: [Word], at: Size) -> Bool {
+pub fn may_be_undated_sign(words: [Word], at: Size) -> Bool {
   next = words.get(at + 1) else return false
   is_sign_word(words[at])
     and can_be_in_name(words, at + 1)
-    and (is_role(next) or not is_copyright_term(next))
+    and (is_role(next) or not follows_copyright_in_prose(next))
 }
 
 // Returns whether this is "Copyright", "©" or "(c)", whatever follows it.
@@ -135,7 +135,7 @@ fn can_be_in_name(words: [Word], at: Size) -> Bool {
   if word.key == "copyright" { return words.get(at + 1) is some(next) and is_role(next) }
   not is_year(words, at)
     and not is_circled_c(word)
-    and not is_legal_term(word)
+    and not is_legal_word(word)
     and not is_clause_word(word)
 }
 
@@ -180,11 +180,11 @@ pub fn is_lower_case(word: Word) -> Bool {
 }
 
 // A word that is rare outside a license, in any of its forms.
-pub fn is_legal_term(word: Word) -> Bool {
+pub fn is_legal_word(word: Word) -> Bool {
   if word.key is "spdx" | "proprietary" | "hereby" | "prohibited" | "forbidden" { return true }
   if ["gpl", "lgpl", "agpl"].any(start => word.key.starts_with(start)) { return true }
-  bare = word.key.trim_prefix("un").trim_prefix("non").trim_prefix("sub")
-  legal_stems.any(stem => bare.starts_with(stem))
+  unprefixed = word.key.trim_prefix("un").trim_prefix("non").trim_prefix("sub")
+  legal_stems.any(stem => unprefixed.starts_with(stem))
 }
 
 const legal_stems: List<Text> = [
@@ -197,7 +197,7 @@ pub fn is_keyword(word: Word) -> Bool {
   is_full_year(word)
     or is_clause_word(word)
     or is_generic(word)
-    or is_copyright_term(word)
+    or follows_copyright_in_prose(word)
     or word.key is "copyrights" | "copyrighted" | "copr" | "filecopyrighttext" | "present"
 }
 
@@ -233,8 +233,8 @@ fn is_company_form(word: Word) -> Bool {
     | "jr"
 }
 
-// A word that makes a legal term of "Copyright", or stands for a holder in a license's own sample.
-pub fn is_copyright_term(word: Word) -> Bool {
+// A word that names nobody after "Copyright", as in "copyright notice" or a license's own sample.
+pub fn follows_copyright_in_prose(word: Word) -> Bool {
   word.key is "holder" | "holders" | "owner" | "owners" | "author" | "notice" | "notices"
     | "statement" | "law" | "laws" | "act" | "treaty" | "and" | "or" | "year"
 }

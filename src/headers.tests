@@ -101,7 +101,7 @@ table Setting | text: Str {
 
 // What a line may have on either side of its text, beside the marks that make it a comment.
 table Marks | text: Str {
-  bare      | ""
+  nothing   | ""
   space     | " "
   hashes    | "## "
   semis     | ";; "

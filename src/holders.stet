@@ -11,23 +11,24 @@ pub type Name = List<Word> where it.size > 0
 
 // The words that stand between names, and are no part of one.
 spec fn is_lead_in(words: [Word], at: Int) -> Bool {
-  0 <= at < words.size and (is_sign(words, at) or blanks.is_year(words, at) or is_filler(words[at]))
+  0 <= at < words.size
+    and (introduces_holders(words, at) or blanks.is_year(words, at) or is_filler(words[at]))
 }
 
 // Returns whether a name begins at `at`, with only years and the like between it and a sign.
 spec fn is_signed_name(words: [Word], sign: Int, at: Int) -> Bool {
   0 <= sign < at < words.size
-    and is_sign(words, sign)
+    and introduces_holders(words, sign)
     and (every between in sign..at { is_lead_in(words, between) })
     and not is_lead_in(words, at)
     and blanks.can_begin(:name, words, at)
     and (has_year_in(words, sign, at)
-      or not blanks.is_lower_case(words[at]) and not blanks.is_copyright_term(words[at]))
+      or not blanks.is_lower_case(words[at]) and not blanks.follows_copyright_in_prose(words[at]))
 }
 
 spec fn has_year_in(words: [Word], start: Int, end: Int) -> Bool {
   any at in 0..words.size {
-    start <= at < end and blanks.is_year(words, at) and not is_sign(words, at)
+    start <= at < end and blanks.is_year(words, at) and not introduces_holders(words, at)
   }
 }
 
@@ -79,7 +80,8 @@ pub fn find(
   var uncut_end = 0  // of the last name, if no reference ended it, as that mustn't end its list
   while at < words.size {
     invariant every sign in 0..at {
-      if is_sign(words, sign) and every between in sign..at { is_lead_in(words, between) } {
+      if introduces_holders(words, sign)
+          and every between in sign..at { is_lead_in(words, between) } {
         has_sign and (has_year or not has_year_in(words, sign, at))
       }
     }
@@ -96,7 +98,7 @@ pub fn find(
       }
     }
 
-    if is_sign(words, at) {
+    if introduces_holders(words, at) {
       has_sign = true
     } else if blanks.is_year(words, at) {
       has_year = true
@@ -157,7 +159,7 @@ pub fn find_doubtful(words: [Word], steps: [Step], parts: [Part], known: [Name])
     .filter(name => not known.any(other => other.has(name[0])))
 }
 
-fn is_sign(words: [Word], at: Size) -> Bool {
+fn introduces_holders(words: [Word], at: Size) -> Bool {
   blanks.is_copyright_sign(words, at) or words[at].key == "filecopyrighttext"  // SPDX's tag
 }
 
@@ -182,7 +184,7 @@ fn resumes_terms(at: Size, fills: [Fill], steps: [Step]) -> Bool {
 }
 
 fn ends_list(word: Word) -> Bool {
-  blanks.is_legal_term(word) or blanks.ends_sentence(word) and word.key != "reserved"
+  blanks.is_legal_word(word) or blanks.ends_sentence(word) and word.key != "reserved"
 }
 
 // As in "put the © symbol on it".
@@ -199,7 +201,7 @@ fn follows_weak_sign(words: [Word], at: Size) -> Bool {
   if sign.trail.has('.') or sign.trail.has(',') { return false }
   name = words[at..name_end(words, at, words.size)]
   first = if name[0].key == "the" and name.size > 1 { name[1] } else { name[0] }
-  if blanks.is_copyright_term(first) or blanks.is_sign_word(first) { return false }
+  if blanks.follows_copyright_in_prose(first) or blanks.is_sign_word(first) { return false }
   blanks.has_capital(first) or blanks.has_capital(sign) and name.any(blanks.names_a_group)
 }
 

@@ -101,10 +101,10 @@ fn count_known_parts(parts: [Word], known: [Reference], longest: Int) -> Size {
     word = words.whole(parts[..end])
     if blanks.is_keyword(word) or known.any(reference => reference.counts.has(word.key)) {
       count = end
-      is_whole_legal_word = blanks.is_legal_term(word)
-    } else if blanks.is_legal_term(word)
+      is_whole_legal_word = blanks.is_legal_word(word)
+    } else if blanks.is_legal_word(word)
         and not is_whole_legal_word
-        and not parts[..end].any(blanks.is_legal_term) {
+        and not parts[..end].any(blanks.is_legal_word) {
       // A legal word is told by how it begins, so "Copyright-Ann" and "roy-alty-free" would seem to
       // be one.
       count = end

@@ -49,7 +49,7 @@ fn place_of(word: Word) -> (Int, Text) { (word.line, word.text.cut('-').0) }
 pub fn Comments.are_bare(self, judgment: Judgment) -> Bool {
   claim if result {
     judgment.holders.is_empty() and every at, word in @top.words {
-      not blanks.is_legal_term(word) and not blanks.is_copyright_sign(@top.words, at)
+      not blanks.is_legal_word(word) and not blanks.is_copyright_sign(@top.words, at)
     }
   }
 
@@ -66,16 +66,16 @@ pub fn Comments.are_bare(self, judgment: Judgment) -> Bool {
 // Returns whether the header has no legal word, broken or not, and names no holder by itself.
 pub fn lacks_notice(header: Header) -> Bool {
   claim if result {
-    every at in 0..header.words.size { not matching.is_legal(header.words, at) }
+    every at in 0..header.words.size { not matching.marks_notice(header.words, at) }
   }
 
-  not has_legal_word(header.words)
-    and not has_legal_word(plain_words(header))
+  not has_notice_mark(header.words)
+    and not has_notice_mark(plain_words(header))
     and plain_holders(header).is_empty()
 }
 
-fn has_legal_word(found: [Word]) -> Bool {
-  any at in 0..found.size { matching.is_legal(found, at) }
+fn has_notice_mark(found: [Word]) -> Bool {
+  any at in 0..found.size { matching.marks_notice(found, at) }
 }
 
 fn is_lower_notice(run: Header) -> Bool {

@@ -101,8 +101,8 @@ fn begins_like_license(name: Str) -> Bool {
 // Only capitals count here, since a name such as check-license is more likely a script's.
 fn ends_like_license(file_name: Str, extension: Str) -> Bool {
   stem = if extension is "txt" | "md" { file_name.cut_last('.').0 } else { file_name }
-  bare = without_ending(stem, "S")
-  bare.ends_with("LICENSE") or bare.ends_with("LICENCE") or bare.ends_with("COPYING")
+  start = without_ending(stem, "S")
+  start.ends_with("LICENSE") or start.ends_with("LICENCE") or start.ends_with("COPYING")
 }
 
 // Drops the plural or the number of a name such as LICENSES or COPYING3.

@@ -84,12 +84,12 @@ spec fn is_no_worse(
 
 spec fn can_start_at(header: Header, start: Int) -> Bool {
   (start == 0 or any end in header.comment_ends { end == start })
-    and every at in 0..min(start, header.words.size) { not is_legal(header.words, at) }
+    and every at in 0..min(start, header.words.size) { not marks_notice(header.words, at) }
 }
 
 spec fn can_end_at(header: Header, end: Int) -> Bool {
   (any other in header.comment_ends { other == end })
-    and every at in max(end, 0)..header.words.size { not is_legal(header.words, at) }
+    and every at in max(end, 0)..header.words.size { not marks_notice(header.words, at) }
 }
 
 // Returns none if the header is too far from every reference. Among those that it has word for
@@ -312,27 +312,28 @@ fn bounds_of(header: Header) -> Bounds {
   claim every start in result.starts { start <= result.starts[result.starts.size - 1] }
   claim every end in result.ends { end >= result.ends[0] }
 
-  var starts: List<Size> = [0], ends = List<Size>(), start: Size = 0, has_seen_legal_word = false
+  var starts: List<Size> = [0], ends = List<Size>(), start: Size = 0, has_seen_notice = false
   for index, end in header.comment_ends {
     invariant start == if index == 0 { 0 } else { header.comment_ends[index - 1] }
-    invariant if not has_seen_legal_word {
-      every at in 0..start { not is_legal(header.words, at) }
+    invariant if not has_seen_notice {
+      every at in 0..start { not marks_notice(header.words, at) }
     }
 
     invariant every other in ends {
-      header.comment_ends.has(other) and every at in other..start { not is_legal(header.words, at) }
+      header.comment_ends.has(other)
+        and every at in other..start { not marks_notice(header.words, at) }
     }
 
-    invariant if has_seen_legal_word {
-      any at in 0..start { is_legal(header.words, at) }
+    invariant if has_seen_notice {
+      any at in 0..start { marks_notice(header.words, at) }
     }
 
     invariant starts.has(0)
       and every other in starts { other <= starts[starts.size - 1] and other <= start }
 
-    if start > 0 and not has_seen_legal_word { starts.push(start) }
-    if any at in start..end { is_legal(header.words, at) } {
-      has_seen_legal_word = true
+    if start > 0 and not has_seen_notice { starts.push(start) }
+    if any at in start..end { marks_notice(header.words, at) } {
+      has_seen_notice = true
       ends.clear()
     }
 
@@ -343,10 +344,11 @@ fn bounds_of(header: Header) -> Bounds {
   Bounds { starts, ends }
 }
 
-pub fn is_legal(words: [Word], at: Size) -> Bool {
+// Returns whether the word shows that its comment is part of a notice, and no mere description.
+pub fn marks_notice(words: [Word], at: Size) -> Bool {
   require at < words.size
 
-  blanks.is_legal_term(words[at])
+  blanks.is_legal_word(words[at])
     or blanks.is_copyright_sign(words, at)
     or words[at].follows_license_tag
 }

@@ -3,10 +3,13 @@ part of holders
 
 fn name_end(words: [Word], start: Size, limit: Size) -> Size {
   claim result > start
-    and every at in start + 1..result { at < words.size and not is_sign(words, at) }
+    and every at in start + 1..result { at < words.size and not introduces_holders(words, at) }
 
   var end = start + 1
-  while end < limit and blanks.continues_name(words, end) and not is_sign(words, end) { end += 1 }
+  while end < limit and blanks.continues_name(words, end) and not introduces_holders(words, end) {
+    end += 1
+  }
+
   end
 }
 

@@ -10,7 +10,7 @@ pub data Mention { path: Text, line: Int, name: Text, key: credits.Key }
 pub data Omissions {
   holders: List<Mention>,                // every mention of a holder who lacks a credit
   libraries: List<Rule>,                 // those that the notices file doesn't name
-  libraries_with_no_notice: List<Rule>,  // those with no file to check, such as a bare binary
+  libraries_with_no_notice: List<Rule>,  // those with no file to check, such as only a binary
 }
 
 pub fn Omissions.is_empty(self) -> Bool {

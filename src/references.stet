@@ -5,9 +5,9 @@ import ./words { Letters, Word }
 // A word of a reference. If it stands for a blank, it's the blank's name.
 pub data Part { word: Word, blank: Blank? = none }
 
-// A copyright sign among a reference's parts. It's bare if only a name's blank makes it one, as in
-// "Copyright {holder}".
-pub data Sign { part: Size, is_bare: Bool }
+// A copyright sign among a reference's parts. It's undated if only a name's blank makes it one, as
+// in "Copyright {holder}".
+pub data Sign { part: Size, is_undated: Bool }
 
 pub type Reference {
   pub readonly name: Text,
@@ -82,10 +82,10 @@ pub fn phrase(parts: [Part]) -> Text {
 // `found` has the word of each part.
 fn find_first_sign(parts: [Part], found: [Word]) -> Sign? {
   for at, word in found {
-    if blanks.is_copyright_sign(found, at) { return Sign { part: at, is_bare: false } }
+    if blanks.is_copyright_sign(found, at) { return Sign { part: at, is_undated: false } }
     if not blanks.is_sign_word(word) { continue }
     next = parts[at + 1..].first_where(part => part.word.key != "by")
-    if next?.blank is some(blank) { return Sign { part: at, is_bare: blank is not :year } }
+    if next?.blank is some(blank) { return Sign { part: at, is_undated: blank is not :year } }
   }
 
   none

@@ -207,8 +207,8 @@ fn summarize_omissions(omissions: Omissions) -> Text {
   holders =
     Set.of(omissions.holders.map(mention => mention.key)).size.with_noun("holder", "holders")
   libraries = omissions.libraries.size.with_noun("library", "libraries")
-  bare = omissions.libraries_with_no_notice.size
-  more = if bare == 0 { "" } else { " Libraries with no notice of their own: {bare}." }
+  empty = omissions.libraries_with_no_notice.size
+  more = if empty == 0 { "" } else { " Libraries with no notice of their own: {empty}." }
   "Left out of the notices: {holders}, {libraries}.{more}"
 }
 

@@ -33,7 +33,7 @@ fn Layout.comment(self, lines: [Text]) -> Text {
 }
 
 // How a comment's lines are decorated, on one side. The mark is the style's own, or a star.
-type Edge = bare | space | mark | tight_mark | drawn_box
+type Edge = nothing | space | mark | tight_mark | drawn_box
 
 table Preamble | text: Str {
   nothing      | ""
@@ -57,7 +57,7 @@ data Styling {
   style: Style,
   is_one_block: Bool,  // if the style has closing marks
   left: Edge = :space,
-  right: Edge = :bare,
+  right: Edge = :nothing,
   has_rules: Bool = false,  // a line of marks above and below
   width: u8 = 255,
   preamble: Preamble = :nothing,
@@ -90,7 +90,7 @@ fn Styling.layout(self) -> Layout {
 
 fn edge(kind: Edge, tight: Str, spaced: Str) -> Text {
   match kind {
-    :bare => ""
+    :nothing => ""
     :space => " "
     :mark => spaced
     :tight_mark => tight

@@ -186,7 +186,7 @@ fn examine(entry: io.WalkEntry, inputs: Inputs) -> Finding {
       and result.holders.is_empty()
       and any read_header(from, _) returned comments {
         from.path == entry.path and every at, word in comments.top.words {
-          not blanks.is_legal_term(word) and not blanks.is_copyright_sign(comments.top.words, at)
+          not blanks.is_legal_word(word) and not blanks.is_copyright_sign(comments.top.words, at)
         }
       }
   }

@@ -5,8 +5,8 @@ import ./references { Sign }
 import ./words { Word }
 
 pub spec fn is_in_title(words: [Word], at: Int, sign: Sign) -> Bool {
-  (any other in 0..words.size { is_sign(words, other, sign) }) and every other in 0..words.size {
-    if is_sign(words, other, sign) { at < other }
+  (any other in 0..words.size { ends_title(words, other, sign) }) and every other in 0..words.size {
+    if ends_title(words, other, sign) { at < other }
   }
 }
 
@@ -15,12 +15,12 @@ pub fn size(words: [Word], sign: Sign) -> Size {
   claim every at in 0..words.size { is_in_title(words, at, sign) == (at < result) }
 
   for at in 0..words.size {
-    if is_sign(words, at, sign) { return at }
+    if ends_title(words, at, sign) { return at }
   }
 
   0
 }
 
-fn is_sign(words: [Word], at: Size, sign: Sign) -> Bool {
-  blanks.is_copyright_sign(words, at) or sign.is_bare and blanks.is_bare_sign(words, at)
+fn ends_title(words: [Word], at: Size, sign: Sign) -> Bool {
+  blanks.is_copyright_sign(words, at) or sign.is_undated and blanks.may_be_undated_sign(words, at)
 }
