@@ -1,7 +1,7 @@
 // Decides which words may fill a reference's blanks. A blank that took anything would hide a clause
 // that was added next to it, so each takes only what looks like years or a name.
-import unicode
 import ./words { Word }
+import ./vocabulary
 
 pub type Blank =
   | year    // years, such as "2019-21, 2024"
@@ -69,14 +69,14 @@ fn is_two_digits(word: Word) -> Bool {
 pub fn is_copyright_sign(words: [Word], at: Size) -> Bool {
   word = words[at]
   if word.is_copyright_symbol() { return true }
-  if not is_circled_c(word) { return is_spelled_sign(words, at) }
+  if not word.is_circled_c() { return is_spelled_sign(words, at) }
   if words.get(at - 1) is some(before) and before.key == "copyright" { return true }
   next = words.get(at + 1) else return false
   if is_full_year(next) { return true }
 
   // With no year, it may also be part of "f(c)", or a list's third item.
   (word.lead.ends_with("(") or word.lead.ends_with("（"))
-    and (is_spelled_sign(words, at + 1) or has_capital(next) and can_begin_holder(words, at + 1))
+    and (is_spelled_sign(words, at + 1) or next.has_capital() and can_begin_holder(words, at + 1))
     and not follows_item_b(words, at)
 }
 
@@ -85,21 +85,21 @@ fn is_spelled_sign(words: [Word], at: Size) -> Bool {
   next = words.get(at + 1) else return false
   if word.key is "copyrights" | "copyrighted" | "copr" { return is_full_year(next) }
   if word.key != "copyright" { return false }
-  is_circled_c(next)
+  next.is_circled_c()
     or is_full_year(next)
-    or has_capital(word)
-      and not is_lower_case(next)
-      and not ends_sentence(word)
+    or word.has_capital()
+      and not next.is_lower_case()
+      and not word.ends_sentence()
       and can_begin_holder(words, at + 1)
 }
 
 pub fn can_begin_holder(words: [Word], at: Size) -> Bool {
-  can_be_in_name(words, at) and not follows_copyright_in_prose(words[at])
+  can_be_in_name(words, at) and not vocabulary.follows_copyright_in_prose(words[at])
 }
 
 // Returns whether a list has reached its "(b)" ahead of this word, and not yet its "(c)".
 fn follows_item_b(words: [Word], at: Size) -> Bool {
-  item = words[..at].last_where(word => word.key is "b" | "c" and closes_bracket(word))
+  item = words[..at].last_where(word => word.key is "b" | "c" and word.closes_bracket())
   item?.key == "b"
 }
 
@@ -109,19 +109,11 @@ pub fn may_be_undated_sign(words: [Word], at: Size) -> Bool {
   next = words.get(at + 1) else return false
   is_sign_word(words[at])
     and can_be_in_name(words, at + 1)
-    and (is_role(next) or not follows_copyright_in_prose(next))
+    and (vocabulary.is_role(next) or not vocabulary.follows_copyright_in_prose(next))
 }
 
 // Returns whether this is "Copyright", "©" or "(c)", whatever follows it.
-pub fn is_sign_word(word: Word) -> Bool { word.key == "copyright" or is_circled_c(word) }
-
-pub fn is_circled_c(word: Word) -> Bool {
-  word.is_copyright_symbol() or word.key == "c" and closes_bracket(word)
-}
-
-fn closes_bracket(word: Word) -> Bool {
-  word.trail.starts_with(")") or word.trail.starts_with("）")
-}
+pub fn is_sign_word(word: Word) -> Bool { word.key == "copyright" or word.is_circled_c() }
 
 fn is_after_years_or_sign(words: [Word], at: Size) -> Bool {
   at > 0 and (is_year(words, at - 1) or is_copyright_sign(words, at - 1))
@@ -132,11 +124,14 @@ fn can_be_in_name(words: [Word], at: Size) -> Bool {
   if word.is_address { return true }
 
   // Many licenses put "the copyright holder" where a name could be.
-  if word.key == "copyright" { return words.get(at + 1) is some(next) and is_role(next) }
+  if word.key == "copyright" {
+    return words.get(at + 1) is some(next) and vocabulary.is_role(next)
+  }
+
   not is_year(words, at)
-    and not is_circled_c(word)
-    and not is_legal_word(word)
-    and not is_clause_word(word)
+    and not word.is_circled_c()
+    and not vocabulary.is_legal_word(word)
+    and not vocabulary.is_clause_word(word)
 }
 
 // Returns whether a name that has reached the word before may go on with this one.
@@ -146,95 +141,44 @@ pub fn continues_name(words: [Word], at: Size) -> Bool {
   before = words[at - 1]
   word = words[at]
   if not can_be_in_name(words, at) { return false }
-  if word.is_address or is_company_form(word) { return true }
+  if word.is_address or vocabulary.is_company_form(word) { return true }
   if before.trail.contains("。") { return false }
   if word.is_joined and not word.needs_no_space() { return true }
-  if word.key == "the" { return is_connector(before) or before.trail.has(',') }
-  if ends_sentence(before) { return is_lower_case(word) and is_connector(word) }
-  if is_role(word) and word.punctuation().has(':') { return false }  // as in "Author: Jane Doe"
+  if word.key == "the" {
+    return vocabulary.is_connector(before) or before.trail.has(',')
+  }
+
+  if before.ends_sentence() {
+    return word.is_lower_case() and vocabulary.is_connector(word)
+  }
+
+  // as in "Author: Jane Doe"
+  if vocabulary.is_role(word) and word.punctuation().has(':') { return false }
   if not is_plain_word(word) { return true }
 
   // This allows "the curl authors" and "jane doe", but not "Jane Doe grudgingly", nor a clause.
-  if is_connector(before) { return true }
+  if vocabulary.is_connector(before) { return true }
   is_third_in_a_row =
     is_plain_word(before) and words.get(at - 2) is some(first) and is_plain_word(first)
-  not has_capital(before) and not before.is_address and not is_third_in_a_row
+  not before.has_capital() and not before.is_address and not is_third_in_a_row
 }
 
 // A word in lower case that has no usual place in a name.
 fn is_plain_word(word: Word) -> Bool {
-  is_lower_case(word) and not is_connector(word) and not is_role(word) and not is_circled_c(word)
+  word.is_lower_case()
+    and not vocabulary.is_connector(word)
+    and not vocabulary.is_role(word)
+    and not word.is_circled_c()
 }
-
-pub fn ends_sentence(word: Word) -> Bool {
-  is_abbreviation = word.text.char_count() == 1 and has_capital(word)
-    or word.key is "dr" | "prof" | "mr" | "mrs" | "ms" | "st" | "univ" | "dept"
-  word.trail.has('.') and not word.trail.has(',') and not is_abbreviation
-}
-
-pub fn has_capital(word: Word) -> Bool { word.text.chars.any(c => unicode.is_upper(c)) }
-
-// A word of digits, or of a script that has no case, isn't in lower case.
-pub fn is_lower_case(word: Word) -> Bool {
-  not has_capital(word) and word.text.chars.any(c => unicode.is_lower(c))
-}
-
-// A word that is rare outside a license, in any of its forms.
-pub fn is_legal_word(word: Word) -> Bool {
-  if word.key is "spdx" | "proprietary" | "hereby" | "prohibited" | "forbidden" { return true }
-  if ["gpl", "lgpl", "agpl"].any(start => word.key.starts_with(start)) { return true }
-  unprefixed = word.key.trim_prefix("un").trim_prefix("non").trim_prefix("sub")
-  legal_stems.any(stem => unprefixed.starts_with(stem))
-}
-
-const legal_stems: List<Text> = [
-  "licens", "licenc", "relicens", "relicenc", "copyright", "warranty", "warranties", "liable",
-  "liabilit", "redistribut", "commercial", "confidential", "royalty", "royalties", "patent",
-]
 
 // A word that has a meaning of its own in a copyright line or a name.
 pub fn is_keyword(word: Word) -> Bool {
   is_full_year(word)
-    or is_clause_word(word)
-    or is_generic(word)
-    or follows_copyright_in_prose(word)
+    or vocabulary.is_clause_word(word)
+    or vocabulary.is_generic(word)
+    or vocabulary.follows_copyright_in_prose(word)
     or word.key is "copyrights" | "copyrighted" | "copr" | "filecopyrighttext" | "present"
 }
 
 // Neither a keyword nor the start that makes a word legal is longer than this.
 pub const longest_keyword = 20
-
-// A word that is common in clauses, and rare in names.
-fn is_clause_word(word: Word) -> Bool {
-  word.key is "all" | "rights" | "reserved" | "permission" | "permitted" | "this" | "you"
-    | "everyone" | "no" | "not" | "never" | "only" | "except" | "unless" | "without" | "is" | "are"
-    | "be" | "shall" | "must" | "use" | "used" | "portions" | "revisions" | "written"
-    | "contributed" | "please"
-}
-
-fn is_connector(word: Word) -> Bool {
-  word.key is "and" | "or" | "the" | "of" | "for" | "at" | "by" | "its" | "other" | "individual"
-    | "et" | "al" | "de" | "del" | "della" | "di" | "da" | "do" | "dos" | "du" | "des" | "la" | "le"
-    | "van" | "von" | "der" | "den" | "ter" | "und" | "für" | "zur" | "y" | "bin"
-}
-
-// A word that many names share, and that tells nobody apart.
-pub fn is_generic(word: Word) -> Bool { is_connector(word) or names_a_group(word) }
-
-pub fn names_a_group(word: Word) -> Bool { is_role(word) or is_company_form(word) }
-
-fn is_role(word: Word) -> Bool {
-  word.key is "holder" | "holders" | "owner" | "owners" | "author" | "authors" | "contributors"
-    | "developers" | "maintainers" | "affiliates" | "others" | "project" | "team" | "community"
-}
-
-fn is_company_form(word: Word) -> Bool {
-  word.key is "inc" | "ltd" | "limited" | "llc" | "co" | "corp" | "gmbh" | "kg" | "plc" | "pty"
-    | "jr"
-}
-
-// A word that names nobody after "Copyright", as in "copyright notice" or a license's own sample.
-pub fn follows_copyright_in_prose(word: Word) -> Bool {
-  word.key is "holder" | "holders" | "owner" | "owners" | "author" | "notice" | "notices"
-    | "statement" | "law" | "laws" | "act" | "treaty" | "and" | "or" | "year"
-}

@@ -1,6 +1,6 @@
 // Looks up names in the product's notices file.
-import ./blanks
 import ./words { Word }
+import ./vocabulary
 
 // A name as it's compared, with a space on each side of each word, so that only whole words match.
 pub type Key = Text
@@ -16,7 +16,7 @@ pub fn key_of(name: [Word]) -> Key {
 // As in "bo@roe.example" or "www.roe.example, Inc.", but not "bo@roe.example (Bo Roe)".
 fn goes_by_address(party: [Word]) -> Bool {
   party.first()?.is_address == true
-    and party.all(word => word.is_address or blanks.is_generic(word))
+    and party.all(word => word.is_address or vocabulary.is_generic(word))
 }
 
 // `starts` has the size that `text` had when each word was reached, even one that was left out.

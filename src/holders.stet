@@ -5,6 +5,7 @@ import ./alignment { Step }
 import ./blanks { Blank }
 import ./references { Part }
 import ./words { Word }
+import ./vocabulary
 
 // The words of a holder's name.
 pub type Name = List<Word> where it.size > 0
@@ -23,7 +24,7 @@ spec fn is_signed_name(words: [Word], sign: Int, at: Int) -> Bool {
     and not is_lead_in(words, at)
     and blanks.can_begin(:name, words, at)
     and (has_year_in(words, sign, at)
-      or not blanks.is_lower_case(words[at]) and not blanks.follows_copyright_in_prose(words[at]))
+      or not words[at].is_lower_case() and not vocabulary.follows_copyright_in_prose(words[at]))
 }
 
 spec fn has_year_in(words: [Word], start: Int, end: Int) -> Bool {
@@ -164,7 +165,7 @@ fn introduces_holders(words: [Word], at: Size) -> Bool {
 }
 
 // These may come between a sign and its name, as in "Copyright 2020 (C) by Ann Lee".
-fn is_filler(word: Word) -> Bool { word.key == "by" or blanks.is_circled_c(word) }
+fn is_filler(word: Word) -> Bool { word.key == "by" or word.is_circled_c() }
 
 // Returns whether the word at `at`, which follows a year, may be the next holder of a list.
 fn goes_on_list(words: [Word], at: Size, is_in_list: Bool, is_after_name: Bool) -> Bool {
@@ -172,7 +173,7 @@ fn goes_on_list(words: [Word], at: Size, is_in_list: Bool, is_after_name: Bool) 
 
   // The list either had a remark, as in "© 2019 Ann (the parser) 2020 Bo", or has its years last,
   // as in "© Ann 2019, Bo 2020".
-  blanks.has_capital(words[at])
+  words[at].has_capital()
     and blanks.can_begin(:name, words, at)
     and (is_in_list or is_after_name and words[at - 1].trail.has(','))
 }
@@ -184,12 +185,12 @@ fn resumes_terms(at: Size, fills: [Fill], steps: [Step]) -> Bool {
 }
 
 fn ends_list(word: Word) -> Bool {
-  blanks.is_legal_word(word) or blanks.ends_sentence(word) and word.key != "reserved"
+  vocabulary.is_legal_word(word) or word.ends_sentence() and word.key != "reserved"
 }
 
 // As in "put the © symbol on it".
 fn follows_mentioned_sign(words: [Word], at: Size) -> Bool {
-  words.get(at - 2)?.key == "the" and blanks.is_circled_c(words[at - 1])
+  words.get(at - 2)?.key == "the" and words[at - 1].is_circled_c()
 }
 
 // Returns whether a "copyright" that could be prose introduces a name here, as in "Portions
@@ -201,8 +202,8 @@ fn follows_weak_sign(words: [Word], at: Size) -> Bool {
   if sign.trail.has('.') or sign.trail.has(',') { return false }
   name = words[at..name_end(words, at, words.size)]
   first = if name[0].key == "the" and name.size > 1 { name[1] } else { name[0] }
-  if blanks.follows_copyright_in_prose(first) or blanks.is_sign_word(first) { return false }
-  blanks.has_capital(first) or blanks.has_capital(sign) and name.any(blanks.names_a_group)
+  if vocabulary.follows_copyright_in_prose(first) or blanks.is_sign_word(first) { return false }
+  first.has_capital() or sign.has_capital() and name.any(vocabulary.names_a_group)
 }
 
 // The words in a holder's blank. One that comes right after a difference isn't sure to be a name.
@@ -236,12 +237,12 @@ fn begins_undated_name(words: [Word], at: Size) -> Bool {
 // Without a year, this may be a license's own sample, such as "Copyright (C) <year> <name>".
 fn begins_name(words: [Word], at: Size, has_year: Bool) -> Bool {
   if not has_year {
-    return blanks.can_begin_holder(words, at) and not blanks.is_lower_case(words[at])
+    return blanks.can_begin_holder(words, at) and not words[at].is_lower_case()
   }
 
   // The second case is a name like "No Starch Press", which no blank would take.
   blanks.can_begin(:name, words, at)
     or at + 1 < words.size
       and blanks.continues_name(words, at + 1)
-      and not blanks.is_lower_case(words[at + 1])
+      and not words[at + 1].is_lower_case()
 }

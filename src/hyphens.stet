@@ -6,6 +6,7 @@ import ./headers { Header }
 import ./matching
 import ./references { Reference }
 import ./words { Letters, Word }
+import ./vocabulary
 
 // One reference may have "sublicense" where another has "sub-license". So each may have its own
 // reading of the header, and the one that comes closest to a reference wins.
@@ -101,10 +102,10 @@ fn count_known_parts(parts: [Word], known: [Reference], longest: Int) -> Size {
     word = words.whole(parts[..end])
     if blanks.is_keyword(word) or known.any(reference => reference.counts.has(word.key)) {
       count = end
-      is_whole_legal_word = blanks.is_legal_word(word)
-    } else if blanks.is_legal_word(word)
+      is_whole_legal_word = vocabulary.is_legal_word(word)
+    } else if vocabulary.is_legal_word(word)
         and not is_whole_legal_word
-        and not parts[..end].any(blanks.is_legal_word) {
+        and not parts[..end].any(vocabulary.is_legal_word) {
       // A legal word is told by how it begins, so "Copyright-Ann" and "roy-alty-free" would seem to
       // be one.
       count = end

@@ -7,6 +7,7 @@ import ./matching
 import ./references { Reference }
 import ./verdicts { Judgment }
 import ./words { Word }
+import ./vocabulary
 
 // `top` is ahead of the first code, and `runs` begin the file's first lines. They're only needed if
 // `top` has no notice.
@@ -49,7 +50,7 @@ fn place_of(word: Word) -> (Int, Text) { (word.line, word.text.cut('-').0) }
 pub fn Comments.are_bare(self, judgment: Judgment) -> Bool {
   claim if result {
     judgment.holders.is_empty() and every at, word in @top.words {
-      not blanks.is_legal_word(word) and not blanks.is_copyright_sign(@top.words, at)
+      not vocabulary.is_legal_word(word) and not blanks.is_copyright_sign(@top.words, at)
     }
   }
 

@@ -6,6 +6,7 @@ import ./blanks
 import ./headers { Header }
 import ./references { Part, Reference }
 import ./words { Word }
+import ./vocabulary
 
 // `reference` is a position in the list that was searched.
 pub data Match { reference: Size, alignment: Alignment }
@@ -348,7 +349,7 @@ fn bounds_of(header: Header) -> Bounds {
 pub fn marks_notice(words: [Word], at: Size) -> Bool {
   require at < words.size
 
-  blanks.is_legal_word(words[at])
+  vocabulary.is_legal_word(words[at])
     or blanks.is_copyright_sign(words, at)
     or words[at].follows_license_tag
 }

@@ -1,6 +1,8 @@
 // Decides where a holder's name ends.
 part of holders
 
+import ./vocabulary
+
 fn name_end(words: [Word], start: Size, limit: Size) -> Size {
   claim result > start
     and every at in start + 1..result { at < words.size and not introduces_holders(words, at) }
@@ -75,7 +77,7 @@ fn run_on(words: [Word], limit: Size, end: Size, steps: [Step], parts: [Part]) -
       if is_altered and step.end == end and is_stray(step, words, steps, parts) { return end }
       if own_blank is some(:holder | :name) { reach = step.end - 1 }
     } else {
-      may_be_theirs = own_blank == :holder or blanks.is_generic(words[step.start])
+      may_be_theirs = own_blank == :holder or vocabulary.is_generic(words[step.start])
       if step.move is :filled or not is_altered or is_past_name or not may_be_theirs { break }
     }
   }
@@ -87,8 +89,8 @@ fn run_on(words: [Word], limit: Size, end: Size, steps: [Step], parts: [Part]) -
 // word. After a difference, it then has nothing but the end of the holder's name.
 fn is_stray(filled: Step, words: [Word], steps: [Step], parts: [Part]) -> Bool {
   next = steps.first_where(step => step.start >= filled.end and not step.is_difference())
-    else return blanks.ends_sentence(words[filled.end - 1])
-  filled_by(next, parts) == :name or words[filled.end - 1..next.start].any(blanks.ends_sentence)
+    else return words[filled.end - 1].ends_sentence()
+  filled_by(next, parts) == :name or words[filled.end - 1..next.start].any(Word.ends_sentence)
 }
 
 // Returns where the header reaches a later line of the reference than that of the name at `start`.
@@ -103,9 +105,9 @@ fn next_line_start(start: Size, steps: [Step], parts: [Part]) -> Size? {
 // "{holder} and Bo Roe" does, but not "{holder} and contributors" or "{holder}, MIT License".
 fn has_partner(words: [Word], fill: Fill, line_end: Size) -> Bool {
   end = name_end(words, fill.end - 1, line_end)
-  (end == line_end or blanks.ends_sentence(words[end - 1])) and any at in fill.end..end {
+  (end == line_end or words[end - 1].ends_sentence()) and any at in fill.end..end {
     (words[at - 1].key is "and" | "or" | "the" or words[at - 1].trail.has(','))
-      and blanks.has_capital(words[at])
-      and not blanks.is_generic(words[at])
+      and words[at].has_capital()
+      and not vocabulary.is_generic(words[at])
   }
 }

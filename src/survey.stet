@@ -9,6 +9,7 @@ import ./inputs { BadInput, Inputs }
 import ./inspection { Comments }
 import ./languages
 import ./verdicts { Change, Verdict }
+import ./vocabulary
 
 // Why something needs no notice.
 pub table Skip | reason: Str {
@@ -186,7 +187,8 @@ fn examine(entry: io.WalkEntry, inputs: Inputs) -> Finding {
       and result.holders.is_empty()
       and any read_header(from, _) returned comments {
         from.path == entry.path and every at, word in comments.top.words {
-          not blanks.is_legal_word(word) and not blanks.is_copyright_sign(comments.top.words, at)
+          not vocabulary.is_legal_word(word)
+            and not blanks.is_copyright_sign(comments.top.words, at)
         }
       }
   }

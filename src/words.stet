@@ -125,6 +125,26 @@ fn is_copyright_symbol(text: Str) -> Bool { text is "©" | "Ⓒ" | "ⓒ" }
 
 pub fn Word.is_copyright_symbol(self) -> Bool { is_copyright_symbol(@text) }
 
+// Returns whether this is "©" or the "c" of "(c)".
+pub fn Word.is_circled_c(self) -> Bool {
+  @is_copyright_symbol() or @key == "c" and @closes_bracket()
+}
+
+pub fn Word.closes_bracket(self) -> Bool { @trail.starts_with(")") or @trail.starts_with("）") }
+
+pub fn Word.has_capital(self) -> Bool { @text.chars.any(c => unicode.is_upper(c)) }
+
+// A word of digits, or of a script that has no case, isn't in lower case.
+pub fn Word.is_lower_case(self) -> Bool {
+  not @has_capital() and @text.chars.any(c => unicode.is_lower(c))
+}
+
+pub fn Word.ends_sentence(self) -> Bool {
+  is_abbreviation = @text.char_count() == 1 and @has_capital()
+    or @key is "dr" | "prof" | "mr" | "mrs" | "ms" | "st" | "univ" | "dept"
+  @trail.has('.') and not @trail.has(',') and not is_abbreviation
+}
+
 fn Word.ends_with_digit(self) -> Bool { @text[@text.size - 1].is_digit() }
 
 pub fn split(text: Str, first_line: Int = 1) -> List<Word> {
