@@ -34,7 +34,7 @@ Each exception is one of the limits in README.md, which has the details.
 
 **Broken words**
 - The rest of a broken word has to be on the same line or the very next, with only comment marks and spaces ahead of it. So an empty line keeps parts apart. The rest may begin another comment, and the two are then one. "‐" and "‑" are hyphens too, but "--" is a dash.
-- Parts are compared as one word if they spell a known word: one that any reference has, a year, a word that src/blanks.stet lists, or a legal word none of whose parts is one already. So "GPL-licensed" keeps its legal words, and so does "re-liable". Parts that spell no known word count as a difference each.
+- Parts are compared as one word if they spell a known word: one that any reference has, a year, a word that src/vocabulary.stet lists, a form of "copyright", or a legal word none of whose parts is one already. So "GPL-licensed" keeps its legal words, and so does "re-liable". Parts that spell no known word count as a difference each.
 - Where a reference has the parts as words of their own, as in "sub-license", they may be read that way too. If it has both spellings, the words around them decide. The reading that's closest to a reference wins, with ties settled as between references.
 - Where only some parts are the reference's words, as in "un-limited", the change shows the whole word. It shows just the other parts if the hyphen is next to a digit, follows "non", is in an address or is the reference's own, or if another change is next to the word.
 - An entry may have a broken word whole, or with its hyphens. But one that has a break of the reference's own word among its changed words, such as `"pro-vided also" in place of "provided"`, no longer matches.
@@ -66,7 +66,7 @@ Each exception is one of the limits in README.md, which has the details.
 - A name ends with its sentence, or at a word that doesn't look like part of a name, and never just at a line break of the header. So a capitalized word right after a name that has no full stop is read as more of the name, as are one or two plain words after "and". In a holder's blank, the longer name then needs its own credit.
 - A name that a reference writes out, or has a `{name}` for, ends before the words of that reference's next line, in an altered header too. Words that the header adds ahead of those may still be part of it, as in "Acme Labs".
 - A holder in a `{holder}` or a `{name}` runs on into a `{name}` that comes next, as README.md says. If words are missing ahead of that blank, and a sentence ends or another `{name}` comes before the reference's next word, the holder has all of it, even if the reference writes out their first words. One in a `{holder}` also takes the few words of a dropped clause that their name has, as "Acme Software" does of "This software is ours".
-- A name can't have a word such as "not", "use", "license" or "GPLHost" (src/blanks.stet). To accept one that does, write it out in a reference.
+- A name can't have a word such as "not", "use", "license" or "GPLHost" (src/vocabulary.stet). To accept one that does, write it out in a reference.
 - Only the references that a header isn't too far from compete for it. Among those that it has word for word, the one that can leave the fewest of its words aside wins, and then one that needn't stretch a blank over another comment to do so. In any other tie, an expected one wins, and then the first by file name.
 
 **Credits**

@@ -1,6 +1,6 @@
 // Looks up names in the product's notices file.
-import ./words { Word }
 import ./vocabulary
+import ./words { Word }
 
 // A name as it's compared, with a space on each side of each word, so that only whole words match.
 pub type Key = Text

@@ -3,9 +3,12 @@ part name_ends
 
 import ./alignment { Step }
 import ./blanks { Blank }
+import ./names
 import ./references { Part }
-import ./words { Word }
+import ./signs
 import ./vocabulary
+import ./words { Word }
+import ./years
 
 // The words of a holder's name.
 pub type Name = List<Word> where it.size > 0
@@ -13,13 +16,13 @@ pub type Name = List<Word> where it.size > 0
 // The words that stand between names, and are no part of one.
 spec fn is_lead_in(words: [Word], at: Int) -> Bool {
   0 <= at < words.size
-    and (introduces_holders(words, at) or blanks.is_year(words, at) or is_filler(words[at]))
+    and (signs.introduces_holders(words, at) or years.is_year(words, at) or is_filler(words[at]))
 }
 
 // Returns whether a name begins at `at`, with only years and the like between it and a sign.
 spec fn is_signed_name(words: [Word], sign: Int, at: Int) -> Bool {
   0 <= sign < at < words.size
-    and introduces_holders(words, sign)
+    and signs.introduces_holders(words, sign)
     and (every between in sign..at { is_lead_in(words, between) })
     and not is_lead_in(words, at)
     and blanks.can_begin(:name, words, at)
@@ -29,7 +32,7 @@ spec fn is_signed_name(words: [Word], sign: Int, at: Int) -> Bool {
 
 spec fn has_year_in(words: [Word], start: Int, end: Int) -> Bool {
   any at in 0..words.size {
-    start <= at < end and blanks.is_year(words, at) and not introduces_holders(words, at)
+    start <= at < end and years.is_year(words, at) and not signs.introduces_holders(words, at)
   }
 }
 
@@ -81,7 +84,7 @@ pub fn find(
   var uncut_end = 0  // of the last name, if no reference ended it, as that mustn't end its list
   while at < words.size {
     invariant every sign in 0..at {
-      if introduces_holders(words, sign)
+      if signs.introduces_holders(words, sign)
           and every between in sign..at { is_lead_in(words, between) } {
         has_sign and (has_year or not has_year_in(words, sign, at))
       }
@@ -99,9 +102,9 @@ pub fn find(
       }
     }
 
-    if introduces_holders(words, at) {
+    if signs.introduces_holders(words, at) {
       has_sign = true
-    } else if blanks.is_year(words, at) {
+    } else if years.is_year(words, at) {
       has_year = true
       if words[at].trail.has('.') { is_in_list = false }
     } else if not is_filler(words[at]) {
@@ -152,16 +155,12 @@ pub fn find(
 pub fn find_doubtful(words: [Word], steps: [Step], parts: [Part], known: [Name]) -> List<Name> {
   has_doubt = holder_fills(steps, parts).any(
     fill => not fill.is_sure
-      and words[..fill.start].any(blanks.is_sign_word)
+      and words[..fill.start].any(signs.is_sign_word)
       and begins_undated_name(words, fill.start)
   )
   if not has_doubt { return [] }
   find(words, steps, parts, trusts_blanks: true)
     .filter(name => not known.any(other => other.has(name[0])))
-}
-
-fn introduces_holders(words: [Word], at: Size) -> Bool {
-  blanks.is_copyright_sign(words, at) or words[at].key == "filecopyrighttext"  // SPDX's tag
 }
 
 // These may come between a sign and its name, as in "Copyright 2020 (C) by Ann Lee".
@@ -202,7 +201,7 @@ fn follows_weak_sign(words: [Word], at: Size) -> Bool {
   if sign.trail.has('.') or sign.trail.has(',') { return false }
   name = words[at..name_end(words, at, words.size)]
   first = if name[0].key == "the" and name.size > 1 { name[1] } else { name[0] }
-  if vocabulary.follows_copyright_in_prose(first) or blanks.is_sign_word(first) { return false }
+  if vocabulary.follows_copyright_in_prose(first) or signs.is_sign_word(first) { return false }
   first.has_capital() or sign.has_capital() and name.any(vocabulary.names_a_group)
 }
 
@@ -231,18 +230,18 @@ fn holder_fills(steps: [Step], parts: [Part]) -> List<Fill> {
 // Takes a name in lower case too, as in "© npm, Inc.", but not a sample's "<name>" or "yyyy".
 fn begins_undated_name(words: [Word], at: Size) -> Bool {
   word = words[at]
-  blanks.can_begin_holder(words, at) and not word.has_opening() and not word.key.ends_with("yy")
+  names.can_begin_holder(words, at) and not word.has_opening() and not word.key.ends_with("yy")
 }
 
 // Without a year, this may be a license's own sample, such as "Copyright (C) <year> <name>".
 fn begins_name(words: [Word], at: Size, has_year: Bool) -> Bool {
   if not has_year {
-    return blanks.can_begin_holder(words, at) and not words[at].is_lower_case()
+    return names.can_begin_holder(words, at) and not words[at].is_lower_case()
   }
 
   // The second case is a name like "No Starch Press", which no blank would take.
   blanks.can_begin(:name, words, at)
     or at + 1 < words.size
-      and blanks.continues_name(words, at + 1)
+      and names.continues_name(words, at + 1)
       and not words[at + 1].is_lower_case()
 }

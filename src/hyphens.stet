@@ -1,12 +1,12 @@
 // Puts a header's broken words together. Rewrapping can move a break into a line, so it doesn't
 // matter where a hyphen falls. Any may be a real one, as in "non-free" or "2019-21", so parts are
 // only joined if they spell a word that's known.
-import ./blanks
 import ./headers { Header }
 import ./matching
 import ./references { Reference }
-import ./words { Letters, Word }
 import ./vocabulary
+import ./words { Letters, Word }
+import ./years
 
 // One reference may have "sublicense" where another has "sub-license". So each may have its own
 // reading of the header, and the one that comes closest to a reference wins.
@@ -79,7 +79,7 @@ fn chains_in(found: [Word]) -> List<Chain> {
 
 // Returns, for each word, whether it's joined to the one before. The longest known word wins.
 fn join_known(found: [Word], chains: [Chain], known: [Reference]) -> List<Bool> {
-  var joins = List.filled(found.size, false), longest = blanks.longest_keyword
+  var joins = List.filled(found.size, false), longest = longest_keyword
   for reference in known { longest = max(longest, reference.longest_word) }
   for chain in chains {
     var start = chain.start
@@ -100,7 +100,7 @@ fn count_known_parts(parts: [Word], known: [Reference], longest: Int) -> Size {
     size += parts[end - 2].key.size
     if size >= longest { break }
     word = words.whole(parts[..end])
-    if blanks.is_keyword(word) or known.any(reference => reference.counts.has(word.key)) {
+    if is_keyword(word) or known.any(reference => reference.counts.has(word.key)) {
       count = end
       is_whole_legal_word = vocabulary.is_legal_word(word)
     } else if vocabulary.is_legal_word(word)
@@ -114,6 +114,18 @@ fn count_known_parts(parts: [Word], known: [Reference], longest: Int) -> Size {
 
   count
 }
+
+// A word that has a meaning of its own in a copyright line or a name.
+fn is_keyword(word: Word) -> Bool {
+  years.is_full_year(word)
+    or vocabulary.is_clause_word(word)
+    or vocabulary.is_generic(word)
+    or vocabulary.follows_copyright_in_prose(word)
+    or word.key is "copyrights" | "copyrighted" | "copr" | "filecopyrighttext" | "present"
+}
+
+// Neither a keyword nor the start that makes a word legal is longer than this.
+const longest_keyword = 20
 
 // Returns whether the reference has a word that ends at one of the chain's hyphens.
 fn may_be_apart(letters: Letters, chain: Chain, reference: Reference) -> Bool {

@@ -1,13 +1,13 @@
 // Chooses a file's header among its comments, and judges it.
-import ./blanks
 import ./headers { Header }
 import ./holders
 import ./hyphens
 import ./matching
 import ./references { Reference }
+import ./signs
 import ./verdicts { Judgment }
-import ./words { Word }
 import ./vocabulary
+import ./words { Word }
 
 // `top` is ahead of the first code, and `runs` begin the file's first lines. They're only needed if
 // `top` has no notice.
@@ -50,7 +50,7 @@ fn place_of(word: Word) -> (Int, Text) { (word.line, word.text.cut('-').0) }
 pub fn Comments.are_bare(self, judgment: Judgment) -> Bool {
   claim if result {
     judgment.holders.is_empty() and every at, word in @top.words {
-      not vocabulary.is_legal_word(word) and not blanks.is_copyright_sign(@top.words, at)
+      not vocabulary.is_legal_word(word) and not signs.is_copyright_sign(@top.words, at)
     }
   }
 
@@ -67,7 +67,7 @@ pub fn Comments.are_bare(self, judgment: Judgment) -> Bool {
 // Returns whether the header has no legal word, broken or not, and names no holder by itself.
 pub fn lacks_notice(header: Header) -> Bool {
   claim if result {
-    every at in 0..header.words.size { not matching.marks_notice(header.words, at) }
+    every at in 0..header.words.size { not signs.marks_notice(header.words, at) }
   }
 
   not has_notice_mark(header.words)
@@ -76,12 +76,12 @@ pub fn lacks_notice(header: Header) -> Bool {
 }
 
 fn has_notice_mark(found: [Word]) -> Bool {
-  any at in 0..found.size { matching.marks_notice(found, at) }
+  any at in 0..found.size { signs.marks_notice(found, at) }
 }
 
 fn is_lower_notice(run: Header) -> Bool {
   found = plain_words(run)
-  (any at in 0..found.size { blanks.is_copyright_sign(found, at) }) or has_license_tag(run.words)
+  (any at in 0..found.size { signs.is_copyright_sign(found, at) }) or has_license_tag(run.words)
 }
 
 // The tag may be broken anywhere, but "the SPDX license identifier" is prose.

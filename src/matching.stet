@@ -5,8 +5,8 @@ import ./alignment { Alignment, Bounds, Step }
 import ./blanks
 import ./headers { Header }
 import ./references { Part, Reference }
+import ./signs
 import ./words { Word }
-import ./vocabulary
 
 // `reference` is a position in the list that was searched.
 pub data Match { reference: Size, alignment: Alignment }
@@ -85,12 +85,12 @@ spec fn is_no_worse(
 
 spec fn can_start_at(header: Header, start: Int) -> Bool {
   (start == 0 or any end in header.comment_ends { end == start })
-    and every at in 0..min(start, header.words.size) { not marks_notice(header.words, at) }
+    and every at in 0..min(start, header.words.size) { not signs.marks_notice(header.words, at) }
 }
 
 spec fn can_end_at(header: Header, end: Int) -> Bool {
   (any other in header.comment_ends { other == end })
-    and every at in max(end, 0)..header.words.size { not marks_notice(header.words, at) }
+    and every at in max(end, 0)..header.words.size { not signs.marks_notice(header.words, at) }
 }
 
 // Returns none if the header is too far from every reference. Among those that it has word for
@@ -317,23 +317,23 @@ fn bounds_of(header: Header) -> Bounds {
   for index, end in header.comment_ends {
     invariant start == if index == 0 { 0 } else { header.comment_ends[index - 1] }
     invariant if not has_seen_notice {
-      every at in 0..start { not marks_notice(header.words, at) }
+      every at in 0..start { not signs.marks_notice(header.words, at) }
     }
 
     invariant every other in ends {
       header.comment_ends.has(other)
-        and every at in other..start { not marks_notice(header.words, at) }
+        and every at in other..start { not signs.marks_notice(header.words, at) }
     }
 
     invariant if has_seen_notice {
-      any at in 0..start { marks_notice(header.words, at) }
+      any at in 0..start { signs.marks_notice(header.words, at) }
     }
 
     invariant starts.has(0)
       and every other in starts { other <= starts[starts.size - 1] and other <= start }
 
     if start > 0 and not has_seen_notice { starts.push(start) }
-    if any at in start..end { marks_notice(header.words, at) } {
+    if any at in start..end { signs.marks_notice(header.words, at) } {
       has_seen_notice = true
       ends.clear()
     }
@@ -343,13 +343,4 @@ fn bounds_of(header: Header) -> Bounds {
   }
 
   Bounds { starts, ends }
-}
-
-// Returns whether the word shows that its comment is part of a notice, and no mere description.
-pub fn marks_notice(words: [Word], at: Size) -> Bool {
-  require at < words.size
-
-  vocabulary.is_legal_word(words[at])
-    or blanks.is_copyright_sign(words, at)
-    or words[at].follows_license_tag
 }

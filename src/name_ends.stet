@@ -1,14 +1,18 @@
 // Decides where a holder's name ends.
 part of holders
 
+import ./names
 import ./vocabulary
 
 fn name_end(words: [Word], start: Size, limit: Size) -> Size {
-  claim result > start
-    and every at in start + 1..result { at < words.size and not introduces_holders(words, at) }
+  claim result > start and every at in start + 1..result {
+    at < words.size and not signs.introduces_holders(words, at)
+  }
 
   var end = start + 1
-  while end < limit and blanks.continues_name(words, end) and not introduces_holders(words, end) {
+  while end < limit
+      and names.continues_name(words, end)
+      and not signs.introduces_holders(words, end) {
     end += 1
   }
 

@@ -1,5 +1,6 @@
 // The reference texts that headers are compared with.
 import ./blanks { Blank }
+import ./signs
 import ./words { Letters, Word }
 
 // A word of a reference. If it stands for a blank, it's the blank's name.
@@ -82,8 +83,8 @@ pub fn phrase(parts: [Part]) -> Text {
 // `found` has the word of each part.
 fn find_first_sign(parts: [Part], found: [Word]) -> Sign? {
   for at, word in found {
-    if blanks.is_copyright_sign(found, at) { return Sign { part: at, is_undated: false } }
-    if not blanks.is_sign_word(word) { continue }
+    if signs.is_copyright_sign(found, at) { return Sign { part: at, is_undated: false } }
+    if not signs.is_sign_word(word) { continue }
     next = parts[at + 1..].first_where(part => part.word.key != "by")
     if next?.blank is some(blank) { return Sign { part: at, is_undated: blank is not :year } }
   }

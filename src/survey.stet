@@ -1,13 +1,13 @@
 // Walks a tree, and finds out what each of its files carries.
 import cores
 import io
-import ./blanks
 import ./decoding
 import ./headers
 import ./holders
 import ./inputs { BadInput, Inputs }
 import ./inspection { Comments }
 import ./languages
+import ./signs
 import ./verdicts { Change, Verdict }
 import ./vocabulary
 
@@ -187,8 +187,7 @@ fn examine(entry: io.WalkEntry, inputs: Inputs) -> Finding {
       and result.holders.is_empty()
       and any read_header(from, _) returned comments {
         from.path == entry.path and every at, word in comments.top.words {
-          not vocabulary.is_legal_word(word)
-            and not blanks.is_copyright_sign(comments.top.words, at)
+          not vocabulary.is_legal_word(word) and not signs.is_copyright_sign(comments.top.words, at)
         }
       }
   }

@@ -1,7 +1,7 @@
 // Finds a header's title: the words that it has ahead of its first copyright sign. They often look
 // like a name, and a blank that took them in would hide them.
-import ./blanks
 import ./references { Sign }
+import ./signs
 import ./words { Word }
 
 pub spec fn is_in_title(words: [Word], at: Int, sign: Sign) -> Bool {
@@ -22,5 +22,5 @@ pub fn size(words: [Word], sign: Sign) -> Size {
 }
 
 fn ends_title(words: [Word], at: Size, sign: Sign) -> Bool {
-  blanks.is_copyright_sign(words, at) or sign.is_undated and blanks.may_be_undated_sign(words, at)
+  signs.is_copyright_sign(words, at) or sign.is_undated and signs.may_be_undated_sign(words, at)
 }
