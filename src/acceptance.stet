@@ -1,7 +1,7 @@
 // Lets through what the policy's "accept" entries name.
+import ./changes { Change }
 import ./policy { Policy, Subject, is_within }
 import ./survey { Finding }
-import ./verdicts { Change }
 
 spec fn has_entry(policy: Policy, subject: Subject, file: Str) -> Bool {
   policy.accepted.get(subject) is some(entries)

@@ -2,12 +2,13 @@
 import printf
 import ./acceptance
 import ./alterations
+import ./changes { Change }
 import ./omissions { Mention, Omissions }
 import ./policy { Policy, Rule }
 import ./references { Reference }
 import ./review
 import ./survey { Finding, Outcome }
-import ./verdicts { Change, Verdict }
+import ./verdicts { Verdict }
 
 pub data Report { findings: List<Finding>, omissions: Omissions }
 

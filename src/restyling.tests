@@ -1,9 +1,10 @@
 // Writes the same header in any comment style and at any width, and expects the same judgment.
+import ./changes { Change }
 import ./credits
 import ./languages { Style }
 import ./references { Reference }
 import ./samples
-import ./verdicts { Change, Verdict }
+import ./verdicts { Verdict }
 import ./words
 
 // Fills lines up to the width. It breaks at spaces, after hyphens and between Chinese letters.

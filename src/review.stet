@@ -2,10 +2,10 @@
 import printf
 import ./acceptance
 import ./alterations { Alteration }
+import ./changes { Change }
 import ./policy { Policy, is_within }
 import ./references { Reference }
 import ./survey { Finding }
-import ./verdicts { Change }
 
 // A change that no entry matches in the file at `path`.
 data Unmatched { change: Change, path: Text }

@@ -1,6 +1,7 @@
 // Walks a tree, and finds out what each of its files carries.
 import cores
 import io
+import ./changes { Change }
 import ./decoding
 import ./headers
 import ./holders
@@ -8,7 +9,7 @@ import ./inputs { BadInput, Inputs }
 import ./inspection { Comments }
 import ./languages
 import ./signs
-import ./verdicts { Change, Verdict }
+import ./verdicts { Verdict }
 import ./vocabulary
 
 // Why something needs no notice.

@@ -1,3 +1,4 @@
+import ./alterations { Alteration }
 import ./samples
 
 fn verdict_of(source: Str, known: [Reference] = samples.all()) -> Verdict {
