@@ -46,7 +46,7 @@ Each exception is one of the limits in README.md, which has the details.
 **Headers**
 - A header is the comments ahead of the first code, or a lower run of them, as README.md says. A `#!` line, `<?xml`, `<?php` and the like may come first. A leading `@license` tag is a comment mark, but its comment is never left aside.
 - A lower run's sign or tag may be broken, and in any case. "SPDX-License-Identifier" needs its hyphens. No `#!` line is passed over in such a run. Triple quotes that close a string, as Python reads it, begin no comment.
-- Ahead of a header's first word, a setting such as `-*- Mode: C -*-` or `encoding: utf-8` (src/headers.stet) is passed over, whatever marks its line has. Any punctuation counts as marks there, as does a further `REM` or `dnl` in a comment of that kind.
+- Ahead of a header's first word, a setting such as `-*- Mode: C -*-` or `encoding: utf-8` (src/preambles.stet) is passed over, whatever marks its line has. Any punctuation counts as marks there, as does a further `REM` or `dnl` in a comment of that kind.
 - A `-*-` setting ends at the next `-*-` on its line, and the words after that belong to the header. With no second `-*-`, it isn't a setting. Any other setting takes the rest of its line.
 - A comment ends at an empty line outside its marks, or where the marks change, as from `/*` to `/**` or to a pragma's `{-#`. A notice may span several comments.
 - The words of a description count as added if they're in the notice's own comment. A separate comment is left aside, unless it has a legal word such as "license" or "commercial", in any form, as in "unlicensed".

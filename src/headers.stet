@@ -1,5 +1,7 @@
 // Finds the comments at the top of a file, and below its first code, and strips their marks.
 import ./languages { Style }
+import ./preambles
+import ./python_strings
 import ./words { Word }
 
 // The words of a run of comments, up to the next code, and where each comment ends among them. A
@@ -19,7 +21,7 @@ pub fn of_plain_text(text: Str) -> Header {
 }
 
 fn Header.add_comment(edit self, text: Str, line: Int) {
-  found = comment_words(text, line)
+  found = words.split_comment(text, line)
   if found.is_empty() { return }
   @words.append(found)
   @comment_ends.push(@words.size)
@@ -48,21 +50,6 @@ pub fn Header.joined(self, joins: [Bool]) -> Header {
   }
 
   Header { words: found, comment_ends }
-}
-
-fn comment_words(text: Str, line: Int = 1) -> List<Word> {
-  var found = words.split(text, line)
-  if found.first() is some(first) and is_keep_tag(first) {
-    tag = found.remove(0)
-    if not found.is_empty() { found[0].follows_license_tag = tag.key == "license" }
-  }
-
-  found
-}
-
-// These tags belong to the comment's marks: they tell a minifier to keep it.
-fn is_keep_tag(word: Word) -> Bool {
-  word.lead.ends_with("@") and word.key is "license" | "preserve"
 }
 
 // One line comment, or one pair of block marks. A special one is documentation, or a pragma.
@@ -104,9 +91,10 @@ fn scan_runs(source: Str, styles: [Style]) -> (List<Header>, Str) {
 
     // The quotes that close a string often begin a line, as those that open a docstring do.
     above = source[..source.size - start.size]
-    is_in_string =
-      styles.any(is_quoted) and next_piece(start, styles) is not none and ends_inside_string(above)
-    usable = styles.filter(style => not (is_in_string and is_quoted(style)))
+    is_in_string = styles.any(python_strings.is_docstring)
+      and next_piece(start, styles) is not none
+      and python_strings.is_left_open(above)
+    usable = styles.filter(style => not (is_in_string and python_strings.is_docstring(style)))
     (run, code) = scan(start, usable, first_line: line, has_preamble: false)
     if not run.words.is_empty() { runs.push(run) }
     line += start[..start.size - code.size].count("\n") + 1
@@ -114,33 +102,6 @@ fn scan_runs(source: Str, styles: [Style]) -> (List<Header>, Str) {
   }
 
   (runs, rest)
-}
-
-const triple_quotes: List<Text> = [`"""`, "'''"]
-
-fn is_quoted(style: Style) -> Bool { triple_quotes.any(quotes => style.close == quotes) }
-
-// Returns whether the code, read as Python, leaves a string in triple quotes open.
-fn ends_inside_string(code: [u8]) -> Bool {
-  var at = 0, close: [u8] = []  // the quotes of the string that's open
-  while at < code.size {
-    rest = code[at..]
-    var size = 1
-    if close.is_empty() {
-      if triple_quotes.any(quotes => rest.starts_with(quotes)) { size = 3 }
-      if rest[0] is '"' | '\'' { close = rest[..size] }
-      if rest[0] == '#' { size = rest.find_or_end('\n') }
-    } else if rest[0] == '\\' {
-      size = 2
-    } else if rest.starts_with(close) or rest[0] == '\n' and close.size == 1 {
-      size = close.size
-      close = []
-    }
-
-    at += size
-  }
-
-  close.size == 3
 }
 
 // Returns the run of comments that the text begins with, and the code that follows it.
@@ -158,7 +119,7 @@ fn scan(
     start = rest.trim_start()
     line_breaks = rest[..rest.size - start.size].count("\n")
     line += line_breaks
-    if has_preamble and previous is none and skip_preamble(start) is some(after) {
+    if has_preamble and previous is none and preambles.skip_preamble(start) is some(after) {
       line += start[..start.size - after.size].count("\n")
       rest = after
       continue
@@ -174,8 +135,8 @@ fn scan(
     }
 
     for text in piece.body.split_inclusive('\n') {
-      kept = if has_word { text } else { skip_setting(text, piece.style) }
-      has_word = has_word or not comment_words(kept).is_empty()
+      kept = if has_word { text } else { preambles.skip_setting(text, piece.style) }
+      has_word = has_word or not words.split_comment(kept).is_empty()
       comment.add(kept)
     }
 
@@ -216,7 +177,7 @@ data Delimiters { open_size: Size, close: Text }
 // Returns none if the text doesn't begin with a comment of this style.
 fn delimiters_at(text: Str, style: Style) -> Delimiters? {
   if style is not :lua_block | :cmake_block {
-    if not is_opened_by(text, style.open) { return none }
+    if not languages.is_opened_by(text, style.open) { return none }
     return Delimiters { open_size: style.open.size, close: style.close }
   }
 
@@ -225,55 +186,4 @@ fn delimiters_at(text: Str, style: Style) -> Delimiters? {
   level = inside.size - inside.trim_start_chars("=").size
   if inside.get(level) != '[' { return none }
   Delimiters { open_size: style.open.size + level, close: "]{"=".repeat(level)}]" }
-}
-
-// A mark that's a word, such as REM, may be in either case, and can't be the start of a longer
-// word.
-fn is_opened_by(text: Str, mark: Str) -> Bool {
-  if not text.first_bytes(mark.size).equals_no_case_ascii(mark) { return false }
-  not (mark[mark.size - 1].is_letter() and text.get(mark.size) is some(next) and next.is_letter())
-}
-
-// What has to come first in a file, even ahead of its notice, and how each ends.
-const preambles: List<(Text, Text)> = [
-  ("#!", "\n"),
-  ("<?xml", ">"),
-  ("<!doctype", ">"),
-  ("<?php", ""),
-  ("@echo off", ""),
-  ("@charset", ";"),
-]
-
-// Returns what follows the preamble, if the text begins with one.
-fn skip_preamble(text: Str) -> Str? {
-  if text.starts_with("#![") or text.starts_with("#!\n") { return none }
-  (open, close) = try preambles.first_where(preamble => is_opened_by(text, preamble.0))
-  rest = text[open.size..]
-  if close.is_empty() { rest } else { rest.cut_text(close).1 else "" }
-}
-
-// How each setting for an editor or a compiler begins, other than one between two "-*-".
-const settings: List<Text> = [
-  "coding:", "coding=", "encoding:", "vim:", "go:build", "+build", "syntax=",
-  "frozen_string_literal:",
-]
-
-// Returns what follows the setting, if a comment's line has one with only marks ahead of it, and
-// otherwise the whole line. A line break at its end is always kept.
-fn skip_setting(line: Str, style: Style) -> Str {
-  line_break = line[line.find_or_end('\n')..]
-  if line.cut_text("-*-") is (before, some(inside)) and is_just_marks(before, style) {
-    after = inside.cut_text("-*-").1 else return line
-    return if is_just_marks(after, style) { line_break } else { after }
-  }
-
-  has_setting = settings.any(
-    setting => line.find_bytes(setting) is some(at) and is_just_marks(line[..at], style)
-  )
-  if has_setting { line_break } else { line }
-}
-
-// Around a setting, even a mark that's a word, such as REM, may be doubled or close the line.
-fn is_just_marks(text: Str, style: Style) -> Bool {
-  comment_words(text).all(word => word.key == style.open.trim_prefix("@"))
 }

@@ -40,6 +40,13 @@ pub table Style | open: Str | close: Str {
   dnl           | "dnl"     | ""
 }
 
+// A mark that's a word, such as REM, may be in either case, and can't be the start of a longer
+// word.
+pub fn is_opened_by(text: Str, mark: Str) -> Bool {
+  if not text.first_bytes(mark.size).equals_no_case_ascii(mark) { return false }
+  not (mark[mark.size - 1].is_letter() and text.get(mark.size) is some(next) and next.is_letter())
+}
+
 pub type Kind =
   | source(List<Style>)
   | unknown       // checked as source if it holds text

@@ -204,6 +204,22 @@ pub fn split(text: Str, first_line: Int = 1) -> List<Word> {
   words
 }
 
+// Splits the text of a comment, without a tag that begins it.
+pub fn split_comment(text: Str, first_line: Int = 1) -> List<Word> {
+  var found = split(text, first_line)
+  if found.first() is some(first) and is_keep_tag(first) {
+    tag = found.remove(0)
+    if not found.is_empty() { found[0].follows_license_tag = tag.key == "license" }
+  }
+
+  found
+}
+
+// These tags belong to the comment's marks: they tell a minifier to keep it.
+fn is_keep_tag(word: Word) -> Bool {
+  word.lead.ends_with("@") and word.key is "license" | "preserve"
+}
+
 fn after_last_hyphen(marks: Str) -> Str? {
   var found: Str? = none, at = 0
   for c in marks.chars {
