@@ -59,30 +59,28 @@ fn Piece.is_marked_like(self, other: Piece) -> Bool {
   @style == other.style and @is_special == other.is_special
 }
 
-pub fn of_source(source: Str, styles: [Style]) -> Header { scan(source, styles).0 }
+// What was found in a file's text, or in just its start. Unless it `is_complete`, more of the file
+// could add to it.
+pub data Scanned<T> { found: T, is_complete: Bool }
 
-// Reads just the start of a file, and returns none if the header might go on past it.
-pub fn of_source_start(start: Str, styles: [Style]) -> Header? {
-  (header, code) = scan(start, styles)
-  if code.size > longest_mark { header } else { none }
+// `rest` is the text that wasn't looked at.
+fn scanned<T>(take found: T, rest: Str) -> Scanned<T> {
+  Scanned { found, is_complete: rest.size > longest_mark }
 }
 
 // No opening mark or preamble needs more bytes than this to be told from code.
 const longest_mark = 16
 
-// Returns each run of comments that begins one of the file's first lines, spaces aside.
-pub fn runs_of_source(source: Str, styles: [Style]) -> List<Header> { scan_runs(source, styles).0 }
-
-// Reads just the start of a file, and returns none if those runs might go on past it.
-pub fn runs_of_source_start(start: Str, styles: [Style]) -> List<Header>? {
-  (runs, rest) = scan_runs(start, styles)
-  if rest.size > longest_mark { runs } else { none }
+// Finds the comments ahead of the first code.
+pub fn scan_top(source: Str, styles: [Style]) -> Scanned<Header> {
+  (header, code) = scan_run(source, styles)
+  scanned(header, code)
 }
 
 const first_lines = 50
 
-// Returns the runs and what follows the last line that was looked at.
-fn scan_runs(source: Str, styles: [Style]) -> (List<Header>, Str) {
+// Finds each run of comments that begins one of the file's first lines, spaces aside.
+pub fn scan_runs(source: Str, styles: [Style]) -> Scanned<List<Header>> {
   var runs = List<Header>(), rest = source, line = 1
   while line <= first_lines and not rest.is_empty() {
     start = rest.trim_start()
@@ -95,17 +93,17 @@ fn scan_runs(source: Str, styles: [Style]) -> (List<Header>, Str) {
       and next_piece(start, styles) is not none
       and python_strings.is_left_open(above)
     usable = styles.filter(style => not (is_in_string and python_strings.is_docstring(style)))
-    (run, code) = scan(start, usable, first_line: line, has_preamble: false)
+    (run, code) = scan_run(start, usable, first_line: line, has_preamble: false)
     if not run.words.is_empty() { runs.push(run) }
     line += start[..start.size - code.size].count("\n") + 1
     rest = if line > first_lines { code } else { code.cut('\n').1 else "" }
   }
 
-  (runs, rest)
+  scanned(runs, rest)
 }
 
 // Returns the run of comments that the text begins with, and the code that follows it.
-fn scan(
+fn scan_run(
   source: Str,
   styles: [Style],
   first_line: Int = 1,

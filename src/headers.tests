@@ -1,7 +1,7 @@
 // Shows the words of each comment, with a bar between comments.
 fn comments(file_name: Str, source: Str) -> Text {
   styles = if languages.kind_of(file_name) is :source(own) { own } else { languages.common_styles }
-  header = of_source(source, styles)
+  header = scan_top(source, styles).found
   var shown = List<Text>(), start = 0
   for end in header.comment_ends {
     shown.push(words.keys(header.words[start..end]).join(" "))
@@ -41,24 +41,27 @@ test comments {
 }
 
 test "words keep the lines that they have in the file" {
-  header =
-    of_source("#!/bin/php\n<?php\n\n/* a\n b */ /* c */\n\n// d\n// e", [:slash_star, :slashes])
+  header = scan_top("#!/bin/php\n<?php\n\n/* a\n b */ /* c */\n\n// d\n// e", [
+    :slash_star,
+    :slashes,
+  ]).found
   expect header.words.map(word => word.line) == [4, 5, 5, 7, 8]
 }
 
-test "the start of a file gives its whole header, or none" {
+test "the start of a file gives its whole header, or isn't complete" {
   source = "<?xml version='1.0' ?>\n<!-- a long enough comment -->\n\nREM b\n<!-- c -->\n<code>and some more of it"
   styles: List<Style> = [:markup, :rem]
-  whole = of_source(source, styles)
-  expect of_source_start(source, styles) == whole
+  whole = scan_top(source, styles).found
+  expect scan_top(source, styles).is_complete
   for size in 0..source.size {
-    if of_source_start(source[..size], styles) is some(header) { expect header == whole }
+    start = scan_top(source[..size], styles)
+    if start.is_complete { expect start.found == whole }
   }
 }
 
 // Shows the first line and the words of each run.
 fn runs(source: Str) -> Text {
-  runs_of_source(source, [:slash_star, :slashes, :hash, :double_quotes])
+  scan_runs(source, [:slash_star, :slashes, :hash, :double_quotes]).found
     .map(run => "{run.words[0].line} {words.keys(run.words).join(" ")}")
     .join(" | ")
 }
@@ -74,15 +77,16 @@ test runs {
   "x{"\n".repeat(50)}// a"                     => ""
 }
 
-test "the start of a file gives all of its runs, or none" {
+test "the start of a file gives all of its runs, or isn't complete" {
   code = each("x\n", "\n").repeat(each(46, 47, 48))
   source =
     "x\n<!-- a -->{code} <!-- b -->\n\n<!-- a long enough comment -->\n<code>and some more of it"
   styles: List<Style> = [:markup]
-  whole = runs_of_source(source, styles)
-  expect runs_of_source_start("{source}\n{source}", styles) == whole
+  whole = scan_runs(source, styles).found
+  expect scan_runs("{source}\n{source}", styles) == Scanned { found: whole, is_complete: true }
   for size in 0..source.size {
-    if runs_of_source_start(source[..size], styles) is some(found) { expect found == whole }
+    start = scan_runs(source[..size], styles)
+    if start.is_complete { expect start.found == whole }
   }
 }
 
@@ -144,6 +148,6 @@ test "a header has every word but those of its opening settings, whatever their 
   // After the first word, nothing is a setting.
   lines.append([" one", " coding: two"])
   expected.append([("one", lines.size - 1), ("coding", lines.size), ("two", lines.size)])
-  header = of_source(in_style(style, lines, is_one_block), [style])
+  header = scan_top(in_style(style, lines, is_one_block), [style]).found
   expect header.words.map(word => (word.key, word.line)) == expected
 }

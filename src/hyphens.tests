@@ -6,7 +6,7 @@ import ./verdicts { Verdict }
 
 // Shows the words of a C file's header as they're compared.
 fn mended(source: Str) -> Text {
-  header = mend(headers.of_source(source, [:slash_star, :slashes]), samples.all(), [])
+  header = mend(headers.scan_top(source, [:slash_star, :slashes]).found, samples.all(), [])
   words.keys(header.words).join(" ")
 }
 
@@ -387,7 +387,7 @@ type Pieces = List<(Piece, Sequel, Wrap)> where 1 <= it.size <= 4
 // The verdict with its changes, the holders, and whether the header is bare.
 fn inspected(text: Str) -> Text {
   known = [references.parse("Tiny", sample_tree.tiny_reference)]
-  comments = inspection.Comments { top: headers.of_source("/* {text} */", [:slash_star]) }
+  comments = inspection.Comments { top: headers.scan_top("/* {text} */", [:slash_star]).found }
   judgment = comments.judge(known, ["Tiny"])
   verdict = match judgment.verdict {
     :altered(_, changes) => "{changes.map(change => (change.alteration, change.hyphenated))}"

@@ -66,12 +66,12 @@ test "each language's own comments are read, and its files are never skipped" {
     for extension in row[0].words() {
       :source(styles) = kind_of("README.{extension}") else panic("{extension} isn't source")
       for comment in row[1..] {
-        expect words.keys(headers.of_source("{comment}\ncode", styles).words) == ["a"]
+        expect words.keys(headers.scan_top("{comment}\ncode", styles).found.words) == ["a"]
 
         // A block comment's words may be on a later line than its opening mark.
         if not comment.ends_with("a") {
           block = comment.replace("a", "\na\n")
-          expect words.keys(headers.of_source("{block}\ncode", styles).words) == ["a"]
+          expect words.keys(headers.scan_top("{block}\ncode", styles).found.words) == ["a"]
         }
       }
     }

@@ -2,7 +2,7 @@ import ./samples
 
 // Returns the closest license to a script's header, and the number of differences.
 fn identify(source: Str, known: [Reference] = samples.all(), expected: [Text] = []) -> Text {
-  found = closest(headers.of_source(source, [:hash]), known, expected) else return "none"
+  found = closest(headers.scan_top(source, [:hash]).found, known, expected) else return "none"
   "{known[found.reference].name} {found.alignment.differences()}"
 }
 
@@ -95,7 +95,7 @@ test "ruling references out early doesn't change the answer" (
   // The header is a near copy of the first reference.
   split = Int(at) % (texts[0].size + 1)
   tokens = texts[0][..split] + extra + texts[0][split..]
-  found = headers.of_source("# {tokens.map(token => token.in_header).join(" ")} use", [:hash])
+  found = headers.scan_top("# {tokens.map(token => token.in_header).join(" ")} use", [:hash]).found
   bounds = bounds_of(found)
   var near = List<(Int, Int, Int, Size)>()
   for index, reference in known {

@@ -27,8 +27,8 @@ pub fn commented(mark: Str, text: Str) -> Text {
 // These judge a file just as main does once it has read it.
 pub fn judge_source(source: Str, style: Style, known: [Reference], expected: [Text]) -> Judgment {
   comments = Comments {
-    top: headers.of_source(source, [style]),
-    runs: headers.runs_of_source(source, [style]),
+    top: headers.scan_top(source, [style]).found,
+    runs: headers.scan_runs(source, [style]).found,
   }
 
   comments.judge(known, expected)

@@ -273,30 +273,20 @@ const first_read_bytes = 8192
 fn read_comments(file: io.File, styles: [languages.Style]) -> Comments {
   claim if io.File.read_with failed _ { fails io.Error }
 
-  top = read_enough(
-    file,
-    whole: text => headers.of_source(text, styles),
-    start: text => headers.of_source_start(text, styles),
-  )
+  top = read_enough(file, text => headers.scan_top(text, styles))
   if not inspection.lacks_notice(top) { return Comments { top } }
-  runs = read_enough(
-    file,
-    whole: text => headers.runs_of_source(text, styles),
-    start: text => headers.runs_of_source_start(text, styles),
-  )
-  Comments { top, runs }
+  Comments { top, runs: read_enough(file, text => headers.scan_runs(text, styles)) }
 }
 
-// Reads little more than `start` needs, since a file such as a database dump may be huge.
-fn read_enough<T: Owned>(file: io.File, whole: fn(Str) -> T, start: fn(Str) -> T?) -> T {
+// Reads little more than `scan` needs, since a file such as a database dump may be huge.
+fn read_enough<T: Owned>(file: io.File, scan: fn(Str) -> headers.Scanned<T>) -> T {
   claim if io.File.read_with failed _ { fails io.Error }
 
   var wanted = first_read_bytes
   loop {
     bytes = read_start(file, wanted)
-    text = decoding.decode(bytes)
-    if bytes.size < wanted { return whole(text) }
-    if start(text) is some(found) { return found }
+    scanned = scan(decoding.decode(bytes))
+    if scanned.is_complete or bytes.size < wanted { return take scanned.found }
     wanted *= 4
   }
 }

@@ -13,7 +13,7 @@ test "each verdict" {
   expect verdict_of_notice(samples.notice("Apache-2.0")) == :wrong_license("Apache-2.0")
   expect verdict_of_notice("Do as you like.") == :unrecognized("Do as you like")
   expect verdict_of("# ---\ncode()\n# Do as you like.") == :missing
-  expect headers.of_source("# ---\ncode()\n# {mit}", [:hash]).words.is_empty()
+  expect headers.scan_top("# ---\ncode()\n# {mit}", [:hash]).found.words.is_empty()
   expect verdict_of_notice(
     mit.replace("free of charge", "for a fee").replace("(c) 2019-2021", "(c)")
   )
