@@ -1,7 +1,8 @@
 // Lets through what the policy's "accept" entries name.
 import ./changes { Change }
-import ./policy { Policy, Subject, is_within }
+import ./policy { Policy, Subject }
 import ./survey { Finding }
+import ./tree_paths { is_within, parent_of }
 
 spec fn has_entry(policy: Policy, subject: Subject, file: Str) -> Bool {
   policy.accepted.get(subject) is some(entries)
@@ -20,7 +21,7 @@ pub spec fn may_accept(finding: Finding, policy: Policy) -> Bool {
 }
 
 spec fn is_license_in(folder: Str, finding: Finding) -> Bool {
-  finding.is_license_file() and folder_of(finding.path) == folder
+  finding.is_license_file() and parent_of(finding.path) == folder
 }
 
 // Returns whether the file is bare and has an entry, and its library has license files that all
@@ -100,7 +101,7 @@ fn accept_changes(finding: Finding, policy: Policy) -> Finding {
   }
 }
 
-// Returns the license files that are directly in each folder, which is spelled as in a Rule.
+// Returns the license files that are directly in each folder.
 pub fn license_files_by_folder(findings: [Finding]) -> Map<Text, List<Finding>> {
   claim every folder: Text {
     result.has(folder) == any finding in findings { is_license_in(folder, finding) }
@@ -112,12 +113,9 @@ pub fn license_files_by_folder(findings: [Finding]) -> Map<Text, List<Finding>> 
     }
   }
 
-  findings.filter(finding => finding.is_license_file()).group_by(finding => folder_of(finding.path))
-}
-
-fn folder_of(path: Str) -> Text {
-  (folder, some(_)) = path.cut_last('/') else return ""
-  "{folder}/"
+  findings
+    .filter(finding => finding.is_license_file())
+    .group_by(finding => copy parent_of(finding.path))
 }
 
 // Returns the first license file of each folder in which they all pass.

@@ -1,4 +1,5 @@
 // Tells from a file's path what kind of file it is, and how it marks its comments.
+import ./tree_paths { last_name, parent_of }
 
 // A way to mark a comment. One with no `close` runs to the end of its line. The first style that
 // fits is used, so a mark has to come before any shorter one that it begins with.
@@ -97,8 +98,6 @@ pub fn kind_of(path: Str, is_binary: Bool = false) -> Kind {
   :unknown
 }
 
-fn last_name(path: Str) -> Str { path.cut_last('/').1 else path }
-
 fn begins_like_license(name: Str) -> Bool {
   separators = ascii_set(".-_")
   word = without_ending(name.cut_in(separators).0, "s")
@@ -121,8 +120,8 @@ fn without_ending(stem: Str, plural: Str) -> Str {
 // Returns whether the file is directly in a LICENSES folder, and isn't one that tells about it.
 fn is_among_licenses(path: Str) -> Bool {
   lower = path.lower_ascii()
-  (folder, some(name)) = lower.cut_last('/') else return false
-  last_name(folder) is "licenses" | "licences"
+  name = last_name(lower)
+  last_name(parent_of(lower)) is "licenses" | "licences"
     and not ["readme", "notice", "authors"].any(start => name.starts_with(start))
 }
 

@@ -2,14 +2,14 @@
 import glob
 import ./alterations { Alteration, BadWording }
 import ./references { BadReference, Reference }
+import ./tree_paths { is_inside, is_within }
 
 // The licenses that are accepted in a folder, and in those below it that have no rule of their own.
-// `folder` is empty for the top of the tree, and otherwise ends with a slash. If the folder holds a
-// borrowed library, `library` is the name by which the notices file has to mention it.
+// If the folder holds a borrowed library, `library` is the name by which the notices file has to
+// mention it.
 pub data Rule { folder: Text, licenses: List<Text>, library: Text? = none }
 
-// An "accept" entry. Its path is a file's or a folder's with no slash at the end, or empty for the
-// top of the tree.
+// An "accept" entry, for a file or a folder.
 pub data Entry { line: Int, path: Text }
 
 // What an entry accepts.
@@ -67,7 +67,7 @@ pub fn parse(text: Str, known: [Reference]) -> Policy {
 
 // Reads "PATH = LICENSE, LICENSE", which for a library may end with "as NAME".
 fn parse_rule(text: Str, is_library: Bool, known_licenses: [Text], line: Int) -> Rule {
-  (names, value) = cut_path(text, line)
+  (folder, value) = cut_path(text, line)
   (listed, alias) = if is_library { value.cut_text(" as ") } else { (value, none) }
   var licenses = List<Text>()
   for name in listed.split(',') {
@@ -76,16 +76,17 @@ fn parse_rule(text: Str, is_library: Bool, known_licenses: [Text], line: Int) ->
     licenses.push(license)
   }
 
-  folder = names.map(name => "{name}/").join("")
   if not is_library { return Rule { folder, licenses } }
-  library = alias
-    else names.last()
-    else fail BadPolicy { line, message: "name this library, with \"as NAME\"" }
+  if alias is none and folder.is_empty() {
+    fail BadPolicy { line, message: "name this library, with \"as NAME\"" }
+  }
+
+  library = alias else tree_paths.last_name(folder)
   Rule { folder, licenses, library: library.trim() }
 }
 
-// Reads "PATH = VALUE", and returns the names in the path.
-fn cut_path(text: Str, line: Int) -> (List<Str>, Str) {
+// Reads "PATH = VALUE", and spells the path as the walk does.
+fn cut_path(text: Str, line: Int) -> (Text, Str) {
   (path, some(value)) = text.cut_last('=')
     else fail BadPolicy { line, message: "expected PATH = LICENSE" }
   names = path.trim().split('/').filter(name => name is not "" | ".")
@@ -93,7 +94,7 @@ fn cut_path(text: Str, line: Int) -> (List<Str>, Str) {
     fail BadPolicy { line, message: "expected a path inside the tree, or . for its top" }
   }
 
-  (names, value)
+  (names.join("/"), value)
 }
 
 fn unknown_license(name: Str, line: Int) -> BadPolicy {
@@ -104,9 +105,7 @@ fn unknown_license(name: Str, line: Int) -> BadPolicy {
 // MIT and MIT.txt do, so it returns the alteration of each that has the place and the missing
 // words.
 fn parse_entry(text: Str, known: [Reference], line: Int) -> (Text, List<Subject>) {
-  if text.cut_last('=').1?.trim() == "no notice" {
-    return (cut_path(text, line).0.join("/"), [:no_notice])
-  }
+  if text.cut_last('=').1?.trim() == "no notice" { return (cut_path(text, line).0, [:no_notice]) }
 
   (head, wording) = alterations.cut_wording(text) catch e {
     fail BadPolicy {
@@ -118,7 +117,7 @@ fn parse_entry(text: Str, known: [Reference], line: Int) -> (Text, List<Subject>
     }
   }
 
-  (names, value) = cut_path(head, line)
+  (path, value) = cut_path(head, line)
   license = value.trim()
   if not known.any(reference => reference.name == license) { fail unknown_license(license, line) }
   var named = List<Alteration>(), has_place = false
@@ -143,15 +142,7 @@ fn parse_entry(text: Str, known: [Reference], line: Int) -> (Text, List<Subject>
     fail BadPolicy { line, message: "{license} doesn't have the missing words at that place" }
   }
 
-  (names.join("/"), named.map(alteration => Subject.change(alteration)))
-}
-
-// Returns whether `path`, which is spelled as in an Entry, is the file's own or a folder's above
-// it.
-pub fn is_within(file: Str, path: Str) -> Bool {
-  claim result == (path.is_empty() or file == path or file.bytes.starts_with(path.bytes + ['/']))
-
-  path.is_empty() or file.starts_with(path) and file.get(path.size) is none | some('/')
+  (path, named.map(alteration => Subject.change(alteration)))
 }
 
 pub fn Policy.accepts(self, subject: Subject, file: Str) -> Bool {
@@ -166,23 +157,23 @@ pub fn Policy.lines_accepting(self, subject: Subject, file: Str) -> List<Int> {
 
 // Returns the rule of the deepest folder that the file is in.
 pub fn Policy.rule_for(self, path: Str) -> Rule? {
-  claim (result is none) == not @rules.any(rule => path.starts_with(rule.folder))
+  claim (result is none) == not @rules.any(rule => is_inside(path, rule.folder))
   claim if result is some(chosen) {
-    @rules.has(chosen) and path.starts_with(chosen.folder) and every rule in @rules {
-      if path.starts_with(rule.folder) { rule.folder.size <= chosen.folder.size }
+    @rules.has(chosen) and is_inside(path, chosen.folder) and every rule in @rules {
+      if is_inside(path, rule.folder) { rule.folder.size <= chosen.folder.size }
     }
   }
 
-  @rules.filter(rule => path.starts_with(rule.folder)).max_by(rule => rule.folder.size)
+  @rules.filter(rule => is_inside(path, rule.folder)).max_by(rule => rule.folder.size)
 }
 
 // Returns whether the file is in the library's folder, and not in another library inside that.
 pub fn Policy.is_in_library(self, path: Str, library: Rule) -> Bool {
-  path.starts_with(library.folder)
+  is_inside(path, library.folder)
     and not @rules.any(
       inner => inner.library is not none
         and inner.folder.size > library.folder.size
-        and path.starts_with(inner.folder)
+        and is_inside(path, inner.folder)
     )
 }
 

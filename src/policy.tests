@@ -22,9 +22,9 @@ test "the deepest folder's rule applies" {
   expect policy.rule_for("main.c") == top
   expect policy.rule_for("vendor/padding/a.c") == top
   expect policy.rule_for("vendor/pad/src/a.c")
-    == Rule { folder: "vendor/pad/", licenses: ["MIT"], library: "pad" }
+    == Rule { folder: "vendor/pad", licenses: ["MIT"], library: "pad" }
   expect policy.rule_for("vendor/z lib-1.3/a.c")
-    == Rule { folder: "vendor/z lib-1.3/", licenses: ["Zlib", "MIT"], library: "zlib" }
+    == Rule { folder: "vendor/z lib-1.3", licenses: ["Zlib", "MIT"], library: "zlib" }
   expect parse("folder src = MIT", known()).rule_for("main.c") is none
 }
 

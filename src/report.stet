@@ -92,14 +92,18 @@ spec fn tells_at(lines: [Text], at: Int, finding: Finding) -> Bool {
 spec fn tells_libraries(lines: [Text], omissions: Omissions) -> Bool {
   (every rule in omissions.libraries {
     if rule.library is some(name) {
-      any line in lines { line.starts_with(rule.folder) and line.contains(name) }
+      any line in lines { begins_with_folder(line, rule) and line.contains(name) }
     }
   })
     and every rule in omissions.libraries_with_no_notice {
       any line in lines {
-        line.starts_with(rule.folder) and line.contains("no license file")
+        begins_with_folder(line, rule) and line.contains("no license file")
       }
     }
+}
+
+spec fn begins_with_folder(line: Str, rule: Rule) -> Bool {
+  line.starts_with(if rule.folder.is_empty() { "./" } else { "{rule.folder}/" })
 }
 
 // A holder may be spelled as in any of the files that name them.
@@ -201,7 +205,7 @@ fn describe_holder(mentions: [Mention]) -> Text {
 }
 
 fn folder_name(rule: Rule) -> Text {
-  if rule.folder.is_empty() { "./" } else { rule.folder }
+  if rule.folder.is_empty() { "./" } else { "{rule.folder}/" }
 }
 
 fn summarize_omissions(omissions: Omissions) -> Text {

@@ -3,9 +3,10 @@ import printf
 import ./acceptance
 import ./alterations { Alteration }
 import ./changes { Change }
-import ./policy { Policy, is_within }
+import ./policy { Policy }
 import ./references { Reference }
 import ./survey { Finding }
+import ./tree_paths { is_within, parent_of }
 
 // A change that no entry matches in the file at `path`.
 data Unmatched { change: Change, path: Text }
@@ -97,7 +98,7 @@ fn bare_files_by_library(findings: [Finding], policy: Policy) -> List<(Text, Lis
     if not finding.is_bare or policy.accepts(:no_notice, finding.path) { continue }
     rule = policy.rule_for(finding.path) else continue
     if rule.library is none or not license_files.has(rule.folder) { continue }
-    by_library.get_or_insert(rule.folder.trim_suffix("/"), []).push(finding.path)
+    by_library.get_or_insert(rule.folder, []).push(finding.path)
   }
 
   by_library.map((folder, files) => (copy folder, copy files)).sorted()
@@ -128,9 +129,4 @@ fn write_path(path: Str) -> Text {
   start = if printable.starts_with(" ") { "./" } else { "" }
   end = if printable.ends_with(" ") { "/" } else { "" }
   "{start}{printable}{end}"
-}
-
-fn parent_of(path: Str) -> Str {
-  (folder, some(_)) = path.cut_last('/') else return ""
-  folder
 }

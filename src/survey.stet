@@ -7,6 +7,7 @@ import ./inputs { BadInput, Inputs }
 import ./languages
 import ./signs
 import ./tree_files { LinkLeadsOut, Skip }
+import ./tree_paths
 import ./verdicts { Verdict }
 import ./vocabulary
 
@@ -76,12 +77,10 @@ pub fn survey(top: Path, inputs: Inputs) -> List<Finding> {
   // A misspelled folder would otherwise get its parent's rule without a word.
   for rule in inputs.policy.rules {
     if rule.folder.is_empty() { continue }
-    if not entries.any(
-      entry => entry.stat.kind is :folder and entry.name == rule.folder.trim_suffix("/")
-    ) {
+    if not entries.any(entry => entry.stat.kind is :folder and entry.name == rule.folder) {
       reason =
         why_unreached(rule.folder, entries, unread, inputs) else "which isn't a folder in {top}"
-      fail BadInput { message: "the policy has a rule for {rule.folder}, {reason}" }
+      fail BadInput { message: "the policy has a rule for {rule.folder}/, {reason}" }
     }
   }
 
@@ -91,7 +90,7 @@ pub fn survey(top: Path, inputs: Inputs) -> List<Finding> {
 // Returns none if the walk entered every folder above this one.
 fn why_unreached(folder: Str, entries: [io.WalkEntry], unread: [Finding], inputs: Inputs) -> Text? {
   for above in entries {
-    if above.stat.kind is not :folder or not folder.starts_with("{above.name}/") { continue }
+    if above.stat.kind is not :folder or not tree_paths.is_inside(folder, above.name) { continue }
     if inputs.policy.ignores(above.name, true) { return "but ignores {above.name}/" }
     if unread.any(finding => finding.path == above.name) {
       return "but {above.name}/ can't be read"
