@@ -55,7 +55,7 @@ fn find_closest(
 
   var best: (matching.Rank, Size)? = none
   for (floor, index) in candidates.sorted() {
-    if best is some((rank, _)) and floor > rank.0 { break }
+    if best is some((rank, _)) and floor > rank.differences { break }
     rank = matching.closeness(header.joined(readings[index]), known, expected) else continue
     best = min(best else (rank, index), (rank, index))
   }

@@ -255,29 +255,38 @@ fn count_shared(ours: Map<Text, Int>, theirs: Map<Text, Int>) -> Int {
   shared
 }
 
-pub type Rank = (Size, Int, Int, Bool, Size)
-
-// The lowest rank wins. Of two references that could take in as many words, one may only do so by
-// stretching a blank over another comment, which its alignment leaves aside. That one loses.
-fn rank(found: Match, header: Header, references: [Reference], expected: [Text]) -> Rank {
-  reference = references[found.reference]
-  differences = found.alignment.differences()
-  (longest, taken) = if differences == 0 {
-    (longest_copy(header, reference), found.alignment.end - found.alignment.start)
-  } else {
-    (0, 0)
-  }
-
-  (differences, -longest, -taken, not expected.has(reference.name), found.reference)
+// How close a header is to a reference. The lowest wins, and the fields count in this order. It's
+// also compared between two readings of one header, which differ in size, so it counts the words
+// that are left aside and not those that are taken in.
+pub data Rank {
+  differences: Size,
+  fewest_aside: Int = 0,  // by any copy of the reference, if there are no differences
+  aside: Int = 0,         // by this copy, which stretches no blank over another comment
+  is_unexpected: Bool,
+  reference: Size,
 }
 
-// The rank of the closest reference, in a form that can be compared between two readings of one
-// header. Those differ in size, so it counts the words that are left aside.
+Rank is Ordered
+
+fn rank(found: Match, header: Header, references: [Reference], expected: [Text]) -> Rank {
+  reference = references[found.reference]
+  ranked = Rank {
+    differences: found.alignment.differences(),
+    is_unexpected: not expected.has(reference.name),
+    reference: found.reference,
+  }
+
+  if ranked.differences > 0 { return ranked }
+  Rank {
+    ..ranked,
+    fewest_aside: header.words.size - longest_copy(header, reference),
+    aside: header.words.size - (found.alignment.end - found.alignment.start),
+  }
+}
+
+// Returns the rank of the closest reference, if any is near enough.
 pub fn closeness(header: Header, references: [Reference], expected: [Text]) -> Rank? {
-  found = try closest(header, references, expected)
-  own = rank(found, header, references, expected)
-  size = if found.alignment.differences() == 0 { header.words.size } else { 0 }
-  (own.0, size + own.1, size + own.2, own.3, own.4)
+  rank(try closest(header, references, expected), header, references, expected)
 }
 
 // No reference that's near has fewer differences than this. Returns none if none can be near.
