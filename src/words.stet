@@ -145,29 +145,33 @@ pub fn Word.ends_sentence(self) -> Bool {
   @trail.has('.') and not @trail.has(',') and not is_abbreviation
 }
 
-fn Word.ends_with_digit(self) -> Bool { @text[@text.size - 1].is_digit() }
-
 pub fn split(text: Str, first_line: Int = 1) -> List<Word> {
+  var words = runs_of_letters(text, first_line)
+  for at in 0..words.size {
+    words[at].take_plus()
+    words[at].key = key_of(words[at].text)
+    if at > 0 { words[at].settle_hyphen_after(words[at - 1]) }
+  }
+
+  mark_addresses(edit words)
+  words
+}
+
+// Returns the words with the punctuation that touches them. They have no keys yet.
+fn runs_of_letters(text: Str, first_line: Int) -> List<Word> {
   var words = List<Word>(), line = first_line, lead = ""
   var previous = CharKind.space
-  var is_attached = false  // whether there's been a word since the last space
+  var is_joined = false  // whether there's been a word since the last space
   for c in text.chars {
-    // "GPLv2+" is another license than "GPLv2", so this plus sign is the last letter of its word.
-    if c == '+' and previous is :letter and words[words.size - 1].ends_with_digit() {
-      words[words.size - 1].text.push('+')
-      previous = :punctuation
-      continue
-    }
-
     kind = kind_of(c)
     match kind {
       :invisible => continue
       :space => {
         if c == '\n' { line += 1 }
-        is_attached = false
+        is_joined = false
         lead.clear()
       }
-      :punctuation => if is_attached {
+      :punctuation => if is_joined {
         words[words.size - 1].trail.push_char(c)
       } else {
         lead.push_char(c)
@@ -178,18 +182,8 @@ pub fn split(text: Str, first_line: Int = 1) -> List<Word> {
       }
       :letter | :alone => {
         if kind is :alone or previous is not :letter {
-          // Some editors wrap after a hyphen, which mustn't change the word that comes next.
-          var is_joined = is_attached
-          if words.last() is some(last) and not last.trail.is_empty() {
-            marks = if is_attached { last.trail[..] } else { last.punctuation() }
-            if after_last_hyphen(marks) is some(rest) {
-              if is_attached { lead = rest }
-              is_joined = is_attached or rest.is_empty()
-            }
-          }
-
           words.push(Word { text: "", key: "", line, lead: replace(edit lead, ""), is_joined })
-          is_attached = true
+          is_joined = true
         }
 
         words[words.size - 1].text.push_char(c)
@@ -199,25 +193,23 @@ pub fn split(text: Str, first_line: Int = 1) -> List<Word> {
     previous = kind
   }
 
-  for edit word in words { word.key = key_of(word.text) }
-  mark_addresses(edit words)
   words
 }
 
-// Splits the text of a comment, without a tag that begins it.
-pub fn split_comment(text: Str, first_line: Int = 1) -> List<Word> {
-  var found = split(text, first_line)
-  if found.first() is some(first) and is_keep_tag(first) {
-    tag = found.remove(0)
-    if not found.is_empty() { found[0].follows_license_tag = tag.key == "license" }
-  }
-
-  found
+// "GPLv2+" is another license than "GPLv2", so a plus after a digit is the last letter of its word.
+fn Word.take_plus(edit self) {
+  if not @trail.starts_with("+") or not @text[@text.size - 1].is_digit() { return }
+  @text.push('+')
+  @trail = copy @trail[1..]
 }
 
-// These tags belong to the comment's marks: they tell a minifier to keep it.
-fn is_keep_tag(word: Word) -> Bool {
-  word.lead.ends_with("@") and word.key is "license" | "preserve"
+// Some editors wrap after a hyphen, so the next word is read alike with a space there or without.
+fn Word.settle_hyphen_after(edit self, before: Word) {
+  if @is_joined {
+    if after_last_hyphen(before.trail) is some(marks) { @lead = marks }
+  } else {
+    @is_joined = after_last_hyphen(before.punctuation()) == ""
+  }
 }
 
 fn after_last_hyphen(marks: Str) -> Str? {
@@ -270,6 +262,22 @@ fn is_email_address(words: [Word]) -> Bool {
 }
 
 fn has_address_sign(word: Word) -> Bool { word.trail == "@" or word.trail == "://" }
+
+// Splits the text of a comment, without a tag that begins it.
+pub fn split_comment(text: Str, first_line: Int = 1) -> List<Word> {
+  var found = split(text, first_line)
+  if found.first() is some(first) and is_keep_tag(first) {
+    tag = found.remove(0)
+    if not found.is_empty() { found[0].follows_license_tag = tag.key == "license" }
+  }
+
+  found
+}
+
+// These tags belong to the comment's marks: they tell a minifier to keep it.
+fn is_keep_tag(word: Word) -> Bool {
+  word.lead.ends_with("@") and word.key is "license" | "preserve"
+}
 
 pub fn keys(words: [Word]) -> List<Text> { words.map(word => word.key) }
 
