@@ -38,13 +38,10 @@ fn judge_header(header: Header, references: [Reference], expected: [Text]) -> Ju
 
   // A reference that has "Copy-right" keeps those parts apart, which mustn't hide the holder.
   found = judgment.holders + holders.find(mended.words, [], [])
-  known = Set.of(found.flat_map(name => name.map(place_of)))
-  hidden = plain_holders(header).filter(name => not known.has(place_of(name[0])))
+  known = Set.of(found.flat_map(name => name.map(Word.place)))
+  hidden = plain_holders(header).filter(name => not known.has(name[0].place()))
   Judgment { ..judgment, holders: judgment.holders + hidden }
 }
-
-// A word's line and first part, which are the same however its parts are joined.
-fn place_of(word: Word) -> (Int, Text) { (word.line, word.text.cut('-').0) }
 
 // Returns whether nothing in the comments speaks of terms or of a holder. `judgment` is theirs.
 pub fn Comments.are_bare(self, judgment: Judgment) -> Bool {

@@ -5,17 +5,21 @@ import unicode
 
 // A run of letters and digits, or several that are the parts of a broken word.
 pub data Word {
-  text: Text,                // as it was written, with a "-" at each break
-  key: Text,                 // what's compared, which ignores case
-  line: Int,                 // where it begins
-  line_breaks: Int = 0,      // between its parts
-  lead: Text = "",           // the punctuation between the last space or hyphen and the word
-  trail: Text = "",          // the punctuation from the word to the next word or space
-  is_joined: Bool = false,   // whether it's attached to the word before, as in "non-free"
-  is_address: Bool = false,  // whether it's part of a web or e-mail address
+  text: Text,                   // as it was written, with a "-" at each break
+  key: Text,                    // what's compared, which ignores case
+  line: Int,                    // where it begins
+  broken: Box<Broken>? = none,  // only if it has several parts
+  lead: Text = "",              // the punctuation between the last space or hyphen and the word
+  trail: Text = "",             // the punctuation from the word to the next word or space
+  is_joined: Bool = false,      // whether it's attached to the word before, as in "non-free"
+  is_address: Bool = false,     // whether it's part of a web or e-mail address
   is_email: Bool = false,
   follows_license_tag: Bool = false,  // whether an "@license" was stripped from ahead of it
 }
+
+// What a broken word remembers of its parts.
+pub data Broken { parts: List<Spelling>, last_line: Int }
+pub data Spelling { text: Text, key: Text }
 
 const box_edges = ascii_set("*#|%!'\"")
 const doubled_edges: List<Text> = ["//", "--", ";;", "::"]
@@ -41,7 +45,7 @@ const comment_marks = ascii_set("*#|%!'\"/-;:")
 // Returns whether something other than a comment's marks touches the word's start, as in "<name>".
 pub fn Word.has_opening(self) -> Bool { not @lead.trim_chars(comment_marks).is_empty() }
 
-pub fn Word.last_line(self) -> Int { @line + @line_breaks }
+pub fn Word.last_line(self) -> Int { @broken?.last_line else @line }
 
 // Returns whether this may be the rest of a word that was broken after `before`, whether or not
 // a line ends there. The hyphen may also be a real one, as in "non-free".
@@ -53,16 +57,19 @@ pub fn Word.may_continue(self, before: Word) -> Bool {
     and not @needs_no_space()
 }
 
-// Returns the one word that the parts spell.
+// Returns the one word that these parts spell. None of them is broken itself.
 pub fn whole(parts: [Word]) -> Word {
   require not parts.is_empty()
 
+  if parts.size == 1 { return parts[0] }
+  last = parts[parts.size - 1]
+  spellings = parts.map(part => Spelling { text: part.text, key: part.key })
   Word {
     ..parts[0],
-    text: parts.map(part => part.text).join("-"),
-    key: keys(parts).join(""),
-    line_breaks: parts[parts.size - 1].last_line() - parts[0].line,
-    trail: parts[parts.size - 1].trail,
+    text: parts.map(part => part.text[..]).join("-"),
+    key: parts.map(part => part.key[..]).join(""),
+    broken: Box.of(Broken { parts: spellings, last_line: last.line }),
+    trail: last.trail,
   }
 }
 
@@ -79,15 +86,20 @@ pub spec fn is_reading(read: [Word], written: [Word], count: Int) -> Bool {
 
 // Takes a broken word apart again. Any other word is its own only part.
 pub fn Word.parts(self) -> List<Word> {
-  if not @text.has('-') { return [self] }
-  texts = @text.split('-').list()
-  List.filled_by(texts.size, at => Word {
+  spellings = @broken?.parts else return [self]
+  List.filled_by(spellings.size, at => Word {
     ..self,
-    text: texts[at],
-    key: key_of(texts[at]),
-    trail: if at + 1 < texts.size { "-" } else { @trail },
+    text: spellings[at].text,
+    key: spellings[at].key,
+    broken: none,
+    trail: if at + 1 < spellings.size { "-" } else { @trail },
     is_joined: at > 0 or @is_joined,
   })
+}
+
+// The word's line and first part, which are the same however its parts are joined.
+pub fn Word.place(self) -> (Int, Text) {
+  (@line, if @broken is some(broken) { broken.parts[0].text } else { @text })
 }
 
 type CharKind =
