@@ -2,69 +2,75 @@
 import ./references { Part, Reference }
 import ./words { Word }
 
-// What tells one change from another, in any header. `reference` is a position in the list of
-// references. The change has `spot` of its parts ahead of it, and drops the next `missing_count`.
-// `added` has the keys of the words that it puts there.
-pub data Alteration { reference: Size, spot: Size, missing_count: Size, added: List<Text> }
+// Where a change is. `reference` is a position in the list of references. The change has `spot` of
+// its parts ahead of it, and drops the next `missing_count`.
+pub data Site { reference: Size, spot: Size, missing_count: Size }
 
-// An alteration whose added words keep the hyphens between their parts, as "cop-iers" does.
-// Each of those may be a break or a real hyphen.
-pub type Hyphenated = Alteration
+// What tells one change from another, in any header. `added` has the keys of the words that it puts
+// at its site.
+pub data Alteration { site: Site, added: List<Text> }
 
-// Returns none if there's no hyphen among `added`, which are the alteration's own words.
-pub fn Alteration.hyphenated(self, added: [Word]) -> Hyphenated? {
-  var keys = List<Text>()
+// A change that has hyphens among its added words. Each may be a break or a real hyphen, so it can
+// be read as several alterations. For "other cop-iers", `chains` is [["other"], ["cop", "iers"]].
+pub data Hyphenated { site: Site, chains: List<List<Text>> }
+
+// Returns none if there's no hyphen among the added words.
+pub fn hyphenated(site: Site, added: [Word]) -> Hyphenated? {
+  var chains = List<List<Text>>()
   for at, word in added {
-    key = words.keys(word.parts()).join("-")
+    keys = words.keys(word.parts())
     if at > 0 and word.may_continue(added[at - 1]) {
-      keys[keys.size - 1].add("-{key}")
+      chains[chains.size - 1].append(keys)
     } else {
-      keys.push(key)
+      chains.push(keys)
     }
   }
 
-  if keys == @added { none } else { Alteration { ..self, added: keys } }
+  if chains.all(chain => chain.size == 1) { none } else { Hyphenated { site, chains } }
 }
 
 // Returns whether `other` is the same, once each hyphen is either closed up or made a space.
-pub fn can_be_read_as(written: Hyphenated, other: Alteration) -> Bool {
-  if Alteration { ..written, added: other.added } != other { return false }
-  wanted = other.added.join(" ")
-  var at = 0
-  for byte in written.added.join(" ").bytes {
-    if wanted.get(at) == (if byte == '-' { ' ' } else { byte }) {
-      at += 1
-    } else if byte != '-' {
-      return false
+pub fn Hyphenated.can_be_read_as(self, other: Alteration) -> Bool {
+  if @site != other.site { return false }
+  wanted = "{other.added.join(" ")} "
+  var rest = wanted[..]
+  for chain in @chains {
+    for part in chain {
+      rest = rest.trim_prefix(" ").strip_prefix(part) else return false
     }
+
+    rest = rest.strip_prefix(" ") else return false
   }
 
-  at == wanted.size
+  rest.is_empty()
 }
 
 // Takes each hyphen for a break.
-pub fn closed_up(written: Hyphenated) -> Alteration {
-  Alteration { ..written, added: written.added.map(key => key.replace("-", "")) }
+pub fn Hyphenated.closed_up(self) -> Alteration {
+  Alteration { site: @site, added: @chains.map(chain => chain.join("")) }
 }
 
-// Some alterations, to be looked up by a hyphenated one.
-pub type Index { by_letters: Map<Alteration, List<Alteration>> = Map() }
+// Some alterations, to be looked up by a hyphenated change. The key has their added words run
+// together.
+pub type Index { by_letters: Map<(Site, Text), List<Alteration>> = Map() }
 
 pub fn Index.new() -> Index { Index {} }
 
-fn Alteration.run_together(self) -> Alteration {
-  Alteration { ..self, added: [@added.join("").replace("-", "")] }
-}
+fn Alteration.letters(self) -> (Site, Text) { (@site, @added.join("")) }
 
 pub fn Index.add(edit self, alteration: Alteration) {
-  @by_letters.get_or_insert(alteration.run_together(), []).push_unique(alteration)
+  @by_letters.get_or_insert(alteration.letters(), []).push_unique(alteration)
+}
+
+pub fn Index.has(self, alteration: Alteration) -> Bool {
+  @by_letters.get(alteration.letters()) is some(alike) and alike.has(alteration)
 }
 
 pub fn Index.readings_of(self, written: Hyphenated) -> List<Alteration> {
-  claim every other in result { can_be_read_as(written, other) }
+  claim every other in result { written.can_be_read_as(other) }
 
-  alike = @by_letters.get(written.run_together()) else return []
-  alike.filter(other => can_be_read_as(written, other))
+  alike = @by_letters.get(written.closed_up().letters()) else return []
+  alike.filter(other => written.can_be_read_as(other))
 }
 
 // An entry's words. Those that it doesn't give are empty, as `after` is at the start.
@@ -94,9 +100,9 @@ pub fn describe(added: Str, missing: Str, after: Str) -> Text {
 }
 
 // Returns the change as an entry has it. `added` is how to spell its added words.
-pub fn write(alteration: Alteration, added: Str, reference: Reference) -> Text {
-  missing = reference.parts[alteration.spot..][..alteration.missing_count]
-  after = place_of(alteration.spot, reference)
+pub fn write(site: Site, added: Str, reference: Reference) -> Text {
+  missing = reference.parts[site.spot..][..site.missing_count]
+  after = place_of(site.spot, reference)
   describe(
     quotable(added),
     quotable(references.phrase(missing)),

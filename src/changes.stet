@@ -1,6 +1,6 @@
 // Turns the differences of an alignment into the changes that are shown and accepted.
 import ./alignment { Step }
-import ./alterations { Alteration, Hyphenated }
+import ./alterations { Alteration, Hyphenated, Site }
 import ./references { Part }
 import ./words { Word }
 
@@ -52,8 +52,8 @@ spec fn is_run(alteration: Alteration, steps: [Step], first: Int, end: Int, foun
 
 spec fn has_words_of(alteration: Alteration, run: [Step], found: [Word]) -> Bool {
   added = run.filter(step => step.move is :added)
-  run.first()?.part == alteration.spot
-    and alteration.missing_count == run.count(step => step.move is :missing)
+  run.first()?.part == alteration.site.spot
+    and alteration.site.missing_count == run.count(step => step.move is :missing)
     and alteration.added.size == added.size
     and every at, step in added {
       found.get(step.start) is some(word) and word.key == alteration.added[at]
@@ -72,7 +72,7 @@ pub spec fn has_all_runs(
     if steps[at].is_difference() {
       any change in changes, first: Int, end: Int {
         first <= at < end
-          and change.alteration.reference == reference
+          and change.alteration.site.reference == reference
           and is_run(change.alteration, steps, first, end, found)
       }
     }
@@ -120,7 +120,7 @@ fn change_in_whole_words(
   proved require every step in steps[first..end] { step.is_difference() }
 
   claim every step in steps[first..end] { shows(result, step, parts, found) }
-  claim result.alteration.reference == reference
+  claim result.alteration.site.reference == reference
     and has_words_of(result.alteration, steps[first..end], found)
 
   change = change_of(steps[first..end], reference, parts, found, steps[0].start)
@@ -183,20 +183,14 @@ fn change_of(
   }
 
   claim if run.all(step => step.is_difference()) {
-    result.alteration.reference == reference and has_words_of(result.alteration, run, found)
+    result.alteration.site.reference == reference and has_words_of(result.alteration, run, found)
   }
 
   start = run[0].start
   added = run.filter(step => step.move is :added | :same).map(step => found[step.start])
   missing = run.filter(step => step.move is :missing | :same).map(step => parts[step.part].word)
   before = found[notice_start..start].last_items(context_words)
-  alteration = Alteration {
-    reference,
-    spot: run[0].part,
-    missing_count: missing.size,
-    added: words.keys(added),
-  }
-
+  site = Site { reference, spot: run[0].part, missing_count: missing.size }
   Change {
     line: added.first()?.line
       else before.last()?.last_line()
@@ -204,7 +198,7 @@ fn change_of(
     missing: words.phrase(missing),
     added: words.phrase(added),
     after: words.phrase(before),
-    alteration,
-    hyphenated: alteration.hyphenated(added),
+    alteration: Alteration { site, added: words.keys(added) },
+    hyphenated: alterations.hyphenated(site, added),
   }
 }

@@ -1,6 +1,6 @@
 // What the release manager expects in each folder.
 import glob
-import ./alterations { Alteration, BadWording }
+import ./alterations { Alteration, BadWording, Site }
 import ./references { BadReference, Reference }
 import ./tree_paths { is_inside, is_within }
 
@@ -126,12 +126,8 @@ fn parse_entry(text: Str, known: [Reference], line: Int) -> (Text, List<Subject>
     spot = reference.spot_after(wording.after) else continue
     has_place = true
     if not reference.has_at(wording.missing, spot) { continue }
-    named.push(Alteration {
-      reference: index,
-      spot,
-      missing_count: wording.missing.size,
-      added: wording.added,
-    })
+    site = Site { reference: index, spot, missing_count: wording.missing.size }
+    named.push(Alteration { site, added: wording.added })
   }
 
   if not has_place {

@@ -60,7 +60,7 @@ fn read_change(change: Str) -> Text {
   }
 
   [:change(read)] = policy.accepted.keys() else panic("expected one alteration")
-  "{read.spot} -{read.missing_count} +{read.added.join(" ")}"
+  "{read.site.spot} -{read.site.missing_count} +{read.added.join(" ")}"
 }
 
 test read_change {
@@ -113,16 +113,20 @@ test "a malformed entry is refused, with its line" {
   expect parse("folder . = MIT\naccept {mistake}", known()) fails BadPolicy { line: 2, .. }
 }
 
+fn missing_one(reference: Size, spot: Size) -> Alteration {
+  Alteration { site: Site { reference, spot, missing_count: 1 }, added: [] }
+}
+
 test "entries add up, and each applies to its own file or folder" {
   paths = [".", "./src/", "src/a.c", `a = "b": c`]
   text = paths.map(path => "accept {path} = Zlib: missing \"Use\" at the start").join("\n")
   policy = parse(text, known())
-  change = Alteration { reference: 1, spot: 0, missing_count: 1, added: [] }
+  change = missing_one(reference: 1, spot: 0)
   expect policy.lines_accepting(:change(change), "src/a.c") == [1, 2, 3]
   expect policy.lines_accepting(:change(change), "src/a.cc") == [1, 2]
   expect policy.lines_accepting(:change(change), each("src2/a.c", "lib/src/a.c", "sr")) == [1]
   expect policy.lines_accepting(:change(change), `a = "b": c/d`) == [1, 4]
-  expect policy.lines_accepting(:change(Alteration { ..change, reference: 0 }), "src/a.c") == []
+  expect policy.lines_accepting(:change(missing_one(reference: 0, spot: 0)), "src/a.c") == []
   expect policy.lines_accepting(:no_notice, "src/a.c") == []
 }
 
@@ -130,7 +134,6 @@ test "an entry applies to each reference of its name, at that one's own spot" {
   texts = ["Keep this list", "Keep nothing", "Please keep this list"]
   twins = texts.map(text => references.parse("MIT", text))
   policy = parse(`accept . = MIT: missing "list" after "this"`, twins)
-  first = Alteration { reference: 0, spot: 2, missing_count: 1, added: [] }
   expect policy.accepted.keys()
-    == [:change(first), :change(Alteration { ..first, reference: 2, spot: 3 })]
+    == [:change(missing_one(reference: 0, spot: 2)), :change(missing_one(reference: 2, spot: 3))]
 }

@@ -15,7 +15,7 @@ data Unmatched { change: Change, path: Text }
 pub fn lines(findings: [Finding], policy: Policy, known: [Reference]) -> List<Text> {
   var written = List<Text>()
   for group in grouped(unmatched_changes(findings, policy)) {
-    reference = known[group[0].change.alteration.reference]
+    reference = known[group[0].change.alteration.site.reference]
     change = write_change(group.map(each => each.change), reference)
     files = group.map(each => each.path)
     written.append(entry_lines(files, common_path(files), "{reference.name}: {change}"))
@@ -74,20 +74,18 @@ fn grouped(unmatched: [Unmatched]) -> List<List<Unmatched>> {
 // A hyphen is taken for a break, unless another file has the parts apart.
 fn reading_of(change: Change, unbroken: alterations.Index) -> Alteration {
   written = change.hyphenated else return change.alteration
-  unbroken.readings_of(written).first()
-    else unbroken.readings_of(change.alteration).first()
-    else alterations.closed_up(written)
+  if unbroken.readings_of(written).first() is some(reading) { return reading }
+  if unbroken.has(change.alteration) { change.alteration } else { written.closed_up() }
 }
 
 // Spells a group's change so that it matches in every file, however its words are broken there.
 fn write_change(group: [Change], reference: Reference) -> Text {
   first = group.first_where(change => change.hyphenated is none) else group[0]
-  written = first.hyphenated else return alterations.write(first.alteration, first.added, reference)
-  if group.all(change => change.hyphenated == written) {
-    return alterations.write(written, first.added, reference)
-  }
-
-  alterations.write(written, alterations.closed_up(written).added.join(" "), reference)
+  written =
+    first.hyphenated else return alterations.write(first.alteration.site, first.added, reference)
+  is_alike = group.all(change => change.hyphenated == written)
+  added = if is_alike { first.added } else { written.closed_up().added.join(" ") }
+  alterations.write(written.site, added, reference)
 }
 
 // Returns the bare files that no entry applies to, for each library that has a license file.

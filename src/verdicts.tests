@@ -1,4 +1,4 @@
-import ./alterations { Alteration }
+import ./alterations { Alteration, Hyphenated, Site }
 import ./samples
 
 fn verdict_of(source: Str, known: [Reference] = samples.all()) -> Verdict {
@@ -23,7 +23,10 @@ test "each verdict" {
         missing: `{year}`,
         added: "",
         after: "Copyright (c)",
-        alteration: Alteration { reference: 3, spot: 2, missing_count: 1, added: [] },
+        alteration: Alteration {
+          site: Site { reference: 3, spot: 2, missing_count: 1 },
+          added: [],
+        },
       },
       Change {
         line: 3,
@@ -31,9 +34,7 @@ test "each verdict" {
         added: "for a fee",
         after: "Permission is hereby granted",
         alteration: Alteration {
-          reference: 3,
-          spot: 8,
-          missing_count: 3,
+          site: Site { reference: 3, spot: 8, missing_count: 3 },
           added: ["for", "a", "fee"],
         },
       },
@@ -117,14 +118,11 @@ test "words ahead of a whole copyright line are shown as added, and nothing else
     expect verdict is :unrecognized(_)
   } else {
     added = words.keys(words.split(title))
-    alteration = Alteration { reference: 0, spot: 0, missing_count: 0, added }
-    with_hyphens = added.join(" ").replace("big shop", "big-shop").words().map(key => "{key}")
-    hyphenated = if parts.has(:address) {
-      Alteration { ..alteration, added: with_hyphens }
-    } else {
-      none
-    }
-
+    site = Site { reference: 0, spot: 0, missing_count: 0 }
+    alteration = Alteration { site, added }
+    with_hyphens = added.join(" ").replace("big shop", "big-shop")
+    chains = with_hyphens.words().map(chain => chain.split('-').map(key => "{key}"))
+    hyphenated = if parts.has(:address) { Hyphenated { site, chains } } else { none }
     change = Change { line: 1, missing: "", added: title, after: "", alteration, hyphenated }
     expect verdict == :altered("MIT", [change])
   }
