@@ -1,10 +1,8 @@
 // Finds the copyright holders that a header names.
-part name_ends
-
-import ./alignment { Step }
-import ./blanks { Blank }
+import ./blanks
+import ./lineups { Fill, Lineup }
+import ./name_ends
 import ./names
-import ./references { Part }
 import ./signs
 import ./vocabulary
 import ./words { Word }
@@ -36,48 +34,70 @@ spec fn has_year_in(words: [Word], start: Int, end: Int) -> Bool {
   }
 }
 
-pub spec fn has_signed_names(names: [Name], words: [Word]) -> Bool {
+pub spec fn has_signed_names(found: [Name], words: [Word]) -> Bool {
   every at in 0..words.size, sign in 0..at {
     if is_signed_name(words, sign, at) {
-      any name in names { name[0] == words[at] }
+      any name in found { name[0] == words[at] }
     }
   }
 }
 
-spec fn is_accounted_for(names: [Name], words: [Word], at: Int) -> Bool {
-  is_lead_in(words, at) or words.get(at) is some(word) and any name in names { name.has(word) }
+spec fn is_accounted_for(found: [Name], words: [Word], at: Int) -> Bool {
+  is_lead_in(words, at) or words.get(at) is some(word) and any name in found { name.has(word) }
 }
 
 // Returns whether the names have all the words in the holders' blanks, other than years and the
 // like.
-pub spec fn has_filled_names(names: [Name], words: [Word], steps: [Step], parts: [Part]) -> Bool {
-  every step in steps {
-    if fills_holder(step, parts) {
-      every at in step.start..min(step.end, words.size) { is_accounted_for(names, words, at) }
+pub spec fn has_filled_names(found: [Name], lineup: Lineup) -> Bool {
+  every step in lineup.steps {
+    if lineup.fills_holder(step) {
+      every at in step.start..min(step.end, lineup.words.size) {
+        is_accounted_for(found, lineup.words, at)
+      }
     }
   }
 }
 
-spec fn fills_holder(step: Step, parts: [Part]) -> Bool {
-  step.move is :filled and parts.get(step.part) is some(part) and part.blank is some(:holder)
+// Returns the names in the header's copyright lines, and in the {holder} blanks that it fills.
+pub fn find(lineup: Lineup) -> List<Name> {
+  claim has_signed_names(result, lineup.words)
+  claim if not lineup.steps.any(step => step.is_difference()) { has_filled_names(result, lineup) }
+
+  scan(lineup.words, lineup, lineup.holder_fills())
 }
 
-// Returns the names in the {holder} blanks that `steps` fill, and those in any other copyright
-// line. With no steps, as for a header that's unrecognized, it still finds the latter. A blank that
-// comes right after a difference only counts if it `trusts_blanks`.
-pub fn find(
-  words: [Word],
-  steps: [Step],
-  parts: [Part],
-  trusts_blanks: Bool = false,
-) -> List<Name> {
+// Returns the names in the header's copyright lines, each as long as its words allow.
+pub fn find_without_reference(words: [Word]) -> List<Name> {
   claim has_signed_names(result, words)
-  claim if not steps.any(step => step.is_difference()) {
-    has_filled_names(result, words, steps, parts)
+
+  scan(words, lineup: none, fills: [])
+}
+
+// Returns the further names in the {holder} blanks of an altered header, which `find` didn't list
+// among those `known` because they come right after a difference. A header that passes mustn't
+// hide them. With no sign ahead of them, or as a sample's "<name>", they're still no holders.
+pub fn find_doubtful(lineup: Lineup, known: [Name]) -> List<Name> {
+  fills = lineup.holder_fills()
+  has_doubt = fills.any(
+    fill => not fill.is_sure
+      and lineup.words[..fill.start].any(signs.is_sign_word)
+      and begins_undated_name(lineup.words, fill.start)
+  )
+  if not has_doubt { return [] }
+  scan(lineup.words, lineup, fills.map(fill => Fill { ..fill, is_sure: true }))
+    .filter(name => not known.any(other => other.has(name[0])))
+}
+
+// Any name in one of the sure `fills` is a holder's, and the `lineup` says where each name ends.
+fn scan(words: [Word], lineup: Lineup?, fills: [Fill]) -> List<Name> {
+  claim has_signed_names(result, words)
+  claim if fills.all(fill => fill.is_sure) {
+    every fill in fills, at in fill.start..min(fill.end, words.size) {
+      is_accounted_for(result, words, at)
+    }
   }
 
-  fills = holder_fills(steps, parts)
-  var names = List<Name>(), at = 0
+  var found = List<Name>(), at = 0
   var has_sign = false, has_year = false  // in the run of signs and years just before `at`
   var is_after_name = false  // whether that run comes right after a name
   var is_in_list = false  // whether a dated name has begun a list, as in "© 2019 Ann, 2020 Bo"
@@ -92,13 +112,13 @@ pub fn find(
 
     invariant every done in 0..at, sign in 0..done {
       if is_signed_name(words, sign, done) {
-        any name in names { name[0] == words[done] }
+        any name in found { name[0] == words[done] }
       }
     }
 
     invariant if fills.all(fill => fill.is_sure) {
       every fill in fills, done in fill.start..min(fill.end, at) {
-        is_accounted_for(names, words, done)
+        is_accounted_for(found, words, done)
       }
     }
 
@@ -114,8 +134,7 @@ pub fn find(
       is_introduced = if has_year {
         begins_name(words, at, has_year)
           and (has_sign
-            or goes_on_list(words, at, is_in_list, is_after_name)
-              and not resumes_terms(at, fills, steps))
+            or goes_on_list(words, at, is_in_list, is_after_name) and not resumes_terms(at, fills))
       } else {
         has_sign and begins_name(words, at, has_year)
           or begins_undated_name(words, at)
@@ -123,13 +142,18 @@ pub fn find(
             and (has_sign or follows_weak_sign(words, at))
       }
 
-      is_name = is_introduced or fill is some(blank) and (blank.is_sure or trusts_blanks)
+      is_name = is_introduced or fill is some(blank) and blank.is_sure
       if is_name {
-        start = at
-        limit = name_limit(words, start, fill, is_introduced, steps, parts)
-        at = name_end(words, start, limit) - 1
-        names.push(copy words[start..at + 1])
-        uncut_end = name_end(words, start, words.size)
+        name = name_ends.uncut(words, at)
+        end = if lineup is some(lined) {
+          name_ends.cut(name, lined, fill, is_introduced)
+        } else {
+          name.end
+        }
+
+        found.push(copy words[at..end])
+        at = end - 1
+        uncut_end = name.end
       }
 
       is_after_name = at < uncut_end
@@ -146,21 +170,7 @@ pub fn find(
     at += 1
   }
 
-  names
-}
-
-// Returns the further names in the {holder} blanks of an altered header, which `find` didn't list
-// among those `known` because they come right after a difference. A header that passes mustn't
-// hide them. With no sign ahead of them, or as a sample's "<name>", they're still no holders.
-pub fn find_doubtful(words: [Word], steps: [Step], parts: [Part], known: [Name]) -> List<Name> {
-  has_doubt = holder_fills(steps, parts).any(
-    fill => not fill.is_sure
-      and words[..fill.start].any(signs.is_sign_word)
-      and begins_undated_name(words, fill.start)
-  )
-  if not has_doubt { return [] }
-  find(words, steps, parts, trusts_blanks: true)
-    .filter(name => not known.any(other => other.has(name[0])))
+  found
 }
 
 // These may come between a sign and its name, as in "Copyright 2020 (C) by Ann Lee".
@@ -179,8 +189,8 @@ fn goes_on_list(words: [Word], at: Size, is_in_list: Bool, is_after_name: Bool) 
 
 // Returns whether the reference's words go on here, right after a holder's blank. Any years at the
 // end of that blank then belong to the name ahead of them.
-fn resumes_terms(at: Size, fills: [Fill], steps: [Step]) -> Bool {
-  fills.any(fill => fill.end == at) and steps.any(step => step.move is :same and step.start == at)
+fn resumes_terms(at: Size, fills: [Fill]) -> Bool {
+  fills.any(fill => fill.end == at and fill.meets_terms)
 }
 
 fn ends_list(word: Word) -> Bool {
@@ -199,32 +209,10 @@ fn follows_weak_sign(words: [Word], at: Size) -> Bool {
   sign = words.get(if has_by { at - 2 } else { at - 1 }) else return false
   if sign.key is not "copyright" | "copyrighted" or sign.is_address { return false }
   if sign.trail.has('.') or sign.trail.has(',') { return false }
-  name = words[at..name_end(words, at, words.size)]
+  name = words[at..name_ends.uncut(words, at).end]
   first = if name[0].key == "the" and name.size > 1 { name[1] } else { name[0] }
   if vocabulary.follows_copyright_in_prose(first) or signs.is_sign_word(first) { return false }
   first.has_capital() or sign.has_capital() and name.any(vocabulary.names_a_group)
-}
-
-// The words in a holder's blank. One that comes right after a difference isn't sure to be a name.
-// It may be a description, in a header that has no copyright line.
-data Fill { start: Size, end: Size, is_sure: Bool }
-
-fn holder_fills(steps: [Step], parts: [Part]) -> List<Fill> {
-  claim steps.any(step => step.is_difference()) or result.all(fill => fill.is_sure)
-  claim every step in steps {
-    if fills_holder(step, parts) {
-      any fill in result { fill.start == step.start and fill.end == step.end }
-    }
-  }
-
-  var fills = List<Fill>()
-  for at, step in steps {
-    if step.move is not :filled or parts[step.part].blank is not some(:holder) { continue }
-    is_sure = at == 0 or not steps[at - 1].is_difference()
-    fills.push(Fill { start: step.start, end: step.end, is_sure })
-  }
-
-  fills
 }
 
 // Takes a name in lower case too, as in "© npm, Inc.", but not a sample's "<name>" or "yyyy".

@@ -1,8 +1,9 @@
 import ./alignment { Bounds }
+import ./references
 
-fn shown(names: [Name]) -> Text { names.map(name => words.phrase(name)).join(" | ") }
+fn shown(found: [Name]) -> Text { found.map(name => words.phrase(name)).join(" | ") }
 
-fn with_no_reference(header: Str) -> Text { shown(find(words.split(header), [], [])) }
+fn with_no_reference(header: Str) -> Text { shown(find_without_reference(words.split(header))) }
 
 test with_no_reference {
   "Copyright 2020 Acme, Inc. All rights reserved."               => "Acme, Inc"
@@ -33,7 +34,7 @@ fn with_reference(reference: Str, header: Str) -> Text {
   parsed = references.parse("R", reference)
   found = words.split(header)
   steps = alignment.align(parsed, found, Bounds { starts: [0], ends: [found.size] }).steps
-  shown(find(found, steps, parsed.parts))
+  shown(find(Lineup { words: found, steps, parts: parsed.parts }))
 }
 
 test with_reference {

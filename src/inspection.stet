@@ -37,7 +37,7 @@ fn judge_header(header: Header, references: [Reference], expected: [Text]) -> Ju
   if not hyphens.has_broken_keyword(header) { return judgment }
 
   // A reference that has "Copy-right" keeps those parts apart, which mustn't hide the holder.
-  found = judgment.holders + holders.find(mended.words, [], [])
+  found = judgment.holders + holders.find_without_reference(mended.words)
   known = Set.of(found.flat_map(name => name.map(Word.place)))
   hidden = plain_holders(header).filter(name => not known.has(name[0].place()))
   Judgment { ..judgment, holders: judgment.holders + hidden }
@@ -95,4 +95,6 @@ fn has_license_tag(found: [Word]) -> Bool {
 // The header's words, as they're read with no references.
 fn plain_words(header: Header) -> List<Word> { hyphens.mend(header, [], []).words }
 
-fn plain_holders(header: Header) -> List<holders.Name> { holders.find(plain_words(header), [], []) }
+fn plain_holders(header: Header) -> List<holders.Name> {
+  holders.find_without_reference(plain_words(header))
+}

@@ -3,6 +3,7 @@ import ./alignment { Alignment }
 import ./changes { Change, changes_in, has_all_runs, shows_all }
 import ./headers { Header }
 import ./holders
+import ./lineups { Lineup }
 import ./matching
 import ./references { Reference }
 import ./words
@@ -94,14 +95,21 @@ pub fn judge(header: Header, references: [Reference], expected: [Text]) -> Judgm
       reference.name == license
         and matching.is_notice(found, header, reference)
         and found.differences() == 0
-        and holders.has_filled_names(result.holders, header.words, found.steps, reference.parts)
+        and holders.has_filled_names(result.holders, Lineup {
+          words: header.words,
+          steps: found.steps,
+          parts: reference.parts,
+        })
     }
   }
 
   if header.words.is_empty() { return Judgment { verdict: :missing, holders: [] } }
   found = matching.closest(header, references, expected) else {
     opening = words.phrase(header.words.first_items(opening_words))
-    return Judgment { verdict: :unrecognized(opening), holders: holders.find(header.words, [], []) }
+    return Judgment {
+      verdict: :unrecognized(opening),
+      holders: holders.find_without_reference(header.words),
+    }
   }
 
   reference = references[found.reference]
@@ -118,8 +126,9 @@ pub fn judge(header: Header, references: [Reference], expected: [Text]) -> Judgm
     :wrong_license(reference.name)
   }
 
-  names = holders.find(header.words, steps, reference.parts)
-  doubtful_holders = holders.find_doubtful(header.words, steps, reference.parts, names)
+  lineup = Lineup { words: header.words, steps, parts: reference.parts }
+  names = holders.find(lineup)
+  doubtful_holders = holders.find_doubtful(lineup, names)
   Judgment { verdict, holders: names, doubtful_holders }
 }
 
