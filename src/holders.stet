@@ -97,19 +97,8 @@ fn scan(words: [Word], lineup: Lineup?, fills: [Fill]) -> List<Name> {
     }
   }
 
-  var found = List<Name>(), at = 0
-  var has_sign = false, has_year = false  // in the run of signs and years just before `at`
-  var is_after_name = false  // whether that run comes right after a name
-  var is_in_list = false  // whether a dated name has begun a list, as in "© 2019 Ann, 2020 Bo"
-  var uncut_end = 0  // of the last name, if no reference ended it, as that mustn't end its list
+  var found = List<Name>(), list = HolderList {}, at = 0
   while at < words.size {
-    invariant every sign in 0..at {
-      if signs.introduces_holders(words, sign)
-          and every between in sign..at { is_lead_in(words, between) } {
-        has_sign and (has_year or not has_year_in(words, sign, at))
-      }
-    }
-
     invariant every done in 0..at, sign in 0..done {
       if is_signed_name(words, sign, done) {
         any name in found { name[0] == words[done] }
@@ -122,75 +111,103 @@ fn scan(words: [Word], lineup: Lineup?, fills: [Fill]) -> List<Name> {
       }
     }
 
-    if signs.introduces_holders(words, at) {
-      has_sign = true
-    } else if years.is_year(words, at) {
-      has_year = true
-      if words[at].trail.has('.') { is_in_list = false }
-    } else if not is_filler(words[at]) {
-      fill = fills.first_where(fill => fill.start <= at < fill.end)
-
-      // These count in a reference's own words too, since it may write the holder's line out.
-      is_introduced = if has_year {
-        begins_name(words, at, has_year)
-          and (has_sign
-            or goes_on_list(words, at, is_in_list, is_after_name) and not resumes_terms(at, fills))
-      } else {
-        has_sign and begins_name(words, at, has_year)
-          or begins_undated_name(words, at)
-            and not follows_mentioned_sign(words, at)
-            and (has_sign or follows_weak_sign(words, at))
-      }
-
-      is_name = is_introduced or fill is some(blank) and blank.is_sure
-      if is_name {
-        name = name_ends.uncut(words, at)
-        end = if lineup is some(lined) {
-          name_ends.cut(name, lined, fill, is_introduced)
-        } else {
-          name.end
-        }
-
-        found.push(copy words[at..end])
-        at = end - 1
-        uncut_end = name.end
-      }
-
-      is_after_name = at < uncut_end
-      is_in_list = if is_after_name {
-        is_in_list or has_year
-      } else {
-        is_in_list and not ends_list(words[at])
-      }
-
-      has_sign = false
-      has_year = false
+    lead_in = lead_in_from(words, at) else break
+    start = lead_in.end
+    fill = fills.first_where(fill => fill.start <= start < fill.end)
+    is_introduced = introduces_name(words, lead_in, list, fills)
+    at = start + 1
+    if is_introduced or fill is some(blank) and blank.is_sure {
+      name = name_ends.uncut(words, start)
+      at = lineup.map(lined => name_ends.cut(name, lined, fill, is_introduced)) else name.end
+      found.push(copy words[start..at])
+      list.name_end = name.end
     }
 
-    at += 1
+    list.pass(words, lead_in)
   }
 
   found
 }
 
+// The signs, years and fillers from `start` up to `end`, where a name may begin. There may be none.
+data LeadIn {
+  start: Size,
+  end: Size,
+  has_sign: Bool = false,
+  has_year: Bool = false,
+  has_full_stop: Bool = false,  // after a year
+}
+
+// Returns none if there are only such words left.
+fn lead_in_from(words: [Word], start: Size) -> LeadIn? {
+  var lead_in = LeadIn { start, end: start }
+  for at in start..words.size {
+    if signs.introduces_holders(words, at) {
+      lead_in.has_sign = true
+    } else if years.is_year(words, at) {
+      lead_in.has_year = true
+      if words[at].trail.has('.') { lead_in.has_full_stop = true }
+    } else if not is_filler(words[at]) {
+      return LeadIn { ..lead_in, end: at }
+    }
+  }
+
+  none
+}
+
 // These may come between a sign and its name, as in "Copyright 2020 (C) by Ann Lee".
 fn is_filler(word: Word) -> Bool { word.key == "by" or word.is_circled_c() }
 
-// Returns whether the word at `at`, which follows a year, may be the next holder of a list.
-fn goes_on_list(words: [Word], at: Size, is_in_list: Bool, is_after_name: Bool) -> Bool {
-  if is_in_list and is_after_name { return true }
+// Returns whether a holder's name comes after the lead-in. That counts in a reference's own words
+// too, since it may write the holder's line out.
+fn introduces_name(words: [Word], lead_in: LeadIn, list: HolderList, fills: [Fill]) -> Bool {
+  at = lead_in.end
+  if lead_in.has_year {
+    // Years at the end of a holder's blank belong to the name ahead of them, and not to the terms.
+    return begins_dated_name(words, at)
+      and (lead_in.has_sign
+        or list.goes_on(words, lead_in)
+          and not fills.any(fill => fill.end == at and fill.meets_terms))
+  }
+
+  // A word in lower case is less sure, as in a license's own "Copyright (C) <year> <name>".
+  if lead_in.has_sign and names.can_begin_holder(words, at) and not words[at].is_lower_case() {
+    return true
+  }
+
+  begins_undated_name(words, at)
+    and not follows_mentioned_sign(words, at)
+    and (lead_in.has_sign or follows_weak_sign(words, at))
+}
+
+// One sign may serve several holders, as in "© 2019 Ann, 2020 Bo".
+data HolderList {
+  is_open: Bool = false,  // whether a dated name has begun a list, and nothing has ended it
+  name_end: Size = 0,     // of the last name, uncut, since a reference mustn't end its list
+}
+
+fn HolderList.reaches(self, lead_in: LeadIn) -> Bool { @is_open and not lead_in.has_full_stop }
+
+// Returns whether the word after the lead-in, which has years but no sign, may be the next holder.
+fn HolderList.goes_on(self, words: [Word], lead_in: LeadIn) -> Bool {
+  is_after_name = 0 < lead_in.start <= @name_end
+  if @reaches(lead_in) and is_after_name { return true }
 
   // The list either had a remark, as in "© 2019 Ann (the parser) 2020 Bo", or has its years last,
   // as in "© Ann 2019, Bo 2020".
+  at = lead_in.end
   words[at].has_capital()
     and blanks.can_begin(:name, words, at)
-    and (is_in_list or is_after_name and words[at - 1].trail.has(','))
+    and (@reaches(lead_in) or is_after_name and words[at - 1].trail.has(','))
 }
 
-// Returns whether the reference's words go on here, right after a holder's blank. Any years at the
-// end of that blank then belong to the name ahead of them.
-fn resumes_terms(at: Size, fills: [Fill]) -> Bool {
-  fills.any(fill => fill.end == at and fill.meets_terms)
+// Moves on past the lead-in, and the name or other word that comes after it.
+fn HolderList.pass(edit self, words: [Word], lead_in: LeadIn) {
+  @is_open = if lead_in.end < @name_end {
+    @reaches(lead_in) or lead_in.has_year
+  } else {
+    @reaches(lead_in) and not ends_list(words[lead_in.end])
+  }
 }
 
 fn ends_list(word: Word) -> Bool {
@@ -221,12 +238,7 @@ fn begins_undated_name(words: [Word], at: Size) -> Bool {
   names.can_begin_holder(words, at) and not word.has_opening() and not word.key.ends_with("yy")
 }
 
-// Without a year, this may be a license's own sample, such as "Copyright (C) <year> <name>".
-fn begins_name(words: [Word], at: Size, has_year: Bool) -> Bool {
-  if not has_year {
-    return names.can_begin_holder(words, at) and not words[at].is_lower_case()
-  }
-
+fn begins_dated_name(words: [Word], at: Size) -> Bool {
   // The second case is a name like "No Starch Press", which no blank would take.
   blanks.can_begin(:name, words, at)
     or at + 1 < words.size
