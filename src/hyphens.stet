@@ -34,6 +34,9 @@ pub fn mend(take header: Header, known: [Reference], expected: [Text]) -> Header
   header.joined(readings[best])
 }
 
+// Returns the header's words, with only those joined that are known even with no references.
+pub fn words_without_references(header: Header) -> List<Word> { mend(header, [], []).words }
+
 // Returns whether some parts spell a word that's known even with no references.
 pub fn has_broken_keyword(header: Header) -> Bool {
   join_known(header.words, chains_in(header.words), []).has(true)

@@ -160,7 +160,7 @@ test "a holder is found after a broken sign, and their name keeps its hyphen" wi
 }
 
 fn verdict_of(text: Str, known: [Reference], expected: [Text]) -> Verdict {
-  samples.judge_license_file(text, known, expected).verdict
+  samples.inspect_license_file(text, known, expected).verdict
 }
 
 test "of two references that spell a word differently, the rest of the header decides" {
@@ -388,15 +388,15 @@ type Pieces = List<(Piece, Sequel, Wrap)> where 1 <= it.size <= 4
 fn inspected(text: Str) -> Text {
   known = [references.parse("Tiny", sample_tree.tiny_reference)]
   comments = inspection.Comments { top: headers.scan_top("/* {text} */", [:slash_star]).found }
-  judgment = comments.judge(known, ["Tiny"])
-  verdict = match judgment.verdict {
+  found = comments.inspect(known, ["Tiny"])
+  verdict = match found.verdict {
     :altered(_, changes) => "{changes.map(change => (change.alteration, change.hyphenated))}"
     :unrecognized(_) => "unrecognized"
     other => "{other}"
   }
 
-  names = judgment.holders.map(name => words.keys(name).join(" "))
-  "{verdict} {names} {comments.are_bare(judgment)}"
+  names = found.holders.sure.map(name => words.keys(name).join(" "))
+  "{verdict} {names} {comments.are_bare(found)}"
 }
 
 test "whether a line, a space or nothing follows a hyphen changes no verdict, change or holder" (

@@ -1,11 +1,15 @@
 // Chooses a file's header among its comments, and judges it.
+import ./alignment { Alignment }
+import ./file_holders { Holders }
 import ./headers { Header }
 import ./holders
 import ./hyphens
+import ./judged_headers { JudgedHeader }
+import ./lineups { Lineup }
 import ./matching
 import ./references { Reference }
 import ./signs
-import ./verdicts { Judgment }
+import ./verdicts { Verdict }
 import ./vocabulary
 import ./words { Word }
 
@@ -13,52 +17,82 @@ import ./words { Word }
 // `top` has no notice.
 pub data Comments { top: Header, runs: List<Header> = [] }
 
-pub fn Comments.judge(self, references: [Reference], expected: [Text]) -> Judgment {
+pub data Inspection { verdict: Verdict, holders: Holders }
+
+pub fn Comments.inspect(self, references: [Reference], expected: [Text]) -> Inspection {
   // The verdict and the holders are those of the top comments, or of a notice that's below them.
   claim any header: Header {
-    own = verdicts.judge(hyphens.mend(header, references, expected), references, expected)
     (header == @top or lacks_notice(@top) and @runs.has(header) and is_lower_notice(header))
-      and result.verdict == own.verdict
-      and every name in own.holders { result.holders.has(name) }
+      and is_inspection_of(result, header, references, expected)
   }
 
-  top = judge_header(@top, references, expected)
-  lower = @runs.first_where(is_lower_notice) else return top
-  if not lacks_notice(@top) { return top }
-  if top.holders.is_empty() { return judge_header(lower, references, expected) }
+  top = JudgedHeader(@top, references, expected)
+  lower = @lower_notice()
 
-  // Only a reference's blank found a holder at the top, and that mustn't excuse the lower ones.
-  Judgment { ..top, holders: top.holders + plain_holders(lower) }
+  // Top comments that lack a notice still stay the header if a reference's blank finds a holder.
+  if lower is some(notice) and file_holders.in_header(top).is_empty() {
+    return inspection_of(JudgedHeader(notice, references, expected), lower_notice: none)
+  }
+
+  inspection_of(top, lower)
 }
 
-fn judge_header(header: Header, references: [Reference], expected: [Text]) -> Judgment {
+// Returns whether the verdict is the header's, and all of the header's holders are there. Whatever
+// the verdict, a name after a copyright sign is one. And no name gets through in a holder's blank
+// of a header that passes.
+spec fn is_inspection_of(
+  found: Inspection,
+  header: Header,
+  references: [Reference],
+  expected: [Text],
+) -> Bool {
   mended = hyphens.mend(header, references, expected)
-  judgment = verdicts.judge(mended, references, expected)
-  if not hyphens.has_broken_keyword(header) { return judgment }
-
-  // A reference that has "Copy-right" keeps those parts apart, which mustn't hide the holder.
-  found = judgment.holders + holders.find_without_reference(mended.words)
-  known = Set.of(found.flat_map(name => name.map(Word.place)))
-  hidden = plain_holders(header).filter(name => not known.has(name[0].place()))
-  Judgment { ..judgment, holders: judgment.holders + hidden }
+  own = file_holders.in_header(JudgedHeader(header, references, expected))
+  found.verdict == verdicts.judge(mended, references, expected).verdict
+    and (every name in own { found.holders.sure.has(name) })
+    and holders.has_signed_names(own, mended.words)
+    and if found.verdict is :exact(license) {
+      any reference in references, copied: Alignment {
+        lineup = Lineup { words: mended.words, steps: copied.steps, parts: reference.parts }
+        reference.name == license
+          and matching.is_notice(copied, mended, reference)
+          and copied.differences() == 0
+          and holders.has_filled_names(own, lineup)
+      }
+    }
 }
 
-// Returns whether nothing in the comments speaks of terms or of a holder. `judgment` is theirs.
-pub fn Comments.are_bare(self, judgment: Judgment) -> Bool {
+fn inspection_of(take header: JudgedHeader, lower_notice: Header?) -> Inspection {
+  found = file_holders.gather(header, lower_notice)
+  Inspection { verdict: take header.judgment.verdict, holders: found }
+}
+
+// Returns the first notice below the top comments, if they lack one.
+fn Comments.lower_notice(self) -> read Header? {
+  lower = try @runs.first_where(is_lower_notice)
+  if lacks_notice(@top) { lower } else { none }
+}
+
+// Returns whether nothing in the comments speaks of terms or of a holder. `inspected` is theirs.
+pub fn Comments.are_bare(self, inspected: Inspection) -> Bool {
   claim if result {
-    judgment.holders.is_empty() and every at, word in @top.words {
+    inspected.holders.sure.is_empty() and every at, word in @top.words {
       not vocabulary.is_legal_word(word) and not signs.is_copyright_sign(@top.words, at)
     }
   }
 
   claim if result {
-    every run in @runs { not is_lower_notice(run) and plain_holders(run).is_empty() }
+    every run in @runs {
+      not is_lower_notice(run) and file_holders.without_references(run).is_empty()
+    }
   }
 
-  judgment.verdict is :missing | :unrecognized(_)
-    and judgment.holders.is_empty()
+  inspected.verdict is :missing | :unrecognized(_)
+    and inspected.holders.sure.is_empty()
     and lacks_notice(@top)
-    and @runs.all(run => not is_lower_notice(run) and plain_holders(run).is_empty())
+    and @runs.all(
+      run => not is_lower_notice(run) and file_holders.without_references(run).is_empty()
+    )
 }
 
 // Returns whether the header has no legal word, broken or not, and names no holder by itself.
@@ -68,8 +102,8 @@ pub fn lacks_notice(header: Header) -> Bool {
   }
 
   not has_notice_mark(header.words)
-    and not has_notice_mark(plain_words(header))
-    and plain_holders(header).is_empty()
+    and not has_notice_mark(hyphens.words_without_references(header))
+    and file_holders.without_references(header).is_empty()
 }
 
 fn has_notice_mark(found: [Word]) -> Bool {
@@ -77,7 +111,7 @@ fn has_notice_mark(found: [Word]) -> Bool {
 }
 
 fn is_lower_notice(run: Header) -> Bool {
-  found = plain_words(run)
+  found = hyphens.words_without_references(run)
   (any at in 0..found.size { signs.is_copyright_sign(found, at) }) or has_license_tag(run.words)
 }
 
@@ -90,11 +124,4 @@ fn has_license_tag(found: [Word]) -> Bool {
   }
 
   letters.contains("spdxlicenseidentifier")
-}
-
-// The header's words, as they're read with no references.
-fn plain_words(header: Header) -> List<Word> { hyphens.mend(header, [], []).words }
-
-fn plain_holders(header: Header) -> List<holders.Name> {
-  holders.find_without_reference(plain_words(header))
 }

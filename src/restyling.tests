@@ -1,4 +1,4 @@
-// Writes the same header in any comment style and at any width, and expects the same judgment.
+// Writes the same header in any comment style and at any width, and expects the same found.
 import ./changes { Change }
 import ./credits
 import ./languages { Style }
@@ -115,15 +115,15 @@ const chinese = `Copyright {year} {holder}。本文件可以自由使用和分�
 fn judged(texts: [Text], styling: Styling) -> (Text, List<credits.Key>) {
   known = samples.all() + [references.parse("Chinese", chinese)]
   expected: List<Text> = ["MIT", "BSD-2-Clause", "Chinese"]
-  judgment = samples.judge_source(styling.source(texts), styling.style, known, expected)
-  verdict = match judgment.verdict {
+  found = samples.inspect_source(styling.source(texts), styling.style, known, expected)
+  verdict = match found.verdict {
     :altered(license, changes) =>
       "altered {license} {changes.map(change => (plain(change.missing), plain(change.added)))}"
     :unrecognized(opening) => "unrecognized {plain(opening)}"
     other => "{other}"
   }
 
-  (verdict, judgment.holders.map(name => credits.key_of(name)))
+  (verdict, found.holders.sure.map(name => credits.key_of(name)))
 }
 
 table License  | key: Str {
@@ -221,8 +221,8 @@ test "a copy with broken words is exact in every style and box" (
   set_time_limit(120s)
   known = samples.all() + [references.parse("Chinese", chinese)]
   source = styling.layout().comment(broken(notice(license, "Ann Lee")))
-  judgment = samples.judge_source(source, styling.style, known, [license.key])
-  expect judgment.verdict == :exact(license.key)
+  found = samples.inspect_source(source, styling.style, known, [license.key])
+  expect found.verdict == :exact(license.key)
 }
 
 test "a true copy beside a description is exact in every style, at one word to a line" {
@@ -264,7 +264,7 @@ fn Common.source(self, text: Str, width: Int) -> Text {
 
 // The whole verdict, down to the punctuation of its changes, but without their line numbers.
 fn verdict_of(source: Str, style: Style) -> Verdict {
-  verdict = samples.judge_source(source, style, samples.all(), ["MIT"]).verdict
+  verdict = samples.inspect_source(source, style, samples.all(), ["MIT"]).verdict
   :altered(license, changes) = verdict else return verdict
   :altered(license, changes.map(change => Change { ..change, line: 0 }))
 }

@@ -1,9 +1,8 @@
-// Real license texts for the tests, and a way to judge a file with no disk.
+// Real license texts for the tests, and a way to inspect a file with no disk.
 import ./headers
-import ./inspection { Comments }
+import ./inspection { Comments, Inspection }
 import ./languages { Style }
 import ./references { Reference }
-import ./verdicts { Judgment }
 
 const files = embed "../example/licenses/"
 
@@ -24,16 +23,21 @@ pub fn commented(mark: Str, text: Str) -> Text {
   text.lines().map(line => "{mark} {line}\n").join("")
 }
 
-// These judge a file just as main does once it has read it.
-pub fn judge_source(source: Str, style: Style, known: [Reference], expected: [Text]) -> Judgment {
+// These inspect a file just as main does once it has read it.
+pub fn inspect_source(
+  source: Str,
+  style: Style,
+  known: [Reference],
+  expected: [Text],
+) -> Inspection {
   comments = Comments {
     top: headers.scan_top(source, [style]).found,
     runs: headers.scan_runs(source, [style]).found,
   }
 
-  comments.judge(known, expected)
+  comments.inspect(known, expected)
 }
 
-pub fn judge_license_file(text: Str, known: [Reference], expected: [Text]) -> Judgment {
-  Comments { top: headers.of_plain_text(text) }.judge(known, expected)
+pub fn inspect_license_file(text: Str, known: [Reference], expected: [Text]) -> Inspection {
+  Comments { top: headers.of_plain_text(text) }.inspect(known, expected)
 }

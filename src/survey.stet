@@ -154,11 +154,11 @@ fn examine(entry: io.WalkEntry, inputs: Inputs) -> Finding {
   claim if result.outcome is :checked(verdict) {
     any tree_files.read_comments(from, _) returned comments {
       expected = inputs.policy.licenses_for(entry.name)
-      judgment = comments.judge(inputs.references, expected)
+      inspected = comments.inspect(inputs.references, expected)
       from.path == entry.path
-        and verdict == judgment.verdict
-        and result.holders == judgment.holders
-        and if result.is_bare { comments.are_bare(judgment) }
+        and verdict == inspected.verdict
+        and result.holders == inspected.holders.sure
+        and if result.is_bare { comments.are_bare(inspected) }
     }
   }
 
@@ -184,12 +184,12 @@ fn examine(entry: io.WalkEntry, inputs: Inputs) -> Finding {
     return Finding { path, outcome }
   }
 
-  judgment = comments.judge(inputs.references, inputs.policy.licenses_for(path))
+  inspected = comments.inspect(inputs.references, inputs.policy.licenses_for(path))
   Finding {
     path,
-    outcome: :checked(judgment.verdict),
-    holders: judgment.holders,
-    doubtful_holders: judgment.doubtful_holders,
-    is_bare: comments.are_bare(judgment) and languages.kind_of(path) is not :license_text,
+    outcome: :checked(inspected.verdict),
+    holders: inspected.holders.sure,
+    doubtful_holders: inspected.holders.doubtful,
+    is_bare: comments.are_bare(inspected) and languages.kind_of(path) is not :license_text,
   }
 }

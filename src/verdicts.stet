@@ -2,9 +2,7 @@
 import ./alignment { Alignment }
 import ./changes { Change, changes_in, has_all_runs, shows_all }
 import ./headers { Header }
-import ./holders
-import ./lineups { Lineup }
-import ./matching
+import ./matching { Match }
 import ./references { Reference }
 import ./words
 
@@ -21,12 +19,8 @@ pub type Verdict =
 
 const opening_words = 8
 
-// `doubtful_holders` only count if the header's changes are accepted.
-pub data Judgment {
-  verdict: Verdict,
-  holders: List<holders.Name>,
-  doubtful_holders: List<holders.Name> = [],
-}
+// `closest` is none if the header is missing or unrecognized.
+pub data Judgment { verdict: Verdict, closest: Match? = none }
 
 pub fn judge(header: Header, references: [Reference], expected: [Text]) -> Judgment {
   claim result.verdict is not :accepted(_, _) | :covered(_)
@@ -87,29 +81,18 @@ pub fn judge(header: Header, references: [Reference], expected: [Text]) -> Judgm
     }
   }
 
-  // Whatever the verdict, a name after a copyright sign is a holder. And no name gets through in a
-  // holder's blank of a header that passes.
-  claim holders.has_signed_names(result.holders, header.words)
+  // The match that's returned for an exact header is the one that made it so.
   claim if result.verdict is :exact(license) {
-    any reference in references, found: Alignment {
-      reference.name == license
-        and matching.is_notice(found, header, reference)
-        and found.differences() == 0
-        and holders.has_filled_names(result.holders, Lineup {
-          words: header.words,
-          steps: found.steps,
-          parts: reference.parts,
-        })
-    }
+    result.closest is some(found)
+      and matching.is_true_match(found, header, references)
+      and references[found.reference].name == license
+      and found.alignment.differences() == 0
   }
 
-  if header.words.is_empty() { return Judgment { verdict: :missing, holders: [] } }
+  if header.words.is_empty() { return Judgment { verdict: :missing } }
   found = matching.closest(header, references, expected) else {
     opening = words.phrase(header.words.first_items(opening_words))
-    return Judgment {
-      verdict: :unrecognized(opening),
-      holders: holders.find_without_reference(header.words),
-    }
+    return Judgment { verdict: :unrecognized(opening) }
   }
 
   reference = references[found.reference]
@@ -126,10 +109,7 @@ pub fn judge(header: Header, references: [Reference], expected: [Text]) -> Judgm
     :wrong_license(reference.name)
   }
 
-  lineup = Lineup { words: header.words, steps, parts: reference.parts }
-  names = holders.find(lineup)
-  doubtful_holders = holders.find_doubtful(lineup, names)
-  Judgment { verdict, holders: names, doubtful_holders }
+  Judgment { verdict, closest: found }
 }
 
 spec fn has_notice(header: Header, references: [Reference], license: Str) -> Bool {

@@ -2,7 +2,7 @@ import ./alterations { Alteration, Hyphenated, Site }
 import ./samples
 
 fn verdict_of(source: Str, known: [Reference] = samples.all()) -> Verdict {
-  samples.judge_source(source, :hash, known, ["MIT"]).verdict
+  samples.inspect_source(source, :hash, known, ["MIT"]).verdict
 }
 
 fn verdict_of_notice(notice: Str) -> Verdict { verdict_of(samples.commented("#", notice)) }
@@ -261,7 +261,8 @@ test "a holder is found wherever their copyright line is, and however it's writt
   known = samples.all()
   for (above, below) in surroundings() {
     source = "{above}# {line.before} {holder.text}{line.after}.\n{below}"
-    found = samples.judge_source(source, :hash, known, []).holders.map(name => words.phrase(name))
+    found =
+      samples.inspect_source(source, :hash, known, []).holders.sure.map(name => words.phrase(name))
     expect found.filter(name => name != "Acme, Inc") == ["{holder.text}"]
   }
 }
@@ -370,7 +371,7 @@ test "a header is named after the longer of two licenses, however it's split int
   }
 
   if descriptions.1 { source.add("\n\n# It is fast.") }
-  expect samples.judge_source(source, :hash, known, accepted).verdict
+  expect samples.inspect_source(source, :hash, known, accepted).verdict
     == if expected is :longer | :both { :exact("Longer") } else { :wrong_license("Longer") }
 }
 
