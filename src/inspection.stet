@@ -101,9 +101,9 @@ pub fn lacks_notice(header: Header) -> Bool {
     every at in 0..header.words.size { not signs.marks_notice(header.words, at) }
   }
 
-  not has_notice_mark(header.words)
-    and not has_notice_mark(hyphens.words_without_references(header))
-    and file_holders.without_references(header).is_empty()
+  if has_notice_mark(header.words) { return false }
+  mended = hyphens.words_without_references(header)
+  not has_notice_mark(mended) and holders.find_without_reference(mended).is_empty()
 }
 
 fn has_notice_mark(found: [Word]) -> Bool {

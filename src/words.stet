@@ -210,13 +210,14 @@ fn runs_of_letters(text: Str, first_line: Int) -> List<Word> {
 
 // "GPLv2+" is another license than "GPLv2", so a plus after a digit is the last letter of its word.
 fn Word.take_plus(edit self) {
-  if not @trail.starts_with("+") or not @text[@text.size - 1].is_digit() { return }
+  if @trail.get(0) != '+' or not @text[@text.size - 1].is_digit() { return }
   @text.push('+')
   @trail = copy @trail[1..]
 }
 
 // Some editors wrap after a hyphen, so the next word is read alike with a space there or without.
 fn Word.settle_hyphen_after(edit self, before: Word) {
+  if before.trail.is_empty() { return }
   if @is_joined {
     if after_last_hyphen(before.trail) is some(marks) { @lead = marks }
   } else {
