@@ -1,9 +1,12 @@
 // Says who a file's holders are. No reference may excuse one, so those that it would hide are
 // looked for without it.
+import ./alignment { Alignment }
 import ./headers { Header }
 import ./holders { Name }
 import ./hyphens
 import ./judged_headers { JudgedHeader }
+import ./lineups { Lineup }
+import ./matching
 import ./words { Word }
 
 // The `doubtful` ones only count if the header's changes are accepted.
@@ -23,9 +26,17 @@ pub fn gather(header: JudgedHeader, lower_notice: Header?) -> Holders {
 
 // Returns the names in the header's copyright lines, and in its closest reference's blanks.
 pub fn in_header(header: JudgedHeader) -> List<Name> {
+  // Whatever the verdict, a name after a copyright sign is a holder. And no name gets through in a
+  // holder's blank of a header that passes.
   claim holders.has_signed_names(result, header.mended.words)
-  claim if header.lineup() is some(lineup) and not lineup.steps.any(step => step.is_difference()) {
-    holders.has_filled_names(result, lineup)
+  claim if header.judgment.verdict is :exact(license) {
+    any reference in header.references, found: Alignment {
+      lineup = Lineup { words: header.mended.words, steps: found.steps, parts: reference.parts }
+      reference.name == license
+        and matching.is_notice(found, header.mended, reference)
+        and found.differences() == 0
+        and holders.has_filled_names(result, lineup)
+    }
   }
 
   lineup = header.lineup() else return holders.find_without_reference(header.mended.words)

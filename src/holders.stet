@@ -99,6 +99,13 @@ fn scan(words: [Word], lineup: Lineup?, fills: [Fill]) -> List<Name> {
 
   var found = List<Name>(), list = HolderList {}, at = 0
   while at < words.size {
+    // No sign is still waiting for its name.
+    invariant every sign in 0..at {
+      if signs.introduces_holders(words, sign) {
+        any between in sign..at { not is_lead_in(words, between) }
+      }
+    }
+
     invariant every done in 0..at, sign in 0..done {
       if is_signed_name(words, sign, done) {
         any name in found { name[0] == words[done] }
@@ -138,10 +145,28 @@ data LeadIn {
   has_full_stop: Bool = false,  // after a year
 }
 
+// Returns whether the lead-in has noted each sign among these words, and any year after it.
+spec fn tells_signs(lead_in: LeadIn, words: [Word], start: Size, end: Size) -> Bool {
+  every sign in start..min(end, words.size) {
+    if signs.introduces_holders(words, sign) {
+      lead_in.has_sign and (lead_in.has_year or not has_year_in(words, sign, end))
+    }
+  }
+}
+
 // Returns none if there are only such words left.
 fn lead_in_from(words: [Word], start: Size) -> LeadIn? {
+  claim every at in start..(result?.end else words.size) { is_lead_in(words, at) }
+  claim if result is some(found) {
+    start <= found.end < words.size
+      and not is_lead_in(words, found.end)
+      and tells_signs(found, words, start, found.end)
+  }
+
   var lead_in = LeadIn { start, end: start }
   for at in start..words.size {
+    invariant tells_signs(lead_in, words, start, at)
+
     if signs.introduces_holders(words, at) {
       lead_in.has_sign = true
     } else if years.is_year(words, at) {

@@ -1,12 +1,9 @@
 // Chooses a file's header among its comments, and judges it.
-import ./alignment { Alignment }
 import ./file_holders { Holders }
 import ./headers { Header }
 import ./holders
 import ./hyphens
 import ./judged_headers { JudgedHeader }
-import ./lineups { Lineup }
-import ./matching
 import ./references { Reference }
 import ./signs
 import ./verdicts { Verdict }
@@ -22,8 +19,10 @@ pub data Inspection { verdict: Verdict, holders: Holders }
 pub fn Comments.inspect(self, references: [Reference], expected: [Text]) -> Inspection {
   // The verdict and the holders are those of the top comments, or of a notice that's below them.
   claim any header: Header {
+    judged = JudgedHeader(header, references, expected)
     (header == @top or lacks_notice(@top) and @runs.has(header) and is_lower_notice(header))
-      and is_inspection_of(result, header, references, expected)
+      and result.verdict == judged.judgment.verdict
+      and every name in file_holders.in_header(judged) { result.holders.sure.has(name) }
   }
 
   top = JudgedHeader(@top, references, expected)
@@ -37,34 +36,11 @@ pub fn Comments.inspect(self, references: [Reference], expected: [Text]) -> Insp
   inspection_of(top, lower)
 }
 
-// Returns whether the verdict is the header's, and all of the header's holders are there. Whatever
-// the verdict, a name after a copyright sign is one. And no name gets through in a holder's blank
-// of a header that passes.
-spec fn is_inspection_of(
-  found: Inspection,
-  header: Header,
-  references: [Reference],
-  expected: [Text],
-) -> Bool {
-  mended = hyphens.mend(header, references, expected)
-  own = file_holders.in_header(JudgedHeader(header, references, expected))
-  found.verdict == verdicts.judge(mended, references, expected).verdict
-    and (every name in own { found.holders.sure.has(name) })
-    and holders.has_signed_names(own, mended.words)
-    and if found.verdict is :exact(license) {
-      any reference in references, copied: Alignment {
-        lineup = Lineup { words: mended.words, steps: copied.steps, parts: reference.parts }
-        reference.name == license
-          and matching.is_notice(copied, mended, reference)
-          and copied.differences() == 0
-          and holders.has_filled_names(own, lineup)
-      }
-    }
-}
-
-fn inspection_of(take header: JudgedHeader, lower_notice: Header?) -> Inspection {
-  found = file_holders.gather(header, lower_notice)
-  Inspection { verdict: take header.judgment.verdict, holders: found }
+fn inspection_of(header: JudgedHeader, lower_notice: Header?) -> Inspection {
+  Inspection {
+    verdict: header.judgment.verdict,
+    holders: file_holders.gather(header, lower_notice),
+  }
 }
 
 // Returns the first notice below the top comments, if they lack one.

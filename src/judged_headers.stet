@@ -5,12 +5,13 @@ import ./lineups { Lineup }
 import ./references { Reference }
 import ./verdicts { Judgment }
 
-pub data JudgedHeader {
-  written: read Header,
-  mended: Header,
-  judgment: Judgment,
-  references: [Reference],
+pub type JudgedHeader {
+  pub readonly written: read Header,
+  pub readonly mended: Header,
+  pub readonly judgment: Judgment,
+  pub readonly references: [Reference],
 }
+  claim verdicts.keeps_exact_match(@judgment, @mended, @references)
 
 pub fn JudgedHeader.new(
   written: Header,
@@ -18,6 +19,10 @@ pub fn JudgedHeader.new(
   expected: [Text],
 ) -> JudgedHeader {
   from written, references
+
+  claim result.mended == hyphens.mend(written, references, expected)
+  claim result.judgment == verdicts.judge(result.mended, references, expected)
+  claim result.references == references
 
   mended = hyphens.mend(written, references, expected)
   judgment = verdicts.judge(mended, references, expected)

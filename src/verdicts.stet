@@ -81,13 +81,7 @@ pub fn judge(header: Header, references: [Reference], expected: [Text]) -> Judgm
     }
   }
 
-  // The match that's returned for an exact header is the one that made it so.
-  claim if result.verdict is :exact(license) {
-    result.closest is some(found)
-      and matching.is_true_match(found, header, references)
-      and references[found.reference].name == license
-      and found.alignment.differences() == 0
-  }
+  claim keeps_exact_match(result, header, references)
 
   if header.words.is_empty() { return Judgment { verdict: :missing } }
   found = matching.closest(header, references, expected) else {
@@ -110,6 +104,16 @@ pub fn judge(header: Header, references: [Reference], expected: [Text]) -> Judgm
   }
 
   Judgment { verdict, closest: found }
+}
+
+// Returns whether an exact judgment comes with the match that made it so.
+pub spec fn keeps_exact_match(judgment: Judgment, header: Header, references: [Reference]) -> Bool {
+  if judgment.verdict is :exact(license) {
+    judgment.closest is some(found)
+      and matching.is_true_match(found, header, references)
+      and references[found.reference].name == license
+      and found.alignment.differences() == 0
+  }
 }
 
 spec fn has_notice(header: Header, references: [Reference], license: Str) -> Bool {
