@@ -83,6 +83,8 @@ pub fn lacks_notice(header: Header) -> Bool {
 }
 
 fn has_notice_mark(found: [Word]) -> Bool {
+  claim result or every at in 0..found.size { not signs.marks_notice(found, at) }
+
   any at in 0..found.size { signs.marks_notice(found, at) }
 }
 
