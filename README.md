@@ -1,13 +1,16 @@
 # noticecheck
 
-Checks that every source file and borrowed library in a tree carries its proper license notice. It strips the comment marks from each header, aligns it word by word with your reference texts, and reports missing notices, changed wording, and the copyright holders and libraries that your notices file leaves out. It compares words, and gives no legal opinion.
+Before a release, someone has to confirm that every source file and borrowed library carries its proper license notice, and that the product credits everyone whose code it ships. noticecheck does that for a whole source tree.
 
-## Try it
+You give it the texts of your licenses, a policy that says which license belongs in which folder, and your product's notices file. It compares the comment at the top of each file, its *header*, word by word with those texts. It then reports missing notices, changed wording, and the copyright holders and libraries that the notices file leaves out. It only compares words, and gives no legal opinion, so read its [limits](#limits) before you rely on a pass.
 
-Build it with `stet build -o tmp/noticecheck`, and then check the sample product:
+## Run a check
 
-```
-tmp/noticecheck example/product --licenses example/licenses --policy example/policy.txt --notices example/NOTICES.txt
+From the top of this project, build the program with `stet build -o tmp/noticecheck`. Then check the sample product, which has some problems on purpose:
+
+```sh
+tmp/noticecheck example/product --licenses example/licenses \
+  --policy example/policy.txt --notices example/NOTICES.txt
 ```
 ```text
 src/options.c: altered: closest to Apache-2.0
@@ -27,44 +30,27 @@ Files: 3 exact, 4 altered, 1 unrecognized, 1 missing.
 Left out of the notices: 1 holder, 1 library.
 ```
 
-It exits with 0 if all is in order, 1 if it found a problem, and 2 if it couldn't read something or an input has a mistake. `--all` also lists the files that pass or are skipped.
+The program exits with 0 if all is in order, and with 1 if it found a problem, as it did here. It exits with 2 if it couldn't read something, or if one of your inputs has a mistake. Add `--all` to list the files that pass too, and those that are skipped, such as documents and binary files.
 
-| Verdict | The header |
+Each file that's checked gets one of these verdicts. The first three pass.
+
+| Verdict | What it means |
 |-|-|
-| exact | is an expected license, word for word. Case, punctuation and wrapping don't count, other than a plus right after a digit, as in "GPLv2+" |
-| accepted | is altered from an expected license, and your policy accepts each change |
-| covered | is missing or has no legal word or holder, and your policy lets its library's license files stand for it |
-| wrong license | is a reference word for word, but not one that's expected in its folder |
-| altered | is near a reference. Each added, missing or replaced word is shown |
-| unrecognized | is too far from every reference: it has more added and missing words than half of the reference's own. A single difference is never too far |
-| missing | isn't there: no comment with words comes before the code, and no notice is a little below it |
+| exact | The header is a license that you expect there, word for word. Case, punctuation and wrapping don't count, other than a plus right after a digit, as in "GPLv2+". |
+| accepted | The header differs from an expected license, and your policy accepts each change. |
+| covered | The file has no notice, and your policy lets its library's license files stand for it. |
+| wrong license | The header is one of your licenses word for word, but not one that you expect in its folder. |
+| altered | The header is near one of your licenses. Each added, missing or replaced word is shown. |
+| unrecognized | The header is too far from all of your licenses. That takes more added and missing words than half of a license's own, and always more than one. |
+| missing | No comment with words comes before the code, and there's no notice a little below it. |
 
-### A notice below some code
+## Check your own product
 
-A file's header is the comments ahead of its first code. If there are none, or they have no legal word or holder, a later run of comments takes their place, such as one below an include guard or `'use strict';`. That's the first run that begins one of the file's first 50 lines, spaces aside, and has a copyright sign or `SPDX-License-Identifier`. It ends at the next code, and line numbers are still the file's.
+Name your source tree in place of example/product, and supply these three things.
 
-### Broken words
+**`--licenses` names a folder of license texts,** which are called *references*. Each file is one license, and is named after the file without its `.txt`. A text may have three kinds of *blanks* for what varies: `{year}` for years, `{holder}` for a copyright holder, and `{name}` for any other name. If a license has several accepted wordings, such as a short header and a full text, give each a file. There are four to start from in example/licenses.
 
-If a header or a license file has a `-` right against part of a word, and goes on with the rest, the parts are read as one word. It makes no difference whether a line break, spaces or nothing follows the hyphen. So "pro-vided" and "pro- vided" are "provided", and this is word for word "provided that this notice":
-
-```c
-/* pro-                */
-/* vided that this NO- */
-/* TI-                 */
-/* CE                  */
-```
-
-- Comment marks, the edge of a box, spaces and case don't matter. With no hyphen, a space ahead of it or an empty line after it, the parts are two words.
-- A broken word is a legal word if it spells one, or if one of its parts is.
-- A hyphen may be a real one too. Parts stay apart where the reference has them apart, as in "non-exclusive" or "LICENSE-2.0", and so do "2019-21" and "Jean-Luc".
-- Parts that spell another word than the reference's are a change, which is quoted with its hyphen: `"cop-iers" in place of "copies"`. An entry may have either "copiers" or "cop-iers" for that. One that only excused a break is unused.
-- Reference texts and the notices file are read as they're written. A holder's name keeps its hyphen, and needs it in its credit.
-
-## What you supply
-
-**A folder of reference texts.** Each file is one license, named after the file without its `.txt`. A text may have three kinds of blanks: `{year}` for years, `{holder}` for a copyright holder, and `{name}` for any other name. If a license has several accepted wordings, such as a short header and a full text, give each a file.
-
-**A policy,** with one entry on each line. Paths are from the top of the tree, and the deepest folder's rule applies.
+**`--policy` names a file with one entry on each line.** Paths are from the top of the tree, and a file gets the rule of the deepest folder that it's in.
 
 ```
 # The licenses that are accepted in a folder and below it.
@@ -87,14 +73,15 @@ accept  vendor/pad = MIT: "must" in place of "shall" after "permission notice"
 accept  vendor/ring = no notice
 ```
 
-**The notices file** that ships with the product, as text in any layout.
+**`--notices` names the notices file** that ships with the product. It may be text in any layout. A holder or a library is credited if it has their name's words, together and in order.
 
-## Reviewing
+## Run a review
 
-`--review` prints entries for your policy in place of the report, with the same exit code. The change with the most files comes first, and the libraries whose files have no notice come last:
+A real tree has many harmless changes, and libraries whose files have no headers. A review helps you accept those. Add `--review`, and the program prints entries for your policy in place of the report, with the same exit code:
 
-```
-tmp/noticecheck example/product --licenses example/licenses --policy example/policy.txt --notices example/NOTICES.txt --review
+```sh
+tmp/noticecheck example/product --licenses example/licenses \
+  --policy example/policy.txt --notices example/NOTICES.txt --review
 ```
 ```text
 # 2 files, first src/options.c
@@ -109,15 +96,16 @@ accept vendor/ring = no notice
 # Left out of the notices: 1 holder, 1 library.
 ```
 
-You can paste in all of that as it is, and then every altered file that's closest to an expected license passes. But read each entry first, and keep only those that you accept. Say that you add these two to the end of example/policy.txt:
+The change with the most files comes first, and the libraries whose files have no notice come last. If you pasted all of that into the policy, every altered file that's closest to an expected license would pass. But read each entry first, and keep only those that you accept. Here the second and third change what the license allows, so add just the other two to a copy of the policy, and check again:
 
-```text
+```sh
+cat example/policy.txt - > tmp/policy.txt <<'END'
 accept src = Apache-2.0: added "All Rights Reserved" after "Copyright {year} {holder}"
 accept vendor/ring = no notice
+END
+tmp/noticecheck example/product --licenses example/licenses \
+  --policy tmp/policy.txt --notices example/NOTICES.txt --all
 ```
-
-Run the check again with `--all`. Those files now pass, and the rest are still reported:
-
 ```text
 src/build.py: exact: Apache-2.0
 src/main.c: exact: Apache-2.0
@@ -139,11 +127,28 @@ Files: 3 exact, 2 accepted, 1 covered, 2 altered, 1 missing.
 Left out of the notices: 1 holder, 1 library.
 ```
 
-**A change** is accepted only where an entry has all of its words, at the same place, in a file that's closest to that license and expected to have it. The place is the first spot in the reference that follows the words after `after`, with blanks in braces. Case and punctuation don't count, so write `'` for a `"` among the words. A file with any other change stays altered.
+**An entry for a change** has to have all of its words, at the same place. It applies to the files in its path that are closest to that license and expected to have it, and a file with any other change stays altered. The place is the first spot in the reference that follows the words after `after`, with blanks in braces. Case and punctuation don't count, so write `'` for a `"` among the words.
 
-**A file with no notice** is bare if its header is missing, or is unrecognized and has no legal word or holder. A license file is never bare, nor is one with a holder in any comment that begins one of its first 50 lines. Under `no notice`, a bare file is covered if its deepest rule is a library's, and that library has license files directly in its folder, which all pass. **A notice that the check can't see leaves a file bare,** such as one that begins below line 50 or in comment marks that it doesn't know. So look at a library's files before you accept them.
+**A `no notice` entry** covers a library's *bare* files. A file is bare if its header is missing, or is unrecognized and has no legal word or holder. A license file is never bare, and nor is a file with a holder in any comment that begins one of its first 50 lines. A bare file is only covered if its deepest rule is a library's, and that library has license files directly in its folder, which all pass. A notice that the check can't see leaves a file bare, so look at a library's files before you accept them.
 
-Holders and libraries need their credits either way. An entry that matches no change and covers no file is listed as `policy line N: unused`, which doesn't fail the check. One that's malformed, or names a license, a place or missing words that your references don't have, stops it.
+Holders and libraries need their credits, whatever you accept. An entry that matches no change and covers no file is listed as `policy line N: unused`, which doesn't fail the check. One that's malformed, or names a license, a place or missing words that your references don't have, stops it.
+
+## How a header is read
+
+A file's header is the comments ahead of its first code. In a license file, such as LICENSE or COPYING, it's the whole text.
+
+A *legal word* is one that's rare outside a license, such as "license", "commercial" or any word that begins with GPL, LGPL or AGPL. "GNU" alone isn't one. A comment with no legal word is taken for a description, and is left aside if it's separate from the notice's own comment.
+
+If the top comments have no legal word or holder, or there are none, a later run of comments takes their place, such as one below an include guard or `'use strict';`. That's the first run that begins one of the file's first 50 lines, spaces aside, and has a copyright sign or `SPDX-License-Identifier`. It ends at the next code, and line numbers are still the file's.
+
+A word that's broken with a hyphen is read as one word, whether a line break, spaces or nothing follows the hyphen. So "pro-vided" and "pro- vided" are both "provided".
+- With no hyphen, a space ahead of it or an empty line after it, the parts are two words.
+- Parts stay apart where the reference has them apart, as in "non-exclusive" or "LICENSE-2.0", and so do "2019-21" and "Jean-Luc".
+- Parts that spell another word than the reference's are a change, such as `"cop-iers" in place of "copies"`. An entry may have either "copiers" or "cop-iers" for that.
+- A broken word is a legal word if it spells one, or if one of its parts is.
+- References and the notices file are read as they're written. A holder's name keeps its hyphen, and needs it in its credit.
+
+NOTES.md has the finer rules, such as which files are skipped.
 
 ## Limits
 
@@ -155,7 +160,7 @@ The check compares words, and doesn't understand them or the code around them. T
 - A sentence in a comment of its own is left aside if it has no legal word, so "Not for military use" isn't seen there. X11 is MIT and one more paragraph, and with that paragraph in its own comment, the header passes as MIT. Giving X11 as a reference catches that, unless a word of the paragraph was changed.
 - A setting other than `-*-` hides the rest of its line, as in "coding: utf-8 No commercial use". Words between two `-*-` are hidden too.
 - A capitalized word right after a name can be read as more of the name, unless a full stop ends the name. If that word is all that one reference has more than another, a header in one comment is word for word both, and an expected one wins.
-- In a paragraph of capitals, a `{name}` takes in added words, as in "BY THE AUTHOR FOR EVALUATION PURPOSES". It also takes "Acme or any other product". A reference that writes the name out shows them.
+- In a paragraph of capitals, a `{name}` takes in added words, as in "BY THE AUTHOR FOR EVALUATION PURPOSES". It also takes "Acme or any other product". To see such words, write the name out in the reference, in place of the blank.
 - A broken word can join a name. "Acme Corpo-ration alone" hides "alone". "Un-licensed under" right below "Ann Lee" is exact, and the only sign of it is a holder called "Ann Lee Un".
 - A web address right after a holder is taken for part of their name, even if it leads to another license.
 - A template that nobody filled in passes. "Copyright (c) 2020 \<copyright holders>" is exact, and any MIT text in the notices credits it.
@@ -223,8 +228,6 @@ Unless another way is given, accept the change that `--review` proposes.
 - A very long license file takes minutes and gigabytes if it has a reference as long. One of 660 KB took 117 seconds and 10.5 GB, and half of it took a quarter of that. Split such a file by license, or `ignore` it and add its credits by hand.
 - A header is read once more for each different way that your references hyphenate its broken words. A license file of 190,000 words takes 14 seconds if 200 references all disagree.
 - A file with no notice at its top has its first 50 lines read whole, which takes about three times their size in memory.
-
-NOTES.md has the finer rules.
 
 ## What's proved, and what's tested
 

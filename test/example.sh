@@ -1,27 +1,21 @@
 #!/bin/sh
-# Runs the built program on example/, and expects the reports and the review that README.md shows.
+# Runs the commands that README.md shows, and expects the output that it shows for each.
 set -e
 
 top=$(dirname "$0")/..
+cp -R "$top/example" .
+mkdir tmp
+ln -s "$PROGRAM" tmp/noticecheck
 
-# Prints the README's block of text with this number.
+# Prints the README's block of this kind that has this number.
 shown() {
-  awk -v wanted="$1" '/^```/ { on = ($0 == "```text" && ++seen == wanted); next } on' "$top/README.md"
+  awk -v mark="\`\`\`$1" -v wanted="$2" '/^```/ { on = ($0 == mark && ++seen == wanted); next } on' \
+    "$top/README.md"
 }
 
-check() {
+for number in 1 2 3; do
   code=0
-  "$PROGRAM" "$top/example/product" --licenses "$top/example/licenses" \
-    --notices "$top/example/NOTICES.txt" "$@" > out || code=$?
+  shown sh "$number" | sh > out || code=$?
   test "$code" = 1
-}
-
-check --policy "$top/example/policy.txt"
-shown 1 | diff - out
-
-check --policy "$top/example/policy.txt" --review
-shown 2 | diff - out
-
-shown 3 | cat "$top/example/policy.txt" - > policy
-check --policy policy --all
-shown 4 | diff - out
+  shown text "$number" | diff - out
+done
