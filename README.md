@@ -150,6 +150,76 @@ A word that's broken with a hyphen is read as one word, whether a line break, sp
 
 NOTES.md has the finer rules, such as which files are skipped.
 
+## What's proved, and what's only tested
+
+What's proved holds for every input, on every run that finishes. What's tested held for the examples and generated cases that were tried. `stet prove` checks the proofs, and `stet test --scripts` runs the tests.
+
+### Proved
+
+The proofs start once a file has been split into words. Finding its comments, choosing its header, and telling what counts as years, a name, a copyright sign or a legal word are only tested.
+
+**Verdicts**
+- A header is only called exact if it has the words of an expected license, in order, with none added or missing outside the blanks. Only whole comments with no legal word are left aside.
+- For an altered header, you're shown every word that's added or missing. That no other words are shown, and the line numbers, are only tested.
+- An altered header is near enough to the license that's named, and no other that's near enough has fewer differences. A header is only unrecognized if it's too far from them all.
+- A true copy of an expected license is exact, unless the header has a longer copy of another. A header that's word for word several licenses is named after one that takes in the most of its words.
+- The words ahead of a header's first copyright sign, its title, never pass for the holder who follows the license's sign. The last two points leave out any match that would use the title for that sign, or for anything after it.
+- A lone "by" never passes for a holder or a name.
+- Putting broken words together loses and moves no word, and only joins parts at a hyphen. Which parts are joined, and the word that they spell, are only tested.
+
+**Credits**
+- Whatever the verdict, a name after a header's copyright sign and its years is found as a holder, at least by its first word. With no year, that leaves out a name that begins in lower case, or with a word such as "notice" or "holders". Where the name ends, the later holders of a list and other forms of copyright line are only tested.
+- In an exact header, every word in a `{holder}` blank is in the name of a holder who was found, other than years, signs and "by". For an accepted header, that's only tested.
+- Every holder who was found, other than an owner, and every library in your policy, is either credited or counted as left out. A library is counted as having no notice just if it has no checked file of its own. Matching a name to a credit or an owner, and telling which files are a library's own, are only tested.
+
+**Accepting**
+- A file is accepted just if it's altered, its closest license is expected there, and each of its changes has an entry for the file or a folder above it. The entry has to match the change's license, its place, how many words it drops and the words that it adds. Reading your entries, and matching one to a broken word, are only tested.
+- A file is covered just if it's bare, a `no notice` entry applies to it, its deepest rule is a library's, and that library has license files, all of them exact or accepted. Telling which files those are is only tested.
+- A license file is never bare. Nor is a file whose header has an unbroken legal word, a copyright sign or a holder who was found, or one in which a lower comment was found to have a sign, the SPDX tag or a holder. It's only tested that a broken legal word counts too, and that the other files with no notice are bare.
+- No entry takes a holder away from a file, or changes any other verdict.
+- A review collects every change that isn't yet accepted in a file that's closest to an expected license. The words that it picks for a place mean that very spot, and the path that it picks holds all of the files. That its entries can be pasted in is only tested.
+
+**The tree**
+- Every file that's listed in the tree gets a result, and none is checked or skipped twice. Before your entries apply, a file has the verdict and all the holders of its top comments or of a notice below them, under the rule of its deepest folder. Reading the policy, which folders are entered, and reporting one that can't be listed are only tested.
+- Nothing is skipped but what your policy ignores, the check's inputs and links to them, documents, binary files that aren't named as source or a license file, and whatever is neither a regular file nor a link to one. Which names are documents or license files, what a pattern ignores and where a link leads are only tested.
+- If opening or reading a file of the tree fails, it's called unreadable. The program never writes a file.
+
+**The report**
+- The report has a line for every file that fails, for each of its changes, and for every holder and library that's left out. Control characters in them are replaced. The rest of its wording, including each verdict's name, the unused entries and the totals, is only tested.
+- For a report or a review, the exit code is 0 just when every file passes or is skipped and nothing is left out, and 2 just when something was unreadable. A check that stops early exits with 2.
+
+As it runs, the program is also kept from reading anything that its command line doesn't name, from writing files and from using the network.
+
+### Only tested
+
+These are tested on generated inputs, within the limits below.
+
+**Layout**
+- Wrapping, comment style, boxes, preambles and settings change neither a verdict nor its holders, in five licenses and every comment style.
+- Code above a notice changes nothing if the notice begins in the first 50 lines, in nine kinds of file.
+- Breaking a license's words changes neither its verdict nor its changes, in four real licenses. It makes no difference whether a line break, a space or nothing follows the hyphen.
+
+**Wording**
+- One added or missing word is shown, and nothing else is, at every position of four real licenses. With clauses spliced among them, the verdict and the changes agree with a plain count of the words.
+- A header is named after the longer of two licenses, however it's split into comments.
+- A title above a perfect notice is shown whole as added, or makes it unrecognized.
+
+**Holders and credits**
+- Every holder is found, in lists of copyright lines, in sixteen kinds of line at each place of a header, and in license files with names such as MIT-LICENSE.txt.
+- A holder who is reported with no reference still is with one, and once its changes are accepted.
+- A holder ahead of a `{name}` keeps their whole name, and a name that a reference writes out ends before that reference's next line.
+- Credits agree with a plain search of the notices. A similar holder's name is no credit, and nor is a longer library's.
+
+**Trees and reviews**
+- Trees and policies get the verdicts, unused entries and review that a simple model gives them.
+- A link gets the report that a copy of its file would.
+- Once a review is pasted in, every altered file that's closest to an expected license passes, even with odd punctuation and file names.
+
+These are tested on fixed examples.
+- An accepted change doesn't hide the name after it in a copyright line.
+- If any one call to the disk fails, the check exits with 2. As it follows a link, it may instead still read that link's file.
+- A tree of 10,000 files with 200 references takes about two seconds on four cores, with broken words or without. So does a review of 18,000 files with 24,000 distinct changes, and the check once that's pasted in.
+
 ## Limits
 
 The check compares words, and doesn't understand them or the code around them. The limits that matter most come first.
@@ -228,63 +298,3 @@ Unless another way is given, accept the change that `--review` proposes.
 - A very long license file takes minutes and gigabytes if it has a reference as long. One of 660 KB took 117 seconds and 10.5 GB, and half of it took a quarter of that. Split such a file by license, or `ignore` it and add its credits by hand.
 - A header is read once more for each different way that your references hyphenate its broken words. A license file of 190,000 words takes 14 seconds if 200 references all disagree.
 - A file with no notice at its top has its first 50 lines read whole, which takes about three times their size in memory.
-
-## What's proved, and what's tested
-
-Proved, for every run that finishes:
-
-**Verdicts.** These start from a header's comments and words, with its broken words joined, and a reference's words and blanks. Splitting files into those, choosing which run of comments is the header, and what counts as years, a name, a copyright sign or a legal word, are only tested.
-- A header is called exact only if its words are those of an expected reference, in order, with none added or missing outside the blanks. Only whole comments that have no legal word are left aside.
-- An altered header's changes have every word that's added or missing, when the whole notice is lined up with the whole reference. That they have no other words, and their line numbers, are only tested.
-- A header's title, the words ahead of its first copyright sign, never fills the blank of a holder who follows the reference's sign.
-- A header is named after the closest reference. Matches that use its title for the reference's sign, or for anything after that, aren't counted here:
-  - An altered header is near enough to its reference, and no other that's near enough has fewer differences.
-  - A header is unrecognized only if it's too far from them all.
-  - A true copy of an expected license is exact, unless the header has a longer copy of another.
-  - A header that's word for word several references is named after one that takes in the most of its words.
-- A lone "by" never fills the blank of a holder or a name.
-- Joining broken words drops and moves no word, and joins parts only at a hyphen. Recognizing such a hyphen, choosing which parts to join, spelling the joined word and merging its comments are only tested. So it isn't proved that a break, or rewrapping at a hyphen, leaves the verdict alone.
-
-**Credits.** It isn't proved that a holder's whole name is found, even in an exact header. Where a name or its blank ends is only tested, and a name that's cut short can be credited by someone else's.
-- Whatever the verdict, the first word of each name that follows a copyright sign and its years in a header is found as a holder. With no year, that leaves out a name that begins in lower case, or with a word such as "notice" or "holders". The later holders of a list, and the other forms in NOTES.md, are only tested.
-- In an exact header, every word that a `{holder}` blank takes is in the name of a holder that was found, other than years, signs and "by". That isn't proved of an accepted header.
-- Every holder that was found, other than an owner, and every library in the policy, is either matched in the notices file or counted as left out. A library that has no checked file of its own is counted too, and no other library is. Matching a name to a credit or an owner, and telling which files are a library's own, are only tested.
-
-**Accepting.** Reading an entry's path and words, what counts as a legal word or a license file, and which folder a file is directly in are only tested.
-- A file is accepted just if it's altered, its closest license is expected there, and each of its changes has an entry for the file or a folder above it. An entry has to match the whole change: its reference, its place, how many words it drops and the words that it adds. Which entries match a change that has a broken word is only tested.
-- A file is covered just if it's bare, a `no notice` entry applies to it, its deepest rule is a library's, and that library has license files, all of them exact or accepted.
-- No license file is bare, nor a header with an unbroken legal word, a copyright sign or a holder that was found. Nor is a file in which a lower run of comments was found to have a sign, the SPDX tag or a holder. Finding those runs is only tested. It's only tested that a broken legal word, such as "propri-etary", counts too, and that the other missing and unrecognized headers are bare.
-- No entry takes a holder away from a file, or changes any other verdict.
-- A review collects every change that isn't marked as accepted in a file that's closest to an expected license. The words that it picks for a place mean that very spot, and the path that it picks holds all of the files. Printing the entries, so that they can be pasted in, is only tested.
-
-**The tree**
-- Every file that the walk lists gets a finding, and none is checked or skipped twice. Before the `accept` entries apply, a file's verdict is that of its top comments or of a notice that was read below them, and it has all of that header's holders, under the rule of the deepest folder that it's in. Reading the policy, which folders the walk enters, and reporting one that it can't list are only tested.
-- Only these are skipped: what the policy ignores, the check's inputs and links to them, documents, files with a zero byte that aren't named as source or a license file, and whatever is neither a regular file nor a link to one. Which names are documents or license files, what a pattern ignores, and where a link leads are only tested.
-- If opening or reading a file of the tree fails, it's unreadable. The program never writes a file.
-
-**The report**
-- Without `--review`, what's printed has a line for every file that fails, followed by one with the words of each of its changes, and a line for every holder and library that's left out. Control characters in them are replaced. The rest of each line's wording, including the verdict's name, the unused entries and the totals are only tested.
-- With a report or a review, the exit code is 0 just when every finding is exact, accepted, covered or skipped and nothing is left out, and 2 just when something was unreadable. A check that stops early exits with 2.
-
-Only tested:
-- Wrapping and comment style change neither a verdict nor its holders, within the limits above. The generated headers have five licenses, every comment style, boxes, preambles, settings, titles, descriptions and altered words.
-- Code above a notice changes nothing if the notice begins in the first 50 lines, on generated files in nine kinds of language.
-- Whether a line break, a space or nothing follows a hyphen changes no verdict, change or holder, on generated parts and punctuation.
-- Breaking a license's words changes neither its verdict nor its changes, on generated breaks in four real licenses, inside lines and at their ends. A copy stays exact in every comment style, and among generated references that spell the same letters as one word and as two.
-- A setting ahead of the header, such as `-*- coding: utf-8 -*-`, is passed over whatever marks are around it, on generated lines in every comment style.
-- One added or missing word is shown, and nothing else is, at every position of four real licenses. With clauses spliced among those licenses, the verdict and the changes agree with a plain count of the words.
-- A header is named after the longer of two licenses, on generated ways to split it into comments, even where the shorter one's blank could take in the rest.
-- A title above a perfect notice is shown whole as added, or makes it unrecognized, on generated titles above twelve kinds of copyright line.
-- A holder who is reported with no reference still is with one, and with its changes accepted, on generated headers with fourteen kinds of line.
-- A holder ahead of a `{name}` keeps their whole name, on generated lines, with and without a dropped sentence between.
-- A name that a reference writes out ends before that reference's next line, on generated references and headers, rewrapped and altered.
-- Every holder is found, on generated lists of copyright lines, with sixteen kinds of line in each place of a header, and in license files with generated names such as MIT-LICENSE.txt. Credits agree with a plain search of generated notices, and the name of a similar holder or library is no credit. Nor is a longer library's name, on generated policies.
-- Generated trees get the lines that a simple model gives them, and the check exits with 2 if any one call to the disk fails.
-- A link gets the report that a copy of its file would, on generated names and folders. If one call to the disk fails as it's followed, the check either exits with 2 or still reads that file.
-- Generated trees and entries get the verdicts, unused lines and review that a simple model gives them.
-- Once a review is pasted in, every altered file that's closest to an expected license passes, on generated references and changes with odd punctuation, and on odd file names.
-- An accepted change doesn't hide the name after it in a copyright line, on six kinds of line.
-- A tree of 10,000 files with 200 references, which takes under two seconds on four cores. So does a review of 18,000 files with 24,000 distinct changes, and the check once that's pasted in.
-- 10,000 files with broken words, which take about as long. A header is read once more for each different way that references hyphenate its broken words, so a license file of 190,000 words takes 14 seconds if 200 references all disagree.
-
-Enforced as it runs: the program reads only what its command line names, and can't write a file or use the network.
