@@ -14,8 +14,8 @@ pub data Holders { sure: List<Name> = [], doubtful: List<Name> = [] }
 
 // `lower_notice` is one that stayed below the header, since only a reference's blank found a holder
 // at the top.
-pub fn gather(header: JudgedHeader, lower_notice: Header?) -> Holders {
-  claim every name in in_header(header) { result.sure.has(name) }
+pub fn gather(take header: JudgedHeader, lower_notice: Header?) -> Holders {
+  claim every name in in_header(old header) { result.sure.has(name) }
 
   own = in_header(header)
   doubtful = header.lineup().map(lineup => holders.find_doubtful(lineup, own)) else []
@@ -45,11 +45,15 @@ pub fn in_header(header: JudgedHeader) -> List<Name> {
 
 // A reference that has "Copy-right" keeps those parts apart, so the name after them isn't among the
 // header's `own`.
-fn hidden_by_broken_sign(header: JudgedHeader, own: [Name]) -> List<Name> {
+fn hidden_by_broken_sign(take header: JudgedHeader, own: [Name]) -> List<Name> {
   if not hyphens.has_broken_keyword(header.written) { return [] }
   seen = own + holders.find_without_reference(header.mended.words)
   places = Set.of(seen.flat_map(name => name.map(Word.place)))
-  without_references(header.written).filter(name => not places.has(name[0].place()))
+
+  // The mended words of a long license file are let go before it's mended again.
+  written = header.written
+  _ = take header
+  without_references(written).filter(name => not places.has(name[0].place()))
 }
 
 // Returns the holders whom the comments name by themselves.

@@ -36,7 +36,7 @@ pub fn Comments.inspect(self, references: [Reference], expected: [Text]) -> Insp
   inspection_of(top, lower)
 }
 
-fn inspection_of(header: JudgedHeader, lower_notice: Header?) -> Inspection {
+fn inspection_of(take header: JudgedHeader, lower_notice: Header?) -> Inspection {
   Inspection {
     verdict: header.judgment.verdict,
     holders: file_holders.gather(header, lower_notice),
