@@ -163,7 +163,7 @@ The proofs start once a file has been split into words. Finding its comments, ch
 - For an altered header, you're shown every word that's added or missing. That no other words are shown, and the line numbers, are only tested.
 - An altered header is near enough to the license that's named, and no other that's near enough has fewer differences. A header is only unrecognized if it's too far from them all.
 - A true copy of an expected license is exact, unless the header has a longer copy of another. A header that's word for word several licenses is named after one that takes in the most of its words.
-- The words ahead of a header's first copyright sign, its title, never pass for the holder who follows the license's sign. The last two points leave out any match that would use the title for that sign, or for anything after it.
+- The words ahead of a header's first copyright sign, its title, never pass for the holder who follows the license's sign. The two points above leave out any match that would use the title for that sign, or for anything after it.
 - A lone "by" never passes for a holder or a name.
 - Putting broken words together loses and moves no word, and only joins parts at a hyphen. Which parts are joined, and the word that they spell, are only tested.
 
@@ -218,7 +218,7 @@ These are tested on generated inputs, within the limits below.
 These are tested on fixed examples.
 - An accepted change doesn't hide the name after it in a copyright line.
 - If any one call to the disk fails, the check exits with 2. As it follows a link, it may instead still read that link's file.
-- A tree of 10,000 files with 200 references takes about two seconds on four cores, with broken words or without. So does a review of 18,000 files with 24,000 distinct changes, and the check once that's pasted in.
+- A tree of 10,000 files with 200 references takes a second or two on four cores, with broken words or without. So does a review of 18,000 files with 24,000 distinct changes, and the check once that's pasted in.
 
 ## Limits
 
@@ -260,7 +260,7 @@ The check compares words, and doesn't understand them or the code around them. T
 
 **A library can be credited by accident.**
 - Any mention of its name counts, so the words of an MIT text credit libraries named express and merge, and "https://pad.sourceforge.net" credits one named net. Give such a library a longer name with `as`.
-- "lodash.merge" credits lodash, unless lodash.merge is in the policy too. Even then, a web address that ends with "/lodash" does.
+- "pad.js" credits pad, and "lodash.merge" credits lodash unless lodash.merge is in the policy too. Even then, a web address that ends with "/lodash" does.
 - Names are compared by their words, so gtk and gtk+ are one name, and "pad" on the line above "tools" is a mention of Pad Tools.
 
 **A review can propose too wide a path.** If a file's name can't be printed, as when it has a line break, the entry is for a folder above it.
