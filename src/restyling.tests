@@ -1,4 +1,4 @@
-// Writes the same header in any comment style and at any width, and expects the same found.
+// Writes the same header in any comment style and at any width, and expects the same result.
 import ./changes { Change }
 import ./credits
 import ./languages { Style }
